@@ -1,0 +1,30 @@
+// A cook at a keyboard, for the tests of the pages. A Session runs the view with no terminal.
+import extra/term_ui as ui
+import ./app { App }
+import ./view
+
+pub const up = "\x1b[A"
+pub const down = "\x1b[B"
+
+pub data Cook { app: App, session: ui.Session, screen: Text = "" }
+
+pub fn Cook.new(take app: App = App {}) -> Cook {
+  var cook = Cook { app, session: ui.Session.new((80, 24)) }
+  cook.look()
+  cook
+}
+
+pub fn Cook.look(edit self) {
+  frame = @session.render((edit provider) => with ui.View = edit provider { view.show(edit @app) })
+  @screen = frame.text()
+}
+
+pub fn Cook.press(edit self, keys: Str) {
+  @session.send_keys(keys, uses_alt: false)
+  @look()
+}
+
+// Ignores how the text is wrapped and lined up.
+pub fn Cook.sees(self, text: Str) -> Bool {
+  @screen.replace("\u{a0}", " ").words().list().join(" ").contains(text)
+}

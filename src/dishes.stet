@@ -1,0 +1,56 @@
+// What a dish is: its jobs in order, and what each of them needs.
+
+// The list gives times of day, so nothing on it can last longer than this.
+pub const minutes_in_day = 24 * 60
+
+pub type Minutes = Int where 0 <= it <= minutes_in_day
+pub type JobMinutes = Int where 1 <= it <= minutes_in_day
+pub type Fahrenheit = Int where 100 <= it <= 600
+
+pub table Effort | label: Str {
+  hands_on       | "Hands-on"
+  waiting        | "Only waiting"
+}
+
+// Where the food is during a job.
+pub table Place | label: Str               | is_heated: Bool | needs_pan: Bool {
+  counter       | "On the counter"         | false           | false
+  pan           | "In a pan, off the heat" | false           | true
+  burner        | "In a pan on a burner"   | true            | true
+  oven          | "In the oven"            | true            | false
+}
+
+// One way of doing a job. `extra` is how much longer the cook has found that it takes.
+pub data Way { title: Text, minutes: JobMinutes, extra: Minutes = 0 }
+
+pub data Job {
+  usual: Way,
+  effort: Effort,
+  place: Place,
+  // How long the food may be left after this job, until the next one or until dinner.
+  may_wait: Minutes,
+  quicker: Way? = none,
+}
+
+// The food decides how long a cooking job takes. Only the rest, the preparation, is up to the cook.
+pub fn Job.is_cooking(self) -> Bool { @effort is :waiting or @place.is_heated }
+
+pub data Dish {
+  name: Text,
+  jobs: List<Job>,
+  // The temperature for all of its jobs in the oven.
+  degrees: Fahrenheit = 400,
+  // How much longer than usual it may wait for dinner, if it's kept warm.
+  keeps_warm: Minutes = 0,
+}
+
+pub fn Dish.uses(self, place: Place) -> Bool { @jobs.any(job => job.place == place) }
+
+// Gives Celsius too, to the nearest 10 degrees, as oven dials are marked.
+pub fn describe_temperature(degrees: Fahrenheit) -> Text {
+  "{degrees}°F ({(degrees - 32 + 9) / 18 * 10}°C)"
+}
+
+expect describe_temperature(350) == "350°F (180°C)"
+expect describe_temperature(400) == "400°F (200°C)"
+expect describe_temperature(425) == "425°F (220°C)"

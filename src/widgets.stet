@@ -1,0 +1,32 @@
+// The parts that every page of the form is made from.
+import extra/term_ui as ui
+import extra/tui { Run, Style }
+
+// Draws a page: its question, its body, and then the keys, each with what it does.
+pub fn page(question: Str, keys: [(Str, Str)], body: fn()) {
+  ui.column(height: :fill, gap: 1, padding: (2, 1), () => {
+    ui.text(question, style: Style { bold: true, color: :cyan })
+
+    // Each page is a component of its own, so that it doesn't inherit another's scroll position.
+    ui.column(height: :fill, gap: 1, () => ui.component(question, body))
+    key_line(keys)
+  })
+}
+
+// Unlike `ui.key_help`, this wraps, and it can name the arrow keys.
+fn key_line(keys: [(Str, Str)]) {
+  var runs = List<Run>()
+  for (key, action) in keys {
+    runs.push(Run { text: key, style: Style { bold: true } })
+
+    // No-break spaces keep a key on the same row as its action.
+    runs.push(Run { text: " {action}".replace(" ", "\u{a0}") + "   " })
+  }
+
+  ui.styled_text(runs)
+}
+
+// A letter works with Caps Lock on too.
+pub fn is_letter_pressed(letter: Char) -> Bool {
+  ui.is_pressed(:char(letter)) or ui.is_pressed(:char(letter.upper_ascii()))
+}
