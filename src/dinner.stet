@@ -1,0 +1,83 @@
+// What the cook has asked for, and how long each job will take him.
+import ./dishes { Dish, Job, Minutes, Way, minutes_in_day }
+
+// Minutes after midnight.
+pub type TimeOfDay = Int where 0 <= it < minutes_in_day
+
+pub type Count = Int where 0 <= it <= 99
+
+// `percent` scales the time for preparation.
+pub table Pace | percent: Int | label: Str {
+  quick        | 75           | "Quick: a quarter less time to prepare"
+  steady       | 100          | "Steady: the times as they're written"
+  unhurried    | 150          | "Unhurried: half as long again to prepare"
+  slow         | 200          | "Slow: twice as long to prepare"
+}
+
+pub data Kitchen { burners: Count = 4, pans: Count = 2, pace: Pace = :steady }
+
+// `quicker` has the position of a job in its dish.
+pub type Shortcut = quicker(Size) | keep_warm
+
+// A dish that's for dinner, and the shortcuts that the cook has agreed to for it.
+pub data Course { dish: Dish, shortcuts: List<Shortcut> = [] }
+
+pub data Dinner {
+  courses: List<Course>,
+  kitchen: Kitchen,
+  mealtime: TimeOfDay,
+  // From when he can start until the mealtime.
+  available: Minutes,
+}
+
+// Returns the way that he'll do the job at this position.
+pub fn Course.way(self, job: Size) -> Way {
+  require job < @dish.jobs.size
+
+  // No shortcut is taken unless he has agreed to it.
+  claim @shortcuts.has(:quicker(job)) or result == @dish.jobs[job].usual
+
+  written = @dish.jobs[job]
+  if @shortcuts.has(:quicker(job)) and not written.is_cooking() {
+    written.quicker else written.usual
+  } else {
+    written.usual
+  }
+}
+
+// Returns the time to allow for the job at this position.
+pub fn Course.minutes(self, job: Size, pace: Pace) -> Int {
+  require job < @dish.jobs.size
+
+  // A cooking job gets its written time and any that he has added, at every pace and with any
+  // shortcuts.
+  claim if is_cooked(@dish.jobs[job]) {
+    result == @dish.jobs[job].usual.minutes + @dish.jobs[job].usual.extra
+  }
+
+  // No job vanishes, and the time that he has added is always allowed for.
+  claim result > @way(job).extra
+
+  way = @way(job)
+  percent = if @dish.jobs[job].is_cooking() { 100 } else { pace.percent }
+  (way.minutes * percent).ceil_div(100) + way.extra
+}
+
+// What the claims mean by cooking. It's kept apart from `Job.is_cooking`, which it checks.
+pub spec fn is_cooked(job: Job) -> Bool {
+  job.effort == :waiting or job.place == :burner or job.place == :oven
+}
+
+// Returns how long the food may be left after the job at this position.
+pub fn Course.may_wait(self, job: Size) -> Int {
+  require job < @dish.jobs.size
+
+  // Food waits longer than is written only at the end, and only if he has agreed to keep it warm.
+  claim result == @dish.jobs[job].may_wait
+    or (job == @dish.jobs.size - 1
+      and @shortcuts.has(:keep_warm)
+      and result == @dish.jobs[job].may_wait + @dish.keeps_warm)
+
+  is_kept_warm = job == @dish.jobs.size - 1 and @shortcuts.has(:keep_warm)
+  @dish.jobs[job].may_wait + if is_kept_warm { @dish.keeps_warm } else { 0 }
+}

@@ -1,0 +1,23 @@
+// Dishes and dinners for the tests.
+import ./dinner { Course, Dinner, Kitchen }
+import ./dishes { Dish, Job, JobMinutes, Minutes, Place, Way }
+import ./first_dishes
+
+pub const six_pm = 18 * 60
+
+pub fn hands(minutes: JobMinutes, place: Place = :counter, may_wait: Minutes = 0) -> Job {
+  Job { usual: Way { title: "Work", minutes }, effort: :hands_on, place, may_wait }
+}
+
+pub fn wait(minutes: JobMinutes, place: Place = :counter, may_wait: Minutes = 0) -> Job {
+  Job { usual: Way { title: "Wait", minutes }, effort: :waiting, place, may_wait }
+}
+
+// Returns these dishes from the first collection.
+pub fn named(names: [Str]) -> List<Dish> {
+  names.map(name => first_dishes.all.first_where(dish => dish.name == name) else panic("no {name}"))
+}
+
+pub fn dinner_of(menu: [Dish], kitchen: Kitchen = Kitchen {}, available: Minutes = 240) -> Dinner {
+  Dinner { courses: menu.map(dish => Course { dish }), kitchen, mealtime: six_pm, available }
+}
