@@ -1,0 +1,169 @@
+// A plan for a dinner, and the rules that every plan keeps. The only way to make one is
+// `Plan.checked`, so the search that proposes the times doesn't have to be trusted.
+import ./dinner { Course, Dinner, is_cooked }
+import ./dishes { Effort, Fahrenheit, Place, minutes_in_day }
+
+// The oven is set at least this many minutes before a dish goes in.
+pub const oven_heating = 15
+
+// A time in minutes from dinner, so -10 is ten minutes before it.
+pub type Offset = Int where -minutes_in_day <= it <= 0
+
+// One job's place in a plan.
+pub data Slot {
+  course: Size,
+  // The job's position in its dish. It's none for setting the oven, which the plan adds.
+  job: Size?,
+  effort: Effort,
+  place: Place,
+  degrees: Fahrenheit,
+  start: Offset,
+  end: Offset,
+  // When its pan, burner or oven is free again. That's after `end` if the food is left there.
+  until: Offset,
+}
+
+pub type Plan { pub readonly dinner: Dinner, pub readonly slots: List<Slot> }
+  // He's never given two hands-on jobs at once.
+  claim every minute in -minutes_in_day..0 { hands_in_use(@slots, minute) <= 1 }
+
+  // He never needs more burners or pans than he has.
+  claim every minute in -minutes_in_day..0 {
+    burners_in_use(@slots, minute) <= @dinner.kitchen.burners
+      and pans_in_use(@slots, minute) <= @dinner.kitchen.pans
+  }
+
+  // Dishes share the oven only at the same temperature.
+  claim has_one_temperature_at_a_time(@slots)
+
+  // Every job is there as its dish has it, and no cooking time is shortened.
+  claim has_every_job_in_full(@dinner, @slots)
+
+  // Every job is done between when he can start and dinner, and after the earlier jobs of its dish.
+  claim is_in_order(@dinner, @slots)
+
+spec fn hands_in_use(slots: [Slot], minute: Int) -> Int {
+  slots.count(slot => slot.effort == :hands_on and slot.start <= minute < slot.end)
+}
+
+spec fn burners_in_use(slots: [Slot], minute: Int) -> Int {
+  slots.count(slot => slot.place == :burner and slot.start <= minute < slot.until)
+}
+
+spec fn pans_in_use(slots: [Slot], minute: Int) -> Int {
+  slots.count(slot => {
+    (slot.place == :burner or slot.place == :pan) and slot.start <= minute < slot.until
+  })
+}
+
+spec fn has_one_temperature_at_a_time(slots: [Slot]) -> Bool {
+  every a in slots {
+    every b in slots {
+      if a.place == :oven and b.place == :oven and a.start <= b.start < a.until {
+        a.degrees == b.degrees
+      }
+    }
+  }
+}
+
+spec fn has_every_job_in_full(dinner: Dinner, slots: [Slot]) -> Bool {
+  every c, course in dinner.courses {
+    every j, job in course.dish.jobs {
+      any slot in slots {
+        slot.course == c
+          and slot.job == some(j)
+          and slot.effort == job.effort
+          and slot.place == job.place
+          and slot.degrees == course.dish.degrees
+          and (not is_cooked(job) or slot.end - slot.start >= job.usual.minutes)
+      }
+    }
+  }
+}
+
+spec fn is_in_order(dinner: Dinner, slots: [Slot]) -> Bool {
+  every a in slots {
+    -dinner.available <= a.start < a.end <= a.until and every b in slots {
+      if a.course == b.course and a.job is some(i) and b.job is some(j) and i < j {
+        a.end <= b.start
+      }
+    }
+  }
+}
+
+// Returns none if these slots break a rule.
+pub fn Plan.checked(take dinner: Dinner, take slots: List<Slot>) -> Plan? {
+  claim if result is some(plan) { plan.dinner == dinner and plan.slots == slots }
+
+  is_valid = fits_kitchen(dinner, slots)
+    and shares_oven_safely(slots)
+    and has_each_job(dinner, slots)
+    and keeps_order(dinner, slots)
+    and slots.all(slot => follows_recipe(dinner, slots, slot))
+  if is_valid { Plan { dinner, slots } } else { none }
+}
+
+fn fits_kitchen(dinner: Dinner, slots: [Slot]) -> Bool {
+  for minute in -minutes_in_day..0 {
+    hands = slots.count(slot => slot.effort is :hands_on and slot.start <= minute < slot.end)
+    burners = slots.count(slot => slot.place is :burner and slot.start <= minute < slot.until)
+    pans = slots.count(slot => slot.place.needs_pan and slot.start <= minute < slot.until)
+    if hands > 1 or burners > dinner.kitchen.burners or pans > dinner.kitchen.pans { return false }
+  }
+
+  true
+}
+
+fn shares_oven_safely(slots: [Slot]) -> Bool {
+  slots.all(a => slots.all(b => {
+    is_shared = a.place is :oven and b.place is :oven and a.start <= b.start < a.until
+    not is_shared or a.degrees == b.degrees
+  }))
+}
+
+fn has_each_job(dinner: Dinner, slots: [Slot]) -> Bool {
+  for c, course in dinner.courses {
+    for j, job in course.dish.jobs {
+      slot = slots.first_where(each => each.course == c and each.job == some(j)) else return false
+      is_as_written = slot.effort == job.effort
+        and slot.place == job.place
+        and slot.degrees == course.dish.degrees
+        and slot.end - slot.start == course.minutes(j, dinner.kitchen.pace)
+      if not is_as_written { return false }
+    }
+  }
+
+  true
+}
+
+fn keeps_order(dinner: Dinner, slots: [Slot]) -> Bool {
+  slots.all(
+    a => -dinner.available <= a.start < a.end <= a.until and slots.all(b => {
+      is_earlier = a.course == b.course and a.job is some(i) and b.job is some(j) and i < j
+      not is_earlier or a.end <= b.start
+    })
+  )
+}
+
+// Checks that the slot is the only one for its job, that its food isn't left too long, and that its
+// oven is hot.
+fn follows_recipe(dinner: Dinner, slots: [Slot], slot: Slot) -> Bool {
+  course = dinner.courses.get(slot.course) else return false
+  if slots.count(each => each.course == slot.course and each.job == slot.job) > 1 { return false }
+  job = slot.job else return slot.effort is :hands_on and slot.place is :oven
+  if job >= course.dish.jobs.size { return false }
+
+  next = slots.first_where(each => each.course == slot.course and each.job == some(job + 1))
+  needed_at = next?.start else 0
+  is_dished_up = next is none and slot.effort is :hands_on
+  needed_at - slot.end <= course.may_wait(job)
+    and slot.until == (if is_dished_up { slot.end } else { needed_at })
+    and (slot.place is not :oven or slots.any(setting => heats_oven_for(setting, slot)))
+}
+
+fn heats_oven_for(setting: Slot, slot: Slot) -> Bool {
+  setting.job is none
+    and setting.degrees == slot.degrees
+    and setting.end + oven_heating <= slot.start
+    and slot.until <= setting.until
+}

@@ -1,0 +1,83 @@
+// The check is tried on plans that are written by hand: a good one, and then one fault at a time.
+import ./dinner { Kitchen }
+import ./dishes { Dish }
+import ./samples { dinner_of, hands, wait }
+
+fn pie_and_peas() -> Dinner {
+  dinner_of([
+    Dish { name: "Pie", degrees: 400, jobs: [hands(2, :oven), wait(20, :oven, may_wait: 5)] },
+    Dish { name: "Peas", jobs: [wait(6, :burner, may_wait: 2), hands(3, :pan, may_wait: 30)] },
+  ])
+}
+
+fn slot(course: Size, job: Size?, effort: Effort, place: Place, times: [Offset; 3]) -> Slot {
+  Slot { course, job, effort, place, degrees: 400, start: times[0], end: times[1], until: times[2] }
+}
+
+fn good_slots() -> List<Slot> {
+  [
+    slot(0, none, :hands_on, :oven, [-38, -37, 0]),
+    slot(0, 0, :hands_on, :oven, [-22, -20, -20]),
+    slot(0, 1, :waiting, :oven, [-20, 0, 0]),
+    slot(1, 0, :waiting, :burner, [-9, -3, -3]),
+    slot(1, 1, :hands_on, :pan, [-3, 0, 0]),
+  ]
+}
+
+fn accepts(change: fn(edit Dinner, edit List<Slot>)) -> Bool {
+  var asked = pie_and_peas(), slots = good_slots()
+  change(edit asked, edit slots)
+  Plan.checked(asked, slots) is not none
+}
+
+fn move(edit slots: [Slot], minutes: Int) {
+  for edit each in slots {
+    each.start += minutes
+    each.end += minutes
+    each.until += minutes
+  }
+}
+
+expect Plan.checked(pie_and_peas(), good_slots()) is not none
+
+test "hands-on jobs may follow each other at once, but not overlap" {
+  expect accepts((edit _, edit slots) => move(edit slots[3..], -17))
+  expect not accepts((edit _, edit slots) => move(edit slots[3..], -18))
+}
+
+test "the kitchen and the time have to be enough" {
+  expect accepts((edit asked, edit _) => asked.kitchen = Kitchen { burners: 1, pans: 1 })
+  expect not accepts((edit asked, edit _) => asked.kitchen.burners = 0)
+  expect not accepts((edit asked, edit _) => asked.kitchen.pans = 0)
+  expect accepts((edit asked, edit _) => asked.available = 38)
+  expect not accepts((edit asked, edit _) => asked.available = 37)
+}
+
+test "a second dish may be in the oven only at the same temperature" {
+  degrees: Fahrenheit = each(400, 425)
+  is_accepted = accepts((edit asked, edit slots) => {
+    asked.courses.push(Course { dish: Dish { name: "Rolls", degrees, jobs: [wait(1, :oven)] } })
+    slots.push(Slot { ..slot(2, none, :hands_on, :oven, [-17, -16, 0]), degrees })
+    slots.push(Slot { ..slot(2, 0, :waiting, :oven, [-1, 0, 0]), degrees })
+  })
+
+  expect is_accepted == (degrees == 400)
+}
+
+test "a job can't be shortened, left out, repeated or passed off as waiting" {
+  expect not accepts((edit _, edit slots) => slots[2].end = -1)
+  expect not accepts((edit _, edit slots) => slots.remove(each(0..5)))
+  expect not accepts((edit _, edit slots) => slots.push(good_slots()[2]))
+  expect not accepts((edit _, edit slots) => slots[4].effort = :waiting)
+}
+
+test "the oven needs its time to heat" {
+  expect not accepts((edit _, edit slots) => (slots[0].start, slots[0].end) = (-37, -36))
+}
+
+test "food waits no longer than it may, and keeps its burner while it does" {
+  expect accepts((edit _, edit slots) => (slots[3].start, slots[3].end) = (-11, -5))
+  expect not accepts((edit _, edit slots) => (slots[3].start, slots[3].end) = (-12, -6))
+  expect not accepts((edit _, edit slots) => move(edit slots[3..4], -2))
+  expect not accepts((edit _, edit slots) => move(edit slots[3..], -31))
+}
