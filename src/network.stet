@@ -27,8 +27,10 @@ pub fn Network.new(size: Size, horizon: Size) -> Network {
 // Returns the most minutes that `to` can be after `from`.
 pub fn Network.most(self, from: Size, to: Size) -> Int { @gaps[from * @size + to] }
 
-// All of the events can be at their latest times at once.
 pub fn Network.latest(self, event: Size) -> Int { @most(deadline, event) }
+
+// All of the events can be at their latest times at once.
+pub fn Network.latest_times(self) -> List<Int> { List.filled_by(@size, event => @latest(event)) }
 
 pub fn Network.earliest(self, event: Size) -> Int { -@most(event, deadline) }
 
