@@ -1,0 +1,142 @@
+import ./dinner { Kitchen }
+import ./dishes { Dish, Job, Way }
+import ./first_dishes
+import ./samples { dinner_of, hands, named, wait }
+
+fn starts(dinner: Dinner) -> List<Int>? {
+  (try find_plan(dinner)).slots.map(slot => Int(slot.start))
+}
+
+test "one dish is worked backward from dinner, and its oven is set in time" {
+  expect starts(dinner_of(named(["Baked salmon"]))) == [-21, -17, -16, -1, -33]
+  expect starts(dinner_of(named(["Baked salmon"]), available: 32)) is none
+}
+
+test "hands-on work goes where another dish only needs waiting for" {
+  stew = Dish { name: "Stew", jobs: [hands(5, :burner), wait(10, :burner)] }
+  salad = Dish { name: "Salad", jobs: [hands(10, may_wait: 60)] }
+  expect starts(dinner_of([stew, salad], available: 15)) == [-15, -10, -10]
+}
+
+test "dishes are in the oven together only at the same temperature" {
+  expect find_plan(dinner_of(named(["Roast chicken thighs", "Roasted carrots"]))) is not none
+  expect find_plan(dinner_of(named(["Baked salmon", "Roasted carrots"]))) is none
+}
+
+test "every first dish can be cooked alone, with one burner and one pan, at any pace" {
+  kitchen = Kitchen { burners: 1, pans: 1, pace: each(Pace.all) }
+  for dish in first_dishes.all { expect find_plan(dinner_of([dish], kitchen)) is not none }
+}
+
+test "the search never gives up on four of the first dishes or fewer" {
+  set_time_limit(120s)
+  for picks in 1..1 << first_dishes.all.size {
+    menu = picked(picks)
+    if menu.size > 4 { continue }
+    for pans in 1..=3 {
+      dinner = dinner_of(menu, Kitchen { pans }, available: 75)
+      expect search_within(dinner, Limit.all) is not :gave_up
+    }
+  }
+}
+
+fn picked(bits: Int) -> List<Dish> {
+  var menu = List<Dish>()
+  for index, dish in first_dishes.all {
+    if ((bits >> index) & 1) == 1 { menu.push(dish) }
+  }
+
+  menu
+}
+
+// The rest is a slow model. It tries every start for every job, and shares no code with the
+// planner.
+
+type Tiny = Int where 0 <= it <= 2
+data TinyJob { length: Tiny, effort: Effort, place: Place, may_wait: Tiny }
+data TinyDish { first: TinyJob, second: TinyJob?, is_hot: Bool, keeps: Tiny }
+
+// What the cook and the kitchen are doing in one minute.
+data Minute { hands: Int = 0, burners: Int = 0, pans: Int = 0, oven: Int? = none }
+
+fn TinyDish.full(self) -> Dish {
+  var jobs = List<Job>()
+  for tiny in [some(@first), @second].filter_map(job => job) {
+    usual = Way { title: "Job", minutes: tiny.length + 1 }
+    jobs.push(Job { usual, effort: tiny.effort, place: tiny.place, may_wait: tiny.may_wait })
+  }
+
+  jobs[jobs.size - 1].may_wait += [0, 4, 22][@keeps]
+  Dish { name: "Dish", jobs, degrees: if @is_hot { 450 } else { 350 } }
+}
+
+// `day[n]` is the minute that ends n minutes before dinner. This places a dish's first `left` jobs
+// before `needed`, and then the other dishes. `baking` is when its later jobs are in the oven.
+fn can_place(
+  kitchen: Kitchen,
+  menu: [Dish],
+  left: Size,
+  needed: Int,
+  baking: (Int, Int)?,
+  day: [Minute],
+) -> Bool {
+  dish = menu[0]
+  if left == 0 { return can_set_oven(kitchen, menu, baking, day) }
+
+  job = dish.jobs[left - 1]
+  for end in needed..=needed + job.may_wait {
+    start = end + job.usual.minutes
+    if start > day.size { break }
+    freed = if left == dish.jobs.size and job.effort is :hands_on { end } else { needed }
+    var busy = copy day
+    for edit minute in busy[end..start] {
+      if job.effort is :hands_on { minute.hands += 1 }
+    }
+
+    for edit minute in busy[freed..start] {
+      if job.place is :burner { minute.burners += 1 }
+      if job.place is :burner | :pan { minute.pans += 1 }
+    }
+
+    if busy.any(m => m.hands > 1 or m.burners > kitchen.burners or m.pans > kitchen.pans) {
+      continue
+    }
+
+    now_baking = if job.place is :oven { some((start, baking?.1 else freed)) } else { baking }
+    if can_place(kitchen, menu, left - 1, start, now_baking, busy) { return true }
+  }
+
+  false
+}
+
+fn can_set_oven(kitchen: Kitchen, menu: [Dish], baking: (Int, Int)?, day: [Minute]) -> Bool {
+  (goes_in, comes_out) = baking else return can_cook(kitchen, menu[1..], day)
+  for set_at in goes_in + 15..min(goes_in + 46, day.size) {
+    if day[comes_out..set_at + 1].any(m => m.oven is some(set) and set != menu[0].degrees) { break }
+    if day[set_at].hands > 0 { continue }
+    var busy = copy day
+    busy[set_at].hands = 1
+    for edit minute in busy[comes_out..set_at + 1] { minute.oven = menu[0].degrees }
+    if can_cook(kitchen, menu[1..], busy) { return true }
+  }
+
+  false
+}
+
+fn can_cook(kitchen: Kitchen, menu: [Dish], day: [Minute]) -> Bool {
+  menu.is_empty() or can_place(kitchen, menu, menu[0].jobs.size, 0, none, day)
+}
+
+test "a plan is found exactly when trying every start finds one" (
+  tiny: [TinyDish; 3],
+  burners: Tiny,
+  pans: Tiny,
+) {
+  set_time_limit(120s)
+  menu = tiny.map(dish => dish.full())
+  kitchen = Kitchen { burners, pans }
+  for available in [4, 8, 19, 23, 42] {
+    is_possible = can_cook(kitchen, menu, List.filled(available, Minute {}))
+    expect (find_plan(dinner_of(menu, kitchen, available)) is not none) == is_possible
+  }
+}
