@@ -1,0 +1,84 @@
+// A plan as the plain list that he cooks from.
+import ./dishes { Fahrenheit, describe_temperature }
+import ./plan { Offset, Plan, Slot }
+import ./words
+
+// A shorter pause between hands-on jobs isn't worth a line.
+const shortest_pause = 5
+
+pub table Kind | label: Str {
+  hands_on     | "DO"
+  waiting      | "wait"
+  free         | "free"
+  dinner       | "EAT"
+}
+
+pub data Line { at: Offset, kind: Kind, text: Text }
+
+pub fn heading(plan: Plan) -> Text {
+  names = plan.dinner.courses.map(course => course.dish.name)
+  "Dinner at {clock(plan, 0)}: {words.listed(names)}"
+}
+
+pub fn clock(plan: Plan, at: Offset) -> Text {
+  words.clock(words.time_after(plan.dinner.mealtime, at))
+}
+
+pub fn lines(plan: Plan) -> List<Line> {
+  var found = List<Line>(), oven: Fahrenheit? = none
+  var free_from: Offset? = none
+  for slot in plan.slots.sorted_by(slot => slot.start) {
+    text = if slot.job is some(job) {
+      describe_job(plan, slot, job)
+    } else {
+      // Each dish has a slot to set the oven, which does nothing if it's already at that setting.
+      if replace(edit oven, slot.degrees) == slot.degrees { continue }
+      "Set the oven to {describe_temperature(slot.degrees)}"
+    }
+
+    if slot.effort is :waiting {
+      found.push(Line { at: slot.start, kind: :waiting, text })
+    } else {
+      add_pause(edit found, plan, replace(edit free_from, slot.end), slot.start)
+      found.push(Line { at: slot.start, kind: :hands_on, text })
+    }
+  }
+
+  add_pause(edit found, plan, free_from, 0)
+  found.push(Line { at: 0, kind: :dinner, text: last_words(plan) })
+
+  // A wait comes before a job at the same time, since it follows from the job that has just ended.
+  found.sort_by(line => (line.at, line.kind is not :waiting))
+  found
+}
+
+fn add_pause(edit found: List<Line>, plan: Plan, from: Offset?, to: Offset) {
+  if from is some(at) and to - at >= shortest_pause {
+    found.push(Line { at, kind: :free, text: "Your hands are free until {clock(plan, to)}" })
+  }
+}
+
+fn describe_job(plan: Plan, slot: Slot, job: Size) -> Text {
+  course = plan.dinner.courses[slot.course]
+  var text = "{course.dish.name}: {course.way(job).title} ({slot.end - slot.start} min)"
+  if job == course.dish.jobs.size - 1 and -slot.end > course.dish.jobs[job].may_wait {
+    text.add(", then cover it and keep it warm")
+  }
+
+  text
+}
+
+fn last_words(plan: Plan) -> Text {
+  is_heated = plan.slots.any(slot => slot.place.is_heated)
+  if is_heated { "Dinner is ready. Check that the stove is all off." } else { "Dinner is ready." }
+}
+
+// Returns the whole list, to be printed.
+pub fn to_text(plan: Plan) -> Text {
+  var text = "{heading(plan)}\n\n"
+  for line in lines(plan) {
+    text.add("{clock(plan, line.at).pad_start(8)}  {line.kind.label.pad_end(4)}  {line.text}\n")
+  }
+
+  text
+}
