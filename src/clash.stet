@@ -1,0 +1,62 @@
+// Names what's in the way of a dinner that has no plan.
+import ./dinner { Count, Dinner }
+import ./planner { Limit }
+import ./words
+
+// `dinner` has just the dishes that clash, and `limits` just the things that they clash over. It
+// isn't certain if the search gave up.
+pub data Clash { dinner: Dinner, limits: List<Limit>, is_certain: Bool }
+
+// Leaves out each limit and each dish in turn, and puts it back if the rest would fit without it.
+pub fn find(dinner: Dinner) -> Clash {
+  outcome = planner.search_within(dinner, Limit.all)
+  if outcome is :found(_) { panic("this dinner has a plan") }
+  var clash = Clash { dinner, limits: Limit.all.list(), is_certain: outcome is :impossible }
+
+  for limit in Limit.all {
+    clash.narrow_to(copy clash.dinner, clash.limits.filter(it => it != limit))
+  }
+
+  for index in reverse 0..dinner.courses.size {
+    var smaller = clash.dinner
+    smaller.courses.remove(index)
+    clash.narrow_to(smaller, copy clash.limits)
+  }
+
+  clash
+}
+
+// A clash that's certain is never traded for a smaller one that isn't.
+fn Clash.narrow_to(edit self, take dinner: Dinner, take limits: List<Limit>) {
+  match planner.search_within(dinner, limits) {
+    :found(_) => {}
+    :impossible => self = Clash { dinner, limits, is_certain: true }
+    :gave_up => if not @is_certain { self = Clash { dinner, limits, is_certain: false } }
+  }
+}
+
+pub fn Clash.describe(self) -> Text {
+  names = @dinner.courses.map(course => course.dish.name)
+  verb = if names.size == 1 { "doesn't fit" } else { "clash" }
+  orders = if @is_certain { "Every order of the jobs" } else { "Every order that I tried" }
+  needs = @limits.reversed().map(limit => @too_much(limit))
+  "{words.listed(names)} {verb}. {orders} would need {needs.join(", or ")}."
+}
+
+fn Clash.too_much(self, limit: Limit) -> Text {
+  match limit {
+    :time => "more time than the {words.minutes(@dinner.available)} before dinner"
+    :hands => "your hands for two jobs at once"
+    :burners => more_than(@dinner.kitchen.burners, "burner", "burners")
+    :pans => more_than(@dinner.kitchen.pans, "pan", "pans")
+    :oven => {
+      baked = @dinner.courses.filter(course => course.dish.uses(:oven))
+      settings = baked.map(course => "{course.dish.name} at {course.dish.degrees}°F")
+      "the oven at two temperatures at once ({settings.join(", ")})"
+    }
+  }
+}
+
+fn more_than(count: Count, one: Str, many: Str) -> Text {
+  if count == 0 { "a {one}" } else { "more than your {count.with_noun(one, many)} at once" }
+}
