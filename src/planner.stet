@@ -30,6 +30,8 @@ data Task {
 
 // Returns none if no plan was found.
 pub fn find_plan(dinner: Dinner) -> Plan? {
+  claim if result is some(plan) { plan.dinner == dinner }
+
   :found(times) = search_within(dinner, Limit.all) else return none
   slots = tasks_for(dinner).map(task => Slot {
     course: task.course,

@@ -1,0 +1,106 @@
+// Decides what to tell him about a dinner: its plan, a shortcut to ask about, or why there's
+// neither.
+import ./clash { Clash }
+import ./dinner { Dinner, Shortcut }
+import ./dishes { Dish, minutes_in_day }
+import ./plan { Plan }
+import ./planner
+import ./words
+
+// A later mealtime is suggested in steps of this many minutes.
+const delay_step = 5
+
+// A shortcut for the course at this position.
+pub data Offer { course: Size, shortcut: Shortcut }
+
+pub type Advice =
+  | ready(Plan)
+  // These shortcuts would make it fit, and he's asked about the first.
+  | ask(Clash, Offers)
+  // It would fit if dinner were this many minutes later, perhaps with shortcuts.
+  | stuck(Clash, Int?)
+
+pub type Offers = List<Offer> where it.size > 0
+
+pub fn advise(dinner: Dinner, declined: [Offer]) -> Advice {
+  // A plan is for just what he asked for, so it takes no shortcut that he hasn't agreed to.
+  claim if result is :ready(plan) { plan.dinner == dinner }
+
+  if planner.find_plan(dinner) is some(plan) { return :ready(plan) }
+
+  offers = open_offers(dinner, declined)
+  if offers_that_help(dinner, offers) is some(helpful) { return :ask(clash.find(dinner), helpful) }
+
+  // The clash that matters is one that the shortcuts wouldn't solve.
+  quickest = with_shortcuts(dinner, offers)
+  :stuck(clash.find(quickest), delay_that_helps(dinner) else delay_that_helps(quickest))
+}
+
+pub fn with_shortcuts(take dinner: Dinner, offers: [Offer]) -> Dinner {
+  for offer in offers { dinner.courses[offer.course].shortcuts.push(offer.shortcut) }
+  dinner
+}
+
+fn fits(dinner: Dinner) -> Bool { planner.find_plan(dinner) is not none }
+
+// Returns the shortcuts that he has neither agreed to nor declined.
+fn open_offers(dinner: Dinner, declined: [Offer]) -> List<Offer> {
+  var offers = List<Offer>()
+  for index, course in dinner.courses {
+    for shortcut in shortcuts_for(course.dish) {
+      offer = Offer { course: index, shortcut }
+      if not course.shortcuts.has(shortcut) and not declined.has(offer) { offers.push(offer) }
+    }
+  }
+
+  offers
+}
+
+fn shortcuts_for(dish: Dish) -> List<Shortcut> {
+  var shortcuts = List<Shortcut>()
+  for index, job in dish.jobs {
+    if job.quicker is not none and not job.is_cooking() { shortcuts.push(:quicker(index)) }
+  }
+
+  // A dish that ends by waiting on the heat would go on cooking, and not just keep warm.
+  is_left_on_heat = dish.jobs.last() is some(job) and job.effort is :waiting and job.place.is_heated
+  if dish.keeps_warm > 0 and not is_left_on_heat { shortcuts.push(:keep_warm) }
+  shortcuts
+}
+
+// Returns one shortcut if one is enough, and otherwise several, none of which could be left out.
+fn offers_that_help(dinner: Dinner, offers: [Offer]) -> Offers? {
+  for offer in offers {
+    if fits(with_shortcuts(dinner, [offer])) { return [offer] }
+  }
+
+  if not fits(with_shortcuts(dinner, offers)) { return none }
+  var needed = copy offers
+  for offer in reverse offers {
+    others = needed.filter(other => other != offer)
+    if fits(with_shortcuts(dinner, others)) { needed = others }
+  }
+
+  needed
+}
+
+fn delay_that_helps(dinner: Dinner) -> Int? {
+  // He has to start less than a day before dinner, or its time would be ambiguous.
+  var too_few = 0, enough = (minutes_in_day - 1 - dinner.available) / delay_step
+  if not fits(delayed(dinner, enough * delay_step)) { return none }
+
+  while enough - too_few > 1 {
+    steps = (too_few + enough) / 2
+    if fits(delayed(dinner, steps * delay_step)) { enough = steps } else { too_few = steps }
+  }
+
+  enough * delay_step
+}
+
+fn delayed(take dinner: Dinner, minutes: Int) -> Dinner {
+  Dinner {
+    ..dinner,
+    mealtime: words.time_after(dinner.mealtime, minutes),
+    available: dinner.available + minutes,
+  }
+}

@@ -1,0 +1,82 @@
+import ./dinner { Kitchen }
+import ./first_dishes
+import ./samples { dinner_of, hands, named, wait }
+
+const trim_beans = Offer { course: 0, shortcut: :quicker(0) }
+
+test "he isn't asked about shortcuts if the dinner fits" {
+  expect advise(dinner_of(named(["Green beans"]), available: 21), []) is :ready(_)
+}
+
+test "a quicker way is offered when time is short, and used once he agrees" {
+  dinner = dinner_of(named(["Green beans"]), available: 20)
+  expect advise(dinner, []) is :ask(_, offers) and offers == [trim_beans]
+  expect advise(with_shortcuts(dinner, [trim_beans]), []) is :ready(_)
+}
+
+test "once he declines, he's offered the soonest mealtime that fits" {
+  dinner = dinner_of(named(["Green beans"]), available: 16)
+  expect advise(dinner, [trim_beans]) is :stuck(clash, some(5)) and clash.limits == [:time]
+}
+
+test "cooking isn't cut short, even by a minute" {
+  expect advise(dinner_of(named(["Peas"]), available: 7), []) is :stuck(_, some(5))
+}
+
+test "keeping a dish warm is offered to free the oven" {
+  dinner = dinner_of(named(["Baked salmon", "Baked potatoes"]))
+  expect advise(dinner, []) is :ask(clash, offers)
+    and clash.limits == [:oven]
+    and offers == [Offer { course: 1, shortcut: :keep_warm }]
+}
+
+test "a dish that would be left on the heat isn't kept warm" {
+  expect shortcuts_for(Dish { name: "Pie", keeps_warm: 30, jobs: [wait(20, :oven)] }).is_empty()
+  expect shortcuts_for(Dish { name: "Pie", keeps_warm: 30, jobs: [hands(1, :oven)] })
+    == [:keep_warm]
+}
+
+test "several shortcuts are offered if no one of them is enough" {
+  dinner = dinner_of(named(["Green salad", "Cheese omelet"]), available: 9)
+  expect advise(dinner, []) is :ask(_, offers) and offers.size == 2
+}
+
+test "a later mealtime is offered if it would need a shortcut too, but not if it wouldn't help" {
+  dinner = dinner_of(named(["Baked salmon", "Baked potatoes"]), available: 30)
+  expect advise(dinner, []) is :stuck(clash, some(_)) and clash.limits == [:time]
+  expect advise(dinner_of(named(["Rice"]), Kitchen { pans: 0 }), []) is :stuck(_, none)
+}
+
+type Pick = Int where 0 <= it < 12
+type Few = Int where 1 <= it <= 3
+type Available = Int where 0 <= it <= 120
+
+test "no question is asked twice, and taking all of the advice ends in a plan" (
+  picks: [Pick; 3],
+  pans: Few,
+  available: Available,
+  answers: [Bool; 6],
+) {
+  var dinner = dinner_of(picks.map(pick => first_dishes.all[pick]), Kitchen { pans }, available)
+  var asked = List<Offer>(), declined = List<Offer>(), is_promised = false
+  loop {
+    match advise(dinner, declined) {
+      :ready(_) => return
+      :stuck(_, delay) => {
+        expect not is_promised
+        dinner = delayed(dinner, delay else return)
+        is_promised = true
+      }
+      :ask(_, offers) => {
+        expect not asked.has(offers[0])
+        is_promised = answers[asked.size]
+        asked.push(offers[0])
+        if is_promised {
+          dinner = with_shortcuts(dinner, offers[..1])
+        } else {
+          declined.push(offers[0])
+        }
+      }
+    }
+  }
+}
