@@ -36,9 +36,10 @@ pub fn advise(dinner: Dinner, declined: [Offer]) -> Advice {
   :stuck(clash.find(quickest), delay_that_helps(dinner) else delay_that_helps(quickest))
 }
 
-pub fn with_shortcuts(take dinner: Dinner, offers: [Offer]) -> Dinner {
-  for offer in offers { dinner.courses[offer.course].shortcuts.push(offer.shortcut) }
-  dinner
+pub fn with_shortcuts(dinner: Dinner, offers: [Offer]) -> Dinner {
+  var quicker = copy dinner
+  for offer in offers { quicker.courses[offer.course].shortcuts.push(offer.shortcut) }
+  quicker
 }
 
 fn fits(dinner: Dinner) -> Bool { planner.find_plan(dinner) is not none }
@@ -97,7 +98,7 @@ fn delay_that_helps(dinner: Dinner) -> Int? {
   enough * delay_step
 }
 
-fn delayed(take dinner: Dinner, minutes: Int) -> Dinner {
+fn delayed(dinner: Dinner, minutes: Int) -> Dinner {
   Dinner {
     ..dinner,
     mealtime: words.time_after(dinner.mealtime, minutes),

@@ -1,21 +1,27 @@
 // A cook at a keyboard, for the tests of the pages. A Session runs the view with no terminal.
 import extra/term_ui as ui
 import ./app { App }
+import ./dinner { TimeOfDay }
+import ./notebook { Notebook }
 import ./view
 
 pub const up = "\x1b[A"
 pub const down = "\x1b[B"
+pub const right = "\x1b[C"
+pub const left = "\x1b[D"
+pub const escape = "\x1b"
 
-pub data Cook { app: App, session: ui.Session, screen: Text = "" }
+pub data Cook { app: App, session: ui.Session, now: TimeOfDay = 15 * 60, screen: Text = "" }
 
-pub fn Cook.new(take app: App = App {}) -> Cook {
-  var cook = Cook { app, session: ui.Session.new((80, 24)) }
+pub fn Cook.new(take notebook: Notebook = Notebook()) -> Cook {
+  var cook = Cook { app: App { notebook }, session: ui.Session.new((80, 24)) }
   cook.look()
   cook
 }
 
 pub fn Cook.look(edit self) {
-  frame = @session.render((edit provider) => with ui.View = edit provider { view.show(edit @app) })
+  frame =
+    @session.render((edit provider) => with ui.View = edit provider { view.show(edit @app, @now) })
   @screen = frame.text()
 }
 

@@ -4,7 +4,8 @@ import ./dishes { Dish, Job, Minutes, Way, minutes_in_day }
 // Minutes after midnight.
 pub type TimeOfDay = Int where 0 <= it < minutes_in_day
 
-pub type Count = Int where 0 <= it <= 99
+pub const max_count = 99
+pub type Count = Int where 0 <= it <= max_count
 
 // `percent` scales the time for preparation.
 pub table Pace | percent: Int | label: Str {

@@ -4,12 +4,12 @@ import ./app { App }
 import ./dishes { Dish }
 import ./widgets
 
-const keys: List<(Str, Str)> = [("↑↓", "move"), ("Space", "tick"), ("Q", "quit")]
+const keys: List<(Str, Str)> = [("↑↓", "move"), ("Space", "tick"), ("Enter", "next"), ("Q", "quit")]
 
 pub fn show(edit app: App) {
   widgets.page("What's for dinner?", keys, () => {
-    app.selected_dish = ui.list("dishes", app.dishes.size, app.selected_dish, index => {
-      dish = app.dishes[index]
+    app.selected_dish = ui.list("dishes", app.notebook.dishes.size, app.selected_dish, index => {
+      dish = app.notebook.dishes[index]
       ui.row(gap: 1, () => {
         ui.label(if app.ticked.has(dish.name) { "[x]" } else { "[ ]" }, width: :fixed(3))
         ui.label(dish.name, width: :fill)
@@ -18,7 +18,8 @@ pub fn show(edit app: App) {
     })
   })
 
-  if not app.dishes.is_empty() and ui.is_pressed(:char(' ')) { app.toggle_selected() }
+  if not app.notebook.dishes.is_empty() and ui.is_pressed(:char(' ')) { app.toggle_selected() }
+  if ui.is_pressed(:enter) { app.finish_menu() }
   if widgets.is_letter_pressed('q') { ui.quit() }
 }
 

@@ -13,3 +13,11 @@ test "Q quits, in either case" {
   cook.press(each("q", "Q"))
   expect cook.session.has_quit()
 }
+
+test "he can't go on with nothing ticked" {
+  var cook = Cook()
+  cook.press("\r")
+  expect cook.sees("Tick a dish first")
+  cook.press(" ")
+  expect not cook.sees("Tick a dish first")
+}

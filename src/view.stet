@@ -1,5 +1,26 @@
 // Shows the page that the form is on.
+import extra/term_ui as ui
+import extra/tui { Style }
 import ./app { App }
+import ./dinner { TimeOfDay }
+import ./kitchen_page
 import ./menu_page
 
-pub fn show(edit app: App) { menu_page.show(edit app) }
+pub fn show(edit app: App, now: TimeOfDay) {
+  ui.intercept_keys(_ => {
+    app.notice.clear()
+    false
+  })
+
+  ui.column(height: :fill, gap: 1, padding: (2, 1), () => {
+    show_page(edit app, now)
+    if not app.notice.is_empty() { ui.text(app.notice, style: Style { color: :yellow }) }
+  })
+}
+
+fn show_page(edit app: App, now: TimeOfDay) {
+  match app.page {
+    :menu => menu_page.show(edit app)
+    :kitchen => kitchen_page.show(edit app, now)
+  }
+}

@@ -4,7 +4,7 @@ import extra/tui { Run, Style }
 
 // Draws a page: its question, its body, and then the keys, each with what it does.
 pub fn page(question: Str, keys: [(Str, Str)], body: fn()) {
-  ui.column(height: :fill, gap: 1, padding: (2, 1), () => {
+  ui.column(height: :fill, gap: 1, () => {
     ui.text(question, style: Style { bold: true, color: :cyan })
 
     // Each page is a component of its own, so that it doesn't inherit another's scroll position.

@@ -13,6 +13,12 @@ pub fn clock(time: TimeOfDay) -> Text {
 
 pub fn minutes(count: Int) -> Text { count.with_noun("minute", "minutes") }
 
+pub fn hours_and_minutes(count: Int) -> Text {
+  if count < 60 { return minutes(count) }
+  hours = (count / 60).with_noun("hour", "hours")
+  if count % 60 == 0 { hours } else { "{hours} {minutes(count % 60)}" }
+}
+
 pub fn listed(names: [Text]) -> Text {
   last = names.last() else return ""
   if names.size == 1 { last } else { "{names[..names.size - 1].join(", ")} and {last}" }

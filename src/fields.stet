@@ -1,0 +1,146 @@
+// A page of questions, one to a row. The arrow keys change the selected answer, and so does typing.
+import extra/term_ui as ui
+import extra/tui { Style }
+import ./dinner { TimeOfDay }
+import ./words
+
+const label_width = 27
+const time_step = 5
+
+// "1230p" is the longest answer that's typed.
+const max_typed = 5
+
+pub data Cursor {
+  row: Size = 0,
+  // What has been typed on this row. It becomes the answer as soon as it makes sense.
+  typed: Text = "",
+  // Until it does, this says what's wanted, and he can't leave the row.
+  problem: Text? = none,
+}
+
+pub fn Cursor.select(edit self, row: Size) {
+  if row != @row and @problem is none { self = Cursor { row } }
+}
+
+// Has Enter go on to the next of `count` rows. Returns true if it's pressed on the last.
+pub fn Cursor.is_finished(edit self, count: Size) -> Bool {
+  if not ui.is_pressed(:enter) or @problem is not none { return false }
+  if @row == count - 1 { return true }
+  @select(@row + 1)
+  false
+}
+
+// Draws the rows, and below them the hint for the selected one. Returns the row to select.
+pub fn list(cursor: Cursor, count: Size, hint: Str, draw_row: fn(Size)) -> Size {
+  selected = ui.list("fields", count, cursor.row, takes_focus: false, item: draw_row)
+  if cursor.problem is some(problem) {
+    ui.text(problem, style: Style { color: :yellow })
+  } else {
+    ui.text(hint)
+  }
+
+  selected
+}
+
+pub fn row(cursor: Cursor, index: Size, label: Str, answer: Str) {
+  is_selected = index == cursor.row
+  shown = if is_selected and cursor.problem is not none { "{cursor.typed}_" } else { "{answer}" }
+  ui.row(() => {
+    ui.label(label, width: :fixed(label_width))
+    ui.label(if is_selected { "< {shown} >" } else { "  {shown}" }, width: :fill)
+  })
+}
+
+// Returns -1 for the left arrow, 1 for the right and otherwise 0.
+pub fn Cursor.arrow(edit self) -> Int {
+  direction = if ui.is_pressed(:left) { -1 } else if ui.is_pressed(:right) { 1 } else { 0 }
+  if direction != 0 { self = Cursor { row: @row } }
+  direction
+}
+
+// Returns true if a key has changed what's typed.
+fn Cursor.takes_typing(edit self, allowed: Str) -> Bool {
+  if ui.is_pressed(:backspace) {
+    _ = @typed.pop()
+    return true
+  }
+
+  for char in allowed.chars {
+    if ui.is_pressed(:char(char)) {
+      if @typed.size < max_typed { @typed.push_char(char.lower_ascii()) }
+      return true
+    }
+  }
+
+  false
+}
+
+// Returns the choice that the keys have moved to.
+pub fn Cursor.choose<T: Equal + Copy>(edit self, choices: [T], chosen: T) -> T {
+  at = choices.find(chosen) else panic("the answer is one of the choices")
+  choices[(at + @arrow()).floor_mod(choices.size)]
+}
+
+// Returns the number as the keys have changed it.
+pub fn Cursor.number(edit self, value: Int, low: Int, high: Int, step: Int = 1) -> Int {
+  if not @takes_typing("0123456789") { return (value + @arrow() * step).clamp(low, high) }
+
+  @problem = none
+  if @typed.to_int() is some(number) and low <= number <= high { return number }
+  if not @typed.is_empty() {
+    @problem = "Type a number from {low} to {high}. Backspace rubs out."
+  }
+
+  value
+}
+
+// Returns a new time, if the keys have given one.
+pub fn Cursor.time(edit self, time: TimeOfDay) -> TimeOfDay? {
+  if @takes_typing("0123456789apAP") {
+    typed = parse_time(@typed)
+    is_fine = typed is not none or @typed.is_empty()
+    @problem = if is_fine { none } else { "Type a time such as 630 or 1130a. Backspace rubs out." }
+    return typed
+  }
+
+  match @arrow() {
+    -1 => words.time_after(time, -1) / time_step * time_step
+    1 => words.time_after(time / time_step * time_step, time_step)
+    else => none
+  }
+}
+
+// Reads "6", "630", "1130a" or "1830". This is about dinner, so a time is pm unless it ends in "a"
+// or begins with 0.
+fn parse_time(typed: Str) -> TimeOfDay? {
+  digits = typed.strip_suffix("a") else typed.strip_suffix("p") else typed
+  number = try digits.parse_digits(10)
+  (hour, minute) = if digits.size <= 2 { (number, 0) } else { (number / 100, number % 100) }
+  if digits.size > 4 or minute >= 60 { return none }
+
+  has_suffix = digits.size < typed.size
+  if not has_suffix and (hour > 12 or digits.starts_with("0")) {
+    return TimeOfDay.of(hour * 60 + minute)
+  }
+
+  if not (1 <= hour <= 12) { return none }
+  TimeOfDay.of((hour % 12 + if typed.ends_with("a") { 0 } else { 12 }) * 60 + minute)
+}
+
+test "times are read as they'd be said" {
+  for (typed, meant) in [
+    ("6", "6:00 pm"),
+    ("630", "6:30 pm"),
+    ("630p", "6:30 pm"),
+    ("1130a", "11:30 am"),
+    ("12", "12:00 pm"),
+    ("12a", "12:00 am"),
+    ("1830", "6:30 pm"),
+    ("0630", "6:30 am"),
+    ("0", "12:00 am"),
+  ] {
+    expect parse_time(typed).map(words.clock) == "{meant}"
+  }
+
+  expect parse_time(each("", "a", "63", "660", "2400", "13a", "0p", "6a3", "6ap", "00630")) is none
+}

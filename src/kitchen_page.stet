@@ -1,0 +1,71 @@
+// The second page: when dinner is, and what he has to cook it with.
+import extra/term_ui as ui
+import ./app { App }
+import ./dinner { Pace, TimeOfDay, max_count }
+import ./fields
+import ./widgets
+import ./words
+
+table Field | label: Str                   | hint: Str {
+  mealtime  | "When is dinner?"            | "Type 630 for 6:30 pm, or 1130a for 11:30 am."
+  start     | "When can you start?"        | "Press N for now. To plan for another day, type a time."
+  burners   | "How many burners work?"     | "Count the ones on top of the stove."
+  pans      | "How many pans do you have?" | "Count saucepans and frying pans, but not oven trays."
+  pace      | "What's your pace today?"    | "There's no hurry. Cooking times are the same at any pace."
+}
+
+const keys: List<(Str, Str)> = [
+  ("↑↓", "move"),
+  ("←→", "change"),
+  ("Enter", "next"),
+  ("Esc", "back"),
+  ("Q", "quit"),
+]
+
+pub fn show(edit app: App, now: TimeOfDay) {
+  widgets.page("When is dinner, and what's in your kitchen?", keys, () => {
+    ui.text("You're making {words.listed(app.menu().map(dish => dish.name))}.")
+    cursor = app.cursor
+    selected = fields.list(cursor, Field.all.size, Field.all[cursor.row].hint, index => {
+      fields.row(cursor, index, Field.all[index].label, answer(app, Field.all[index], now))
+    })
+
+    app.cursor.select(selected)
+  })
+
+  change(edit app, Field.all[app.cursor.row], now)
+  _ = app.cursor.is_finished(Field.all.size)
+  if ui.is_pressed(:escape) { app.go_to(:menu) }
+  if widgets.is_letter_pressed('q') { ui.quit() }
+}
+
+fn answer(app: App, field: Field, now: TimeOfDay) -> Text {
+  match field {
+    :mealtime => words.clock(app.notebook.mealtime)
+    :start => {
+      time = if app.start is some(start) { words.clock(start) } else { "Now" }
+      "{time}, {words.hours_and_minutes(app.available(now))} before dinner"
+    }
+    :burners => "{app.notebook.kitchen.burners}"
+    :pans => "{app.notebook.kitchen.pans}"
+    :pace => app.notebook.kitchen.pace.label
+  }
+}
+
+fn change(edit app: App, field: Field, now: TimeOfDay) {
+  edit kitchen = app.notebook.kitchen
+  match field {
+    :mealtime => if app.cursor.time(app.notebook.mealtime) is some(time) {
+      app.notebook.mealtime = time
+    }
+    :start => {
+      if app.cursor.time(app.start else now) is some(time) { app.start = time }
+      if widgets.is_letter_pressed('n') {
+        (app.start, app.cursor) = (none, fields.Cursor { row: app.cursor.row })
+      }
+    }
+    :burners => kitchen.burners = app.cursor.number(kitchen.burners, 0, max_count)
+    :pans => kitchen.pans = app.cursor.number(kitchen.pans, 0, max_count)
+    :pace => kitchen.pace = app.cursor.choose(Pace.all, kitchen.pace)
+  }
+}
