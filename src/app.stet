@@ -1,12 +1,18 @@
 // The state of the form, and what the cook can do to it. There are no ports here, so the caller
 // says what time it is.
-import ./dinner { TimeOfDay }
+import ./advice { Offer, Offers }
+import ./clash { Clash }
+import ./dinner { Course, Dinner, TimeOfDay }
 import ./dishes { Dish, Minutes }
 import ./fields { Cursor }
 import ./notebook { Notebook }
+import ./plan { Plan }
 import ./words
 
-pub type Page = menu | kitchen
+pub type Page = menu | kitchen | shortcut(Clash, Offers) | stuck(Clash, Int?) | list(Plan)
+
+// One go at planning a dinner: when it began, and what he has said about shortcuts since.
+pub data Attempt { began: TimeOfDay = 0, agreed: List<Offer> = [], declined: List<Offer> = [] }
 
 pub data App {
   notebook: Notebook,
@@ -19,6 +25,7 @@ pub data App {
   selected_dish: Size = 0,
   // When he can start. It's none for now.
   start: TimeOfDay? = none,
+  attempt: Attempt = Attempt {},
 }
 
 pub fn App.go_to(edit self, take page: Page) {
@@ -44,4 +51,47 @@ pub fn App.finish_menu(edit self) {
 // A mealtime that's earlier in the day than the start is the next day's.
 pub fn App.available(self, now: TimeOfDay) -> Minutes {
   words.time_after(@notebook.mealtime, -(@start else now))
+}
+
+pub fn App.begin_planning(edit self, now: TimeOfDay) {
+  @attempt = Attempt { began: now }
+  @try_to_plan(now)
+}
+
+pub fn App.agree_to(edit self, offer: Offer, now: TimeOfDay) {
+  @attempt.agreed.push(offer)
+  @try_to_plan(now)
+}
+
+pub fn App.decline(edit self, offer: Offer, now: TimeOfDay) {
+  @attempt.declined.push(offer)
+  @try_to_plan(now)
+}
+
+pub fn App.move_dinner_to(edit self, mealtime: TimeOfDay, now: TimeOfDay) {
+  @notebook.mealtime = mealtime
+  @try_to_plan(now)
+}
+
+fn App.try_to_plan(edit self, now: TimeOfDay) {
+  if @available(now) > @available(@attempt.began) {
+    @notice = "The mealtime has gone by, so please choose another."
+    return @go_to(:kitchen)
+  }
+
+  asked = Dinner {
+    courses: @menu().map(dish => Course { dish }),
+    kitchen: @notebook.kitchen,
+    mealtime: @notebook.mealtime,
+    available: @available(now),
+  }
+
+  match advice.advise(advice.with_shortcuts(asked, @attempt.agreed), @attempt.declined) {
+    :ready(plan) => {
+      @notebook.last_plan = plan
+      @go_to(:list(plan))
+    }
+    :ask(clash, offers) => @go_to(:shortcut(clash, offers))
+    :stuck(clash, delay) => @go_to(:stuck(clash, delay))
+  }
 }

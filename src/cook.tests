@@ -30,6 +30,19 @@ pub fn Cook.press(edit self, keys: Str) {
   @look()
 }
 
+// On the first page, moves to the dish with this name.
+pub fn Cook.select(edit self, name: Str) {
+  row = @app.notebook.dishes.find_where(dish => dish.name == name) else panic("no {name}")
+  @press(up.repeat(@app.selected_dish) + down.repeat(row))
+}
+
+pub fn Cook.tick(edit self, names: [Str]) {
+  for name in names {
+    @select(name)
+    @press(" ")
+  }
+}
+
 // Ignores how the text is wrapped and lined up.
 pub fn Cook.sees(self, text: Str) -> Bool {
   @screen.replace("\u{a0}", " ").words().list().join(" ").contains(text)

@@ -34,7 +34,7 @@ pub fn show(edit app: App, now: TimeOfDay) {
   })
 
   change(edit app, Field.all[app.cursor.row], now)
-  _ = app.cursor.is_finished(Field.all.size)
+  if app.cursor.is_finished(Field.all.size) { app.begin_planning(now) }
   if ui.is_pressed(:escape) { app.go_to(:menu) }
   if widgets.is_letter_pressed('q') { ui.quit() }
 }

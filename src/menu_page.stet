@@ -4,10 +4,9 @@ import ./app { App }
 import ./dishes { Dish }
 import ./widgets
 
-const keys: List<(Str, Str)> = [("↑↓", "move"), ("Space", "tick"), ("Enter", "next"), ("Q", "quit")]
-
 pub fn show(edit app: App) {
-  widgets.page("What's for dinner?", keys, () => {
+  has_plan = app.notebook.last_plan is not none
+  widgets.page("What's for dinner?", keys(has_plan), () => {
     app.selected_dish = ui.list("dishes", app.notebook.dishes.size, app.selected_dish, index => {
       dish = app.notebook.dishes[index]
       ui.row(gap: 1, () => {
@@ -20,7 +19,17 @@ pub fn show(edit app: App) {
 
   if not app.notebook.dishes.is_empty() and ui.is_pressed(:char(' ')) { app.toggle_selected() }
   if ui.is_pressed(:enter) { app.finish_menu() }
+  if app.notebook.last_plan is some(plan) and widgets.is_letter_pressed('l') {
+    app.go_to(:list(plan))
+  }
+
   if widgets.is_letter_pressed('q') { ui.quit() }
+}
+
+fn keys(has_plan: Bool) -> List<(Str, Str)> {
+  var all: List<(Str, Str)> = [("↑↓", "move"), ("Space", "tick"), ("Enter", "next")]
+  if has_plan { all.push(("L", "last list")) }
+  all + [("Q", "quit")]
 }
 
 fn equipment(dish: Dish) -> Text {

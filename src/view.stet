@@ -2,8 +2,10 @@
 import extra/term_ui as ui
 import extra/tui { Style }
 import ./app { App }
+import ./clash_pages
 import ./dinner { TimeOfDay }
 import ./kitchen_page
+import ./list_page
 import ./menu_page
 
 pub fn show(edit app: App, now: TimeOfDay) {
@@ -22,5 +24,8 @@ fn show_page(edit app: App, now: TimeOfDay) {
   match app.page {
     :menu => menu_page.show(edit app)
     :kitchen => kitchen_page.show(edit app, now)
+    :shortcut(clash, offers) => clash_pages.ask(edit app, clash, offers, now)
+    :stuck(clash, delay) => clash_pages.explain(edit app, clash, delay, now)
+    :list(plan) => list_page.show(edit app, plan)
   }
 }

@@ -1,0 +1,65 @@
+// What he's shown if a dinner doesn't fit: a question about a shortcut, or else just the clash.
+import extra/term_ui as ui
+import extra/tui { Style }
+import ./advice { Offer, Offers }
+import ./app { App }
+import ./clash { Clash }
+import ./dinner { TimeOfDay }
+import ./widgets
+import ./words
+
+const question_keys: List<(Str, Str)> = [("Y", "yes"), ("N", "no"), ("Esc", "back"), ("Q", "quit")]
+const stuck_keys: List<(Str, Str)> = [("D", "change the dishes"), ("Esc", "back"), ("Q", "quit")]
+
+pub fn ask(edit app: App, clash: Clash, offers: Offers, now: TimeOfDay) {
+  widgets.page("It doesn't quite fit, but a shortcut would help.", question_keys, () => {
+    ui.text(clash.describe())
+    ui.text(question(app, offers[0]), style: Style { bold: true })
+    if offers.size > 1 {
+      ui.text("It would take {(offers.size - 1).with_noun("more shortcut", "more shortcuts")} too.")
+    }
+
+    ui.text("No cooking time is shortened.")
+  })
+
+  if widgets.is_letter_pressed('y') { app.agree_to(offers[0], now) }
+  if widgets.is_letter_pressed('n') { app.decline(offers[0], now) }
+  if ui.is_pressed(:escape) { app.go_to(:kitchen) }
+  if widgets.is_letter_pressed('q') { ui.quit() }
+}
+
+fn question(app: App, offer: Offer) -> Text {
+  dish = app.menu()[offer.course]
+  match offer.shortcut {
+    :quicker(job) => {
+      quicker = dish.jobs[job].quicker else panic("only a job's own shortcut is offered")
+      "{dish.name}: would you do it this way?\n"
+        + "    {quicker.title}\n"
+        + "instead of\n"
+        + "    {dish.jobs[job].usual.title}"
+    }
+    :keep_warm => "{dish.name}: would you finish this up to {words.minutes(dish.keeps_warm)} "
+      + "sooner, and keep it warm under foil or a lid?"
+  }
+}
+
+pub fn explain(edit app: App, clash: Clash, delay: Int?, now: TimeOfDay) {
+  later = delay.map(minutes => words.time_after(app.notebook.mealtime, minutes))
+  keys = if later is none { stuck_keys } else { [("Y", "eat later")] + stuck_keys }
+  widgets.page("I couldn't find a plan for this dinner.", keys, () => {
+    ui.text(clash.describe())
+    ui.text("I found no shortcut left that would be enough, and cooking times are never shortened.")
+    suggestion = if later is some(time) {
+      "It could be ready at {words.clock(time)}. Would you like to eat then?"
+    } else {
+      "You could swap or leave out a dish, or go back and check your answers."
+    }
+
+    ui.text(suggestion, style: Style { bold: true })
+  })
+
+  if later is some(time) and widgets.is_letter_pressed('y') { app.move_dinner_to(time, now) }
+  if widgets.is_letter_pressed('d') { app.go_to(:menu) }
+  if ui.is_pressed(:escape) or widgets.is_letter_pressed('n') { app.go_to(:kitchen) }
+  if widgets.is_letter_pressed('q') { ui.quit() }
+}

@@ -1,0 +1,27 @@
+// The timed list. Its highlight is only there to keep his place.
+import extra/term_ui as ui
+import extra/tui { Style }
+import ./app { App }
+import ./plan { Plan }
+import ./timed_list
+import ./widgets
+
+const keys: List<(Str, Str)> = [("↑↓", "keep your place"), ("Esc", "dishes"), ("Q", "quit")]
+
+pub fn show(edit app: App, plan: Plan) {
+  lines = timed_list.lines(plan)
+  widgets.page(timed_list.heading(plan), keys, () => {
+    app.cursor.row = ui.list("lines", lines.size, app.cursor.row, index => {
+      line = lines[index]
+      ui.row(gap: 2, () => {
+        style = Style { bold: line.kind is :hands_on | :dinner }
+        ui.label(timed_list.clock(plan, line.at), align: :right, width: :fixed(8))
+        ui.label(line.kind.label, style: style, width: :fixed(4))
+        ui.text(line.text, style: style, width: :fill)
+      })
+    })
+  })
+
+  if ui.is_pressed(:escape) { app.go_to(:menu) }
+  if widgets.is_letter_pressed('q') { ui.quit() }
+}
