@@ -20,6 +20,8 @@ pub data App {
   cursor: Cursor = Cursor {},
   // This is shown until the next key.
   notice: Text = "",
+  // This is shown until a save succeeds.
+  save_problem: Text? = none,
   // The names of the dishes that are for dinner.
   ticked: Set<Text> = Set(),
   selected_dish: Size = 0,

@@ -1,39 +1,104 @@
-// These tests run the real main on a fake terminal. Time is simulated, so waiting takes no time.
-import sockets { FakeSignals }
-import system { FakeDisk, FakeEnv, FakeLog, FakeStdin, FakeStdout }
-import unix { FakeTerminal }
-
-with Env = FakeEnv.new(),
-  Fs, Disk, FileInfo, FileControl = FakeDisk.new(),
-  Log = FakeLog.new(),
-  Signals = FakeSignals.new(),
-  Stdin = FakeStdin { input: [], stays_open: true },
-  Stdout, Console = FakeStdout.new(),
-  Terminal = FakeTerminal.new()
-
-test "q quits, and the terminal is put back" {
-  // If the q were lost, the program would rightly keep running.
-  run_as_written()
-  Stdin.after(1s, " ")
-  Stdin.after(2s, "q")
-  expect main() == 0 and Terminal.mode is :normal
-  expect Stdout.out.contains("for dinner?")
+// These tests run the real main on a simulated machine, where waiting takes no time.
+import extra/tui
+import server/scenarios {
+  CommandResult, HostProcess, becomes_true, read_file, run_command, start_command, write_file,
 }
 
-test "Ctrl-C isn't a success" {
-  run_as_written()
-  Stdin.after(1s, "\x03")
-  expect main() == 130
+// Ticks the first dish, and plans it from 3 pm for 7 pm.
+const plan_chicken = " \r7\r3\r\r\r\r"
+
+fn screen(form: HostProcess) -> Text {
+  var pane = tui.Pane.new(80, 24, 0)
+  _ = pane.push(form.terminal_output().bytes)
+  pane.frame(0).text()
 }
 
-test "the terminal is put back after SIGTERM" {
-  run_as_written()  // If the signal were lost, the program would rightly keep running.
-  Signals.after(1s, :term)
-  _ = main()
-  expect Terminal.mode is :normal and Signals.exit_signal == :term
+// Types the keys, and waits for the screen to show the text.
+fn press(form: HostProcess, keys: Str, expected: Str) {
+  form.type_text(keys)
+  expect becomes_true(2s, () => screen(form).contains(expected))
 }
 
-test "it says so if there's no terminal" {
-  Terminal.attached = false
-  expect main() == 1 and Log.lines.any(line => line.contains("can't use the terminal"))
+fn open_form() -> HostProcess {
+  form = start_command("--folder home", has_terminal: true)
+  press(form, "", "What's for dinner?")
+  form
+}
+
+fn printed_heading() -> Text { run_command("--folder home --print").stdout.cut('\n').0 }
+
+test "the list is printed when he quits from it, and is there the next time" with scenarios {
+  scenarios.run(main, autostart: false, () => {
+    expect run_command("--folder home --print")
+      == CommandResult { exit_code: 1, stderr: "dinner: no dinner has been planned yet\n" }
+
+    form = open_form()
+    form.type_text("{plan_chicken}q")
+    expect form.wait_for_exit(2s) == 0 and form.stdout().contains(" 6:17 pm  DO    Roast chicken")
+    expect printed_heading() == "Dinner at 7:00 pm: Roast chicken thighs"
+    press(open_form(), " \r", "7:00 pm")
+  })
+}
+
+test "his work is kept however the form is stopped" with scenarios {
+  scenarios.run(main, autostart: false, () => {
+    form = open_form()
+    press(form, plan_chicken, "Dinner at 7:00 pm")
+    match each("Ctrl-C", "SIGTERM", "SIGHUP", "power") {
+      "Ctrl-C" => form.type_text("\x03")
+      "SIGTERM" => form.signal(:term)
+      "SIGHUP" => form.signal(:hup)
+      else => {
+        scenarios.wait(1s)
+        scenarios.power_loss()
+      }
+    }
+
+    expect form.wait_for_exit(6s) != 0
+    expect printed_heading() == "Dinner at 7:00 pm: Roast chicken thighs"
+  })
+}
+
+test "a second copy of the form is turned away, but the list can still be printed" with scenarios {
+  scenarios.run(main, autostart: false, () => {
+    first = open_form()
+    second = start_command("--folder home", has_terminal: true)
+    press(first, plan_chicken, "Dinner at 7:00 pm")
+    expect second.wait_for_exit(2s) == 1 and screen(second).contains("already open")
+    scenarios.wait(1s)
+    expect printed_heading() == "Dinner at 7:00 pm: Roast chicken thighs"
+  })
+}
+
+test "a full disk is reported, and the save is tried again" with scenarios {
+  scenarios.run(main, autostart: false, () => {
+    form = open_form()
+    scenarios.set_disk_fault(:full)
+    press(form, plan_chicken, "Not saved yet")
+    scenarios.set_disk_fault(:ok)
+    expect becomes_true(2s, () => not screen(form).contains("Not saved yet"))
+    expect printed_heading() == "Dinner at 7:00 pm: Roast chicken thighs"
+
+    scenarios.set_disk_fault(:full)
+    form.type_text("\x1b\r8q")
+    expect form.wait_for_exit(2s) == 1 and form.terminal_output().contains("couldn't be saved")
+    scenarios.set_disk_fault(:ok)
+    expect printed_heading() == "Dinner at 7:00 pm: Roast chicken thighs"
+  })
+}
+
+test "a file that isn't a notebook is left alone" with scenarios {
+  scenarios.run(main, autostart: false, () => {
+    write_file("home/notebook.json", "shopping list")
+    form = start_command("--folder home", has_terminal: true)
+    expect form.wait_for_exit(2s) == 1 and form.terminal_output().contains("left as it is")
+    expect read_file("home/notebook.json") == "shopping list"
+  })
+}
+
+test "it says so if there's no terminal" with scenarios {
+  scenarios.run(main, autostart: false, () => {
+    result = run_command("--folder home")
+    expect result.exit_code == 1 and result.stderr.contains("can't use the terminal")
+  })
 }

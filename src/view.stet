@@ -17,6 +17,7 @@ pub fn show(edit app: App, now: TimeOfDay) {
   ui.column(height: :fill, gap: 1, padding: (2, 1), () => {
     show_page(edit app, now)
     if not app.notice.is_empty() { ui.text(app.notice, style: Style { color: :yellow }) }
+    if app.save_problem is some(problem) { ui.text(problem, style: Style { color: :red }) }
   })
 }
 

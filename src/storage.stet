@@ -1,0 +1,64 @@
+// Keeps the notebook in a file.
+import io
+import json { Json }
+import settings
+import unicode
+import ./dinner { Dinner, Kitchen, TimeOfDay }
+import ./dishes { Dish }
+import ./notebook { Notebook }
+import ./plan { Plan, Slot }
+
+data Saved { dishes: List<Dish>, kitchen: Kitchen, mealtime: TimeOfDay, last_plan: SavedPlan? }
+Saved is Json { is_saved = true }
+
+// The file may have been edited by hand, so a plan is checked again when it's read.
+data SavedPlan { dinner: Dinner, slots: List<Slot> }
+
+pub data Damaged { reason: LogLine }
+
+pub Damaged is Shown {
+  fn text(self) -> LogLine { @reason }
+}
+
+pub fn usual_folder() -> Path {
+  settings.path("XDG_DATA_HOME/dinner")
+    else settings.path("HOME/.local/share/dinner")
+    else fail settings.invalid("HOME", "it isn't set")
+}
+
+pub fn file_in(folder: Path) -> Path { "{folder}/notebook.json" }
+
+// Only a missing file gives a new notebook, since the next save would erase a damaged one.
+pub fn load(folder: Path) -> Notebook {
+  bytes = io.read(file_in(folder)) catch io.Error { reason: :missing, .. } { return Notebook() }
+  decode(bytes)
+}
+
+pub fn save(folder: Path, notebook: Notebook) { io.save(file_in(folder), encode(notebook)) }
+
+fn encode(notebook: Notebook) -> Text {
+  json.pretty(json.encode(Saved {
+    dishes: notebook.dishes,
+    kitchen: notebook.kitchen,
+    mealtime: notebook.mealtime,
+    last_plan: notebook.last_plan.map(plan => SavedPlan { dinner: plan.dinner, slots: plan.slots }),
+  }))
+}
+
+fn decode(bytes: [u8]) -> Notebook {
+  saved = json.decode_saved<Saved>(bytes) catch e { fail Damaged { reason: "{e}" } }
+  var names = Set<Text>()
+  for dish in saved.dishes {
+    if not names.add(unicode.name_key(dish.name)) {
+      fail Damaged { reason: "two dishes are called {dish.name}" }
+    }
+  }
+
+  var notebook = Notebook { dishes: saved.dishes, kitchen: saved.kitchen, mealtime: saved.mealtime }
+  if saved.last_plan is some(plan) {
+    notebook.last_plan = Plan.checked(plan.dinner, plan.slots)
+      else fail Damaged { reason: "its last_plan breaks a rule" }
+  }
+
+  notebook
+}
