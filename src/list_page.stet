@@ -13,7 +13,7 @@ pub fn show(edit app: App, plan: Plan) {
   widgets.page(timed_list.heading(plan), keys, () => {
     app.cursor.row = ui.list("lines", lines.size, app.cursor.row, index => {
       line = lines[index]
-      ui.row(gap: 2, () => {
+      ui.row(gap: 2, padding: (1, 0), () => {
         style = Style { bold: line.kind is :hands_on | :dinner }
         ui.label(timed_list.clock(plan, line.at), align: :right, width: :fixed(8))
         ui.label(line.kind.label, style: style, width: :fixed(4))

@@ -1,10 +1,17 @@
 // A plan as the plain list that he cooks from.
+import unicode
+import unicode/wrapping
 import ./dishes { Fahrenheit, describe_temperature }
 import ./plan { Offset, Plan, Slot }
 import ./words
 
 // A shorter pause between hands-on jobs isn't worth a line.
 const shortest_pause = 5
+
+const page_width = 79
+
+// This keeps a number on the same row as its unit.
+const no_break_space = "\u{a0}"
 
 pub table Kind | label: Str {
   hands_on     | "DO"
@@ -60,7 +67,8 @@ fn add_pause(edit found: List<Line>, plan: Plan, from: Offset?, to: Offset) {
 
 fn describe_job(plan: Plan, slot: Slot, job: Size) -> Text {
   course = plan.dinner.courses[slot.course]
-  var text = "{course.dish.name}: {course.way(job).title} ({slot.end - slot.start} min)"
+  length = "{slot.end - slot.start}{no_break_space}min"
+  var text = "{course.dish.name}: {course.way(job).title} ({length})"
   if job == course.dish.jobs.size - 1 and -slot.end > course.dish.jobs[job].may_wait {
     text.add(", then cover it and keep it warm")
   }
@@ -75,10 +83,18 @@ fn last_words(plan: Plan) -> Text {
 
 // Returns the whole list, to be printed.
 pub fn to_text(plan: Plan) -> Text {
-  var text = "{heading(plan)}\n\n"
+  var text = "{wrapped("", heading(plan))}\n"
   for line in lines(plan) {
-    text.add("{clock(plan, line.at).pad_start(8)}  {line.kind.label.pad_end(4)}  {line.text}\n")
+    margin = "{clock(plan, line.at).pad_start(8)}  {line.kind.label.pad_end(4)}  "
+    text.add(wrapped(margin, line.text))
   }
 
   text
+}
+
+// Later rows are indented to clear the margin.
+fn wrapped(margin: Str, text: Str) -> Text {
+  width = F64(page_width - margin.size)
+  rows = wrapping.at_spaces(text, width, part => F64(unicode.display_width(part)))
+  "{margin}{rows.join("\n{" ".repeat(margin.size)}")}\n".replace(no_break_space, " ")
 }

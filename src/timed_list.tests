@@ -11,7 +11,8 @@ test "the list gives each job its time, and tells hands-on jobs from waiting" {
 
      5:27 pm  DO    Set the oven to 375°F (190°C)
      5:28 pm  free  Your hands are free until 5:39 pm
-     5:39 pm  DO    Baked salmon: Lay the salmon on foil, with butter and lemon (4 min)
+     5:39 pm  DO    Baked salmon: Lay the salmon on foil, with butter and lemon
+                    (4 min)
      5:43 pm  DO    Baked salmon: Put the salmon in the oven (1 min)
      5:44 pm  wait  Baked salmon: The salmon bakes (15 min)
      5:44 pm  free  Your hands are free until 5:51 pm
@@ -46,7 +47,7 @@ test "the list says which shortcuts to take" {
   dinner.courses[0].shortcuts = [:keep_warm]
   dinner.courses[2].shortcuts = [:quicker(0)]
   text = list_for(dinner)
-  expect text.contains("Take the potatoes out (1 min), then cover it and keep it warm")
+  expect text.words().list().join(" ").contains("out (1 min), then cover it and keep it warm")
   expect text.contains("Green salad: Use a bag of washed salad (1 min)")
 }
 
