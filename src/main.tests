@@ -40,21 +40,28 @@ test "the list is printed when he quits from it, and is there the next time" wit
   })
 }
 
-test "his work is kept however the form is stopped" with scenarios {
+test "Ctrl-C and signals keep his work, and put the terminal back" with scenarios {
   scenarios.run(main, autostart: false, () => {
     form = open_form()
     press(form, plan_chicken, "Dinner at 7:00 pm")
-    match each("Ctrl-C", "SIGTERM", "SIGHUP", "power") {
-      "Ctrl-C" => form.type_text("\x03")
-      "SIGTERM" => form.signal(:term)
-      "SIGHUP" => form.signal(:hup)
-      else => {
-        scenarios.wait(1s)
-        scenarios.power_loss()
-      }
+    status = each(130, 143, 129)
+    match status {
+      130 => form.type_text("\x03")
+      143 => form.signal(:term)
+      else => form.signal(:hup)
     }
 
-    expect form.wait_for_exit(6s) != 0
+    leave_full_screen = "\x1b[?1049l"
+    expect form.wait_for_exit(6s) == status and form.terminal_output().contains(leave_full_screen)
+    expect printed_heading() == "Dinner at 7:00 pm: Roast chicken thighs"
+  })
+}
+
+test "his work is there after a power cut" with scenarios {
+  scenarios.run(main, autostart: false, () => {
+    press(open_form(), plan_chicken, "Dinner at 7:00 pm")
+    scenarios.wait(1s)
+    scenarios.power_loss()
     expect printed_heading() == "Dinner at 7:00 pm: Roast chicken thighs"
   })
 }
