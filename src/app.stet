@@ -9,7 +9,13 @@ import ./notebook { Notebook }
 import ./plan { Plan }
 import ./words
 
-pub type Page = menu | kitchen | shortcut(Clash, Offers) | stuck(Clash, Int?) | list(Plan)
+pub type Page =
+  | menu
+  | kitchen
+  | shortcut(Clash, Offers)
+  | stuck(Clash, Int?)
+  | list(Plan)
+  | review(Plan)
 
 // One go at planning a dinner: when it began, and what he has said about shortcuts since.
 pub data Attempt { began: TimeOfDay = 0, agreed: List<Offer> = [], declined: List<Offer> = [] }

@@ -43,12 +43,16 @@ pub fn list(cursor: Cursor, count: Size, hint: Str, draw_row: fn(Size)) -> Size 
 }
 
 pub fn row(cursor: Cursor, index: Size, label: Str, answer: Str) {
-  is_selected = index == cursor.row
-  shown = if is_selected and cursor.problem is not none { "{cursor.typed}_" } else { "{answer}" }
   ui.row(() => {
     ui.label(label, width: :fixed(label_width))
-    ui.label(if is_selected { "< {shown} >" } else { "  {shown}" }, width: :fill)
+    ui.label(marked(cursor, index, answer), width: :fill)
   })
+}
+
+// Returns the answer on this row as it's shown, with arrows if it's selected.
+pub fn marked(cursor: Cursor, index: Size, answer: Str) -> Text {
+  if index != cursor.row { return "  {answer}" }
+  if cursor.problem is none { "< {answer} >" } else { "< {cursor.typed}_ >" }
 }
 
 // Returns -1 for the left arrow, 1 for the right and otherwise 0.

@@ -6,7 +6,12 @@ import ./plan { Plan }
 import ./timed_list
 import ./widgets
 
-const keys: List<(Str, Str)> = [("↑↓", "keep your place"), ("Esc", "dishes"), ("Q", "quit")]
+const keys: List<(Str, Str)> = [
+  ("↑↓", "keep your place"),
+  ("R", "record what took longer"),
+  ("Esc", "dishes"),
+  ("Q", "quit"),
+]
 
 pub fn show(edit app: App, plan: Plan) {
   lines = timed_list.lines(plan)
@@ -22,6 +27,7 @@ pub fn show(edit app: App, plan: Plan) {
     })
   })
 
+  if widgets.is_letter_pressed('r') { app.go_to(:review(plan)) }
   if ui.is_pressed(:escape) { app.go_to(:menu) }
   if widgets.is_letter_pressed('q') { ui.quit() }
 }

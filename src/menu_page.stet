@@ -19,8 +19,9 @@ pub fn show(edit app: App) {
 
   if not app.notebook.dishes.is_empty() and ui.is_pressed(:char(' ')) { app.toggle_selected() }
   if ui.is_pressed(:enter) { app.finish_menu() }
-  if app.notebook.last_plan is some(plan) and widgets.is_letter_pressed('l') {
-    app.go_to(:list(plan))
+  if app.notebook.last_plan is some(plan) {
+    if widgets.is_letter_pressed('l') { return app.go_to(:list(plan)) }
+    if widgets.is_letter_pressed('r') { return app.go_to(:review(plan)) }
   }
 
   if widgets.is_letter_pressed('q') { ui.quit() }
@@ -28,7 +29,10 @@ pub fn show(edit app: App) {
 
 fn keys(has_plan: Bool) -> List<(Str, Str)> {
   var all: List<(Str, Str)> = [("↑↓", "move"), ("Space", "tick"), ("Enter", "next")]
-  if has_plan { all.push(("L", "last list")) }
+  if has_plan {
+    all += [("L", "last list"), ("R", "record what took longer")]
+  }
+
   all + [("Q", "quit")]
 }
 

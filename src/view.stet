@@ -7,6 +7,7 @@ import ./dinner { TimeOfDay }
 import ./kitchen_page
 import ./list_page
 import ./menu_page
+import ./review_page
 
 pub fn show(edit app: App, now: TimeOfDay) {
   ui.intercept_keys(_ => {
@@ -28,5 +29,6 @@ fn show_page(edit app: App, now: TimeOfDay) {
     :shortcut(clash, offers) => clash_pages.ask(edit app, clash, offers, now)
     :stuck(clash, delay) => clash_pages.explain(edit app, clash, delay, now)
     :list(plan) => list_page.show(edit app, plan)
+    :review(plan) => review_page.show(edit app, plan)
   }
 }

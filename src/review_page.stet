@@ -1,0 +1,44 @@
+// After dinner: which jobs took longer.
+import extra/term_ui as ui
+import ./app { App }
+import ./fields
+import ./plan { Plan }
+import ./review { Entry }
+import ./widgets
+
+const keys: List<(Str, Str)> = [
+  ("↑↓", "move"),
+  ("→", "a minute longer"),
+  ("←", "a minute less"),
+  ("Esc", "done"),
+  ("Q", "quit"),
+]
+
+const hint = "Next time, the list will allow what you put here. You can type the minutes too."
+
+pub fn show(edit app: App, plan: Plan) {
+  entries = review.entries(plan, app.notebook.dishes)
+  widgets.page("Which jobs took longer?", keys, () => {
+    selected = fields.list(app.cursor, entries.size, hint, index => ui.row(gap: 2, () => {
+      entry = entries[index]
+      ui.text(entry.title, width: :fill)
+      ui.label("planned {entry.planned}", width: :fixed(12))
+      ui.label(fields.marked(app.cursor, index, outcome(app, entry)), width: :fixed(16))
+    }))
+
+    app.cursor.select(selected)
+  })
+
+  if entries.get(app.cursor.row) is some(entry) and entry.took(app.notebook.dishes) is some(took) {
+    changed = app.cursor.number(took, entry.least, entry.most())
+    if changed != took { entry.record(edit app.notebook.dishes, changed) }
+  }
+
+  if app.cursor.is_finished(entries.size) or ui.is_pressed(:escape) { app.go_to(:menu) }
+  if widgets.is_letter_pressed('q') { ui.quit() }
+}
+
+fn outcome(app: App, entry: Entry) -> Text {
+  took = entry.took(app.notebook.dishes) else return "since edited"
+  if took == entry.planned { "as planned" } else { "took {took}" }
+}

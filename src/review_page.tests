@@ -1,0 +1,26 @@
+import ./cook { Cook, escape, left, right }
+
+fn after_peas() -> Cook {
+  var cook = Cook()
+  cook.tick(["Peas"])
+  cook.press("\r\r\r\r\r\rr")
+  cook
+}
+
+test "what took longer is allowed for in the next list" {
+  var cook = after_peas()
+  cook.press("{right}{right}\r10")
+  expect cook.sees("planned 1 took 3") and cook.sees("planned 6 < took 10 >")
+  cook.press("{escape}\r\r\r\r\r\r")
+  expect cook.sees("5:46 pm DO Peas: Put the frozen peas on in a little water (3 min)")
+  expect cook.sees("5:49 pm wait Peas: The peas come to a boil and cook (10 min)")
+}
+
+test "a cooking time can't be recorded as shorter than it's written" {
+  var cook = after_peas()
+  cook.press("\r{left}{left}3")
+  expect cook.sees("Type a number from 6")
+  cook.press("{escape}r")
+  expect cook.sees("planned 6 as planned")
+    and cook.app.notebook.dishes == Cook().app.notebook.dishes
+}
