@@ -1,9 +1,11 @@
 // The state of the form, and what the cook can do to it. There are no ports here, so the caller
 // says what time it is.
+import unicode
 import ./advice { Offer, Offers }
 import ./clash { Clash }
 import ./dinner { Course, Dinner, TimeOfDay }
 import ./dishes { Dish, Minutes }
+import ./drafts { Draft }
 import ./fields { Cursor }
 import ./notebook { Notebook }
 import ./plan { Plan }
@@ -16,6 +18,9 @@ pub type Page =
   | stuck(Clash, Int?)
   | list(Plan)
   | review(Plan)
+  | dish(Draft)
+  | keep_changes(Draft)
+  | remove_dish
 
 // One go at planning a dinner: when it began, and what he has said about shortcuts since.
 pub data Attempt { began: TimeOfDay = 0, agreed: List<Offer> = [], declined: List<Offer> = [] }
@@ -44,6 +49,33 @@ pub fn App.go_to(edit self, take page: Page) {
 pub fn App.toggle_selected(edit self) {
   name = @notebook.dishes[@selected_dish].name
   if @ticked.has(name) { _ = @ticked.swap_remove(name) } else { @ticked.add(name) }
+}
+
+pub fn App.edit_selected(edit self) {
+  @go_to(:dish(Draft { position: @selected_dish, dish: @notebook.dishes[@selected_dish] }))
+}
+
+pub fn App.leave_editor(edit self, take draft: Draft) {
+  is_unchanged = draft.position is some(at) and @notebook.dishes[at] == draft.dish
+  @go_to(if is_unchanged { :menu } else { :keep_changes(draft) })
+}
+
+pub fn App.keep(edit self, draft: Draft) {
+  old_name = draft.position.map(at => @notebook.dishes[at].name)
+  name: Text = unicode.trim(draft.dish.name)
+  @selected_dish = @notebook.put_dish(draft.position, Dish { ..draft.dish, name }) catch refusal {
+    @notice = refusal.message
+    return @go_to(:dish(draft))
+  }
+
+  if old_name is some(was) and @ticked.swap_remove(was) { @ticked.add(name) }
+  @go_to(:menu)
+}
+
+pub fn App.remove_selected(edit self) {
+  _ = @ticked.swap_remove(@notebook.dishes[@selected_dish].name)
+  @notebook.dishes.remove(@selected_dish)
+  @go_to(:menu)
 }
 
 pub fn App.menu(self) -> List<Dish> { @notebook.dishes.filter(dish => @ticked.has(dish.name)) }

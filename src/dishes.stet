@@ -3,9 +3,12 @@
 // The list gives times of day, so nothing on it can last longer than this.
 pub const minutes_in_day = 24 * 60
 
+pub const min_degrees = 100
+pub const max_degrees = 600
+
 pub type Minutes = Int where 0 <= it <= minutes_in_day
 pub type JobMinutes = Int where 1 <= it <= minutes_in_day
-pub type Fahrenheit = Int where 100 <= it <= 600
+pub type Fahrenheit = Int where min_degrees <= it <= max_degrees
 
 pub table Effort | label: Str {
   hands_on       | "Hands-on"

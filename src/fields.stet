@@ -24,10 +24,21 @@ pub fn Cursor.select(edit self, row: Size) {
 
 // Has Enter go on to the next of `count` rows. Returns true if it's pressed on the last.
 pub fn Cursor.is_finished(edit self, count: Size) -> Bool {
-  if not ui.is_pressed(:enter) or @problem is not none { return false }
+  if not is_enter_pressed() or @problem is not none { return false }
   if @row == count - 1 { return true }
   @select(@row + 1)
   false
+}
+
+// A text input would take Enter for itself, so this gets to it first.
+fn is_enter_pressed() -> Bool {
+  var is_pressed = false
+  ui.intercept_keys(event => {
+    is_pressed = event is :key(:enter, :plain)
+    is_pressed
+  })
+
+  is_pressed
 }
 
 // Draws the rows, and below them the hint for the selected one. Returns the row to select.
@@ -46,6 +57,14 @@ pub fn row(cursor: Cursor, index: Size, label: Str, answer: Str) {
   ui.row(() => {
     ui.label(label, width: :fixed(label_width))
     ui.label(marked(cursor, index, answer), width: :fill)
+  })
+}
+
+pub fn text_row(cursor: Cursor, index: Size, label: Str, edit answer: Text) {
+  if index != cursor.row { return row(cursor, index, label, answer) }
+  ui.row(gap: 2, () => {
+    ui.label(label, width: :fixed(label_width))
+    _ = ui.text_input(label, edit answer)
   })
 }
 

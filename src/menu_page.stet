@@ -17,7 +17,12 @@ pub fn show(edit app: App) {
     })
   })
 
-  if not app.notebook.dishes.is_empty() and ui.is_pressed(:char(' ')) { app.toggle_selected() }
+  if not app.notebook.dishes.is_empty() {
+    if ui.is_pressed(:char(' ')) { app.toggle_selected() }
+    if widgets.is_letter_pressed('e') { app.edit_selected() }
+    if widgets.is_letter_pressed('x') { app.go_to(:remove_dish) }
+  }
+
   if ui.is_pressed(:enter) { app.finish_menu() }
   if app.notebook.last_plan is some(plan) {
     if widgets.is_letter_pressed('l') { return app.go_to(:list(plan)) }
@@ -28,7 +33,13 @@ pub fn show(edit app: App) {
 }
 
 fn keys(has_plan: Bool) -> List<(Str, Str)> {
-  var all: List<(Str, Str)> = [("↑↓", "move"), ("Space", "tick"), ("Enter", "next")]
+  var all: List<(Str, Str)> = [
+    ("↑↓", "move"),
+    ("Space", "tick"),
+    ("Enter", "next"),
+    ("E", "edit"),
+    ("X", "remove"),
+  ]
   if has_plan {
     all += [("L", "last list"), ("R", "record what took longer")]
   }

@@ -4,6 +4,7 @@ import extra/tui { Style }
 import ./app { App }
 import ./clash_pages
 import ./dinner { TimeOfDay }
+import ./dish_page
 import ./kitchen_page
 import ./list_page
 import ./menu_page
@@ -30,5 +31,8 @@ fn show_page(edit app: App, now: TimeOfDay) {
     :stuck(clash, delay) => clash_pages.explain(edit app, clash, delay, now)
     :list(plan) => list_page.show(edit app, plan)
     :review(plan) => review_page.show(edit app, plan)
+    :dish(draft) => dish_page.show(edit app, draft)
+    :keep_changes(draft) => dish_page.ask_to_keep(edit app, draft)
+    :remove_dish => dish_page.ask_to_remove(edit app)
   }
 }

@@ -1,0 +1,117 @@
+// Editing a dish: a few questions about it, and then its jobs.
+import extra/term_ui as ui
+import ./app { App }
+import ./dishes { Dish, Job, describe_temperature, max_degrees, min_degrees, minutes_in_day }
+import ./drafts { Draft }
+import ./fields { Cursor }
+import ./widgets
+import ./words
+
+type Row = name | degrees | keeps_warm | job(Size)
+
+const first_rows: List<Row> = [:name, :degrees, :keeps_warm]
+const degrees_step = 25
+
+const field_keys: List<(Str, Str)> = [
+  ("↑↓", "move"),
+  ("←→", "change"),
+  ("Enter", "next"),
+  ("Esc", "done"),
+]
+
+const job_keys: List<(Str, Str)> = [
+  ("↑↓", "move"),
+  ("U", "sooner"),
+  ("D", "later"),
+  ("X", "remove"),
+  ("Esc", "done"),
+]
+
+table hint(row: Row) -> Str {
+  :name       => "Type what you call it."
+  :degrees    => "This only matters if one of its jobs is in the oven."
+  :keeps_warm => "If it's needed, you'll be asked about finishing it this much sooner."
+  :job(_)     => "The jobs are done in this order."
+}
+
+pub fn show(edit app: App, take draft: Draft) {
+  rows = first_rows + List.filled_by(draft.dish.jobs.size, job => Row.job(job))
+  row = rows[app.cursor.row]
+  widgets.page(
+    "Tell me about this dish.",
+    if row is :job(_) { job_keys } else { field_keys },
+    () => {
+      selected = fields.list(app.cursor, rows.size, hint(row), index => {
+        draw_row(app.cursor, index, rows[index], edit draft.dish)
+      })
+
+      app.cursor.select(selected)
+    },
+  )
+
+  change(edit app.cursor, row, edit draft.dish)
+  _ = app.cursor.is_finished(first_rows.size + draft.dish.jobs.size)
+  if ui.is_pressed(:escape) { return app.leave_editor(draft) }
+  app.page = :dish(draft)
+}
+
+fn draw_row(cursor: Cursor, index: Size, row: Row, edit dish: Dish) {
+  match row {
+    :name => fields.text_row(cursor, index, "Name", edit dish.name)
+    :degrees => fields.row(cursor, index, "Oven temperature", describe_temperature(dish.degrees))
+    :keeps_warm =>
+      fields.row(cursor, index, "It can be kept warm for", words.minutes(dish.keeps_warm))
+    :job(job) => job_row(job, dish.jobs[job])
+  }
+}
+
+fn job_row(position: Size, job: Job) {
+  ui.row(gap: 1, () => {
+    ui.label("{position + 1}.", align: :right, width: :fixed(3))
+    ui.text(job.usual.title, width: :fill)
+    ui.label("{job.usual.minutes} min", align: :right, width: :fixed(8))
+    ui.label(job.effort.label.lower_ascii(), width: :fixed(13))
+  })
+}
+
+fn change(edit cursor: Cursor, row: Row, edit dish: Dish) {
+  match row {
+    :name => {}
+    :degrees => dish.degrees = cursor.number(dish.degrees, min_degrees, max_degrees, degrees_step)
+    :keeps_warm => dish.keeps_warm = cursor.number(dish.keeps_warm, 0, minutes_in_day)
+    :job(job) => arrange(edit cursor, job, edit dish.jobs)
+  }
+}
+
+// The cursor follows a job that's moved.
+fn arrange(edit cursor: Cursor, job: Size, edit jobs: List<Job>) {
+  if job > 0 and widgets.is_letter_pressed('u') {
+    jobs.swap(job, job - 1)
+    cursor.select(first_rows.size + job - 1)
+  } else if job + 1 < jobs.size and widgets.is_letter_pressed('d') {
+    jobs.swap(job, job + 1)
+    cursor.select(first_rows.size + job + 1)
+  } else if widgets.is_letter_pressed('x') {
+    jobs.remove(job)
+    cursor.select(min(cursor.row, first_rows.size + jobs.size - 1))
+  }
+}
+
+pub fn ask_to_keep(edit app: App, draft: Draft) {
+  keys = [("Y", "keep them"), ("N", "throw them away"), ("Esc", "go on editing")]
+  widgets.page("Would you like to keep your changes?", keys, () => ui.text(draft.dish.name))
+
+  if widgets.is_letter_pressed('y') { app.keep(draft) }
+  if widgets.is_letter_pressed('n') { app.go_to(:menu) }
+  if ui.is_pressed(:escape) { app.go_to(:dish(draft)) }
+}
+
+pub fn ask_to_remove(edit app: App) {
+  keys = [("Y", "remove it"), ("N", "keep it")]
+  widgets.page("Remove this dish from your collection for good?", keys, () => {
+    ui.text(app.notebook.dishes[app.selected_dish].name)
+  })
+
+  if widgets.is_letter_pressed('y') { app.remove_selected() }
+  if widgets.is_letter_pressed('n') or ui.is_pressed(:escape) { app.go_to(:menu) }
+}

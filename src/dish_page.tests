@@ -1,0 +1,55 @@
+import ./cook { Cook, down, escape, right }
+import ./first_dishes
+
+const erase_line = "\x15"
+
+fn editing(name: Str) -> Cook {
+  var cook = Cook()
+  cook.tick([name])
+  cook.press("e")
+  cook
+}
+
+test "a dish can be renamed, and stays ticked" {
+  var cook = editing("Baked salmon")
+  cook.press("{erase_line}Quick fish \r{right}\r25{escape}y")
+  expect cook.sees("[x] Quick fish the oven at 400°F") and cook.app.ticked.size == 1
+  expect cook.app.notebook.dishes[1]
+    == Dish { ..first_dishes.all[1], name: "Quick fish", degrees: 400, keeps_warm: 25 }
+}
+
+test "jobs can be moved and removed" {
+  var cook = editing("Green beans")
+  cook.press("\r\r\rudd{down.repeat(9)}dx{escape}y")
+  expect cook.app.menu()[0].jobs == [1, 2, 0, 3, 4].map(job => first_dishes.all[9].jobs[job])
+}
+
+test "changes can be thrown away, and he isn't asked if there are none" {
+  var cook = editing("Rice")
+  cook.press(each(escape, "s\r\r\rx{escape}n"))
+  expect cook.sees("What's for dinner?") and cook.app.notebook.dishes == first_dishes.all
+}
+
+test "a dish needs a name of its own and a job, and a refusal loses no typing" {
+  (keys, refusal) = each(
+    ("{erase_line} ", "Please give the dish a name."),
+    ("{erase_line}PEAS", "You already have a dish with that name."),
+    ("\r\r\rxxxx", "A dish needs at least one job."),
+  )
+  var cook = editing("Rice")
+  cook.press(keys)
+  before = cook.app.page
+  cook.press("{escape}y")
+  expect cook.sees(refusal) and cook.app.page == before
+  expect cook.app.notebook.dishes == first_dishes.all
+}
+
+test "a dish is removed only after a yes, and the collection can be emptied" {
+  var cook = Cook()
+  cook.press(" x\rn")
+  expect cook.app.notebook.dishes == first_dishes.all
+  cook.press("xy")
+  expect not cook.sees("chicken") and cook.app.ticked.is_empty()
+  cook.press("{down.repeat(20)}{"xy".repeat(20)} e\r")
+  expect cook.app.notebook.dishes.is_empty() and cook.sees("What's for dinner?")
+}
