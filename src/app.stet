@@ -5,7 +5,7 @@ import ./advice { Offer, Offers }
 import ./clash { Clash }
 import ./dinner { Course, Dinner, TimeOfDay }
 import ./dishes { Dish, Minutes }
-import ./drafts { Draft }
+import ./drafts { Draft, JobDraft }
 import ./fields { Cursor }
 import ./notebook { Notebook }
 import ./plan { Plan }
@@ -19,6 +19,7 @@ pub type Page =
   | list(Plan)
   | review(Plan)
   | dish(Draft)
+  | job(Draft, JobDraft)
   | keep_changes(Draft)
   | remove_dish
 
@@ -55,9 +56,21 @@ pub fn App.edit_selected(edit self) {
   @go_to(:dish(Draft { position: @selected_dish, dish: @notebook.dishes[@selected_dish] }))
 }
 
+// Goes back to the dish. After a new job, the cursor is on the row below it, ready for another.
+pub fn App.leave_job(edit self, take draft: Draft, edited: JobDraft) {
+  draft.close_job(edited) catch _ {
+    @notice = "Please say what the job is."
+    return @go_to(:job(draft, edited))
+  }
+
+  job = min(edited.position + if edited.is_new { 1 } else { 0 }, draft.dish.jobs.size)
+  @go_to(:dish(draft))
+  @cursor.select(drafts.first_job_row + job)
+}
+
 pub fn App.leave_editor(edit self, take draft: Draft) {
-  is_unchanged = draft.position is some(at) and @notebook.dishes[at] == draft.dish
-  @go_to(if is_unchanged { :menu } else { :keep_changes(draft) })
+  before = if draft.position is some(at) { @notebook.dishes[at] } else { drafts.new_dish.dish }
+  @go_to(if draft.dish == before { :menu } else { :keep_changes(draft) })
 }
 
 pub fn App.keep(edit self, draft: Draft) {

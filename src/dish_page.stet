@@ -2,12 +2,12 @@
 import extra/term_ui as ui
 import ./app { App }
 import ./dishes { Dish, Job, describe_temperature, max_degrees, min_degrees, minutes_in_day }
-import ./drafts { Draft }
+import ./drafts { Draft, JobDraft, first_job_row }
 import ./fields { Cursor }
 import ./widgets
 import ./words
 
-type Row = name | degrees | keeps_warm | job(Size)
+type Row = name | degrees | keeps_warm | job(Size) | add_job
 
 const first_rows: List<Row> = [:name, :degrees, :keeps_warm]
 const degrees_step = 25
@@ -21,38 +21,57 @@ const field_keys: List<(Str, Str)> = [
 
 const job_keys: List<(Str, Str)> = [
   ("↑↓", "move"),
+  ("Enter", "edit"),
+  ("I", "insert"),
   ("U", "sooner"),
   ("D", "later"),
   ("X", "remove"),
   ("Esc", "done"),
 ]
 
+const add_keys: List<(Str, Str)> = [("↑↓", "move"), ("Enter", "add a job"), ("Esc", "done")]
+
 table hint(row: Row) -> Str {
   :name       => "Type what you call it."
   :degrees    => "This only matters if one of its jobs is in the oven."
   :keeps_warm => "If it's needed, you'll be asked about finishing it this much sooner."
   :job(_)     => "The jobs are done in this order."
+  :add_job    => "Give each stretch of hands-on work, or of waiting, a job of its own."
+}
+
+fn keys(row: Row) -> List<(Str, Str)> {
+  match row {
+    :name | :degrees | :keeps_warm => field_keys
+    :job(_) => job_keys
+    :add_job => add_keys
+  }
 }
 
 pub fn show(edit app: App, take draft: Draft) {
-  rows = first_rows + List.filled_by(draft.dish.jobs.size, job => Row.job(job))
+  rows = first_rows + List.filled_by(draft.dish.jobs.size, job => Row.job(job)) + [Row.add_job]
   row = rows[app.cursor.row]
-  widgets.page(
-    "Tell me about this dish.",
-    if row is :job(_) { job_keys } else { field_keys },
-    () => {
-      selected = fields.list(app.cursor, rows.size, hint(row), index => {
-        draw_row(app.cursor, index, rows[index], edit draft.dish)
-      })
+  widgets.page("Tell me about this dish.", keys(row), () => {
+    selected = fields.list(app.cursor, rows.size, hint(row), index => {
+      draw_row(app.cursor, index, rows[index], edit draft.dish)
+    })
 
-      app.cursor.select(selected)
-    },
-  )
+    app.cursor.select(selected)
+  })
 
+  if job_to_edit(draft, row) is some(edited) { return app.go_to(:job(draft, edited)) }
+  if first_rows.has(row) { _ = app.cursor.is_finished(rows.size) }
   change(edit app.cursor, row, edit draft.dish)
-  _ = app.cursor.is_finished(first_rows.size + draft.dish.jobs.size)
   if ui.is_pressed(:escape) { return app.leave_editor(draft) }
   app.page = :dish(draft)
+}
+
+fn job_to_edit(draft: Draft, row: Row) -> JobDraft? {
+  match row {
+    :job(job) if ui.is_pressed(:enter) => draft.open_job(job)
+    :job(job) if widgets.is_letter_pressed('i') => drafts.new_job(job)
+    :add_job if ui.is_pressed(:enter) => drafts.new_job(draft.dish.jobs.size)
+    else => none
+  }
 }
 
 fn draw_row(cursor: Cursor, index: Size, row: Row, edit dish: Dish) {
@@ -62,6 +81,7 @@ fn draw_row(cursor: Cursor, index: Size, row: Row, edit dish: Dish) {
     :keeps_warm =>
       fields.row(cursor, index, "It can be kept warm for", words.minutes(dish.keeps_warm))
     :job(job) => job_row(job, dish.jobs[job])
+    :add_job => ui.label("  + Add a job")
   }
 }
 
@@ -76,7 +96,7 @@ fn job_row(position: Size, job: Job) {
 
 fn change(edit cursor: Cursor, row: Row, edit dish: Dish) {
   match row {
-    :name => {}
+    :name | :add_job => {}
     :degrees => dish.degrees = cursor.number(dish.degrees, min_degrees, max_degrees, degrees_step)
     :keeps_warm => dish.keeps_warm = cursor.number(dish.keeps_warm, 0, minutes_in_day)
     :job(job) => arrange(edit cursor, job, edit dish.jobs)
@@ -87,13 +107,12 @@ fn change(edit cursor: Cursor, row: Row, edit dish: Dish) {
 fn arrange(edit cursor: Cursor, job: Size, edit jobs: List<Job>) {
   if job > 0 and widgets.is_letter_pressed('u') {
     jobs.swap(job, job - 1)
-    cursor.select(first_rows.size + job - 1)
+    cursor.select(first_job_row + job - 1)
   } else if job + 1 < jobs.size and widgets.is_letter_pressed('d') {
     jobs.swap(job, job + 1)
-    cursor.select(first_rows.size + job + 1)
+    cursor.select(first_job_row + job + 1)
   } else if widgets.is_letter_pressed('x') {
     jobs.remove(job)
-    cursor.select(min(cursor.row, first_rows.size + jobs.size - 1))
   }
 }
 

@@ -20,7 +20,7 @@ test "a dish can be renamed, and stays ticked" {
 
 test "jobs can be moved and removed" {
   var cook = editing("Green beans")
-  cook.press("\r\r\rudd{down.repeat(9)}dx{escape}y")
+  cook.press("\r\r\rudd{down.repeat(3)}dx{escape}y")
   expect cook.app.menu()[0].jobs == [1, 2, 0, 3, 4].map(job => first_dishes.all[9].jobs[job])
 }
 

@@ -2,6 +2,7 @@
 import extra/term_ui as ui
 import ./app { App }
 import ./dishes { Dish }
+import ./drafts
 import ./widgets
 
 pub fn show(edit app: App) {
@@ -23,6 +24,7 @@ pub fn show(edit app: App) {
     if widgets.is_letter_pressed('x') { app.go_to(:remove_dish) }
   }
 
+  if widgets.is_letter_pressed('n') { app.go_to(:dish(drafts.new_dish)) }
   if ui.is_pressed(:enter) { app.finish_menu() }
   if app.notebook.last_plan is some(plan) {
     if widgets.is_letter_pressed('l') { return app.go_to(:list(plan)) }
@@ -37,6 +39,7 @@ fn keys(has_plan: Bool) -> List<(Str, Str)> {
     ("↑↓", "move"),
     ("Space", "tick"),
     ("Enter", "next"),
+    ("N", "new dish"),
     ("E", "edit"),
     ("X", "remove"),
   ]

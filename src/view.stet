@@ -5,6 +5,7 @@ import ./app { App }
 import ./clash_pages
 import ./dinner { TimeOfDay }
 import ./dish_page
+import ./job_page
 import ./kitchen_page
 import ./list_page
 import ./menu_page
@@ -32,6 +33,7 @@ fn show_page(edit app: App, now: TimeOfDay) {
     :list(plan) => list_page.show(edit app, plan)
     :review(plan) => review_page.show(edit app, plan)
     :dish(draft) => dish_page.show(edit app, draft)
+    :job(draft, edited) => job_page.show(edit app, draft, edited)
     :keep_changes(draft) => dish_page.ask_to_keep(edit app, draft)
     :remove_dish => dish_page.ask_to_remove(edit app)
   }

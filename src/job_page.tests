@@ -1,0 +1,61 @@
+import ./cook { Cook, down, escape, left, right }
+import ./dishes { Job, Way }
+import ./first_dishes
+import ./samples
+
+const erase_line = "\x15"
+
+fn editing_first_job(name: Str) -> Cook {
+  var cook = Cook()
+  cook.tick([name])
+  cook.press("e\r\r\r\r")
+  cook
+}
+
+test "a new dish can be written, and then cooked" {
+  var cook = Cook()
+  cook.press("nCrème quiche\r350\r\r")
+  cook.press("\rPut it in\r1\r\r{left}\r0\r\r")
+  cook.press("\rBake\r30\r{right}\r{left}{escape}")
+  expect cook.sees("1. Put it in 1 min hands-on 2. Bake 30 min only waiting")
+  cook.press("{escape}y \r\r\r\r\r\r")
+  expect cook.sees("5:13 pm DO Set the oven to 350°F")
+  expect cook.sees(
+    "5:29 pm DO Crème quiche: Put it in (1 min) 5:30 pm wait Crème quiche: Bake (30 min)"
+  )
+}
+
+test "a job can be inserted, with a quicker way" {
+  var cook = Cook()
+  cook.tick(["Peas"])
+  cook.press("e\r\r\riShell the peas\r9\r\r\r30\r\r Buy them shelled\r2\r{escape}y")
+  shelling = Job {
+    usual: Way { title: "Shell the peas", minutes: 9 },
+    effort: :hands_on,
+    place: :counter,
+    may_wait: 30,
+    quicker: Way { title: "Buy them shelled", minutes: 2 },
+  }
+
+  expect cook.app.menu()[0].jobs == [shelling] + samples.named(["Peas"])[0].jobs
+}
+
+test "a job that becomes cooking loses its quicker way, as does one whose way is rubbed out" {
+  var cook = editing_first_job("Green beans")
+  cook.press(each("\r\r{right}", "\r\r\r{left}", "{down.repeat(6)}{erase_line}"))
+  expect not cook.sees("The quicker way takes")
+  cook.press("{escape}{escape}y")
+  expect cook.app.menu()[0].jobs[0].quicker is none
+}
+
+test "a job needs a title" {
+  var cook = editing_first_job("Rice")
+  cook.press("{erase_line}\r{escape}")
+  expect cook.sees("Please say what the job is.") and cook.app.page is :job(_, _)
+}
+
+test "a new dish or job that he backs out of leaves nothing behind" {
+  var cook = Cook()
+  cook.press("n\r\r\r\r{escape}{escape}")
+  expect cook.sees("What's for dinner?") and cook.app.notebook.dishes == first_dishes.all
+}
