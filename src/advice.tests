@@ -1,4 +1,5 @@
 import ./dinner { Kitchen }
+import ./dishes { Minutes }
 import ./first_dishes
 import ./samples { dinner_of, hands, named, wait }
 
@@ -78,5 +79,19 @@ test "no question is asked twice, and taking all of the advice ends in a plan" (
         }
       }
     }
+  }
+}
+
+test "any dishes at all get a plan or a clash" (
+  menu: [Dish; 2],
+  kitchen: Kitchen,
+  available: Minutes,
+) {
+  set_time_limit(120s)
+  dinner = dinner_of(menu, kitchen, available)
+  match advise(dinner, []) {
+    :ready(plan) => expect plan.dinner == dinner
+    :ask(clash, _) | :stuck(clash, _) =>
+      expect not clash.limits.is_empty() and not clash.dinner.courses.is_empty()
   }
 }

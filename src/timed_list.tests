@@ -1,5 +1,6 @@
-import ./dinner { Dinner }
+import ./dinner { Dinner, Kitchen, Pace }
 import ./dishes { Dish }
+import ./first_dishes
 import ./planner
 import ./samples { dinner_of, hands, named, wait }
 
@@ -55,4 +56,43 @@ test "a dinner after midnight is started the day before" {
   dinner = Dinner { ..dinner_of(named(["Green salad"])), mealtime: 5 }
   expect list_for(dinner).lines()[2..].map(line => line[..8])
     == ["11:57 pm", "12:04 am", "12:05 am"]
+}
+
+type Pick = Int where 0 <= it < 12
+
+// This reads the list as he would, from its words, and doesn't look at the plan.
+test "following the list keeps his hands and the oven right" (picks: [Pick; 3], pace: Pace) {
+  menu = Set.of(picks).keys().map(pick => first_dishes.all[pick])
+  var dinner = dinner_of(menu, Kitchen { pans: 3, pace })
+  for edit course in dinner.courses { course.shortcuts = [:keep_warm] }
+  plan = planner.find_plan(dinner) else return
+
+  var busy_until = -1440, oven = (0, -1440), baking_until = -1440
+  var done = Map<Text, Int>()
+  for line in lines(plan) {
+    if line.kind is :hands_on | :free | :dinner { expect line.at >= busy_until }
+    if line.text.strip_prefix("Set the oven to ") is some(setting) {
+      expect line.at >= baking_until
+      (oven, busy_until) = ((setting[..3].to_int() else panic("no degrees"), line.at), line.at + 1)
+    } else if line.kind is :hands_on | :waiting {
+      dish = menu.first_where(dish => line.text.starts_with("{dish.name}: ")) else panic("no dish")
+      job = dish.jobs[done.get(dish.name) else 0]
+      done.increment(dish.name)
+      length =
+        line.text.cut_last('(').1?.cut_text(no_break_space).0.to_int() else panic("no length")
+      expect line.text.contains(job.usual.title)
+        and (line.kind is :waiting) == (job.effort is :waiting)
+      if line.kind is :hands_on { busy_until = line.at + length }
+      if job.effort is :waiting or job.place is :oven | :burner {
+        expect length == job.usual.minutes
+      }
+
+      if job.place is :oven {
+        expect oven.0 == dish.degrees and line.at > oven.1 + 15
+        baking_until = max(baking_until, line.at + length)
+      }
+    }
+  }
+
+  expect menu.all(dish => done.get(dish.name) == dish.jobs.size)
 }
