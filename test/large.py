@@ -1,0 +1,63 @@
+#!/usr/bin/env python3
+"""Ticks every dish of a far larger collection than one cook would have, in the built program."""
+import fcntl, json, os, pty, select, struct, subprocess, sys, tempfile, termios, time
+
+PROGRAM = os.environ["PROGRAM"]
+DISHES = int(sys.argv[1]) if len(sys.argv) > 1 else 40
+DOWN = "\x1b[B"
+REDRAW = "\x0c"  # Otherwise only the cells that have changed are sent.
+
+
+def job(minutes, effort, place, may_wait):
+    usual = {"title": "Job", "minutes": minutes}
+    return {"usual": usual, "effort": effort, "place": place, "may_wait": may_wait}
+
+
+def dish(number, last_wait):
+    place = "oven" if number % 4 == 0 else "burner"
+    jobs = [
+        job(2 + number % 5, "hands_on", "counter", 30) | {"quicker": {"title": "Hurry", "minutes": 1}},
+        job(1, "hands_on", place, 0),
+        job(5 + number % 11, "waiting", place, 3),
+        job(1, "hands_on", place, 5),
+        job(1, "hands_on", "counter", last_wait),
+    ]
+    return {"name": f"Dish {number}", "jobs": jobs, "degrees": 350 + number % 3 * 25, "keeps_warm": 10}
+
+
+def plan_everything(last_wait, start, expected):
+    """Returns what --print gives once the screen has shown the expected text."""
+    with tempfile.TemporaryDirectory() as folder:
+        with open(f"{folder}/notebook.json", "w") as file:
+            dishes = [dish(number, last_wait) for number in range(DISHES)]
+            json.dump({"dishes": dishes, "kitchen": {"pans": 3}, "mealtime": 18 * 60}, file)
+
+        terminal, child_end = pty.openpty()
+        fcntl.ioctl(terminal, termios.TIOCSWINSZ, struct.pack("HHHH", 24, 80, 0, 0))
+        command = [PROGRAM, "--folder", folder]
+        form = subprocess.Popen(command, stdin=child_end, stdout=child_end, start_new_session=True)
+        try:
+            wait_for(terminal, "What's for dinner?")
+            began = time.monotonic()
+            os.write(terminal, (f" {DOWN}" * DISHES + f"\r\r{start}\r\r\r\r{REDRAW}").encode())
+            wait_for(terminal, expected)
+            print(f"{expected}: {time.monotonic() - began:.1f} s")
+            os.write(terminal, b"\x03")
+            wait_for(terminal, "\x1b[?1049l")
+            assert form.wait(30) == 130
+        finally:
+            form.kill()
+        return subprocess.run(command + ["--print"], capture_output=True, text=True).stdout
+
+
+def wait_for(terminal, text):
+    seen, deadline = b"", time.monotonic() + 120
+    while text.encode() not in seen:
+        ready, _, _ = select.select([terminal], [], [], max(deadline - time.monotonic(), 0))
+        assert ready, f"it didn't show {text!r}, but {seen[-2000:]!r}"
+        seen += os.read(terminal, 65536)
+
+
+assert plan_everything(1000, "0001", "Dinner at 6:00 pm").count(": Job (") == DISHES * 5
+assert plan_everything(1000, "5", "couldn't find a plan") == ""
+assert plan_everything(10, "0001", "couldn't find a plan") == ""
