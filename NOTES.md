@@ -5,6 +5,8 @@
   finishing a dish early and keeping it warm.
 - The spec doesn't say whether time can run out. Here the form also asks when he can start, which is
   now unless he says otherwise.
+- The spec doesn't say whether the pace applies to hands-on cooking, such as frying. Here it doesn't,
+  since a quick pace would undercook the food and a slow one would burn it.
 
 ## Rules that must always hold
 1. I'm never given two hands-on jobs at once.
@@ -15,3 +17,28 @@
    it may.
 6. No shortcut is taken unless I said yes, and if no plan is found, I'm told what clashes.
 7. My dishes, and the times that I've recorded, aren't lost.
+
+## Other rules
+- A dish has one oven temperature, kept in Fahrenheit. There's one oven, with room for every dish.
+- Setting the oven is a one-minute hands-on job, which the plan adds. It ends 15 to 45 minutes before
+  the dish goes in, whether the oven has to heat or to cool. It's left off the list if the oven is
+  already at that setting.
+- Putting food on the heat and taking it off count as hands-on only if the dish has jobs for them.
+- Food keeps its pan, burner or oven until its next job begins. After its last job it keeps them
+  until dinner, unless that job is hands-on. Pans are all alike, and no time is allowed to wash one.
+- Each job says how long the food may be left after it. On the heat, that's extra cooking.
+- The pace is rounded up to a whole minute for each job, and recorded time is added after it.
+- A recorded time replaces the one before. It can be lowered again, but not below the job's own time.
+- Only the last list can be seen again or recorded against. A job can't be recorded if its dish has
+  been renamed since, or its title or minutes have been changed.
+- He's asked only about shortcuts that would lead to a plan, one at a time. His answers last until he
+  goes back to the form. A dish that ends by waiting on the heat is never kept warm.
+- A clash names dishes and limits that can't fit together, with none to spare. If there are several
+  clashes, it names one.
+- A mealtime that's earlier in the day than the start is the next day's, so a plan lasts less than a
+  day. A change of the clocks isn't allowed for.
+- A typed time is pm unless it ends in "a" or begins with 0.
+- The ticks and the start time aren't remembered between runs. Changes to a dish are saved only once
+  he says to keep them.
+- Two dishes can't have the same name, whatever its case.
+- A damaged notebook is reported and left alone. Only one copy of the form can have a notebook open.
