@@ -38,6 +38,9 @@ pub fn Course.way(self, job: Size) -> Way {
   // No shortcut is taken unless he has agreed to it.
   claim @shortcuts.has(:quicker(job)) or result == @dish.jobs[job].usual
 
+  // One that he has agreed to is taken, unless the job is cooking.
+  claim result == way_agreed(self, job)
+
   written = @dish.jobs[job]
   if @shortcuts.has(:quicker(job)) and not written.is_cooking() {
     written.quicker else written.usual
@@ -59,14 +62,12 @@ pub fn Course.minutes(self, job: Size, pace: Pace) -> Int {
   // No job vanishes, and the time that he has added is always allowed for.
   claim result > @way(job).extra
 
+  // Preparation gets just the time for his pace.
+  claim result == time_due(self, job, pace)
+
   way = @way(job)
   percent = if @dish.jobs[job].is_cooking() { 100 } else { pace.percent }
   (way.minutes * percent).ceil_div(100) + way.extra
-}
-
-// What the claims mean by cooking. It's kept apart from `Job.is_cooking`, which it checks.
-pub spec fn is_cooked(job: Job) -> Bool {
-  job.effort == :waiting or job.place == :burner or job.place == :oven
 }
 
 // Returns how long the food may be left after the job at this position.
@@ -81,4 +82,32 @@ pub fn Course.may_wait(self, job: Size) -> Int {
 
   is_kept_warm = job == @dish.jobs.size - 1 and @shortcuts.has(:keep_warm)
   @dish.jobs[job].may_wait + if is_kept_warm { @dish.keeps_warm } else { 0 }
+}
+
+// The rest is what the claims mean. It's kept apart from the code above, which it checks.
+
+pub spec fn is_cooked(job: Job) -> Bool {
+  job.effort == :waiting or job.place == :burner or job.place == :oven
+}
+
+pub spec fn way_agreed(course: Course, position: Size) -> Way {
+  require position < course.dish.jobs.size
+
+  job = course.dish.jobs[position]
+  if is_cooked(job) or not course.shortcuts.has(:quicker(position)) { return job.usual }
+  job.quicker else job.usual
+}
+
+// Preparation goes at his pace, rounded up to a whole minute. Recorded time is added after that.
+pub spec fn time_due(course: Course, position: Size, pace: Pace) -> Int {
+  require position < course.dish.jobs.size
+
+  way = way_agreed(course, position)
+  if is_cooked(course.dish.jobs[position]) { return way.minutes + way.extra }
+  way.extra + match pace {
+    :quick => way.minutes - way.minutes / 4
+    :steady => way.minutes
+    :unhurried => way.minutes + (way.minutes + 1) / 2
+    :slow => way.minutes * 2
+  }
 }

@@ -1,6 +1,6 @@
 // A plan for a dinner, and the rules that every plan keeps. The only way to make one is
 // `Plan.checked`, so the search that proposes the times doesn't have to be trusted.
-import ./dinner { Course, Dinner, is_cooked }
+import ./dinner { Course, Dinner, is_cooked, time_due }
 import ./dishes { Effort, Fahrenheit, Place, minutes_in_day }
 
 // The oven is set at least this many minutes before a dish goes in.
@@ -38,6 +38,12 @@ pub type Plan { pub readonly dinner: Dinner, pub readonly slots: List<Slot> }
 
   // Every job is there as its dish has it, and no cooking time is shortened.
   claim has_every_job_in_full(@dinner, @slots)
+
+  // Each job is there once, with just the time that his pace, his shortcuts and his recorded time
+  // give it. All that's added is setting the oven, which takes his hands.
+  claim every slot in @slots {
+    times_listed(@slots, slot) == 1 and is_as_asked(@dinner, slot)
+  }
 
   // Every job is done between when he can start and dinner, and after the earlier jobs of its dish.
   claim is_in_order(@dinner, @slots)
@@ -81,6 +87,20 @@ spec fn has_every_job_in_full(dinner: Dinner, slots: [Slot]) -> Bool {
   }
 }
 
+spec fn times_listed(slots: [Slot], slot: Slot) -> Int {
+  slots.count(other => other.course == slot.course and other.job == slot.job)
+}
+
+spec fn is_as_asked(dinner: Dinner, slot: Slot) -> Bool {
+  course = dinner.courses.get(slot.course) else return false
+  position = slot.job else return slot.effort == :hands_on and slot.place == :oven
+  job = course.dish.jobs.get(position) else return false
+  slot.effort == job.effort
+    and slot.place == job.place
+    and slot.degrees == course.dish.degrees
+    and slot.end - slot.start == time_due(course, position, dinner.kitchen.pace)
+}
+
 spec fn is_in_order(dinner: Dinner, slots: [Slot]) -> Bool {
   every a in slots {
     -dinner.available <= a.start < a.end <= a.until and every b in slots {
@@ -99,11 +119,20 @@ pub fn Plan.checked(take dinner: Dinner, take slots: List<Slot>) -> Plan? {
     and shares_oven_safely(slots)
     and has_each_job(dinner, slots)
     and keeps_order(dinner, slots)
+    and slots.all(slot => is_as_written(dinner, slots, slot))
     and slots.all(slot => follows_recipe(dinner, slots, slot))
   if is_valid { Plan { dinner, slots } } else { none }
 }
 
 fn fits_kitchen(dinner: Dinner, slots: [Slot]) -> Bool {
+  claim if result {
+    every minute in -minutes_in_day..0 {
+      hands_in_use(slots, minute) <= 1
+        and burners_in_use(slots, minute) <= dinner.kitchen.burners
+        and pans_in_use(slots, minute) <= dinner.kitchen.pans
+    }
+  }
+
   for minute in -minutes_in_day..0 {
     hands = slots.count(slot => slot.effort is :hands_on and slot.start <= minute < slot.end)
     burners = slots.count(slot => slot.place is :burner and slot.start <= minute < slot.until)
@@ -122,18 +151,31 @@ fn shares_oven_safely(slots: [Slot]) -> Bool {
 }
 
 fn has_each_job(dinner: Dinner, slots: [Slot]) -> Bool {
+  claim if result and every slot in slots { is_as_asked(dinner, slot) } {
+    has_every_job_in_full(dinner, slots)
+  }
+
   for c, course in dinner.courses {
-    for j, job in course.dish.jobs {
-      slot = slots.first_where(each => each.course == c and each.job == some(j)) else return false
-      is_as_written = slot.effort == job.effort
-        and slot.place == job.place
-        and slot.degrees == course.dish.degrees
-        and slot.end - slot.start == course.minutes(j, dinner.kitchen.pace)
-      if not is_as_written { return false }
+    for j in 0..course.dish.jobs.size {
+      if not slots.any(slot => slot.course == c and slot.job == some(j)) { return false }
     }
   }
 
   true
+}
+
+// Checks that the slot is the only one for its job, and has that job as he has asked for it.
+fn is_as_written(dinner: Dinner, slots: [Slot], slot: Slot) -> Bool {
+  claim result == (is_as_asked(dinner, slot) and times_listed(slots, slot) <= 1)
+
+  course = dinner.courses.get(slot.course) else return false
+  if slots.count(each => each.course == slot.course and each.job == slot.job) > 1 { return false }
+  position = slot.job else return slot.effort is :hands_on and slot.place is :oven
+  job = course.dish.jobs.get(position) else return false
+  slot.effort == job.effort
+    and slot.place == job.place
+    and slot.degrees == course.dish.degrees
+    and slot.end - slot.start == course.minutes(position, dinner.kitchen.pace)
 }
 
 fn keeps_order(dinner: Dinner, slots: [Slot]) -> Bool {
@@ -145,14 +187,10 @@ fn keeps_order(dinner: Dinner, slots: [Slot]) -> Bool {
   )
 }
 
-// Checks that the slot is the only one for its job, that its food isn't left too long, and that its
-// oven is hot.
+// Checks that the slot's food isn't left too long, and that its oven is hot.
 fn follows_recipe(dinner: Dinner, slots: [Slot], slot: Slot) -> Bool {
-  course = dinner.courses.get(slot.course) else return false
-  if slots.count(each => each.course == slot.course and each.job == slot.job) > 1 { return false }
-  job = slot.job else return slot.effort is :hands_on and slot.place is :oven
-  if job >= course.dish.jobs.size { return false }
-
+  job = slot.job else return true
+  course = dinner.courses[slot.course]
   next = slots.first_where(each => each.course == slot.course and each.job == some(job + 1))
   needed_at = next?.start else 0
   is_dished_up = next is none and slot.effort is :hands_on

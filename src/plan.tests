@@ -1,6 +1,6 @@
 // The check is tried on plans that are written by hand: a good one, and then one fault at a time.
 import ./dinner { Kitchen }
-import ./dishes { Dish }
+import ./dishes { Dish, Way }
 import ./samples { dinner_of, hands, wait }
 
 fn pie_and_peas() -> Dinner {
@@ -69,6 +69,31 @@ test "a job can't be shortened, left out, repeated or passed off as waiting" {
   expect not accepts((edit _, edit slots) => slots.remove(each(0..5)))
   expect not accepts((edit _, edit slots) => slots.push(good_slots()[2]))
   expect not accepts((edit _, edit slots) => slots[4].effort = :waiting)
+}
+
+test "a job or a dish that isn't in the dinner can't be added" {
+  (course, job) = each((1, 2), (2, 0))
+  expect not accepts((edit _, edit slots) => {
+    slots.push(slot(course, job, :waiting, :counter, [-1, 0, 0]))
+  })
+}
+
+test "a job gets the time for his pace, and all that he has recorded" {
+  expect not accepts((edit asked, edit _) => asked.kitchen.pace = :slow)
+  (course, job) = each((0, 1), (1, 1))
+  expect not accepts((edit asked, edit _) => asked.courses[course].dish.jobs[job].usual.extra = 1)
+}
+
+test "a job gets the time of its quicker way only if he has agreed to it" {
+  is_agreed = each(true, false)
+  is_accepted = accepts((edit asked, edit _) => {
+    edit peas = asked.courses[1]
+    peas.dish.jobs[1].usual.minutes = 9
+    peas.dish.jobs[1].quicker = Way { title: "Hurry", minutes: 2, extra: 1 }
+    if is_agreed { peas.shortcuts = [:quicker(1)] }
+  })
+
+  expect is_accepted == is_agreed
 }
 
 test "the oven needs its time to heat" {
