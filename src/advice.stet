@@ -63,9 +63,7 @@ fn shortcuts_for(dish: Dish) -> List<Shortcut> {
     if job.quicker is not none and not job.is_cooking() { shortcuts.push(:quicker(index)) }
   }
 
-  // A dish that ends by waiting on the heat would go on cooking, and not just keep warm.
-  is_left_on_heat = dish.jobs.last() is some(job) and job.effort is :waiting and job.place.is_heated
-  if dish.keeps_warm > 0 and not is_left_on_heat { shortcuts.push(:keep_warm) }
+  if dish.can_keep_warm() { shortcuts.push(:keep_warm) }
   shortcuts
 }
 

@@ -80,7 +80,11 @@ pub fn Course.may_wait(self, job: Size) -> Int {
       and @shortcuts.has(:keep_warm)
       and result == @dish.jobs[job].may_wait + @dish.keeps_warm)
 
-  is_kept_warm = job == @dish.jobs.size - 1 and @shortcuts.has(:keep_warm)
+  // Food that's cooking on the heat is never left there longer, whatever he has agreed to.
+  claim if is_left_on_heat(@dish.jobs[job]) { result == @dish.jobs[job].may_wait }
+
+  is_last = job == @dish.jobs.size - 1
+  is_kept_warm = is_last and @shortcuts.has(:keep_warm) and @dish.can_keep_warm()
   @dish.jobs[job].may_wait + if is_kept_warm { @dish.keeps_warm } else { 0 }
 }
 
@@ -110,4 +114,15 @@ pub spec fn time_due(course: Course, position: Size, pace: Pace) -> Int {
     :unhurried => way.minutes + (way.minutes + 1) / 2
     :slow => way.minutes * 2
   }
+}
+
+spec fn is_left_on_heat(job: Job) -> Bool {
+  job.effort == :waiting and (job.place == :burner or job.place == :oven)
+}
+
+// How much longer than is written the dish may wait for dinner.
+pub spec fn time_kept_warm(course: Course) -> Int {
+  last = course.dish.jobs.last() else return 0
+  if is_left_on_heat(last) or not course.shortcuts.has(:keep_warm) { return 0 }
+  course.dish.keeps_warm
 }

@@ -49,6 +49,12 @@ pub data Dish {
 
 pub fn Dish.uses(self, place: Place) -> Bool { @jobs.any(job => job.place == place) }
 
+// A dish that ends by waiting on the heat would go on cooking, and not just keep warm.
+pub fn Dish.can_keep_warm(self) -> Bool {
+  is_left_on_heat = @jobs.last() is some(job) and job.effort is :waiting and job.place.is_heated
+  @keeps_warm > 0 and not is_left_on_heat
+}
+
 // Gives Celsius too, to the nearest 10 degrees, as oven dials are marked.
 pub fn describe_temperature(degrees: Fahrenheit) -> Text {
   "{degrees}°F ({(degrees - 32 + 9) / 18 * 10}°C)"

@@ -1,6 +1,6 @@
 // A plan for a dinner, and the rules that every plan keeps. The only way to make one is
 // `Plan.checked`, so the search that proposes the times doesn't have to be trusted.
-import ./dinner { Course, Dinner, is_cooked, time_due }
+import ./dinner { Course, Dinner, is_cooked, time_due, time_kept_warm }
 import ./dishes { Effort, Fahrenheit, Place, minutes_in_day }
 
 // The oven is set at least this many minutes before a dish goes in.
@@ -47,6 +47,14 @@ pub type Plan { pub readonly dinner: Dinner, pub readonly slots: List<Slot> }
 
   // Every job is done between when he can start and dinner, and after the earlier jobs of its dish.
   claim is_in_order(@dinner, @slots)
+
+  // No food waits longer than it may, for its next job or for dinner. It keeps its pan, burner or
+  // oven for all of that wait, unless he has just dished it up.
+  claim every slot in @slots { waits_as_it_may(@dinner, @slots, slot) }
+
+  // Food is only ever in an oven that was set to its temperature at least 15 minutes before, and
+  // hasn't been set to another since.
+  claim every slot in @slots { has_hot_oven(@slots, slot) }
 
 spec fn hands_in_use(slots: [Slot], minute: Int) -> Int {
   slots.count(slot => slot.effort == :hands_on and slot.start <= minute < slot.end)
@@ -111,6 +119,36 @@ spec fn is_in_order(dinner: Dinner, slots: [Slot]) -> Bool {
   }
 }
 
+spec fn waits_as_it_may(dinner: Dinner, slots: [Slot], slot: Slot) -> Bool {
+  position = slot.job else return true
+  course = dinner.courses.get(slot.course) else return false
+  job = course.dish.jobs.get(position) else return false
+  if position == course.dish.jobs.size - 1 {
+    -slot.end <= job.may_wait + time_kept_warm(course)
+      and (slot.until == 0 or job.effort == :hands_on)
+  } else {
+    every next in slots {
+      if next.course == slot.course and next.job is some(later) and later == position + 1 {
+        next.start - slot.end <= job.may_wait and slot.until == next.start
+      }
+    }
+  }
+}
+
+spec fn has_hot_oven(slots: [Slot], food: Slot) -> Bool {
+  if food.job is none or food.place != :oven { return true }
+  any setting in slots {
+    setting.job is none
+      and setting.degrees == food.degrees
+      and setting.end + 15 <= food.start
+      and every other in slots {
+        if other.job is none and setting.start <= other.start < food.until {
+          other.degrees == food.degrees
+        }
+      }
+  }
+}
+
 // Returns none if these slots break a rule.
 pub fn Plan.checked(take dinner: Dinner, take slots: List<Slot>) -> Plan? {
   claim if result is some(plan) { plan.dinner == dinner and plan.slots == slots }
@@ -120,7 +158,8 @@ pub fn Plan.checked(take dinner: Dinner, take slots: List<Slot>) -> Plan? {
     and has_each_job(dinner, slots)
     and keeps_order(dinner, slots)
     and slots.all(slot => is_as_written(dinner, slots, slot))
-    and slots.all(slot => follows_recipe(dinner, slots, slot))
+    and slots.all(slot => is_tended(dinner, slots, slot))
+    and slots.all(slot => is_oven_ready(slots, slot))
   if is_valid { Plan { dinner, slots } } else { none }
 }
 
@@ -187,16 +226,31 @@ fn keeps_order(dinner: Dinner, slots: [Slot]) -> Bool {
   )
 }
 
-// Checks that the slot's food isn't left too long, and that its oven is hot.
-fn follows_recipe(dinner: Dinner, slots: [Slot], slot: Slot) -> Bool {
+// Checks that the slot's food isn't left too long, and keeps its place while it's left.
+fn is_tended(dinner: Dinner, slots: [Slot], slot: Slot) -> Bool {
+  claim if result and is_as_asked(dinner, slot) { waits_as_it_may(dinner, slots, slot) }
+
   job = slot.job else return true
   course = dinner.courses[slot.course]
-  next = slots.first_where(each => each.course == slot.course and each.job == some(job + 1))
-  needed_at = next?.start else 0
-  is_dished_up = next is none and slot.effort is :hands_on
-  needed_at - slot.end <= course.may_wait(job)
-    and slot.until == (if is_dished_up { slot.end } else { needed_at })
-    and (slot.place is not :oven or slots.any(setting => heats_oven_for(setting, slot)))
+  if job == course.dish.jobs.size - 1 {
+    until = if slot.effort is :hands_on { slot.end } else { 0 }
+    return -slot.end <= course.may_wait(job) and slot.until == until
+  }
+
+  slots.all(next => {
+    is_next = next.course == slot.course and next.job == some(job + 1)
+    not is_next or (next.start - slot.end <= course.may_wait(job) and slot.until == next.start)
+  })
+}
+
+fn is_oven_ready(slots: [Slot], slot: Slot) -> Bool {
+  claim if result and has_one_temperature_at_a_time(slots) and every each in slots {
+    if each.job is none { each.place == :oven }
+  } {
+    has_hot_oven(slots, slot)
+  }
+
+  slot.job is none or slot.place is not :oven or slots.any(each => heats_oven_for(each, slot))
 }
 
 fn heats_oven_for(setting: Slot, slot: Slot) -> Bool {

@@ -106,3 +106,37 @@ test "food waits no longer than it may, and keeps its burner while it does" {
   expect not accepts((edit _, edit slots) => move(edit slots[3..4], -2))
   expect not accepts((edit _, edit slots) => move(edit slots[3..], -31))
 }
+
+test "food waits longer only if he has agreed to keep it warm, and never on the heat" {
+  (course, is_agreed) = (each(0, 1), each(true, false))
+  is_accepted = accepts((edit asked, edit slots) => {
+    asked.courses[course].dish.keeps_warm = 1
+    if is_agreed { asked.courses[course].shortcuts = [:keep_warm] }
+    if course == 0 {
+      move(edit slots[..3], -6)
+      (slots[0].until, slots[2].until) = (0, 0)
+    } else {
+      move(edit slots[3..], -31)
+    }
+  })
+
+  expect is_accepted == (is_agreed and course == 1)
+}
+
+test "food that's left in the oven keeps it until dinner" {
+  until: Offset = each(-5, 0)
+  is_accepted = accepts((edit _, edit slots) => {
+    move(edit slots[..3], -5)
+    (slots[0].until, slots[2].until) = (until, until)
+  })
+
+  expect is_accepted == (until == 0)
+}
+
+test "the oven has to be set to the dish's temperature, and stay there" {
+  expect not accepts((edit _, edit slots) => slots[0].degrees = 425)
+  expect not accepts((edit _, edit slots) => slots[0].until = -1)
+  expect not accepts((edit _, edit slots) => {
+    slots.push(Slot { ..slot(1, none, :hands_on, :oven, [-30, -29, -29]), degrees: 425 })
+  })
+}
