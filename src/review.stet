@@ -1,9 +1,9 @@
 // Records how long the jobs of a plan really took, so that the next plan allows for it.
-import ./dishes { Dish, Way, minutes_in_day }
+import ./dishes { Dish, Job, Way, minutes_in_day }
 import ./plan { Plan }
 
 // Where a way of doing a job is in the collection.
-data Position { dish: Size, job: Size, is_quicker: Bool }
+pub data Position { dish: Size, job: Size, is_quicker: Bool }
 
 // A job that was on the list.
 pub type Entry {
@@ -12,11 +12,18 @@ pub type Entry {
   // What it would have been given if he had never added any time.
   pub readonly least: Int,
   // This is none if he has changed or removed the job since.
-  position: Position?,
+  pub readonly position: Position?,
 }
 
 // Returns the jobs in the order that he did them.
 pub fn entries(plan: Plan, dishes: [Dish]) -> List<Entry> {
+  // An entry leads to the way that its title names.
+  claim every entry in result {
+    if entry.position is some(at) {
+      way_at(dishes, at) is some(way) and entry.title == "{dishes[at.dish].name}: {way.title}"
+    }
+  }
+
   plan.slots.sorted_by(slot => slot.start).filter_map(slot => {
     job = try slot.job
     course = plan.dinner.courses[slot.course]
@@ -33,6 +40,14 @@ pub fn entries(plan: Plan, dishes: [Dish]) -> List<Entry> {
 // Jobs may have been added or moved since, so this goes by titles. If several jobs of the dish have
 // the same one, the first is matched with the first, and so on.
 fn find(dishes: [Dish], cooked: Dish, cooked_job: Size, way: Way) -> Position? {
+  // Time only goes to a way that has the title and minutes of the one that he did, in that dish.
+  claim if result is some(at) {
+    way_at(dishes, at) is some(found)
+      and dishes[at.dish].name == cooked.name
+      and found.title == way.title
+      and found.minutes == way.minutes
+  }
+
   dish = try dishes.find_where(each => each.name == cooked.name)
   usual = cooked.jobs[cooked_job].usual
   var namesakes = cooked.jobs[..cooked_job].count(job => job.usual.title == usual.title)
@@ -45,7 +60,7 @@ fn find(dishes: [Dish], cooked: Dish, cooked_job: Size, way: Way) -> Position? {
     current = if is_quicker { try job.quicker } else { job.usual }
 
     // If he has corrected the written time, adding to it would count the same minutes twice.
-    return if current.minutes == way.minutes {
+    return if current.title == way.title and current.minutes == way.minutes {
       Position { dish, job: index, is_quicker }
     } else {
       none
@@ -67,11 +82,35 @@ pub fn Entry.took(self, dishes: [Dish]) -> Int? {
 pub fn Entry.record(self, edit dishes: [Dish], took: Int) {
   require @least <= took <= @most()
 
+  // That one way of that one job gets the time, and nothing else in the collection changes.
+  claim @position is some(at)
+    and way_at(dishes, at) is some(way)
+    and way.extra == took - @least
+    and differs_only_in_time(old dishes, dishes, at)
+
   position = @position else panic("only a job that's still there is recorded")
   edit job = dishes[position.dish].jobs[position.job]
-  if position.is_quicker and edit job.quicker is some(quicker) {
+  if position.is_quicker {
+    edit quicker = job.quicker else panic("only a way that's still there is recorded")
     quicker.extra = took - @least
   } else {
     job.usual.extra = took - @least
   }
+}
+
+spec fn way_at(dishes: [Dish], at: Position) -> Way? {
+  job = try (try dishes.get(at.dish)).jobs.get(at.job)
+  if at.is_quicker { job.quicker } else { job.usual }
+}
+
+// All that's different is the recorded time of the way at this position.
+pub spec fn differs_only_in_time(before: [Dish], after: [Dish], at: Position) -> Bool {
+  was = way_at(before, at) else return false
+  now = way_at(after, at) else return false
+  way = Way { ..was, extra: now.extra }
+  dish = before[at.dish]
+  job = dish.jobs[at.job]
+  changed = if at.is_quicker { Job { ..job, quicker: way } } else { Job { ..job, usual: way } }
+  after
+    == before.with_item_at(at.dish, Dish { ..dish, jobs: dish.jobs.with_item_at(at.job, changed) })
 }

@@ -43,3 +43,13 @@ test "a job that has been changed or removed can't be recorded" {
 
   expect entries(plan, dishes)[0].took(dishes) is none
 }
+
+test "time on a shortcut isn't recorded for another that has since taken its place" {
+  var dishes = named(["Green salad"]), dinner = dinner_of(named(["Green salad"]))
+  dinner.courses[0].shortcuts = [:quicker(0)]
+  plan = planner.find_plan(dinner) else panic("no plan")
+  expect entries(plan, dishes)[0].took(dishes) == 1
+
+  dishes[0].jobs[0].quicker = each(some(Way { title: "Open a tub of slaw", minutes: 1 }), none)
+  expect entries(plan, dishes)[0].took(dishes) is none
+}

@@ -3,7 +3,7 @@ import extra/term_ui as ui
 import ./app { App }
 import ./fields
 import ./plan { Plan }
-import ./review { Entry }
+import ./review { Entry, Position, differs_only_in_time }
 import ./widgets
 
 const keys: List<(Str, Str)> = [
@@ -17,6 +17,11 @@ const keys: List<(Str, Str)> = [
 const hint = "Next time, the list will allow what you put here. You can type the minutes too."
 
 pub fn show(edit app: App, plan: Plan) {
+  // At most one recorded time changes, and nothing else in the collection.
+  claim app.notebook.dishes == old app.notebook.dishes or any at: Position {
+    differs_only_in_time(old app.notebook.dishes, app.notebook.dishes, at)
+  }
+
   entries = review.entries(plan, app.notebook.dishes)
   widgets.page("Which jobs took longer?", keys, () => {
     selected = fields.list(app.cursor, entries.size, hint, index => ui.row(gap: 2, () => {
