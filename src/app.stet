@@ -74,6 +74,13 @@ pub fn App.leave_editor(edit self, take draft: Draft) {
 }
 
 pub fn App.keep(edit self, draft: Draft) {
+  // The dish is kept as he wrote it, or else he's left with it in the editor.
+  claim if @page is :menu {
+    is_kept(draft, old @notebook.dishes, @notebook.dishes)
+  } else {
+    @page == :dish(draft) and @notebook.dishes == old @notebook.dishes
+  }
+
   old_name = draft.position.map(at => @notebook.dishes[at].name)
   name: Text = unicode.trim(draft.dish.name)
   @selected_dish = @notebook.put_dish(draft.position, Dish { ..draft.dish, name }) catch refusal {
@@ -85,7 +92,19 @@ pub fn App.keep(edit self, draft: Draft) {
   @go_to(:menu)
 }
 
+// The collection has the draft in its place, or at the end if it's new, and is otherwise the same.
+// Only the name may differ from the draft's.
+pub spec fn is_kept(draft: Draft, before: [Dish], after: [Dish]) -> Bool {
+  at = draft.position else before.size
+  kept = after.get(at) else return false
+  Dish { ..kept, name: draft.dish.name } == draft.dish
+    and after == if at < before.size { before.with_item_at(at, kept) } else { before + [kept] }
+}
+
 pub fn App.remove_selected(edit self) {
+  // Every other dish stays as it was, with its recorded times.
+  claim @notebook.dishes == (old @notebook.dishes).without(old @selected_dish)
+
   _ = @ticked.swap_remove(@notebook.dishes[@selected_dish].name)
   @notebook.dishes.remove(@selected_dish)
   @go_to(:menu)

@@ -35,6 +35,9 @@ pub fn Draft.open_job(self, position: Size) -> JobDraft {
 
 // Puts the job in the dish. A new job that he hasn't changed at all is dropped.
 pub fn Draft.close_job(edit self, edited: JobDraft) {
+  // The dish's other jobs stay as they were, and this one keeps its recorded times.
+  claim self == old self or (succeeds and holds_job(old @dish.jobs, @dish.jobs, edited))
+
   if edited == new_job(edited.position) { return }
 
   usual = trimmed(edited.job.usual)
@@ -48,6 +51,15 @@ pub fn Draft.close_job(edit self, edited: JobDraft) {
   } else {
     @dish.jobs[edited.position] = job
   }
+}
+
+spec fn holds_job(before: [Job], after: [Job], edited: JobDraft) -> Bool {
+  at = edited.position
+  job = after.get(at) else return false
+  after.without(at)
+      == (if edited.is_new { before } else if at < before.size { before.without(at) } else { [] })
+    and job.usual.extra == edited.job.usual.extra
+    and if job.quicker is some(quicker) { quicker.extra == edited.quicker.extra }
 }
 
 fn trimmed(way: Way) -> Way { Way { ..way, title: unicode.trim(way.title) } }

@@ -59,3 +59,16 @@ test "a new dish or job that he backs out of leaves nothing behind" {
   cook.press("n\r\r\r\r{escape}{escape}")
   expect cook.sees("What's for dinner?") and cook.app.notebook.dishes == first_dishes.all
 }
+
+test "recorded times come through the editor, whichever job and field he changes" {
+  var cook = Cook()
+  for edit job in cook.app.notebook.dishes[0].jobs { job.usual.extra = 4 }
+  cook.app.notebook.dishes[0].jobs[0].quicker = Way { title: "Hurry", minutes: 2, extra: 3 }
+  before = cook.app.notebook.dishes[0]
+
+  (job, change) = (each(0, 4), each("s", "\r{right}", "\r\r\r\r{right}"))
+  cook.press("e\r\r\r{down.repeat(job)}\r{change}{escape}{escape}y")
+  after = cook.app.notebook.dishes[0]
+  expect after.jobs[job] != before.jobs[job] and after.jobs.size == 5
+  expect after.jobs.all(it => it.usual.extra == 4) and after.jobs[0].quicker?.extra == 3
+}

@@ -1,7 +1,7 @@
 // Shows the page that the form is on.
 import extra/term_ui as ui
 import extra/tui { Style }
-import ./app { App }
+import ./app { App, is_kept }
 import ./clash_pages
 import ./dinner { TimeOfDay }
 import ./dish_page
@@ -9,9 +9,23 @@ import ./job_page
 import ./kitchen_page
 import ./list_page
 import ./menu_page
+import ./review { Position, differs_only_in_time }
 import ./review_page
+import ./widgets { was_pressed }
 
 pub fn show(edit app: App, now: TimeOfDay) {
+  // Whatever key he presses on whatever page, these are the only changes to his dishes.
+  claim app.notebook.dishes == old app.notebook.dishes or match old app.page {
+    :review(_) => any at: Position {
+      differs_only_in_time(old app.notebook.dishes, app.notebook.dishes, at)
+    }
+    :keep_changes(draft) =>
+      was_pressed('y') and is_kept(draft, old app.notebook.dishes, app.notebook.dishes)
+    :remove_dish => was_pressed('y')
+      and app.notebook.dishes == (old app.notebook.dishes).without(old app.selected_dish)
+    else => false
+  }
+
   ui.intercept_keys(_ => {
     app.notice.clear()
     false

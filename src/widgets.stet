@@ -28,5 +28,14 @@ fn key_line(keys: [(Str, Str)]) {
 
 // A letter works with Caps Lock on too.
 pub fn is_letter_pressed(letter: Char) -> Bool {
+  claim if result { was_pressed(letter) }
+
   ui.is_pressed(:char(letter)) or ui.is_pressed(:char(letter.upper_ascii()))
+}
+
+// For claims: the terminal has reported this small letter, or its capital, during this call.
+pub spec fn was_pressed(letter: Char) -> Bool {
+  any ui.is_pressed(key, _, _) returned true {
+    key is :char(char) and char.lower_ascii() == letter.lower_ascii()
+  }
 }
