@@ -37,6 +37,15 @@ pub fn advise(dinner: Dinner, declined: [Offer]) -> Advice {
 }
 
 pub fn with_shortcuts(dinner: Dinner, offers: [Offer]) -> Dinner {
+  // It's the same dinner, and the shortcuts that it gains are just these.
+  claim result == Dinner { ..dinner, courses: result.courses }
+  claim result.courses.size == dinner.courses.size and every c, course in result.courses {
+    course.dish == dinner.courses[c].dish and every shortcut: Shortcut {
+      course.shortcuts.has(shortcut)
+        == (dinner.courses[c].shortcuts.has(shortcut) or offers.has(Offer { course: c, shortcut }))
+    }
+  }
+
   var quicker = copy dinner
   for offer in offers { quicker.courses[offer.course].shortcuts.push(offer.shortcut) }
   quicker

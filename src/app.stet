@@ -3,7 +3,7 @@
 import unicode
 import ./advice { Offer, Offers }
 import ./clash { Clash }
-import ./dinner { Course, Dinner, TimeOfDay }
+import ./dinner { Course, Dinner, Shortcut, TimeOfDay }
 import ./dishes { Dish, Minutes }
 import ./drafts { Draft, JobDraft }
 import ./fields { Cursor }
@@ -145,7 +145,37 @@ pub fn App.move_dinner_to(edit self, mealtime: TimeOfDay, now: TimeOfDay) {
   @try_to_plan(now)
 }
 
+// A new plan follows his answers, and a list that comes onto the screen is the last plan's.
+pub spec fn plans_as_told(before: App, after: App, now: TimeOfDay) -> Bool {
+  last_plan = after.notebook.last_plan
+  is_new = last_plan != before.notebook.last_plan
+  (not is_new or (last_plan is some(plan) and follows_answers(plan, after, now)))
+    and if after.page is :list(shown) and after.page != before.page { last_plan == shown }
+}
+
+// The plan is for the dishes that are ticked, in his kitchen and at his mealtime, and its shortcuts
+// are just those that he has agreed to.
+spec fn follows_answers(plan: Plan, app: App, now: TimeOfDay) -> Bool {
+  dinner = plan.dinner
+  dinner.courses.map(course => course.dish)
+      == app.notebook.dishes.filter(dish => app.ticked.has(dish.name))
+    and dinner.kitchen == app.notebook.kitchen
+    and dinner.mealtime == app.notebook.mealtime
+    and (dinner.mealtime - dinner.available).floor_mod(24 * 60) == (app.start else now)
+    and every c, course in dinner.courses {
+      every shortcut: Shortcut {
+        course.shortcuts.has(shortcut) == app.attempt.agreed.has(Offer { course: c, shortcut })
+      }
+    }
+}
+
 fn App.try_to_plan(edit self, now: TimeOfDay) {
+  claim if @page is :list(plan) {
+    @notebook.last_plan == plan and follows_answers(plan, self, now)
+  } else {
+    @notebook.last_plan == old @notebook.last_plan
+  }
+
   if @available(now) > @available(@attempt.began) {
     @notice = "The mealtime has gone by, so please choose another."
     return @go_to(:kitchen)

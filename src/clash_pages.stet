@@ -2,7 +2,7 @@
 import extra/term_ui as ui
 import extra/tui { Style }
 import ./advice { Offer, Offers }
-import ./app { App }
+import ./app { App, plans_as_told }
 import ./clash { Clash }
 import ./dinner { TimeOfDay }
 import ./widgets
@@ -12,6 +12,8 @@ const question_keys: List<(Str, Str)> = [("Y", "yes"), ("N", "no"), ("Esc", "bac
 const stuck_keys: List<(Str, Str)> = [("D", "change the dishes"), ("Esc", "back"), ("Q", "quit")]
 
 pub fn ask(edit app: App, clash: Clash, offers: Offers, now: TimeOfDay) {
+  claim plans_as_told(old app, app, now)
+
   widgets.page("It doesn't quite fit, but a shortcut would help.", question_keys, () => {
     ui.text(clash.describe())
     ui.text(question(app, offers[0]), style: Style { bold: true })
@@ -44,6 +46,8 @@ fn question(app: App, offer: Offer) -> Text {
 }
 
 pub fn explain(edit app: App, clash: Clash, delay: Int?, now: TimeOfDay) {
+  claim plans_as_told(old app, app, now)
+
   later = delay.map(minutes => words.time_after(app.notebook.mealtime, minutes))
   keys = if later is none { stuck_keys } else { [("Y", "eat later")] + stuck_keys }
   widgets.page("I couldn't find a plan for this dinner.", keys, () => {

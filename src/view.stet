@@ -1,7 +1,7 @@
 // Shows the page that the form is on.
 import extra/term_ui as ui
 import extra/tui { Style }
-import ./app { App, is_kept }
+import ./app { App, Page, is_kept, plans_as_told }
 import ./clash_pages
 import ./dinner { TimeOfDay }
 import ./dish_page
@@ -26,6 +26,22 @@ pub fn show(edit app: App, now: TimeOfDay) {
     else => false
   }
 
+  // A shortcut is agreed to only by a Y, on the page that asks about it.
+  claim every offer in app.attempt.agreed {
+    (old app.attempt.agreed).has(offer)
+      or (old app.page is :shortcut(_, offers) and offer == offers[0] and was_pressed('y'))
+  }
+
+  // The plan that he is shown has his dishes, his kitchen and just the shortcuts that he agreed to.
+  claim plans_as_told(old app, app, now)
+
+  // Answers are forgotten when planning begins, and the ticks don't change until it's over.
+  claim if is_asking(old app.page) {
+    app.ticked == old app.ticked
+  } else if is_asking(app.page) or app.notebook.last_plan != old app.notebook.last_plan {
+    app.attempt.agreed.is_empty()
+  }
+
   ui.intercept_keys(_ => {
     app.notice.clear()
     false
@@ -38,7 +54,11 @@ pub fn show(edit app: App, now: TimeOfDay) {
   })
 }
 
+spec fn is_asking(page: Page) -> Bool { page is :shortcut(_, _) | :stuck(_, _) }
+
 fn show_page(edit app: App, now: TimeOfDay) {
+  claim plans_as_told(old app, app, now)
+
   match app.page {
     :menu => menu_page.show(edit app)
     :kitchen => kitchen_page.show(edit app, now)
