@@ -1,6 +1,7 @@
 // A plan as the plain list that he cooks from.
 import unicode
 import unicode/wrapping
+import ./dinner { way_agreed }
 import ./dishes { Fahrenheit, describe_temperature }
 import ./plan { Offset, Plan, Slot }
 import ./words
@@ -32,9 +33,35 @@ pub fn clock(plan: Plan, at: Offset) -> Text {
 }
 
 pub fn lines(plan: Plan) -> List<Line> {
+  // Every job has a line at its time, which says whether it needs his hands.
+  claim every slot in plan.slots {
+    if slot.job is not none {
+      any line in result { is_line_for(plan, slot, line) }
+    }
+  }
+
+  // He's told to do nothing else, but to set the oven when the plan does.
+  claim every line in result {
+    line.kind is :free | :dinner or any slot in plan.slots { is_line_for(plan, slot, line) }
+  }
+
+  // The lines are in order of time.
+  claim every i in 1..result.size { result[i - 1].at <= result[i].at }
+
   var found = List<Line>(), oven: Fahrenheit? = none
   var free_from: Offset? = none
-  for slot in plan.slots.sorted_by(slot => slot.start) {
+  in_order = plan.slots.sorted_by(slot => slot.start)
+  for done, slot in in_order {
+    invariant every earlier in in_order[..done] {
+      if earlier.job is not none {
+        any line in found { is_line_for(plan, earlier, line) }
+      }
+    }
+
+    invariant every line in found {
+      line.kind is :free or any each in plan.slots { is_line_for(plan, each, line) }
+    }
+
     text = if slot.job is some(job) {
       describe_job(plan, slot, job)
     } else {
@@ -59,6 +86,22 @@ pub fn lines(plan: Plan) -> List<Line> {
   found
 }
 
+spec fn is_line_for(plan: Plan, slot: Slot, line: Line) -> Bool {
+  line.at == slot.start
+    and line.kind == (if slot.effort == :hands_on { Kind.hands_on } else { Kind.waiting })
+    and if slot.job is some(job) { names_job(plan, slot, job, line.text) }
+}
+
+// The text begins with the dish, the way that he has agreed to do the job, and its minutes.
+spec fn names_job(plan: Plan, slot: Slot, job: Size, text: Str) -> Bool {
+  opaque
+  course = plan.dinner.courses.get(slot.course) else return false
+  job < course.dish.jobs.size
+    and text.starts_with(
+      "{course.dish.name}: {way_agreed(course, job).title} ({slot.end - slot.start}\u{a0}min)"
+    )
+}
+
 fn add_pause(edit found: List<Line>, plan: Plan, from: Offset?, to: Offset) {
   if from is some(at) and to - at >= shortest_pause {
     found.push(Line { at, kind: :free, text: "Your hands are free until {clock(plan, to)}" })
@@ -66,6 +109,8 @@ fn add_pause(edit found: List<Line>, plan: Plan, from: Offset?, to: Offset) {
 }
 
 fn describe_job(plan: Plan, slot: Slot, job: Size) -> Text {
+  claim names_job(plan, slot, job, result)
+
   course = plan.dinner.courses[slot.course]
   length = "{slot.end - slot.start}{no_break_space}min"
   var text = "{course.dish.name}: {course.way(job).title} ({length})"
