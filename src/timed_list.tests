@@ -1,6 +1,7 @@
-import ./dinner { Dinner, Kitchen, Pace }
-import ./dishes { Dish }
+import ./dinner { Course, Dinner, Kitchen, Pace, TimeOfDay }
+import ./dishes { Dish, Effort, Job, Place, Way }
 import ./first_dishes
+import ./follower { follow }
 import ./planner
 import ./samples { dinner_of, hands, named, wait }
 
@@ -58,41 +59,90 @@ test "a dinner after midnight is started the day before" {
     == ["11:57 pm", "12:04 am", "12:05 am"]
 }
 
-type Pick = Int where 0 <= it < 12
-
-// This reads the list as he would, from its words, and doesn't look at the plan.
-test "following the list keeps his hands and the oven right" (picks: [Pick; 3], pace: Pace) {
-  menu = Set.of(picks).keys().map(pick => first_dishes.all[pick])
-  var dinner = dinner_of(menu, Kitchen { pans: 3, pace })
-  for edit course in dinner.courses { course.shortcuts = [:keep_warm] }
-  plan = planner.find_plan(dinner) else return
-
-  var busy_until = -1440, oven = (0, -1440), baking_until = -1440
-  var done = Map<Text, Int>()
-  for line in lines(plan) {
-    if line.kind is :hands_on | :free | :dinner { expect line.at >= busy_until }
-    if line.text.strip_prefix("Set the oven to ") is some(setting) {
-      expect line.at >= baking_until
-      (oven, busy_until) = ((setting[..3].to_int() else panic("no degrees"), line.at), line.at + 1)
-    } else if line.kind is :hands_on | :waiting {
-      dish = menu.first_where(dish => line.text.starts_with("{dish.name}: ")) else panic("no dish")
-      job = dish.jobs[done.get(dish.name) else 0]
-      done.increment(dish.name)
-      length =
-        line.text.cut_last('(').1?.cut_text(no_break_space).0.to_int() else panic("no length")
-      expect line.text.contains(job.usual.title)
-        and (line.kind is :waiting) == (job.effort is :waiting)
-      if line.kind is :hands_on { busy_until = line.at + length }
-      if job.effort is :waiting or job.place is :oven | :burner {
-        expect length == job.usual.minutes
-      }
-
-      if job.place is :oven {
-        expect oven.0 == dish.degrees and line.at > oven.1 + 15
-        baking_until = max(baking_until, line.at + length)
-      }
-    }
+// Every menu of up to three of the first dishes.
+fn small_menus() -> List<List<Dish>> {
+  var menus: List<List<Dish>> = [[]]
+  for dish in first_dishes.all {
+    menus += menus.filter(menu => menu.size < 3).map(menu => menu + [dish])
   }
 
-  expect menu.all(dish => done.get(dish.name) == dish.jobs.size)
+  copy menus[1..]
+}
+
+// Of the 298 menus, this many had a plan at each pace. Counting them keeps the test from passing
+// just because few are found.
+test "the list for any three first dishes can be followed" {
+  set_time_limit(120s)
+  followed = Pace.all.list().map(pace => small_menus().count(menu => {
+    var dinner = dinner_of(menu, Kitchen { pans: 3, pace })
+    for edit course in dinner.courses { course.shortcuts = [:keep_warm] }
+    plan = planner.find_plan(dinner) else return false
+    follow(to_text(plan), dinner)
+    true
+  }))
+
+  expect followed == [267, 267, 266, 266]
+}
+
+// These are short enough that a dish always fits alone, with time to set the oven before it.
+type Short = Int where 1 <= it <= 6
+type Few = Int where 0 <= it <= 3
+data ShortWay { minutes: Short, extra: Few }
+
+data ShortJob {
+  usual: ShortWay,
+  quicker: ShortWay?,
+  is_agreed: Bool,
+  effort: Effort,
+  place: Place,
+  patience: Few,
+}
+
+data ShortDish { jobs: [ShortJob; 4], left_out: Few, is_hot: Bool, is_kept_warm: Bool }
+
+fn ShortWay.full(self, title: Str) -> Way { Way { title, minutes: @minutes, extra: @extra } }
+
+fn ShortDish.course(self, name: Str) -> Course {
+  dish = Dish { name, jobs: [], degrees: if @is_hot { 450 } else { 350 }, keeps_warm: 45 }
+  var course = Course { dish, shortcuts: if @is_kept_warm { [:keep_warm] } else { [] } }
+  for index, job in @jobs[@left_out..] {
+    if job.is_agreed { course.shortcuts.push(:quicker(index)) }
+    course.dish.jobs.push(Job {
+      usual: job.usual.full("Job {index}, whose title is too long to fit on one row of the list"),
+      quicker: job.quicker.map(way => way.full("Quick job {index}")),
+      effort: job.effort,
+      place: job.place,
+      may_wait: [0, 2, 10, 40][job.patience],
+    })
+  }
+
+  course
+}
+
+test "the list can be followed for dishes of his own, with recorded times and shortcuts" (
+  dishes: [ShortDish; 5],
+  has_two_burners: Bool,
+  has_three_pans: Bool,
+  pace: Pace,
+  mealtime: TimeOfDay,
+) {
+  set_time_limit(120s)
+  kitchen = Kitchen {
+    burners: if has_two_burners { 2 } else { 1 },
+    pans: if has_three_pans { 3 } else { 1 },
+    pace,
+  }
+
+  var dinner = Dinner { courses: [], kitchen, mealtime, available: 150 }
+
+  // Each dish is added if it fits with those before it, and the first has to.
+  for index, dish in dishes {
+    dinner.courses.push(dish.course("Dish {index}"))
+    if planner.find_plan(dinner) is some(plan) {
+      follow(to_text(plan), dinner)
+    } else {
+      expect index > 0
+      _ = dinner.courses.pop()
+    }
+  }
 }

@@ -1,0 +1,113 @@
+// Cooks from a printed list, a minute at a time, and expects every rule to hold. It has only the
+// text and what was asked for, and shares no code with the plan or the list.
+import ./dinner { Course, Dinner, Pace }
+import ./dishes { Job }
+
+// Here a time is in minutes from dinner.
+data Row { at: Int, word: Text, text: Text }
+
+// The food is in the job's place from `start` until `moved`.
+data Step { job: Job, degrees: Int, start: Int, end: Int, moved: Int }
+
+const free_until = "Your hands are free until "
+
+pub fn follow(printed: Str, dinner: Dinner) {
+  rows = read_rows(printed, dinner)
+  expect rows.map(row => row.at).is_sorted() and rows[0].at >= -dinner.available
+  expect rows.last() is some(last) and last.word == "EAT" and last.at == 0
+
+  steps = dinner.courses.flat_map(course => cook(course, dinner.kitchen.pace, rows))
+  settings = rows.filter(row => row.word == "DO" and row.text.starts_with("Set the oven to "))
+  pauses = rows.filter(row => row.word == "free")
+  expect rows.size == steps.size + settings.size + pauses.size + 1
+
+  for minute in rows[0].at..0 {
+    hands = settings.count(row => row.at == minute)
+      + steps.count(step => step.job.effort is :hands_on and step.start <= minute < step.end)
+    is_free =
+      pauses.any(row => row.at <= minute < time_of(row.text.trim_prefix(free_until), dinner))
+    expect hands <= if is_free { 0 } else { 1 }
+
+    food = steps.filter(step => step.start <= minute < step.moved)
+    expect food.count(step => step.job.place is :burner) <= dinner.kitchen.burners
+    expect food.count(step => step.job.place is :burner | :pan) <= dinner.kitchen.pans
+    for step in food.filter(step => step.job.place is :oven) {
+      expect settings.last_where(row => row.at <= minute) is some(set)
+        and set.text.contains(" {step.degrees}°F")
+        and set.at + 1 + 15 <= minute
+    }
+  }
+
+  // The oven is only set for a dish that's about to go in.
+  for set in settings {
+    expect steps.any(
+      step => step.job.place is :oven
+        and set.text.contains(" {step.degrees}°F")
+        and 15 <= step.start - (set.at + 1) <= 45
+    )
+  }
+}
+
+// Expects the dish's rows to be its jobs in order, each done as he agreed and never left too long.
+fn cook(course: Course, pace: Pace, all_rows: [Row]) -> List<Step> {
+  dish = course.dish
+  rows = all_rows.filter(row => row.text.starts_with("{dish.name}: "))
+  expect rows.size == dish.jobs.size
+
+  var steps = List<Step>()
+  for index, job in dish.jobs {
+    row = rows[index]
+    is_preparation = job.effort is :hands_on and job.place is :counter | :pan
+    is_hurried = is_preparation and course.shortcuts.has(:quicker(index))
+    way = if is_hurried { job.quicker else job.usual } else { job.usual }
+    minutes = way.extra
+      + if is_preparation { (way.minutes * quarters(pace) + 3) / 4 } else { way.minutes }
+
+    is_last = index == dish.jobs.size - 1
+    (end, needed) = (row.at + minutes, if is_last { 0 } else { rows[index + 1].at })
+    is_on_heat = job.effort is :waiting and job.place is :burner | :oven
+    may_keep_warm = is_last and not is_on_heat and course.shortcuts.has(:keep_warm)
+    expect 0 <= needed - end <= job.may_wait + if may_keep_warm { dish.keeps_warm } else { 0 }
+
+    warming = if needed - end > job.may_wait { ", then cover it and keep it warm" } else { "" }
+    expect row.text == "{dish.name}: {way.title} ({minutes} min){warming}"
+    expect row.word == if job.effort is :hands_on { "DO" } else { "wait" }
+
+    moved = if is_last and job.effort is :hands_on { end } else { needed }
+    steps.push(Step { job, degrees: dish.degrees, start: row.at, end, moved })
+  }
+
+  steps
+}
+
+table quarters(pace: Pace) -> Int {
+  :quick     => 3
+  :steady    => 4
+  :unhurried => 6
+  :slow      => 8
+}
+
+// Joins up the rows that were wrapped.
+fn read_rows(printed: Str, dinner: Dinner) -> List<Row> {
+  (heading, some(body)) = printed.cut_text("\n\n") else panic("no heading")
+  expect time_of(heading.trim_prefix("Dinner at ").cut_text(": ").0, dinner) == 0
+
+  var rows = List<Row>()
+  for line in body.lines() {
+    (time, word, text) = (line[..8], line[8..16].trim(), line[16..])
+    if time.is_blank() and edit rows.last() is some(row) {
+      row.text.add(" {text}")
+    } else {
+      rows.push(Row { at: time_of(time, dinner), word, text })
+    }
+  }
+
+  rows
+}
+
+// Reads a time such as "5:27 pm", which is in the day that leads up to dinner.
+fn time_of(clock: Str, dinner: Dinner) -> Int {
+  [hour, minute, half] = clock.replace(":", " ").words().map(word => "{word}") else panic("no time")
+  hours = (hour.to_int() else panic("no hour")) % 12 + if half == "pm" { 12 } else { 0 }
+  -(dinner.mealtime - hours * 60 - (minute.to_int() else panic("no minute"))).floor_mod(24 * 60)
+}
