@@ -1,4 +1,9 @@
 import ./cook { Cook, escape }
+import ./dinner { Course, Dinner, Shortcut }
+import ./first_dishes
+import ./follower { follow }
+import ./samples { dinner_of }
+import ./timed_list
 
 // It's 3 pm, and he takes the kitchen as it is.
 fn planning(names: [Str], mealtime: Str) -> Cook {
@@ -55,4 +60,79 @@ test "a mealtime that passes while he thinks doesn't become tomorrow's" {
   cook.now += 30
   cook.press("y")
   expect cook.sees("The mealtime has gone by") and cook.app.notebook.last_plan is none
+}
+
+// Works out from the words on the screen which shortcut he's being asked about.
+fn asked_about(cook: Cook, courses: [Course]) -> (Size, Shortcut)? {
+  for index, course in courses {
+    dish = course.dish
+    if cook.sees("{dish.name}: would you finish this up to {dish.keeps_warm} minutes sooner") {
+      return (index, :keep_warm)
+    }
+
+    for position, job in dish.jobs {
+      quicker = job.quicker else continue
+      ways = "{quicker.title} instead of {job.usual.title}"
+      if cook.sees("{dish.name}: would you do it this way? {ways}") {
+        return (index, :quicker(position))
+      }
+    }
+  }
+
+  none
+}
+
+// Answers each question in turn, and says yes to a later dinner. Returns the dinner that he expects
+// a list for, or none if he's only told what clashes.
+fn answer_questions(edit cook: Cook, take dinner: Dinner, answers: [Bool]) -> Dinner? {
+  var asked = 0
+  while not cook.sees("Dinner at") {
+    expect cook.sees("Every order of the jobs would need")
+    if asked_about(cook, dinner.courses) is some((course, shortcut)) {
+      if answers[asked] { dinner.courses[course].shortcuts.push(shortcut) }
+      cook.press(if answers[asked] { "y" } else { "n" })
+      asked += 1
+    } else {
+      if not cook.sees("Would you like to eat then?") { return none }
+      cook.press("y")
+      dinner.mealtime = cook.app.notebook.mealtime
+      dinner.available = dinner.mealtime - cook.now
+    }
+  }
+
+  dinner
+}
+
+// Plans these first dishes for this many minutes from now, and cooks from the list if there's one.
+fn is_cooked_as_answered(picks: [Pick], available: Available, answers: [Bool]) -> Bool {
+  menu = Set.of(picks).keys().sorted().map(pick => first_dishes.all[pick])
+  var cook = Cook()
+  cook.session.resize((120, 60))
+  cook.app.notebook.mealtime = cook.now + available
+  cook.tick(menu.map(dish => dish.name[..]))
+  cook.press("\r\r\r\r\r\r")
+
+  asked = Dinner { ..dinner_of(menu, available: available), mealtime: cook.now + available }
+  expected = answer_questions(edit cook, asked, answers) else return false
+  printed = timed_list.to_text(cook.app.notebook.last_plan else panic("no plan was kept"))
+  follow(printed, expected)
+  expect cook.sees(printed.words().list().join(" "))
+  true
+}
+
+type Pick = Int where 0 <= it < 12
+type Available = Int where 0 <= it <= 60
+
+test "the list, on the screen and printed, takes just the shortcuts that he said yes to" (
+  picks: [Pick; 3],
+  available: Available,
+  answers: [Bool; 6],
+) {
+  set_time_limit(120s)
+  _ = is_cooked_as_answered(picks, available, answers)
+}
+
+test "any mix of answers about an omelet, beans and a salad ends in a list that follows them" {
+  answers = [each(true, false), each(true, false), each(true, false), each(true, false)]
+  expect is_cooked_as_answered([4, 9, 11], 20, answers)
 }
