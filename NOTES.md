@@ -32,9 +32,11 @@
 - Only the last list can be seen again or recorded against. A job can't be recorded if its dish has
   been renamed since, or its title or minutes have been changed.
 - He's asked only about shortcuts that would lead to a plan, one at a time. His answers last until he
-  goes back to the form. A dish that ends by waiting on the heat is never kept warm.
-- A clash names dishes and limits that can't fit together, with none to spare. If there are several
-  clashes, it names one.
+  goes back to the form. A dish that ends by waiting on the heat is never kept warm. A quicker way is
+  offered only if it takes less time than the usual one, at his pace and with his recorded times.
+- A clash names dishes and limits that can't fit together as he has asked for them, with none to
+  spare. If there are several clashes, it names one. When the shortcuts that are left wouldn't be
+  enough, it names a clash that they wouldn't solve, with none to spare once they're taken.
 - A mealtime that's earlier in the day than the start is the next day's, so a plan lasts less than a
   day. A change of the clocks isn't allowed for.
 - A typed time is pm unless it ends in "a" or begins with 0.

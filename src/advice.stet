@@ -1,7 +1,7 @@
 // Decides what to tell him about a dinner: its plan, a shortcut to ask about, or why there's
 // neither.
-import ./clash { Clash }
-import ./dinner { Dinner, Shortcut }
+import ./clash { Clash, is_clash_of }
+import ./dinner { Course, Dinner, Pace, Shortcut }
 import ./dishes { Dish, minutes_in_day }
 import ./plan { Plan }
 import ./planner
@@ -26,6 +26,9 @@ pub fn advise(dinner: Dinner, declined: [Offer]) -> Advice {
   // A plan is for just what he asked for, so it takes no shortcut that he hasn't agreed to.
   claim if result is :ready(plan) { plan.dinner == dinner }
 
+  // A clash is in the dinner as he asked for it, and not in one with other shortcuts.
+  claim if result is :ask(clash, _) | :stuck(clash, _) { is_clash_of(dinner, clash) }
+
   if planner.find_plan(dinner) is some(plan) { return :ready(plan) }
 
   offers = open_offers(dinner, declined)
@@ -33,7 +36,8 @@ pub fn advise(dinner: Dinner, declined: [Offer]) -> Advice {
 
   // The clash that matters is one that the shortcuts wouldn't solve.
   quickest = with_shortcuts(dinner, offers)
-  :stuck(clash.find(quickest), delay_that_helps(dinner) else delay_that_helps(quickest))
+  lasting = clash.find(quickest).found_in(dinner) else clash.find(dinner)
+  :stuck(lasting, delay_that_helps(dinner) else delay_that_helps(quickest))
 }
 
 pub fn with_shortcuts(dinner: Dinner, offers: [Offer]) -> Dinner {
@@ -57,7 +61,7 @@ fn fits(dinner: Dinner) -> Bool { planner.find_plan(dinner) is not none }
 fn open_offers(dinner: Dinner, declined: [Offer]) -> List<Offer> {
   var offers = List<Offer>()
   for index, course in dinner.courses {
-    for shortcut in shortcuts_for(course.dish) {
+    for shortcut in shortcuts_for(course.dish, dinner.kitchen.pace) {
       offer = Offer { course: index, shortcut }
       if not course.shortcuts.has(shortcut) and not declined.has(offer) { offers.push(offer) }
     }
@@ -66,10 +70,13 @@ fn open_offers(dinner: Dinner, declined: [Offer]) -> List<Offer> {
   offers
 }
 
-fn shortcuts_for(dish: Dish) -> List<Shortcut> {
+fn shortcuts_for(dish: Dish, pace: Pace) -> List<Shortcut> {
+  usual = Course { dish }
+  hurried = Course { dish, shortcuts: List.filled_by(dish.jobs.size, job => Shortcut.quicker(job)) }
   var shortcuts = List<Shortcut>()
-  for index, job in dish.jobs {
-    if job.quicker is not none and not job.is_cooking() { shortcuts.push(:quicker(index)) }
+  for index in 0..dish.jobs.size {
+    // With the time that he has recorded, a job's quicker way may have become its slower one.
+    if hurried.minutes(index, pace) < usual.minutes(index, pace) { shortcuts.push(:quicker(index)) }
   }
 
   if dish.can_keep_warm() { shortcuts.push(:keep_warm) }

@@ -1,5 +1,5 @@
 import ./dinner { Kitchen }
-import ./dishes { Minutes }
+import ./dishes { Job, Minutes, Way }
 import ./first_dishes
 import ./samples { dinner_of, hands, named, wait }
 
@@ -32,14 +32,33 @@ test "keeping a dish warm is offered to free the oven" {
 }
 
 test "a dish that would be left on the heat isn't kept warm" {
-  expect shortcuts_for(Dish { name: "Pie", keeps_warm: 30, jobs: [wait(20, :oven)] }).is_empty()
-  expect shortcuts_for(Dish { name: "Pie", keeps_warm: 30, jobs: [hands(1, :oven)] })
+  expect shortcuts_for(Dish { name: "Pie", keeps_warm: 30, jobs: [wait(20, :oven)] }, :steady)
+    .is_empty()
+  expect shortcuts_for(Dish { name: "Pie", keeps_warm: 30, jobs: [hands(1, :oven)] }, :steady)
     == [:keep_warm]
 }
 
 test "several shortcuts are offered if no one of them is enough" {
   dinner = dinner_of(named(["Green salad", "Cheese omelet"]), available: 9)
   expect advise(dinner, []) is :ask(_, offers) and offers.size == 2
+}
+
+test "a quicker way that he has found to be slower doesn't hide the shortcuts that would help" {
+  var dinner = dinner_of(named(["Green salad", "Cheese omelet", "Green beans"]), available: 21)
+  dinner.courses[0].dish.jobs[0].quicker = Way { title: "Use a bag", minutes: 1, extra: 25 }
+  expect advise(dinner, []) is :ask(_, offers) and offers.all(offer => offer.course != 0)
+}
+
+test "a clash isn't named if it would only come of a shortcut that he hasn't taken" {
+  icing = Job { ..hands(30), quicker: Way { title: "Leave it plain", minutes: 1 } }
+  menu = [
+    Dish { name: "Cake", degrees: 350, jobs: [wait(10, :oven), wait(1), icing] },
+    Dish { name: "Fish", degrees: 400, jobs: [wait(10, :oven)] },
+    Dish { name: "Peas", jobs: [wait(6, :burner)] },
+  ]
+  expect advise(dinner_of(menu), []) is :ready(_)
+  expect advise(dinner_of(menu, Kitchen { pans: 0 }), []) is :stuck(clash, _)
+    and clash.describe() == "Peas doesn't fit. Every order of the jobs would need a pan."
 }
 
 test "a later mealtime is offered if it would need a shortcut too, but not if it wouldn't help" {

@@ -1,14 +1,30 @@
 // Names what's in the way of a dinner that has no plan.
 import ./dinner { Count, Dinner }
 import ./planner { Limit }
+import ./search { Outcome }
 import ./words
 
 // `dinner` has just the dishes that clash, and `limits` just the things that they clash over. It
 // isn't certain if the search gave up.
 pub data Clash { dinner: Dinner, limits: List<Limit>, is_certain: Bool }
 
+// The clash's dishes are in this dinner, with the same shortcuts, kitchen and time. The search
+// finds no times for them within the clash's limits, and the clash is certain only if it didn't
+// give up.
+pub spec fn is_clash_of(dinner: Dinner, clash: Clash) -> Bool {
+  clash.dinner == Dinner { ..dinner, courses: clash.dinner.courses }
+    and every course in clash.dinner.courses { dinner.courses.has(course) }
+    and outcome_of(clash.dinner, clash.limits)
+      == some(if clash.is_certain { Outcome.impossible } else { Outcome.gave_up })
+}
+
+// The result is optional so that a spec function can call it without knowing that the search ends.
+fn outcome_of(dinner: Dinner, limits: [Limit]) -> Outcome? { planner.search_within(dinner, limits) }
+
 // Leaves out each limit and each dish in turn, and puts it back if the rest would fit without it.
 pub fn find(dinner: Dinner) -> Clash {
+  claim is_clash_of(dinner, result)
+
   outcome = planner.search_within(dinner, Limit.all)
   if outcome is :found(_) { panic("this dinner has a plan") }
   var clash = Clash { dinner, limits: Limit.all.list(), is_certain: outcome is :impossible }
@@ -24,6 +40,18 @@ pub fn find(dinner: Dinner) -> Clash {
   }
 
   clash
+}
+
+// Returns the clash between the same dishes in a dinner that has other shortcuts, if it's there
+// too.
+pub fn Clash.found_in(self, dinner: Dinner) -> Clash? {
+  claim if result is some(clash) { is_clash_of(dinner, clash) }
+
+  courses = dinner.courses.filter(course => @dinner.courses.any(each => each.dish == course.dish))
+  same_dishes = Dinner { ..dinner, courses }
+  outcome = planner.search_within(same_dishes, @limits)
+  if outcome is :found(_) { return none }
+  Clash { dinner: same_dishes, limits: @limits, is_certain: outcome is :impossible }
 }
 
 // A clash that's certain is never traded for a smaller one that isn't.
