@@ -36,8 +36,9 @@ Failure is Shown {
   fn text(self) -> LogLine { @message }
 }
 
-// `saved` is the notebook that would be loaded now.
-type State { app: App, saved: Notebook }
+// `saved` is the notebook that would be loaded now. It's none after a save has failed, since that
+// may still have replaced the file.
+type State { app: App, saved: Notebook? }
 
 fn time_now(local: Zone) -> TimeOfDay {
   time = local.to_local(Clock.now()).time
@@ -51,7 +52,8 @@ fn load(folder: Path) -> Notebook {
 }
 
 fn save_changes(folder: Path, edit state: State) {
-  if state.app.notebook == state.saved { return }
+  if state.saved == state.app.notebook { return }
+  state.saved = none
   storage.save(folder, state.app.notebook)
   state.saved = state.app.notebook
 }
@@ -59,8 +61,7 @@ fn save_changes(folder: Path, edit state: State) {
 // Dinner won't wait for a full disk, so the form goes on after a failure, and the save is tried
 // again.
 fn autosave(folder: Path, edit state: State) {
-  is_due = state.app.notebook != state.saved or state.app.save_problem is not none
-  if is_due and ui.every("save", save_interval) {
+  if state.saved != state.app.notebook and ui.every("save", save_interval) {
     state.app.save_problem = none
     save_changes(folder, edit state) catch e { state.app.save_problem = "Not saved yet: {e}" }
   }

@@ -3,6 +3,8 @@ import extra/tui
 import server/scenarios {
   CommandResult, HostProcess, becomes_true, read_file, run_command, start_command, write_file,
 }
+import ./cook { left, right }
+import ./first_dishes
 
 // Ticks the first dish, and plans it from 3 pm for 7 pm.
 const plan_chicken = " \r7\r3\r\r\r\r"
@@ -91,6 +93,50 @@ test "a full disk is reported, and the save is tried again" with scenarios {
     expect form.wait_for_exit(2s) == 1 and form.terminal_output().contains("couldn't be saved")
     scenarios.set_disk_fault(:ok)
     expect printed_heading() == "Dinner at 7:00 pm: Roast chicken thighs"
+  })
+}
+
+// Leaves the form on the page for recording, with 9 minutes saved for a job that was planned as 6.
+fn record_nine() -> HostProcess {
+  form = open_form()
+  press(form, "{plan_chicken}r9", "took 9")
+  scenarios.wait(1s)
+  form
+}
+
+test "a change that he undoes after its save failed isn't left in the file" with scenarios {
+  scenarios.run(main, autostart: false, () => {
+    form = record_nine()
+
+    // After one sync the new file is already in place, though the save still fails.
+    scenarios.set_disk_fault(:error_after(each(0, 1)))
+    press(form, left, "Not saved yet")
+    press(form, right, "took 9")
+    scenarios.set_disk_fault(:ok)
+    form.type_text("q")
+    expect form.wait_for_exit(2s) == 0
+    press(open_form(), "r", "took 9")
+  })
+}
+
+test "whatever fails as a time is saved, he has his dishes and the old time or the new"
+    with scenarios {
+  scenarios.run(main, autostart: false, () => {
+    form = record_nine()
+    var status: Int? = none
+    simulate(() => {
+      form.type_text("{right}q")
+      status = form.wait_for_exit(30s)
+    })
+
+    scenarios.power_loss()
+    saved = storage.decode(read_file("home/notebook.json") else panic("the notebook is gone"))
+    extra = saved.dishes[0].jobs[0].usual.extra
+    expect extra == 4 or (extra == 3 and status != 0)
+
+    var expected = first_dishes.all
+    expected[0].jobs[0].usual.extra = extra
+    expect saved.dishes == expected
   })
 }
 

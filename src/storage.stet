@@ -36,7 +36,7 @@ pub fn load(folder: Path) -> Notebook {
 
 pub fn save(folder: Path, notebook: Notebook) { io.save(file_in(folder), encode(notebook)) }
 
-fn encode(notebook: Notebook) -> Text {
+pub fn encode(notebook: Notebook) -> Text {
   json.pretty(json.encode(Saved {
     dishes: notebook.dishes,
     kitchen: notebook.kitchen,
@@ -45,7 +45,7 @@ fn encode(notebook: Notebook) -> Text {
   }))
 }
 
-fn decode(bytes: [u8]) -> Notebook {
+pub fn decode(bytes: [u8]) -> Notebook {
   saved = json.decode_saved<Saved>(bytes) catch e { fail Damaged { reason: "{e}" } }
   var names = Set<Text>()
   for dish in saved.dishes {
