@@ -153,6 +153,15 @@ pub spec fn plans_as_told(before: App, after: App, now: TimeOfDay) -> Bool {
     and if after.page is :list(shown) and after.page != before.page { last_plan == shown }
 }
 
+// Answers are forgotten when planning begins, and the ticks don't change until it's over.
+pub spec fn keeps_answers_fresh(before: App, after: App) -> Bool {
+  if is_asking(before.page) { return after.ticked == before.ticked }
+  has_begun = is_asking(after.page) or after.notebook.last_plan != before.notebook.last_plan
+  not has_begun or after.attempt.agreed.is_empty()
+}
+
+spec fn is_asking(page: Page) -> Bool { page is :shortcut(_, _) | :stuck(_, _) }
+
 // The plan is for the dishes that are ticked, in his kitchen and at his mealtime, and its shortcuts
 // are just those that he has agreed to.
 spec fn follows_answers(plan: Plan, app: App, now: TimeOfDay) -> Bool {

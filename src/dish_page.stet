@@ -4,6 +4,7 @@ import ./app { App }
 import ./dishes { Dish, Job, describe_temperature, max_degrees, min_degrees, minutes_in_day }
 import ./drafts { Draft, JobDraft, first_job_row }
 import ./fields { Cursor }
+import ./notebook { keeps_names_distinct }
 import ./widgets
 import ./words
 
@@ -117,6 +118,8 @@ fn arrange(edit cursor: Cursor, job: Size, edit jobs: List<Job>) {
 }
 
 pub fn ask_to_keep(edit app: App, draft: Draft) {
+  claim keeps_names_distinct(old app.notebook.dishes, app.notebook.dishes)
+
   keys = [("Y", "keep them"), ("N", "throw them away"), ("Esc", "go on editing")]
   widgets.page("Would you like to keep your changes?", keys, () => ui.text(draft.dish.name))
 
@@ -126,6 +129,8 @@ pub fn ask_to_keep(edit app: App, draft: Draft) {
 }
 
 pub fn ask_to_remove(edit app: App) {
+  claim keeps_names_distinct(old app.notebook.dishes, app.notebook.dishes)
+
   keys = [("Y", "remove it"), ("N", "keep it")]
   widgets.page("Remove this dish from your collection for good?", keys, () => {
     ui.text(app.notebook.dishes[app.selected_dish].name)

@@ -1,6 +1,6 @@
 // The second page: when dinner is, and what he has to cook it with.
 import extra/term_ui as ui
-import ./app { App, plans_as_told }
+import ./app { App, keeps_answers_fresh, plans_as_told }
 import ./dinner { Pace, TimeOfDay, max_count }
 import ./fields
 import ./widgets
@@ -24,6 +24,7 @@ const keys: List<(Str, Str)> = [
 
 pub fn show(edit app: App, now: TimeOfDay) {
   claim plans_as_told(old app, app, now)
+  claim if old app.page is :kitchen { keeps_answers_fresh(old app, app) }
 
   widgets.page("When is dinner, and what's in your kitchen?", keys, () => {
     ui.text("You're making {words.listed(app.menu().map(dish => dish.name))}.")

@@ -23,6 +23,10 @@ data Options {
 
 Options is cli.Cli { folder as "--folder FOLDER" }
 
+// Nothing is saved unless the notebook could be read, and no file is changed in any other way.
+claim before storage.save(_, _) { storage.load returned _ }
+claim never uses files except [files.read, storage.save, io.make_folders, io.lock]
+
 // How long the program has to finish after a signal such as SIGTERM.
 const time_to_stop = 5s
 const save_interval = 250ms

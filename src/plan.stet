@@ -56,6 +56,9 @@ pub type Plan { pub readonly dinner: Dinner, pub readonly slots: List<Slot> }
   // hasn't been set to another since.
   claim every slot in @slots { has_hot_oven(@slots, slot) }
 
+  // So a plan that's saved is never refused when it's loaded.
+  claim passes_check(@dinner, @slots)
+
 spec fn hands_in_use(slots: [Slot], minute: Int) -> Int {
   slots.count(slot => slot.effort == :hands_on and slot.start <= minute < slot.end)
 }
@@ -153,14 +156,22 @@ spec fn has_hot_oven(slots: [Slot], food: Slot) -> Bool {
 pub fn Plan.checked(take dinner: Dinner, take slots: List<Slot>) -> Plan? {
   claim if result is some(plan) { plan.dinner == dinner and plan.slots == slots }
 
-  is_valid = fits_kitchen(dinner, slots)
+  // The parts of a plan always make a plan again.
+  claim every plan: Plan {
+    if plan.dinner == dinner and plan.slots == slots { result is not none }
+  }
+
+  if passes_check(dinner, slots) { Plan { dinner, slots } } else { none }
+}
+
+fn passes_check(dinner: Dinner, slots: [Slot]) -> Bool {
+  fits_kitchen(dinner, slots)
     and shares_oven_safely(slots)
     and has_each_job(dinner, slots)
     and keeps_order(dinner, slots)
     and slots.all(slot => is_as_written(dinner, slots, slot))
     and slots.all(slot => is_tended(dinner, slots, slot))
     and slots.all(slot => is_oven_ready(slots, slot))
-  if is_valid { Plan { dinner, slots } } else { none }
 }
 
 fn fits_kitchen(dinner: Dinner, slots: [Slot]) -> Bool {

@@ -2,6 +2,7 @@
 import extra/term_ui as ui
 import ./app { App }
 import ./fields
+import ./notebook { keeps_names_distinct }
 import ./plan { Plan }
 import ./review { Entry, Position, differs_only_in_time }
 import ./widgets
@@ -21,6 +22,8 @@ pub fn show(edit app: App, plan: Plan) {
   claim app.notebook.dishes == old app.notebook.dishes or any at: Position {
     differs_only_in_time(old app.notebook.dishes, app.notebook.dishes, at)
   }
+
+  claim keeps_names_distinct(old app.notebook.dishes, app.notebook.dishes)
 
   entries = review.entries(plan, app.notebook.dishes)
   widgets.page("Which jobs took longer?", keys, () => {

@@ -2,10 +2,9 @@
 import io
 import json { Json }
 import settings
-import unicode
 import ./dinner { Dinner, Kitchen, TimeOfDay }
 import ./dishes { Dish }
-import ./notebook { Notebook }
+import ./notebook { Notebook, has_distinct_names, repeated_name }
 import ./plan { Plan, Slot }
 
 data Saved { dishes: List<Dish>, kitchen: Kitchen, mealtime: TimeOfDay, last_plan: SavedPlan? }
@@ -30,11 +29,25 @@ pub fn file_in(folder: Path) -> Path { "{folder}/notebook.json" }
 
 // Only a missing file gives a new notebook, since the next save would erase a damaged one.
 pub fn load(folder: Path) -> Notebook {
+  claim if succeeds {
+    io.read failed io.Error { reason: :missing, .. } or any io.read(path, _) returned contents {
+      path == file_in(folder) and decode(contents) returns loaded and loaded == result
+    }
+  }
+
   bytes = io.read(file_in(folder)) catch io.Error { reason: :missing, .. } { return Notebook() }
   decode(bytes)
 }
 
-pub fn save(folder: Path, notebook: Notebook) { io.save(file_in(folder), encode(notebook)) }
+pub fn save(folder: Path, notebook: Notebook) {
+  claim if succeeds {
+    any io.save(path, contents, durable) returned _ {
+      path == file_in(folder) and durable and contents == encode(notebook)
+    }
+  }
+
+  io.save(file_in(folder), encode(notebook))
+}
 
 pub fn encode(notebook: Notebook) -> Text {
   json.pretty(json.encode(Saved {
@@ -46,12 +59,11 @@ pub fn encode(notebook: Notebook) -> Text {
 }
 
 pub fn decode(bytes: [u8]) -> Notebook {
+  claim if succeeds { has_distinct_names(result.dishes) }
+
   saved = json.decode_saved<Saved>(bytes) catch e { fail Damaged { reason: "{e}" } }
-  var names = Set<Text>()
-  for dish in saved.dishes {
-    if not names.add(unicode.name_key(dish.name)) {
-      fail Damaged { reason: "two dishes are called {dish.name}" }
-    }
+  if repeated_name(saved.dishes) is some(name) {
+    fail Damaged { reason: "two dishes are called {name}" }
   }
 
   var notebook = Notebook { dishes: saved.dishes, kitchen: saved.kitchen, mealtime: saved.mealtime }
@@ -61,4 +73,11 @@ pub fn decode(bytes: [u8]) -> Notebook {
   }
 
   notebook
+}
+
+// What's saved is never refused as damaged, and loads just as it was.
+pub proof fn reads_back(notebook: Notebook) {
+  require has_distinct_names(notebook.dishes)
+
+  claim decode(encode(notebook)) == notebook
 }

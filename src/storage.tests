@@ -23,3 +23,5 @@ test "a file that has been badly edited is refused" {
   )
   expect decode(encode(with_plan()).replace(good, bad)) fails Damaged { .. }
 }
+
+expect repeated_name(Notebook().dishes) is none

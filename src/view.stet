@@ -1,7 +1,7 @@
 // Shows the page that the form is on.
 import extra/term_ui as ui
 import extra/tui { Style }
-import ./app { App, Page, is_kept, plans_as_told }
+import ./app { App, is_kept, keeps_answers_fresh, plans_as_told }
 import ./clash_pages
 import ./dinner { TimeOfDay }
 import ./dish_page
@@ -9,6 +9,7 @@ import ./job_page
 import ./kitchen_page
 import ./list_page
 import ./menu_page
+import ./notebook { keeps_names_distinct }
 import ./review { Position, differs_only_in_time }
 import ./review_page
 import ./widgets { was_pressed }
@@ -26,6 +27,9 @@ pub fn show(edit app: App, now: TimeOfDay) {
     else => false
   }
 
+  // No key gives two dishes one name, which would make the notebook unreadable.
+  claim keeps_names_distinct(old app.notebook.dishes, app.notebook.dishes)
+
   // A shortcut is agreed to only by a Y, on the page that asks about it.
   claim every offer in app.attempt.agreed {
     (old app.attempt.agreed).has(offer)
@@ -35,12 +39,8 @@ pub fn show(edit app: App, now: TimeOfDay) {
   // The plan that he is shown has his dishes, his kitchen and just the shortcuts that he agreed to.
   claim plans_as_told(old app, app, now)
 
-  // Answers are forgotten when planning begins, and the ticks don't change until it's over.
-  claim if is_asking(old app.page) {
-    app.ticked == old app.ticked
-  } else if is_asking(app.page) or app.notebook.last_plan != old app.notebook.last_plan {
-    app.attempt.agreed.is_empty()
-  }
+  // A yes never carries over to another dinner.
+  claim keeps_answers_fresh(old app, app)
 
   ui.intercept_keys(_ => {
     app.notice.clear()
@@ -54,10 +54,11 @@ pub fn show(edit app: App, now: TimeOfDay) {
   })
 }
 
-spec fn is_asking(page: Page) -> Bool { page is :shortcut(_, _) | :stuck(_, _) }
-
 fn show_page(edit app: App, now: TimeOfDay) {
+  // Repeating these here, and on the pages that they're about, keeps their proofs short.
   claim plans_as_told(old app, app, now)
+  claim keeps_answers_fresh(old app, app)
+  claim keeps_names_distinct(old app.notebook.dishes, app.notebook.dishes)
 
   match app.page {
     :menu => menu_page.show(edit app)
