@@ -53,3 +53,12 @@ test "a dish is removed only after a yes, and the collection can be emptied" {
   cook.press("{down.repeat(20)}{"xy".repeat(20)} e\r")
   expect cook.app.notebook.dishes.is_empty() and cook.sees("What's for dinner?")
 }
+
+test "the dish that he's asked about is the one that's removed" {
+  var cook = Cook()
+  cook.select("Rice")
+  cook.press("x")
+  expect cook.sees("for good? Rice Y")
+  cook.press("y")
+  expect cook.app.notebook.dishes == first_dishes.all.filter(dish => dish.name != "Rice")
+}

@@ -12,6 +12,12 @@ test "one dish is worked backward from dinner, and its oven is set in time" {
   expect starts(dinner_of(named(["Baked salmon"]), available: 32)) is none
 }
 
+test "the oven is set early if he's busy, but no more than 45 minutes before the dish goes in" {
+  expect starts(dinner_of([Dish { name: "Pie", jobs: [hands(45), wait(10, :oven)] }]))
+    == [-55, -10, -56]
+  expect starts(dinner_of([Dish { name: "Pie", jobs: [hands(46), wait(10, :oven)] }])) is none
+}
+
 test "hands-on work goes where another dish only needs waiting for" {
   stew = Dish { name: "Stew", jobs: [hands(5, :burner), wait(10, :burner)] }
   salad = Dish { name: "Salad", jobs: [hands(10, may_wait: 60)] }
