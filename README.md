@@ -28,26 +28,61 @@ Your dishes, kitchen and last list are saved as they change, in `dinner/notebook
 `$XDG_DATA_HOME` or `~/.local/share`. `--folder FOLDER` keeps the notebook somewhere else.
 
 ## What's proved
-- The time allowed for a cooking job is its written time plus any that you've added, at every pace
-  and with any shortcuts. A cooking job is one that's on a burner, in the oven, or only waiting.
-- A job is done its usual way unless that shortcut is among those that the planner was given.
-  Collecting your answers is only tested.
-- Putting a dish in the collection changes no other dish.
+**Times.** A cooking job is given its written time plus any that you've recorded, at every pace and
+with any shortcuts. That's a job that's on a burner, in the oven, or only waiting. Any other job is
+given its time at your pace, rounded up, plus any that you've recorded.
+
+**Shortcuts.** A shortcut is agreed to only when you press Y on the page that asks about it, and a
+yes never carries over to another dinner. A new plan has just those shortcuts, and the dishes,
+kitchen, start and mealtime that are on the form. That the question's words describe the right
+shortcut is only tested.
+
+**The list.** Every job of the plan has a line at its start, in order of time. The line says whether
+it needs your hands, and gives the dish, the way that you agreed to do it and its minutes. The only
+other things to do are at the times when the plan sets the oven. The rest is only tested: that no
+line is repeated, which oven settings are shown and their words, the notes about free hands and
+keeping warm, and turning the lines into clock times on the screen or on paper.
+
+**Your dishes.** Whatever key you press, they change in only three ways, and each leaves all the
+rest as it was:
+- on the page for recording, one way of doing one job gets a new recorded time;
+- after a Y, the dish in the editor is kept;
+- after a Y, the selected dish is removed.
+
+Putting an edited job back in its dish leaves the other jobs, and keeps the times that the job had
+in the editor. It's only tested that the editor opens the dish that you chose and changes just what
+you ask it to, and that a time goes to the row under the cursor.
+
+**The notebook's file.** What's written for a notebook loads as just the same notebook, provided that
+no two dishes have one name, and no key can bring that about. Nothing is saved unless the file could
+be read or was missing. When saves happen, and what a crash or a bad disk leaves, is only tested.
 
 ## What's checked on every plan
-Each plan goes through a check when it's made or loaded. It's proved that a plan which passes:
-- never has two hands-on jobs at once, or uses more burners or pans than you have;
-- has dishes in the oven together only at the same temperature;
-- has every job of every dish, in order, between your start and dinner, with no cooking time
-  shortened.
+Each plan goes through a check when it's made or loaded. It's proved that in a plan which passes:
+- you never have two hands-on jobs at once, or need more burners or pans than you have;
+- every job of every dish is there once, in order, between your start and dinner, with exactly the
+  time described above;
+- no food waits longer than it may, for its next job or for dinner. It waits extra only at the end,
+  if you've agreed to keep it warm, and never while it's left cooking on the heat;
+- food counts as using its pan, burner or oven for all of that wait, unless its last job was
+  hands-on and is over;
+- dishes are in the oven together only at the same temperature. It was set to that at least 15
+  minutes before each went in, and hasn't been set to another since.
 
-The check also sees that the oven has time to heat, that no food waits too long, and that a pan
-counts as in use while food is left in it. Those parts are only tested.
+A clash is checked too. It's proved that its dishes are from your dinner, with your shortcuts,
+kitchen and time, and that the search found no way to fit them within the limits that it names.
 
 ## What's only tested
-- That a plan is found when there is one. The search is compared with trying every start on small
-  dinners. It gives up after 500 dead ends, which is rare, and the clash then says "that I tried".
-- Naming the clash, choosing shortcuts, wording the list, recording times, the pages and saving.
+- That a plan is found when there is one, and so that a clash can't be got round. The search is
+  compared with trying every start on small dinners. It gives up after 500 dead ends, which is rare,
+  and the clash then says "that I tried".
+- That the printed list keeps all of the rules. A test cooks from its text a minute at a time: for
+  every menu of up to three of the first dishes, for made-up dishes with recorded times and
+  shortcuts, and after answering the form's questions from the screen.
+- That your work is saved as it changes and when you quit. A kill, a power cut or a disk fault
+  during a save leaves the old notebook or the new one.
+- That a clash has no dish or limit to spare, and its wording.
+- Choosing which shortcuts and later mealtime to offer, and drawing the pages.
 
 ## The code
 | In src/ | What it has |
