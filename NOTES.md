@@ -7,6 +7,9 @@
   now unless he says otherwise.
 - The spec doesn't say whether the pace applies to hands-on cooking, such as frying. Here it doesn't,
   since a quick pace would undercook the food and a slow one would burn it.
+- Should he be asked to break off a job to set the oven? Here he isn't, and it's set at most 45
+  minutes ahead. So a dish with more than 45 minutes of unbroken hands-on work just before it goes
+  in never gets a plan, and the clash names his hands.
 
 ## Rules that must always hold
 1. I'm never given two hands-on jobs at once.
@@ -31,9 +34,10 @@
 - A recorded time replaces the one before. It can be lowered again, but not below the job's own time.
 - Only the last list can be seen again or recorded against. A job can't be recorded if its dish has
   been renamed since, or its title or minutes have been changed.
-- He's asked only about shortcuts that would lead to a plan, one at a time. His answers last until he
-  goes back to the form. A dish that ends by waiting on the heat is never kept warm. A quicker way is
-  offered only if it takes less time than the usual one, at his pace and with his recorded times.
+- He's asked only about shortcuts that would lead to a plan, one at a time. His answers last until
+  he goes back to the form. A dish that ends by waiting on the heat is never kept warm.
+- A quicker way is offered only if it takes less time than the usual one, at his pace and with his
+  recorded times.
 - A clash names dishes and limits that can't fit together as he has asked for them, with none to
   spare. If there are several clashes, it names one. When the shortcuts that are left wouldn't be
   enough, it names a clash that they wouldn't solve, with none to spare once they're taken.

@@ -53,9 +53,9 @@ Putting an edited job back in its dish leaves the other jobs, and keeps the time
 in the editor. It's only tested that the editor opens the dish that you chose and changes just what
 you ask it to, and that a time goes to the row under the cursor.
 
-**The notebook's file.** What's written for a notebook loads as just the same notebook, provided that
-no two dishes have one name, and no key can bring that about. Nothing is saved unless the file could
-be read or was missing. When saves happen, and what a crash or a bad disk leaves, is only tested.
+**The notebook's file.** What's written for a notebook loads as just the same notebook, unless two
+dishes have one name, which no key can bring about. Nothing is saved unless the file could be read
+or was missing. When saves happen, and what a crash or a bad disk leaves, is only tested.
 
 ## What's checked on every plan
 Each plan goes through a check when it's made or loaded. It's proved that in a plan which passes:
@@ -77,12 +77,13 @@ kitchen and time, and that the search found no way to fit them within the limits
   compared with trying every start on small dinners. It gives up after 500 dead ends, which is rare,
   and the clash then says "that I tried".
 - That the printed list keeps all of the rules. A test cooks from its text a minute at a time: for
-  every menu of up to three of the first dishes, for made-up dishes with recorded times and
+  every menu of up to three first dishes that has a plan, for made-up dishes with recorded times and
   shortcuts, and after answering the form's questions from the screen.
 - That your work is saved as it changes and when you quit. A kill, a power cut or a disk fault
   during a save leaves the old notebook or the new one.
 - That a clash has no dish or limit to spare, and its wording.
 - Choosing which shortcuts and later mealtime to offer, and drawing the pages.
+- That each key does its job. The proofs about keys only say what can't happen.
 
 ## The code
 | In src/ | What it has |
