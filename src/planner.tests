@@ -12,10 +12,17 @@ test "one dish is worked backward from dinner, and its oven is set in time" {
   expect starts(dinner_of(named(["Baked salmon"]), available: 32)) is none
 }
 
-test "the oven is set early if he's busy, but no more than 45 minutes before the dish goes in" {
+test "the oven is set early if he's busy, however long he's busy for" {
   expect starts(dinner_of([Dish { name: "Pie", jobs: [hands(45), wait(10, :oven)] }]))
     == [-55, -10, -56]
-  expect starts(dinner_of([Dish { name: "Pie", jobs: [hands(46), wait(10, :oven)] }])) is none
+  expect starts(dinner_of([Dish { name: "Pie", jobs: [hands(46), wait(10, :oven)] }]))
+    == [-56, -10, -57]
+}
+
+test "a dish that takes 25 minutes to put together can be baked at a slow pace" {
+  jobs = [hands(25, may_wait: 2), hands(1, :oven), wait(40, :oven), hands(1, :oven)]
+  expect starts(dinner_of([Dish { name: "Lasagne", jobs }], Kitchen { pace: :slow }))
+    == [-92, -42, -41, -1, -93]
 }
 
 test "hands-on work goes where another dish only needs waiting for" {
