@@ -41,6 +41,27 @@ test "every first dish can be cooked alone, with one burner and one pan, at any 
   for dish in first_dishes.all { expect find_plan(dinner_of([dish], kitchen)) is not none }
 }
 
+type Hour = Int where 1 <= it <= 60
+data AnyJob { minutes: Hour, extra: Hour, effort: Effort, place: Place, may_wait: u8 }
+
+// He can manage each dish alone: he sets the oven, lets it heat, and does one job after another.
+test "any dish can be cooked alone, given the time for its jobs and to heat the oven" (
+  drawn: [AnyJob; 5],
+  pace: Pace,
+) {
+  jobs = drawn.map(job => Job {
+    usual: Way { title: "Job", minutes: job.minutes, extra: job.extra - 1 },
+    effort: job.effort,
+    place: job.place,
+    may_wait: job.may_wait % 20,
+  })
+
+  course = Course { dish: Dish { name: "Dish", jobs } }
+  available = 16 + List.filled_by(jobs.size, job => course.minutes(job, pace)).sum()
+  kitchen = Kitchen { burners: 1, pans: 1, pace }
+  expect find_plan(dinner_of([course.dish], kitchen, available)) is not none
+}
+
 test "the search never gives up on four of the first dishes or fewer" {
   set_time_limit(120s)
   for picks in 1..1 << first_dishes.all.size {
