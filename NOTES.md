@@ -7,9 +7,8 @@
   now unless he says otherwise.
 - The spec doesn't say whether the pace applies to hands-on cooking, such as frying. Here it doesn't,
   since a quick pace would undercook the food and a slow one would burn it.
-- Should he be asked to break off a job to set the oven? Here he isn't, and it's set at most 45
-  minutes ahead. So a dish with more than 45 minutes of unbroken hands-on work just before it goes
-  in never gets a plan, and the clash names his hands.
+- Should he be asked to break off a job to set the oven? Here he isn't, so after a long stretch of
+  hands-on work the oven may have stood hot and empty for all of it.
 
 ## Rules that must always hold
 1. I'm never given two hands-on jobs at once.
@@ -23,9 +22,9 @@
 
 ## Other rules
 - A dish has one oven temperature, kept in Fahrenheit. There's one oven, with room for every dish.
-- Setting the oven is a one-minute hands-on job, which the plan adds. It ends 15 to 45 minutes before
-  the dish goes in, whether the oven has to heat or to cool. It's left off the list if the oven is
-  already at that setting.
+- Setting the oven is a one-minute hands-on job, which the plan adds unless the oven is already at
+  that setting. It's in his last free minute that leaves 15 for the oven to heat or to cool. That's
+  more than 45 minutes ahead only if no plan is found otherwise.
 - Putting food on the heat and taking it off count as hands-on only if the dish has jobs for them.
 - Food keeps its pan, burner or oven until its next job begins. After its last job it keeps them
   until dinner, unless that job is hands-on. Pans are all alike, and no time is allowed to wash one.

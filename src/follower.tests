@@ -38,13 +38,14 @@ pub fn follow(printed: Str, dinner: Dinner) {
     }
   }
 
-  // The oven is only set for a dish that's about to go in.
+  // The oven is only set for the next dish to go in, at the last chance that he has to heat it.
   for set in settings {
-    expect steps.any(
-      step => step.job.place is :oven
-        and set.text.contains(" {step.degrees}°F")
-        and 15 <= step.start - (set.at + 1) <= 45
-    )
+    baking = steps.filter(step => step.job.place is :oven and step.start > set.at)
+    next = baking.min_by(step => step.start) else panic("the oven is set for nothing")
+    expect set.text.contains(" {next.degrees}°F") and next.start - (set.at + 1) >= 15
+    for minute in set.at + 1..next.start - 15 {
+      expect steps.any(step => step.job.effort is :hands_on and step.start <= minute < step.end)
+    }
   }
 }
 

@@ -1,6 +1,6 @@
 // Turns a dinner into events and holds for the search, and its answer into a plan.
 import ./dinner { Course, Dinner, Pace }
-import ./dishes { Effort, Place }
+import ./dishes { Effort, Place, minutes_in_day }
 import ./network { Network, deadline }
 import ./plan { Plan, Slot, oven_heating }
 import ./search { Hold, Outcome, Resource }
@@ -8,11 +8,8 @@ import ./search { Hold, Outcome, Resource }
 // The things that there may not be enough of.
 pub type Limit = time | hands | burners | pans | oven
 
-// Setting the oven takes his hands for a moment, so it's a job like any other.
-const oven_setting_minutes = 1
-
-// The oven may be set this much sooner than it has to be, if he's busy then.
-const oven_may_idle = 30
+// If he's busy when the oven is due to be set, it's best set no more than this much sooner.
+const short_idle = 30
 
 // A job that has no time yet. Its start is the event `held.from`.
 data Task {
@@ -33,7 +30,7 @@ pub fn find_plan(dinner: Dinner) -> Plan? {
   claim if result is some(plan) { plan.dinner == dinner }
 
   :found(times) = search_within(dinner, Limit.all) else return none
-  slots = tasks_for(dinner).map(task => Slot {
+  jobs = tasks_for(dinner).filter(task => task.job is not none).map(task => Slot {
     course: task.course,
     job: task.job,
     effort: task.effort,
@@ -44,12 +41,40 @@ pub fn find_plan(dinner: Dinner) -> Plan? {
     until: times[task.held.to] + task.held.extra,
   })
 
-  Plan.checked(dinner, slots) else panic("the search proposed a plan that breaks a rule")
+  Plan.checked(dinner, jobs + oven_settings(jobs))
+    else panic("the search proposed a plan that breaks a rule")
+}
+
+// The search leaves a free minute to set the oven for each dish. This uses the last one that will
+// do, and none if the oven is already at the dish's temperature.
+fn oven_settings(jobs: [Slot]) -> List<Slot> {
+  var settings = List<Slot>()
+  for food in jobs.filter(job => job.place is :oven).sorted_by(job => job.start) {
+    if edit settings.last() is some(last) and last.degrees == food.degrees {
+      last.until = max(last.until, food.until)
+      continue
+    }
+
+    var end: Int = food.start - oven_heating
+    while jobs.any(job => job.effort is :hands_on and job.start < end <= job.end) { end -= 1 }
+    settings.push(Slot { ..food, job: none, effort: :hands_on, start: end - 1, end })
+  }
+
+  settings
 }
 
 // Searches as if there were plenty of everything but these.
 pub fn search_within(dinner: Dinner, limits: [Limit]) -> Outcome {
-  tasks = tasks_for(dinner)
+  outcome = search_for(tasks_for(dinner, short_idle), dinner, limits)
+  if outcome is :found(_) or not dinner.courses.any(course => course.dish.uses(:oven)) {
+    return outcome
+  }
+
+  // An oven that stands empty for longer is better than no dinner.
+  search_for(tasks_for(dinner), dinner, limits)
+}
+
+fn search_for(tasks: [Task], dinner: Dinner, limits: [Limit]) -> Outcome {
   horizon = if limits.has(:time) {
     dinner.available
   } else {
@@ -67,13 +92,17 @@ pub fn search_within(dinner: Dinner, limits: [Limit]) -> Outcome {
   search.latest_times(network, limits.filter_map(limit => resource(dinner, tasks, limit)))
 }
 
-fn tasks_for(dinner: Dinner) -> List<Task> {
+// The oven may be set `idle` minutes sooner than it has to be.
+fn tasks_for(dinner: Dinner, idle: Int = minutes_in_day) -> List<Task> {
   var tasks = List<Task>()
-  for index, course in dinner.courses { add_course(edit tasks, index, course, dinner.kitchen.pace) }
+  for index, course in dinner.courses {
+    add_course(edit tasks, index, course, dinner.kitchen.pace, idle)
+  }
+
   tasks
 }
 
-fn add_course(edit tasks: List<Task>, index: Size, course: Course, pace: Pace) {
+fn add_course(edit tasks: List<Task>, index: Size, course: Course, pace: Pace, idle: Int) {
   jobs = course.dish.jobs
   first = tasks.size
   for position, job in jobs {
@@ -101,7 +130,8 @@ fn add_course(edit tasks: List<Task>, index: Size, course: Course, pace: Pace) {
     })
   }
 
-  // The oven is kept at the dish's temperature from when it's set until its last job there is over.
+  // Setting the oven takes his hands for a minute, so it's a job like any other. The oven is kept
+  // at the dish's temperature from then until its last job there is over.
   goes_in = tasks[first..].first_where(task => task.place is :oven) else return
   comes_out = tasks[first..].last_where(task => task.place is :oven) else return
   tasks.push(Task {
@@ -109,9 +139,9 @@ fn add_course(edit tasks: List<Task>, index: Size, course: Course, pace: Pace) {
     job: none,
     effort: :hands_on,
     place: :oven,
-    minutes: oven_setting_minutes,
+    minutes: 1,
     next: goes_in.held.from,
-    wait: (oven_heating, oven_heating + oven_may_idle),
+    wait: (oven_heating, oven_heating + idle),
     held: Hold { ..comes_out.held, from: tasks.size + 1, setting: course.dish.degrees },
   })
 }

@@ -19,6 +19,11 @@ test "the oven is set early if he's busy, however long he's busy for" {
     == [-56, -10, -57]
 }
 
+test "a job is done sooner, if that saves setting the oven more than 45 minutes ahead" {
+  expect starts(dinner_of([Dish { name: "Pie", jobs: [hands(60, may_wait: 16), wait(10, :oven)] }]))
+    == [-86, -10, -26]
+}
+
 test "a dish that takes 25 minutes to put together can be baked at a slow pace" {
   jobs = [hands(25, may_wait: 2), hands(1, :oven), wait(40, :oven), hands(1, :oven)]
   expect starts(dinner_of([Dish { name: "Lasagne", jobs }], Kitchen { pace: :slow }))
@@ -145,7 +150,7 @@ fn can_place(
 
 fn can_set_oven(kitchen: Kitchen, menu: [Dish], baking: (Int, Int)?, day: [Minute]) -> Bool {
   (goes_in, comes_out) = baking else return can_cook(kitchen, menu[1..], day)
-  for set_at in goes_in + 15..min(goes_in + 46, day.size) {
+  for set_at in goes_in + 15..day.size {
     if day[comes_out..set_at + 1].any(m => m.oven is some(set) and set != menu[0].degrees) { break }
     if day[set_at].hands > 0 { continue }
     var busy = copy day
