@@ -41,6 +41,12 @@ test "dishes are in the oven together only at the same temperature" {
   expect find_plan(dinner_of(named(["Baked salmon", "Roasted carrots"]))) is none
 }
 
+test "a dish that joins another in the oven needs no time to set it again" {
+  pie = Dish { name: "Pie", jobs: [hands(15), hands(1, :oven), wait(20, :oven)] }
+  carrots = Dish { name: "Carrots", jobs: [hands(1, :oven), wait(19, :oven)] }
+  expect starts(dinner_of([pie, carrots], available: 37)) == [-36, -21, -20, -20, -19, -37]
+}
+
 test "every first dish can be cooked alone, with one burner and one pan, at any pace" {
   kitchen = Kitchen { burners: 1, pans: 1, pace: each(Pace.all) }
   for dish in first_dishes.all { expect find_plan(dinner_of([dish], kitchen)) is not none }
