@@ -102,7 +102,13 @@ data TinyJob { length: Tiny, effort: Effort, place: Place, may_wait: Tiny }
 data TinyDish { first: TinyJob, second: TinyJob?, is_hot: Bool, keeps: Tiny }
 
 // What the cook and the kitchen are doing in one minute.
-data Minute { hands: Int = 0, burners: Int = 0, pans: Int = 0, oven: Int? = none }
+data Minute {
+  hands: Int = 0,
+  burners: Int = 0,
+  pans: Int = 0,
+  oven: Int? = none,
+  is_setting: Bool = false,
+}
 
 fn TinyDish.full(self) -> Dish {
   var jobs = List<Job>()
@@ -158,9 +164,11 @@ fn can_set_oven(kitchen: Kitchen, menu: [Dish], baking: (Int, Int)?, day: [Minut
   (goes_in, comes_out) = baking else return can_cook(kitchen, menu[1..], day)
   for set_at in goes_in + 15..day.size {
     if day[comes_out..set_at + 1].any(m => m.oven is some(set) and set != menu[0].degrees) { break }
-    if day[set_at].hands > 0 { continue }
+
+    // Setting the oven once does for every dish at that temperature.
+    if day[set_at].hands > 0 and not day[set_at].is_setting { continue }
     var busy = copy day
-    busy[set_at].hands = 1
+    (busy[set_at].hands, busy[set_at].is_setting) = (1, true)
     for edit minute in busy[comes_out..set_at + 1] { minute.oven = menu[0].degrees }
     if can_cook(kitchen, menu[1..], busy) { return true }
   }
@@ -180,7 +188,7 @@ test "a plan is found exactly when trying every start finds one" (
   set_time_limit(120s)
   menu = tiny.map(dish => dish.full())
   kitchen = Kitchen { burners, pans }
-  for available in [4, 8, 19, 23, 42] {
+  for available in [4, 8, 17, 19, 23, 42] {
     is_possible = can_cook(kitchen, menu, List.filled(available, Minute {}))
     expect (find_plan(dinner_of(menu, kitchen, available)) is not none) == is_possible
   }
