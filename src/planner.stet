@@ -151,9 +151,10 @@ fn resource(dinner: Dinner, tasks: [Task], limit: Limit) -> Resource? {
     :time => none
     :hands => Resource {
       capacity: 1,
+      // Dishes at one temperature can share the minute in which the oven is set.
       holds: tasks
         .filter(task => task.effort is :hands_on)
-        .map(task => Hold { from: task.held.from, to: task.held.from, extra: task.minutes }),
+        .map(task => Hold { ..task.held, to: task.held.from, extra: task.minutes }),
     }
     :burners => Resource {
       capacity: dinner.kitchen.burners,

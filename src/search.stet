@@ -103,10 +103,15 @@ fn possible_orders(network: Network, holds: [Hold]) -> List<Order> {
 // Returns true if the holds that have to be within some stretch of time add up to more than it has.
 // This saves trying every order of jobs that can't fit in any order.
 fn is_overbooked(network: Network, resource: Resource) -> Bool {
-  if resource.holds.any(hold => hold.setting is not none) { return false }
+  // Holds with the same setting may all be at once, so only one of them is counted.
+  var settings = Set<Int>(), by_end = List<Hold>()
+  for hold in resource.holds {
+    if hold.setting is some(setting) and not settings.add(setting) { continue }
+    by_end.push(hold)
+  }
 
-  by_end = resource.holds.sorted_by(hold => network.latest(hold.to) + hold.extra)
-  for opening in resource.holds {
+  by_end.sort_by(hold => network.latest(hold.to) + hold.extra)
+  for opening in by_end {
     opens_at = network.earliest(opening.from)
     var booked = 0
     for hold in by_end {
