@@ -38,9 +38,9 @@ kitchen, start and mealtime that are on the form. That the question's words desc
 shortcut is only tested.
 
 **The list.** Every job of the plan has a line at its start, in order of time. The line says whether
-it needs your hands, and gives the dish, the way that you agreed to do it and its minutes. The only
-other things to do are at the times when the plan sets the oven. The rest is only tested: that no
-line is repeated, which oven settings are shown and their words, the notes about free hands and
+it needs your hands, and gives the dish, the way that you agreed to do it and its minutes. Each time
+that the plan sets the oven, a line gives that temperature in Fahrenheit. There's nothing else to
+do. The rest is only tested: that no line is repeated, Celsius, the notes about free hands and
 keeping warm, and turning the lines into clock times on the screen or on paper.
 
 **Your dishes.** Whatever key you press, they change in only three ways, and each leaves all the

@@ -2,7 +2,7 @@
 import unicode
 import unicode/wrapping
 import ./dinner { way_agreed }
-import ./dishes { Fahrenheit, describe_temperature }
+import ./dishes { describe_temperature }
 import ./plan { Offset, Plan, Slot }
 import ./words
 
@@ -33,14 +33,13 @@ pub fn clock(plan: Plan, at: Offset) -> Text {
 }
 
 pub fn lines(plan: Plan) -> List<Line> {
-  // Every job has a line at its time, which says whether it needs his hands.
+  // Every job and every setting of the oven has a line at its time, which says whether it needs his
+  // hands.
   claim every slot in plan.slots {
-    if slot.job is not none {
-      any line in result { is_line_for(plan, slot, line) }
-    }
+    any line in result { is_line_for(plan, slot, line) }
   }
 
-  // He's told to do nothing else, but to set the oven when the plan does.
+  // He's told to do nothing else.
   claim every line in result {
     line.kind is :free | :dinner or any slot in plan.slots { is_line_for(plan, slot, line) }
   }
@@ -48,14 +47,11 @@ pub fn lines(plan: Plan) -> List<Line> {
   // The lines are in order of time.
   claim every i in 1..result.size { result[i - 1].at <= result[i].at }
 
-  var found = List<Line>(), oven: Fahrenheit? = none
-  var free_from: Offset? = none
+  var found = List<Line>(), free_from: Offset? = none
   in_order = plan.slots.sorted_by(slot => slot.start)
   for done, slot in in_order {
     invariant every earlier in in_order[..done] {
-      if earlier.job is not none {
-        any line in found { is_line_for(plan, earlier, line) }
-      }
+      any line in found { is_line_for(plan, earlier, line) }
     }
 
     invariant every line in found {
@@ -65,9 +61,7 @@ pub fn lines(plan: Plan) -> List<Line> {
     text = if slot.job is some(job) {
       describe_job(plan, slot, job)
     } else {
-      // Each dish has a slot to set the oven, which does nothing if it's already at that setting.
-      if replace(edit oven, slot.degrees) == slot.degrees { continue }
-      "Set the oven to {describe_temperature(slot.degrees)}"
+      describe_setting(slot)
     }
 
     if slot.effort is :waiting {
@@ -89,7 +83,16 @@ pub fn lines(plan: Plan) -> List<Line> {
 spec fn is_line_for(plan: Plan, slot: Slot, line: Line) -> Bool {
   line.at == slot.start
     and line.kind == (if slot.effort == :hands_on { Kind.hands_on } else { Kind.waiting })
-    and if slot.job is some(job) { names_job(plan, slot, job, line.text) }
+    and if slot.job is some(job) {
+      names_job(plan, slot, job, line.text)
+    } else {
+      names_setting(slot, line.text)
+    }
+}
+
+spec fn names_setting(slot: Slot, text: Str) -> Bool {
+  opaque
+  text.starts_with("Set the oven to {slot.degrees}°F")
 }
 
 // The text begins with the dish, the way that he has agreed to do the job, and its minutes.
@@ -119,6 +122,12 @@ fn describe_job(plan: Plan, slot: Slot, job: Size) -> Text {
   }
 
   text
+}
+
+fn describe_setting(slot: Slot) -> Text {
+  claim names_setting(slot, result)
+
+  "Set the oven to {describe_temperature(slot.degrees)}"
 }
 
 fn last_words(plan: Plan) -> Text {
