@@ -49,9 +49,10 @@ rest as it was:
 - after a Y, the dish in the editor is kept;
 - after a Y, the selected dish is removed.
 
-Putting an edited job back in its dish leaves the other jobs, and keeps the times that the job had
-in the editor. It's only tested that the editor opens the dish that you chose and changes just what
-you ask it to, and that a time goes to the row under the cursor.
+Putting an edited job back in its dish leaves the other jobs, and keeps the job's times, effort and
+place as they were in the editor. It's only tested that names, titles and quicker ways are kept,
+that the editor opens the dish that you chose and changes just what you ask it to, and that the time
+that's recorded is the one that you gave, for the row under the cursor.
 
 **The notebook's file.** What's written for a notebook loads as just the same notebook, unless two
 dishes have one name, which no key can bring about. Nothing is saved unless the file could be read

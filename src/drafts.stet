@@ -35,8 +35,12 @@ pub fn Draft.open_job(self, position: Size) -> JobDraft {
 
 // Puts the job in the dish. A new job that he hasn't changed at all is dropped.
 pub fn Draft.close_job(edit self, edited: JobDraft) {
-  // The dish's other jobs stay as they were, and this one keeps its recorded times.
-  claim self == old self or (succeeds and holds_job(old @dish.jobs, @dish.jobs, edited))
+  // The dish's other jobs stay as they were, and this one is as he left it in the editor.
+  claim if fails or edited == new_job(edited.position) {
+    self == old self
+  } else {
+    holds_job(old @dish.jobs, @dish.jobs, edited)
+  }
 
   if edited == new_job(edited.position) { return }
 
@@ -53,13 +57,20 @@ pub fn Draft.close_job(edit self, edited: JobDraft) {
   }
 }
 
+// This leaves out the titles, which are trimmed, and whether there's still a quicker way.
 spec fn holds_job(before: [Job], after: [Job], edited: JobDraft) -> Bool {
   at = edited.position
   job = after.get(at) else return false
   after.without(at)
       == (if edited.is_new { before } else if at < before.size { before.without(at) } else { [] })
-    and job.usual.extra == edited.job.usual.extra
-    and if job.quicker is some(quicker) { quicker.extra == edited.quicker.extra }
+    and job == Job {
+      ..edited.job,
+      usual: Way { ..edited.job.usual, title: job.usual.title },
+      quicker: job.quicker,
+    }
+    and if job.quicker is some(quicker) {
+      quicker == Way { ..edited.quicker, title: quicker.title }
+    }
 }
 
 fn trimmed(way: Way) -> Way { Way { ..way, title: unicode.trim(way.title) } }
