@@ -61,6 +61,37 @@ test "a clash isn't named if it would only come of a shortcut that he hasn't tak
     and clash.describe() == "Peas doesn't fit. Every order of the jobs would need a pan."
 }
 
+// These two need 56 minutes. If the cake is left plain it's baked later, when the fish needs the
+// oven.
+fn with_cake_and_fish(others: [Dish]) -> List<Dish> {
+  icing = Job { ..hands(10), quicker: Way { title: "Leave it plain", minutes: 1 } }
+  others + [
+    Dish { name: "Cake", degrees: 350, jobs: [wait(10, :oven), wait(5), icing, wait(15)] },
+    Dish { name: "Fish", degrees: 400, jobs: [wait(10, :oven)] },
+  ]
+}
+
+expect fits(dinner_of(with_cake_and_fish([]), available: 56))
+
+test "a shortcut that would cause a clash doesn't hide two that would help" {
+  making = Job { ..hands(45, may_wait: 60), quicker: Way { title: "Buy it", minutes: 5 } }
+  menu = with_cake_and_fish([
+    Dish { name: "Soup", jobs: [making] },
+    Dish { name: "Slaw", jobs: [making] },
+  ])
+  expect advise(dinner_of(menu, available: 56), []) is :ask(_, offers)
+    and offers == [0, 1].map(course => Offer { course, shortcut: :quicker(0) })
+}
+
+test "a shortcut that would cause a clash doesn't hide a later mealtime" {
+  menu = with_cake_and_fish([
+    Dish { name: "Toast", keeps_warm: 5, jobs: [hands(2)] },
+    Dish { name: "Egg", jobs: [hands(2)] },
+  ])
+  expect advise(dinner_of(menu, available: 56), []) is :ask(_, _)
+  expect advise(dinner_of(menu, available: 51), []) is :stuck(_, some(5))
+}
+
 test "a later mealtime is offered if it would need a shortcut too, but not if it wouldn't help" {
   dinner = dinner_of(named(["Baked salmon", "Baked potatoes"]), available: 30)
   expect advise(dinner, []) is :stuck(clash, some(_)) and clash.limits == [:time]
