@@ -1,3 +1,4 @@
+import random
 import ./dinner { Kitchen }
 import ./dishes { Job, Minutes, Way }
 import ./first_dishes
@@ -129,6 +130,44 @@ test "no question is asked twice, and taking all of the advice ends in a plan" (
         }
       }
     }
+  }
+}
+
+// Little may wait, so that when a job is done matters as much as how long it takes.
+fn fussy_dish(edit rng: random.Rng) -> Dish {
+  var dish = Dish { name: "Dish", jobs: [], keeps_warm: [0, 3][rng.below(2)] }
+  for _ in 0..3 {
+    (minutes, may_wait) = (2 + rng.below(4), rng.below(3))
+    dish.jobs.push(match rng.below(3) {
+      0 => Job { ..hands(minutes, :counter, may_wait), quicker: Way { title: "Hurry", minutes: 1 } }
+      1 => wait(minutes, :burner, may_wait)
+      else => wait(minutes, :counter, may_wait)
+    })
+  }
+
+  dish
+}
+
+fn fits_with_some_shortcuts(dinner: Dinner) -> Bool {
+  var choices: List<Dinner> = [dinner]
+  for offer in open_offers(dinner, []) {
+    choices += choices.map(choice => with_shortcuts(choice, [offer]))
+  }
+
+  choices.any(fits)
+}
+
+test "he's stuck only if no choice of shortcuts fits, and for good only if none would fit later" (
+  seed: u64,
+) {
+  set_time_limit(120s)
+  var rng = random.new(seed)
+  for _ in 0..20 {
+    menu = [fussy_dish(edit rng), fussy_dish(edit rng), fussy_dish(edit rng)]
+    dinner = dinner_of(menu, Kitchen { burners: 1 }, available: 10 + rng.below(10))
+    :stuck(_, delay) = advise(dinner, []) else continue
+    expect not fits_with_some_shortcuts(dinner)
+    expect (delay is not none) == fits_with_some_shortcuts(delayed(dinner, 120))
   }
 }
 
