@@ -35,6 +35,8 @@
   been renamed since, or its title or minutes have been changed.
 - He's asked only about shortcuts that would lead to a plan, one at a time. His answers last until
   he goes back to the form. A dish that ends by waiting on the heat is never kept warm.
+- A quicker way for a job that isn't its dish's first can cause a clash. The first six such shortcuts
+  in a dinner are tried in every combination, and any others only alone or all together.
 - A quicker way is offered only if it takes less time than the usual one, at his pace and with his
   recorded times.
 - A clash names dishes and limits that can't fit together as he has asked for them, with none to

@@ -83,7 +83,9 @@ kitchen and time, and that the search found no way to fit them within the limits
 - That your work is saved as it changes and when you quit. A kill, a power cut or a disk fault
   during a save leaves the old notebook or the new one.
 - That a clash has no dish or limit to spare, and its wording.
-- Choosing which shortcuts and later mealtime to offer, and drawing the pages.
+- That a shortcut or a later mealtime is offered if one would help, which is compared with trying
+  every choice of shortcuts on small dinners.
+- Drawing the pages.
 - That each key does its job. The proofs about keys only say what can't happen.
 
 ## The code

@@ -10,6 +10,9 @@ import ./words
 // A later mealtime is suggested in steps of this many minutes.
 const delay_step = 5
 
+// Each risky shortcut doubles the searches, so only this many are tried both ways.
+const max_risky = 6
+
 // A shortcut for the course at this position.
 pub data Offer { course: Size, shortcut: Shortcut }
 
@@ -35,9 +38,8 @@ pub fn advise(dinner: Dinner, declined: [Offer]) -> Advice {
   if offers_that_help(dinner, offers) is some(helpful) { return :ask(clash.find(dinner), helpful) }
 
   // The clash that matters is one that the shortcuts wouldn't solve.
-  quickest = with_shortcuts(dinner, offers)
-  lasting = clash.find(quickest).found_in(dinner) else clash.find(dinner)
-  :stuck(lasting, delay_that_helps(dinner) else delay_that_helps(quickest))
+  lasting = clash.find(with_shortcuts(dinner, offers)).found_in(dinner) else clash.find(dinner)
+  :stuck(lasting, delay_that_helps(dinner) else delay_with_shortcuts(dinner, offers))
 }
 
 pub fn with_shortcuts(dinner: Dinner, offers: [Offer]) -> Dinner {
@@ -83,20 +85,41 @@ fn shortcuts_for(dish: Dish, pace: Pace) -> List<Shortcut> {
   shortcuts
 }
 
-// Returns one shortcut if one is enough, and otherwise several, none of which could be left out.
+// A quicker way for any job but the first moves the jobs before it later, which can cause a clash.
+fn Offer.is_risky(self) -> Bool { @shortcut is :quicker(job) and job > 0 }
+
+// Returns the choices that are worth trying. Each has all of the offers that can do no harm.
+fn choices_from(offers: [Offer]) -> List<List<Offer>> {
+  var choices: List<List<Offer>> = [copy offers]
+  for risky in offers.filter(offer => offer.is_risky()).first_items(max_risky) {
+    choices += choices.map(choice => choice.filter(offer => offer != risky))
+  }
+
+  choices
+}
+
+// Returns one shortcut if one is enough, and otherwise several, after trying to do without each.
 fn offers_that_help(dinner: Dinner, offers: [Offer]) -> Offers? {
   for offer in offers {
     if fits(with_shortcuts(dinner, [offer])) { return [offer] }
   }
 
-  if not fits(with_shortcuts(dinner, offers)) { return none }
-  var needed = copy offers
-  for offer in reverse offers {
+  enough = try choices_from(offers).first_where(choice => fits(with_shortcuts(dinner, choice)))
+  var needed = copy enough
+  for offer in reverse enough {
     others = needed.filter(other => other != offer)
     if fits(with_shortcuts(dinner, others)) { needed = others }
   }
 
   needed
+}
+
+fn delay_with_shortcuts(dinner: Dinner, offers: [Offer]) -> Int? {
+  for choice in choices_from(offers) {
+    if delay_that_helps(with_shortcuts(dinner, choice)) is some(delay) { return delay }
+  }
+
+  none
 }
 
 fn delay_that_helps(dinner: Dinner) -> Int? {
