@@ -72,3 +72,9 @@ test "recorded times come through the editor, whichever job and field he changes
   expect after.jobs[job] != before.jobs[job] and after.jobs.size == 5
   expect after.jobs.all(it => it.usual.extra == 4) and after.jobs[0].quicker?.extra == 3
 }
+
+test "a digit that he rubs out doesn't shorten a cooking time" {
+  var cook = Cook()
+  cook.press("e\r\r\r{down}{down}\r\r4\x7f{escape}")
+  expect cook.sees("The chicken roasts 35 min")
+}

@@ -24,3 +24,11 @@ test "a cooking time can't be recorded as shorter than it's written" {
   expect cook.sees("planned 6 as planned")
     and cook.app.notebook.dishes == Cook().app.notebook.dishes
 }
+
+test "a time that he rubs out, or that's refused, doesn't replace the one that he recorded" {
+  var cook = after_peas()
+  cook.press("9{escape}r")
+  cook.press(each("5\x7f", "2000"))
+  cook.press("{escape}r")
+  expect cook.sees("planned 1 < took 9 >")
+}
