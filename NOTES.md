@@ -45,6 +45,7 @@
 - A mealtime that's earlier in the day than the start is the next day's, so a plan lasts less than a
   day. A change of the clocks isn't allowed for.
 - A typed time is pm unless it ends in "a" or begins with 0.
+- Typing that's all rubbed out, or that's refused, leaves the answer as it was before.
 - The ticks and the start time aren't remembered between runs. Changes to a dish are saved only once
   he says to keep them.
 - Two dishes can't have the same name, whatever its case.

@@ -12,10 +12,12 @@ const max_typed = 5
 
 pub data Cursor {
   row: Size = 0,
-  // What has been typed on this row. It becomes the answer as soon as it makes sense.
+  // What has been typed on this row. It's the answer whenever it makes sense.
   typed: Text = "",
-  // Until it does, this says what's wanted, and he can't leave the row.
+  // While it doesn't, this says what's wanted, and he can't leave the row.
   problem: Text? = none,
+  // The answer before he began typing. It stands if the typing is refused or all rubbed out.
+  earlier: Int? = none,
 }
 
 pub fn Cursor.select(edit self, row: Size) {
@@ -82,20 +84,19 @@ pub fn Cursor.arrow(edit self) -> Int {
 }
 
 // Returns true if a key has changed what's typed.
-fn Cursor.takes_typing(edit self, allowed: Str) -> Bool {
-  if ui.is_pressed(:backspace) {
+fn Cursor.takes_typing(edit self, allowed: Str, answer: Int?) -> Bool {
+  keys = allowed.char_list()
+  key = keys.first_where(char => ui.is_pressed(:char(char)))
+  if key is none and not ui.is_pressed(:backspace) { return false }
+
+  if @typed.is_empty() { @earlier = answer }
+  if key is some(char) {
+    if @typed.size < max_typed { @typed.push_char(char.lower_ascii()) }
+  } else {
     _ = @typed.pop()
-    return true
   }
 
-  for char in allowed.chars {
-    if ui.is_pressed(:char(char)) {
-      if @typed.size < max_typed { @typed.push_char(char.lower_ascii()) }
-      return true
-    }
-  }
-
-  false
+  true
 }
 
 // Returns the choice that the keys have moved to.
@@ -106,7 +107,7 @@ pub fn Cursor.choose<T: Equal + Copy>(edit self, choices: [T], chosen: T) -> T {
 
 // Returns the number as the keys have changed it.
 pub fn Cursor.number(edit self, value: Int, low: Int, high: Int, step: Int = 1) -> Int {
-  if not @takes_typing("0123456789") { return (value + @arrow() * step).clamp(low, high) }
+  if not @takes_typing("0123456789", value) { return (value + @arrow() * step).clamp(low, high) }
 
   @problem = none
   if @typed.to_int() is some(number) and low <= number <= high { return number }
@@ -114,22 +115,23 @@ pub fn Cursor.number(edit self, value: Int, low: Int, high: Int, step: Int = 1) 
     @problem = "Type a number from {low} to {high}. Backspace rubs out."
   }
 
-  value
+  @earlier else panic("a number was there before he typed")
 }
 
-// Returns a new time, if the keys have given one.
-pub fn Cursor.time(edit self, time: TimeOfDay) -> TimeOfDay? {
-  if @takes_typing("0123456789apAP") {
+// Returns the time as the keys have changed it. Here none stands for now.
+pub fn Cursor.time(edit self, answer: TimeOfDay?, now: TimeOfDay) -> TimeOfDay? {
+  if @takes_typing("0123456789apAP", answer) {
     typed = parse_time(@typed)
     is_fine = typed is not none or @typed.is_empty()
     @problem = if is_fine { none } else { "Type a time such as 630 or 1130a. Backspace rubs out." }
-    return typed
+    return typed else @earlier
   }
 
+  time = answer else now
   match @arrow() {
     -1 => words.time_after(time, -1) / time_step * time_step
     1 => words.time_after(time / time_step * time_step, time_step)
-    else => none
+    else => answer
   }
 }
 

@@ -58,11 +58,9 @@ fn answer(app: App, field: Field, now: TimeOfDay) -> Text {
 fn change(edit app: App, field: Field, now: TimeOfDay) {
   edit kitchen = app.notebook.kitchen
   match field {
-    :mealtime => if app.cursor.time(app.notebook.mealtime) is some(time) {
-      app.notebook.mealtime = time
-    }
+    :mealtime => app.notebook.mealtime = app.cursor.time(app.notebook.mealtime, now) else now
     :start => {
-      if app.cursor.time(app.start else now) is some(time) { app.start = time }
+      app.start = app.cursor.time(app.start, now)
       if widgets.is_letter_pressed('n') {
         (app.start, app.cursor) = (none, fields.Cursor { row: app.cursor.row })
       }
