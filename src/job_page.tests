@@ -78,3 +78,14 @@ test "a digit that he rubs out doesn't shorten a cooking time" {
   cook.press("e\r\r\r{down}{down}\r\r4\x7f{escape}")
   expect cook.sees("The chicken roasts 35 min")
 }
+
+test "time that's recorded for a quicker way can be taken off, so that it's offered again" {
+  var cook = Cook()
+  cook.tick(["Green beans"])
+  cook.press("\r320\r\r\r\r\ryr25{escape}\r\r\r\r\r\r")
+  expect cook.sees("I found no shortcut left")
+
+  cook.press("de\r\r\r\r{down.repeat(6)}{erase_line}Use frozen beans\r1\r0{escape}{escape}y")
+  cook.press("\r\r\r\r\r\r")
+  expect cook.sees("would you do it this way? Use frozen beans")
+}
