@@ -1,5 +1,5 @@
 import ./cook { Cook, down, escape, left, right }
-import ./dishes { Job, Way }
+import ./dishes { Job, JobMinutes, Minutes, Way }
 import ./first_dishes
 import ./samples
 
@@ -88,4 +88,42 @@ test "time that's recorded for a quicker way can be taken off, so that it's offe
   cook.press("de\r\r\r\r{down.repeat(6)}{erase_line}Use frozen beans\r1\r0{escape}{escape}y")
   cook.press("\r\r\r\r\r\r")
   expect cook.sees("would you do it this way? Use frozen beans")
+}
+
+data Times { minutes: JobMinutes, extra: Minutes }
+
+fn Times.way(self, title: Str) -> Way { Way { title, minutes: @minutes, extra: @extra } }
+
+test "a job is just what he answers, and nothing of the job that it was is left unseen" (
+  was: Job,
+  usual: Times,
+  quicker: Times,
+  may_wait: Minutes,
+) {
+  var cook = Cook()
+  cook.app.notebook.dishes[0].jobs[0] = was
+  cook.press("e\r\r\r\r")
+  answers: List<Text> = [
+    "{erase_line}Chop",
+    "{usual.minutes}",
+    left.repeat(Int(was.effort)),
+    left.repeat(Int(was.place)),
+    "{may_wait}",
+    "{usual.extra}",
+    "{erase_line}Buy",
+    "{quicker.minutes}",
+    "{quicker.extra}",
+  ]
+  for answer in answers {
+    if cook.sees("Tell me about job 1.") { cook.press("{answer}\r") }
+  }
+
+  cook.press("{escape}y")
+  expect cook.app.notebook.dishes[0].jobs[0] == Job {
+    usual: usual.way("Chop"),
+    effort: :hands_on,
+    place: :counter,
+    may_wait,
+    quicker: quicker.way("Buy"),
+  }
 }
