@@ -16,6 +16,7 @@ table Field       | label: Str                 | hint: Str {
   extra           | "Extra time that you need" | "This is what you've recorded after cooking it."
   quicker_title   | "Is there a quicker way?"  | "Type a shortcut, such as a frozen kind, or leave this blank."
   quicker_minutes | "The quicker way takes"    | "You'll always be asked before it's used."
+  quicker_extra   | "Extra time for that way"  | "This is what you've recorded after doing it that way."
 }
 
 const keys: List<(Str, Str)> = [
@@ -29,7 +30,8 @@ const keys: List<(Str, Str)> = [
 fn fields_for(edited: JobDraft) -> List<Field> {
   Field.all.filter(field => match field {
     :quicker_title => not edited.job.is_cooking()
-    :quicker_minutes => not edited.job.is_cooking() and not edited.quicker.title.is_blank()
+    :quicker_minutes | :quicker_extra =>
+      not edited.job.is_cooking() and not edited.quicker.title.is_blank()
     else => true
   })
 }
@@ -63,6 +65,7 @@ fn draw_row(cursor: Cursor, index: Size, field: Field, edit edited: JobDraft) {
     :may_wait => words.minutes(edited.job.may_wait)
     :extra => words.minutes(edited.job.usual.extra)
     :quicker_minutes => words.minutes(edited.quicker.minutes)
+    :quicker_extra => words.minutes(edited.quicker.extra)
   }
 
   fields.row(cursor, index, field.label, answer)
@@ -79,5 +82,6 @@ fn change(edit cursor: Cursor, field: Field, edit edited: JobDraft) {
     :extra => job.usual.extra = cursor.number(job.usual.extra, 0, minutes_in_day)
     :quicker_minutes =>
       edited.quicker.minutes = cursor.number(edited.quicker.minutes, 1, minutes_in_day)
+    :quicker_extra => edited.quicker.extra = cursor.number(edited.quicker.extra, 0, minutes_in_day)
   }
 }

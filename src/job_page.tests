@@ -28,7 +28,7 @@ test "a new dish can be written, and then cooked" {
 test "a job can be inserted, with a quicker way" {
   var cook = Cook()
   cook.tick(["Peas"])
-  cook.press("e\r\r\riShell the peas\r9\r\r\r30\r\r Buy them shelled\r2\r{escape}y")
+  cook.press("e\r\r\riShell the peas\r9\r\r\r30\r\r Buy them shelled\r2\r\r{escape}y")
   shelling = Job {
     usual: Way { title: "Shell the peas", minutes: 9 },
     effort: :hands_on,

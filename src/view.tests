@@ -62,6 +62,7 @@ const typed_rows: List<Text> = [
   "e\r\r\r\r\r\r\r\r",
   "e\r\r\r\r\r\r\r\r\r",
   "e\r\r\r\r\r\r\r\r\r\r\r",
+  "e\r\r\r\r\r\r\r\r\r\r\r\r",
 ]
 
 type Digit = Int where 0 <= it <= 9
