@@ -136,3 +136,10 @@ test "any mix of answers about an omelet, beans and a salad ends in a list that 
   answers = [each(true, false), each(true, false), each(true, false), each(true, false)]
   expect is_cooked_as_answered([4, 9, 11], 20, answers)
 }
+
+test "a small window shows the whole of the shortcut that he's asked about" {
+  var cook = planning(["Baked salmon", "Baked potatoes"], "6")
+  cook.session.resize((50, 14))
+  cook.look()
+  expect cook.sees("up to 40 minutes sooner, and keep it warm under foil or a lid?")
+}
