@@ -1,4 +1,4 @@
-import ./cook { Cook, escape }
+import ./cook { Cook, down, escape }
 import ./dinner { Course, Dinner, Shortcut }
 import ./first_dishes
 import ./follower { follow }
@@ -142,4 +142,38 @@ test "a small window shows the whole of the shortcut that he's asked about" {
   cook.session.resize((50, 14))
   cook.look()
   expect cook.sees("up to 40 minutes sooner, and keep it warm under foil or a lid?")
+}
+
+type Columns = Int where 40 <= it <= 80
+type Rows = Int where 12 <= it <= 24
+
+fn words_on_screen(cook: Cook) -> List<Text> {
+  cook.screen.replace("\u{a0}", " ").words().map(word => "{word}")
+}
+
+test "every word of a question or a clash can be read in a small window" (
+  columns: Columns,
+  rows: Rows,
+) {
+  for (names, mealtime, answers) in [
+    (["Baked salmon", "Baked potatoes"], "6", ""),
+    (["Baked salmon", "Baked potatoes"], "6", "n"),
+    (["Mashed potatoes", "Green beans"], "335", ""),
+    (["Mashed potatoes", "Green beans"], "335", "n"),
+  ] {
+    var cook = planning(names, mealtime)
+    cook.press(answers)
+    expect cook.sees("Every order")
+    whole = words_on_screen(cook)
+
+    cook.session.resize((columns, rows))
+    cook.look()
+    var seen = Set<Text>()
+    for _ in 0..20 {
+      seen.extend(words_on_screen(cook))
+      cook.press(down)
+    }
+
+    expect whole.filter(word => not seen.has(word)) == []
+  }
 }
