@@ -14,13 +14,15 @@ const stuck_keys: List<(Str, Str)> = [("D", "change the dishes"), ("Esc", "back"
 pub fn ask(edit app: App, clash: Clash, offers: Offers, now: TimeOfDay) {
   claim plans_as_told(old app, app, now)
 
-  widgets.page("It doesn't quite fit, but a shortcut would help.", question_keys, () => {
-    ui.text(clash.describe())
-    ui.text(question(app, offers[0]), style: Style { bold: true })
+  asked = question(app, offers[0])
+  text_page("It doesn't quite fit, but a shortcut would help.", asked, question_keys, () => {
+    // The question comes first, so that it's in view in a small window.
+    ui.text(asked, style: Style { bold: true })
     if offers.size > 1 {
       ui.text("It would take {(offers.size - 1).with_noun("more shortcut", "more shortcuts")} too.")
     }
 
+    ui.text(clash.describe())
     ui.text("No cooking time is shortened.")
   })
 
@@ -50,7 +52,7 @@ pub fn explain(edit app: App, clash: Clash, delay: Int?, now: TimeOfDay) {
 
   later = delay.map(minutes => words.time_after(app.notebook.mealtime, minutes))
   keys = if later is none { stuck_keys } else { [("Y", "eat later")] + stuck_keys }
-  widgets.page("I couldn't find a plan for this dinner.", keys, () => {
+  text_page("I couldn't find a plan for this dinner.", clash.describe(), keys, () => {
     ui.text(clash.describe())
     ui.text("I found no shortcut left that would be enough, and cooking times are never shortened.")
     suggestion = if later is some(time) {
@@ -66,4 +68,11 @@ pub fn explain(edit app: App, clash: Clash, delay: Int?, now: TimeOfDay) {
   if widgets.is_letter_pressed('d') { app.go_to(:menu) }
   if ui.is_pressed(:escape) or widgets.is_letter_pressed('n') { app.go_to(:kitchen) }
   if widgets.is_letter_pressed('q') { ui.quit() }
+}
+
+// The paragraphs scroll if they don't fit, and start from the top again when `subject` changes.
+fn text_page(title: Str, subject: Str, keys: [(Str, Str)], paragraphs: fn()) {
+  widgets.page(title, [("↑↓", "scroll")] + keys, () => {
+    ui.scroll(subject, () => ui.column(gap: 1, paragraphs))
+  })
 }

@@ -43,7 +43,7 @@ pub fn Cook.tick(edit self, names: [Str]) {
   }
 }
 
-// Ignores how the text is wrapped and lined up.
+// Ignores how the text is wrapped and lined up, and any scroll bar.
 pub fn Cook.sees(self, text: Str) -> Bool {
-  @screen.replace("\u{a0}", " ").words().list().join(" ").contains(text)
+  @screen.replace("\u{a0}", " ").replace("┃", " ").words().list().join(" ").contains(text)
 }
