@@ -59,6 +59,12 @@ test "a dinner after midnight is started the day before" {
     == ["11:57 pm", "12:04 am", "12:05 am"]
 }
 
+test "a tab or an escape code that he has pasted isn't sent to the terminal or the printer" {
+  job = Job { ..hands(1), usual: Way { title: "1.\tStir\x1b[2J", minutes: 1 } }
+  text = list_for(dinner_of([Dish { name: "Soup\x07", jobs: [job] }]))
+  expect not text.lines().any(line => line.has_controls()) and text.contains("1. Stir")
+}
+
 // Every menu of up to three of the first dishes.
 fn small_menus() -> List<List<Dish>> {
   var menus: List<List<Dish>> = [[]]
