@@ -1,4 +1,5 @@
 // A plan as the plain list that he cooks from.
+import printf
 import unicode
 import unicode/wrapping
 import ./dinner { way_agreed }
@@ -149,6 +150,7 @@ pub fn to_text(plan: Plan) -> Text {
 // Later rows are indented to clear the margin.
 fn wrapped(margin: Str, text: Str) -> Text {
   width = F64(page_width - margin.size)
-  rows = wrapping.at_spaces(text, width, part => F64(unicode.display_width(part)))
+  printable = printf.replace_control_chars(text.replace("\t", " "))
+  rows = wrapping.at_spaces(printable, width, part => F64(unicode.display_width(part)))
   "{margin}{rows.join("\n{" ".repeat(margin.size)}")}\n".replace(no_break_space, " ")
 }
