@@ -147,10 +147,6 @@ test "a small window shows the whole of the shortcut that he's asked about" {
 type Columns = Int where 40 <= it <= 80
 type Rows = Int where 12 <= it <= 24
 
-fn words_on_screen(cook: Cook) -> List<Text> {
-  cook.screen.replace("\u{a0}", " ").words().map(word => "{word}")
-}
-
 test "every word of a question or a clash can be read in a small window" (
   columns: Columns,
   rows: Rows,
@@ -164,13 +160,13 @@ test "every word of a question or a clash can be read in a small window" (
     var cook = planning(names, mealtime)
     cook.press(answers)
     expect cook.sees("Every order")
-    whole = words_on_screen(cook)
+    whole = cook.words()
 
     cook.session.resize((columns, rows))
     cook.look()
     var seen = Set<Text>()
     for _ in 0..20 {
-      seen.extend(words_on_screen(cook))
+      seen.extend(cook.words())
       cook.press(down)
     }
 

@@ -44,6 +44,8 @@ pub fn Cook.tick(edit self, names: [Str]) {
 }
 
 // Ignores how the text is wrapped and lined up, and any scroll bar.
-pub fn Cook.sees(self, text: Str) -> Bool {
-  @screen.replace("\u{a0}", " ").replace("┃", " ").words().list().join(" ").contains(text)
+pub fn Cook.words(self) -> List<Text> {
+  @screen.replace("\u{a0}", " ").replace("┃", " ").words().map(word => "{word}")
 }
+
+pub fn Cook.sees(self, text: Str) -> Bool { @words().join(" ").contains(text) }
