@@ -9,6 +9,17 @@
   since a quick pace would undercook the food and a slow one would burn it.
 - Should he be asked to break off a job to set the oven? Here he isn't, so after a long stretch of
   hands-on work the oven may have stood hot and empty for all of it.
+- Should the list tell him to turn things off? Here only its last line does, so the oven stays on
+  for three hours while a cake cools.
+- Should the form ask for the day? Here a mealtime that's earlier in the day than the start is the
+  next day's, so a plan lasts less than a day. At 6:10, dinner at 6:00 gets a list of times that
+  have gone by, and only the form's "23 hours 50 minutes before dinner" says why. A start that he
+  types may have gone by too. Nor is a change of the clocks allowed for, so a dish that cooks
+  through the night when they go forward gets an hour less, if he goes by the clock.
+- May another temperature come between a dish's two spells in the oven? Here it may not, so a pie
+  that cools for two hours between them clashes with a cake that could be baked meanwhile.
+- Should a plan allow for washing a pan, or for an oven that takes more than 15 minutes to heat?
+  Here it allows for neither, and he can't record either.
 
 ## Rules that must always hold
 1. I'm never given two hands-on jobs at once.
@@ -27,10 +38,11 @@
   more than 45 minutes ahead only if no plan is found otherwise.
 - Putting food on the heat and taking it off count as hands-on only if the dish has jobs for them.
 - Food keeps its pan, burner or oven until its next job begins. After its last job it keeps them
-  until dinner, unless that job is hands-on. Pans are all alike, and no time is allowed to wash one.
+  until dinner, unless that job is hands-on. Pans are all alike.
 - Each job says how long the food may be left after it. On the heat, that's extra cooking.
 - The pace is rounded up to a whole minute for each job, and recorded time is added after it.
-- A recorded time replaces the one before. It can be lowered again, but not below the job's own time.
+- A recorded time replaces the one before. It can be lowered again, in the editor too, but not
+  below the job's own time. It stays with a way that he rewrites.
 - Only the last list can be seen again or recorded against. A job can't be recorded if its dish has
   been renamed since, or its title or minutes have been changed.
 - He's asked only about shortcuts that would lead to a plan, one at a time. His answers last until
@@ -42,8 +54,6 @@
 - A clash names dishes and limits that can't fit together as he has asked for them, with none to
   spare. If there are several clashes, it names one. When the shortcuts that are left wouldn't be
   enough, it names a clash that they wouldn't solve, with none to spare once they're taken.
-- A mealtime that's earlier in the day than the start is the next day's, so a plan lasts less than a
-  day. A change of the clocks isn't allowed for.
 - A typed time is pm unless it ends in "a" or begins with 0.
 - Typing that's all rubbed out, or that's refused, leaves the answer as it was before.
 - The ticks and the start time aren't remembered between runs. Changes to a dish are saved only once

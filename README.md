@@ -75,13 +75,15 @@ kitchen and time, and that the search found no way to fit them within the limits
 
 ## What's only tested
 - That a plan is found when there is one, and so that a clash can't be got round. The search is
-  compared with trying every start on small dinners. It gives up after 500 dead ends, which is rare,
-  and the clash then says "that I tried".
+  compared with trying every start on small dinners, and has to find a plan for any dish alone. It
+  gives up after 500 dead ends, and the clash then says "that I tried". That's rare, but it misses a
+  few plans for six or more of the first dishes.
 - That the printed list keeps all of the rules. A test cooks from its text a minute at a time: for
   every menu of up to three first dishes that has a plan, for made-up dishes with recorded times and
   shortcuts, and after answering the form's questions from the screen.
 - That your work is saved as it changes and when you quit. A kill, a power cut or a disk fault
   during a save leaves the old notebook or the new one.
+- That the oven isn't set sooner than it need be, or set again to the same temperature.
 - That a clash has no dish or limit to spare, and its wording.
 - That a shortcut or a later mealtime is offered if one would help, which is compared with trying
   every choice of shortcuts on small dinners.
