@@ -94,6 +94,9 @@ data Times { minutes: JobMinutes, extra: Minutes }
 
 fn Times.way(self, title: Str) -> Way { Way { title, minutes: @minutes, extra: @extra } }
 
+// Erasing the line wouldn't do, since a title from the file may have several.
+fn rub_out(way: Way) -> Text { "\x7f".repeat(way.title.size) }
+
 test "a job is just what he answers, and nothing of the job that it was is left unseen" (
   was: Job,
   usual: Times,
@@ -104,13 +107,13 @@ test "a job is just what he answers, and nothing of the job that it was is left 
   cook.app.notebook.dishes[0].jobs[0] = was
   cook.press("e\r\r\r\r")
   answers: List<Text> = [
-    "{erase_line}Chop",
+    "{rub_out(was.usual)}Chop",
     "{usual.minutes}",
     left.repeat(Int(was.effort)),
     left.repeat(Int(was.place)),
     "{may_wait}",
     "{usual.extra}",
-    "{erase_line}Buy",
+    "{was.quicker.map(rub_out) else ""}Buy",
     "{quicker.minutes}",
     "{quicker.extra}",
   ]
