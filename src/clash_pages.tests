@@ -2,7 +2,7 @@ import ./cook { Cook, down, escape }
 import ./dinner { Course, Dinner, Shortcut }
 import ./first_dishes
 import ./follower { follow }
-import ./samples { dinner_of }
+import ./samples { bread, dinner_of }
 import ./timed_list
 
 // It's 3 pm, and he takes the kitchen as it is.
@@ -39,6 +39,19 @@ test "an oven clash is named, and no later time is offered for it" {
   expect cook.sees("swap or leave out a dish") and not cook.sees("eat later")
   cook.press("d")
   expect cook.sees("What's for dinner?")
+}
+
+test "he isn't left to take the bread out while he's frying" {
+  var cook = Cook()
+  cook.app.notebook.dishes.push(bread)
+  cook.tick(["Pork chops", "Bread"])
+  cook.press("\r\r1\r\r\r\r")
+  expect cook.sees("Pork chops and Bread clash") and cook.sees("your hands for two jobs at once")
+  expect cook.sees("Pork chops: would you finish this up to 10 minutes sooner")
+  cook.press("y")
+  expect cook.sees("5:12 pm DO Set the oven") and cook.sees("5:28 pm DO Bread: Put it in the oven")
+  expect cook.sees("5:37 pm DO Pork chops: Fry the chops")
+  expect cook.sees("5:49 pm DO Bread: Take it out of the oven")
 }
 
 test "his answers about shortcuts aren't carried over to the next plan" {

@@ -13,6 +13,9 @@ pub fn wait(minutes: JobMinutes, place: Place = :counter, may_wait: Minutes = 0)
   Job { usual: Way { title: "Wait", minutes }, effort: :waiting, place, may_wait }
 }
 
+// This has no jobs for putting it in the oven or taking it out.
+pub const bread = Dish { name: "Bread", degrees: 400, jobs: [wait(20, :oven), wait(10)] }
+
 // Returns these dishes from the first collection.
 pub fn named(names: [Str]) -> List<Dish> {
   names.map(name => first_dishes.all.first_where(dish => dish.name == name) else panic("no {name}"))

@@ -3,7 +3,7 @@ import ./dishes { Dish, Effort, Job, Place, Way }
 import ./first_dishes
 import ./follower { follow }
 import ./planner
-import ./samples { dinner_of, hands, named, wait }
+import ./samples { bread, dinner_of, hands, named, wait }
 
 fn list_for(dinner: Dinner) -> Text { to_text(planner.find_plan(dinner) else panic("no plan")) }
 
@@ -23,6 +23,38 @@ test "the list gives each job its time, and tells hands-on jobs from waiting" {
      5:52 pm  free  Your hands are free until 5:58 pm
      5:58 pm  DO    Peas: Drain the peas into a bowl (1 min)
      5:59 pm  DO    Baked salmon: Check that it flakes, and take it out (1 min)
+     6:00 pm  EAT   Dinner is ready. Check that the stove is all off.
+
+    """
+}
+
+test "a dish with no jobs for moving it gets a minute to go in the oven, and one to come out" {
+  expect list_for(dinner_of([bread], Kitchen { pace: each(Pace.all) }, available: 300)) == """
+    Dinner at 6:00 pm: Bread
+
+     5:12 pm  DO    Set the oven to 400°F (200°C)
+     5:13 pm  free  Your hands are free until 5:28 pm
+     5:28 pm  DO    Bread: Put it in the oven (1 min)
+     5:29 pm  wait  Bread: Wait (20 min)
+     5:29 pm  free  Your hands are free until 5:49 pm
+     5:49 pm  DO    Bread: Take it out of the oven (1 min)
+     5:50 pm  wait  Bread: Wait (10 min)
+     5:50 pm  free  Your hands are free until 6:00 pm
+     6:00 pm  EAT   Dinner is ready. Check that the stove is all off.
+
+    """
+}
+
+test "food that waits on the heat until dinner comes off at dinner" {
+  rolls = Dish { name: "Rolls", degrees: 400, jobs: [wait(20, :oven)] }
+  expect list_for(dinner_of([rolls], available: 300)) == """
+    Dinner at 6:00 pm: Rolls
+
+     5:23 pm  DO    Set the oven to 400°F (200°C)
+     5:24 pm  free  Your hands are free until 5:39 pm
+     5:39 pm  DO    Rolls: Put it in the oven (1 min)
+     5:40 pm  wait  Rolls: Wait (20 min)
+     5:40 pm  free  Your hands are free until 6:00 pm
      6:00 pm  EAT   Dinner is ready. Check that the stove is all off.
 
     """
