@@ -78,7 +78,19 @@ fn cook(course: Course, pace: Pace, all_rows: [Row]) -> List<Step> {
     steps.push(Step { job, degrees: dish.degrees, start: row.at, end, moved })
   }
 
+  expect_moved_by_hand(steps)
   steps
+}
+
+// Food doesn't get onto the heat by itself, or off it before dinner.
+fn expect_moved_by_hand(steps: [Step]) {
+  for index, step in steps {
+    if step.job.effort is :hands_on { continue }
+    before = steps.get(index - 1)
+    if before?.job.place == step.job.place { continue }
+    expect step.job.place is not :burner | :oven
+    expect before?.job.place is not some(:burner | :oven) or before?.job.effort == :hands_on
+  }
 }
 
 table quarters(pace: Pace) -> Int {

@@ -152,6 +152,23 @@ spec fn has_hot_oven(slots: [Slot], food: Slot) -> Bool {
   }
 }
 
+// Food that waits on the heat was already there in the job before, so it's a hands-on job that
+// first puts it there. It stays until dinner, or until a hands-on job of its dish begins.
+pub spec fn is_moved_by_hand(slots: [Slot]) -> Bool {
+  every food in slots {
+    if food.effort == :waiting and (food.place == :oven or food.place == :burner) {
+      (any earlier in slots { comes_next(earlier, food) and earlier.place == food.place })
+        and (food.until == 0 or any next in slots {
+          comes_next(food, next) and (next.place == food.place or next.effort == :hands_on)
+        })
+    }
+  }
+}
+
+spec fn comes_next(a: Slot, b: Slot) -> Bool {
+  a.course == b.course and a.job is not none and b.job is not none and a.until == b.start
+}
+
 // Returns none if these slots break a rule.
 pub fn Plan.checked(take dinner: Dinner, take slots: List<Slot>) -> Plan? {
   claim if result is some(plan) { plan.dinner == dinner and plan.slots == slots }

@@ -2,7 +2,7 @@
 import ./dinner { Course, Dinner, Pace }
 import ./dishes { Effort, Place, minutes_in_day }
 import ./network { Network, deadline }
-import ./plan { Plan, Slot, oven_heating }
+import ./plan { Plan, Slot, is_moved_by_hand, oven_heating }
 import ./search { Hold, Outcome, Resource }
 
 // The things that there may not be enough of.
@@ -28,6 +28,10 @@ data Task {
 // Returns none if no plan was found.
 pub fn find_plan(dinner: Dinner) -> Plan? {
   claim if result is some(plan) { plan.dinner == dinner }
+
+  // He never has to put food on the heat or take it off, before dinner, except in a hands-on job of
+  // that dish.
+  claim if result is some(plan) { is_moved_by_hand(plan.slots) }
 
   :found(times) = search_within(dinner, Limit.all) else return none
   jobs = tasks_for(dinner).filter(task => task.job is not none).map(task => Slot {
