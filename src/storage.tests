@@ -1,5 +1,6 @@
 import ./planner
 import ./samples { dinner_of, named }
+import ./timed_list
 
 fn with_plan() -> Notebook {
   Notebook {
@@ -22,6 +23,27 @@ test "a file that has been badly edited is refused" {
     (`"course": 1`, `"course": 2`),
   )
   expect decode(encode(with_plan()).replace(good, bad)) fails Damaged { .. }
+}
+
+// The form wrote this before it planned any time for moving food.
+const bread_and_chops: [u8] = embed "old_notebooks/bread_and_chops.json"
+
+test "a list that an earlier version saved still loads, with its jobs and times" {
+  notebook = decode(bread_and_chops)
+  expect decode(encode(notebook)) == notebook
+  expect timed_list.to_text(notebook.last_plan else panic("no plan")) == """
+    Dinner at 6:00 pm: Bread and Pork chops
+
+     5:14 pm  DO    Set the oven to 400°F (200°C)
+     5:15 pm  free  Your hands are free until 5:42 pm
+     5:30 pm  wait  Bread: It bakes (20 min)
+     5:42 pm  DO    Pork chops: Season the chops (3 min)
+     5:45 pm  DO    Pork chops: Fry the chops (12 min)
+     5:50 pm  wait  Bread: It cools (10 min)
+     5:57 pm  wait  Pork chops: The chops rest (3 min)
+     6:00 pm  EAT   Dinner is ready. Check that the stove is all off.
+
+    """
 }
 
 expect repeated_name(Notebook().dishes) is none
