@@ -20,6 +20,9 @@
   that cools for two hours between them clashes with a cake that could be baked meanwhile.
 - Should a plan allow for washing a pan, or for an oven that takes more than 15 minutes to heat?
   Here it allows for neither, and he can't record either.
+- Should a list that was saved before moves were planned be planned again? Here it loads with the
+  jobs and times that it had, since he may be cooking from it and there may be no other plan. So
+  that one list can break rule 8, until he makes a new one.
 
 ## Rules that must always hold
 1. I'm never given two hands-on jobs at once.
@@ -30,13 +33,20 @@
    it may.
 6. No shortcut is taken unless I said yes, and if no plan is found, I'm told what clashes.
 7. My dishes, and the times that I've recorded, aren't lost.
+8. I never have to put food on the heat or take it off, before dinner, except in a hands-on job of
+   that dish.
 
 ## Other rules
 - A dish has one oven temperature, kept in Fahrenheit. There's one oven, with room for every dish.
 - Setting the oven is a one-minute hands-on job, which the plan adds unless the oven is already at
   that setting. It's in his last free minute that leaves 15 for the oven to heat or to cool. That's
   more than 45 minutes ahead only if no plan is found otherwise.
-- Putting food on the heat and taking it off count as hands-on only if the dish has jobs for them.
+- The plan adds a one-minute hands-on job, a move, just before a waiting job that's on the heat if
+  the food wasn't already there, and before one that's off the heat if the job before was waiting on
+  it. A move uses that oven or burner, and the waiting job follows at once. The earlier job's
+  allowed wait runs up to the move. From a burner to the oven, or back, is one move.
+- A move takes a minute at any pace, can't be recorded, and isn't added to the saved dish. Food that
+  waits on the heat until dinner comes off at dinner.
 - Food keeps its pan, burner or oven until its next job begins. After its last job it keeps them
   until dinner, unless that job is hands-on. Pans are all alike.
 - Each job says how long the food may be left after it. On the heat, that's extra cooking.

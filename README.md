@@ -14,7 +14,8 @@ pace. It works backward from the mealtime to an order of jobs that one beginner 
      …
      6:00 pm  EAT   Dinner is ready. Check that the stove is all off.
 
-If things won't fit, it names the clash, and asks about any shortcuts or later mealtime that would
+If a dish has no job for putting it on the heat or taking it off, the list gives you a minute for
+that. If things won't fit, it names the clash, and asks about any shortcuts or later mealtime that would
 help. Afterward, press R to record which jobs took longer, and the next list allows for that. It
 starts with twelve dishes. N adds one, E edits one and X removes one. Each page shows its keys.
 
@@ -63,12 +64,18 @@ Each plan goes through a check when it's made or loaded. It's proved that in a p
 - you never have two hands-on jobs at once, or need more burners or pans than you have;
 - every job of every dish is there once, in order, between your start and dinner, with exactly the
   time described above;
+- a job that's added to move food takes your hands for one minute, just before the job that it's
+  for;
 - no food waits longer than it may, for its next job or for dinner. It waits extra only at the end,
   if you've agreed to keep it warm, and never while it's left cooking on the heat;
 - food counts as using its pan, burner or oven for all of that wait, unless its last job was
   hands-on and is over;
 - dishes are in the oven together only at the same temperature. It was set to that at least 15
   minutes before each went in, and hasn't been set to another since.
+
+A new plan has one more check. It's proved that in one which passes, food goes on the heat, and
+comes off it before dinner, only in a hands-on job of its dish. A list that an earlier version saved
+needn't pass, and keeps the jobs and times that it had.
 
 A clash is checked too. It's proved that its dishes are from your dinner, with your shortcuts,
 kitchen and time, and that the search found no way to fit them within the limits that it names.

@@ -53,16 +53,17 @@ test "a quicker way that he has found to be slower doesn't hide the shortcuts th
 test "a clash isn't named if it would only come of a shortcut that he hasn't taken" {
   icing = Job { ..hands(30), quicker: Way { title: "Leave it plain", minutes: 1 } }
   menu = [
-    Dish { name: "Cake", degrees: 350, jobs: [wait(10, :oven), wait(1), icing] },
+    Dish { name: "Cake", degrees: 350, jobs: [wait(10, :oven), wait(1), icing, wait(11)] },
     Dish { name: "Fish", degrees: 400, jobs: [wait(10, :oven)] },
     Dish { name: "Peas", jobs: [wait(6, :burner)] },
   ]
   expect advise(dinner_of(menu), []) is :ready(_)
+  expect not fits(with_shortcuts(dinner_of(menu), [Offer { course: 0, shortcut: :quicker(2) }]))
   expect advise(dinner_of(menu, Kitchen { pans: 0 }), []) is :stuck(clash, _)
     and clash.describe() == "Peas doesn't fit. Every order of the jobs would need a pan."
 }
 
-// These two need 56 minutes. If the cake is left plain it's baked later, when the fish needs the
+// These two need 58 minutes. If the cake is left plain it's baked later, when the fish needs the
 // oven.
 fn with_cake_and_fish(others: [Dish]) -> List<Dish> {
   icing = Job { ..hands(10), quicker: Way { title: "Leave it plain", minutes: 1 } }
@@ -72,7 +73,7 @@ fn with_cake_and_fish(others: [Dish]) -> List<Dish> {
   ]
 }
 
-expect fits(dinner_of(with_cake_and_fish([]), available: 56))
+expect fits(dinner_of(with_cake_and_fish([]), available: 58))
 
 test "a shortcut that would cause a clash doesn't hide two that would help" {
   making = Job { ..hands(45, may_wait: 60), quicker: Way { title: "Buy it", minutes: 5 } }
@@ -80,7 +81,7 @@ test "a shortcut that would cause a clash doesn't hide two that would help" {
     Dish { name: "Soup", jobs: [making] },
     Dish { name: "Slaw", jobs: [making] },
   ])
-  expect advise(dinner_of(menu, available: 56), []) is :ask(_, offers)
+  expect advise(dinner_of(menu, available: 58), []) is :ask(_, offers)
     and offers == [0, 1].map(course => Offer { course, shortcut: :quicker(0) })
 }
 
@@ -89,8 +90,8 @@ test "a shortcut that would cause a clash doesn't hide a later mealtime" {
     Dish { name: "Toast", keeps_warm: 5, jobs: [hands(2)] },
     Dish { name: "Egg", jobs: [hands(2)] },
   ])
-  expect advise(dinner_of(menu, available: 56), []) is :ask(_, _)
-  expect advise(dinner_of(menu, available: 51), []) is :stuck(_, some(5))
+  expect advise(dinner_of(menu, available: 58), []) is :ask(_, _)
+  expect advise(dinner_of(menu, available: 53), []) is :stuck(_, some(5))
 }
 
 test "a later mealtime is offered if it would need a shortcut too, but not if it wouldn't help" {

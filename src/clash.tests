@@ -39,7 +39,7 @@ test "a lack of time is named, with whatever else makes it short" {
 
 test "a clash isn't called certain if the search gave up" {
   menu = List.filled(21, Dish { name: "Egg", jobs: [wait(2, :burner), wait(1, may_wait: 60)] })
-  clash = find(dinner_of(menu, Kitchen { burners: 2, pans: 99 }, available: 22))
+  clash = find(dinner_of(menu, Kitchen { burners: 2, pans: 99 }, available: 43))
   expect not clash.is_certain and clash.limits == [:time, :burners]
   expect clash.describe().contains("Every order that I tried would need more than your 2 burners")
 }

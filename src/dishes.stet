@@ -55,6 +55,32 @@ pub fn Dish.can_keep_warm(self) -> Bool {
   @keeps_warm > 0 and not is_left_on_heat
 }
 
+// A hands-on job that the plan adds, since food doesn't get onto the heat or off it by itself.
+// `place` is the heat that it uses.
+pub table Move | title: Str                | place: Place {
+  into_oven    | "Put it in the oven"      | :oven
+  onto_burner  | "Put it on a burner"      | :burner
+  out_of_oven  | "Take it out of the oven" | :oven
+  off_burner   | "Take it off the burner"  | :burner
+}
+
+pub const move_minutes = 1
+
+// Returns the move that has to come just before the job at this position, if there is one.
+pub fn Dish.move_before(self, position: Size) -> Move? {
+  job = try @jobs.get(position)
+  earlier = @jobs.get(position - 1)
+  if job.effort is :hands_on or earlier?.place == job.place { return none }
+
+  match (job.place, earlier) {
+    (:oven, _) => :into_oven
+    (:burner, _) => :onto_burner
+    (_, some(Job { effort: :waiting, place: :oven, .. })) => :out_of_oven
+    (_, some(Job { effort: :waiting, place: :burner, .. })) => :off_burner
+    else => none
+  }
+}
+
 // Gives Celsius too, to the nearest 10 degrees, as oven dials are marked.
 pub fn describe_temperature(degrees: Fahrenheit) -> Text {
   "{degrees}°F ({(degrees - 32 + 9) / 18 * 10}°C)"

@@ -1,7 +1,7 @@
 // Cooks from a printed list, a minute at a time, and expects every rule to hold. It has only the
 // text and what was asked for, and shares no code with the plan or the list.
 import ./dinner { Course, Dinner, Pace }
-import ./dishes { Job }
+import ./dishes { Job, Place, Way }
 
 // Here a time is in minutes from dinner.
 data Row { at: Int, word: Text, text: Text }
@@ -53,18 +53,19 @@ pub fn follow(printed: Str, dinner: Dinner) {
 fn cook(course: Course, pace: Pace, all_rows: [Row]) -> List<Step> {
   dish = course.dish
   rows = all_rows.filter(row => row.text.starts_with("{dish.name}: "))
-  expect rows.size == dish.jobs.size
+  jobs = with_moves(course)
+  expect rows.size == jobs.size
 
   var steps = List<Step>()
-  for index, job in dish.jobs {
+  for index, (job, is_agreed) in jobs {
     row = rows[index]
     is_preparation = job.effort is :hands_on and job.place is :counter | :pan
-    is_hurried = is_preparation and course.shortcuts.has(:quicker(index))
+    is_hurried = is_preparation and is_agreed
     way = if is_hurried { job.quicker else job.usual } else { job.usual }
     minutes = way.extra
       + if is_preparation { (way.minutes * quarters(pace) + 3) / 4 } else { way.minutes }
 
-    is_last = index == dish.jobs.size - 1
+    is_last = index == jobs.size - 1
     (end, needed) = (row.at + minutes, if is_last { 0 } else { rows[index + 1].at })
     is_on_heat = job.effort is :waiting and job.place is :burner | :oven
     may_keep_warm = is_last and not is_on_heat and course.shortcuts.has(:keep_warm)
@@ -80,6 +81,33 @@ fn cook(course: Course, pace: Pace, all_rows: [Row]) -> List<Step> {
 
   expect_moved_by_hand(steps)
   steps
+}
+
+// Returns the dish's jobs and the ones that move it, each with whether he has agreed to hurry it.
+pub fn with_moves(course: Course) -> List<(Job, Bool)> {
+  var jobs = List<(Job, Bool)>(), place = Place.counter, was_waiting = false
+  for index, job in course.dish.jobs {
+    if job.effort is :waiting and job.place != place {
+      if job.place is :oven {
+        jobs.push(moving("Put it in the oven", :oven))
+      } else if job.place is :burner {
+        jobs.push(moving("Put it on a burner", :burner))
+      } else if was_waiting and place is :oven {
+        jobs.push(moving("Take it out of the oven", :oven))
+      } else if was_waiting and place is :burner {
+        jobs.push(moving("Take it off the burner", :burner))
+      }
+    }
+
+    jobs.push((job, course.shortcuts.has(:quicker(index))))
+    (place, was_waiting) = (job.place, job.effort is :waiting)
+  }
+
+  jobs
+}
+
+fn moving(title: Str, place: Place) -> (Job, Bool) {
+  (Job { usual: Way { title, minutes: 1 }, effort: :hands_on, place, may_wait: 0 }, false)
 }
 
 // Food doesn't get onto the heat by itself, or off it before dinner.

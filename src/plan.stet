@@ -1,7 +1,7 @@
 // A plan for a dinner, and the rules that every plan keeps. The only way to make one is
 // `Plan.checked`, so the search that proposes the times doesn't have to be trusted.
 import ./dinner { Course, Dinner, is_cooked, time_due, time_kept_warm }
-import ./dishes { Effort, Fahrenheit, Place, minutes_in_day }
+import ./dishes { Effort, Fahrenheit, Place, minutes_in_day, move_minutes }
 
 // The oven is set at least this many minutes before a dish goes in.
 pub const oven_heating = 15
@@ -14,6 +14,8 @@ pub data Slot {
   course: Size,
   // The job's position in its dish. It's none for setting the oven, which the plan adds.
   job: Size?,
+  // This isn't that job itself, but the move that the plan adds just before it.
+  is_move: Bool = false,
   effort: Effort,
   place: Place,
   degrees: Fahrenheit,
@@ -40,7 +42,7 @@ pub type Plan { pub readonly dinner: Dinner, pub readonly slots: List<Slot> }
   claim has_every_job_in_full(@dinner, @slots)
 
   // Each job is there once, with just the time that his pace, his shortcuts and his recorded time
-  // give it. All that's added is setting the oven, which takes his hands.
+  // give it. All that's added is setting the oven and moving food, which take his hands.
   claim every slot in @slots {
     times_listed(@slots, slot) == 1 and is_as_asked(@dinner, slot)
   }
@@ -49,7 +51,7 @@ pub type Plan { pub readonly dinner: Dinner, pub readonly slots: List<Slot> }
   claim is_in_order(@dinner, @slots)
 
   // No food waits longer than it may, for its next job or for dinner. It keeps its pan, burner or
-  // oven for all of that wait, unless he has just dished it up.
+  // oven for all of that wait, unless he has just dished it up. A job follows its move at once.
   claim every slot in @slots { waits_as_it_may(@dinner, @slots, slot) }
 
   // Food is only ever in an oven that was set to its temperature at least 15 minutes before, and
@@ -89,6 +91,7 @@ spec fn has_every_job_in_full(dinner: Dinner, slots: [Slot]) -> Bool {
       any slot in slots {
         slot.course == c
           and slot.job == some(j)
+          and not slot.is_move
           and slot.effort == job.effort
           and slot.place == job.place
           and slot.degrees == course.dish.degrees
@@ -99,13 +102,25 @@ spec fn has_every_job_in_full(dinner: Dinner, slots: [Slot]) -> Bool {
 }
 
 spec fn times_listed(slots: [Slot], slot: Slot) -> Int {
-  slots.count(other => other.course == slot.course and other.job == slot.job)
+  slots.count(other => {
+    other.course == slot.course and other.job == slot.job and other.is_move == slot.is_move
+  })
 }
 
 spec fn is_as_asked(dinner: Dinner, slot: Slot) -> Bool {
   course = dinner.courses.get(slot.course) else return false
-  position = slot.job else return slot.effort == :hands_on and slot.place == :oven
+  position =
+    slot.job else return slot.effort == :hands_on and slot.place == :oven and not slot.is_move
+
   job = course.dish.jobs.get(position) else return false
+  if slot.is_move {
+    return course.dish.move_before(position) is some(move)
+      and slot.effort == :hands_on
+      and slot.place == move.place
+      and slot.degrees == course.dish.degrees
+      and slot.end - slot.start == 1
+  }
+
   slot.effort == job.effort
     and slot.place == job.place
     and slot.degrees == course.dish.degrees
@@ -126,15 +141,29 @@ spec fn waits_as_it_may(dinner: Dinner, slots: [Slot], slot: Slot) -> Bool {
   position = slot.job else return true
   course = dinner.courses.get(slot.course) else return false
   job = course.dish.jobs.get(position) else return false
-  if position == course.dish.jobs.size - 1 {
+  if slot.is_move {
+    slot.until == slot.end and every next in slots {
+      if next.course == slot.course and next.job == slot.job and not next.is_move {
+        next.start == slot.end
+      }
+    }
+  } else if position == course.dish.jobs.size - 1 {
     -slot.end <= job.may_wait + time_kept_warm(course)
       and (slot.until == 0 or job.effort == :hands_on)
   } else {
     every next in slots {
       if next.course == slot.course and next.job is some(later) and later == position + 1 {
-        next.start - slot.end <= job.may_wait and slot.until == next.start
+        if next.is_move or not has_move(slots, next) {
+          next.start - slot.end <= job.may_wait and slot.until == next.start
+        }
       }
     }
+  }
+}
+
+spec fn has_move(slots: [Slot], slot: Slot) -> Bool {
+  any move in slots {
+    move.is_move and move.course == slot.course and move.job == slot.job
   }
 }
 
@@ -169,7 +198,8 @@ spec fn comes_next(a: Slot, b: Slot) -> Bool {
   a.course == b.course and a.job is not none and b.job is not none and a.until == b.start
 }
 
-// Returns none if these slots break a rule.
+// Returns none if these slots break a rule. They may lack moves, as a list that an earlier version
+// saved does.
 pub fn Plan.checked(take dinner: Dinner, take slots: List<Slot>) -> Plan? {
   claim if result is some(plan) { plan.dinner == dinner and plan.slots == slots }
 
@@ -179,6 +209,24 @@ pub fn Plan.checked(take dinner: Dinner, take slots: List<Slot>) -> Plan? {
   }
 
   if passes_check(dinner, slots) { Plan { dinner, slots } } else { none }
+}
+
+// Every new plan has to pass this check too.
+pub fn Plan.has_every_move(self) -> Bool {
+  claim result == is_moved_by_hand(@slots)
+
+  @slots.all(food => {
+    if food.effort is :hands_on or not food.place.is_heated { return true }
+    @slots.any(earlier => earlier.leads_to(food) and earlier.place == food.place)
+      and (food.until == 0 or @slots.any(next => {
+        food.leads_to(next) and (next.place == food.place or next.effort is :hands_on)
+      }))
+  })
+}
+
+// Returns true if `next` is the next thing that happens to this slot's food.
+fn Slot.leads_to(self, next: Slot) -> Bool {
+  @course == next.course and @job is not none and next.job is not none and @until == next.start
 }
 
 fn passes_check(dinner: Dinner, slots: [Slot]) -> Bool {
@@ -224,7 +272,8 @@ fn has_each_job(dinner: Dinner, slots: [Slot]) -> Bool {
 
   for c, course in dinner.courses {
     for j in 0..course.dish.jobs.size {
-      if not slots.any(slot => slot.course == c and slot.job == some(j)) { return false }
+      is_there = slots.any(slot => slot.course == c and slot.job == some(j) and not slot.is_move)
+      if not is_there { return false }
     }
   }
 
@@ -236,9 +285,23 @@ fn is_as_written(dinner: Dinner, slots: [Slot], slot: Slot) -> Bool {
   claim result == (is_as_asked(dinner, slot) and times_listed(slots, slot) <= 1)
 
   course = dinner.courses.get(slot.course) else return false
-  if slots.count(each => each.course == slot.course and each.job == slot.job) > 1 { return false }
-  position = slot.job else return slot.effort is :hands_on and slot.place is :oven
+  copies = slots.count(each => {
+    each.course == slot.course and each.job == slot.job and each.is_move == slot.is_move
+  })
+
+  if copies > 1 { return false }
+  position =
+    slot.job else return slot.effort is :hands_on and slot.place is :oven and not slot.is_move
+
   job = course.dish.jobs.get(position) else return false
+  if slot.is_move {
+    return course.dish.move_before(position) is some(move)
+      and slot.effort is :hands_on
+      and slot.place == move.place
+      and slot.degrees == course.dish.degrees
+      and slot.end - slot.start == move_minutes
+  }
+
   slot.effort == job.effort
     and slot.place == job.place
     and slot.degrees == course.dish.degrees
@@ -259,14 +322,24 @@ fn is_tended(dinner: Dinner, slots: [Slot], slot: Slot) -> Bool {
   claim if result and is_as_asked(dinner, slot) { waits_as_it_may(dinner, slots, slot) }
 
   job = slot.job else return true
+  if slot.is_move {
+    return slot.until == slot.end and slots.all(next => {
+      is_next = next.course == slot.course and next.job == slot.job and not next.is_move
+      not is_next or next.start == slot.end
+    })
+  }
+
   course = dinner.courses[slot.course]
   if job == course.dish.jobs.size - 1 {
     until = if slot.effort is :hands_on { slot.end } else { 0 }
     return -slot.end <= course.may_wait(job) and slot.until == until
   }
 
+  // If the next job has a move, the wait runs up to that.
+  is_moved =
+    slots.any(move => move.is_move and move.course == slot.course and move.job == some(job + 1))
   slots.all(next => {
-    is_next = next.course == slot.course and next.job == some(job + 1)
+    is_next = next.course == slot.course and next.job == some(job + 1) and next.is_move == is_moved
     not is_next or (next.start - slot.end <= course.may_wait(job) and slot.until == next.start)
   })
 }

@@ -1,7 +1,7 @@
 // The check is tried on plans that are written by hand: a good one, and then one fault at a time.
 import ./dinner { Kitchen }
 import ./dishes { Dish, Way }
-import ./samples { dinner_of, hands, wait }
+import ./samples { bread, dinner_of, hands, wait }
 
 fn pie_and_peas() -> Dinner {
   dinner_of([
@@ -138,5 +138,53 @@ test "the oven has to be set to the dish's temperature, and stay there" {
   expect not accepts((edit _, edit slots) => slots[0].until = -1)
   expect not accepts((edit _, edit slots) => {
     slots.push(Slot { ..slot(1, none, :hands_on, :oven, [-30, -29, -29]), degrees: 425 })
+  })
+}
+
+fn bread_slots() -> List<Slot> {
+  [
+    slot(0, none, :hands_on, :oven, [-60, -59, 0]),
+    Slot { ..slot(0, 0, :hands_on, :oven, [-32, -31, -31]), is_move: true },
+    slot(0, 0, :waiting, :oven, [-31, -11, -11]),
+    Slot { ..slot(0, 1, :hands_on, :oven, [-11, -10, -10]), is_move: true },
+    slot(0, 1, :waiting, :counter, [-10, 0, 0]),
+  ]
+}
+
+fn accepts_bread(change: fn(edit List<Slot>)) -> Bool {
+  var slots = bread_slots()
+  change(edit slots)
+  Plan.checked(dinner_of([bread]), slots) is some(plan) and plan.has_every_move()
+}
+
+expect accepts_bread((edit _) => {})
+
+test "a move takes his hands and the heat for one minute, just before its job" {
+  at = each(1, 3)
+  expect not accepts_bread((edit slots) => slots[at].effort = :waiting)
+  expect not accepts_bread((edit slots) => slots[at].place = :burner)
+  expect not accepts_bread((edit slots) => slots[1].start -= 1)
+  expect not accepts_bread((edit slots) => move(edit slots[..at + 1], -1))
+  expect not accepts_bread((edit slots) => slots.remove(at + 1))
+}
+
+test "food waits no longer for a move than it may for the job" {
+  expect not accepts_bread((edit slots) => {
+    move(edit slots[..3], -1)
+    slots[2].until = -11
+  })
+}
+
+test "a new plan can't leave out a move, or have one that isn't needed" {
+  expect not accepts_bread((edit slots) => slots.remove(1))
+  expect not accepts_bread((edit slots) => {
+    slots.remove(3)
+    move(edit slots[1..3], 1)
+  })
+
+  expect not accepts((edit _, edit slots) => {
+    move(edit slots[..2], -1)
+    slots[0].until = 0
+    slots.push(Slot { ..slot(0, 1, :hands_on, :oven, [-21, -20, -20]), is_move: true })
   })
 }

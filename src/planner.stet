@@ -1,6 +1,6 @@
 // Turns a dinner into events and holds for the search, and its answer into a plan.
 import ./dinner { Course, Dinner, Pace }
-import ./dishes { Effort, Place, minutes_in_day }
+import ./dishes { Effort, Place, minutes_in_day, move_minutes }
 import ./network { Network, deadline }
 import ./plan { Plan, Slot, is_moved_by_hand, oven_heating }
 import ./search { Hold, Outcome, Resource }
@@ -15,6 +15,7 @@ const short_idle = 30
 data Task {
   course: Size,
   job: Size?,
+  is_move: Bool = false,
   effort: Effort,
   place: Place,
   minutes: Int,
@@ -37,6 +38,7 @@ pub fn find_plan(dinner: Dinner) -> Plan? {
   jobs = tasks_for(dinner).filter(task => task.job is not none).map(task => Slot {
     course: task.course,
     job: task.job,
+    is_move: task.is_move,
     effort: task.effort,
     place: task.place,
     degrees: dinner.courses[task.course].dish.degrees,
@@ -45,8 +47,13 @@ pub fn find_plan(dinner: Dinner) -> Plan? {
     until: times[task.held.to] + task.held.extra,
   })
 
-  Plan.checked(dinner, jobs + oven_settings(jobs))
+  plan = Plan.checked(dinner, jobs + oven_settings(jobs))
     else panic("the search proposed a plan that breaks a rule")
+  if not plan.has_every_move() {
+    panic("the search proposed a plan in which food moves by itself")
+  }
+
+  plan
 }
 
 // The search leaves a free minute to set the oven for each dish. This uses the last one that will
@@ -61,7 +68,14 @@ fn oven_settings(jobs: [Slot]) -> List<Slot> {
 
     var end: Int = food.start - oven_heating
     while jobs.any(job => job.effort is :hands_on and job.start < end <= job.end) { end -= 1 }
-    settings.push(Slot { ..food, job: none, effort: :hands_on, start: end - 1, end })
+    settings.push(Slot {
+      ..food,
+      job: none,
+      is_move: false,
+      effort: :hands_on,
+      start: end - 1,
+      end,
+    })
   }
 
   settings
@@ -110,6 +124,21 @@ fn add_course(edit tasks: List<Task>, index: Size, course: Course, pace: Pace, i
   jobs = course.dish.jobs
   first = tasks.size
   for position, job in jobs {
+    if course.dish.move_before(position) is some(move) {
+      event = tasks.size + 1
+      tasks.push(Task {
+        course: index,
+        job: position,
+        is_move: true,
+        effort: :hands_on,
+        place: move.place,
+        minutes: move_minutes,
+        next: event + 1,
+        wait: (0, 0),
+        held: Hold { from: event, to: event + 1 },
+      })
+    }
+
     event = tasks.size + 1
     is_last = position == jobs.size - 1
     next = if is_last { deadline } else { event + 1 }

@@ -1,6 +1,7 @@
 import ./dinner { Kitchen }
 import ./dishes { Dish, Job, Way }
 import ./first_dishes
+import ./follower { with_moves }
 import ./samples { dinner_of, hands, named, wait }
 
 fn starts(dinner: Dinner) -> List<Int>? {
@@ -13,15 +14,15 @@ test "one dish is worked backward from dinner, and its oven is set in time" {
 }
 
 test "the oven is set early if he's busy, however long he's busy for" {
+  expect starts(dinner_of([Dish { name: "Pie", jobs: [hands(44), wait(10, :oven)] }]))
+    == [-55, -11, -10, -56]
   expect starts(dinner_of([Dish { name: "Pie", jobs: [hands(45), wait(10, :oven)] }]))
-    == [-55, -10, -56]
-  expect starts(dinner_of([Dish { name: "Pie", jobs: [hands(46), wait(10, :oven)] }]))
-    == [-56, -10, -57]
+    == [-56, -11, -10, -57]
 }
 
 test "a job is done sooner, if that saves setting the oven more than 45 minutes ahead" {
   expect starts(dinner_of([Dish { name: "Pie", jobs: [hands(60, may_wait: 16), wait(10, :oven)] }]))
-    == [-86, -10, -26]
+    == [-87, -11, -10, -27]
 }
 
 test "a dish that takes 25 minutes to put together can be baked at a slow pace" {
@@ -34,6 +35,17 @@ test "hands-on work goes where another dish only needs waiting for" {
   stew = Dish { name: "Stew", jobs: [hands(5, :burner), wait(10, :burner)] }
   salad = Dish { name: "Salad", jobs: [hands(10, may_wait: 60)] }
   expect starts(dinner_of([stew, salad], available: 15)) == [-15, -10, -10]
+}
+
+test "the wait that a job allows runs up to the move, and the next job follows at once" {
+  egg = Dish { name: "Egg", jobs: [wait(5, :burner, may_wait: 2), wait(3)] }
+  toast = Dish { name: "Toast", jobs: [hands(3)] }
+  expect starts(dinner_of([egg, toast])) == [-10, -9, -4, -3, -3]
+
+  // The tea takes his hands when the egg would go on, so the egg is left on for longer.
+  expect starts(dinner_of([egg, Dish { name: "Tea", jobs: [hands(2), wait(9)] }]))
+    == [-12, -11, -4, -3, -11, -9]
+  expect starts(dinner_of([egg, Dish { name: "Tea", jobs: [hands(3), wait(9)] }])) is none
 }
 
 test "dishes are in the oven together only at the same temperature" {
@@ -56,7 +68,7 @@ type Hour = Int where 1 <= it <= 60
 data AnyJob { minutes: Hour, extra: Hour, effort: Effort, place: Place, may_wait: u8 }
 
 // He can manage each dish alone: he sets the oven, lets it heat, and does one job after another.
-test "any dish can be cooked alone, given the time for its jobs and to heat the oven" (
+test "any dish can be cooked alone, given the time for its jobs, to move it and to heat the oven" (
   drawn: [AnyJob; 5],
   pace: Pace,
 ) {
@@ -68,7 +80,8 @@ test "any dish can be cooked alone, given the time for its jobs and to heat the 
   })
 
   course = Course { dish: Dish { name: "Dish", jobs } }
-  available = 16 + List.filled_by(jobs.size, job => course.minutes(job, pace)).sum()
+  moves = with_moves(course).size - jobs.size
+  available = 16 + moves + List.filled_by(jobs.size, job => course.minutes(job, pace)).sum()
   kitchen = Kitchen { burners: 1, pans: 1, pace }
   expect find_plan(dinner_of([course.dish], kitchen, available)) is not none
 }
@@ -187,9 +200,11 @@ test "a plan is found exactly when trying every start finds one" (
 ) {
   set_time_limit(120s)
   menu = tiny.map(dish => dish.full())
+  spelled_out =
+    menu.map(dish => Dish { ..dish, jobs: with_moves(Course { dish }).map(job => job.0) })
   kitchen = Kitchen { burners, pans }
-  for available in [4, 8, 17, 19, 23, 42] {
-    is_possible = can_cook(kitchen, menu, List.filled(available, Minute {}))
+  for available in [4, 8, 11, 17, 19, 23, 42] {
+    is_possible = can_cook(kitchen, spelled_out, List.filled(available, Minute {}))
     expect (find_plan(dinner_of(menu, kitchen, available)) is not none) == is_possible
   }
 }

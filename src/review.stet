@@ -15,7 +15,7 @@ pub type Entry {
   pub readonly position: Position?,
 }
 
-// Returns the jobs in the order that he did them.
+// Returns the jobs in the order that he did them, without those that the plan added.
 pub fn entries(plan: Plan, dishes: [Dish]) -> List<Entry> {
   // An entry leads to the way that its title names.
   claim every entry in result {
@@ -25,6 +25,7 @@ pub fn entries(plan: Plan, dishes: [Dish]) -> List<Entry> {
   }
 
   plan.slots.sorted_by(slot => slot.start).filter_map(slot => {
+    if slot.is_move { return none }
     job = try slot.job
     course = plan.dinner.courses[slot.course]
     way = course.way(job)

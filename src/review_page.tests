@@ -1,4 +1,5 @@
 import ./cook { Cook, escape, left, right }
+import ./samples { bread }
 
 fn after_peas() -> Cook {
   var cook = Cook()
@@ -31,4 +32,16 @@ test "a time that he rubs out, or that's refused, doesn't replace the one that h
   cook.press(each("5\x7f", "2000"))
   cook.press("{escape}r")
   expect cook.sees("planned 1 < took 9 >")
+}
+
+test "the moves that the plan adds can't be recorded, and don't change his dish" {
+  var cook = Cook()
+  cook.app.notebook.dishes = [bread]
+  cook.press(" \r\r\r\r\r\r")
+  expect cook.sees("Put it in the oven") and cook.app.notebook.dishes == [bread]
+  cook.press("r")
+  expect cook.screen.count("Bread:") == 2 and not cook.sees("the oven")
+  cook.press("\r12{escape}e")
+  expect cook.screen.count("Wait") == 2 and not cook.sees("Put it") and not cook.sees("Take it")
+  expect cook.app.notebook.dishes[0].jobs.map(job => Int(job.usual.extra)) == [0, 2]
 }

@@ -96,10 +96,16 @@ spec fn names_setting(slot: Slot, text: Str) -> Bool {
   text.starts_with("Set the oven to {slot.degrees}°F")
 }
 
-// The text begins with the dish, the way that he has agreed to do the job, and its minutes.
+// The text begins with the dish, the move or the way that he has agreed to do the job, and its
+// minutes.
 spec fn names_job(plan: Plan, slot: Slot, job: Size, text: Str) -> Bool {
   opaque
   course = plan.dinner.courses.get(slot.course) else return false
+  if slot.is_move {
+    return course.dish.move_before(job) is some(move)
+      and text.starts_with("{course.dish.name}: {move.title} ({slot.end - slot.start}\u{a0}min)")
+  }
+
   job < course.dish.jobs.size
     and text.starts_with(
       "{course.dish.name}: {way_agreed(course, job).title} ({slot.end - slot.start}\u{a0}min)"
@@ -117,6 +123,11 @@ fn describe_job(plan: Plan, slot: Slot, job: Size) -> Text {
 
   course = plan.dinner.courses[slot.course]
   length = "{slot.end - slot.start}{no_break_space}min"
+  if slot.is_move {
+    move = course.dish.move_before(job) else panic("a plan has only the moves that its dishes need")
+    return "{course.dish.name}: {move.title} ({length})"
+  }
+
   var text = "{course.dish.name}: {course.way(job).title} ({length})"
   if job == course.dish.jobs.size - 1 and -slot.end > course.dish.jobs[job].may_wait {
     text.add(", then cover it and keep it warm")

@@ -45,6 +45,26 @@ test "a dish with no jobs for moving it gets a minute to go in the oven, and one
     """
 }
 
+test "food is moved once between any two places, and not if a job of its own does that" {
+  jobs = [
+    wait(2, :burner),
+    wait(2, :burner),
+    wait(2, :oven),
+    wait(2, :burner),
+    wait(2, :pan),
+    hands(2, :burner),
+    wait(2),
+  ]
+  rows = list_for(dinner_of([Dish { name: "Stew", jobs }])).lines()
+  expect rows.filter(row => row.contains("DO    Stew")) == [
+    " 5:42 pm  DO    Stew: Put it on a burner (1 min)",
+    " 5:47 pm  DO    Stew: Put it in the oven (1 min)",
+    " 5:50 pm  DO    Stew: Put it on a burner (1 min)",
+    " 5:53 pm  DO    Stew: Take it off the burner (1 min)",
+    " 5:56 pm  DO    Stew: Work (2 min)",
+  ]
+}
+
 test "food that waits on the heat until dinner comes off at dinner" {
   rolls = Dish { name: "Rolls", degrees: 400, jobs: [wait(20, :oven)] }
   expect list_for(dinner_of([rolls], available: 300)) == """
@@ -70,9 +90,9 @@ test "a shared oven is set once, and is set again whenever its temperature chang
     Dish { name: "Fish", degrees: 400, jobs: [wait(10, :oven), hands(1)] },
   ]
   expect list_for(dinner_of(menu)).lines().filter(line => line.contains("Set the oven")) == [
-    " 4:33 pm  DO    Set the oven to 400°F (200°C)",
-    " 5:03 pm  DO    Set the oven to 350°F (180°C)",
-    " 5:33 pm  DO    Set the oven to 400°F (200°C)",
+    " 4:32 pm  DO    Set the oven to 400°F (200°C)",
+    " 5:02 pm  DO    Set the oven to 350°F (180°C)",
+    " 5:32 pm  DO    Set the oven to 400°F (200°C)",
   ]
 }
 
