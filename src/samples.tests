@@ -16,6 +16,12 @@ pub fn wait(minutes: JobMinutes, place: Place = :counter, may_wait: Minutes = 0)
 // This has no jobs for putting it in the oven or taking it out.
 pub const bread = Dish { name: "Bread", degrees: 400, jobs: [wait(20, :oven), wait(10)] }
 
+pub const cake = Dish {
+  name: "Cake",
+  degrees: 375,
+  jobs: [hands(10), hands(1, :oven), wait(30, :oven), hands(1, :oven), wait(180)],
+}
+
 // Returns these dishes from the first collection.
 pub fn named(names: [Str]) -> List<Dish> {
   names.map(name => first_dishes.all.first_where(dish => dish.name == name) else panic("no {name}"))

@@ -3,7 +3,7 @@ import ./dishes { Dish, Effort, Job, Place, Way }
 import ./first_dishes
 import ./follower { follow }
 import ./planner
-import ./samples { bread, dinner_of, hands, named, wait }
+import ./samples { bread, cake, dinner_of, hands, named, wait }
 
 fn list_for(dinner: Dinner) -> Text { to_text(planner.find_plan(dinner) else panic("no plan")) }
 
@@ -94,6 +94,46 @@ test "a shared oven is set once, and is set again whenever its temperature chang
     " 5:02 pm  DO    Set the oven to 350°F (180°C)",
     " 5:32 pm  DO    Set the oven to 400°F (200°C)",
   ]
+}
+
+// Returns the lines that set the oven or turn something off, before the last.
+fn heat_lines(menu: [Dish]) -> List<Text> {
+  plan = planner.find_plan(dinner_of(menu, available: 300)) else panic("no plan")
+  lines(plan)
+    .filter(line => line.text.starts_with("Set the oven") or line.text.contains("urn off"))
+    .map(line => "{clock(plan, line.at)} {line.text.replace(no_break_space, " ")}")
+}
+
+test "a burner is turned off as its food leaves it" {
+  expect heat_lines(named(["Pork chops", "Peas"])) == [
+    "5:40 pm Pork chops: Fry the chops on both sides, to 145°F (63°C) inside (12 min). "
+      + "Then turn off its burner.",
+    "5:59 pm Peas: Drain the peas into a bowl (1 min). Turn off its burner first.",
+  ]
+}
+
+test "the oven is turned off when the last dish comes out" {
+  expect heat_lines([bread])[1..]
+    == ["5:49 pm Bread: Take it out of the oven (1 min). Then turn off the oven."]
+
+  menu = named(["Roast chicken thighs", "Roasted carrots"])
+  expect list_for(dinner_of(menu)).contains("5:53 pm  DO    Roast chicken thighs: Check")
+  expect heat_lines(menu)[1..]
+    == ["5:59 pm Roasted carrots: Take the carrots out (1 min). Then turn off the oven."]
+}
+
+test "the oven is off while a cake cools, and is set again for the next dish" {
+  menu = [cake] + named(["Baked salmon"])
+  expect heat_lines(menu) == [
+    "2:12 pm Set the oven to 375°F (190°C)",
+    "2:59 pm Cake: Work (1 min). Then turn off the oven.",
+    "5:27 pm Set the oven to 375°F (190°C)",
+    "5:59 pm Baked salmon: Check that it flakes, and take it out (1 min). Then turn off the oven.",
+  ]
+
+  text = list_for(dinner_of(menu, available: 300))
+  expect text.contains("3:00 pm  free  Your hands are free until 5:27 pm")
+  expect text.contains("5:43 pm  DO    Baked salmon: Put the salmon in the oven")
 }
 
 test "the list says which shortcuts to take" {
