@@ -6,8 +6,19 @@ import ./dishes { Job, Place, Way }
 // Here a time is in minutes from dinner.
 data Row { at: Int, word: Text, text: Text }
 
-// The food is in the job's place from `start` until `moved`.
-data Step { job: Job, degrees: Int, start: Int, end: Int, moved: Int }
+data Step {
+  dish: Text,
+  job: Job,
+  degrees: Int,
+  start: Int,
+  end: Int,
+  // The job's place is kept for the food from `start` until this.
+  moved: Int,
+  // The places that the food leaves as the job begins, and as it ends.
+  leaves_first: Place?,
+  leaves_last: Place?,
+  turns_off_oven: Bool,
+}
 
 const free_until = "Your hands are free until "
 
@@ -34,9 +45,10 @@ pub fn follow(printed: Str, dinner: Dinner) {
     for step in food.filter(step => step.job.place is :oven) {
       expect settings.last_where(row => row.at <= minute) is some(set)
         and set.text.contains(" {step.degrees}°F")
-        and set.at + 1 + 15 <= minute
     }
   }
+
+  tend_oven(steps, settings, rows[0].at)
 
   // The oven is only set for the next dish to go in, at the last chance that he has to heat it.
   for set in settings {
@@ -47,6 +59,46 @@ pub fn follow(printed: Str, dinner: Dinner) {
       expect steps.any(step => step.job.effort is :hands_on and step.start <= minute < step.end)
     }
   }
+}
+
+// Turns the oven on and off as he's told to. It has to be hot whenever there's food in it, and off
+// whenever it can be spared.
+fn tend_oven(steps: [Step], settings: [Row], from: Int) {
+  var set: Row? = none, inside = Set<Text>()
+  for minute in from..=0 {
+    ending = steps.filter(step => step.end == minute and step.leaves_last == :oven)
+    beginning = steps.filter(step => step.start == minute and step.leaves_first == :oven)
+    for step in ending + beginning {
+      expect inside.swap_remove(step.dish)
+      expect step.turns_off_oven == (inside.is_empty() and can_spare_oven(steps, minute))
+      if step.turns_off_oven { set = none }
+    }
+
+    for row in settings.filter(row => row.at == minute) {
+      expect set?.text != row.text
+      set = row
+    }
+
+    for step in steps.filter(step => step.start == minute and step.job.place is :oven) {
+      inside.add(step.dish)
+    }
+
+    expect inside.is_empty() or (set is some(row) and row.at + 1 + 15 <= minute)
+  }
+}
+
+// It's empty until dinner, or for over an hour in which he has a free minute to set it again.
+fn can_spare_oven(steps: [Step], now: Int) -> Bool {
+  later = steps.filter(step => step.job.place is :oven and step.start >= now)
+  needed = later.map(step => step.start).min() else return true
+  if needed - now <= 60 { return false }
+  for minute in now..needed - 15 {
+    if not steps.any(step => step.job.effort is :hands_on and step.start <= minute < step.end) {
+      return true
+    }
+  }
+
+  false
 }
 
 // Expects the dish's rows to be its jobs in order, each done as he agreed and never left too long.
@@ -72,11 +124,27 @@ fn cook(course: Course, pace: Pace, all_rows: [Row]) -> List<Step> {
     expect 0 <= needed - end <= job.may_wait + if may_keep_warm { dish.keeps_warm } else { 0 }
 
     warming = if needed - end > job.may_wait { ", then cover it and keep it warm" } else { "" }
-    expect row.text == "{dish.name}: {way.title} ({minutes} min){warming}"
+
+    // A burner is always turned off as it's left. Whether the oven should be depends on the other
+    // dishes.
+    before = steps.last().map(step => step.job)
+    is_moved_first = before?.effort == :waiting and before?.place != job.place
+    is_moved_last = job.effort is :hands_on and jobs.get(index + 1)?.0.place != job.place
+    leaves_first = if is_moved_first { before?.place } else { none }
+    leaves_last: Place? = if is_moved_last { job.place } else { none }
+    turns_off_oven = row.text.contains("urn off the oven")
+
+    var notes = ""
+    if leaves_first == :burner { notes.add(" Turn off its burner first.") }
+    if leaves_first == :oven and turns_off_oven { notes.add(" Turn off the oven first.") }
+    if leaves_last == :burner { notes.add(" Then turn off its burner.") }
+    if leaves_last == :oven and turns_off_oven { notes.add(" Then turn off the oven.") }
+    stop = if notes.is_empty() { "" } else { "." }
+    expect row.text == "{dish.name}: {way.title} ({minutes} min){warming}{stop}{notes}"
     expect row.word == if job.effort is :hands_on { "DO" } else { "wait" }
 
     moved = if is_last and job.effort is :hands_on { end } else { needed }
-    steps.push(Step { job, degrees: dish.degrees, start: row.at, end, moved })
+    steps.push(Step { dish: dish.name, job, degrees: dish.degrees, start: row.at, end, moved, leaves_first, leaves_last, turns_off_oven })
   }
 
   expect_moved_by_hand(steps)

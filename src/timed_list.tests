@@ -1,3 +1,4 @@
+import random
 import ./dinner { Course, Dinner, Kitchen, Pace, TimeOfDay }
 import ./dishes { Dish, Effort, Job, Place, Way }
 import ./first_dishes
@@ -242,5 +243,35 @@ test "the list can be followed for dishes of his own, with recorded times and sh
       expect index > 0
       _ = dinner.courses.pop()
     }
+  }
+}
+
+// It's often in the oven, with long jobs and long waits between, so that the oven stands empty for
+// about an hour and his hands may be full for all of it.
+fn slow_dish(edit rng: random.Rng, name: Str) -> Dish {
+  var dish = Dish { name, jobs: [], degrees: [350, 350, 450][rng.below(3)] }
+  for _ in 0..=rng.below(5) {
+    minutes = [1, 1, 2, 15, 30, 59, 60, 61][rng.below(8)]
+    place = [Place.oven, :oven, :burner, :counter, :counter][rng.below(5)]
+    may_wait = [0, 0, 1, 20, 90][rng.below(5)]
+    dish.jobs.push(
+      if rng.below(2) == 0 {
+        hands(minutes, place, may_wait)
+      } else {
+        wait(minutes, place, may_wait)
+      }
+    )
+  }
+
+  dish
+}
+
+test "the heat is on whenever food needs it, and is turned off whenever it can be" (seed: u64) {
+  set_time_limit(120s)
+  var rng = random.new(seed)
+  for _ in 0..10 {
+    menu = ["Pie", "Stew", "Tart"][..1 + rng.below(3)].map(name => slow_dish(edit rng, name))
+    dinner = dinner_of(menu, available: 600)
+    if planner.find_plan(dinner) is some(plan) { follow(to_text(plan), dinner) }
   }
 }
