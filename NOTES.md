@@ -9,8 +9,6 @@
   since a quick pace would undercook the food and a slow one would burn it.
 - Should he be asked to break off a job to set the oven? Here he isn't, so after a long stretch of
   hands-on work the oven may have stood hot and empty for all of it.
-- Should the list tell him to turn things off? Here only its last line does, so the oven stays on
-  for three hours while a cake cools.
 - Should the form ask for the day? Here a mealtime that's earlier in the day than the start is the
   next day's, so a plan lasts less than a day. At 6:10, dinner at 6:00 gets a list of times that
   have gone by, and only the form's "23 hours 50 minutes before dinner" says why. A start that he
@@ -22,7 +20,10 @@
   Here it allows for neither, and he can't record either.
 - Should a list that was saved before moves were planned be planned again? Here it loads with the
   jobs and times that it had, since he may be cooking from it and there may be no other plan. So
-  that one list can break rule 8, until he makes a new one.
+  that one list can break rule 8, until he makes a new one. It says to turn things off only where
+  its own jobs and settings allow.
+- Should the oven stay on if his last free minute to set it again comes just after it's emptied?
+  Here any free minute will do, so he may turn it off and set it again a minute later.
 
 ## Rules that must always hold
 1. I'm never given two hands-on jobs at once.
@@ -35,21 +36,32 @@
 7. My dishes, and the times that I've recorded, aren't lost.
 8. I never have to put food on the heat or take it off, before dinner, except in a hands-on job of
    that dish.
+9. I'm never told to turn off heat that food still needs, and food never goes into an oven that's
+   off.
 
 ## Other rules
 - A dish has one oven temperature, kept in Fahrenheit. There's one oven, with room for every dish.
-- Setting the oven is a one-minute hands-on job, which the plan adds unless the oven is already at
-  that setting. It's in his last free minute that leaves 15 for the oven to heat or to cool. That's
-  more than 45 minutes ahead only if no plan is found otherwise.
+- Setting the oven is a one-minute hands-on job, which the plan adds unless the oven is already on
+  at that setting. It's in his last free minute that leaves 15 for the oven to heat or to cool.
+  That's more than 45 minutes ahead only if no plan is found otherwise, or if the oven was turned
+  off, since no job is moved for that.
 - The plan adds a one-minute hands-on job, a move, just before a waiting job that's on the heat if
   the food wasn't already there, and before one that's off the heat if the job before was waiting on
   it. A move uses that oven or burner, and the waiting job follows at once. The earlier job's
   allowed wait runs up to the move. From a burner to the oven, or back, is one move.
 - A move takes a minute at any pace, can't be recorded, and isn't added to the saved dish. Food that
   waits on the heat until dinner comes off at dinner.
-- Food keeps its pan, burner or oven until its next job begins. After its last job it keeps them
-  until dinner, unless that job is hands-on. Pans are all alike.
-- Each job says how long the food may be left after it. On the heat, that's extra cooking.
+- A pan, a burner or the oven's temperature is kept for food until its next job begins. After its
+  last job they're kept until dinner, unless that job is hands-on. Pans are all alike.
+- Food leaves the heat at the end of its last job there, if that's hands-on, and otherwise as its
+  next job begins. That hands-on job's line says "Then turn off its burner." if it leaves at the
+  end, or "Turn off its burner first." if at the beginning.
+- The line says "Then turn off the oven." or "Turn off the oven first." only if that leaves the oven
+  empty until dinner, or for more than 60 minutes. It's set again before more food goes in, even to
+  the same temperature. If he has no free minute for that, it stays on.
+- Turning off takes no time, moves no job and never loses him a plan.
+- Each job says how long the food may be left after it. If it's still on the heat, that's extra
+  cooking.
 - The pace is rounded up to a whole minute for each job, and recorded time is added after it.
 - A recorded time replaces the one before. It can be lowered again, in the editor too, but not
   below the job's own time. It stays with a way that he rewrites.

@@ -15,9 +15,12 @@ pace. It works backward from the mealtime to an order of jobs that one beginner 
      6:00 pm  EAT   Dinner is ready. Check that the stove is all off.
 
 If a dish has no job for putting it on the heat or taking it off, the list gives you a minute for
-that. If things won't fit, it names the clash, and asks about any shortcuts or later mealtime that would
-help. Afterward, press R to record which jobs took longer, and the next list allows for that. It
-starts with twelve dishes. N adds one, E edits one and X removes one. Each page shows its keys.
+that. It says when to turn off each burner, and the oven too if that will be empty until dinner or
+for over an hour.
+
+If things won't fit, the form names the clash, and asks about any shortcuts or later mealtime that
+would help. Afterward, press R to record which jobs took longer, and the next list allows for that.
+It starts with twelve dishes. N adds one, E edits one and X removes one. Each page shows its keys.
 
 ## Running it
 
@@ -40,9 +43,14 @@ shortcut is only tested.
 
 **The list.** Every job of the plan has a line at its start, in order of time. The line says whether
 it needs your hands, and gives the dish, the way that you agreed to do it and its minutes. Each time
-that the plan sets the oven, a line gives that temperature in Fahrenheit. There's nothing else to
-do. The rest is only tested: that no line is repeated, Celsius, the notes about free hands and
+that the plan sets the oven, a line gives that temperature in Fahrenheit. No other line gives you a
+job. The rest is only tested: that no line is repeated, Celsius, the notes about free hands and
 keeping warm, and turning the lines into clock times on the screen or on paper.
+
+**Turning off.** A burner is chosen to be turned off only when its dish has left it, and the oven
+only when all the food that has been in it has left. Any food that goes in later has the oven set
+for it again, at least 15 minutes before. It's only tested that things are turned off whenever they
+can be, and that the line's words say what was chosen.
 
 **Your dishes.** Whatever key you press, they change in only three ways, and each leaves all the
 rest as it was:
@@ -90,7 +98,8 @@ kitchen and time, and that the search found no way to fit them within the limits
   shortcuts, and after answering the form's questions from the screen.
 - That your work is saved as it changes and when you quit. A kill, a power cut or a disk fault
   during a save leaves the old notebook or the new one.
-- That the oven isn't set sooner than it need be, or set again to the same temperature.
+- That the oven isn't set sooner than it need be, or set again to the same temperature while it's
+  on.
 - That a clash has no dish or limit to spare, and its wording.
 - That a shortcut or a later mealtime is offered if one would help, which is compared with trying
   every choice of shortcuts on small dinners.
@@ -104,6 +113,6 @@ kitchen and time, and that the search found no way to fit them within the limits
 | plan | The rules that every plan keeps, and their check |
 | network, search, planner | Finding the times |
 | clash, advice | What to say if they can't be found |
-| timed_list, words, review | The list, and recording how it went |
+| timed_list, heat, words, review | The list, when to turn things off, and recording how it went |
 | notebook, storage, drafts, app | The state of the form, and its file |
 | view, widgets, fields, and the pages | The screen and its keys |

@@ -144,7 +144,17 @@ fn cook(course: Course, pace: Pace, all_rows: [Row]) -> List<Step> {
     expect row.word == if job.effort is :hands_on { "DO" } else { "wait" }
 
     moved = if is_last and job.effort is :hands_on { end } else { needed }
-    steps.push(Step { dish: dish.name, job, degrees: dish.degrees, start: row.at, end, moved, leaves_first, leaves_last, turns_off_oven })
+    steps.push(Step {
+      dish: dish.name,
+      job,
+      degrees: dish.degrees,
+      start: row.at,
+      end,
+      moved,
+      leaves_first,
+      leaves_last,
+      turns_off_oven,
+    })
   }
 
   expect_moved_by_hand(steps)

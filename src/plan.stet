@@ -44,7 +44,7 @@ pub type Plan { pub readonly dinner: Dinner, pub readonly slots: List<Slot> }
   // Each job is there once, with just the time that his pace, his shortcuts and his recorded time
   // give it. All that's added is setting the oven and moving food, which take his hands.
   claim every slot in @slots {
-    times_listed(@slots, slot) == 1 and is_as_asked(@dinner, slot)
+    (slot.job is none or times_listed(@slots, slot) == 1) and is_as_asked(@dinner, slot)
   }
 
   // Every job is done between when he can start and dinner, and after the earlier jobs of its dish.
@@ -131,7 +131,7 @@ spec fn is_in_order(dinner: Dinner, slots: [Slot]) -> Bool {
   every a in slots {
     -dinner.available <= a.start < a.end <= a.until and every b in slots {
       if a.course == b.course and a.job is some(i) and b.job is some(j) and i < j {
-        a.end <= b.start
+        a.until <= b.start
       }
     }
   }
@@ -181,6 +181,17 @@ spec fn has_hot_oven(slots: [Slot], food: Slot) -> Bool {
   }
 }
 
+// A dish is in one place at a time.
+pub proof fn is_in_one_place(plan: Plan, food: Slot) {
+  require plan.slots.has(food) and food.job is not none
+
+  claim every other in plan.slots {
+    if other.course == food.course and other.job is not none {
+      other == food or other.until <= food.start or food.until <= other.start
+    }
+  }
+}
+
 // Food that waits on the heat was already there in the job before, so it's a hands-on job that
 // first puts it there. It stays until dinner, or until a hands-on job of its dish begins.
 pub spec fn is_moved_by_hand(slots: [Slot]) -> Bool {
@@ -225,7 +236,7 @@ pub fn Plan.has_every_move(self) -> Bool {
 }
 
 // Returns true if `next` is the next thing that happens to this slot's food.
-fn Slot.leads_to(self, next: Slot) -> Bool {
+pub fn Slot.leads_to(self, next: Slot) -> Bool {
   @course == next.course and @job is not none and next.job is not none and @until == next.start
 }
 
@@ -282,17 +293,17 @@ fn has_each_job(dinner: Dinner, slots: [Slot]) -> Bool {
 
 // Checks that the slot is the only one for its job, and has that job as he has asked for it.
 fn is_as_written(dinner: Dinner, slots: [Slot], slot: Slot) -> Bool {
-  claim result == (is_as_asked(dinner, slot) and times_listed(slots, slot) <= 1)
+  claim result
+    == (is_as_asked(dinner, slot) and (slot.job is none or times_listed(slots, slot) <= 1))
 
   course = dinner.courses.get(slot.course) else return false
+  position =
+    slot.job else return slot.effort is :hands_on and slot.place is :oven and not slot.is_move
   copies = slots.count(each => {
     each.course == slot.course and each.job == slot.job and each.is_move == slot.is_move
   })
 
   if copies > 1 { return false }
-  position =
-    slot.job else return slot.effort is :hands_on and slot.place is :oven and not slot.is_move
-
   job = course.dish.jobs.get(position) else return false
   if slot.is_move {
     return course.dish.move_before(position) is some(move)
@@ -312,7 +323,7 @@ fn keeps_order(dinner: Dinner, slots: [Slot]) -> Bool {
   slots.all(
     a => -dinner.available <= a.start < a.end <= a.until and slots.all(b => {
       is_earlier = a.course == b.course and a.job is some(i) and b.job is some(j) and i < j
-      not is_earlier or a.end <= b.start
+      not is_earlier or a.until <= b.start
     })
   )
 }
@@ -351,12 +362,12 @@ fn is_oven_ready(slots: [Slot], slot: Slot) -> Bool {
     has_hot_oven(slots, slot)
   }
 
-  slot.job is none or slot.place is not :oven or slots.any(each => heats_oven_for(each, slot))
+  slot.job is none or slot.place is not :oven or slots.any(each => each.heats_oven_for(slot))
 }
 
-fn heats_oven_for(setting: Slot, slot: Slot) -> Bool {
-  setting.job is none
-    and setting.degrees == slot.degrees
-    and setting.end + oven_heating <= slot.start
-    and slot.until <= setting.until
+pub fn Slot.heats_oven_for(self, food: Slot) -> Bool {
+  @job is none
+    and @degrees == food.degrees
+    and @end + oven_heating <= food.start
+    and food.until <= @until
 }

@@ -1,6 +1,7 @@
 // Turns a dinner into events and holds for the search, and its answer into a plan.
 import ./dinner { Course, Dinner, Pace }
 import ./dishes { Effort, Place, minutes_in_day, move_minutes }
+import ./heat
 import ./network { Network, deadline }
 import ./plan { Plan, Slot, is_moved_by_hand, oven_heating }
 import ./search { Hold, Outcome, Resource }
@@ -57,25 +58,29 @@ pub fn find_plan(dinner: Dinner) -> Plan? {
 }
 
 // The search leaves a free minute to set the oven for each dish. This uses the last one that will
-// do, and none if the oven is already at the dish's temperature.
+// do. An oven that's already at the food's temperature is set again only so that it can be off
+// while it's empty.
 fn oven_settings(jobs: [Slot]) -> List<Slot> {
-  var settings = List<Slot>()
+  var settings = List<Slot>(), empty_from: Int = -minutes_in_day
   for food in jobs.filter(job => job.place is :oven).sorted_by(job => job.start) {
-    if edit settings.last() is some(last) and last.degrees == food.degrees {
-      last.until = max(last.until, food.until)
-      continue
-    }
-
     var end: Int = food.start - oven_heating
     while jobs.any(job => job.effort is :hands_on and job.start < end <= job.end) { end -= 1 }
-    settings.push(Slot {
-      ..food,
-      job: none,
-      is_move: false,
-      effort: :hands_on,
-      start: end - 1,
-      end,
-    })
+
+    can_be_off = food.start - empty_from > heat.longest_empty and end > empty_from
+    if not can_be_off and edit settings.last() is some(last) and last.degrees == food.degrees {
+      last.until = max(last.until, food.until)
+    } else {
+      settings.push(Slot {
+        ..food,
+        job: none,
+        is_move: false,
+        effort: :hands_on,
+        start: end - 1,
+        end,
+      })
+    }
+
+    empty_from = max(empty_from, heat.leaves_at(jobs, food))
   }
 
   settings

@@ -38,12 +38,23 @@ test "a list that an earlier version saved still loads, with its jobs and times"
      5:15 pm  free  Your hands are free until 5:42 pm
      5:30 pm  wait  Bread: It bakes (20 min)
      5:42 pm  DO    Pork chops: Season the chops (3 min)
-     5:45 pm  DO    Pork chops: Fry the chops (12 min)
+     5:45 pm  DO    Pork chops: Fry the chops (12 min). Then turn off its burner.
      5:50 pm  wait  Bread: It cools (10 min)
      5:57 pm  wait  Pork chops: The chops rest (3 min)
      6:00 pm  EAT   Dinner is ready. Check that the stove is all off.
 
     """
+}
+
+// The form wrote this before it turned anything off, so the oven is set only once.
+const cake_and_fish: [u8] = embed "old_notebooks/cake_and_fish.json"
+
+test "an earlier version's list doesn't turn off an oven that it won't set again" {
+  text = timed_list.to_text(decode(cake_and_fish).last_plan else panic("no plan"))
+  expect text.lines().filter(line => line.contains("the oven")) == [
+    " 2:12 pm  DO    Set the oven to 375°F (190°C)",
+    " 5:59 pm  DO    Fish: Take it out (1 min). Then turn off the oven.",
+  ]
 }
 
 expect repeated_name(Notebook().dishes) is none

@@ -3,7 +3,8 @@ import printf
 import unicode
 import unicode/wrapping
 import ./dinner { way_agreed }
-import ./dishes { describe_temperature }
+import ./dishes { Place, describe_temperature }
+import ./heat
 import ./plan { Offset, Plan, Slot }
 import ./words
 
@@ -125,7 +126,7 @@ fn describe_job(plan: Plan, slot: Slot, job: Size) -> Text {
   length = "{slot.end - slot.start}{no_break_space}min"
   if slot.is_move {
     move = course.dish.move_before(job) else panic("a plan has only the moves that its dishes need")
-    return "{course.dish.name}: {move.title} ({length})"
+    return "{course.dish.name}: {move.title} ({length}){turning_off(plan, slot)}"
   }
 
   var text = "{course.dish.name}: {course.way(job).title} ({length})"
@@ -133,7 +134,19 @@ fn describe_job(plan: Plan, slot: Slot, job: Size) -> Text {
     text.add(", then cover it and keep it warm")
   }
 
-  text
+  text + turning_off(plan, slot)
+}
+
+// Returns the sentences that end a job's line, if it has anything to turn off.
+fn turning_off(plan: Plan, slot: Slot) -> Text {
+  var text = ""
+  if heat.off_first(plan, slot) is some(place) { text.add(" Turn off {heat_name(place)} first.") }
+  if heat.off_last(plan, slot) is some(place) { text.add(" Then turn off {heat_name(place)}.") }
+  if text.is_empty() { text } else { ".{text}" }
+}
+
+fn heat_name(place: Place) -> Str {
+  if place is :oven { "the oven" } else { "its burner" }
 }
 
 fn describe_setting(slot: Slot) -> Text {

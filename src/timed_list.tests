@@ -22,8 +22,10 @@ test "the list gives each job its time, and tells hands-on jobs from waiting" {
      5:51 pm  DO    Peas: Put the frozen peas on in a little water (1 min)
      5:52 pm  wait  Peas: The peas come to a boil and cook (6 min)
      5:52 pm  free  Your hands are free until 5:58 pm
-     5:58 pm  DO    Peas: Drain the peas into a bowl (1 min)
-     5:59 pm  DO    Baked salmon: Check that it flakes, and take it out (1 min)
+     5:58 pm  DO    Peas: Drain the peas into a bowl (1 min). Turn off its burner
+                    first.
+     5:59 pm  DO    Baked salmon: Check that it flakes, and take it out (1 min).
+                    Then turn off the oven.
      6:00 pm  EAT   Dinner is ready. Check that the stove is all off.
 
     """
@@ -38,7 +40,7 @@ test "a dish with no jobs for moving it gets a minute to go in the oven, and one
      5:28 pm  DO    Bread: Put it in the oven (1 min)
      5:29 pm  wait  Bread: Wait (20 min)
      5:29 pm  free  Your hands are free until 5:49 pm
-     5:49 pm  DO    Bread: Take it out of the oven (1 min)
+     5:49 pm  DO    Bread: Take it out of the oven (1 min). Then turn off the oven.
      5:50 pm  wait  Bread: Wait (10 min)
      5:50 pm  free  Your hands are free until 6:00 pm
      6:00 pm  EAT   Dinner is ready. Check that the stove is all off.
@@ -59,10 +61,10 @@ test "food is moved once between any two places, and not if a job of its own doe
   rows = list_for(dinner_of([Dish { name: "Stew", jobs }])).lines()
   expect rows.filter(row => row.contains("DO    Stew")) == [
     " 5:42 pm  DO    Stew: Put it on a burner (1 min)",
-    " 5:47 pm  DO    Stew: Put it in the oven (1 min)",
-    " 5:50 pm  DO    Stew: Put it on a burner (1 min)",
-    " 5:53 pm  DO    Stew: Take it off the burner (1 min)",
-    " 5:56 pm  DO    Stew: Work (2 min)",
+    " 5:47 pm  DO    Stew: Put it in the oven (1 min). Turn off its burner first.",
+    " 5:50 pm  DO    Stew: Put it on a burner (1 min). Turn off the oven first.",
+    " 5:53 pm  DO    Stew: Take it off the burner (1 min). Then turn off its burner.",
+    " 5:56 pm  DO    Stew: Work (2 min). Then turn off its burner.",
   ]
 }
 
@@ -135,6 +137,43 @@ test "the oven is off while a cake cools, and is set again for the next dish" {
   text = list_for(dinner_of(menu, available: 300))
   expect text.contains("3:00 pm  free  Your hands are free until 5:27 pm")
   expect text.contains("5:43 pm  DO    Baked salmon: Put the salmon in the oven")
+}
+
+// The pie comes out, has these jobs on the counter, and goes back in at 5:49 until dinner.
+fn twice_baked(between: [Job]) -> List<Text> {
+  jobs = [hands(1, :oven)] + between + [wait(10, :oven)]
+  copy heat_lines([Dish { name: "Pie", jobs }])[1..]
+}
+
+test "the oven is turned off between bakes only if it's empty for more than 60 minutes" {
+  expect twice_baked([wait(60)]) == []
+  expect twice_baked([wait(61)]) == [
+    "4:47 pm Pie: Work (1 min). Then turn off the oven.",
+    "5:33 pm Set the oven to 400°F (200°C)",
+  ]
+}
+
+test "the oven stays on if he has no free minute to set it again" {
+  expect twice_baked([hands(90)]) == []
+  expect twice_baked([hands(75), wait(15)]) == []
+  expect twice_baked([wait(1), hands(89)]) == [
+    "4:18 pm Pie: Work (1 min). Then turn off the oven.",
+    "4:19 pm Set the oven to 400°F (200°C)",
+  ]
+}
+
+test "the oven stays on for food that comes out just after, or at dinner" {
+  pie = Dish { name: "Pie", jobs: [hands(1, :oven), wait(5)] }
+  tart = Dish { name: "Tart", jobs: [wait(10, :oven), hands(5)] }
+  expect heat_lines([pie, tart])[1..] == ["5:55 pm Tart: Work (5 min). Turn off the oven first."]
+
+  toast = Dish { name: "Toast", jobs: [hands(2, :oven)] }
+  expect heat_lines([toast, Dish { name: "Rolls", jobs: [wait(20, :oven)] }]).size == 1
+}
+
+test "one job can turn off both a burner and the oven" {
+  expect heat_lines([Dish { name: "Hash", jobs: [wait(5, :burner), hands(3, :oven)] }])[1..]
+    == ["5:57 pm Hash: Work (3 min). Turn off its burner first. Then turn off the oven."]
 }
 
 test "the list says which shortcuts to take" {
