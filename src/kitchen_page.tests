@@ -1,5 +1,6 @@
 import ./cook { Cook, down, escape, left, right, up }
 import ./dinner { Kitchen }
+import ./timed_list
 
 fn in_kitchen() -> Cook {
   var cook = Cook()
@@ -45,4 +46,47 @@ test "Esc goes back to the dishes, which are still ticked" {
   var cook = in_kitchen()
   cook.press(escape)
   expect cook.sees("[x] Roast chicken")
+}
+
+fn last_list(cook: Cook) -> Text? { cook.app.notebook.last_plan.map(timed_list.to_text) }
+
+test "he's asked before a dinner that has gone by is planned for the next day" {
+  var cook = Cook()
+  cook.tick(["Peas"])
+  cook.press("\r\r1\r\r\r\r{escape}")
+  earlier = last_list(cook)
+
+  cook.now = 18 * 60 + 10
+  cook.tick(["Baked salmon"])
+  cook.press("\r\r{each("610", "n")}\r\r3\r\r")
+  expect cook.sees("6:00 pm comes before your start at 6:10 pm. Is dinner the next day?")
+
+  cook.press(each("n", escape))
+  expect cook.sees("You're making Baked salmon and Peas.")
+  expect cook.sees("When is dinner? < 6:00 pm >") and cook.sees("23 hours 50 minutes before")
+  expect cook.sees("How many pans do you have? 3") and last_list(cook) == earlier
+
+  cook.press("\r\r\r\r\ry")
+  expect cook.sees("Dinner at 6:00 pm: Baked salmon and Peas 5:27 pm DO Set the oven")
+}
+
+fn planning_peas(mealtime: Str, start: Str) -> Cook {
+  var cook = Cook()
+  cook.tick(["Peas"])
+  cook.press("\r{mealtime}\r{start}\r\r\r\r")
+  cook
+}
+
+test "he's asked about a dinner just after midnight" {
+  var cook = planning_peas("1220a", "1130")
+  expect cook.sees("12:20 am comes before your start at 11:30 pm. Is dinner the next day?")
+  cook.press("y")
+  expect cook.sees("Dinner at 12:20 am: Peas 12:12 am DO")
+}
+
+test "he isn't asked about a later mealtime that the form offered" {
+  var cook = planning_peas("1158", "1155")
+  expect cook.sees("It could be ready at 12:03 am.")
+  cook.press("y")
+  expect cook.sees("Dinner at 12:03 am: Peas 11:55 pm DO")
 }
