@@ -160,6 +160,14 @@ pub spec fn keeps_answers_fresh(before: App, after: App) -> Bool {
   not has_begun or after.attempt.agreed.is_empty()
 }
 
+// Planning has just begun, for a mealtime that's earlier in the day than his start.
+pub spec fn begins_for_next_day(before: App, after: App, now: TimeOfDay) -> Bool {
+  has_planned = is_asking(after.page)
+    or after.notebook.last_plan != before.notebook.last_plan
+    or (after.page is :list(_) and before.page is not :menu | :list(_))
+  has_planned and not is_asking(before.page) and after.notebook.mealtime < (after.start else now)
+}
+
 spec fn is_asking(page: Page) -> Bool { page is :shortcut(_, _) | :stuck(_, _) }
 
 // The plan is for the dishes that are ticked, in his kitchen and at his mealtime, and its shortcuts

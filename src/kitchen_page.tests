@@ -1,5 +1,5 @@
 import ./cook { Cook, down, escape, left, right, up }
-import ./dinner { Kitchen }
+import ./dinner { Kitchen, TimeOfDay }
 import ./timed_list
 
 fn in_kitchen() -> Cook {
@@ -89,4 +89,25 @@ test "he isn't asked about a later mealtime that the form offered" {
   expect cook.sees("It could be ready at 12:03 am.")
   cook.press("y")
   expect cook.sees("Dinner at 12:03 am: Peas 11:55 pm DO")
+}
+
+test "he's asked about the day just when the mealtime is earlier than his start, typed or now" (
+  mealtime: TimeOfDay,
+  other: TimeOfDay,
+  now: TimeOfDay,
+) {
+  set_time_limit(120s)
+  for start in [other, mealtime, words.time_after(mealtime, 1), words.time_after(mealtime, -1)] {
+    for is_typed in [true, false] {
+      var cook = in_kitchen()
+      cook.app.notebook.mealtime = mealtime
+      (cook.app.start, cook.now) = if is_typed { (some(start), now) } else { (none, start) }
+      cook.press("\r\r\r\r\r")
+      expect cook.sees("Is dinner the next day?") == (mealtime < start)
+      if mealtime >= start { continue }
+
+      expect cook.sees("{words.clock(mealtime)} comes before your start at {words.clock(start)}.")
+      expect cook.app.notebook.last_plan is none
+    }
+  }
 }

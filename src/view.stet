@@ -1,7 +1,7 @@
 // Shows the page that the form is on.
 import extra/term_ui as ui
 import extra/tui { Style }
-import ./app { App, is_kept, keeps_answers_fresh, plans_as_told }
+import ./app { App, begins_for_next_day, is_kept, keeps_answers_fresh, plans_as_told }
 import ./clash_pages
 import ./dinner { TimeOfDay }
 import ./dish_page
@@ -41,6 +41,9 @@ pub fn show(edit app: App, now: TimeOfDay) {
 
   // A yes never carries over to another dinner.
   claim keeps_answers_fresh(old app, app)
+
+  // A mealtime that has gone by is never taken for the next day's unless he says yes.
+  claim if begins_for_next_day(old app, app, now) { was_pressed('y') }
 
   ui.intercept_keys(_ => {
     app.notice.clear()
