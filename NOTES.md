@@ -9,11 +9,6 @@
   since a quick pace would undercook the food and a slow one would burn it.
 - Should he be asked to break off a job to set the oven? Here he isn't, so after a long stretch of
   hands-on work the oven may have stood hot and empty for all of it.
-- Should the form ask for the day? Here a mealtime that's earlier in the day than the start is the
-  next day's, so a plan lasts less than a day. At 6:10, dinner at 6:00 gets a list of times that
-  have gone by, and only the form's "23 hours 50 minutes before dinner" says why. A start that he
-  types may have gone by too. Nor is a change of the clocks allowed for, so a dish that cooks
-  through the night when they go forward gets an hour less, if he goes by the clock.
 - May another temperature come between a dish's two spells in the oven? Here it may not, so a pie
   that cools for two hours between them clashes with a cake that could be baked meanwhile.
 - Should a plan allow for washing a pan, or for an oven that takes more than 15 minutes to heat?
@@ -76,6 +71,11 @@
 - A clash names dishes and limits that can't fit together as he has asked for them, with none to
   spare. If there are several clashes, it names one. When the shortcuts that are left wouldn't be
   enough, it names a clash that they wouldn't solve, with none to spare once they're taken.
+- When the mealtime is earlier in the day than the start, typed or now, he's asked before planning
+  whether dinner is the next day. N or Esc returns to "When is dinner?", with his answers and his
+  last list kept. He isn't asked when he accepts a later mealtime that the form offered.
+- If the start is now, and the mealtime goes by while he thinks about a question, he's sent back to
+  choose another.
 - A typed time is pm unless it ends in "a" or begins with 0.
 - Typing that's all rubbed out, or that's refused, leaves the answer as it was before.
 - The ticks and the start time aren't remembered between runs. Changes to a dish are saved only once

@@ -41,6 +41,10 @@ yes never carries over to another dinner. A new plan has just those shortcuts, a
 kitchen, start and mealtime that are on the form. That the question's words describe the right
 shortcut is only tested.
 
+**The day.** Planning for a mealtime that's earlier in the day than your start begins only when you
+press Y on the page that asks whether dinner is the next day. A later mealtime that the form offers
+isn't asked about. The question's words, and that you're asked at no other time, are only tested.
+
 **The list.** Every job of the plan has a line at its start, in order of time. The line says whether
 it needs your hands, and gives the dish, the way that you agreed to do it and its minutes. Each time
 that the plan sets the oven, a line gives that temperature in Fahrenheit. No other line gives you a

@@ -14,6 +14,8 @@ import ./words
 pub type Page =
   | menu
   | kitchen
+  // He finished the form at this time, with a mealtime that's earlier in the day than his start.
+  | next_day(TimeOfDay)
   | shortcut(Clash, Offers)
   | stuck(Clash, Int?)
   | list(Plan)
@@ -125,8 +127,14 @@ pub fn App.available(self, now: TimeOfDay) -> Minutes {
   words.time_after(@notebook.mealtime, -(@start else now))
 }
 
-pub fn App.begin_planning(edit self, now: TimeOfDay) {
-  @attempt = Attempt { began: now }
+pub fn App.finish_kitchen(edit self, now: TimeOfDay) {
+  if @notebook.mealtime < (@start else now) { return @go_to(:next_day(now)) }
+  @begin_planning(now, now)
+}
+
+// `began` is when he finished the form, so that a mealtime that has passed since is noticed.
+pub fn App.begin_planning(edit self, began: TimeOfDay, now: TimeOfDay) {
+  @attempt = Attempt { began }
   @try_to_plan(now)
 }
 

@@ -1,6 +1,6 @@
 // The second page: when dinner is, and what he has to cook it with.
 import extra/term_ui as ui
-import ./app { App, keeps_answers_fresh, plans_as_told }
+import ./app { App, begins_for_next_day, keeps_answers_fresh, plans_as_told }
 import ./dinner { Pace, TimeOfDay, max_count }
 import ./fields
 import ./widgets
@@ -22,9 +22,12 @@ const keys: List<(Str, Str)> = [
   ("Q", "quit"),
 ]
 
+const day_keys: List<(Str, Str)> = [("Y", "yes"), ("N", "no"), ("Esc", "back"), ("Q", "quit")]
+
 pub fn show(edit app: App, now: TimeOfDay) {
   claim plans_as_told(old app, app, now)
   claim if old app.page is :kitchen { keeps_answers_fresh(old app, app) }
+  claim if old app.page is :kitchen { not begins_for_next_day(old app, app, now) }
 
   widgets.page("When is dinner, and what's in your kitchen?", keys, () => {
     ui.text("You're making {words.listed(app.menu().map(dish => dish.name))}.")
@@ -37,8 +40,21 @@ pub fn show(edit app: App, now: TimeOfDay) {
   })
 
   change(edit app, Field.all[app.cursor.row], now)
-  if app.cursor.is_finished(Field.all.size) { app.begin_planning(now) }
+  if app.cursor.is_finished(Field.all.size) { app.finish_kitchen(now) }
   if ui.is_pressed(:escape) { app.go_to(:menu) }
+  if widgets.is_letter_pressed('q') { ui.quit() }
+}
+
+pub fn ask_about_day(edit app: App, asked_at: TimeOfDay, now: TimeOfDay) {
+  claim plans_as_told(old app, app, now)
+  claim if old app.page is :next_day(_) { keeps_answers_fresh(old app, app) }
+
+  (mealtime, start) = (words.clock(app.notebook.mealtime), words.clock(app.start else asked_at))
+  question = "{mealtime} comes before your start at {start}. Is dinner the next day?"
+  widgets.page(question, day_keys, () => ui.text("If it isn't, you can change either time."))
+
+  if widgets.is_letter_pressed('y') { return app.begin_planning(asked_at, now) }
+  if widgets.is_letter_pressed('n') or ui.is_pressed(:escape) { app.go_to(:kitchen) }
   if widgets.is_letter_pressed('q') { ui.quit() }
 }
 

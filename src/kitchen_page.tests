@@ -111,3 +111,23 @@ test "he's asked about the day just when the mealtime is earlier than his start,
     }
   }
 }
+
+test "time that passes while he thinks about the day is counted" {
+  var cook = Cook()
+  cook.now = 23 * 60 + 55
+  cook.tick(["Peas"])
+  cook.press("\r1220a\r\r\r\r\r")
+
+  cook.now = each(5, 25)
+  cook.press("\r")
+  expect cook.sees("12:20 am comes before your start at 11:55 pm.")
+  cook.press("y")
+  expect cook.sees(if cook.now == 5 { "12:12 am DO Peas" } else { "The mealtime has gone by" })
+}
+
+test "a small window shows the whole question about the day" {
+  var cook = planning_peas("1220a", "1130")
+  cook.session.resize((40, 12))
+  cook.look()
+  expect cook.sees("12:20 am comes before your start at 11:30 pm. Is dinner the next day?")
+}

@@ -42,8 +42,10 @@ pub fn show(edit app: App, now: TimeOfDay) {
   // A yes never carries over to another dinner.
   claim keeps_answers_fresh(old app, app)
 
-  // A mealtime that has gone by is never taken for the next day's unless he says yes.
-  claim if begins_for_next_day(old app, app, now) { was_pressed('y') }
+  // A mealtime that has gone by is never taken for the next day's unless he's asked, and says yes.
+  claim if begins_for_next_day(old app, app, now) {
+    old app.page is :next_day(_) and was_pressed('y')
+  }
 
   ui.intercept_keys(_ => {
     app.notice.clear()
@@ -62,10 +64,14 @@ fn show_page(edit app: App, now: TimeOfDay) {
   claim plans_as_told(old app, app, now)
   claim keeps_answers_fresh(old app, app)
   claim keeps_names_distinct(old app.notebook.dishes, app.notebook.dishes)
+  claim if begins_for_next_day(old app, app, now) {
+    old app.page is :next_day(_) and was_pressed('y')
+  }
 
   match app.page {
     :menu => menu_page.show(edit app)
     :kitchen => kitchen_page.show(edit app, now)
+    :next_day(asked_at) => kitchen_page.ask_about_day(edit app, asked_at, now)
     :shortcut(clash, offers) => clash_pages.ask(edit app, clash, offers, now)
     :stuck(clash, delay) => clash_pages.explain(edit app, clash, delay, now)
     :list(plan) => list_page.show(edit app, plan)
