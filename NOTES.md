@@ -1,18 +1,6 @@
 # Notes
 
 ## Open questions about the spec
-- The spec doesn't say what a shortcut is. Here it's a quicker way to do a preparation job, or
-  finishing a dish early and keeping it warm.
-- The spec doesn't say whether time can run out. Here the form also asks when he can start, which is
-  now unless he says otherwise.
-- The spec doesn't say whether the pace applies to hands-on cooking, such as frying. Here it doesn't,
-  since a quick pace would undercook the food and a slow one would burn it.
-- Should he be asked to break off a job to set the oven? Here he isn't, so after a long stretch of
-  hands-on work the oven may have stood hot and empty for all of it.
-- May another temperature come between a dish's two spells in the oven? Here it may not, so a pie
-  that cools for two hours between them clashes with a cake that could be baked meanwhile.
-- Should a plan allow for washing a pan, or for an oven that takes more than 15 minutes to heat?
-  Here it allows for neither, and he can't record either.
 - Should a list that was saved before moves were planned be planned again? Here it loads with the
   jobs and times that it had, since he may be cooking from it and there may be no other plan. So
   that one list can break rule 8, until he makes a new one. It says to turn things off only where
@@ -35,6 +23,11 @@
    off.
 
 ## Other rules
+- A shortcut is a quicker way to do a preparation job, or finishing a dish early and keeping it
+  warm.
+- The form asks when he can start, which is now unless he says otherwise.
+- He's never asked to break off a job, even to set the oven. So after a long stretch of hands-on
+  work the oven may have stood hot and empty for all of it.
 - A dish has one oven temperature, kept in Fahrenheit. There's one oven, with room for every dish.
 - Setting the oven is a one-minute hands-on job, which the plan adds unless the oven is already on
   at that setting. It's in his last free minute that leaves 15 for the oven to heat or to cool.

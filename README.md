@@ -31,6 +31,16 @@ It starts with twelve dishes. N adds one, E edits one and X removes one. Each pa
 Your dishes, kitchen and last list are saved as they change, in `dinner/notebook.json` under
 `$XDG_DATA_HOME` or `~/.local/share`. `--folder FOLDER` keeps the notebook somewhere else.
 
+## Limits
+- There's no date, so a plan lasts less than a day, and a start that you type may have gone by. Nor
+  is a change of the clocks allowed for: a dish that cooks through the night when they go forward
+  gets an hour less, if you go by the clock.
+- No other temperature comes between a dish's two bakes, even if the oven is off meanwhile. So a pie
+  that cools for two hours between them clashes with a cake that could have been baked then.
+- No time is allowed for washing a pan, or for an oven that takes more than 15 minutes to heat.
+- The search gives up after 500 dead ends, and the clash then says "that I tried". That's rare, but
+  it misses a few plans for six or more of the first dishes.
+
 ## What's proved
 **Times.** A cooking job is given its written time plus any that you've recorded, at every pace and
 with any shortcuts. That's a job that's on a burner, in the oven, or only waiting. Any other job is
@@ -42,8 +52,9 @@ kitchen, start and mealtime that are on the form. That the question's words desc
 shortcut is only tested.
 
 **The day.** Planning for a mealtime that's earlier in the day than your start begins only when you
-press Y on the page that asks whether dinner is the next day. A later mealtime that the form offers
-isn't asked about. The question's words, and that you're asked at no other time, are only tested.
+press Y on the page that asks whether dinner is the next day. Accepting a later mealtime that the form
+offers doesn't count as beginning. It's only tested that you aren't asked then, or at any other
+time, and that the question gives the right times.
 
 **The list.** Every job of the plan has a line at its start, in order of time. The line says whether
 it needs your hands, and gives the dish, the way that you agreed to do it and its minutes. Each time
@@ -94,9 +105,7 @@ kitchen and time, and that the search found no way to fit them within the limits
 
 ## What's only tested
 - That a plan is found when there is one, and so that a clash can't be got round. The search is
-  compared with trying every start on small dinners, and has to find a plan for any dish alone. It
-  gives up after 500 dead ends, and the clash then says "that I tried". That's rare, but it misses a
-  few plans for six or more of the first dishes.
+  compared with trying every start on small dinners, and has to find a plan for any dish alone.
 - That the printed list keeps all of the rules. A test cooks from its text a minute at a time: for
   every menu of up to three first dishes that has a plan, for made-up dishes with recorded times and
   shortcuts, and after answering the form's questions from the screen.
