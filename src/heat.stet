@@ -1,7 +1,7 @@
 // When the oven and the burners are turned off. That takes no time, so it has no slot of its own,
 // and is worked out from a plan's jobs.
 import ./dishes { Place }
-import ./plan { Offset, Plan, Slot, is_in_one_place }
+import ./plan { Offset, Plan, Slot }
 
 // The oven stays on if it will be empty for no more than this many minutes.
 pub const longest_empty = 60
@@ -24,7 +24,6 @@ pub fn off_first(plan: Plan, slot: Slot) -> Place? {
   if slot.effort is :waiting { return none }
   food = try plan.slots.first_where(earlier => earlier.leads_to(slot))
   if food.effort is :hands_on or stays(plan.slots, food) { return none }
-  proof is_in_one_place(plan, food)
   if can_turn_off(plan.slots, food.place, slot, slot.start) { food.place } else { none }
 }
 
@@ -35,7 +34,6 @@ pub fn off_last(plan: Plan, slot: Slot) -> Place? {
   claim if result is some(heat) { is_spare(plan.slots, heat, slot.course, slot.end) }
 
   if slot.effort is :waiting or slot.job is none or stays(plan.slots, slot) { return none }
-  proof is_in_one_place(plan, slot)
   if can_turn_off(plan.slots, slot.place, slot, slot.end) { slot.place } else { none }
 }
 

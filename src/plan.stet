@@ -181,17 +181,6 @@ spec fn has_hot_oven(slots: [Slot], food: Slot) -> Bool {
   }
 }
 
-// A dish is in one place at a time.
-pub proof fn is_in_one_place(plan: Plan, food: Slot) {
-  require plan.slots.has(food) and food.job is not none
-
-  claim every other in plan.slots {
-    if other.course == food.course and other.job is not none {
-      other == food or other.until <= food.start or food.until <= other.start
-    }
-  }
-}
-
 // Food that waits on the heat was already there in the job before, so it's a hands-on job that
 // first puts it there. It stays until dinner, or until a hands-on job of its dish begins.
 pub spec fn is_moved_by_hand(slots: [Slot]) -> Bool {
