@@ -7,6 +7,13 @@
   its own jobs and settings allow.
 - Should the oven stay on if his last free minute to set it again comes just after it's emptied?
   Here any free minute will do, so he may turn it off and set it again a minute later.
+- Can he catch up on a list that was saved before moves were planned? Here the jobs that are planned
+  afresh get their moves. But if food has already gone on or off the heat without one, no list can
+  keep both rule 10 and rule 11, so there's no plan, and he's told why.
+- Has he done what his late job's own line says to turn off? Here "Turn off the oven first." has
+  happened, since he has begun the job. "Then turn off the oven." hasn't, so it's decided afresh.
+- Is the dish of his late job one that he has "left on the heat"? Here it is if it stays there when
+  that job ends, as peas do once they're put on, so he's told when to come back to it too.
 
 ## Rules that must always hold
 1. I'm never given two hands-on jobs at once.
@@ -21,6 +28,10 @@
    that dish.
 9. I'm never told to turn off heat that food still needs, and food never goes into an oven that's
    off.
+10. Catching up never changes the time of anything that's settled, and never starts a job for my
+    hands before I've finished the late one.
+11. A list made by catching up keeps every rule that a fresh list keeps, from its first line to
+    dinner.
 
 ## Other rules
 - A shortcut is a quicker way to do a preparation job, or finishing a dish early and keeping it
@@ -46,7 +57,8 @@
   end, or "Turn off its burner first." if at the beginning.
 - The line says "Then turn off the oven." or "Turn off the oven first." only if that leaves the oven
   empty until dinner, or for more than 60 minutes. It's set again before more food goes in, even to
-  the same temperature. If he has no free minute for that, it stays on.
+  the same temperature. If he has no free minute for that, it stays on. A line that has happened
+  keeps what it said, however long the oven turns out to be empty.
 - Turning off takes no time, moves no job and never loses him a plan.
 - Each job says how long the food may be left after it. If it's still on the heat, that's extra
   cooking.
@@ -75,3 +87,38 @@
   he says to keep them.
 - Two dishes can't have the same name, whatever its case.
 - A damaged notebook is reported and left alone. Only one copy of the form can have a notebook open.
+
+### The clock
+- The list's page shows the time. From the first line until dinner it also says what his hands
+  should be doing, or that they're free, and what's next for them, or dinner, in how many minutes.
+- While that page is open, the bell rings once as each DO line or dinner falls due. It doesn't ring
+  for a time gone by, nor for the minute in which he opens the page. Only he moves the highlight.
+
+### Running late
+- L on a DO line asks how many minutes late he'll finish that job, from 1 to 60, and shows the time
+  that makes. The answer starts at 5, or at how overdue the job is by the clock, if that's 6 to 60.
+  On another line, L tells him to choose a DO line.
+- These are then settled:
+  - the lines above it, which keep their times and what they said to turn off;
+  - his job, which keeps its start, and has his hands and its pan, burner or oven until its new end;
+  - a wait that was due to begin before that end, unless an earlier job of its dish is his late one
+    or isn't settled.
+- The rest is planned afresh from that end, whatever the clock says, with the dishes, kitchen and
+  shortcuts of the list. Food has been waiting meanwhile. An oven that's on isn't set again for the
+  same temperature, and one that he turned off is.
+- If dinner can't stay at its time, he's asked about shortcuts that would keep it. A settled job
+  can't change its way, but a finished dish can be kept warm.
+- Failing that, he's offered the earliest later mealtime, to the minute, at most two hours after the
+  list's. It needs no shortcut beyond those that he has agreed to, if there's such a time. Otherwise
+  he's asked about its shortcuts once he accepts it, and a no may lead to a later offer still.
+- If there's no plan, he's told what clashes, which always includes the dish of his late job. He's
+  also told the latest time to come back to each dish that's on the heat, soonest first. That's when
+  it next needs his hands, after every wait that it's allowed.
+- Nothing changes until there's a new list. Esc, or N to a later mealtime, returns to the list as it
+  was, and his answers are forgotten.
+- The new list is the last list, with the highlight on his late job, whose line shows
+  "(8 min, 5 late)". If he presses L again, lateness above that line stays, on it adds up, and below
+  it is forgotten. A mealtime that he accepted stays, as do shortcuts.
+- Being late changes no dish, no recorded time, and not the mealtime on the form. The page for
+  recording shows the lateness beside the job, unless that's a move or setting the oven, which aren't
+  on that page.
