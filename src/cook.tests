@@ -2,6 +2,7 @@
 import extra/term_ui as ui
 import ./app { App }
 import ./dinner { TimeOfDay }
+import ./dishes { Dish }
 import ./notebook { Notebook }
 import ./view
 
@@ -30,6 +31,14 @@ pub fn Cook.press(edit self, keys: Str) {
   @look()
 }
 
+// Lets the clock run until this time in the afternoon, with no key pressed.
+pub fn Cook.wait_until(edit self, hour: Int, minute: Int) {
+  while @now < (12 + hour) * 60 + minute {
+    @now += 1
+    @look()
+  }
+}
+
 // On the first page, moves to the dish with this name.
 pub fn Cook.select(edit self, name: Str) {
   row = @app.notebook.dishes.find_where(dish => dish.name == name) else panic("no {name}")
@@ -41,6 +50,17 @@ pub fn Cook.tick(edit self, names: [Str]) {
     @select(name)
     @press(" ")
   }
+}
+
+// Plans these dishes for 6:00 pm, with a start at 1:00 pm. `own` are added to his collection.
+pub fn with_list(names: [Str], own: [Dish] = []) -> Cook {
+  var cook = Cook()
+  cook.session.resize((160, 50))
+  cook.app.notebook.dishes.extend(own)
+  cook.tick(names)
+  cook.press("\r\r1\r\r\r\r")
+  expect cook.sees("Dinner at 6:00 pm")
+  cook
 }
 
 // Ignores how the text is wrapped and lined up, and any scroll bar.

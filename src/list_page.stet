@@ -1,7 +1,9 @@
-// The timed list. Its highlight is only there to keep his place.
+// The timed list, and the clock. The highlight keeps his place, and only he moves it.
 import extra/term_ui as ui
 import extra/tui { Style }
 import ./app { App }
+import ./cook_along
+import ./dinner { TimeOfDay }
 import ./plan { Plan }
 import ./timed_list
 import ./widgets
@@ -13,7 +15,7 @@ const keys: List<(Str, Str)> = [
   ("Q", "quit"),
 ]
 
-pub fn show(edit app: App, plan: Plan) {
+pub fn show(edit app: App, plan: Plan, now: TimeOfDay) {
   lines = timed_list.lines(plan)
   widgets.page(timed_list.heading(plan), keys, () => {
     app.cursor.row = ui.list("lines", lines.size, app.cursor.row, index => {
@@ -25,6 +27,8 @@ pub fn show(edit app: App, plan: Plan) {
         ui.text(line.text, style: style, width: :fill)
       })
     })
+
+    ui.text(cook_along.describe(plan, lines, now), style: Style { color: :green })
   })
 
   if widgets.is_letter_pressed('r') { app.go_to(:review(plan)) }

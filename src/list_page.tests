@@ -1,4 +1,4 @@
-import ./cook { Cook, down, escape }
+import ./cook { Cook, down, escape, with_list }
 
 test "the form leads to the list, which scrolls to its end" {
   var cook = Cook()
@@ -18,4 +18,18 @@ test "the last list can be seen again" {
   expect cook.sees("L last list")
   cook.press("l")
   expect cook.sees("Dinner at 6:00 pm: Roast chicken thighs")
+}
+
+test "the page shows the time, and what's due for his hands, but leaves the highlight alone" {
+  var cook = with_list(["Baked salmon", "Peas"])
+  cook.press(down)
+  cook.wait_until(5, 26)
+  expect cook.sees("It's 5:26 pm.") and not cook.sees("Now:") and not cook.sees("Next,")
+  cook.wait_until(5, 27)
+  expect cook.sees("It's 5:27 pm. Now: Set the oven to 375°F (190°C) Next, in 12 minutes")
+  cook.wait_until(5, 30)
+  expect cook.sees("Your hands are free. Next, in 9 minutes: Baked salmon: Lay the salmon on foil")
+  cook.wait_until(5, 59)
+  expect cook.sees("Now: Baked salmon: Check that") and cook.sees("Next, in 1 minute: Dinner")
+  expect cook.app.cursor.row == 1
 }

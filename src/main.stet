@@ -75,7 +75,7 @@ fn autosave(folder: Path, edit state: State) {
 fn run_on_screen(folder: Path, local: Zone, edit state: State) -> ui.Ending {
   (ending, received) = terminal.full_screen(time_to_stop, screen => with ScreenIo = screen.io() {
     ui.run(edit state, screen_options, (edit draft, edit provider) => with ui.View = edit provider {
-      _ = ui.every("clock", 10s)  // This keeps "now" up to date on the screen.
+      _ = ui.every("clock", 1s)  // This keeps "now" up to date on the screen.
       view.show(edit draft.app, time_now(local))
       autosave(folder, edit draft)
     })

@@ -74,7 +74,7 @@ fn show_page(edit app: App, now: TimeOfDay) {
     :next_day(asked_at) => kitchen_page.ask_about_day(edit app, asked_at, now)
     :shortcut(clash, offers) => clash_pages.ask(edit app, clash, offers, now)
     :stuck(clash, delay) => clash_pages.explain(edit app, clash, delay, now)
-    :list(plan) => list_page.show(edit app, plan)
+    :list(plan) => list_page.show(edit app, plan, now)
     :review(plan) => review_page.show(edit app, plan)
     :dish(draft) => dish_page.show(edit app, draft)
     :job(draft, edited) => job_page.show(edit app, draft, edited)
