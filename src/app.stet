@@ -3,6 +3,7 @@
 import unicode
 import ./advice { Offer, Offers }
 import ./clash { Clash }
+import ./cook_along
 import ./dinner { Course, Dinner, Shortcut, TimeOfDay }
 import ./dishes { Dish, Minutes }
 import ./drafts { Draft, JobDraft }
@@ -42,11 +43,24 @@ pub data App {
   // When he can start. It's none for now.
   start: TimeOfDay? = none,
   attempt: Attempt = Attempt {},
+  // The time that the list's page last showed, since it was opened.
+  time_shown: TimeOfDay? = none,
+  // The caller rings the terminal's bell, and clears this.
+  is_bell_due: Bool = false,
 }
 
 pub fn App.go_to(edit self, take page: Page) {
   @page = page
   @cursor = Cursor {}
+  @time_shown = none
+}
+
+// The bell is only for a minute that begins while the list is open. One that was skipped, as when
+// the computer sleeps, has gone by.
+pub fn App.watch_clock(edit self, plan: Plan, now: TimeOfDay) {
+  is_new_minute = @time_shown is some(time) and time != now
+  if is_new_minute and cook_along.falls_due(plan, now) { @is_bell_due = true }
+  @time_shown = now
 }
 
 pub fn App.toggle_selected(edit self) {

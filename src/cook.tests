@@ -5,6 +5,7 @@ import ./dinner { TimeOfDay }
 import ./dishes { Dish }
 import ./notebook { Notebook }
 import ./view
+import ./words
 
 pub const up = "\x1b[A"
 pub const down = "\x1b[B"
@@ -12,7 +13,14 @@ pub const right = "\x1b[C"
 pub const left = "\x1b[D"
 pub const escape = "\x1b"
 
-pub data Cook { app: App, session: ui.Session, now: TimeOfDay = 15 * 60, screen: Text = "" }
+pub data Cook {
+  app: App,
+  session: ui.Session,
+  now: TimeOfDay = 15 * 60,
+  screen: Text = "",
+  // Each time at which the bell has rung.
+  bells: List<Text> = [],
+}
 
 pub fn Cook.new(take notebook: Notebook = Notebook()) -> Cook {
   var cook = Cook { app: App { notebook }, session: ui.Session.new((80, 24)) }
@@ -24,6 +32,7 @@ pub fn Cook.look(edit self) {
   frame =
     @session.render((edit provider) => with ui.View = edit provider { view.show(edit @app, @now) })
   @screen = frame.text()
+  if replace(edit @app.is_bell_due, false) { @bells.push(words.clock(@now)) }
 }
 
 pub fn Cook.press(edit self, keys: Str) {

@@ -7,6 +7,12 @@ import ./words
 // There's no date, so a time that's after dinner is taken to be the day before it.
 fn offset_of(plan: Plan, now: TimeOfDay) -> Offset { -words.time_after(plan.dinner.mealtime, -now) }
 
+// Returns true if a job for his hands, or dinner, begins in this minute.
+pub fn falls_due(plan: Plan, now: TimeOfDay) -> Bool {
+  at = offset_of(plan, now)
+  at == 0 or plan.slots.any(slot => slot.effort is :hands_on and slot.start == at)
+}
+
 // Gives the time. From the first of the plan's lines until dinner, it also says what his hands
 // should be doing, and what's next for them.
 pub fn describe(plan: Plan, lines: [Line], now: TimeOfDay) -> Text {

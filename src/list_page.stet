@@ -16,6 +16,7 @@ const keys: List<(Str, Str)> = [
 ]
 
 pub fn show(edit app: App, plan: Plan, now: TimeOfDay) {
+  app.watch_clock(plan, now)
   lines = timed_list.lines(plan)
   widgets.page(timed_list.heading(plan), keys, () => {
     app.cursor.row = ui.list("lines", lines.size, app.cursor.row, index => {

@@ -33,3 +33,27 @@ test "the page shows the time, and what's due for his hands, but leaves the high
   expect cook.sees("Now: Baked salmon: Check that") and cook.sees("Next, in 1 minute: Dinner")
   expect cook.app.cursor.row == 1
 }
+
+test "the bell rings once for each job of his hands, and for dinner" {
+  var cook = with_list(["Baked salmon", "Peas"])
+  cook.wait_until(5, 27)
+  cook.press("{down}{down}")
+  cook.wait_until(6, 30)
+  expect cook.bells == ["5:27 pm", "5:39 pm", "5:43 pm", "5:51 pm", "5:58 pm", "5:59 pm", "6:00 pm"]
+}
+
+test "the bell doesn't ring on another page, or for what fell due before he opened the list" {
+  var cook = with_list(["Baked salmon", "Peas"])
+  cook.press(escape)
+  cook.wait_until(5, each(39, 41))
+  cook.press("l")
+  cook.wait_until(5, 44)
+  expect cook.bells == ["5:43 pm"]
+}
+
+test "the bell doesn't ring for the times that went by while the computer slept" {
+  var cook = with_list(["Baked salmon", "Peas"])
+  cook.now = 17 * 60 + 44
+  cook.look()
+  expect cook.sees("It's 5:44 pm.") and cook.bells == []
+}

@@ -31,6 +31,8 @@ claim never uses files except [files.read, storage.save, io.make_folders, io.loc
 const time_to_stop = 5s
 const save_interval = 250ms
 
+const bell = "\x07"
+
 // The mouse is left to the terminal, so that the list can be selected and copied.
 const screen_options = ui.Options { uses_mouse: false, uses_alt: false }
 
@@ -77,6 +79,7 @@ fn run_on_screen(folder: Path, local: Zone, edit state: State) -> ui.Ending {
     ui.run(edit state, screen_options, (edit draft, edit provider) => with ui.View = edit provider {
       _ = ui.every("clock", 1s)  // This keeps "now" up to date on the screen.
       view.show(edit draft.app, time_now(local))
+      if replace(edit draft.app.is_bell_due, false) { ScreenIo.write(bell) }
       autosave(folder, edit draft)
     })
   })

@@ -1,4 +1,5 @@
 // These tests run the real main on a simulated machine, where waiting takes no time.
+import time
 import extra/tui
 import server/scenarios {
   CommandResult, HostProcess, becomes_true, read_file, run_command, start_command, write_file,
@@ -39,6 +40,21 @@ test "the list is printed when he quits from it, and is there the next time" wit
     expect form.wait_for_exit(2s) == 0 and form.stdout().contains(" 6:17 pm  DO    Roast chicken")
     expect printed_heading() == "Dinner at 7:00 pm: Roast chicken thighs"
     press(open_form(), " \r", "7:00 pm")
+  })
+}
+
+test "with no key pressed, the time changes and the terminal's bell rings once" with scenarios {
+  scenarios.run(main, autostart: false, () => {
+    form = open_form()
+    press(form, plan_chicken, "Dinner at 7:00 pm")
+    now = time.time_of_day(Clock.now())
+    scenarios.move_clock(18h + 16m - (1h * now.hour + 1m * now.minute + 1s * now.second))
+    scenarios.wait(58s)
+    expect screen(form).contains("It's 6:16 pm.") and not form.terminal_output().contains(bell)
+    scenarios.wait(4s)
+    expect screen(form).contains("It's 6:17 pm.") and form.terminal_output().count(bell) == 1
+    scenarios.wait(2m)
+    expect screen(form).contains("It's 6:19 pm.") and form.terminal_output().count(bell) == 1
   })
 }
 
