@@ -41,10 +41,13 @@ pub fn off_last(plan: Plan, slot: Slot) -> Place? {
 fn can_turn_off(slots: [Slot], place: Place, slot: Slot, at: Offset) -> Bool {
   if place is not :oven { return place is :burner }
 
+  // What has happened stands, however long the oven turns out to be empty.
+  if slot.turned_off_oven == false { return false }
+
   slots.all(food => {
     if food.job is none or food.place is not :oven { return true }
     if food.start >= at {
-      return food.start - at > longest_empty
+      return (slot.turned_off_oven == true or food.start - at > longest_empty)
         and slots.any(setting => setting.start >= at and setting.heats_oven_for(food))
     }
 

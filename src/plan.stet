@@ -1,7 +1,7 @@
 // A plan for a dinner, and the rules that every plan keeps. The only way to make one is
 // `Plan.checked`, so the search that proposes the times doesn't have to be trusted.
 import ./dinner { Course, Dinner, is_cooked, time_due, time_kept_warm }
-import ./dishes { Effort, Fahrenheit, Place, minutes_in_day, move_minutes }
+import ./dishes { Effort, Fahrenheit, Minutes, Place, minutes_in_day, move_minutes }
 
 // The oven is set at least this many minutes before a dish goes in.
 pub const oven_heating = 15
@@ -23,7 +23,15 @@ pub data Slot {
   end: Offset,
   // When its pan, burner or oven is free again. That's after `end` if the food is left there.
   until: Offset,
+  // How many of its minutes are only there because he ran late.
+  late: Minutes = 0,
+  // Whether he was told to turn off the oven in this job. It's none unless that had already
+  // happened when he caught up.
+  turned_off_oven: Bool? = none,
 }
+
+// Returns the minutes that the job was given before he ran late.
+pub fn Slot.planned(self) -> Int { @end - @start - @late }
 
 pub type Plan { pub readonly dinner: Dinner, pub readonly slots: List<Slot> }
   // He's never given two hands-on jobs at once.
@@ -42,7 +50,8 @@ pub type Plan { pub readonly dinner: Dinner, pub readonly slots: List<Slot> }
   claim has_every_job_in_full(@dinner, @slots)
 
   // Each job is there once, with just the time that his pace, his shortcuts and his recorded time
-  // give it. All that's added is setting the oven and moving food, which take his hands.
+  // give it, and any that he ran late with his hands. All that's added is setting the oven and
+  // moving food, which take his hands.
   claim every slot in @slots {
     (slot.job is none or times_listed(@slots, slot) == 1) and is_as_asked(@dinner, slot)
   }
@@ -108,6 +117,10 @@ spec fn times_listed(slots: [Slot], slot: Slot) -> Int {
 }
 
 spec fn is_as_asked(dinner: Dinner, slot: Slot) -> Bool {
+  if slot.late > 0 and (slot.effort == :waiting or slot.late >= slot.end - slot.start) {
+    return false
+  }
+
   course = dinner.courses.get(slot.course) else return false
   position =
     slot.job else return slot.effort == :hands_on and slot.place == :oven and not slot.is_move
@@ -118,13 +131,13 @@ spec fn is_as_asked(dinner: Dinner, slot: Slot) -> Bool {
       and slot.effort == :hands_on
       and slot.place == move.place
       and slot.degrees == course.dish.degrees
-      and slot.end - slot.start == 1
+      and slot.end - slot.start == 1 + slot.late
   }
 
   slot.effort == job.effort
     and slot.place == job.place
     and slot.degrees == course.dish.degrees
-    and slot.end - slot.start == time_due(course, position, dinner.kitchen.pace)
+    and slot.end - slot.start == time_due(course, position, dinner.kitchen.pace) + slot.late
 }
 
 spec fn is_in_order(dinner: Dinner, slots: [Slot]) -> Bool {
@@ -285,6 +298,7 @@ fn is_as_written(dinner: Dinner, slots: [Slot], slot: Slot) -> Bool {
   claim result
     == (is_as_asked(dinner, slot) and (slot.job is none or times_listed(slots, slot) <= 1))
 
+  if slot.late > 0 and (slot.effort is :waiting or slot.planned() < 1) { return false }
   course = dinner.courses.get(slot.course) else return false
   position =
     slot.job else return slot.effort is :hands_on and slot.place is :oven and not slot.is_move
@@ -299,13 +313,13 @@ fn is_as_written(dinner: Dinner, slots: [Slot], slot: Slot) -> Bool {
       and slot.effort is :hands_on
       and slot.place == move.place
       and slot.degrees == course.dish.degrees
-      and slot.end - slot.start == move_minutes
+      and slot.planned() == move_minutes
   }
 
   slot.effort == job.effort
     and slot.place == job.place
     and slot.degrees == course.dish.degrees
-    and slot.end - slot.start == course.minutes(position, dinner.kitchen.pace)
+    and slot.planned() == course.minutes(position, dinner.kitchen.pace)
 }
 
 fn keeps_order(dinner: Dinner, slots: [Slot]) -> Bool {

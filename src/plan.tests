@@ -96,6 +96,20 @@ test "a job gets the time of its quicker way only if he has agreed to it" {
   expect is_accepted == is_agreed
 }
 
+test "only a job for his hands can run late, and that's on top of its own time" {
+  expect accepts((edit _, edit slots) => (slots[0].start, slots[0].late) = (-40, 2))
+  expect not accepts((edit _, edit slots) => slots[each(0..5)].late = 1)
+
+  at = each(3, 4)
+  is_accepted = accepts((edit _, edit slots) => {
+    move(edit slots[3..at], -2)
+    slots[at].start -= 2
+    slots[at].late = 2
+  })
+
+  expect is_accepted == (at == 4)
+}
+
 test "the oven needs its time to heat" {
   expect not accepts((edit _, edit slots) => (slots[0].start, slots[0].end) = (-37, -36))
 }

@@ -9,6 +9,8 @@ pub data Position { dish: Size, job: Size, is_quicker: Bool }
 pub type Entry {
   pub readonly title: Text,
   pub readonly planned: Int,
+  // How late he said that he'd finish it. It's up to him whether to record that.
+  pub readonly late: Int,
   // What it would have been given if he had never added any time.
   pub readonly least: Int,
   // This is none if he has changed or removed the job since.
@@ -31,8 +33,9 @@ pub fn entries(plan: Plan, dishes: [Dish]) -> List<Entry> {
     way = course.way(job)
     Entry {
       title: "{course.dish.name}: {way.title}",
-      planned: slot.end - slot.start,
-      least: slot.end - slot.start - way.extra,
+      planned: slot.planned(),
+      late: slot.late,
+      least: slot.planned() - way.extra,
       position: find(dishes, course.dish, job, way),
     }
   })

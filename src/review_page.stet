@@ -6,6 +6,7 @@ import ./notebook { keeps_names_distinct }
 import ./plan { Plan }
 import ./review { Entry, Position, differs_only_in_time }
 import ./widgets
+import ./words
 
 const keys: List<(Str, Str)> = [
   ("↑↓", "move"),
@@ -29,7 +30,7 @@ pub fn show(edit app: App, plan: Plan) {
   widgets.page("Which jobs took longer?", keys, () => {
     selected = fields.list(app.cursor, entries.size, hint, index => ui.row(gap: 2, () => {
       entry = entries[index]
-      ui.text(entry.title, width: :fill)
+      ui.text(entry.title + lateness(entry), width: :fill)
       ui.label("planned {entry.planned}", width: :fixed(12))
       ui.label(fields.marked(app.cursor, index, outcome(app, entry)), width: :fixed(16))
     }))
@@ -44,6 +45,12 @@ pub fn show(edit app: App, plan: Plan) {
 
   if app.cursor.is_finished(entries.size) or ui.is_pressed(:escape) { app.go_to(:menu) }
   if widgets.is_letter_pressed('q') { ui.quit() }
+}
+
+// No-break spaces keep this on one row.
+fn lateness(entry: Entry) -> Text {
+  if entry.late == 0 { return "" }
+  " " + "({words.minutes(entry.late)} late)".replace(" ", "\u{a0}")
 }
 
 fn outcome(app: App, entry: Entry) -> Text {

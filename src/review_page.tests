@@ -1,4 +1,5 @@
 import ./cook { Cook, escape, left, right }
+import ./plan { Plan }
 import ./samples { bread }
 
 fn after_peas() -> Cook {
@@ -44,4 +45,17 @@ test "the moves that the plan adds can't be recorded, and don't change his dish"
   cook.press("\r12{escape}e")
   expect cook.screen.count("Wait") == 2 and not cook.sees("Put it") and not cook.sees("Take it")
   expect cook.app.notebook.dishes[0].jobs.map(job => Int(job.usual.extra)) == [0, 2]
+}
+
+test "lateness is shown beside its job, and only what he then enters is recorded" {
+  var cook = after_peas()
+  plan = cook.app.notebook.last_plan else panic("no plan")
+  var slots = copy plan.slots
+  (slots[0].start, slots[0].late) = (-13, 5)
+  cook.app.notebook.last_plan = Plan.checked(plan.dinner, slots)
+  cook.press("{escape}r")
+  expect cook.sees("(5 minutes late)") and cook.sees("planned 1 < as planned >")
+  expect cook.app.notebook.dishes == Cook().app.notebook.dishes
+  cook.press("4{escape}\r\r\r\r\r\r")
+  expect cook.sees("5:49 pm DO Peas: Put the frozen peas on in a little water (4 min)")
 }

@@ -98,19 +98,26 @@ spec fn names_setting(slot: Slot, text: Str) -> Bool {
 }
 
 // The text begins with the dish, the move or the way that he has agreed to do the job, and its
-// minutes.
+// minutes, with any that he ran late.
 spec fn names_job(plan: Plan, slot: Slot, job: Size, text: Str) -> Bool {
   opaque
   course = plan.dinner.courses.get(slot.course) else return false
   if slot.is_move {
     return course.dish.move_before(job) is some(move)
-      and text.starts_with("{course.dish.name}: {move.title} ({slot.end - slot.start}\u{a0}min)")
+      and names_work(course.dish.name, move.title, slot, text)
   }
 
   job < course.dish.jobs.size
-    and text.starts_with(
-      "{course.dish.name}: {way_agreed(course, job).title} ({slot.end - slot.start}\u{a0}min)"
-    )
+    and names_work(course.dish.name, way_agreed(course, job).title, slot, text)
+}
+
+spec fn names_work(dish: Str, title: Str, slot: Slot, text: Str) -> Bool {
+  minutes = slot.end - slot.start - slot.late
+  if slot.late == 0 {
+    text.starts_with("{dish}: {title} ({minutes}\u{a0}min)")
+  } else {
+    text.starts_with("{dish}: {title} ({minutes}\u{a0}min,\u{a0}{slot.late}\u{a0}late)")
+  }
 }
 
 fn add_pause(edit found: List<Line>, plan: Plan, from: Offset?, to: Offset) {
@@ -123,7 +130,7 @@ fn describe_job(plan: Plan, slot: Slot, job: Size) -> Text {
   claim names_job(plan, slot, job, result)
 
   course = plan.dinner.courses[slot.course]
-  length = "{slot.end - slot.start}{no_break_space}min"
+  length = describe_length(slot)
   if slot.is_move {
     move = course.dish.move_before(job) else panic("a plan has only the moves that its dishes need")
     return "{course.dish.name}: {move.title} ({length}){turning_off(plan, slot)}"
@@ -135,6 +142,12 @@ fn describe_job(plan: Plan, slot: Slot, job: Size) -> Text {
   }
 
   text + turning_off(plan, slot)
+}
+
+fn describe_length(slot: Slot) -> Text {
+  planned = "{slot.planned()}{no_break_space}min"
+  if slot.late == 0 { return planned }
+  "{planned},{no_break_space}{slot.late}{no_break_space}late"
 }
 
 // Returns the sentences that end a job's line, if it has anything to turn off.
@@ -152,7 +165,8 @@ fn heat_name(place: Place) -> Str {
 fn describe_setting(slot: Slot) -> Text {
   claim names_setting(slot, result)
 
-  "Set the oven to {describe_temperature(slot.degrees)}"
+  text = "Set the oven to {describe_temperature(slot.degrees)}"
+  if slot.late == 0 { text } else { "{text} ({describe_length(slot)})" }
 }
 
 fn last_words(plan: Plan) -> Text {

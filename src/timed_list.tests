@@ -176,6 +176,40 @@ test "one job can turn off both a burner and the oven" {
     == ["5:57 pm Hash: Work (3 min). Turn off its burner first. Then turn off the oven."]
 }
 
+// Returns the list for this dish alone, after a change to its slots.
+fn altered_list(dish: Dish, change: fn(edit List<Slot>)) -> Text {
+  plan = planner.find_plan(dinner_of([dish])) else panic("no plan")
+  var slots = copy plan.slots
+  change(edit slots)
+  to_text(Plan.checked(plan.dinner, slots) else panic("it breaks a rule"))
+}
+
+test "a line says how late he ran, beside the job's own time" {
+  text = altered_list(Dish { name: "Rolls", jobs: [wait(20, :oven)] }, (edit slots) => {
+    (slots[0].start, slots[0].late) = (-23, 2)
+    (slots[2].start, slots[2].end, slots[2].late) = (-45, -41, 3)
+  })
+
+  expect text.contains("5:15 pm  DO    Set the oven to 400°F (200°C) (1 min, 3 late)\n")
+  expect text.contains("5:37 pm  DO    Rolls: Put it in the oven (1 min, 2 late)\n")
+}
+
+test "a line that has happened keeps what it said about the oven" {
+  pie = Dish { name: "Pie", jobs: [hands(1, :oven), wait(61), wait(10, :oven)] }
+  left_on = altered_list(pie, (edit slots) => slots[0].turned_off_oven = false)
+  expect not left_on.contains("turn off")
+
+  // The oven is empty for only 60 minutes, so he's told to turn it off only if it's set again.
+  tart = Dish { name: "Tart", jobs: [hands(1, :oven), wait(60), wait(10, :oven)] }
+  is_set_again = each(true, false)
+  turned_off = altered_list(tart, (edit slots) => {
+    slots[0].turned_off_oven = true
+    if is_set_again { slots.push(Slot { ..slots[4], start: -27, end: -26 }) }
+  })
+
+  expect turned_off.contains("Then turn off the oven.") == is_set_again
+}
+
 test "the list says which shortcuts to take" {
   var dinner = dinner_of(named(["Baked potatoes", "Baked salmon", "Green salad"]))
   dinner.courses[0].shortcuts = [:keep_warm]
