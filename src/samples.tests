@@ -2,6 +2,9 @@
 import ./dinner { Course, Dinner, Kitchen }
 import ./dishes { Dish, Job, JobMinutes, Minutes, Place, Way }
 import ./first_dishes
+import ./plan { Plan }
+import ./planner
+import ./setback { Lateness, Setback }
 
 pub const six_pm = 18 * 60
 
@@ -22,6 +25,11 @@ pub const cake = Dish {
   jobs: [hands(10), hands(1, :oven), wait(30, :oven), hands(1, :oven), wait(180)],
 }
 
+pub const dough = Dish {
+  name: "Dough",
+  jobs: [hands(5), wait(20, may_wait: 30), wait(5, may_wait: 30)],
+}
+
 // Returns these dishes from the first collection.
 pub fn named(names: [Str]) -> List<Dish> {
   names.map(name => first_dishes.all.first_where(dish => dish.name == name) else panic("no {name}"))
@@ -29,4 +37,15 @@ pub fn named(names: [Str]) -> List<Dish> {
 
 pub fn dinner_of(menu: [Dish], kitchen: Kitchen = Kitchen {}, available: Minutes = 240) -> Dinner {
   Dinner { courses: menu.map(dish => Course { dish }), kitchen, mealtime: six_pm, available }
+}
+
+// He starts at 1:00 pm.
+pub fn plan_of(menu: [Dish]) -> Plan {
+  planner.find_plan(dinner_of(menu, available: 300)) else panic("no plan")
+}
+
+// He's late with the job that begins at this time, in minutes from dinner.
+pub fn late_at(plan: Plan, at: Int, minutes: Lateness) -> Setback {
+  job = plan.slots.first_where(slot => slot.effort is :hands_on and slot.start == at)
+  Setback { plan, job: job else panic("no job begins at {at}"), minutes }
 }

@@ -1,0 +1,92 @@
+// He's running late: what that leaves settled on his list. Times here are in minutes from that
+// list's dinner, and may be after it.
+import ./dinner { Course }
+import ./heat
+import ./plan { Plan, Slot }
+
+pub const most_late = 60
+pub type Lateness = Int where 1 <= it <= most_late
+
+// He'll finish `job`, which is one of the plan's hands-on slots, this many minutes late.
+pub data Setback { plan: Plan, job: Slot, minutes: Lateness }
+
+// Returns when his hands are free again.
+pub fn Setback.end(self) -> Int { @job.end + @minutes }
+
+// Returns the minutes that the setback adds to this slot of the plan.
+pub fn Setback.added_to(self, slot: Slot) -> Int {
+  if slot == @job { @minutes } else { 0 }
+}
+
+// Returns true if this slot's line is above his late job's.
+fn Setback.has_happened(self, slot: Slot) -> Bool {
+  slot.start < @job.start or (slot.start == @job.start and slot.effort is :waiting)
+}
+
+pub fn Setback.is_settled(self, slot: Slot) -> Bool {
+  if slot == @job or @has_happened(slot) { return true }
+
+  // A wait begins by itself, if all that its dish has left until then does too.
+  slot.effort is :waiting and slot.start < @end() and @plan.slots.all(step => {
+    is_left = step.course == slot.course and step.start <= slot.start and not @has_happened(step)
+    not is_left or step.job is none or (step.effort is :waiting and not @needs_move(step))
+  })
+}
+
+// This goes by the dish, since a list that an earlier version saved may lack the move.
+fn Setback.needs_move(self, slot: Slot) -> Bool {
+  course = @plan.dinner.courses.get(slot.course) else return false
+  slot.job is some(job) and course.dish.move_before(job) is not none
+}
+
+pub fn Setback.settled(self) -> List<Slot> {
+  @plan.slots.filter(slot => @is_settled(slot)).sorted_by(slot => slot.start)
+}
+
+// Returns whether he has turned off the oven in this settled job. It's none if he would do that as
+// his late job ends, which is still to come.
+pub fn Setback.turned_off_oven(self, slot: Slot) -> Bool? {
+  if slot.effort is :waiting or (slot == @job and slot.place is :oven) { return none }
+  heat.off_first(@plan, slot) == :oven or heat.off_last(@plan, slot) == :oven
+}
+
+// Returns the setting that the oven is at, or none if it's off.
+pub fn Setback.oven(self) -> Slot? {
+  last = try @settled().last_where(slot => slot.job is none or @turned_off_oven(slot) == true)
+  if last.job is none { last } else { none }
+}
+
+pub data Reminder { dish: Text, by: Int }
+
+// Returns the latest time to come back to each dish that he has left on the heat, soonest first.
+pub fn Setback.reminders(self) -> List<Reminder> {
+  var reminders = List<Reminder>()
+  for index, course in @plan.dinner.courses {
+    steps = @plan.slots.filter(slot => slot.course == index and slot.job is not none)
+    if @come_back_by(course, steps.sorted_by(step => step.start)) is some(by) {
+      reminders.push(Reminder { dish: course.dish.name, by })
+    }
+  }
+
+  reminders.sorted_by(reminder => reminder.by)
+}
+
+fn Setback.come_back_by(self, course: Course, steps: [Slot]) -> Int? {
+  reached = try steps.find_last_where(step => @is_settled(step))
+  (food, rest) = (steps[reached], steps[reached + 1..])
+  is_left = food.effort is :waiting or rest.first()?.place == food.place
+  if not is_left or not food.place.is_heated { return none }
+
+  // It goes on from one wait to the next without him.
+  var by = food.end + @added_to(food) + wait_after(course, food)
+  for step in rest {
+    if step.effort is :hands_on or step.place != food.place { break }
+    by += step.planned() + wait_after(course, step)
+  }
+
+  by
+}
+
+fn wait_after(course: Course, slot: Slot) -> Int {
+  if slot.job is some(job) and not slot.is_move { course.may_wait(job) } else { 0 }
+}
