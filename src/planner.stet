@@ -1,10 +1,12 @@
-// Turns a dinner into events and holds for the search, and its answer into a plan.
+// Turns a dinner into events and holds for the search, and its answer into a plan. After a setback,
+// the jobs that are settled keep their times, and the rest are planned around them.
 import ./dinner { Course, Dinner, Pace }
 import ./dishes { Effort, Place, minutes_in_day, move_minutes }
 import ./heat
 import ./network { Network, deadline }
 import ./plan { Plan, Slot, is_moved_by_hand, oven_heating }
 import ./search { Hold, Outcome, Resource }
+import ./setback { Setback }
 
 // The things that there may not be enough of.
 pub type Limit = time | hands | burners | pans | oven
@@ -25,30 +27,41 @@ data Task {
   wait: (Int, Int),
   // How long its pan, burner or oven is in use.
   held: Hold,
+  // After a setback, it may keep its slot on the old list, or else have a time on that list before
+  // which it can't begin.
+  settled: Slot? = none,
+  soonest: Int? = none,
 }
 
 // Returns none if no plan was found.
-pub fn find_plan(dinner: Dinner) -> Plan? {
+pub fn find_plan(dinner: Dinner, setback: Setback? = none) -> Plan? {
   claim if result is some(plan) { plan.dinner == dinner }
 
   // He never has to put food on the heat or take it off, before dinner, except in a hands-on job of
   // that dish.
   claim if result is some(plan) { is_moved_by_hand(plan.slots) }
 
-  :found(times) = search_within(dinner, Limit.all) else return none
-  jobs = tasks_for(dinner).filter(task => task.job is not none).map(task => Slot {
-    course: task.course,
-    job: task.job,
-    is_move: task.is_move,
-    effort: task.effort,
-    place: task.place,
-    degrees: dinner.courses[task.course].dish.degrees,
-    start: times[task.held.from],
-    end: times[task.held.from] + task.minutes,
-    until: times[task.held.to] + task.held.extra,
+  :found(times) = search_within(dinner, Limit.all, setback) else return none
+  jobs = tasks_for(dinner, Limit.all, setback).filter(task => task.job is not none).map(task => {
+    until = times[task.held.to] + task.held.extra
+    if setback is some(late) and task.settled is some(slot) {
+      return Slot { ..late.carried_over(slot, dinner), until }
+    }
+
+    Slot {
+      course: task.course,
+      job: task.job,
+      is_move: task.is_move,
+      effort: task.effort,
+      place: task.place,
+      degrees: dinner.courses[task.course].dish.degrees,
+      start: times[task.held.from],
+      end: times[task.held.from] + task.minutes,
+      until,
+    }
   })
 
-  plan = Plan.checked(dinner, jobs + oven_settings(jobs))
+  plan = Plan.checked(dinner, jobs + oven_settings(jobs, dinner, setback))
     else panic("the search proposed a plan that breaks a rule")
   if not plan.has_every_move() {
     panic("the search proposed a plan in which food moves by itself")
@@ -60,16 +73,32 @@ pub fn find_plan(dinner: Dinner) -> Plan? {
 // The search leaves a free minute to set the oven for each dish. This uses the last one that will
 // do. An oven that's already at the food's temperature is set again only so that it can be off
 // while it's empty.
-fn oven_settings(jobs: [Slot]) -> List<Slot> {
-  var settings = List<Slot>(), empty_from: Int = -minutes_in_day
+fn oven_settings(jobs: [Slot], dinner: Dinner, setback: Setback?) -> List<Slot> {
+  var settings = List<Slot>(), is_on = false, settled_until: Int = -minutes_in_day
+  if setback is some(late) {
+    made = late.settled().filter(slot => slot.job is none)
+    settings = made.map(slot => late.carried_over(slot, dinner))
+    (is_on, settled_until) = (late.oven() is not none, late.end() - late.delay_of(dinner))
+  }
+
+  var empty_from: Int = -minutes_in_day
   for food in jobs.filter(job => job.place is :oven).sorted_by(job => job.start) {
     var end: Int = food.start - oven_heating
     while jobs.any(job => job.effort is :hands_on and job.start < end <= job.end) { end -= 1 }
 
-    can_be_off = food.start - empty_from > heat.longest_empty and end > empty_from
-    if not can_be_off and edit settings.last() is some(last) and last.degrees == food.degrees {
+    // It's too late to turn it off if the line that emptied it has happened.
+    can_be_off = food.start - empty_from > heat.longest_empty and end > empty_from >= settled_until
+    if food.start < settled_until {
+      edit used = settings.last_where(setting => setting.end + oven_heating <= food.start)
+        else panic("the oven was set for the food that has gone in")
+      used.until = max(used.until, food.until)
+    } else if is_on
+        and not can_be_off
+        and edit settings.last() is some(last)
+        and last.degrees == food.degrees {
       last.until = max(last.until, food.until)
     } else {
+      is_on = true
       settings.push(Slot {
         ..food,
         job: none,
@@ -87,24 +116,25 @@ fn oven_settings(jobs: [Slot]) -> List<Slot> {
 }
 
 // Searches as if there were plenty of everything but these.
-pub fn search_within(dinner: Dinner, limits: [Limit]) -> Outcome {
-  outcome = search_for(tasks_for(dinner, short_idle), dinner, limits)
+pub fn search_within(dinner: Dinner, limits: [Limit], setback: Setback? = none) -> Outcome {
+  outcome = search_for(tasks_for(dinner, limits, setback, short_idle), dinner, limits, setback)
   if outcome is :found(_) or not dinner.courses.any(course => course.dish.uses(:oven)) {
     return outcome
   }
 
   // An oven that stands empty for longer is better than no dinner.
-  search_for(tasks_for(dinner), dinner, limits)
+  search_for(tasks_for(dinner, limits, setback), dinner, limits, setback)
 }
 
-fn search_for(tasks: [Task], dinner: Dinner, limits: [Limit]) -> Outcome {
-  horizon = if limits.has(:time) {
-    dinner.available
+fn search_for(tasks: [Task], dinner: Dinner, limits: [Limit], setback: Setback?) -> Outcome {
+  longest = tasks.sum(task => task.minutes + task.wait.1)
+  var network = if setback is some(late) {
+    leeway = if limits.has(:time) { 0 } else { late.minutes + longest }
+    tied_to_list(tasks, dinner, late, leeway) else return :impossible
   } else {
-    tasks.sum(task => task.minutes + task.wait.1)
+    Network(tasks.size + 1, if limits.has(:time) { dinner.available } else { longest })
   }
 
-  var network = Network(tasks.size + 1, horizon)
   for task in tasks {
     (least, most) = task.wait
     fits = network.limit(task.next, task.held.from, -task.minutes - least)
@@ -115,14 +145,89 @@ fn search_for(tasks: [Task], dinner: Dinner, limits: [Limit]) -> Outcome {
   search.latest_times(network, limits.filter_map(limit => resource(dinner, tasks, limit)))
 }
 
+// Returns a network with one more event, the old list's mealtime, to which the tasks are tied.
+// Dinner may be up to `leeway` minutes later than it's asked for.
+fn tied_to_list(tasks: [Task], dinner: Dinner, setback: Setback, leeway: Int) -> Network? {
+  (old_mealtime, delay) = (tasks.size + 1, setback.delay_of(dinner))
+  var network = Network(tasks.size + 2, dinner.available + leeway)
+  var fits = network.limit(deadline, old_mealtime, -delay)
+    and network.limit(old_mealtime, deadline, delay + leeway)
+  for task in tasks {
+    if task.soonest is some(time) {
+      fits = fits and network.limit(task.held.from, old_mealtime, -time)
+    }
+
+    if task.settled is some(slot) {
+      fits = fits
+        and network.limit(task.held.from, old_mealtime, -slot.start)
+        and network.limit(old_mealtime, task.held.from, slot.start)
+    }
+  }
+
+  if fits { network } else { none }
+}
+
 // The oven may be set `idle` minutes sooner than it has to be.
-fn tasks_for(dinner: Dinner, idle: Int = minutes_in_day) -> List<Task> {
+fn tasks_for(
+  dinner: Dinner,
+  limits: [Limit],
+  setback: Setback?,
+  idle: Int = minutes_in_day,
+) -> List<Task> {
   var tasks = List<Task>()
   for index, course in dinner.courses {
     add_course(edit tasks, index, course, dinner.kitchen.pace, idle)
   }
 
+  if setback is some(late) {
+    // With plenty of hands, the rest needn't wait for him to finish.
+    from = if limits.has(:hands) { late.end() } else { late.job.start }
+    settle_jobs(edit tasks, dinner, late, from)
+    settle_oven(edit tasks, dinner, late, from)
+  }
+
   tasks
+}
+
+// Gives each settled job its slot and its lateness. The others can't begin before `from`.
+fn settle_jobs(edit tasks: List<Task>, dinner: Dinner, setback: Setback, from: Int) {
+  settled = dinner.courses.map(course => setback.settled_of(course.dish.name))
+  for edit task in tasks {
+    if task.job is none { continue }
+    task.settled = settled[task.course].first_where(
+      slot => slot.job == task.job and slot.is_move == task.is_move
+    )
+    if task.settled is some(slot) {
+      task.minutes += slot.late + setback.added_to(slot)
+      if task.held.to == task.held.from { task.held.extra = task.minutes }
+    } else {
+      task.soonest = from
+    }
+  }
+}
+
+// A dish's task for setting the oven may be in the past, where it takes none of the time that's
+// left, if the dish has gone in or the oven is on at its temperature.
+fn settle_oven(edit tasks: List<Task>, dinner: Dinner, setback: Setback, from: Int) {
+  oven = setback.oven()
+  for index in 0..tasks.size {
+    setting = tasks[index]
+    if setting.job is not none { continue }
+    edit goes_in = tasks.first_where(task => {
+      task.course == setting.course and task.place is :oven and task.soonest is not none
+    }) else continue
+
+    event = goes_in.held.from
+    if oven is some(set) and set.degrees == dinner.courses[setting.course].dish.degrees {
+      goes_in.soonest = max(from, set.end + setback.added_to(set) + oven_heating)
+    } else if setting.next == event {
+      tasks[index].soonest = from
+    } else {
+      // He turned it off between the dish's two bakes.
+      held = Hold { ..setting.held, from: tasks.size + 1 }
+      tasks.push(Task { ..setting, next: event, held, soonest: from })
+    }
+  }
 }
 
 fn add_course(edit tasks: List<Task>, index: Size, course: Course, pace: Pace, idle: Int) {
@@ -189,9 +294,10 @@ fn resource(dinner: Dinner, tasks: [Task], limit: Limit) -> Resource? {
     :time => none
     :hands => Resource {
       capacity: 1,
-      // Dishes at one temperature can share the minute in which the oven is set.
+      // Dishes at one temperature can share the minute in which the oven is set. The settled jobs
+      // are over before any other begins.
       holds: tasks
-        .filter(task => task.effort is :hands_on)
+        .filter(task => task.effort is :hands_on and task.settled is none)
         .map(task => Hold { ..task.held, to: task.held.from, extra: task.minutes }),
     }
     :burners => Resource {

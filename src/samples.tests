@@ -25,6 +25,9 @@ pub const cake = Dish {
   jobs: [hands(10), hands(1, :oven), wait(30, :oven), hands(1, :oven), wait(180)],
 }
 
+// This may be left for an hour once it has cooled.
+pub const patient_cake = Dish { ..cake, jobs: cake.jobs[..4] + [wait(180, may_wait: 60)] }
+
 pub const dough = Dish {
   name: "Dough",
   jobs: [hands(5), wait(20, may_wait: 30), wait(5, may_wait: 30)],

@@ -1,8 +1,9 @@
 // He's running late: what that leaves settled on his list. Times here are in minutes from that
 // list's dinner, and may be after it.
-import ./dinner { Course }
+import ./dinner { Course, Dinner }
 import ./heat
 import ./plan { Plan, Slot }
+import ./words
 
 pub const most_late = 60
 pub type Lateness = Int where 1 <= it <= most_late
@@ -12,6 +13,18 @@ pub data Setback { plan: Plan, job: Slot, minutes: Lateness }
 
 // Returns when his hands are free again.
 pub fn Setback.end(self) -> Int { @job.end + @minutes }
+
+// Returns the dinner to plan again. It starts at the list's first line, to leave the most of the
+// day for a later mealtime.
+pub fn Setback.dinner(self) -> Dinner {
+  first = @plan.slots.map(slot => slot.start).min() else panic("his late job is on the list")
+  Dinner { ..@plan.dinner, available: -first }
+}
+
+// Returns how many minutes later than the list's this dinner is.
+pub fn Setback.delay_of(self, dinner: Dinner) -> Int {
+  words.time_after(dinner.mealtime, -@plan.dinner.mealtime)
+}
 
 // Returns the minutes that the setback adds to this slot of the plan.
 pub fn Setback.added_to(self, slot: Slot) -> Int {
@@ -43,9 +56,32 @@ pub fn Setback.settled(self) -> List<Slot> {
   @plan.slots.filter(slot => @is_settled(slot)).sorted_by(slot => slot.start)
 }
 
+// Returns the settled jobs and moves of this dish. It goes by name, since a clash leaves dishes
+// out.
+pub fn Setback.settled_of(self, name: Str) -> List<Slot> {
+  @plan.slots.filter(slot => {
+    slot.job is not none
+      and @plan.dinner.courses[slot.course].dish.name == name
+      and @is_settled(slot)
+  })
+}
+
+// Returns this settled slot as it is in a plan for that dinner. It's held only until its end.
+pub fn Setback.carried_over(self, slot: Slot, dinner: Dinner) -> Slot {
+  end = slot.end + @added_to(slot) - @delay_of(dinner)
+  Slot {
+    ..slot,
+    start: slot.start - @delay_of(dinner),
+    end,
+    until: end,
+    late: slot.late + @added_to(slot),
+    turned_off_oven: @turned_off_oven(slot),
+  }
+}
+
 // Returns whether he has turned off the oven in this settled job. It's none if he would do that as
 // his late job ends, which is still to come.
-pub fn Setback.turned_off_oven(self, slot: Slot) -> Bool? {
+fn Setback.turned_off_oven(self, slot: Slot) -> Bool? {
   if slot.effort is :waiting or (slot == @job and slot.place is :oven) { return none }
   heat.off_first(@plan, slot) == :oven or heat.off_last(@plan, slot) == :oven
 }
