@@ -6,7 +6,7 @@ import ./heat
 import ./network { Network, deadline }
 import ./plan { Plan, Slot, is_moved_by_hand, oven_heating }
 import ./search { Hold, Outcome, Resource }
-import ./setback { Setback }
+import ./setback { Setback, keeps_settled, waits_for_him }
 
 // The things that there may not be enough of.
 pub type Limit = time | hands | burners | pans | oven
@@ -41,6 +41,16 @@ pub fn find_plan(dinner: Dinner, setback: Setback? = none) -> Plan? {
   // that dish.
   claim if result is some(plan) { is_moved_by_hand(plan.slots) }
 
+  // Catching up never changes the time of anything that's settled, and never starts a job for his
+  // hands before he has finished the late one. In a fresh plan, nothing is late.
+  claim if result is some(plan) {
+    if setback is some(late) {
+      keeps_settled(late, plan) and waits_for_him(late, plan)
+    } else {
+      every slot in plan.slots { slot.late == 0 }
+    }
+  }
+
   :found(times) = search_within(dinner, Limit.all, setback) else return none
   jobs = tasks_for(dinner, Limit.all, setback).filter(task => task.job is not none).map(task => {
     until = times[task.held.to] + task.held.extra
@@ -67,6 +77,10 @@ pub fn find_plan(dinner: Dinner, setback: Setback? = none) -> Plan? {
     panic("the search proposed a plan in which food moves by itself")
   }
 
+  if setback is some(late) and not late.is_kept_by(plan) {
+    panic("the search proposed a plan that changes what's settled")
+  }
+
   plan
 }
 
@@ -74,6 +88,8 @@ pub fn find_plan(dinner: Dinner, setback: Setback? = none) -> Plan? {
 // do. An oven that's already at the food's temperature is set again only so that it can be off
 // while it's empty.
 fn oven_settings(jobs: [Slot], dinner: Dinner, setback: Setback?) -> List<Slot> {
+  claim if setback is none { every setting in result { setting.late == 0 } }
+
   var settings = List<Slot>(), is_on = false, settled_until: Int = -minutes_in_day
   if setback is some(late) {
     made = late.settled().filter(slot => slot.job is none)
@@ -106,6 +122,7 @@ fn oven_settings(jobs: [Slot], dinner: Dinner, setback: Setback?) -> List<Slot> 
         effort: :hands_on,
         start: end - 1,
         end,
+        late: 0,
       })
     }
 

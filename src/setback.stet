@@ -92,6 +92,47 @@ pub fn Setback.oven(self) -> Slot? {
   if last.job is none { last } else { none }
 }
 
+// Every plan that's made by catching up has to pass this check too.
+pub fn Setback.is_kept_by(self, plan: Plan) -> Bool {
+  claim if result { keeps_settled(self, plan) and waits_for_him(self, plan) }
+
+  // Each line that has happened turns off what it did, and so does the start of his late job.
+  claim if result {
+    every was in @plan.slots {
+      every now in plan.slots {
+        if is_carried(self, plan, was, now) and (was == @job or is_above(was, @job)) {
+          heat.off_first(plan, now) == heat.off_first(@plan, was)
+            and (was == @job or heat.off_last(plan, now) == heat.off_last(@plan, was))
+        }
+      }
+    }
+  }
+
+  delay = @delay_of(plan.dinner)
+  settled = @plan.slots.filter(slot => @is_settled(slot))
+  settled.all(was => plan.slots.any(now => @becomes(was, now, delay)))
+    and plan.slots.all(now => {
+      (now.start + delay >= @end() and now.late == 0)
+        or settled.any(was => @becomes(was, now, delay))
+    })
+    and settled.all(was => plan.slots.all(now => {
+      not @becomes(was, now, delay) or @turns_off_alike(was, plan, now)
+    }))
+}
+
+fn Setback.becomes(self, was: Slot, now: Slot, delay: Int) -> Bool {
+  (now.course, now.job, now.is_move) == (was.course, was.job, was.is_move)
+    and (now.effort, now.place, now.degrees) == (was.effort, was.place, was.degrees)
+    and now.start + delay == was.start
+    and now.end + delay == was.end + @added_to(was)
+    and now.late == was.late + @added_to(was)
+}
+
+fn Setback.turns_off_alike(self, was: Slot, plan: Plan, now: Slot) -> Bool {
+  heat.off_first(plan, now) == heat.off_first(@plan, was)
+    and (was == @job or heat.off_last(plan, now) == heat.off_last(@plan, was))
+}
+
 pub data Reminder { dish: Text, by: Int }
 
 // Returns the latest time to come back to each dish that he has left on the heat, soonest first.
@@ -125,4 +166,71 @@ fn Setback.come_back_by(self, course: Course, steps: [Slot]) -> Int? {
 
 fn wait_after(course: Course, slot: Slot) -> Int {
   if slot.job is some(job) and not slot.is_move { course.may_wait(job) } else { 0 }
+}
+
+// The rest is what the claims mean. It's kept apart from the code above, which it checks.
+
+// All that's settled keeps its time by the clock, and only his late job is longer. Everything else
+// begins once he has finished, and isn't late.
+pub spec fn keeps_settled(setback: Setback, plan: Plan) -> Bool {
+  (every was in setback.plan.slots {
+    if must_stay(setback, was) {
+      any now in plan.slots { is_carried(setback, plan, was, now) }
+    }
+  })
+    and every now in plan.slots {
+      (now.start + put_back(setback, plan) >= setback.job.end + setback.minutes and now.late == 0)
+        or any was in setback.plan.slots {
+          must_stay(setback, was) and is_carried(setback, plan, was, now)
+        }
+    }
+}
+
+// No job for his hands begins while he's still at the late one.
+pub spec fn waits_for_him(setback: Setback, plan: Plan) -> Bool {
+  every slot in plan.slots {
+    slot.effort == :waiting
+      or not (setback.job.start
+        < slot.start + put_back(setback, plan)
+        < setback.job.end + setback.minutes)
+  }
+}
+
+spec fn put_back(setback: Setback, plan: Plan) -> Int {
+  (plan.dinner.mealtime - setback.plan.dinner.mealtime).floor_mod(24 * 60)
+}
+
+spec fn is_above(slot: Slot, job: Slot) -> Bool {
+  if slot.effort == :waiting { slot.start <= job.start } else { slot.start < job.start }
+}
+
+spec fn must_stay(setback: Setback, slot: Slot) -> Bool {
+  if slot == setback.job or is_above(slot, setback.job) { return true }
+  slot.effort == :waiting
+    and slot.start < setback.job.end + setback.minutes
+    and every step in setback.plan.slots {
+      if step.course == slot.course and step.start <= slot.start and step.job is some(job) {
+        is_above(step, setback.job)
+          or (step.effort == :waiting and not is_moved(setback.plan, step.course, job))
+      }
+    }
+}
+
+spec fn is_moved(plan: Plan, course: Size, job: Size) -> Bool {
+  plan.dinner.courses.get(course) is some(found) and found.dish.move_before(job) is not none
+}
+
+spec fn is_carried(setback: Setback, plan: Plan, was: Slot, now: Slot) -> Bool {
+  added = if was == setback.job { setback.minutes } else { 0 }
+  now.start == was.start - put_back(setback, plan)
+    and now.end - now.start == was.end - was.start + added
+    and now.late == was.late + added
+    and was == Slot {
+      ..now,
+      start: was.start,
+      end: was.end,
+      until: was.until,
+      late: was.late,
+      turned_off_oven: was.turned_off_oven,
+    }
 }

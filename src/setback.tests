@@ -1,4 +1,5 @@
 import ./dishes { Dish }
+import ./planner
 import ./samples { cake, dough, hands, late_at, named, plan_of, wait }
 import ./words
 
@@ -59,4 +60,30 @@ test "the food that he's putting on counts too, and the soonest comes first" {
 test "he needn't come back between one wait on the heat and the next" {
   jobs = [wait(10, :burner, may_wait: 1), wait(20, :burner, may_wait: 2), wait(3, :oven)]
   expect reminded([Dish { name: "Stew", jobs }], -35, 4) == ["Stew 6:03 pm"]
+}
+
+// He's 2 minutes late with the job at this time. This tries the check on the new plan, after a
+// change.
+fn is_kept(dish: Dish, at: Int, change: fn(edit List<Slot>)) -> Bool {
+  setback = late_at(plan_of([dish]), at, 2)
+  later = Dinner { ..setback.dinner(), mealtime: 18 * 60 + 5, available: 300 }
+  var slots = copy (planner.find_plan(later, setback) else panic("no plan")).slots
+  change(edit slots)
+  setback.is_kept_by(Plan.checked(later, slots) else panic("it breaks another rule"))
+}
+
+test "the check refuses a plan that moves what's settled, or makes up lateness" {
+  slaw = Dish { name: "Slaw", jobs: List.filled(3, hands(4, may_wait: 9)) }
+  expect is_kept(slaw, -8, (edit _) => {})
+  expect not is_kept(slaw, -8, (edit slots) => (slots[0].start, slots[0].end) = (-18, -14))
+  expect not is_kept(slaw, -8, (edit slots) => (slots[1].end, slots[1].late) = (-9, 0))
+  expect not is_kept(slaw, -8, (edit slots) => {
+    (slots[1].until, slots[2].start, slots[2].late) = (-5, -5, 1)
+  })
+}
+
+test "the check refuses a plan that changes what he turned off" {
+  pie = Dish { name: "Pie", jobs: [hands(1, :oven), hands(4, may_wait: 9)] }
+  expect is_kept(pie, -4, (edit _) => {})
+  expect not is_kept(pie, -4, (edit slots) => slots[0].turned_off_oven = false)
 }
