@@ -4,7 +4,7 @@ import ./dinner { Course, Dinner, Pace }
 import ./dishes { Job, Place, Way }
 
 // Here a time is in minutes from dinner.
-data Row { at: Int, word: Text, text: Text }
+data Row { at: Int, word: Text, text: Text, late: Int = 0 }
 
 data Step {
   dish: Text,
@@ -20,10 +20,21 @@ data Step {
   turns_off_oven: Bool,
 }
 
+// When each job that he ran late with begins, and by how much it's late. The last is the one that
+// he has just caught up from.
+pub type Latenesses = List<(Int, Int)>
+
 const free_until = "Your hands are free until "
 
-pub fn follow(printed: Str, dinner: Dinner) {
-  rows = read_rows(printed, dinner)
+pub fn follow(printed: Str, dinner: Dinner, latenesses: Latenesses = []) {
+  var rows = read_rows(printed, dinner)
+  for (at, minutes) in latenesses {
+    edit row = rows.first_where(row => row.word == "DO" and row.at == at) else panic("no late job")
+    row.late = minutes
+  }
+
+  // What came before this was decided for an earlier list.
+  caught_up_at = latenesses.last()?.0 else rows[0].at - 1
   expect rows.map(row => row.at).is_sorted() and rows[0].at >= -dinner.available
   expect rows.last() is some(last) and last.word == "EAT" and last.at == 0
 
@@ -33,7 +44,7 @@ pub fn follow(printed: Str, dinner: Dinner) {
   expect rows.size == steps.size + settings.size + pauses.size + 1
 
   for minute in rows[0].at..0 {
-    hands = settings.count(row => row.at == minute)
+    hands = settings.count(row => row.at <= minute <= row.at + row.late)
       + steps.count(step => step.job.effort is :hands_on and step.start <= minute < step.end)
     is_free =
       pauses.any(row => row.at <= minute < time_of(row.text.trim_prefix(free_until), dinner))
@@ -48,10 +59,12 @@ pub fn follow(printed: Str, dinner: Dinner) {
     }
   }
 
-  tend_oven(steps, settings, rows[0].at)
+  tend_oven(steps, settings, rows[0].at, caught_up_at)
 
   // The oven is only set for the next dish to go in, at the last chance that he has to heat it.
   for set in settings {
+    expect set.text.ends_with(if set.late == 0 { "°C)" } else { "°C) (1 min, {set.late} late)" })
+    if set.at <= caught_up_at { continue }
     baking = steps.filter(step => step.job.place is :oven and step.start > set.at)
     next = baking.min_by(step => step.start) else panic("the oven is set for nothing")
     expect set.text.contains(" {next.degrees}°F") and next.start - (set.at + 1) >= 15
@@ -63,19 +76,24 @@ pub fn follow(printed: Str, dinner: Dinner) {
 
 // Turns the oven on and off as he's told to. It has to be hot whenever there's food in it, and off
 // whenever it can be spared.
-fn tend_oven(steps: [Step], settings: [Row], from: Int) {
+fn tend_oven(steps: [Step], settings: [Row], from: Int, caught_up_at: Int) {
   var set: Row? = none, inside = Set<Text>()
   for minute in from..=0 {
     ending = steps.filter(step => step.end == minute and step.leaves_last == :oven)
     beginning = steps.filter(step => step.start == minute and step.leaves_first == :oven)
     for step in ending + beginning {
       expect inside.swap_remove(step.dish)
-      expect step.turns_off_oven == (inside.is_empty() and can_spare_oven(steps, minute))
+      if minute <= caught_up_at {
+        expect inside.is_empty() or not step.turns_off_oven
+      } else {
+        expect step.turns_off_oven == (inside.is_empty() and can_spare_oven(steps, minute))
+      }
+
       if step.turns_off_oven { set = none }
     }
 
     for row in settings.filter(row => row.at == minute) {
-      expect set?.text != row.text
+      expect set is not some(was) or was.text.cut(')').0 != row.text.cut(')').0
       set = row
     }
 
@@ -83,7 +101,7 @@ fn tend_oven(steps: [Step], settings: [Row], from: Int) {
       inside.add(step.dish)
     }
 
-    expect inside.is_empty() or (set is some(row) and row.at + 1 + 15 <= minute)
+    expect inside.is_empty() or (set is some(row) and row.at + 1 + row.late + 15 <= minute)
   }
 }
 
@@ -118,7 +136,7 @@ fn cook(course: Course, pace: Pace, all_rows: [Row]) -> List<Step> {
       + if is_preparation { (way.minutes * quarters(pace) + 3) / 4 } else { way.minutes }
 
     is_last = index == jobs.size - 1
-    (end, needed) = (row.at + minutes, if is_last { 0 } else { rows[index + 1].at })
+    (end, needed) = (row.at + minutes + row.late, if is_last { 0 } else { rows[index + 1].at })
     is_on_heat = job.effort is :waiting and job.place is :burner | :oven
     may_keep_warm = is_last and not is_on_heat and course.shortcuts.has(:keep_warm)
     expect 0 <= needed - end <= job.may_wait + if may_keep_warm { dish.keeps_warm } else { 0 }
@@ -140,7 +158,8 @@ fn cook(course: Course, pace: Pace, all_rows: [Row]) -> List<Step> {
     if leaves_last == :burner { notes.add(" Then turn off its burner.") }
     if leaves_last == :oven and turns_off_oven { notes.add(" Then turn off the oven.") }
     stop = if notes.is_empty() { "" } else { "." }
-    expect row.text == "{dish.name}: {way.title} ({minutes} min){warming}{stop}{notes}"
+    late = if row.late == 0 { "" } else { ", {row.late} late" }
+    expect row.text == "{dish.name}: {way.title} ({minutes} min{late}){warming}{stop}{notes}"
     expect row.word == if job.effort is :hands_on { "DO" } else { "wait" }
 
     moved = if is_last and job.effort is :hands_on { end } else { needed }

@@ -88,7 +88,9 @@ pub fn find_plan(dinner: Dinner, setback: Setback? = none) -> Plan? {
 // do. An oven that's already at the food's temperature is set again only so that it can be off
 // while it's empty.
 fn oven_settings(jobs: [Slot], dinner: Dinner, setback: Setback?) -> List<Slot> {
-  claim if setback is none { every setting in result { setting.late == 0 } }
+  claim if setback is none {
+    every setting in result { setting.late == 0 }
+  }
 
   var settings = List<Slot>(), is_on = false, settled_until: Int = -minutes_in_day
   if setback is some(late) {
