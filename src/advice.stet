@@ -5,10 +5,14 @@ import ./dinner { Course, Dinner, Pace, Shortcut }
 import ./dishes { Dish, minutes_in_day }
 import ./plan { Plan }
 import ./planner
+import ./setback { Setback, keeps_settled }
 import ./words
 
 // A later mealtime is suggested in steps of this many minutes.
 const delay_step = 5
+
+// When he's catching up it's suggested to the minute, and at most this much later than his list's.
+const most_delay = 120
 
 // Each risky shortcut doubles the searches, so only this many are tried both ways.
 const max_risky = 6
@@ -25,20 +29,28 @@ pub type Advice =
 
 pub type Offers = List<Offer> where it.size > 0
 
-pub fn advise(dinner: Dinner, declined: [Offer]) -> Advice {
+pub fn advise(dinner: Dinner, declined: [Offer], setback: Setback? = none) -> Advice {
   // A plan is for just what he asked for, so it takes no shortcut that he hasn't agreed to.
   claim if result is :ready(plan) { plan.dinner == dinner }
+  claim if result is :ready(plan) and setback is some(late) { keeps_settled(late, plan) }
 
   // A clash is in the dinner as he asked for it, and not in one with other shortcuts.
-  claim if result is :ask(clash, _) | :stuck(clash, _) { is_clash_of(dinner, clash) }
+  claim if result is :ask(clash, _) | :stuck(clash, _) { is_clash_of(dinner, setback, clash) }
 
-  if planner.find_plan(dinner) is some(plan) { return :ready(plan) }
+  if planner.find_plan(dinner, setback) is some(plan) { return :ready(plan) }
 
-  offers = open_offers(dinner, declined)
-  if offers_that_help(dinner, offers) is some(helpful) { return :ask(clash.find(dinner), helpful) }
+  offers = open_offers(dinner, declined, setback)
+  if offers_that_help(dinner, offers, setback) is some(helpful) {
+    return :ask(clash.find(dinner, setback), helpful)
+  }
 
   // The clash that matters is one that the shortcuts wouldn't solve.
-  lasting = clash.find(with_shortcuts(dinner, offers)).found_in(dinner) else clash.find(dinner)
+  lasting = clash.find(with_shortcuts(dinner, offers), setback).found_in(dinner)
+    else clash.find(dinner, setback)
+  if setback is some(late) {
+    return :stuck(lasting, delay_to_catch_up(dinner, offers, late))
+  }
+
   :stuck(lasting, delay_that_helps(dinner) else delay_with_shortcuts(dinner, offers))
 }
 
@@ -57,13 +69,18 @@ pub fn with_shortcuts(dinner: Dinner, offers: [Offer]) -> Dinner {
   quicker
 }
 
-fn fits(dinner: Dinner) -> Bool { planner.find_plan(dinner) is not none }
+fn fits(dinner: Dinner, setback: Setback? = none) -> Bool {
+  planner.find_plan(dinner, setback) is not none
+}
 
-// Returns the shortcuts that he has neither agreed to nor declined.
-fn open_offers(dinner: Dinner, declined: [Offer]) -> List<Offer> {
+// Returns the shortcuts that he has neither agreed to nor declined. A settled job can't change its
+// way.
+fn open_offers(dinner: Dinner, declined: [Offer], setback: Setback? = none) -> List<Offer> {
   var offers = List<Offer>()
   for index, course in dinner.courses {
+    settled = setback?.settled_of(course.dish.name) else []
     for shortcut in shortcuts_for(course.dish, dinner.kitchen.pace) {
+      if shortcut is :quicker(job) and settled.any(slot => slot.job == job) { continue }
       offer = Offer { course: index, shortcut }
       if not course.shortcuts.has(shortcut) and not declined.has(offer) { offers.push(offer) }
     }
@@ -99,16 +116,17 @@ fn choices_from(offers: [Offer]) -> List<List<Offer>> {
 }
 
 // Returns one shortcut if one is enough, and otherwise several, after trying to do without each.
-fn offers_that_help(dinner: Dinner, offers: [Offer]) -> Offers? {
+fn offers_that_help(dinner: Dinner, offers: [Offer], setback: Setback?) -> Offers? {
   for offer in offers {
-    if fits(with_shortcuts(dinner, [offer])) { return [offer] }
+    if fits(with_shortcuts(dinner, [offer]), setback) { return [offer] }
   }
 
-  enough = try choices_from(offers).first_where(choice => fits(with_shortcuts(dinner, choice)))
+  enough =
+    try choices_from(offers).first_where(choice => fits(with_shortcuts(dinner, choice), setback))
   var needed = copy enough
   for offer in reverse enough {
     others = needed.filter(other => other != offer)
-    if fits(with_shortcuts(dinner, others)) { needed = others }
+    if fits(with_shortcuts(dinner, others), setback) { needed = others }
   }
 
   needed
@@ -135,7 +153,37 @@ fn delay_that_helps(dinner: Dinner) -> Int? {
   enough * delay_step
 }
 
-fn delayed(dinner: Dinner, minutes: Int) -> Dinner {
+// Returns the least delay that needs none of the offers, or else the least that any of them allow.
+fn delay_to_catch_up(dinner: Dinner, offers: [Offer], setback: Setback) -> Int? {
+  var most = min(most_delay - setback.delay_of(dinner), minutes_in_day - 1 - dinner.available)
+  if least_delay(dinner, setback, 1, most) is some(delay) { return delay }
+  if offers.is_empty() { return none }
+
+  var best: Int? = none
+  for choice in choices_from(offers) {
+    delay = least_delay(with_shortcuts(dinner, choice), setback, 1, most) else continue
+    (best, most) = (delay, delay - 1)
+  }
+
+  best
+}
+
+// Settled food can't wait for ever, so a delay may fail where a shorter one wouldn't. This goes
+// through them in order, but rules out whole stretches at once.
+fn least_delay(dinner: Dinner, setback: Setback, least: Int, most: Int) -> Int? {
+  if least > most { return none }
+  soonest = delayed(dinner, least)
+  if least == most {
+    return if fits(soonest, setback) { least } else { none }
+  }
+
+  if planner.is_ruled_out(soonest, setback, most - least) { return none }
+
+  middle = (least + most) / 2
+  least_delay(dinner, setback, least, middle) else least_delay(dinner, setback, middle + 1, most)
+}
+
+pub fn delayed(dinner: Dinner, minutes: Int) -> Dinner {
   Dinner {
     ..dinner,
     mealtime: words.time_after(dinner.mealtime, minutes),

@@ -1,8 +1,8 @@
 import random
 import ./dinner { Kitchen }
-import ./dishes { Job, Minutes, Way }
+import ./dishes { Job, JobMinutes, Minutes, Way }
 import ./first_dishes
-import ./samples { dinner_of, hands, named, wait }
+import ./samples { dinner_of, hands, late_at, named, plan_of, wait }
 
 const trim_beans = Offer { course: 0, shortcut: :quicker(0) }
 
@@ -149,13 +149,13 @@ fn fussy_dish(edit rng: random.Rng) -> Dish {
   dish
 }
 
-fn fits_with_some_shortcuts(dinner: Dinner) -> Bool {
+fn fits_with_some_shortcuts(dinner: Dinner, setback: Setback? = none) -> Bool {
   var choices: List<Dinner> = [dinner]
-  for offer in open_offers(dinner, []) {
+  for offer in open_offers(dinner, [], setback) {
     choices += choices.map(choice => with_shortcuts(choice, [offer]))
   }
 
-  choices.any(fits)
+  choices.any(choice => fits(choice, setback))
 }
 
 test "he's stuck only if no choice of shortcuts fits, and for good only if none would fit later" (
@@ -183,5 +183,65 @@ test "any dishes at all get a plan or a clash" (
     :ready(plan) => expect plan.dinner == dinner
     :ask(clash, _) | :stuck(clash, _) =>
       expect not clash.limits.is_empty() and not clash.dinner.courses.is_empty()
+  }
+}
+
+fn advise_after(setback: Setback) -> Advice { advise(setback.dinner(), [], setback) }
+
+test "he's asked about a shortcut that would keep the mealtime, but not for a job that's settled" {
+  plan = plan_of(named(["Green salad", "Cheese omelet"]))
+  first = plan.slots.min_by(slot => slot.start) else panic("no job")
+  expect advise_after(late_at(plan, first.start, 3)) is :ask(_, offers)
+    and offers == [Offer { course: 1 - first.course, shortcut: :quicker(0) }]
+  expect advise_after(late_at(plan_of(named(["Green salad"])), -8, 3)) is :stuck(_, some(3))
+}
+
+test "a later mealtime that needs no shortcut comes before a sooner one that does" {
+  icing = Job { ..hands(10), quicker: Way { title: "Leave it plain", minutes: 8 } }
+  setback = late_at(plan_of([Dish { name: "Cake", jobs: [hands(1), icing] }]), -11, 5)
+  expect advise_after(setback) is :stuck(_, some(5))
+  expect advise(delayed(setback.dinner(), 3), [], setback) is :ask(_, _)
+}
+
+test "dinner is put back by at most two hours" {
+  // He's too late to make the sauce before the pot needs watching, so it's made after.
+  sauce: JobMinutes = each(119, 120)
+  menu = [
+    Dish { name: "Pot", jobs: [wait(1), wait(sauce + 1), hands(1, may_wait: 200)] },
+    Dish { name: "Sauce", jobs: [hands(1, may_wait: 200), hands(sauce), wait(1)] },
+  ]
+  setback = late_at(plan_of(menu), -sauce - 2, 1)
+  expect advise_after(setback) is :stuck(_, delay)
+    and delay == if sauce == 119 { some(120) } else { none }
+}
+
+test "a list that he catches up on still lasts less than a day" {
+  stew = Dish { name: "Stew", jobs: [hands(1), wait(each(1378, 1379))] }
+  plan = planner.find_plan(dinner_of([stew], available: 1439)) else panic("no plan")
+  expect advise_after(late_at(plan, plan.slots[0].start, 60)) is :stuck(_, delay)
+    and delay == if plan.slots[0].start == -1379 { some(60) } else { none }
+}
+
+test "he's offered the earliest mealtime that any choice of shortcuts gives him" (seed: u64) {
+  set_time_limit(120s)
+  var rng = random.new(seed)
+  for _ in 0..5 {
+    menu = ["Pie", "Stew"].map(name => {
+      var dish = Dish { ..fussy_dish(edit rng), name }
+      dish.jobs[2].may_wait += 4
+      dish
+    })
+
+    plan = planner.find_plan(dinner_of(menu, Kitchen { burners: 1 })) else continue
+    job = rng.choice(plan.slots.filter(slot => slot.effort is :hands_on)) else continue
+    setback = Setback { plan, job, minutes: 1 + rng.below(8) }
+    :stuck(_, offered) = advise_after(setback) else continue
+
+    dinner = setback.dinner()
+    delays = List.filled_by(121, delay => Int(delay))
+    expect not fits_with_some_shortcuts(dinner, setback)
+    expect offered
+      == (delays.first_where(delay => fits(delayed(dinner, delay), setback))
+        else delays.first_where(delay => fits_with_some_shortcuts(delayed(dinner, delay), setback)))
   }
 }

@@ -1,7 +1,8 @@
 import ./dinner { Kitchen }
 import ./dishes { Dish }
 import ./first_dishes
-import ./samples { dinner_of, hands, named, wait }
+import ./samples { dinner_of, hands, late_at, named, plan_of, wait }
+import ./storage
 
 test "an oven clash names both temperatures, and no dish that isn't part of it" {
   dinner = dinner_of(named(["Rice", "Baked salmon", "Green salad", "Roasted carrots"]))
@@ -42,6 +43,31 @@ test "a clash isn't called certain if the search gave up" {
   clash = find(dinner_of(menu, Kitchen { burners: 2, pans: 99 }, available: 43))
   expect not clash.is_certain and clash.limits == [:time, :burners]
   expect clash.describe().contains("Every order that I tried would need more than your 2 burners")
+}
+
+fn clash_after(setback: Setback) -> Text { find(setback.dinner(), setback).describe() }
+
+test "after a setback, a clash has the dish that he's late with" {
+  expect clash_after(late_at(plan_of(named(["Peas"])), -8, 3))
+    == "Peas doesn't fit. Every order of the jobs would need dinner to be later than 6:00 pm."
+  expect clash_after(late_at(plan_of(named(["Pork chops", "Peas"])), -8, 5))
+    == "Pork chops and Peas clash. Every order of the jobs would need food to wait longer than it may."
+  expect clash_after(late_at(plan_of(named(["Roast chicken thighs", "Mashed potatoes"])), -7, 5))
+    == "Roast chicken thighs and Mashed potatoes clash. "
+      + "Every order of the jobs would need your hands for two jobs at once."
+}
+
+const bread_and_chops: [u8] = embed "old_notebooks/bread_and_chops.json"
+
+test "an earlier version's list can be caught up on only until food has moved by itself" {
+  plan = storage.decode(bread_and_chops).last_plan else panic("no plan")
+  expect clash_after(late_at(plan, -18, 1)).contains("which this older list didn't allow")
+
+  setback = late_at(plan, -46, 1)
+  var dinner = Dinner { ..setback.dinner(), mealtime: 18 * 60 + 5, available: 51 }
+  dinner.courses[1].shortcuts = [:keep_warm]
+  expect planner.find_plan(dinner, setback) is some(new)
+    and new.slots.count(slot => slot.is_move) == 2
 }
 
 type Pick = Int where 0 <= it < 12

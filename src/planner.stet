@@ -145,11 +145,24 @@ pub fn search_within(dinner: Dinner, limits: [Limit], setback: Setback? = none) 
   search_for(tasks_for(dinner, limits, setback), dinner, limits, setback)
 }
 
-fn search_for(tasks: [Task], dinner: Dinner, limits: [Limit], setback: Setback?) -> Outcome {
+// Returns true if there's certainly no way to catch up, even with dinner up to `leeway` minutes
+// later.
+pub fn is_ruled_out(dinner: Dinner, setback: Setback, leeway: Int) -> Bool {
+  search_for(tasks_for(dinner, Limit.all, setback), dinner, Limit.all, setback, leeway)
+    is :impossible
+}
+
+fn search_for(
+  tasks: [Task],
+  dinner: Dinner,
+  limits: [Limit],
+  setback: Setback?,
+  leeway: Int = 0,
+) -> Outcome {
   longest = tasks.sum(task => task.minutes + task.wait.1)
   var network = if setback is some(late) {
-    leeway = if limits.has(:time) { 0 } else { late.minutes + longest }
-    tied_to_list(tasks, dinner, late, leeway) else return :impossible
+    spare = if limits.has(:time) { leeway } else { late.minutes + longest }
+    tied_to_list(tasks, dinner, late, spare) else return :impossible
   } else {
     Network(tasks.size + 1, if limits.has(:time) { dinner.available } else { longest })
   }

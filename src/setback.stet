@@ -66,6 +66,15 @@ pub fn Setback.settled_of(self, name: Str) -> List<Slot> {
   })
 }
 
+// Returns true if this dish has gone on or off the heat with no move, as it may on a list that an
+// earlier version saved.
+pub fn Setback.has_missed_move(self, name: Str) -> Bool {
+  steps = @settled_of(name)
+  steps.any(
+    step => @needs_move(step) and not steps.any(move => move.is_move and move.job == step.job)
+  )
+}
+
 // Returns this settled slot as it is in a plan for that dinner. It's held only until its end.
 pub fn Setback.carried_over(self, slot: Slot, dinner: Dinner) -> Slot {
   end = slot.end + @added_to(slot) - @delay_of(dinner)
