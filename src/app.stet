@@ -1,7 +1,7 @@
 // The state of the form, and what the cook can do to it. There are no ports here, so the caller
 // says what time it is.
 import unicode
-import ./advice { Offer, Offers }
+import ./advice { Advice, Offer, Offers }
 import ./clash { Clash }
 import ./cook_along
 import ./dinner { Course, Dinner, Shortcut, TimeOfDay }
@@ -10,6 +10,8 @@ import ./drafts { Draft, JobDraft }
 import ./fields { Cursor }
 import ./notebook { Notebook }
 import ./plan { Plan }
+import ./setback { Setback, keeps_settled }
+import ./timed_list { Line }
 import ./words
 
 pub type Page =
@@ -20,6 +22,7 @@ pub type Page =
   | shortcut(Clash, Offers)
   | stuck(Clash, Int?)
   | list(Plan)
+  | late(Setback)
   | review(Plan)
   | dish(Draft)
   | job(Draft, JobDraft)
@@ -27,7 +30,15 @@ pub type Page =
   | remove_dish
 
 // One go at planning a dinner: when it began, and what he has said about shortcuts since.
-pub data Attempt { began: TimeOfDay = 0, agreed: List<Offer> = [], declined: List<Offer> = [] }
+pub data Attempt {
+  began: TimeOfDay = 0,
+  agreed: List<Offer> = [],
+  declined: List<Offer> = [],
+  // If he's catching up, the dinner is this setback's and not the form's. He has agreed to put it
+  // back by `delay` minutes.
+  setback: Setback? = none,
+  delay: Int = 0,
+}
 
 pub data App {
   notebook: Notebook,
@@ -167,6 +178,39 @@ pub fn App.move_dinner_to(edit self, mealtime: TimeOfDay, now: TimeOfDay) {
   @try_to_plan(now)
 }
 
+pub fn App.ask_how_late(edit self, plan: Plan, line: Line, now: TimeOfDay) {
+  if line.kind is not :hands_on {
+    @notice = "Choose a DO line first: the job that you're late with."
+    return
+  }
+
+  job = plan.slots.first_where(slot => slot.effort is :hands_on and slot.start == line.at)
+    else panic("a DO line is for a job")
+  @go_to(:late(Setback.suggested(plan, job, now)))
+}
+
+pub fn App.begin_catching_up(edit self, setback: Setback) {
+  @attempt = Attempt { setback }
+  @try_to_catch_up(setback)
+}
+
+pub fn App.put_dinner_back(edit self, minutes: Int, now: TimeOfDay) {
+  @attempt.delay += minutes
+  @try_to_plan(now)
+}
+
+// Shows the last list, new or not, with the highlight on the job that he's late with.
+pub fn App.return_to_list(edit self, setback: Setback) {
+  plan = @notebook.last_plan else panic("he was late with the last list")
+  @go_to(:list(plan))
+  @cursor.row = timed_list.row_at(plan, setback.job.start - setback.delay_of(plan.dinner))
+}
+
+// Goes back to where the questions about a clash began.
+pub fn App.leave_questions(edit self) {
+  if @attempt.setback is some(setback) { @return_to_list(setback) } else { @go_to(:kitchen) }
+}
+
 // A new plan follows his answers, and a list that comes onto the screen is the last plan's.
 pub spec fn plans_as_told(before: App, after: App, now: TimeOfDay) -> Bool {
   last_plan = after.notebook.last_plan
@@ -175,19 +219,46 @@ pub spec fn plans_as_told(before: App, after: App, now: TimeOfDay) -> Bool {
     and if after.page is :list(shown) and after.page != before.page { last_plan == shown }
 }
 
-// Answers are forgotten when planning begins, and the ticks don't change until it's over.
+// Answers are forgotten when planning begins, and the ticks and any setback don't change until it's
+// over. It has a setback only if it began with the question about that job.
 pub spec fn keeps_answers_fresh(before: App, after: App) -> Bool {
-  if is_asking(before.page) { return after.ticked == before.ticked }
+  if is_asking(before.page) {
+    return after.ticked == before.ticked and after.attempt.setback == before.attempt.setback
+  }
+
   has_begun = is_asking(after.page) or after.notebook.last_plan != before.notebook.last_plan
-  not has_begun or after.attempt.agreed.is_empty()
+  if not has_begun { return true }
+  after.attempt.agreed.is_empty()
+    and after.attempt.delay == 0
+    and if before.page is :late(asked) {
+      after.attempt.setback is some(setback)
+        and setback.plan == asked.plan
+        and setback.job == asked.job
+    } else {
+      after.attempt.setback is none
+    }
 }
 
-// Planning has just begun, for a mealtime that's earlier in the day than his start.
+// Catching up changes nothing in the notebook but its last list, and that only as the new one is
+// shown.
+pub spec fn catches_up_harmlessly(before: App, after: App) -> Bool {
+  is_catching_up =
+    before.page is :late(_) or (is_asking(before.page) and before.attempt.setback is not none)
+  not is_catching_up
+    or after.notebook == before.notebook
+    or (after.page is :list(shown)
+      and after.notebook == Notebook { ..before.notebook, last_plan: shown })
+}
+
+// Planning from the form has just begun, for a mealtime that's earlier in the day than his start.
 pub spec fn begins_for_next_day(before: App, after: App, now: TimeOfDay) -> Bool {
   has_planned = is_asking(after.page)
     or after.notebook.last_plan != before.notebook.last_plan
     or (after.page is :list(_) and before.page is not :menu | :list(_))
-  has_planned and not is_asking(before.page) and after.notebook.mealtime < (after.start else now)
+  has_planned
+    and not is_asking(before.page)
+    and before.page is not :late(_)
+    and after.notebook.mealtime < (after.start else now)
 }
 
 spec fn is_asking(page: Page) -> Bool { page is :shortcut(_, _) | :stuck(_, _) }
@@ -195,6 +266,7 @@ spec fn is_asking(page: Page) -> Bool { page is :shortcut(_, _) | :stuck(_, _) }
 // The plan is for the dishes that are ticked, in his kitchen and at his mealtime, and its shortcuts
 // are just those that he has agreed to.
 spec fn follows_answers(plan: Plan, app: App, now: TimeOfDay) -> Bool {
+  if app.attempt.setback is some(setback) { return follows_list(plan, setback, app.attempt) }
   dinner = plan.dinner
   dinner.courses.map(course => course.dish)
       == app.notebook.dishes.filter(dish => app.ticked.has(dish.name))
@@ -208,6 +280,23 @@ spec fn follows_answers(plan: Plan, app: App, now: TimeOfDay) -> Bool {
     }
 }
 
+// The plan keeps what's settled, and has the old list's dishes and kitchen. Its mealtime and its
+// shortcuts differ only as he has agreed.
+spec fn follows_list(plan: Plan, setback: Setback, attempt: Attempt) -> Bool {
+  (dinner, was) = (plan.dinner, setback.plan.dinner)
+  keeps_settled(setback, plan)
+    and dinner.kitchen == was.kitchen
+    and dinner.mealtime == (was.mealtime + attempt.delay).floor_mod(24 * 60)
+    and dinner.courses.size == was.courses.size
+    and every c, course in dinner.courses {
+      course.dish == was.courses[c].dish and every shortcut: Shortcut {
+        course.shortcuts.has(shortcut)
+          == (was.courses[c].shortcuts.has(shortcut)
+            or attempt.agreed.has(Offer { course: c, shortcut }))
+      }
+    }
+}
+
 fn App.try_to_plan(edit self, now: TimeOfDay) {
   claim if @page is :list(plan) {
     @notebook.last_plan == plan and follows_answers(plan, self, now)
@@ -215,6 +304,7 @@ fn App.try_to_plan(edit self, now: TimeOfDay) {
     @notebook.last_plan == old @notebook.last_plan
   }
 
+  if @attempt.setback is some(setback) { return @try_to_catch_up(setback) }
   if @available(now) > @available(@attempt.began) {
     @notice = "The mealtime has gone by, so please choose another."
     return @go_to(:kitchen)
@@ -227,7 +317,23 @@ fn App.try_to_plan(edit self, now: TimeOfDay) {
     available: @available(now),
   }
 
-  match advice.advise(advice.with_shortcuts(asked, @attempt.agreed), @attempt.declined) {
+  @take_advice(advice.advise(advice.with_shortcuts(asked, @attempt.agreed), @attempt.declined))
+}
+
+fn App.try_to_catch_up(edit self, setback: Setback) {
+  claim if @page is :list(plan) {
+    @notebook.last_plan == plan and follows_list(plan, setback, @attempt)
+  } else {
+    @notebook.last_plan == old @notebook.last_plan
+  }
+
+  asked = advice.with_shortcuts(advice.delayed(setback.dinner(), @attempt.delay), @attempt.agreed)
+  @take_advice(advice.advise(asked, @attempt.declined, setback))
+  if @page is :list(_) { @return_to_list(setback) }
+}
+
+fn App.take_advice(edit self, take given: Advice) {
+  match given {
     :ready(plan) => {
       @notebook.last_plan = plan
       @go_to(:list(plan))

@@ -5,11 +5,14 @@ import ./advice { Offer, Offers }
 import ./app { App, plans_as_told }
 import ./clash { Clash }
 import ./dinner { TimeOfDay }
+import ./setback { Setback }
+import ./timed_list
 import ./widgets
 import ./words
 
 const question_keys: List<(Str, Str)> = [("Y", "yes"), ("N", "no"), ("Esc", "back"), ("Q", "quit")]
 const stuck_keys: List<(Str, Str)> = [("D", "change the dishes"), ("Esc", "back"), ("Q", "quit")]
+const no_plan_keys: List<(Str, Str)> = [("Esc", "back to the list"), ("Q", "quit")]
 
 pub fn ask(edit app: App, clash: Clash, offers: Offers, now: TimeOfDay) {
   claim plans_as_told(old app, app, now)
@@ -26,14 +29,15 @@ pub fn ask(edit app: App, clash: Clash, offers: Offers, now: TimeOfDay) {
     ui.text("No cooking time is shortened.")
   })
 
-  if widgets.is_letter_pressed('y') { app.agree_to(offers[0], now) }
-  if widgets.is_letter_pressed('n') { app.decline(offers[0], now) }
-  if ui.is_pressed(:escape) { app.go_to(:kitchen) }
+  if widgets.is_letter_pressed('y') { return app.agree_to(offers[0], now) }
+  if widgets.is_letter_pressed('n') { return app.decline(offers[0], now) }
+  if ui.is_pressed(:escape) { app.leave_questions() }
   if widgets.is_letter_pressed('q') { ui.quit() }
 }
 
 fn question(app: App, offer: Offer) -> Text {
-  dish = app.menu()[offer.course]
+  setback = app.attempt.setback
+  dish = setback?.plan.dinner.courses[offer.course].dish else app.menu()[offer.course]
   match offer.shortcut {
     :quicker(job) => {
       quicker = dish.jobs[job].quicker else panic("only a job's own shortcut is offered")
@@ -42,6 +46,9 @@ fn question(app: App, offer: Offer) -> Text {
         + "instead of\n"
         + "    {dish.jobs[job].usual.title}"
     }
+    // It may be finished already.
+    :keep_warm if setback is not none => "{dish.name}: would you keep it warm under foil or a lid, "
+      + "for up to {words.minutes(dish.keeps_warm)} more?"
     :keep_warm => "{dish.name}: would you finish this up to {words.minutes(dish.keeps_warm)} "
       + "sooner, and keep it warm under foil or a lid?"
   }
@@ -67,6 +74,40 @@ pub fn explain(edit app: App, clash: Clash, delay: Int?, now: TimeOfDay) {
   if later is some(time) and widgets.is_letter_pressed('y') { app.move_dinner_to(time, now) }
   if widgets.is_letter_pressed('d') { app.go_to(:menu) }
   if ui.is_pressed(:escape) or widgets.is_letter_pressed('n') { app.go_to(:kitchen) }
+  if widgets.is_letter_pressed('q') { ui.quit() }
+}
+
+// He can't catch up by the mealtime, though he may by a later one.
+pub fn explain_setback(edit app: App, setback: Setback, clash: Clash, delay: Int?, now: TimeOfDay) {
+  claim plans_as_told(old app, app, now)
+
+  if delay is some(minutes) {
+    mealtime = clash.dinner.mealtime
+    later = words.clock(words.time_after(mealtime, minutes))
+    title = "I couldn't find a way to catch up by {words.clock(mealtime)}."
+    text_page(title, later, question_keys, () => {
+      ui.text("It could be ready at {later}. Would you like to eat then?", style: Style {
+        bold: true,
+      })
+
+      ui.text(clash.describe())
+    })
+
+    if widgets.is_letter_pressed('y') { return app.put_dinner_back(minutes, now) }
+  } else {
+    text_page("I couldn't find a plan for the rest of this dinner.", "", no_plan_keys, () => {
+      // These come first, so that they're in view in a small window.
+      for reminder in setback.reminders() {
+        by = timed_list.clock(setback.plan, reminder.by)
+        ui.text("Come back to {reminder.dish} by {by}.", style: Style { bold: true })
+      }
+
+      ui.text(clash.describe())
+      ui.text("Your list is as it was.")
+    })
+  }
+
+  if ui.is_pressed(:escape) or widgets.is_letter_pressed('n') { app.return_to_list(setback) }
   if widgets.is_letter_pressed('q') { ui.quit() }
 }
 

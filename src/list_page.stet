@@ -10,6 +10,7 @@ import ./widgets
 
 const keys: List<(Str, Str)> = [
   ("↑↓", "keep your place"),
+  ("L", "running late"),
   ("R", "record what took longer"),
   ("Esc", "dishes"),
   ("Q", "quit"),
@@ -32,6 +33,7 @@ pub fn show(edit app: App, plan: Plan, now: TimeOfDay) {
     ui.text(cook_along.describe(plan, lines, now), style: Style { color: :green })
   })
 
+  if widgets.is_letter_pressed('l') { app.ask_how_late(plan, lines[app.cursor.row], now) }
   if widgets.is_letter_pressed('r') { app.go_to(:review(plan)) }
   if ui.is_pressed(:escape) { app.go_to(:menu) }
   if widgets.is_letter_pressed('q') { ui.quit() }

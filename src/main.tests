@@ -4,7 +4,7 @@ import extra/tui
 import server/scenarios {
   CommandResult, HostProcess, becomes_true, read_file, run_command, start_command, write_file,
 }
-import ./cook { left, right }
+import ./cook { down, left, right }
 import ./first_dishes
 
 // Ticks the first dish, and plans it from 3 pm for 7 pm.
@@ -55,6 +55,19 @@ test "with no key pressed, the time changes and the terminal's bell rings once" 
     expect screen(form).contains("It's 6:17 pm.") and form.terminal_output().count(bell) == 1
     scenarios.wait(2m)
     expect screen(form).contains("It's 6:19 pm.") and form.terminal_output().count(bell) == 1
+  })
+}
+
+test "a list made by catching up is printed, and is there the next time" with scenarios {
+  scenarios.run(main, autostart: false, () => {
+    form = open_form()
+    press(form, "{down.repeat(10)} \r\r1\r\r\r\rl3\ryl2\ry", "Dinner at 6:05 pm")
+    form.type_text("q")
+    expect form.wait_for_exit(2s) == 0 and form.stdout().contains("water (1 min, 5 late)")
+    expect run_command("--folder home --print").stdout.contains("water (1 min, 5 late)")
+    again = open_form()
+    press(again, "l", "Dinner at 6:05 pm")
+    press(again, "l1\ry", "6\u{a0}late")
   })
 }
 

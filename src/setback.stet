@@ -1,15 +1,26 @@
 // He's running late: what that leaves settled on his list. Times here are in minutes from that
 // list's dinner, and may be after it.
-import ./dinner { Course, Dinner }
+import ./dinner { Course, Dinner, TimeOfDay }
 import ./heat
 import ./plan { Plan, Slot }
 import ./words
 
 pub const most_late = 60
+const usual_late = 5
 pub type Lateness = Int where 1 <= it <= most_late
 
 // He'll finish `job`, which is one of the plan's hands-on slots, this many minutes late.
 pub data Setback { plan: Plan, job: Slot, minutes: Lateness }
+
+// Returns the setback to suggest: how overdue the job is by the clock, or else the usual.
+pub fn Setback.suggested(plan: Plan, job: Slot, now: TimeOfDay) -> Setback {
+  overdue = words.time_after(now, -(plan.dinner.mealtime + job.end))
+  Setback {
+    plan,
+    job,
+    minutes: if usual_late < overdue <= most_late { overdue } else { usual_late },
+  }
+}
 
 // Returns when his hands are free again.
 pub fn Setback.end(self) -> Int { @job.end + @minutes }

@@ -30,7 +30,7 @@ pub fn heading(plan: Plan) -> Text {
   "Dinner at {clock(plan, 0)}: {words.listed(names)}"
 }
 
-pub fn clock(plan: Plan, at: Offset) -> Text {
+pub fn clock(plan: Plan, at: Int) -> Text {
   words.clock(words.time_after(plan.dinner.mealtime, at))
 }
 
@@ -80,6 +80,12 @@ pub fn lines(plan: Plan) -> List<Line> {
   // A wait comes before a job at the same time, since it follows from the job that has just ended.
   found.sort_by(line => (line.at, line.kind is not :waiting))
   found
+}
+
+// Returns the position of the line for the hands-on job that begins at this time.
+pub fn row_at(plan: Plan, start: Int) -> Size {
+  lines(plan).find_where(line => line.kind is :hands_on and line.at == start)
+    else panic("every job has a line")
 }
 
 spec fn is_line_for(plan: Plan, slot: Slot, line: Line) -> Bool {

@@ -1,12 +1,15 @@
 // Shows the page that the form is on.
 import extra/term_ui as ui
 import extra/tui { Style }
-import ./app { App, begins_for_next_day, is_kept, keeps_answers_fresh, plans_as_told }
+import ./app {
+  App, begins_for_next_day, catches_up_harmlessly, is_kept, keeps_answers_fresh, plans_as_told,
+}
 import ./clash_pages
 import ./dinner { TimeOfDay }
 import ./dish_page
 import ./job_page
 import ./kitchen_page
+import ./late_page
 import ./list_page
 import ./menu_page
 import ./notebook { keeps_names_distinct }
@@ -42,6 +45,16 @@ pub fn show(edit app: App, now: TimeOfDay) {
   // A yes never carries over to another dinner.
   claim keeps_answers_fresh(old app, app)
 
+  // When he's catching up, dinner is put back only by a Y, and by the time that he was offered.
+  claim app.attempt.delay == old app.attempt.delay
+    or app.attempt.delay == 0
+    or (old app.page is :stuck(_, some(offered))
+      and was_pressed('y')
+      and app.attempt.delay == old app.attempt.delay + offered)
+
+  // Being late changes no dish, no recorded time and nothing on the form.
+  claim catches_up_harmlessly(old app, app)
+
   // A mealtime that has gone by is never taken for the next day's unless he's asked, and says yes.
   claim if begins_for_next_day(old app, app, now) {
     old app.page is :next_day(_) and was_pressed('y')
@@ -63,6 +76,7 @@ fn show_page(edit app: App, now: TimeOfDay) {
   // Repeating these here, and on the pages that they're about, keeps their proofs short.
   claim plans_as_told(old app, app, now)
   claim keeps_answers_fresh(old app, app)
+  claim catches_up_harmlessly(old app, app)
   claim keeps_names_distinct(old app.notebook.dishes, app.notebook.dishes)
   claim if begins_for_next_day(old app, app, now) {
     old app.page is :next_day(_) and was_pressed('y')
@@ -73,8 +87,13 @@ fn show_page(edit app: App, now: TimeOfDay) {
     :kitchen => kitchen_page.show(edit app, now)
     :next_day(asked_at) => kitchen_page.ask_about_day(edit app, asked_at, now)
     :shortcut(clash, offers) => clash_pages.ask(edit app, clash, offers, now)
-    :stuck(clash, delay) => clash_pages.explain(edit app, clash, delay, now)
+    :stuck(clash, delay) => if app.attempt.setback is some(setback) {
+      clash_pages.explain_setback(edit app, setback, clash, delay, now)
+    } else {
+      clash_pages.explain(edit app, clash, delay, now)
+    }
     :list(plan) => list_page.show(edit app, plan, now)
+    :late(asked) => late_page.show(edit app, asked, now)
     :review(plan) => review_page.show(edit app, plan)
     :dish(draft) => dish_page.show(edit app, draft)
     :job(draft, edited) => job_page.show(edit app, draft, edited)

@@ -1,0 +1,173 @@
+// Running late, from the keys to the new list.
+import ./cook { Cook, down, escape, left, right, up, with_list }
+import ./samples { dough, patient_cake }
+import ./timed_list
+
+// Moves the highlight to the first line that has this text, and presses L.
+fn Cook.late_with(edit self, text: Str) {
+  :list(plan) = @app.page else panic("he isn't on the list")
+  row = timed_list.lines(plan).find_where(line => line.text.contains(text)) else panic("no {text}")
+  @press(up.repeat(@app.cursor.row) + down.repeat(row) + "l")
+}
+
+fn Cook.is_on(self, text: Str) -> Bool {
+  @app.page is :list(plan) and timed_list.lines(plan)[@app.cursor.row].text.contains(text)
+}
+
+test "the answer starts at 5, or at how overdue the job is if that's 6 to 60" {
+  (hour, minute, expected) = each(
+    (5, 30, "< 5 minutes > You'd finish at 5:48 pm."),
+    (5, 45, "< 5 minutes > You'd finish at 5:48 pm."),
+    (5, 49, "< 6 minutes > You'd finish at 5:49 pm."),
+    (5, 51, "< 8 minutes > You'd finish at 5:51 pm."),
+    (6, 43, "< 60 minutes > You'd finish at 6:43 pm."),
+    (6, 44, "< 5 minutes > You'd finish at 5:48 pm."),
+  )
+  var cook = with_list(["Baked salmon", "Peas"])
+  cook.wait_until(hour, minute)
+  cook.late_with("Lay the salmon")
+  expect cook.sees(expected)
+}
+
+test "he can be late only with a DO line, by 1 to 60 minutes" {
+  var cook = with_list(["Peas"])
+  cook.late_with(each("come to a boil", "hands are free", "Dinner is ready"))
+  expect cook.sees("Choose a DO line") and cook.sees("Dinner at 6:00 pm")
+  cook.late_with("Put the frozen peas")
+  cook.press(each("0\r", "61\r"))
+  expect cook.sees("Type a number from 1 to 60")
+  cook.press("\x7f\x7f{left.repeat(9)}{right}")
+  expect cook.sees("< 2 minutes > You'd finish at 5:55 pm.")
+}
+
+test "Esc at any point, or N to the later mealtime, returns to the list as it was" {
+  var cook = with_list(["Pork chops", "Peas"])
+  before = cook.app.notebook
+  cook.late_with("Put the frozen peas")
+  cook.press(each(escape, "61{escape}", "\r{escape}", "\rn", "\ry{escape}", "\ryn{escape}"))
+  expect cook.sees("Dinner at 6:00 pm") and cook.is_on("Put the frozen peas")
+  expect cook.app.notebook == before
+
+  // His answers are forgotten.
+  cook.press("l\r")
+  expect cook.sees("It could be ready at 6:05 pm.")
+}
+
+test "lateness adds up, and changes nothing but the list" {
+  var cook = with_list(["Peas"])
+  cook.late_with("Put the frozen peas")
+  cook.press("3\r")
+  expect cook.sees("It could be ready at 6:03 pm.")
+  cook.press("y")
+  expect cook.sees("(1 min, 3 late) 5:56 pm wait Peas") and cook.sees("6:02 pm DO Peas: Drain")
+  cook.press("l2\ry")
+  expect cook.sees("(1 min, 5 late)") and cook.sees("Dinner at 6:05 pm")
+
+  cook.press("r")
+  expect cook.sees("(5 minutes late) planned 1 < as planned >")
+  expect cook.app.notebook.dishes == Cook().app.notebook.dishes
+  cook.press("{escape}\r")
+  expect cook.sees("When is dinner? < 6:00 pm >")
+  cook.press("\r\r\r\r\r")
+  expect cook.sees("Dinner at 6:00 pm: Peas 5:52 pm DO") and not cook.sees("late)")
+}
+
+const roast = ["Roast chicken thighs", "Mashed potatoes", "Green beans"]
+
+test "if dinner can stay at its time, he's asked nothing more" {
+  var cook = with_list(roast)
+  cook.late_with("Set the oven")
+  cook.press("3\r")
+  expect cook.sees("Dinner at 6:00 pm") and cook.screen.count("Set the oven") == 1
+  expect cook.sees("4:58 pm DO Set the oven to 400°F (200°C) (1 min, 3 late)")
+  expect cook.sees("5:17 pm DO Roast chicken thighs: Put the chicken in")
+}
+
+test "the chicken that's roasting keeps its time, while the potatoes are put back" {
+  var cook = with_list(roast)
+  cook.late_with("Peel and cut up")
+  expect cook.sees("5:21 pm Mashed potatoes: Peel")
+  cook.press("\r")
+  expect cook.sees("It could be ready at 6:03 pm.")
+  cook.press("y")
+  expect cook.is_on("Peel and cut up") and cook.sees("(8 min, 5 late)")
+  expect cook.sees("5:15 pm wait Roast chicken thighs: The chicken roasts")
+  expect [50, 51, 52, 53, 54, 55].any(
+    minute => cook.sees("5:{minute} pm DO Roast chicken thighs: Check")
+  )
+  expect cook.sees("5:34 pm DO Mashed potatoes: Put the potatoes on")
+  expect cook.sees("5:58 pm DO Mashed potatoes: Drain")
+}
+
+test "a later mealtime's shortcut is asked about once he accepts it" {
+  var cook = with_list(["Pork chops", "Peas"])
+  cook.late_with("Put the frozen peas")
+  cook.press("\r")
+  expect cook.sees("It could be ready at 6:05 pm.")
+  cook.press("y")
+  expect cook.sees("Pork chops: would you keep it warm")
+  if each(true, false) {
+    cook.press("y")
+    expect cook.sees(
+      "5:52 pm wait Pork chops: The chops rest on a plate (3 min), then cover it and keep it warm"
+    )
+    expect cook.sees("6:04 pm DO Peas: Drain")
+  } else {
+    cook.press("n")
+    expect cook.sees("couldn't find a plan") and cook.sees("Pork chops and Peas clash.")
+    expect cook.app.notebook.last_plan?.dinner.mealtime == 18 * 60
+  }
+}
+
+test "if there's no plan, he's told what clashes and when to come back to the heat" {
+  var cook = with_list(roast[..2])
+  before = cook.app.notebook
+  cook.late_with("and take it out")
+  expect cook.sees("5:53 pm Roast chicken thighs: Check")
+  cook.press("\ry")
+  expect cook.sees("Roast chicken thighs and Mashed potatoes clash.")
+  expect cook.sees("Come back to Mashed potatoes by 5:59 pm.")
+    and cook.screen.count("Come back") == 1
+  cook.press(escape)
+  expect cook.app.notebook == before
+  cook.press("l3\r")
+  expect cook.sees("It could be ready at 6:03 pm.")
+}
+
+test "dough goes on to rest while he's late with the salad" {
+  var cook = with_list(["Dough", "Green salad"], [dough])
+  cook.late_with("Wash and cut up")
+  expect cook.sees("5:52 pm Green salad")
+  cook.press("\ry")
+  expect cook.sees("Dinner at 6:05 pm") and cook.sees("5:55 pm wait Dough: Wait (5 min)")
+  expect cook.sees("6:04 pm DO Green salad: Dress")
+}
+
+test "the cake's line still turns off the oven that he's late setting again" {
+  var cook = with_list(["Cake", "Baked salmon"], [patient_cake])
+  while not cook.is_on("Lay the salmon") { cook.press(down) }
+  cook.press("{up}{up}l")
+  expect cook.sees("5:27 pm Set the oven")
+  cook.press("\ry")
+  expect cook.sees("Dinner at 6:05 pm")
+  expect cook.sees("2:59 pm DO Cake: Work (1 min). Then turn off the oven.")
+  expect cook.sees("5:48 pm DO Baked salmon: Put the salmon in")
+}
+
+test "he catches up with the list's dishes and kitchen, whatever is on the form by now" {
+  var cook = with_list(["Pork chops", "Peas"])
+  cook.press("{escape}\r4\r\r0{escape}")
+  cook.select("Pork chops")
+  cook.press("xyl")
+  cook.wait_until(6, 1)
+  cook.late_with("Put the frozen peas")
+  cook.press("5\ry")
+  expect cook.sees("Pork chops: would you keep it warm")
+  cook.press("y")
+  expect cook.sees("Dinner at 6:05 pm: Pork chops and Peas")
+
+  // The bell goes by the new list.
+  cook.bells.clear()
+  cook.wait_until(6, 9)
+  expect cook.bells == ["6:04 pm", "6:05 pm"]
+}
