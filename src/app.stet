@@ -239,6 +239,17 @@ pub spec fn keeps_answers_fresh(before: App, after: App) -> Bool {
     }
 }
 
+// The page that asks how late he is has a hands-on job of the list that it was opened from.
+pub spec fn asks_about_his_list(before: Page, after: Page) -> Bool {
+  :late(asked) = after else return true
+  match before {
+    :list(plan) =>
+      asked.plan == plan and plan.slots.has(asked.job) and asked.job.effort == :hands_on
+    :late(earlier) => asked.plan == earlier.plan and asked.job == earlier.job
+    else => false
+  }
+}
+
 // Catching up changes nothing in the notebook but its last list, and that only as the new one is
 // shown.
 pub spec fn catches_up_harmlessly(before: App, after: App) -> Bool {
@@ -303,6 +314,8 @@ fn App.try_to_plan(edit self, now: TimeOfDay) {
   } else {
     @notebook.last_plan == old @notebook.last_plan
   }
+
+  claim @page is not :late(_)
 
   if @attempt.setback is some(setback) { return @try_to_catch_up(setback) }
   if @available(now) > @available(@attempt.began) {

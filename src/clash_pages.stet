@@ -2,12 +2,12 @@
 import extra/term_ui as ui
 import extra/tui { Style }
 import ./advice { Offer, Offers }
-import ./app { App, plans_as_told }
+import ./app { App, catches_up_harmlessly, plans_as_told }
 import ./clash { Clash }
 import ./dinner { TimeOfDay }
 import ./setback { Setback }
 import ./timed_list
-import ./widgets
+import ./widgets { was_pressed }
 import ./words
 
 const question_keys: List<(Str, Str)> = [("Y", "yes"), ("N", "no"), ("Esc", "back"), ("Q", "quit")]
@@ -16,6 +16,10 @@ const no_plan_keys: List<(Str, Str)> = [("Esc", "back to the list"), ("Q", "quit
 
 pub fn ask(edit app: App, clash: Clash, offers: Offers, now: TimeOfDay) {
   claim plans_as_told(old app, app, now)
+  claim if old app.page is :shortcut(_, _) { catches_up_harmlessly(old app, app) }
+  claim every offer in app.attempt.agreed {
+    (old app.attempt.agreed).has(offer) or (offer == offers[0] and was_pressed('y'))
+  }
 
   asked = question(app, offers[0])
   text_page("It doesn't quite fit, but a shortcut would help.", asked, question_keys, () => {
@@ -80,6 +84,7 @@ pub fn explain(edit app: App, clash: Clash, delay: Int?, now: TimeOfDay) {
 // He can't catch up by the mealtime, though he may by a later one.
 pub fn explain_setback(edit app: App, setback: Setback, clash: Clash, delay: Int?, now: TimeOfDay) {
   claim plans_as_told(old app, app, now)
+  claim if old app.attempt.setback == setback { catches_up_harmlessly(old app, app) }
 
   if delay is some(minutes) {
     mealtime = clash.dinner.mealtime

@@ -1,6 +1,6 @@
 // Asks how late he'll finish a job on his list.
 import extra/term_ui as ui
-import ./app { App, keeps_answers_fresh, plans_as_told }
+import ./app { App, asks_about_his_list, catches_up_harmlessly, keeps_answers_fresh, plans_as_told }
 import ./dinner { TimeOfDay }
 import ./fields
 import ./setback { Setback, most_late }
@@ -17,7 +17,11 @@ const keys: List<(Str, Str)> = [
 
 pub fn show(edit app: App, asked: Setback, now: TimeOfDay) {
   claim plans_as_told(old app, app, now)
-  claim if old app.page == :late(asked) { keeps_answers_fresh(old app, app) }
+  claim if old app.page == :late(asked) {
+    keeps_answers_fresh(old app, app)
+      and catches_up_harmlessly(old app, app)
+      and asks_about_his_list(old app.page, app.page)
+  }
 
   plan = asked.plan
   widgets.page("How many minutes late will you finish this job?", keys, () => {

@@ -2,7 +2,8 @@
 import extra/term_ui as ui
 import extra/tui { Style }
 import ./app {
-  App, begins_for_next_day, catches_up_harmlessly, is_kept, keeps_answers_fresh, plans_as_told,
+  App, asks_about_his_list, begins_for_next_day, catches_up_harmlessly, is_kept,
+  keeps_answers_fresh, plans_as_told,
 }
 import ./clash_pages
 import ./dinner { TimeOfDay }
@@ -45,6 +46,9 @@ pub fn show(edit app: App, now: TimeOfDay) {
   // A yes never carries over to another dinner.
   claim keeps_answers_fresh(old app, app)
 
+  // The job that he's asked about is one for his hands, on the list that he was looking at.
+  claim asks_about_his_list(old app.page, app.page)
+
   // When he's catching up, dinner is put back only by a Y, and by the time that he was offered.
   claim app.attempt.delay == old app.attempt.delay
     or app.attempt.delay == 0
@@ -77,6 +81,12 @@ fn show_page(edit app: App, now: TimeOfDay) {
   claim plans_as_told(old app, app, now)
   claim keeps_answers_fresh(old app, app)
   claim catches_up_harmlessly(old app, app)
+  claim asks_about_his_list(old app.page, app.page)
+  claim every offer in app.attempt.agreed {
+    (old app.attempt.agreed).has(offer)
+      or (old app.page is :shortcut(_, offers) and offer == offers[0] and was_pressed('y'))
+  }
+
   claim keeps_names_distinct(old app.notebook.dishes, app.notebook.dishes)
   claim if begins_for_next_day(old app, app, now) {
     old app.page is :next_day(_) and was_pressed('y')
