@@ -108,7 +108,7 @@ pub fn explain_setback(edit app: App, setback: Setback, clash: Clash, delay: Int
       }
 
       ui.text(clash.describe())
-      ui.text("Your list is as it was.")
+      ui.text("I found no shortcut left, or later mealtime, that would do. Your list is as it was.")
     })
   }
 

@@ -15,6 +15,8 @@ const keys: List<(Str, Str)> = [
   ("Q", "quit"),
 ]
 
+const hint = "Type the minutes, or use the arrows."
+
 pub fn show(edit app: App, asked: Setback, now: TimeOfDay) {
   claim plans_as_told(old app, app, now)
   claim if old app.page == :late(asked) {
@@ -28,10 +30,13 @@ pub fn show(edit app: App, asked: Setback, now: TimeOfDay) {
     line = timed_list.lines(plan)[timed_list.row_at(plan, asked.job.start)]
     ui.text("{timed_list.clock(plan, line.at)}  {line.text}")
 
-    hint = "You'd finish at {timed_list.clock(plan, asked.end())}."
-    _ = fields.list(app.cursor, 1, hint, index => {
-      fields.row(app.cursor, index, "Late by", words.minutes(asked.minutes))
-    })
+    answer = "{words.minutes(asked.minutes)}, finishing at {timed_list.clock(plan, asked.end())}"
+    _ = fields.list(
+      app.cursor,
+      1,
+      hint,
+      index => ui.label(fields.marked(app.cursor, index, answer)),
+    )
   })
 
   answered = Setback { ..asked, minutes: app.cursor.number(asked.minutes, 1, most_late) }

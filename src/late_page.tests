@@ -1,6 +1,9 @@
 // Running late, from the keys to the new list.
+import random
 import ./cook { Cook, down, escape, left, right, up, with_list }
+import ./notebook { Notebook }
 import ./samples { dough, patient_cake }
+import ./storage
 import ./timed_list
 
 // Moves the highlight to the first line that has this text, and presses L.
@@ -16,12 +19,12 @@ fn Cook.is_on(self, text: Str) -> Bool {
 
 test "the answer starts at 5, or at how overdue the job is if that's 6 to 60" {
   (hour, minute, expected) = each(
-    (5, 30, "< 5 minutes > You'd finish at 5:48 pm."),
-    (5, 45, "< 5 minutes > You'd finish at 5:48 pm."),
-    (5, 49, "< 6 minutes > You'd finish at 5:49 pm."),
-    (5, 51, "< 8 minutes > You'd finish at 5:51 pm."),
-    (6, 43, "< 60 minutes > You'd finish at 6:43 pm."),
-    (6, 44, "< 5 minutes > You'd finish at 5:48 pm."),
+    (5, 30, "< 5 minutes, finishing at 5:48 pm >"),
+    (5, 45, "< 5 minutes, finishing at 5:48 pm >"),
+    (5, 49, "< 6 minutes, finishing at 5:49 pm >"),
+    (5, 51, "< 8 minutes, finishing at 5:51 pm >"),
+    (6, 43, "< 60 minutes, finishing at 6:43 pm >"),
+    (6, 44, "< 5 minutes, finishing at 5:48 pm >"),
   )
   var cook = with_list(["Baked salmon", "Peas"])
   cook.wait_until(hour, minute)
@@ -37,7 +40,7 @@ test "he can be late only with a DO line, by 1 to 60 minutes" {
   cook.press(each("0\r", "61\r"))
   expect cook.sees("Type a number from 1 to 60")
   cook.press("\x7f\x7f{left.repeat(9)}{right}")
-  expect cook.sees("< 2 minutes > You'd finish at 5:55 pm.")
+  expect cook.sees("< 2 minutes, finishing at 5:55 pm >")
 }
 
 test "Esc at any point, or N to the later mealtime, returns to the list as it was" {
@@ -170,4 +173,36 @@ test "he catches up with the list's dishes and kitchen, whatever is on the form 
   cook.bells.clear()
   cook.wait_until(6, 9)
   expect cook.bells == ["6:04 pm", "6:05 pm"]
+}
+
+test "a quicker way that keeps the mealtime is taken after a yes, and stays on the list" {
+  var cook = with_list(["Cheese omelet", "Green salad"])
+  :list(plan) = cook.app.page else panic("no list")
+  expect timed_list.lines(plan)[0].text.starts_with("Green salad: Wash")
+  cook.press("l2\r")
+  expect cook.sees("Use ready-grated cheese, and beat the eggs instead of Grate the cheese")
+  if each(true, false) {
+    cook.press("y")
+    expect cook.sees("Dinner at 6:00 pm") and cook.sees("Use ready-grated cheese")
+    cook.press("l1\r")
+    expect cook.sees("(7 min, 3 late)") and cook.sees("Use ready-grated cheese")
+  } else {
+    cook.press("ny")
+    expect cook.sees("Dinner at 6:02 pm") and cook.sees("Grate the cheese")
+  }
+}
+
+test "no keys upset the form while he cooks, and they change only his list" (seed: u64) {
+  set_time_limit(120s)
+  keys: List<Text> = [down, down, up, "l", "l", "\r", "\r", "y", "y", "n", "1", "7", right, escape]
+  var cook = with_list(roast), rng = random.new(seed)
+  before = cook.app.notebook
+  cook.session.resize((rng.below(100), rng.below(40)))
+  cook.now = 17 * 60
+  for _ in 0..60 {
+    cook.now += rng.below(3)
+    cook.press(if cook.app.page is :menu { "l" } else { keys[rng.below(keys.size)][..] })
+    expect Notebook { ..cook.app.notebook, last_plan: before.last_plan } == before
+    expect storage.decode(storage.encode(cook.app.notebook)) == cook.app.notebook
+  }
 }

@@ -5,16 +5,19 @@ import ./app { App, asks_about_his_list, plans_as_told }
 import ./cook_along
 import ./dinner { TimeOfDay }
 import ./plan { Plan }
-import ./timed_list
+import ./timed_list { Line }
 import ./widgets
 
 const keys: List<(Str, Str)> = [
   ("↑↓", "keep your place"),
-  ("L", "running late"),
   ("R", "record what took longer"),
+  ("L", "running late"),
   ("Esc", "dishes"),
   ("Q", "quit"),
 ]
+
+// With fewer rows than this for the list and the clock, the clock's sentences aren't wrapped.
+const roomy_rows = 12
 
 pub fn show(edit app: App, plan: Plan, now: TimeOfDay) {
   claim plans_as_told(old app, app, now)
@@ -22,22 +25,34 @@ pub fn show(edit app: App, plan: Plan, now: TimeOfDay) {
 
   app.watch_clock(plan, now)
   lines = timed_list.lines(plan)
-  widgets.page(timed_list.heading(plan), keys, () => {
-    app.cursor.row = ui.list("lines", lines.size, app.cursor.row, index => {
-      line = lines[index]
-      ui.row(gap: 2, padding: (1, 0), () => {
-        style = Style { bold: line.kind is :hands_on | :dinner }
-        ui.label(timed_list.clock(plan, line.at), align: :right, width: :fixed(8))
-        ui.label(line.kind.label, style: style, width: :fixed(4))
-        ui.text(line.text, style: style, width: :fill)
-      })
+  widgets.page(timed_list.heading(plan), keys, () => ui.with_size((_, rows) => {
+    is_roomy = rows >= roomy_rows
+    ui.column(height: :fill, gap: if is_roomy { 1 } else { 0 }, () => {
+      app.cursor.row =
+        ui.list("lines", lines.size, app.cursor.row, index => show_line(plan, lines[index]))
+      show_clock(cook_along.describe(plan, lines, now), is_roomy)
     })
-
-    ui.text(cook_along.describe(plan, lines, now), style: Style { color: :green })
-  })
+  }))
 
   if widgets.is_letter_pressed('l') { app.ask_how_late(plan, lines[app.cursor.row], now) }
   if widgets.is_letter_pressed('r') { app.go_to(:review(plan)) }
   if ui.is_pressed(:escape) { app.go_to(:menu) }
   if widgets.is_letter_pressed('q') { ui.quit() }
+}
+
+fn show_line(plan: Plan, line: Line) {
+  ui.row(gap: 2, padding: (1, 0), () => {
+    style = Style { bold: line.kind is :hands_on | :dinner }
+    ui.label(timed_list.clock(plan, line.at), align: :right, width: :fixed(8))
+    ui.label(line.kind.label, style: style, width: :fixed(4))
+    ui.text(line.text, style: style, width: :fill)
+  })
+}
+
+fn show_clock(text: Str, is_roomy: Bool) {
+  style = Style { color: :green }
+  if is_roomy { return ui.text(text, style: style) }
+  ui.column(() => {
+    for sentence in text.lines() { ui.label(sentence, style: style) }
+  })
 }

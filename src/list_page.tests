@@ -1,4 +1,4 @@
-import ./cook { Cook, down, escape, with_list }
+import ./cook { Cook, down, escape, up, with_list }
 
 test "the form leads to the list, which scrolls to its end" {
   var cook = Cook()
@@ -56,4 +56,15 @@ test "the bell doesn't ring for the times that went by while the computer slept"
   cook.now = 17 * 60 + 44
   cook.look()
   expect cook.sees("It's 5:44 pm.") and cook.bells == []
+}
+
+test "a small window still has room for the whole of the line that he's on" {
+  var cook = with_list(["Roast chicken thighs", "Mashed potatoes"])
+  cook.session.resize((50, 14))
+  cook.wait_until(5, 53)
+  cook.press("\x1b[F{up}{up}{up}")
+  expect cook.sees(
+    "Check it's 165°F (74°C) inside, and take it out (2 min). Then turn off the oven."
+  )
+  expect cook.sees("It's 5:53 pm. Now: Roast") and cook.sees("Next, in 2 minutes: Mashed potatoes")
 }
