@@ -5,6 +5,8 @@ import fcntl, json, os, pty, select, struct, subprocess, sys, tempfile, termios,
 PROGRAM = os.environ["PROGRAM"]
 DISHES = int(sys.argv[1]) if len(sys.argv) > 1 else 40
 DOWN = "\x1b[B"
+UP = "\x1b[A"
+END = "\x1b[F"
 REDRAW = "\x0c"  # Otherwise only the cells that have changed are sent.
 
 
@@ -25,8 +27,11 @@ def dish(number, last_wait):
     return {"name": f"Dish {number}", "jobs": jobs, "degrees": 350 + number % 3 * 25, "keeps_warm": 10}
 
 
-def plan_everything(last_wait, start, expected):
-    """Returns what --print gives once the screen has shown the expected text."""
+def plan_everything(last_wait, start, expected, afterward=()):
+    """Returns what --print gives once the screen has shown the expected text.
+
+    `afterward` has more keys to press, each with the text that they should lead to.
+    """
     with tempfile.TemporaryDirectory() as folder:
         with open(f"{folder}/notebook.json", "w") as file:
             dishes = [dish(number, last_wait) for number in range(DISHES)]
@@ -38,10 +43,12 @@ def plan_everything(last_wait, start, expected):
         form = subprocess.Popen(command, stdin=child_end, stdout=child_end, start_new_session=True)
         try:
             wait_for(terminal, "What's for dinner?")
-            began = time.monotonic()
-            os.write(terminal, (f" {DOWN}" * DISHES + f"\r\r{start}\r\r\r\r{REDRAW}").encode())
-            wait_for(terminal, expected)
-            print(f"{expected}: {time.monotonic() - began:.1f} s")
+            planning = f" {DOWN}" * DISHES + f"\r\r{start}\r\r\r\r"
+            for keys, text in [(planning, expected), *afterward]:
+                began = time.monotonic()
+                os.write(terminal, (keys + REDRAW).encode())
+                wait_for(terminal, text)
+                print(f"{text}: {time.monotonic() - began:.1f} s")
             os.write(terminal, b"\x03")
             wait_for(terminal, "\x1b[?1049l")
             assert form.wait(30) == 130
@@ -61,3 +68,12 @@ def wait_for(terminal, text):
 assert plan_everything(1000, "0001", "Dinner at 6:00 pm").count(": Job (") == DISHES * 5
 assert plan_everything(1000, "5", "couldn't find a plan") == ""
 assert plan_everything(10, "0001", "couldn't find a plan") == ""
+
+# He's a little late with the first job, and then as late as he can be with the last.
+running_late = [
+    ("l2\r", "2\u00a0late"),
+    (f"{END}{UP}l60\r", "a way to catch up by 6:00 pm"),
+    ("y", "Dinner at 7:00 pm"),
+]
+caught_up = " ".join(plan_everything(1000, "0001", "Dinner at 6:00 pm", running_late).split())
+assert caught_up.count(": Job (") == DISHES * 5 and caught_up.count(" late)") == 2
