@@ -32,7 +32,15 @@ pub type Offers = List<Offer> where it.size > 0
 pub fn advise(dinner: Dinner, declined: [Offer], setback: Setback? = none) -> Advice {
   // A plan is for just what he asked for, so it takes no shortcut that he hasn't agreed to.
   claim if result is :ready(plan) { plan.dinner == dinner }
-  claim if result is :ready(plan) and setback is some(late) { keeps_settled(late, plan) }
+
+  // After a setback it keeps what's settled, and otherwise nothing in it is late.
+  claim if result is :ready(plan) {
+    if setback is some(late) {
+      keeps_settled(late, plan)
+    } else {
+      every slot in plan.slots { slot.late == 0 }
+    }
+  }
 
   // A clash is in the dinner as he asked for it, and not in one with other shortcuts.
   claim if result is :ask(clash, _) | :stuck(clash, _) { is_clash_of(dinner, setback, clash) }

@@ -275,12 +275,14 @@ pub spec fn begins_for_next_day(before: App, after: App, now: TimeOfDay) -> Bool
 spec fn is_asking(page: Page) -> Bool { page is :shortcut(_, _) | :stuck(_, _) }
 
 // The plan is for the dishes that are ticked, in his kitchen and at his mealtime, and its shortcuts
-// are just those that he has agreed to.
+// are just those that he has agreed to. Nothing in it is late. If he's catching up, it follows his
+// old list instead.
 spec fn follows_answers(plan: Plan, app: App, now: TimeOfDay) -> Bool {
   if app.attempt.setback is some(setback) { return follows_list(plan, setback, app.attempt) }
   dinner = plan.dinner
   dinner.courses.map(course => course.dish)
       == app.notebook.dishes.filter(dish => app.ticked.has(dish.name))
+    and (every slot in plan.slots { slot.late == 0 })
     and dinner.kitchen == app.notebook.kitchen
     and dinner.mealtime == app.notebook.mealtime
     and (dinner.mealtime - dinner.available).floor_mod(24 * 60) == (app.start else now)
