@@ -69,8 +69,8 @@
   been renamed since, or its title or minutes have been changed.
 - He's asked only about shortcuts that would lead to a plan, one at a time. His answers last until
   he goes back to the form. A dish that ends by waiting on the heat is never kept warm.
-- A quicker way for a job that isn't its dish's first can cause a clash. The first six such shortcuts
-  in a dinner are tried in every combination, and any others only alone or all together.
+- A quicker way for a job that isn't its dish's first can cause a clash. The first six such
+  shortcuts in a dinner are tried in every combination, and any others only alone or all together.
 - A quicker way is offered only if it takes less time than the usual one, at his pace and with his
   recorded times.
 - A clash names dishes and limits that can't fit together as he has asked for them, with none to
@@ -120,5 +120,5 @@
   "(8 min, 5 late)". If he presses L again, lateness above that line stays, on it adds up, and below
   it is forgotten. A mealtime that he accepted stays, as do shortcuts.
 - Being late changes no dish, no recorded time, and not the mealtime on the form. The page for
-  recording shows the lateness beside the job, unless that's a move or setting the oven, which aren't
-  on that page.
+  recording shows the lateness beside the job, unless that's a move or setting the oven, which
+  aren't on that page.

@@ -22,6 +22,14 @@ If things won't fit, the form names the clash, and asks about any shortcuts or l
 would help. Afterward, press R to record which jobs took longer, and the next list allows for that.
 It starts with twelve dishes. N adds one, E edits one and X removes one. Each page shows its keys.
 
+While you cook, the list's page shows the time, what your hands should be doing and what's next. The
+terminal's bell rings as each DO line, or dinner, falls due.
+
+If you're running late, press L on that DO line and say by how many minutes. What has happened keeps
+its time, and the rest is planned afresh, with shortcuts or a later mealtime if you agree to them.
+If there's no way, you're told what clashes, and when to come back to anything that's on the heat.
+Esc leaves the list as it was.
+
 ## Running it
 
     stet build -o tmp/dinner
@@ -34,33 +42,45 @@ Your dishes, kitchen and last list are saved as they change, in `dinner/notebook
 ## Limits
 - There's no date, so a plan lasts less than a day, and a start that you type may have gone by. Nor
   is a change of the clocks allowed for: a dish that cooks through the night when they go forward
-  gets an hour less, if you go by the clock.
+  gets an hour less, if you go by the clock. The bell goes by the time of day too, so it rings for
+  yesterday's list if you open that.
 - No other temperature comes between a dish's two bakes, even if the oven is off meanwhile. So a pie
   that cools for two hours between them clashes with a cake that could have been baked then.
 - No time is allowed for washing a pan, or for an oven that takes more than 15 minutes to heat.
 - The search gives up after 500 dead ends, and the clash then says "that I tried". That's rare, but
-  it misses a few plans for six or more of the first dishes.
+  it misses a few plans for six or more of the first dishes, and may miss the earliest mealtime when
+  you're late. With 40 dishes, looking for shortcuts after an hour's lateness can take over a
+  minute.
 
 ## What's proved
 **Times.** A cooking job is given its written time plus any that you've recorded, at every pace and
 with any shortcuts. That's a job that's on a burner, in the oven, or only waiting. Any other job is
-given its time at your pace, rounded up, plus any that you've recorded.
+given its time at your pace, rounded up, plus any that you've recorded. Only a hands-on job can also
+have lateness added, and a list that's planned from the form has none.
 
 **Shortcuts.** A shortcut is agreed to only when you press Y on the page that asks about it, and a
-yes never carries over to another dinner. A new plan has just those shortcuts, and the dishes,
-kitchen, start and mealtime that are on the form. That the question's words describe the right
-shortcut is only tested.
+yes never carries over to another dinner. A plan made from the form has just those shortcuts, and
+the dishes, kitchen, start and mealtime that are on the form. That the question's words describe the
+right shortcut is only tested.
 
 **The day.** Planning for a mealtime that's earlier in the day than your start begins only when you
-press Y on the page that asks whether dinner is the next day. Accepting a later mealtime that the form
-offers doesn't count as beginning. It's only tested that you aren't asked then, or at any other
-time, and that the question gives the right times.
+press Y on the page that asks whether dinner is the next day. Accepting a later mealtime that the
+form offers doesn't count as beginning, and nor does catching up. It's only tested that you aren't
+asked then, or at any other time, and that the question gives the right times.
+
+**Catching up.** You're asked about a hands-on job of the list that you were looking at. The new
+list has that list's dishes and kitchen, and its shortcuts plus just those that you said Y to.
+Dinner is put back only by a Y on the page that offers it, by the minutes that were offered. Nothing
+in your notebook changes but the last list, and that only as the new one is shown. It's only tested
+that the job is the one under the highlight, that its lateness is the one that you gave, and that
+Esc keeps the old list.
 
 **The list.** Every job of the plan has a line at its start, in order of time. The line says whether
-it needs your hands, and gives the dish, the way that you agreed to do it and its minutes. Each time
-that the plan sets the oven, a line gives that temperature in Fahrenheit. No other line gives you a
-job. The rest is only tested: that no line is repeated, Celsius, the notes about free hands and
-keeping warm, and turning the lines into clock times on the screen or on paper.
+it needs your hands, and gives the dish, the way that you agreed to do it, its minutes and any
+lateness. Each time that the plan sets the oven, a line gives that temperature in Fahrenheit. No
+other line gives you a job. The rest is only tested: that no line is repeated, Celsius, lateness in
+setting the oven, the notes about free hands and keeping warm, and turning the lines into clock
+times on the screen or on paper.
 
 **Turning off.** A burner is chosen to be turned off only when its dish has left it, and the oven
 only when all the food that has been in it has left. Any food that goes in later has the oven set
@@ -86,9 +106,9 @@ or was missing. When saves happen, and what a crash or a bad disk leaves, is onl
 Each plan goes through a check when it's made or loaded. It's proved that in a plan which passes:
 - you never have two hands-on jobs at once, or need more burners or pans than you have;
 - every job of every dish is there once, in order, between your start and dinner, with exactly the
-  time described above;
-- a job that's added to move food takes your hands for one minute, just before the job that it's
-  for;
+  time described above and any lateness that it shows;
+- a job that's added to move food takes your hands for one minute and any lateness, just before the
+  job that it's for;
 - no food waits longer than it may, for its next job or for dinner. It waits extra only at the end,
   if you've agreed to keep it warm, and never while it's left cooking on the heat;
 - food counts as using its pan, burner or oven for all of that wait, unless its last job was
@@ -100,6 +120,13 @@ A new plan has one more check. It's proved that in one which passes, food goes o
 comes off it before dinner, only in a hands-on job of its dish. A list that an earlier version saved
 needn't pass, and keeps the jobs and times that it had.
 
+A plan made by catching up has all of those checks, from its first line to dinner, and another. It's
+proved that in one which passes:
+- all that's settled keeps its time by the clock and its lateness, but for your late job, which ends
+  later by just the minutes that are added to it;
+- everything else begins once you've finished that job, and isn't late;
+- the jobs above yours turn off just what they did, and so does the start of yours.
+
 A clash is checked too. It's proved that its dishes are from your dinner, with your shortcuts,
 kitchen and time, and that the search found no way to fit them within the limits that it names.
 
@@ -109,6 +136,11 @@ kitchen and time, and that the search found no way to fit them within the limits
 - That the printed list keeps all of the rules. A test cooks from its text a minute at a time: for
   every menu of up to three first dishes that has a plan, for made-up dishes with recorded times and
   shortcuts, and after answering the form's questions from the screen.
+- That you can catch up whenever there's a way, which is compared with trying every start on small
+  dinners. The same cook follows lists that were caught up on several times over.
+- That the mealtime that you're offered when you're late is the earliest, and needs no new shortcut
+  if it can, which is compared with trying every minute. The times to come back to the heat.
+- The clock, what it says is due, and the bell.
 - That your work is saved as it changes and when you quit. A kill, a power cut or a disk fault
   during a save leaves the old notebook or the new one.
 - That the oven isn't set sooner than it need be, or set again to the same temperature while it's
@@ -126,6 +158,8 @@ kitchen and time, and that the search found no way to fit them within the limits
 | plan | The rules that every plan keeps, and their check |
 | network, search, planner | Finding the times |
 | clash, advice | What to say if they can't be found |
+| setback | What's settled when you run late, and its check |
 | timed_list, heat, words, review | The list, when to turn things off, and recording how it went |
+| cook_along | What's due by the clock |
 | notebook, storage, drafts, app | The state of the form, and its file |
 | view, widgets, fields, and the pages | The screen and its keys |
