@@ -1,24 +1,15 @@
 # Notes
 
 ## Open questions about the spec
-- Should a list that was saved before moves were planned be planned again? Here it loads with the
-  jobs and times that it had, since he may be cooking from it and there may be no other plan. So
-  that one list can break rule 8, until he makes a new one. It says to turn things off only where
-  its own jobs and settings allow.
-- Should the oven stay on if his last free minute to set it again comes just after it's emptied?
-  Here any free minute will do, so he may turn it off and set it again a minute later.
-- Can he catch up on a list that was saved before moves were planned? Here the jobs that are planned
-  afresh get their moves. But if food has already gone on or off the heat without one, no list can
-  keep both rule 10 and rule 11, so there's no plan, and he's told why.
-- Has he done what his late job's own line says to turn off? Here "Turn off the oven first." has
-  happened, since he has begun the job. "Then turn off the oven." hasn't, so it's decided afresh.
-- Is the dish of his late job one that he has "left on the heat"? Here it is if it stays there when
-  that job ends, as peas do once they're put on, so he's told when to come back to it too.
+- Should he be able to record that a cooking job went quicker? He asked to go below a job's own
+  time, but rule 3 says that a cooking time is never shortened. Here rule 3 wins, so only
+  preparation can be given less. Cooking is any job that's on a burner, in the oven or only waiting,
+  so it includes hands-on ones such as putting the potatoes on.
 
 ## Rules that must always hold
 1. I'm never given two hands-on jobs at once.
 2. Dishes share the oven only at the same temperature.
-3. A cooking time is never shortened, whatever my pace and whichever shortcuts I take.
+3. A cooking time is never shortened, whatever my pace, my shortcuts and the times that I record.
 4. I never need more burners or pans than I have.
 5. Every job of every dish is on the list, in order, and done by dinner. No food waits longer than
    it may.
@@ -32,6 +23,8 @@
     hands before I've finished the late one.
 11. A list made by catching up keeps every rule that a fresh list keeps, from its first line to
     dinner.
+12. Recording a time changes only that way of doing that job.
+13. No job is ever given less than a minute.
 
 ## Other rules
 - A shortcut is a quicker way to do a preparation job, or finishing a dish early and keeping it
@@ -50,6 +43,9 @@
   allowed wait runs up to the move. From a burner to the oven, or back, is one move.
 - A move takes a minute at any pace, can't be recorded, and isn't added to the saved dish. Food that
   waits on the heat until dinner comes off at dinner.
+- A list that was saved before moves were planned loads with the jobs and times that it had, so that
+  one list can break rule 8 until he makes a new one. It says to turn things off only where its own
+  jobs and settings allow.
 - A pan, a burner or the oven's temperature is kept for food until its next job begins. After its
   last job they're kept until dinner, unless that job is hands-on. Pans are all alike.
 - Food leaves the heat at the end of its last job there, if that's hands-on, and otherwise as its
@@ -57,14 +53,13 @@
   end, or "Turn off its burner first." if at the beginning.
 - The line says "Then turn off the oven." or "Turn off the oven first." only if that leaves the oven
   empty until dinner, or for more than 60 minutes. It's set again before more food goes in, even to
-  the same temperature. If he has no free minute for that, it stays on. A line that has happened
-  keeps what it said, however long the oven turns out to be empty.
+  the same temperature. Any free minute will do for that, even the one just after it's turned off,
+  and if he has none, it stays on. A line that has happened keeps what it said, however long the
+  oven turns out to be empty.
 - Turning off takes no time, moves no job and never loses him a plan.
 - Each job says how long the food may be left after it. If it's still on the heat, that's extra
   cooking.
-- The pace is rounded up to a whole minute for each job, and recorded time is added after it.
-- A recorded time replaces the one before. It can be lowered again, in the editor too, but not
-  below the job's own time. It stays with a way that he rewrites.
+- The pace is rounded up to a whole minute for each job, and recorded time counts after it.
 - Only the last list can be seen again or recorded against. A job can't be recorded if its dish has
   been renamed since, or its title or minutes have been changed.
 - He's asked only about shortcuts that would lead to a plan, one at a time. His answers last until
@@ -88,6 +83,18 @@
 - Two dishes can't have the same name, whatever its case.
 - A damaged notebook is reported and left alone. Only one copy of the form can have a notebook open.
 
+### Recorded times
+- He can record from 1 minute for preparation, or from the job's own time for cooking, up to a day
+  more than its own time. Any other time, typed or by an arrow, is refused with a reason.
+- What's kept is the difference from the job's own time at that list's pace. It replaces the one
+  before, and stays with a way that he rewrites. Recording leaves the last list as it is.
+- If the difference would leave less than a minute, the job gets one, and the page for recording
+  shows 1. The whole difference is kept until he records a time there, even if that's 1.
+- The editor shows a quicker time as "3 minutes less". There ← and → go through 0, to a day either
+  way, but ← stops at 0 for cooking. A number that he types is extra time.
+- If he changes a job into cooking, a quicker time is kept, but doesn't count unless he changes it
+  back. The editor says so.
+
 ### The clock
 - The list's page shows the time. From the first line until dinner it also says what his hands
   should be doing, or that they're free, and what's next for them, or dinner, in how many minutes.
@@ -100,7 +107,9 @@
   On another line, L tells him to choose a DO line.
 - These are then settled:
   - the lines above it, which keep their times and what they said to turn off;
-  - his job, which keeps its start, and has his hands and its pan, burner or oven until its new end;
+  - his job, which keeps its start, and has his hands and its pan, burner or oven until its new end.
+    On its line "Turn off the oven first." has happened, but "Then turn off the oven." is decided
+    afresh;
   - a wait that was due to begin before that end, unless an earlier job of its dish is his late one
     or isn't settled.
 - The rest is planned afresh from that end, whatever the clock says, with the dishes, kitchen and
@@ -113,7 +122,11 @@
   he's asked about its shortcuts once he accepts it, and a no may lead to a later offer still.
 - If there's no plan, he's told what clashes, which always includes the dish of his late job. He's
   also told the latest time to come back to each dish that's on the heat, soonest first. That's when
-  it next needs his hands, after every wait that it's allowed.
+  it next needs his hands, after every wait that it's allowed. The dish of his late job is one of
+  them if it stays on the heat when that job ends.
+- On a list that was saved before moves were planned, the jobs that are planned afresh get their
+  moves. If food has already gone on or off the heat without one, there's no plan, and he's told
+  why.
 - Nothing changes until there's a new list. Esc, or N to a later mealtime, returns to the list as it
   was, and his answers are forgotten.
 - The new list is the last list, with the highlight on his late job, whose line shows
