@@ -49,6 +49,14 @@ pub fn Course.way(self, job: Size) -> Way {
   }
 }
 
+// Returns the job's own time at this pace, before any that he has recorded.
+pub fn Course.own_minutes(self, job: Size, pace: Pace) -> Int {
+  require job < @dish.jobs.size
+
+  percent = if @dish.jobs[job].is_cooking() { 100 } else { pace.percent }
+  (@way(job).minutes * percent).ceil_div(100)
+}
+
 // Returns the time to allow for the job at this position.
 pub fn Course.minutes(self, job: Size, pace: Pace) -> Int {
   require job < @dish.jobs.size
@@ -56,18 +64,17 @@ pub fn Course.minutes(self, job: Size, pace: Pace) -> Int {
   // A cooking job gets its written time and any that he has added, at every pace and with any
   // shortcuts.
   claim if is_cooked(@dish.jobs[job]) {
-    result == @dish.jobs[job].usual.minutes + @dish.jobs[job].usual.extra
+    result == @dish.jobs[job].usual.minutes + max(@dish.jobs[job].usual.extra, 0)
   }
 
   // No job vanishes, and the time that he has added is always allowed for.
-  claim result > @way(job).extra
+  claim result >= 1 and result > @way(job).extra
 
   // Preparation gets just the time for his pace.
   claim result == time_due(self, job, pace)
 
-  way = @way(job)
-  percent = if @dish.jobs[job].is_cooking() { 100 } else { pace.percent }
-  (way.minutes * percent).ceil_div(100) + way.extra
+  own = @own_minutes(job, pace)
+  max(own + @way(job).extra, @dish.jobs[job].least_minutes(own))
 }
 
 // Returns how long the food may be left after the job at this position.
@@ -102,18 +109,21 @@ pub spec fn way_agreed(course: Course, position: Size) -> Way {
   job.quicker else job.usual
 }
 
-// Preparation goes at his pace, rounded up to a whole minute. Recorded time is added after that.
+// Preparation goes at his pace, rounded up to a whole minute. Recorded time counts after that,
+// but it leaves at least a minute, and is never taken off cooking.
 pub spec fn time_due(course: Course, position: Size, pace: Pace) -> Int {
   require position < course.dish.jobs.size
 
   way = way_agreed(course, position)
-  if is_cooked(course.dish.jobs[position]) { return way.minutes + way.extra }
-  way.extra + match pace {
+  if is_cooked(course.dish.jobs[position]) { return way.minutes + max(way.extra, 0) }
+  paced = match pace {
     :quick => way.minutes - way.minutes / 4
     :steady => way.minutes
     :unhurried => way.minutes + (way.minutes + 1) / 2
     :slow => way.minutes * 2
   }
+
+  if paced + way.extra < 1 { 1 } else { paced + way.extra }
 }
 
 spec fn is_left_on_heat(job: Job) -> Bool {

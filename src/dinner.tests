@@ -21,6 +21,20 @@ test "recorded time is added after the pace" {
   expect course_of(job).minutes(0, :slow) == 23
 }
 
+test "a quicker time is taken off after the pace, but leaves at least a minute" {
+  var job = hands(8)
+  job.usual.extra = -3
+  expect Pace.all.list().map(pace => course_of(job).minutes(0, pace)) == [3, 5, 9, 13]
+  job.usual.extra = -12
+  expect Pace.all.list().map(pace => course_of(job).minutes(0, pace)) == [1, 1, 1, 4]
+}
+
+test "a quicker time is never taken off cooking" {
+  var job = each(hands(12, :burner), hands(12, :oven), wait(12))
+  job.usual.extra = each(-1, -12, -1440)
+  expect course_of(job).minutes(0, each(Pace.all)) == 12
+}
+
 test "a shortcut changes only its own job" {
   mash = Course { dish: named(["Mashed potatoes"])[0], shortcuts: [:quicker(0), :keep_warm] }
   expect [0, 1, 2, 3].map(job => mash.minutes(job, :steady)) == [3, 2, 22, 5]

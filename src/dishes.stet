@@ -23,8 +23,12 @@ pub table Place | label: Str               | is_heated: Bool | needs_pan: Bool {
   oven          | "In the oven"            | true            | false
 }
 
-// One way of doing a job. `extra` is how much longer the cook has found that it takes.
-pub data Way { title: Text, minutes: JobMinutes, extra: Minutes = 0 }
+// How much longer the cook has found that a job takes, which is negative if he's quicker. At the
+// slowest pace a job's own time can be two days, and he may do it in a minute.
+pub type Extra = Int where -2 * minutes_in_day < it <= minutes_in_day
+
+// One way of doing a job.
+pub data Way { title: Text, minutes: JobMinutes, extra: Extra = 0 }
 
 pub data Job {
   usual: Way,
@@ -37,6 +41,12 @@ pub data Job {
 
 // The food decides how long a cooking job takes. Only the rest, the preparation, is up to the cook.
 pub fn Job.is_cooking(self) -> Bool { @effort is :waiting or @place.is_heated }
+
+// Returns the least time that it can be given, whatever he has recorded. `own` is its time with
+// nothing recorded.
+pub fn Job.least_minutes(self, own: Int) -> Int {
+  if @is_cooking() { own } else { 1 }
+}
 
 pub data Dish {
   name: Text,

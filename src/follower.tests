@@ -132,8 +132,11 @@ fn cook(course: Course, pace: Pace, all_rows: [Row]) -> List<Step> {
     is_preparation = job.effort is :hands_on and job.place is :counter | :pan
     is_hurried = is_preparation and is_agreed
     way = if is_hurried { job.quicker else job.usual } else { job.usual }
-    minutes = way.extra
-      + if is_preparation { (way.minutes * quarters(pace) + 3) / 4 } else { way.minutes }
+    minutes = if is_preparation {
+      max((way.minutes * quarters(pace) + 3) / 4 + way.extra, 1)
+    } else {
+      way.minutes + max(way.extra, 0)
+    }
 
     is_last = index == jobs.size - 1
     (end, needed) = (row.at + minutes + row.late, if is_last { 0 } else { rows[index + 1].at })

@@ -49,6 +49,9 @@ pub type Plan { pub readonly dinner: Dinner, pub readonly slots: List<Slot> }
   // Every job is there as its dish has it, and no cooking time is shortened.
   claim has_every_job_in_full(@dinner, @slots)
 
+  // No job is given less than a minute, even leaving out any that he ran late.
+  claim every slot in @slots { slot.end - slot.start - slot.late >= 1 }
+
   // Each job is there once, with just the time that his pace, his shortcuts and his recorded time
   // give it, and any that he ran late with his hands. All that's added is setting the oven and
   // moving food, which take his hands.

@@ -84,6 +84,17 @@ test "a job gets the time for his pace, and all that he has recorded" {
   expect not accepts((edit asked, edit _) => asked.courses[course].dish.jobs[job].usual.extra = 1)
 }
 
+test "a quicker time shortens preparation, but not cooking" {
+  (job, is_preparation) = each((0, false), (1, true))
+  is_accepted = accepts((edit asked, edit slots) => {
+    asked.courses[1].dish.jobs[job].usual.extra = -1
+    slots[3 + job].end -= 1
+    if is_preparation { slots[4].until -= 1 }
+  })
+
+  expect is_accepted == is_preparation
+}
+
 test "a job gets the time of its quicker way only if he has agreed to it" {
   is_agreed = each(true, false)
   is_accepted = accepts((edit asked, edit _) => {

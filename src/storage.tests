@@ -1,5 +1,5 @@
 import ./planner
-import ./samples { dinner_of, named }
+import ./samples { dinner_of, named, plan_of }
 import ./timed_list
 
 fn with_plan() -> Notebook {
@@ -55,6 +55,17 @@ test "an earlier version's list doesn't turn off an oven that it won't set again
     " 2:12 pm  DO    Set the oven to 375°F (190°C)",
     " 5:59 pm  DO    Fish: Take it out (1 min). Then turn off the oven.",
   ]
+}
+
+// The form wrote this before a quicker time could be recorded. Peeling has 2 extra minutes.
+const slow_peeling: [u8] = embed "old_notebooks/slow_peeling.json"
+
+test "extra time that an earlier version saved still counts" {
+  notebook = decode(slow_peeling)
+  last = timed_list.to_text(notebook.last_plan else panic("no plan"))
+  expect last.contains("5:23 pm  DO    Mashed potatoes: Peel and cut up the potatoes (8 min)")
+  next = timed_list.to_text(plan_of(notebook.dishes))
+  expect next.contains("5:21 pm  DO    Mashed potatoes: Peel and cut up the potatoes (10 min)")
 }
 
 expect repeated_name(Notebook().dishes) is none

@@ -259,7 +259,8 @@ test "the list for any three first dishes can be followed" {
 // These are short enough that a dish always fits alone, with time to set the oven before it.
 type Short = Int where 1 <= it <= 6
 type Few = Int where 0 <= it <= 3
-data ShortWay { minutes: Short, extra: Few }
+type Recorded = Int where -4 <= it <= 3
+data ShortWay { minutes: Short, extra: Recorded }
 
 data ShortJob {
   usual: ShortWay,
