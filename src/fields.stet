@@ -105,14 +105,27 @@ pub fn Cursor.choose<T: Equal + Copy>(edit self, choices: [T], chosen: T) -> T {
   choices[(at + @arrow()).floor_mod(choices.size)]
 }
 
-// Returns the number as the keys have changed it.
+// Returns the number as the keys have changed it. One that's already below `low` can only go up.
 pub fn Cursor.number(edit self, value: Int, low: Int, high: Int, step: Int = 1) -> Int {
-  if not @takes_typing("0123456789", value) { return (value + @arrow() * step).clamp(low, high) }
+  @typed_number(value, low, high) else (value + @arrow() * step).clamp(min(low, value), high)
+}
+
+// Returns the number as typing has changed it, or none if he hasn't just typed. `why_not_less` is
+// the reason that he's given if it's too low.
+pub fn Cursor.typed_number(
+  edit self,
+  value: Int,
+  low: Int,
+  high: Int,
+  why_not_less: Str = "",
+) -> Int? {
+  if not @takes_typing("0123456789", value) { return none }
 
   @problem = none
-  if @typed.to_int() is some(number) and low <= number <= high { return number }
-  if not @typed.is_empty() {
-    @problem = "Type a number from {low} to {high}. Backspace rubs out."
+  if @typed.to_int() is some(number) {
+    if low <= number <= high { return number }
+    reason = if number < low { why_not_less } else { "" }
+    @problem = "{reason} Type a number from {low} to {high}. Backspace rubs out.".trim_start()
   }
 
   @earlier else panic("a number was there before he typed")

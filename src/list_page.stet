@@ -10,7 +10,7 @@ import ./widgets
 
 const keys: List<(Str, Str)> = [
   ("↑↓", "keep your place"),
-  ("R", "record what took longer"),
+  ("R", "record your times"),
   ("L", "running late"),
   ("Esc", "dishes"),
   ("Q", "quit"),

@@ -133,6 +133,19 @@ fn record_nine() -> HostProcess {
   form
 }
 
+test "a quicker time is there after he quits and comes back" with scenarios {
+  scenarios.run(main, autostart: false, () => {
+    plan_potatoes = "{down.repeat(5)} \r\r1\r\r\r\r"
+    form = open_form()
+    press(form, "{plan_potatoes}r{left.repeat(3)}", "took 5")
+    form.type_text("q")
+    expect form.wait_for_exit(2s) == 0
+    expect run_command("--folder home --print").stdout
+      .contains("5:23 pm  DO    Mashed potatoes: Peel")
+    press(open_form(), plan_potatoes, "5:26 pm  DO    Mashed potatoes: Peel")
+  })
+}
+
 test "a change that he undoes after its save failed isn't left in the file" with scenarios {
   scenarios.run(main, autostart: false, () => {
     form = record_nine()

@@ -43,9 +43,7 @@ fn keys(has_plan: Bool) -> List<(Str, Str)> {
     ("E", "edit"),
     ("X", "remove"),
   ]
-  if has_plan {
-    all += [("L", "last list"), ("R", "record what took longer")]
-  }
+  if has_plan { all += [("L", "last list"), ("R", "record your times")] }
 
   all + [("Q", "quit")]
 }

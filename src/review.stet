@@ -1,5 +1,5 @@
 // Records how long the jobs of a plan really took, so that the next plan allows for it.
-import ./dishes { Dish, Job, Way, minutes_in_day }
+import ./dishes { Dish, Extra, Job, Way, minutes_in_day }
 import ./plan { Plan }
 
 // Where a way of doing a job is in the collection.
@@ -11,8 +11,8 @@ pub type Entry {
   pub readonly planned: Int,
   // How late he said that he'd finish it. It's up to him whether to record that.
   pub readonly late: Int,
-  // What it would have been given if he had never added any time.
-  pub readonly least: Int,
+  // What it would have been given if he had never recorded a time.
+  pub readonly own: Int,
   // This is none if he has changed or removed the job since.
   pub readonly position: Position?,
 }
@@ -35,7 +35,7 @@ pub fn entries(plan: Plan, dishes: [Dish]) -> List<Entry> {
       title: "{course.dish.name}: {way.title}",
       planned: slot.planned(),
       late: slot.late,
-      least: slot.planned() - way.extra,
+      own: course.own_minutes(job, plan.dinner.kitchen.pace),
       position: find(dishes, course.dish, job, way),
     }
   })
@@ -63,7 +63,7 @@ fn find(dishes: [Dish], cooked: Dish, cooked_job: Size, way: Way) -> Position? {
     is_quicker = way != usual
     current = if is_quicker { try job.quicker } else { job.usual }
 
-    // If he has corrected the written time, adding to it would count the same minutes twice.
+    // If he has corrected the written time, recording it would count the same minutes twice.
     return if current.title == way.title and current.minutes == way.minutes {
       Position { dish, job: index, is_quicker }
     } else {
@@ -74,31 +74,42 @@ fn find(dishes: [Dish], cooked: Dish, cooked_job: Size, way: Way) -> Position? {
   none
 }
 
-pub fn Entry.most(self) -> Int { @least + minutes_in_day }
-
-// Returns none if the job is no longer in the collection.
-pub fn Entry.took(self, dishes: [Dish]) -> Int? {
+// Returns the job as it is now, or none if it's no longer in the collection.
+pub fn Entry.job(self, dishes: [Dish]) -> Job? {
   position = try @position
-  job = dishes[position.dish].jobs[position.job]
-  @least + if position.is_quicker { (try job.quicker).extra } else { job.usual.extra }
+  dishes[position.dish].jobs[position.job]
+}
+
+pub fn Entry.most(self) -> Int { @own + minutes_in_day }
+
+// Returns its own time with the whole of the difference that's kept, which may be less than the job
+// can be given.
+pub fn Entry.recorded(self, dishes: [Dish]) -> Int? {
+  job = try @job(dishes)
+  @own + if (try @position).is_quicker { (try job.quicker).extra } else { job.usual.extra }
+}
+
+// Returns the time that it will be given at this list's pace.
+pub fn Entry.took(self, dishes: [Dish]) -> Int? {
+  max(try @recorded(dishes), (try @job(dishes)).least_minutes(@own))
 }
 
 pub fn Entry.record(self, edit dishes: [Dish], took: Int) {
-  require @least <= took <= @most()
+  require Extra.of(took - @own) is not none
 
   // That one way of that one job gets the time, and nothing else in the collection changes.
   claim @position is some(at)
     and way_at(dishes, at) is some(way)
-    and way.extra == took - @least
+    and way.extra == took - @own
     and differs_only_in_time(old dishes, dishes, at)
 
   position = @position else panic("only a job that's still there is recorded")
   edit job = dishes[position.dish].jobs[position.job]
   if position.is_quicker {
     edit quicker = job.quicker else panic("only a way that's still there is recorded")
-    quicker.extra = took - @least
+    quicker.extra = took - @own
   } else {
-    job.usual.extra = took - @least
+    job.usual.extra = took - @own
   }
 }
 

@@ -12,7 +12,7 @@ test "the next plan allows just the time that was recorded, however often it's e
   for took in [25, 19, 19] { entries(first, dishes)[0].record(edit dishes, took) }
 
   peeling = entries(plan_for(dishes), dishes)[0]
-  expect peeling.planned == 19 and peeling.least == 16 and peeling.took(dishes) == 19
+  expect peeling.planned == 19 and peeling.own == 16 and peeling.took(dishes) == 19
 }
 
 test "time on a shortcut is recorded for the shortcut" {

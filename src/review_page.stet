@@ -1,7 +1,8 @@
-// After dinner: which jobs took longer.
+// After dinner: how long the jobs took.
 import extra/term_ui as ui
 import ./app { App }
-import ./fields
+import ./dishes { Dish }
+import ./fields { Cursor }
 import ./notebook { keeps_names_distinct }
 import ./plan { Plan }
 import ./review { Entry, Position, differs_only_in_time }
@@ -17,6 +18,8 @@ const keys: List<(Str, Str)> = [
 ]
 
 const hint = "Next time, the list will allow what you put here. You can type the minutes too."
+const at_least_a_minute = "A job takes at least a minute."
+const at_most_a_day = "A job can't take more than a day longer than its own time."
 
 pub fn show(edit app: App, plan: Plan) {
   // At most one recorded time changes, and nothing else in the collection.
@@ -27,7 +30,7 @@ pub fn show(edit app: App, plan: Plan) {
   claim keeps_names_distinct(old app.notebook.dishes, app.notebook.dishes)
 
   entries = review.entries(plan, app.notebook.dishes)
-  widgets.page("Which jobs took longer?", keys, () => {
+  widgets.page("How long did the jobs take?", keys, () => {
     selected = fields.list(app.cursor, entries.size, hint, index => ui.row(gap: 2, () => {
       entry = entries[index]
       ui.text(entry.title + lateness(entry), width: :fill)
@@ -38,13 +41,31 @@ pub fn show(edit app: App, plan: Plan) {
     app.cursor.select(selected)
   })
 
-  if entries.get(app.cursor.row) is some(entry) and entry.took(app.notebook.dishes) is some(took) {
-    changed = app.cursor.number(took, entry.least, entry.most())
-    if changed != took { entry.record(edit app.notebook.dishes, changed) }
+  if entries.get(app.cursor.row) is some(entry)
+      and answer(edit app.cursor, edit app.notice, entry, app.notebook.dishes) is some(took) {
+    entry.record(edit app.notebook.dishes, took)
   }
 
   if app.cursor.is_finished(entries.size) or ui.is_pressed(:escape) { app.go_to(:menu) }
   if widgets.is_letter_pressed('q') { ui.quit() }
+}
+
+// Returns the time to record, if a key has given one.
+fn answer(edit cursor: Cursor, edit notice: Text, entry: Entry, dishes: [Dish]) -> Int? {
+  job = try entry.job(dishes)
+  (least, most) = (job.least_minutes(entry.own), entry.most())
+  why_not_less = if job.is_cooking() { words.never_shortened } else { at_least_a_minute }
+
+  // Typing that's refused or rubbed out puts back all that was kept, and not just what was shown.
+  typed = cursor.typed_number(try entry.recorded(dishes), least, most, why_not_less)
+  if typed is not none { return typed }
+
+  step = cursor.arrow()
+  if step == 0 { return none }
+  asked = (try entry.took(dishes)) + step
+  if least <= asked <= most { return asked }
+  notice = if asked < least { why_not_less } else { at_most_a_day }
+  none
 }
 
 // No-break spaces keep this on one row.

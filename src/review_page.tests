@@ -1,6 +1,7 @@
-import ./cook { Cook, escape, left, right }
+import ./cook { Cook, down, escape, left, right, with_list }
+import ./dinner { Pace }
 import ./plan { Plan }
-import ./samples { bread }
+import ./samples { bread, hands }
 
 fn after_peas() -> Cook {
   var cook = Cook()
@@ -58,4 +59,125 @@ test "lateness is shown beside its job, and only what he then enters is recorded
   expect cook.app.notebook.dishes == Cook().app.notebook.dishes
   cook.press("4{escape}\r\r\r\r\r\r")
   expect cook.sees("5:49 pm DO Peas: Put the frozen peas on in a little water (4 min)")
+}
+
+// Leaves the page for recording, and makes a new list for the same dishes.
+fn Cook.plan_again(edit self, pace: Pace = :steady, start: Str = "1") {
+  @app.notebook.kitchen.pace = pace
+  @press("{escape}\r\r{start}\r\r\r\r")
+}
+
+const peeling = "DO Mashed potatoes: Peel and cut up the potatoes"
+
+test "a quicker time leaves the last list as it is, and counts after his pace in the next" {
+  var cook = with_list(["Mashed potatoes"])
+  expect cook.sees("5:23 pm {peeling} (8 min)") and cook.sees("R record your times")
+  cook.press("r{left.repeat(3)}")
+  expect cook.sees("How long did the jobs take?") and cook.sees("planned 8 < took 5 >")
+  cook.press("{escape}l")
+  expect cook.sees("5:23 pm {peeling} (8 min)")
+
+  for (pace, line) in [
+    (Pace.steady, "5:26 pm {peeling} (5 min)"),
+    (Pace.slow, "5:13 pm {peeling} (13 min)"),
+    (Pace.quick, "5:29 pm {peeling} (3 min)"),
+  ] {
+    cook.plan_again(pace)
+    expect cook.sees(line)
+  }
+}
+
+test "he can record as little as a minute, and is told why he can't record less" {
+  var cook = with_list(["Green salad"])
+  cook.press("r0")
+  expect cook.sees("A job takes at least a minute. Type a number from 1 to 1447.")
+  expect cook.app.notebook.dishes == Cook().app.notebook.dishes
+  cook.press(each("1", "\x7f1"))
+  expect cook.sees("planned 7 < took 1 >") and not cook.sees("at least a minute")
+  cook.press(left)
+  expect cook.sees("planned 7 < took 1 >") and cook.sees("A job takes at least a minute.")
+
+  cook.plan_again()
+  expect cook.sees("5:58 pm DO Green salad: Wash and cut up the lettuce and tomato (1 min)")
+  cook.press("r9")
+  cook.plan_again()
+  expect cook.sees("5:50 pm DO Green salad: Wash and cut up the lettuce and tomato (9 min)")
+}
+
+test "he's told why he can't record more than a day extra" {
+  var cook = with_list(["Green salad"])
+  cook.press("r1447{right}")
+  expect cook.sees("planned 7 < took 1447 >") and cook.sees("more than a day longer")
+}
+
+// He peeled in 4 minutes at a slow pace, and is now recording a list at a steady one.
+fn with_a_minute_to_peel() -> Cook {
+  var cook = with_list(["Mashed potatoes"])
+  cook.plan_again(:slow)
+  expect cook.sees("{peeling} (16 min)")
+  cook.press("r4")
+  cook.plan_again(:steady)
+  expect cook.sees("{peeling} (1 min)")
+  cook.press("r")
+  expect cook.sees("planned 1 < as planned >")
+  cook
+}
+
+test "a difference that would leave less than a minute is kept, unless he records another time" {
+  var cook = with_a_minute_to_peel()
+  cook.press(each("", "\r", left, "0", "3\x7f", "2000", "\x7f"))
+  cook.plan_again(:slow)
+  expect cook.sees("{peeling} (4 min)")
+}
+
+test "a time that he records for a job that was given a minute is measured from its own time" {
+  var cook = with_a_minute_to_peel()
+  (pressed, steady, slow) = each(("3", 3, 11), ("{right}{right}", 3, 11), ("1", 1, 9))
+  cook.press(pressed)
+  cook.plan_again(:steady)
+  expect cook.sees("{peeling} ({steady} min)")
+  cook.plan_again(:slow)
+  expect cook.sees("{peeling} ({slow} min)")
+}
+
+test "a quicker time for a shortcut belongs to the shortcut" {
+  var cook = with_list(["Mashed potatoes"])
+  cook.plan_again(start: "528")
+  cook.press("y")
+  expect cook.sees("just cut up the potatoes (3 min)")
+  cook.press("r2")
+  cook.plan_again(start: "529")
+  expect cook.sees("would you do it this way? Leave the skins on")
+  cook.press("y")
+  expect cook.sees(
+    "5:29 pm DO Mashed potatoes: Leave the skins on, and just cut up the potatoes (2 min)"
+  )
+
+  cook.plan_again()
+  expect cook.sees("5:23 pm {peeling} (8 min)")
+}
+
+test "he's told why cooking can't be quicker, whether it's hands-on or only waiting" {
+  var cook = with_list(["Mashed potatoes"])
+  cook.press("r{down.repeat(each(1, 2))}{each(left, "1")}")
+  expect cook.sees("A cooking time is never shortened.")
+  expect cook.app.notebook.dishes == Cook().app.notebook.dishes
+}
+
+test "a job that he has changed into cooking since the list was made can't be quicker either" {
+  var cook = with_list(["Green salad"])
+  cook.press("{escape}e\r\r\r\r\r\r{right}{escape}{escape}yr{each(left, "1")}")
+  expect cook.sees("A cooking time is never shortened.")
+  expect cook.app.menu()[0].jobs[0].usual.extra == 0
+}
+
+test "the longest job, at the slowest pace, can be recorded as a minute" {
+  var job = hands(1440)
+  job.usual.extra = -2800
+  var cook = with_list(["Chores"], [Dish { name: "Chores", jobs: [job] }])
+  cook.plan_again(:slow)
+  cook.press("r1")
+  expect cook.sees("planned 80 < took 1 >")
+  cook.plan_again(:slow)
+  expect cook.sees("5:59 pm DO Chores: Work (1 min)")
 }

@@ -2,6 +2,8 @@
 import ./dinner { TimeOfDay }
 import ./dishes { minutes_in_day }
 
+pub const never_shortened = "A cooking time is never shortened."
+
 pub fn time_after(time: TimeOfDay, minutes: Int) -> TimeOfDay {
   (time + minutes).floor_mod(minutes_in_day)
 }
