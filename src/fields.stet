@@ -125,7 +125,10 @@ pub fn Cursor.typed_number(
   if @typed.to_int() is some(number) {
     if low <= number <= high { return number }
     reason = if number < low { why_not_less } else { "" }
-    @problem = "{reason} Type a number from {low} to {high}. Backspace rubs out.".trim_start()
+
+    // There's no key for a minus sign.
+    wanted = "Type a number from {max(low, 0)} to {high}. Backspace rubs out."
+    @problem = "{reason} {wanted}".trim_start()
   }
 
   @earlier else panic("a number was there before he typed")

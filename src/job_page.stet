@@ -1,7 +1,7 @@
 // Editing one job of a dish.
 import extra/term_ui as ui
 import ./app { App }
-import ./dishes { Effort, Place, minutes_in_day }
+import ./dishes { Effort, Extra, Job, Place, minutes_in_day }
 import ./drafts { Draft, JobDraft }
 import ./fields { Cursor }
 import ./widgets
@@ -40,7 +40,7 @@ pub fn show(edit app: App, take draft: Draft, take edited: JobDraft) {
   shown = fields_for(edited)
   field = shown[app.cursor.row]
   widgets.page("Tell me about job {edited.position + 1}.", keys, () => {
-    selected = fields.list(app.cursor, shown.size, field.hint, index => {
+    selected = fields.list(app.cursor, shown.size, hint(field, edited.job), index => {
       draw_row(app.cursor, index, shown[index], edit edited)
     })
 
@@ -55,6 +55,17 @@ pub fn show(edit app: App, take draft: Draft, take edited: JobDraft) {
   app.page = :job(draft, edited)
 }
 
+fn hint(field: Field, job: Job) -> Text {
+  if field is :extra and job.is_cooking() { return "{field.hint} {words.never_shortened}" }
+  field.hint
+}
+
+// A job that he has changed into cooking keeps its quicker time, in case he changes it back.
+fn describe_extra(extra: Extra, job: Job) -> Text {
+  if extra >= 0 { return words.minutes(extra) }
+  "{words.minutes(-extra)} less{if job.is_cooking() { ", but not for cooking" } else { "" }}"
+}
+
 fn draw_row(cursor: Cursor, index: Size, field: Field, edit edited: JobDraft) {
   answer: Text = match field {
     :title => return fields.text_row(cursor, index, field.label, edit edited.job.usual.title)
@@ -63,9 +74,9 @@ fn draw_row(cursor: Cursor, index: Size, field: Field, edit edited: JobDraft) {
     :effort => edited.job.effort.label
     :place => edited.job.place.label
     :may_wait => words.minutes(edited.job.may_wait)
-    :extra => words.minutes(edited.job.usual.extra)
+    :extra => describe_extra(edited.job.usual.extra, edited.job)
     :quicker_minutes => words.minutes(edited.quicker.minutes)
-    :quicker_extra => words.minutes(edited.quicker.extra)
+    :quicker_extra => describe_extra(edited.quicker.extra, edited.job)
   }
 
   fields.row(cursor, index, field.label, answer)
@@ -73,15 +84,17 @@ fn draw_row(cursor: Cursor, index: Size, field: Field, edit edited: JobDraft) {
 
 fn change(edit cursor: Cursor, field: Field, edit edited: JobDraft) {
   edit job = edited.job
+  least_extra = if job.is_cooking() { 0 } else { -minutes_in_day }
   match field {
     :title | :quicker_title => {}
     :minutes => job.usual.minutes = cursor.number(job.usual.minutes, 1, minutes_in_day)
     :effort => job.effort = cursor.choose(Effort.all, job.effort)
     :place => job.place = cursor.choose(Place.all, job.place)
     :may_wait => job.may_wait = cursor.number(job.may_wait, 0, minutes_in_day)
-    :extra => job.usual.extra = cursor.number(job.usual.extra, 0, minutes_in_day)
+    :extra => job.usual.extra = cursor.number(job.usual.extra, least_extra, minutes_in_day)
     :quicker_minutes =>
       edited.quicker.minutes = cursor.number(edited.quicker.minutes, 1, minutes_in_day)
-    :quicker_extra => edited.quicker.extra = cursor.number(edited.quicker.extra, 0, minutes_in_day)
+    :quicker_extra =>
+      edited.quicker.extra = cursor.number(edited.quicker.extra, least_extra, minutes_in_day)
   }
 }

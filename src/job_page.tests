@@ -1,4 +1,4 @@
-import ./cook { Cook, down, escape, left, right }
+import ./cook { Cook, down, escape, left, right, up, with_list }
 import ./dishes { Job, JobMinutes, Minutes, Way }
 import ./first_dishes
 import ./samples
@@ -88,6 +88,83 @@ test "time that's recorded for a quicker way can be taken off, so that it's offe
   cook.press("de\r\r\r\r{down.repeat(6)}{erase_line}Use frozen beans\r1\r0{escape}{escape}y")
   cook.press("\r\r\r\r\r\r")
   expect cook.sees("would you do it this way? Use frozen beans")
+}
+
+// He has recorded 5 minutes for peeling, which is written as 8, and opens that job in the editor.
+fn editing_quick_peeling() -> Cook {
+  var cook = with_list(["Mashed potatoes"])
+  cook.press("r5{escape}e\r\r\r\r{down.repeat(5)}")
+  expect cook.sees("Extra time that you need < 3 minutes less >")
+  cook
+}
+
+fn Cook.keep_and_plan(edit self) { @press("{escape}{escape}y\r\r\r\r\r\r") }
+
+test "a quicker time is shown in the editor, where the arrows go through 0" {
+  var cook = editing_quick_peeling()
+  for (pressed, shown) in [
+    (right.repeat(2), "1 minute less"),
+    (right, "0 minutes"),
+    (right, "1 minute"),
+    (left.repeat(2), "1 minute less"),
+    (right, "0 minutes"),
+  ] {
+    cook.press(pressed)
+    expect cook.sees("< {shown} >")
+  }
+
+  cook.keep_and_plan()
+  expect cook.sees("5:23 pm DO Mashed potatoes: Peel and cut up the potatoes (8 min)")
+}
+
+test "a number that he types is extra time, and a quicker time stands if that's refused" {
+  var cook = editing_quick_peeling()
+  (typed, shown, minutes) = each(
+    ("2", "< 2 minutes >", 10),
+    ("-2", "< 2 minutes >", 10),
+    ("2\x7f", "< 3 minutes less >", 5),
+    ("1441", "Type a number from 0 to 1440.", 5),
+  )
+  cook.press(typed)
+  expect cook.sees(shown)
+  cook.keep_and_plan()
+  expect cook.sees("Peel and cut up the potatoes ({minutes} min)")
+}
+
+test "the arrows go a day either way, for both ways of doing a job, and don't lose a larger time" {
+  (was, pressed, shown) = each(
+    (1439, right.repeat(2), "1,440 minutes"),
+    (-1439, left.repeat(2), "1,440 minutes less"),
+    (-2000, left, "2,000 minutes less"),
+    (-2000, right, "1,999 minutes less"),
+  )
+  var cook = Cook()
+  way = Way { title: "Chop", minutes: 5, extra: was }
+  cook.app.notebook.dishes[0].jobs[0] = Job { ..samples.hands(5), usual: way, quicker: way }
+  cook.press("e\r\r\r\r{down.repeat(each(5, 8))}{pressed}")
+  expect cook.sees("< {shown} >")
+}
+
+test "the editor can't take time off cooking, and says why" {
+  var cook = editing_first_job("Peas")
+  cook.press("{down.repeat(5)}{right}{left.repeat(3)}")
+  expect cook.sees("< 0 minutes >") and cook.sees("A cooking time is never shortened.")
+}
+
+test "a quicker time doesn't count once its job is cooking, but does if he changes it back" {
+  var cook = editing_quick_peeling()
+  (row, there, back) =
+    each((2, right, left), (3, left, right), (3, right.repeat(2), left.repeat(2)))
+  cook.press("{up.repeat(5 - row)}{there}{down.repeat(5 - row)}{left}")
+  expect cook.sees("< 3 minutes less, but not for cooking >")
+  cook.keep_and_plan()
+  expect cook.sees("Peel and cut up the potatoes (8 min)")
+  cook.press("r")
+  expect cook.sees("planned 8 < as planned >")
+
+  cook.press("{escape}e\r\r\r\r{down.repeat(row)}{back}")
+  cook.keep_and_plan()
+  expect cook.sees("Peel and cut up the potatoes (5 min)")
 }
 
 data Times { minutes: JobMinutes, extra: Minutes }
