@@ -3,7 +3,7 @@ import extra/term_ui as ui
 import ./app { App }
 import ./dishes { Dish }
 import ./fields { Cursor }
-import ./notebook { keeps_names_distinct }
+import ./notebook { Notebook, keeps_names_distinct }
 import ./plan { Plan }
 import ./review { Entry, Position, differs_only_in_time }
 import ./widgets
@@ -26,6 +26,9 @@ pub fn show(edit app: App, plan: Plan) {
   claim app.notebook.dishes == old app.notebook.dishes or any at: Position {
     differs_only_in_time(old app.notebook.dishes, app.notebook.dishes, at)
   }
+
+  // The last list stays as it is, and so does the rest of the notebook.
+  claim app.notebook == Notebook { ..old app.notebook, dishes: app.notebook.dishes }
 
   claim keeps_names_distinct(old app.notebook.dishes, app.notebook.dishes)
 

@@ -181,3 +181,53 @@ test "the longest job, at the slowest pace, can be recorded as a minute" {
   cook.plan_again(:slow)
   expect cook.sees("5:59 pm DO Chores: Work (1 min)")
 }
+
+type Digit = Int where 0 <= it <= 9
+type Stroke = digit(Digit) | rub_out | less | more
+type Row = Int where 0 <= it <= 3
+type Earlier = Int where -20 <= it <= 3
+
+// The model goes by the ticket's words. Of the four jobs, the middle two are cooking.
+test "whatever he presses, only that job's difference changes, to the last time that's accepted" (
+  pace: Pace,
+  row: Row,
+  earlier: Earlier,
+  strokes: [Stroke; 6],
+) {
+  set_time_limit(120s)
+  var cook = with_list(["Mashed potatoes"])
+  for edit job in cook.app.notebook.dishes[5].jobs { job.usual.extra = earlier }
+  cook.plan_again(pace)
+  cook.press("r{down.repeat(row)}")
+
+  own = match pace {
+    :quick => [6, 2, 22, 4][row]
+    :steady => [8, 2, 22, 5][row]
+    :unhurried => [12, 2, 22, 8][row]
+    :slow => [16, 2, 22, 10][row]
+  }
+
+  (least, most) = (if row is 1 | 2 { own } else { 1 }, own + 1440)
+  var expected = copy cook.app.notebook, typed = "", untyped: Int = earlier, kept: Int = earlier
+  for stroke in strokes {
+    match stroke {
+      :digit(digit) => {
+        cook.press("{digit}")
+        if typed.size < 5 { typed.add("{digit}") }
+      }
+      :rub_out => {
+        cook.press("\x7f")
+        _ = typed.pop()
+      }
+      :less | :more => {
+        cook.press(if stroke is :less { left } else { right })
+        asked = max(own + kept, least) + if stroke is :less { -1 } else { 1 }
+        (typed, untyped) = ("", if least <= asked <= most { asked - own } else { kept })
+      }
+    }
+
+    kept = if typed.to_int() is some(took) and least <= took <= most { took - own } else { untyped }
+    expected.dishes[5].jobs[row].usual.extra = kept
+    expect cook.app.notebook == expected
+  }
+}
