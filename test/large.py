@@ -6,6 +6,7 @@ PROGRAM = os.environ["PROGRAM"]
 DISHES = int(sys.argv[1]) if len(sys.argv) > 1 else 40
 DOWN = "\x1b[B"
 UP = "\x1b[A"
+RIGHT = "\x1b[C"
 END = "\x1b[F"
 REDRAW = "\x0c"  # Otherwise only the cells that have changed are sent.
 
@@ -77,3 +78,15 @@ running_late = [
 ]
 caught_up = " ".join(plan_everything(1000, "0001", "Dinner at 6:00 pm", running_late).split())
 assert caught_up.count(": Job (") == DISHES * 5 and caught_up.count(" late)") == 2
+
+# He records a minute for the last job, which takes two at his new pace, and plans again.
+going_quicker = [
+    (f"r{END}\r", "What's for dinner?"),  # Esc would run together with the next key.
+    (f"\r\r\r\r\r{RIGHT}\r", "Dinner at 6:00 pm"),
+    (f"r{END}", "How long did the jobs take?"),
+    ("1", "took 1"),
+    ("\r", "What's for dinner?"),
+    ("\r" * 6, "Dinner at 6:00 pm"),
+]
+quicker = plan_everything(1000, "0001", "Dinner at 6:00 pm", going_quicker)
+assert quicker.count("Job (1 min)") == DISHES * 2 + 1
