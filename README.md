@@ -19,7 +19,9 @@ that. It says when to turn off each burner, and the oven too if that will be emp
 for over an hour.
 
 If things won't fit, the form names the clash, and asks about any shortcuts or later mealtime that
-would help. Afterward, press R to record which jobs took longer, and the next list allows for that.
+would help. Afterward, press R to record how long the jobs took, and the next list allows for that.
+Preparation can be recorded as quicker, down to a minute, but a cooking time is never shortened.
+
 It starts with twelve dishes. N adds one, E edits one and X removes one. Each page shows its keys.
 
 While you cook, the list's page shows the time, what your hands should be doing and what's next. The
@@ -53,10 +55,11 @@ Your dishes, kitchen and last list are saved as they change, in `dinner/notebook
   minute.
 
 ## What's proved
-**Times.** A cooking job is given its written time plus any that you've recorded, at every pace and
-with any shortcuts. That's a job that's on a burner, in the oven, or only waiting. Any other job is
-given its time at your pace, rounded up, plus any that you've recorded. Only a hands-on job can also
-have lateness added, and a list that's planned from the form has none.
+**Times.** A cooking job is given its written time plus any extra that you've recorded, and never
+less, at every pace and with any shortcuts. That's a job that's on a burner, in the oven, or only
+waiting. Any other job is given its time at your pace, rounded up, plus or minus the difference that
+you've recorded, or one minute if that would leave less. Only a hands-on job can also have lateness
+added, and a list that's planned from the form has none.
 
 **Shortcuts.** A shortcut is agreed to only when you press Y on the page that asks about it, and a
 yes never carries over to another dinner. A plan made from the form has just those shortcuts, and
@@ -89,14 +92,16 @@ can be, and that the line's words say what was chosen.
 
 **Your dishes.** Whatever key you press, they change in only three ways, and each leaves all the
 rest as it was:
-- on the page for recording, one way of doing one job gets a new recorded time;
+- on the page for recording, one way of doing one job gets a new recorded time, and your last list
+  stays as it is;
 - after a Y, the dish in the editor is kept;
 - after a Y, the selected dish is removed.
 
 Putting an edited job back in its dish leaves the other jobs, and keeps the job's times, effort and
 place as they were in the editor. It's only tested that names, titles and quicker ways are kept,
-that the editor opens the dish that you chose and changes just what you ask it to, and that the time
-that's recorded is the one that you gave, for the row under the cursor.
+that the editor opens the dish that you chose and changes just what you ask it to, that what's
+recorded is the difference between the time that you gave and the job's own, for the row under the
+cursor, and that a time that's refused changes nothing.
 
 **The notebook's file.** What's written for a notebook loads as just the same notebook, unless two
 dishes have one name, which no key can bring about. Nothing is saved unless the file could be read
@@ -107,6 +112,7 @@ Each plan goes through a check when it's made or loaded. It's proved that in a p
 - you never have two hands-on jobs at once, or need more burners or pans than you have;
 - every job of every dish is there once, in order, between your start and dinner, with exactly the
   time described above and any lateness that it shows;
+- no job has less than a minute, not counting lateness;
 - a job that's added to move food takes your hands for one minute and any lateness, just before the
   job that it's for;
 - no food waits longer than it may, for its next job or for dinner. It waits extra only at the end,
