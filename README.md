@@ -55,21 +55,26 @@ Your dishes, kitchen and last list are saved as they change, in `dinner/notebook
   minute.
 
 ## What's proved
-**Times.** A cooking job is given its written time plus any extra that you've recorded, and never
-less, at every pace and with any shortcuts. That's a job that's on a burner, in the oven, or only
-waiting. Any other job is given its time at your pace, rounded up, plus or minus the difference that
-you've recorded, or one minute if that would leave less. Only a hands-on job can also have lateness
-added, and a list that's planned from the form has none.
+The proofs about keys say what can't happen. That each key does its job is only tested. So is what
+the pages show, such as whether a question names the right shortcut or time.
+
+**Times.** A job is cooking if it's on a burner, in the oven, or only waiting. It's given its
+written time plus any extra that's kept for it, and never less, at every pace and with any
+shortcuts. Any other job is given its time at your pace, rounded up, plus or minus the difference
+that's kept for it, and always at least a minute. Only a hands-on job can also have lateness added,
+and a list that's planned from the form has none.
+
+It isn't proved that the next list gives a job the time that you recorded. Working out the
+difference to keep, and which job it belongs to, is only tested. Both can go wrong if you edit the
+dish before you record (see REVIEWS.md).
 
 **Shortcuts.** A shortcut is agreed to only when you press Y on the page that asks about it, and a
 yes never carries over to another dinner. A plan made from the form has just those shortcuts, and
-the dishes, kitchen, start and mealtime that are on the form. That the question's words describe the
-right shortcut is only tested.
+the dishes, kitchen, start and mealtime that are on the form.
 
-**The day.** Planning for a mealtime that's earlier in the day than your start begins only when you
-press Y on the page that asks whether dinner is the next day. Accepting a later mealtime that the
-form offers doesn't count as beginning, and nor does catching up. It's only tested that you aren't
-asked then, or at any other time, and that the question gives the right times.
+**The day.** If you give a mealtime that's earlier in the day than your start, nothing is planned
+until you press Y to say that dinner is the next day. That doesn't apply to a later mealtime that
+the form offers, or to catching up. It's only tested that you aren't asked when there's no need.
 
 **Catching up.** You're asked about a hands-on job of the list that you were looking at. The new
 list has that list's dishes and kitchen, and its shortcuts plus just those that you said Y to.
@@ -85,10 +90,10 @@ other line gives you a job. The rest is only tested: that no line is repeated, C
 setting the oven, the notes about free hands and keeping warm, and turning the lines into clock
 times on the screen or on paper.
 
-**Turning off.** A burner is chosen to be turned off only when its dish has left it, and the oven
-only when all the food that has been in it has left. Any food that goes in later has the oven set
-for it again, at least 15 minutes before. It's only tested that things are turned off whenever they
-can be, and that the line's words say what was chosen.
+**Turning off.** The plan turns off a burner only when its dish has finished there, and the oven
+only when all the food that has gone in has finished there. Any food that goes in later has the oven
+set for it again, at least 15 minutes before. It's only tested that things are turned off whenever
+they can be, and that the list's words match the plan.
 
 **Your dishes.** Whatever key you press, they change in only three ways, and each leaves all the
 rest as it was:
@@ -98,27 +103,31 @@ rest as it was:
 - after a Y, the selected dish is removed.
 
 Putting an edited job back in its dish leaves the other jobs, and keeps the job's times, effort and
-place as they were in the editor. It's only tested that names, titles and quicker ways are kept,
-that the editor opens the dish that you chose and changes just what you ask it to, that what's
-recorded is the difference between the time that you gave and the job's own, for the row under the
-cursor, and that a time that's refused changes nothing.
+place as they were in the editor. It's only tested that the editor opens the dish that you chose and
+changes just what you ask it to, that names, titles and quicker ways are kept, and that a time
+that's refused changes nothing. A job that you change into cooking loses its quicker way, and the
+time recorded for that way.
 
 **The notebook's file.** What's written for a notebook loads as just the same notebook, unless two
-dishes have one name, which no key can bring about. Nothing is saved unless the file could be read
-or was missing. When saves happen, and what a crash or a bad disk leaves, is only tested.
+dishes have one name, which no key can bring about. Nothing is saved unless the file could be read,
+or was missing, when the form opened. It isn't read again, so quit before you restore a backup or
+edit it by hand, or the next save will replace it. When saves happen, and what a crash or a bad disk
+leaves, is only tested.
 
 ## What's checked on every plan
-Each plan goes through a check when it's made or loaded. It's proved that in a plan which passes:
+Each plan goes through a check when it's made or loaded. If it fails, the program stops, and you
+never see that plan. It's proved that in a plan which passes:
 - you never have two hands-on jobs at once, or need more burners or pans than you have;
 - every job of every dish is there once, in order, between your start and dinner, with exactly the
   time described above and any lateness that it shows;
 - no job has less than a minute, not counting lateness;
 - a job that's added to move food takes your hands for one minute and any lateness, just before the
   job that it's for;
-- no food waits longer than it may, for its next job or for dinner. It waits extra only at the end,
-  if you've agreed to keep it warm, and never while it's left cooking on the heat;
-- food counts as using its pan, burner or oven for all of that wait, unless its last job was
-  hands-on and is over;
+- no food is left longer than its job allows, before its next job or dinner, and it may be on the
+  heat for that time. A finished dish waits longer only if you've agreed to keep it warm, and never
+  if it ends by waiting on the heat;
+- food counts as using its pan, burner or oven for all of that wait, unless its dish has ended with
+  a hands-on job;
 - dishes are in the oven together only at the same temperature. It was set to that at least 15
   minutes before each went in, and hasn't been set to another since.
 
@@ -126,8 +135,9 @@ A new plan has one more check. It's proved that in one which passes, food goes o
 comes off it before dinner, only in a hands-on job of its dish. A list that an earlier version saved
 needn't pass, and keeps the jobs and times that it had.
 
-A plan made by catching up has all of those checks, from its first line to dinner, and another. It's
-proved that in one which passes:
+A plan made by catching up has all of those checks, from its first line to dinner, and another. It
+takes as settled your late job, the lines above it, and any wait that begins by itself before you
+finish. It's proved that in one which passes:
 - all that's settled keeps its time by the clock and its lateness, but for your late job, which ends
   later by just the minutes that are added to it;
 - everything else begins once you've finished that job, and isn't late;
@@ -135,6 +145,7 @@ proved that in one which passes:
 
 A clash is checked too. It's proved that its dishes are from your dinner, with your shortcuts,
 kitchen and time, and that the search found no way to fit them within the limits that it names.
+That doesn't prove that there's no way.
 
 ## What's only tested
 - That a plan is found when there is one, and so that a clash can't be got round. The search is
@@ -154,8 +165,6 @@ kitchen and time, and that the search found no way to fit them within the limits
 - That a clash has no dish or limit to spare, and its wording.
 - That a shortcut or a later mealtime is offered if one would help, which is compared with trying
   every choice of shortcuts on small dinners.
-- Drawing the pages.
-- That each key does its job. The proofs about keys only say what can't happen.
 
 ## The code
 | In src/ | What it has |
