@@ -4,6 +4,7 @@ import ./app { App }
 import ./dinner { TimeOfDay }
 import ./dishes { Dish }
 import ./notebook { Notebook }
+import ./storage
 import ./view
 import ./words
 
@@ -37,6 +38,13 @@ pub fn Cook.look(edit self) {
 
 pub fn Cook.press(edit self, keys: Str) {
   @session.send_keys(keys, uses_alt: false)
+  @look()
+}
+
+// Opens the form again, with what was saved.
+pub fn Cook.come_back(edit self) {
+  @app = App { notebook: storage.decode(storage.encode(@app.notebook)) }
+  @session = ui.Session.new((160, 50))
   @look()
 }
 

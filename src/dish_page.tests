@@ -18,6 +18,14 @@ test "a dish can be renamed, and stays ticked" {
     == Dish { ..first_dishes.all[1], name: "Quick fish", degrees: 400, keeps_warm: 25 }
 }
 
+test "a temperature in Celsius is refused" {
+  var cook = editing("Roast chicken thighs")
+  cook.press("\r200C")
+  expect cook.sees("< 200C_ >") and cook.sees("degrees Fahrenheit")
+  cook.press(escape)
+  expect cook.sees("[x] Roast chicken thighs the oven at 400°F")
+}
+
 test "jobs can be moved and removed" {
   var cook = editing("Green beans")
   cook.press("\r\r\rudd{down.repeat(3)}dx{escape}y")

@@ -79,6 +79,16 @@ test "a digit that he rubs out doesn't shorten a cooking time" {
   expect cook.sees("The chicken roasts 35 min")
 }
 
+test "a job's time is refused unless it's just digits" {
+  typed = each("1 hour", "1:30", "10-12")
+  var cook = Cook()
+  cook.select("Baked potatoes")
+  cook.press("e\r\r\r{down}{down}\r\r{typed}")
+  expect cook.sees("< {typed}_ >") and cook.sees("whole minutes")
+  cook.press(escape)
+  expect cook.sees("The potatoes bake 55 min")
+}
+
 test "time that's recorded for a quicker way can be taken off, so that it's offered again" {
   var cook = Cook()
   cook.tick(["Green beans"])

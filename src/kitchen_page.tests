@@ -35,6 +35,25 @@ test "a half-typed answer has to be finished or rubbed out" {
   expect cook.app.notebook.kitchen.burners == 1 and cook.app.cursor.row == 3
 }
 
+test "a count is refused unless it's just digits" {
+  var cook = in_kitchen()
+  cook.press("\r\r1-2\r")
+  expect cook.sees("How many burners work? < 1-2_ >") and cook.sees("a whole number")
+  expect cook.app.notebook.kitchen.burners == 4
+}
+
+test "a time of day can be typed as it's written" {
+  (typed, meant) = each(
+    ("6:30", "6:30 pm"),
+    ("6.30", "6:30 pm"),
+    ("6:30 pm", "6:30 pm"),
+    ("11:30 a.m.", "11:30 am"),
+  )
+  var cook = in_kitchen()
+  cook.press(typed)
+  expect cook.sees("When is dinner? < {meant} >")
+}
+
 test "he starts now unless he says otherwise, and a mealtime that has passed is tomorrow's" {
   var cook = in_kitchen()
   expect cook.sees("Now, 3 hours before dinner")

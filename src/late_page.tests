@@ -43,6 +43,14 @@ test "he can be late only with a DO line, by 1 to 60 minutes" {
   expect cook.sees("< 2 minutes, finishing at 5:55 pm >")
 }
 
+test "how late he is has to be whole minutes" {
+  var cook = with_list(["Peas"])
+  cook.press("l2.5\r")
+  expect cook.sees("< 2.5_ >") and cook.sees("whole minutes")
+  cook.press("\x7f\x7f\x7f")
+  expect cook.sees("< 5 minutes, finishing at 5:58 pm >")
+}
+
 test "Esc at any point, or N to the later mealtime, returns to the list as it was" {
   var cook = with_list(["Pork chops", "Peas"])
   before = cook.app.notebook

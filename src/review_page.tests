@@ -182,6 +182,33 @@ test "the longest job, at the slowest pace, can be recorded as a minute" {
   expect cook.sees("5:59 pm DO Chores: Work (1 min)")
 }
 
+test "a time with anything but digits in it is refused, and the next list is as it was" {
+  typed = each("4.5", "4,5", "4:30", "-3", "4 1/2", "12 min", "½")
+  var cook = with_list(["Mashed potatoes"])
+  cook.press("r{typed}")
+  expect cook.sees("< {typed}_ >") and cook.sees("whole minutes")
+
+  if each(true, false) {
+    cook.plan_again()
+  } else {
+    cook.press("q")
+    expect cook.session.has_quit()
+    cook.come_back()
+    cook.tick(["Mashed potatoes"])
+    cook.press("\r\r1\r\r\r\r")
+  }
+
+  expect cook.sees("5:23 pm {peeling} (8 min)")
+}
+
+test "rubbing out what isn't a digit ends the refusal" {
+  var cook = with_list(["Mashed potatoes"])
+  cook.press("r{each("4.5\x7f\x7f", "4½\x7f", "4 minutes{"\x7f".repeat(8)}")}")
+  expect cook.sees("planned 8 < took 4 >") and not cook.sees("whole minutes")
+  cook.plan_again()
+  expect cook.sees("5:27 pm {peeling} (4 min)")
+}
+
 type Digit = Int where 0 <= it <= 9
 type Stroke = digit(Digit) | rub_out | less | more
 type Row = Int where 0 <= it <= 3
