@@ -25,6 +25,7 @@
     dinner.
 12. Recording a time changes only that way of doing that job.
 13. No job is ever given less than a minute.
+14. A number that I type is taken as I typed it, or refused.
 
 ## Other rules
 - A shortcut is a quicker way to do a preparation job, or finishing a dish early and keeping it
@@ -76,7 +77,11 @@
   last list kept. He isn't asked when he accepts a later mealtime that the form offered.
 - If the start is now, and the mealtime goes by while he thinks about a question, he's sent back to
   choose another.
-- A typed time is pm unless it ends in "a" or begins with 0.
+- A typed time is pm unless it ends in "a" or begins with 0. Only its digits, "a" and "p" are read.
+- Where a number is wanted, typing that has anything but digits in it is refused. He's shown what he
+  typed and what's wanted. Q quits on the pages that list it, and is just a letter in the editor.
+- While typing is refused he can't go on to another row, by Enter or by ↑ and ↓. He can rub it out,
+  change the answer by ← or →, or leave the page.
 - Typing that's all rubbed out, or that's refused, leaves the answer as it was before.
 - The ticks and the start time aren't remembered between runs. Changes to a dish are saved only once
   he says to keep them.

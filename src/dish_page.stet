@@ -98,8 +98,9 @@ fn job_row(position: Size, job: Job) {
 fn change(edit cursor: Cursor, row: Row, edit dish: Dish) {
   match row {
     :name | :add_job => {}
-    :degrees => dish.degrees = cursor.number(dish.degrees, min_degrees, max_degrees, degrees_step)
-    :keeps_warm => dish.keeps_warm = cursor.number(dish.keeps_warm, 0, minutes_in_day)
+    :degrees =>
+      dish.degrees = cursor.number(dish.degrees, min_degrees, max_degrees, :degrees, degrees_step)
+    :keeps_warm => dish.keeps_warm = cursor.number(dish.keeps_warm, 0, minutes_in_day, :minutes)
     :job(job) => arrange(edit cursor, job, edit dish.jobs)
   }
 }

@@ -7,8 +7,16 @@ import ./words
 const label_width = 27
 const time_step = 5
 
-// "1230p" is the longest answer that's typed.
-const max_typed = 5
+// "1230p" is the longest time that's typed.
+const longest_time = 5
+const time_keys = "0123456789apAP"
+
+// What a number counts.
+pub table Unit | wanted: Str {
+  minutes      | "whole minutes"
+  degrees      | "degrees Fahrenheit"
+  count        | "a whole number"
+}
 
 pub data Cursor {
   row: Size = 0,
@@ -83,19 +91,23 @@ pub fn Cursor.arrow(edit self) -> Int {
   direction
 }
 
-// Returns true if a key has changed what's typed.
-fn Cursor.takes_typing(edit self, allowed: Str, answer: Int?) -> Bool {
-  keys = allowed.char_list()
-  key = keys.first_where(char => ui.is_pressed(:char(char)))
+// Takes any character, so a page has to look for its own letters first.
+fn typed_char() -> Char? {
+  var typed: Char? = none
+  ui.on_event(event => {
+    if event is :key(:char(char), :plain) { typed = char }
+    typed is not none
+  })
+
+  typed
+}
+
+// Returns true if he has just typed `key`, or pressed Backspace.
+fn Cursor.takes_typing(edit self, key: Char?, answer: Int?) -> Bool {
   if key is none and not ui.is_pressed(:backspace) { return false }
 
   if @typed.is_empty() { @earlier = answer }
-  if key is some(char) {
-    if @typed.size < max_typed { @typed.push_char(char.lower_ascii()) }
-  } else {
-    _ = @typed.pop()
-  }
-
+  if key is some(char) { @typed.push_char(char) } else { _ = @typed.pop() }
   true
 }
 
@@ -106,8 +118,8 @@ pub fn Cursor.choose<T: Equal + Copy>(edit self, choices: [T], chosen: T) -> T {
 }
 
 // Returns the number as the keys have changed it. One that's already below `low` can only go up.
-pub fn Cursor.number(edit self, value: Int, low: Int, high: Int, step: Int = 1) -> Int {
-  @typed_number(value, low, high) else (value + @arrow() * step).clamp(min(low, value), high)
+pub fn Cursor.number(edit self, value: Int, low: Int, high: Int, unit: Unit, step: Int = 1) -> Int {
+  @typed_number(value, low, high, unit) else (value + @arrow() * step).clamp(min(low, value), high)
 }
 
 // Returns the number as typing has changed it, or none if he hasn't just typed. `why_not_less` is
@@ -117,26 +129,44 @@ pub fn Cursor.typed_number(
   value: Int,
   low: Int,
   high: Int,
+  unit: Unit,
   why_not_less: Str = "",
 ) -> Int? {
-  if not @takes_typing("0123456789", value) { return none }
-
-  @problem = none
-  if @typed.to_int() is some(number) {
-    if low <= number <= high { return number }
-    reason = if number < low { why_not_less } else { "" }
-
-    // There's no key for a minus sign.
-    wanted = "Type a number from {max(low, 0)} to {high}. Backspace rubs out."
-    @problem = "{reason} {wanted}".trim_start()
-  }
-
-  @earlier else panic("a number was there before he typed")
+  if not @takes_typing(typed_char(), value) { return none }
+  @accepted_number(low, high, unit, why_not_less)
+    else @earlier
+    else panic("a number was there before he typed")
 }
 
-// Returns the time as the keys have changed it. Here none stands for now.
+// Returns what's typed if that will do. If it won't, the cursor gets the problem.
+fn Cursor.accepted_number(edit self, low: Int, high: Int, unit: Unit, why_not_less: Str) -> Int? {
+  @problem = none
+  if @typed.is_empty() { return none }
+
+  number = @typed.parse_digits(10)
+  if number is some(typed) and low <= typed <= high { return typed }
+
+  // This repeats his typing, since the row may have no room for all of it.
+  reason: Text = if not @typed.bytes.all(byte => byte.is_digit()) {
+    "I need {unit.wanted}, in digits only, and not \"{@typed}\"."
+  } else if number is some(typed) and typed < low {
+    why_not_less
+  } else {
+    "{@typed} is too high."
+  }
+
+  // A minus sign is refused too.
+  wanted = "Type a number from {max(low, 0)} to {high}. Backspace rubs out."
+  @problem = "{reason} {wanted}".trim_start()
+  none
+}
+
+// Returns the time as the keys have changed it. Here none stands for now. Other characters are
+// passed over, so that "6:30 p.m." is read as "630p".
 pub fn Cursor.time(edit self, answer: TimeOfDay?, now: TimeOfDay) -> TimeOfDay? {
-  if @takes_typing("0123456789apAP", answer) {
+  keys = time_keys.char_list()
+  key = keys.first_where(char => @typed.size < longest_time and ui.is_pressed(:char(char)))
+  if @takes_typing(key.map(char => char.lower_ascii()), answer) {
     typed = parse_time(@typed)
     is_fine = typed is not none or @typed.is_empty()
     @problem = if is_fine { none } else { "Type a time such as 630 or 1130a. Backspace rubs out." }

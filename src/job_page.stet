@@ -87,14 +87,15 @@ fn change(edit cursor: Cursor, field: Field, edit edited: JobDraft) {
   least_extra = if job.is_cooking() { 0 } else { -minutes_in_day }
   match field {
     :title | :quicker_title => {}
-    :minutes => job.usual.minutes = cursor.number(job.usual.minutes, 1, minutes_in_day)
+    :minutes => job.usual.minutes = cursor.number(job.usual.minutes, 1, minutes_in_day, :minutes)
     :effort => job.effort = cursor.choose(Effort.all, job.effort)
     :place => job.place = cursor.choose(Place.all, job.place)
-    :may_wait => job.may_wait = cursor.number(job.may_wait, 0, minutes_in_day)
-    :extra => job.usual.extra = cursor.number(job.usual.extra, least_extra, minutes_in_day)
+    :may_wait => job.may_wait = cursor.number(job.may_wait, 0, minutes_in_day, :minutes)
+    :extra =>
+      job.usual.extra = cursor.number(job.usual.extra, least_extra, minutes_in_day, :minutes)
     :quicker_minutes =>
-      edited.quicker.minutes = cursor.number(edited.quicker.minutes, 1, minutes_in_day)
-    :quicker_extra =>
-      edited.quicker.extra = cursor.number(edited.quicker.extra, least_extra, minutes_in_day)
+      edited.quicker.minutes = cursor.number(edited.quicker.minutes, 1, minutes_in_day, :minutes)
+    :quicker_extra => edited.quicker.extra =
+      cursor.number(edited.quicker.extra, least_extra, minutes_in_day, :minutes)
   }
 }

@@ -131,7 +131,7 @@ test "a number that he types is extra time, and a quicker time stands if that's 
   var cook = editing_quick_peeling()
   (typed, shown, minutes) = each(
     ("2", "< 2 minutes >", 10),
-    ("-2", "< 2 minutes >", 10),
+    ("-2", "< -2_ >", 5),
     ("2\x7f", "< 3 minutes less >", 5),
     ("1441", "Type a number from 0 to 1440.", 5),
   )

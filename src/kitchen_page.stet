@@ -39,10 +39,10 @@ pub fn show(edit app: App, now: TimeOfDay) {
     app.cursor.select(selected)
   })
 
+  if widgets.is_letter_pressed('q') { return ui.quit() }  // Otherwise it would be typed.
   change(edit app, Field.all[app.cursor.row], now)
   if app.cursor.is_finished(Field.all.size) { app.finish_kitchen(now) }
   if ui.is_pressed(:escape) { app.go_to(:menu) }
-  if widgets.is_letter_pressed('q') { ui.quit() }
 }
 
 pub fn ask_about_day(edit app: App, asked_at: TimeOfDay, now: TimeOfDay) {
@@ -81,8 +81,8 @@ fn change(edit app: App, field: Field, now: TimeOfDay) {
         (app.start, app.cursor) = (none, fields.Cursor { row: app.cursor.row })
       }
     }
-    :burners => kitchen.burners = app.cursor.number(kitchen.burners, 0, max_count)
-    :pans => kitchen.pans = app.cursor.number(kitchen.pans, 0, max_count)
+    :burners => kitchen.burners = app.cursor.number(kitchen.burners, 0, max_count, :count)
+    :pans => kitchen.pans = app.cursor.number(kitchen.pans, 0, max_count, :count)
     :pace => kitchen.pace = app.cursor.choose(Pace.all, kitchen.pace)
   }
 }

@@ -39,9 +39,9 @@ pub fn show(edit app: App, asked: Setback, now: TimeOfDay) {
     )
   })
 
-  answered = Setback { ..asked, minutes: app.cursor.number(asked.minutes, 1, most_late) }
+  if widgets.is_letter_pressed('q') { return ui.quit() }  // Otherwise it would be typed.
+  answered = Setback { ..asked, minutes: app.cursor.number(asked.minutes, 1, most_late, :minutes) }
   app.page = :late(answered)
   if app.cursor.is_finished(1) { return app.begin_catching_up(answered) }
   if ui.is_pressed(:escape) { app.return_to_list(asked) }
-  if widgets.is_letter_pressed('q') { ui.quit() }
 }

@@ -44,13 +44,13 @@ pub fn show(edit app: App, plan: Plan) {
     app.cursor.select(selected)
   })
 
+  if widgets.is_letter_pressed('q') { return ui.quit() }  // Otherwise it would be typed.
   if entries.get(app.cursor.row) is some(entry)
       and answer(edit app.cursor, edit app.notice, entry, app.notebook.dishes) is some(took) {
     entry.record(edit app.notebook.dishes, took)
   }
 
   if app.cursor.is_finished(entries.size) or ui.is_pressed(:escape) { app.go_to(:menu) }
-  if widgets.is_letter_pressed('q') { ui.quit() }
 }
 
 // Returns the time to record, if a key has given one.
@@ -60,7 +60,7 @@ fn answer(edit cursor: Cursor, edit notice: Text, entry: Entry, dishes: [Dish]) 
   why_not_less = if job.is_cooking() { words.never_shortened } else { at_least_a_minute }
 
   // Typing that's refused or rubbed out puts back all that was kept, and not just what was shown.
-  typed = cursor.typed_number(try entry.recorded(dishes), least, most, why_not_less)
+  typed = cursor.typed_number(try entry.recorded(dishes), least, most, :minutes, why_not_less)
   if typed is not none { return typed }
 
   step = cursor.arrow()

@@ -240,7 +240,7 @@ test "whatever he presses, only that job's difference changes, to the last time 
     match stroke {
       :digit(digit) => {
         cook.press("{digit}")
-        if typed.size < 5 { typed.add("{digit}") }
+        typed.add("{digit}")
       }
       :rub_out => {
         cook.press("\x7f")
