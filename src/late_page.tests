@@ -32,6 +32,63 @@ test "the answer starts at 5, or at how overdue the job is if that's 6 to 60" {
   expect cook.sees(expected)
 }
 
+const later_jobs = "Have you begun any job below this one?"
+const how_late = "How many minutes late will you finish this job?"
+
+fn with_chicken_and_mash(hour: Int, minute: Int) -> Cook {
+  var cook = with_list(roast[..2])
+  cook.now = (12 + hour) * 60 + minute
+  cook.look()
+  cook
+}
+
+test "L on a line that the clock has left behind asks about later jobs first" {
+  var cook = with_chicken_and_mash(5, 40)
+  cook.late_with("Set the oven")
+  expect cook.sees(later_jobs) and cook.sees("5:01 pm Set the oven")
+  expect cook.sees("5:31 pm Mashed potatoes: Put the potatoes on")
+
+  cook.press("\r")
+  expect cook.sees(later_jobs)
+  cook.press(each("n", "N"))
+  expect cook.sees(how_late) and cook.sees("5:01 pm Set the oven") and cook.sees("< 38 minutes,")
+}
+
+test "Y or Esc leaves the list, its highlight and the notebook as they were" {
+  var cook = with_chicken_and_mash(5, 40)
+  before = cook.app.notebook
+  line = each("Set the oven", "Peel and cut up")
+  cook.late_with(line)
+  answer = each("y", "\ry", escape)
+  cook.press(answer)
+  expect cook.is_on(line) and cook.app.notebook == before
+  expect cook.sees("Choose the job that you're on") == (answer != escape)
+}
+
+test "he's asked about later jobs from when one falls due until two hours after dinner" {
+  (hour, minute, is_asked) =
+    each((1, 0, false), (5, 30, false), (5, 31, true), (7, 59, true), (8, 0, false))
+  var cook = with_chicken_and_mash(hour, minute)
+  cook.late_with("Peel and cut up")
+  expect cook.sees("5:23 pm Mashed") and cook.sees(if is_asked { later_jobs } else { how_late })
+
+  cook.press(escape)
+  cook.late_with("Drain, mash")
+  expect cook.sees(how_late)
+}
+
+test "L on the latest job that has fallen due goes straight to how late he is" {
+  var cook = with_chicken_and_mash(5, 40)
+  cook.late_with("Put the potatoes on")
+  expect cook.sees(how_late) and cook.sees("< 7 minutes,")
+}
+
+test "L on a line that isn't a job for his hands is refused, whatever has fallen due" {
+  var cook = with_chicken_and_mash(5, 40)
+  cook.late_with("The chicken roasts")
+  expect cook.sees("Choose a DO line") and cook.is_on("The chicken roasts")
+}
+
 test "he can be late only with a DO line, by 1 to 60 minutes" {
   var cook = with_list(["Peas"])
   cook.late_with(each("come to a boil", "hands are free", "Dinner is ready"))
