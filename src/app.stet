@@ -250,6 +250,20 @@ pub spec fn asks_about_his_list(before: Page, after: Page) -> Bool {
   }
 }
 
+// The page that asks how late he is has just opened, for a job that the clock has left behind.
+pub spec fn opens_job_left_behind(before: Page, after: Page, now: TimeOfDay) -> Bool {
+  before is not :late(_) and after is :late(asked) and is_left_behind(asked, now)
+}
+
+// The time is between the start of a later job for his hands and two hours after dinner.
+spec fn is_left_behind(asked: Setback, now: TimeOfDay) -> Bool {
+  any slot in asked.plan.slots {
+    slot.effort == :hands_on
+      and slot.start > asked.job.start
+      and (now - asked.plan.dinner.mealtime - slot.start).floor_mod(24 * 60) < 2 * 60 - slot.start
+  }
+}
+
 // Catching up changes nothing in the notebook but its last list, and that only as the new one is
 // shown.
 pub spec fn catches_up_harmlessly(before: App, after: App) -> Bool {

@@ -3,7 +3,7 @@ import extra/term_ui as ui
 import extra/tui { Style }
 import ./app {
   App, asks_about_his_list, begins_for_next_day, catches_up_harmlessly, is_kept,
-  keeps_answers_fresh, plans_as_told,
+  keeps_answers_fresh, opens_job_left_behind, plans_as_told,
 }
 import ./clash_pages
 import ./dinner { TimeOfDay }
@@ -48,6 +48,11 @@ pub fn show(edit app: App, now: TimeOfDay) {
 
   // The job that he's asked about is one for his hands, on the list that he was looking at.
   claim asks_about_his_list(old app.page, app.page)
+
+  // He can't catch up from a job that the clock has left behind until he has said N to a question.
+  claim if opens_job_left_behind(old app.page, app.page, now) {
+    old app.page is not :list(_) and was_pressed('n')
+  }
 
   // When he's catching up, dinner is put back only by a Y, and by the time that he was offered.
   claim app.attempt.delay == old app.attempt.delay
