@@ -109,7 +109,13 @@
 ### Running late
 - L on a DO line asks how many minutes late he'll finish that job, from 1 to 60, and shows the time
   that makes. The answer starts at 5, or at how overdue the job is by the clock, if that's 6 to 60.
-  On another line, L tells him to choose a DO line.
+  On another line, L tells him to choose a DO line, whatever has fallen due.
+- If a DO line below his has fallen due, and it's less than two hours after the list's dinner, L
+  first asks whether he has begun any job below his. It shows his job, and the latest DO line that
+  had fallen due when he pressed L. N goes on to how late he is. Y returns to the list and tells him
+  to choose the job that he's on, Esc just returns, and Enter doesn't answer.
+- On a list that lasts over 22 hours, those two hours can also be the first of the list. He's asked
+  then too, as if it were after dinner.
 - These are then settled:
   - the lines above it, which keep their times and what they said to turn off;
   - his job, which keeps its start, and has his hands and its pan, burner or oven until its new end.

@@ -9,7 +9,7 @@ import ./dishes { Dish, Minutes }
 import ./drafts { Draft, JobDraft }
 import ./fields { Cursor }
 import ./notebook { Notebook }
-import ./plan { Plan }
+import ./plan { Plan, Slot }
 import ./setback { Setback, keeps_settled }
 import ./timed_list { Line }
 import ./words
@@ -22,6 +22,8 @@ pub type Page =
   | shortcut(Clash, Offers)
   | stuck(Clash, Int?)
   | list(Plan)
+  // He pressed L on the setback's job, when this later one had fallen due.
+  | later_job(Setback, Slot)
   | late(Setback)
   | review(Plan)
   | dish(Draft)
@@ -186,7 +188,12 @@ pub fn App.ask_how_late(edit self, plan: Plan, line: Line, now: TimeOfDay) {
 
   job = plan.slots.first_where(slot => slot.effort is :hands_on and slot.start == line.at)
     else panic("a DO line is for a job")
-  @go_to(:late(Setback.suggested(plan, job, now)))
+  asked = Setback.suggested(plan, job, now)
+  if cook_along.last_due(plan, now) is some(due) and due.start > job.start {
+    @go_to(:later_job(asked, due))
+  } else {
+    @go_to(:late(asked))
+  }
 }
 
 pub fn App.begin_catching_up(edit self, setback: Setback) {
@@ -239,13 +246,14 @@ pub spec fn keeps_answers_fresh(before: App, after: App) -> Bool {
     }
 }
 
-// The page that asks how late he is has a hands-on job of the list that it was opened from.
+// The pages that L leads to have a hands-on job of the list that it was pressed on.
 pub spec fn asks_about_his_list(before: Page, after: Page) -> Bool {
-  :late(asked) = after else return true
+  :late(asked) | :later_job(asked, _) = after else return true
   match before {
     :list(plan) =>
       asked.plan == plan and plan.slots.has(asked.job) and asked.job.effort == :hands_on
-    :late(earlier) => asked.plan == earlier.plan and asked.job == earlier.job
+    :late(earlier) | :later_job(earlier, _) =>
+      asked.plan == earlier.plan and asked.job == earlier.job
     else => false
   }
 }
@@ -279,7 +287,7 @@ pub spec fn catches_up_harmlessly(before: App, after: App) -> Bool {
 pub spec fn begins_for_next_day(before: App, after: App, now: TimeOfDay) -> Bool {
   has_planned = is_asking(after.page)
     or after.notebook.last_plan != before.notebook.last_plan
-    or (after.page is :list(_) and before.page is not :menu | :list(_))
+    or (after.page is :list(_) and before.page is not :menu | :list(_) | :later_job(_, _))
   has_planned
     and not is_asking(before.page)
     and before.page is not :late(_)

@@ -1,8 +1,12 @@
 // Where he should be on the list, by the clock.
 import ./dinner { TimeOfDay }
-import ./plan { Offset, Plan }
+import ./dishes { minutes_in_day }
+import ./plan { Offset, Plan, Slot }
 import ./timed_list { Line }
 import ./words
+
+// He may still be cooking for this long after dinner was due.
+const overrun = 120
 
 // There's no date, so a time that's after dinner is taken to be the day before it.
 fn offset_of(plan: Plan, now: TimeOfDay) -> Offset { -words.time_after(plan.dinner.mealtime, -now) }
@@ -11,6 +15,16 @@ fn offset_of(plan: Plan, now: TimeOfDay) -> Offset { -words.time_after(plan.dinn
 pub fn falls_due(plan: Plan, now: TimeOfDay) -> Bool {
   at = offset_of(plan, now)
   at == 0 or plan.slots.any(slot => slot.effort is :hands_on and slot.start == at)
+}
+
+// Returns the latest job for his hands that has fallen due. Here a time that's soon after dinner is
+// taken to be the same day.
+pub fn last_due(plan: Plan, now: TimeOfDay) -> Slot? {
+  since_dinner = words.time_after(now, -plan.dinner.mealtime)
+  at = if since_dinner < overrun { since_dinner } else { since_dinner - minutes_in_day }
+  plan.slots
+    .filter(slot => slot.effort is :hands_on and slot.start <= at)
+    .max_by(slot => slot.start)
 }
 
 // Gives the time. From the first of the plan's lines until dinner, it also says what his hands

@@ -1,8 +1,9 @@
-// Asks how late he'll finish a job on his list.
+// Asks how late he'll finish a job on his list, and first, if need be, whether it's the right job.
 import extra/term_ui as ui
 import ./app { App, asks_about_his_list, catches_up_harmlessly, keeps_answers_fresh, plans_as_told }
 import ./dinner { TimeOfDay }
 import ./fields
+import ./plan { Plan, Slot }
 import ./setback { Setback, most_late }
 import ./timed_list
 import ./widgets
@@ -11,6 +12,13 @@ import ./words
 const keys: List<(Str, Str)> = [
   ("←→", "change"),
   ("Enter", "catch up"),
+  ("Esc", "back to the list"),
+  ("Q", "quit"),
+]
+
+const later_job_keys: List<(Str, Str)> = [
+  ("Y", "yes"),
+  ("N", "no"),
   ("Esc", "back to the list"),
   ("Q", "quit"),
 ]
@@ -27,8 +35,7 @@ pub fn show(edit app: App, asked: Setback, now: TimeOfDay) {
 
   plan = asked.plan
   widgets.page("How many minutes late will you finish this job?", keys, () => {
-    line = timed_list.lines(plan)[timed_list.row_at(plan, asked.job.start)]
-    ui.text("{timed_list.clock(plan, line.at)}  {line.text}")
+    ui.text(line_for(plan, asked.job))
 
     answer = "{words.minutes(asked.minutes)}, finishing at {timed_list.clock(plan, asked.end())}"
     _ = fields.list(
@@ -44,4 +51,30 @@ pub fn show(edit app: App, asked: Setback, now: TimeOfDay) {
   app.page = :late(answered)
   if app.cursor.is_finished(1) { return app.begin_catching_up(answered) }
   if ui.is_pressed(:escape) { app.return_to_list(asked) }
+}
+
+// Catching up would have him do every later job afresh, even one that he has done.
+pub fn ask_about_later_job(edit app: App, asked: Setback, due: Slot, now: TimeOfDay) {
+  plan = asked.plan
+  widgets.page("Have you begun any job below this one?", later_job_keys, () => {
+    ui.text(line_for(plan, asked.job))
+    ui.text("By the clock, the list has got to:\n{line_for(plan, due)}")
+  })
+
+  if widgets.is_letter_pressed('n') {
+    return app.go_to(:late(Setback.suggested(plan, asked.job, now)))
+  }
+
+  if widgets.is_letter_pressed('y') {
+    app.notice = "Choose the job that you're on, and then press L."
+    return app.return_to_list(asked)
+  }
+
+  if ui.is_pressed(:escape) { app.return_to_list(asked) }
+  if widgets.is_letter_pressed('q') { ui.quit() }
+}
+
+fn line_for(plan: Plan, job: Slot) -> Text {
+  line = timed_list.lines(plan)[timed_list.row_at(plan, job.start)]
+  "{timed_list.clock(plan, line.at)}  {line.text}"
 }

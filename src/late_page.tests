@@ -1,8 +1,9 @@
 // Running late, from the keys to the new list.
 import random
 import ./cook { Cook, down, escape, left, right, up, with_list }
+import ./dishes { Dish }
 import ./notebook { Notebook }
-import ./samples { dough, patient_cake }
+import ./samples { dough, hands, patient_cake }
 import ./storage
 import ./timed_list
 
@@ -29,6 +30,7 @@ test "the answer starts at 5, or at how overdue the job is if that's 6 to 60" {
   var cook = with_list(["Baked salmon", "Peas"])
   cook.wait_until(hour, minute)
   cook.late_with("Lay the salmon")
+  if cook.now >= 17 * 60 + 43 { cook.press("n") }  // The next job has fallen due.
   expect cook.sees(expected)
 }
 
@@ -75,6 +77,30 @@ test "he's asked about later jobs from when one falls due until two hours after 
   cook.press(escape)
   cook.late_with("Drain, mash")
   expect cook.sees(how_late)
+}
+
+test "time that passes while he thinks about later jobs is counted" {
+  var cook = with_chicken_and_mash(5, 40)
+  cook.press("l")
+  cook.wait_until(5, 42)
+  cook.press("n")
+  expect cook.sees("< 40 minutes,")
+}
+
+test "he's asked about later jobs on either side of midnight" {
+  (now, due) = each(
+    (23 * 60 + 57, ""),
+    (23 * 60 + 58, "11:58 pm Chores"),
+    (3, "12:03 am Chores"),
+    (2 * 60 + 4, "12:03 am Chores"),
+    (2 * 60 + 5, ""),
+  )
+  var cook = Cook()
+  cook.app.notebook.dishes = [Dish { name: "Chores", jobs: [hands(5), hands(5), hands(2)] }]
+  cook.press(" \r1205a\r\r\r\r\ry")
+  cook.now = now
+  cook.press("l")
+  expect cook.sees(if due.is_empty() { how_late } else { later_jobs }) and cook.sees(due)
 }
 
 test "L on the latest job that has fallen due goes straight to how late he is" {
@@ -229,7 +255,7 @@ test "he catches up with the list's dishes and kitchen, whatever is on the form 
   cook.press("xyl")
   cook.wait_until(6, 1)
   cook.late_with("Put the frozen peas")
-  cook.press("5\ry")
+  cook.press("n5\ry")
   expect cook.sees("Pork chops: would you keep it warm")
   cook.press("y")
   expect cook.sees("Dinner at 6:05 pm: Pork chops and Peas")

@@ -49,10 +49,14 @@ pub fn show(edit app: App, now: TimeOfDay) {
   // The job that he's asked about is one for his hands, on the list that he was looking at.
   claim asks_about_his_list(old app.page, app.page)
 
-  // He can't catch up from a job that the clock has left behind until he has said N to a question.
+  // He can't catch up from a job that the clock has left behind until he presses N to say that
+  // he has begun no later one.
   claim if opens_job_left_behind(old app.page, app.page, now) {
-    old app.page is not :list(_) and was_pressed('n')
+    old app.page is :later_job(_, _) and was_pressed('n')
   }
+
+  // No answer to that question changes his notebook.
+  claim if old app.page is :later_job(_, _) { app.notebook == old app.notebook }
 
   // When he's catching up, dinner is put back only by a Y, and by the time that he was offered.
   claim app.attempt.delay == old app.attempt.delay
@@ -108,6 +112,7 @@ fn show_page(edit app: App, now: TimeOfDay) {
       clash_pages.explain(edit app, clash, delay, now)
     }
     :list(plan) => list_page.show(edit app, plan, now)
+    :later_job(asked, due) => late_page.ask_about_later_job(edit app, asked, due, now)
     :late(asked) => late_page.show(edit app, asked, now)
     :review(plan) => review_page.show(edit app, plan)
     :dish(draft) => dish_page.show(edit app, draft)

@@ -28,6 +28,11 @@ def dish(number, last_wait):
     return {"name": f"Dish {number}", "jobs": jobs, "degrees": 350 + number % 3 * 25, "keeps_warm": 10}
 
 
+def zone_at_dinner():
+    """Returns a time zone in which it's now between 6:00 and 7:00 pm, since L goes by the clock."""
+    return f"ZONE{time.gmtime().tm_hour - 18}"
+
+
 def plan_everything(last_wait, start, expected, afterward=()):
     """Returns what --print gives once the screen has shown the expected text.
 
@@ -41,7 +46,10 @@ def plan_everything(last_wait, start, expected, afterward=()):
         terminal, child_end = pty.openpty()
         fcntl.ioctl(terminal, termios.TIOCSWINSZ, struct.pack("HHHH", 24, 80, 0, 0))
         command = [PROGRAM, "--folder", folder]
-        form = subprocess.Popen(command, stdin=child_end, stdout=child_end, start_new_session=True)
+        settings = os.environ | {"TZ": zone_at_dinner()}
+        form = subprocess.Popen(
+            command, stdin=child_end, stdout=child_end, env=settings, start_new_session=True
+        )
         try:
             wait_for(terminal, "What's for dinner?")
             planning = f" {DOWN}" * DISHES + f"\r\r{start}\r\r\r\r"
@@ -72,7 +80,8 @@ assert plan_everything(10, "0001", "couldn't find a plan") == ""
 
 # He's a little late with the first job, and then as late as he can be with the last.
 running_late = [
-    ("l2\r", "2\u00a0late"),
+    ("l", "Have you begun any job below this one?"),
+    ("n2\r", "2\u00a0late"),
     (f"{END}{UP}l60\r", "a way to catch up by 6:00 pm"),
     ("y", "Dinner at 7:00 pm"),
 ]
