@@ -177,6 +177,53 @@ test "a quicker time doesn't count once its job is cooking, but does if he chang
   expect cook.sees("Peel and cut up the potatoes (5 min)")
 }
 
+const cleared = "so the time that you recorded for it is cleared"
+
+// He has recorded 30 minutes for boiling, which is written as 22, and is on that job's minutes.
+fn correcting_boiling() -> Cook {
+  var cook = with_list(["Mashed potatoes"])
+  cook.press("r{down}{down}30{escape}e\r\r\r{down}{down}\r\r")
+  expect cook.sees("< 22 minutes >") and cook.sees("Extra time that you need 8 minutes")
+  cook
+}
+
+test "correcting a written time clears what he recorded, and says why" {
+  var cook = correcting_boiling()
+  cook.press("30")
+  expect cook.sees("Extra time that you need 0 minutes") and cook.sees(cleared)
+  cook.keep_and_plan()
+  expect cook.sees("Dinner at 6:00 pm: Mashed potatoes 5:15 pm DO")
+  expect cook.sees("come to a boil and cook (30 min)")
+}
+
+test "a correction that he throws away, or that's refused, leaves both times" {
+  var cook = correcting_boiling()
+  before = cook.app.notebook
+  cook.press(each("30{escape}{escape}n", "30.5{escape}{escape}", "22{escape}{escape}"))
+  expect cook.sees("What's for dinner?") and cook.app.notebook == before
+}
+
+test "a recorded time stays unless that way's own minutes end up different" {
+  var cook = editing_quick_peeling()
+  cook.press(each("{up.repeat(4)}{right}{left}", "{up.repeat(5)} again", "{down}{down}2"))
+  expect cook.sees("Extra time that you need 3 minutes less") and not cook.sees(cleared)
+  cook.keep_and_plan()
+  expect cook.sees("5:26 pm DO Mashed potatoes: Peel") and cook.sees("(5 min) 5:31 pm")
+}
+
+test "a difference that he sets in the same visit stays, before or after the correction" {
+  var cook = editing_quick_peeling()
+  (pressed, start, minutes) = each(
+    ("{up.repeat(4)}5", "5:26", 5),
+    ("{up.repeat(4)}5{down.repeat(4)}2", "5:24", 7),
+    ("2{up.repeat(4)}5", "5:24", 7),
+    ("2\x7f{up.repeat(4)}5", "5:26", 5),
+  )
+  cook.press(pressed)
+  cook.keep_and_plan()
+  expect cook.sees("{start} pm DO Mashed potatoes: Peel and cut up the potatoes ({minutes} min)")
+}
+
 data Times { minutes: JobMinutes, extra: Minutes }
 
 fn Times.way(self, title: Str) -> Way { Way { title, minutes: @minutes, extra: @extra } }
