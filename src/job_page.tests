@@ -264,3 +264,78 @@ test "a job is just what he answers, and nothing of the job that it was is left 
     quicker: quicker.way("Buy"),
   }
 }
+
+type Which = usual | quicker
+type Few = Int where 1 <= it <= 3
+type Difference = Int where -2 <= it <= 2
+
+type Edit =
+  | minutes(Which, Few)
+  | extra(Which, Few)
+  | nudge_extra(Which, Bool)
+  // He types a difference that's refused, and rubs it out.
+  | slip(Which)
+  | retitle(Which)
+  | reopen
+
+// One way of the job, by the ticket's words.
+data Visit { opened: Way, way: Way, has_set_extra: Bool = false }
+
+fn Visit.new(way: Way) -> Visit { Visit { opened: way, way } }
+
+fn Visit.is_cleared(self) -> Bool { not @has_set_extra and @way.minutes != @opened.minutes }
+
+fn Cook.press_on(edit self, row: Size, keys: Str) { @press(up.repeat(8) + down.repeat(row) + keys) }
+
+fn apply(edit cook: Cook, edit visits: List<Visit>, change: Edit) {
+  match change {
+    :minutes(which, minutes) => {
+      cook.press_on([1, 7][Int(which)], "{minutes}")
+      edit visit = visits[Int(which)]
+      visit.way.minutes = minutes
+      if visit.has_set_extra { return }
+      visit.way.extra = if visit.is_cleared() { 0 } else { visit.opened.extra }
+    }
+    :extra(which, few) => {
+      cook.press_on([5, 8][Int(which)], "{few - 1}")
+      (visits[Int(which)].way.extra, visits[Int(which)].has_set_extra) = (few - 1, true)
+    }
+    :nudge_extra(which, is_more) => {
+      cook.press_on([5, 8][Int(which)], if is_more { right } else { left })
+      visits[Int(which)].way.extra += if is_more { 1 } else { -1 }
+      visits[Int(which)].has_set_extra = true
+    }
+    :slip(which) => cook.press_on([5, 8][Int(which)], "7.\x7f\x7f")
+    :retitle(which) => {
+      cook.press_on([0, 6][Int(which)], "s")
+      visits[Int(which)].way.title.add("s")
+    }
+    :reopen => {
+      cook.press("{escape}\r")
+      visits = visits.map(visit => Visit(visit.way))
+    }
+  }
+}
+
+test "whatever he edits, each way is as he left it, and loses its time only if he's told" (
+  extras: [Difference; 2],
+  changes: [Edit; 8],
+) {
+  set_time_limit(120s)
+  var cook = Cook(), visits = extras.map(extra => Visit(Way { title: "Chop", minutes: 2, extra }))
+  cook.app.notebook.dishes[0].jobs[0] = Job {
+    ..samples.hands(2),
+    usual: visits[0].way,
+    quicker: visits[1].way,
+  }
+
+  cook.press("e\r\r\r\r")
+  for change in changes {
+    apply(edit cook, edit visits, change)
+    expect cook.sees(cleared) == visits.any(it => it.is_cleared() and it.opened.extra != 0)
+  }
+
+  cook.press("{escape}{escape}y")
+  expect cook.app.notebook.dishes[0].jobs[0]
+    == Job { ..samples.hands(2), usual: visits[0].way, quicker: visits[1].way }
+}
