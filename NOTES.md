@@ -92,7 +92,11 @@
 - He can record from 1 minute for preparation, or from the job's own time for cooking, up to a day
   more than its own time. Any other time, typed or by an arrow, is refused with a reason.
 - What's kept is the difference from the job's own time at that list's pace. It replaces the one
-  before, and stays with a way that he rewrites. Recording leaves the last list as it is.
+  before, and stays with a way whose title he rewrites. Recording leaves the last list as it is.
+- While a way's minutes differ from what they were when he opened the job, the difference that it
+  had then is cleared, and the editor says so. Putting the minutes back before he leaves the job
+  restores it. A difference that he types in that visit, or reaches by the arrows, stays, even if
+  it's the one that was there. Typing that's refused or rubbed out doesn't count.
 - If the difference would leave less than a minute, the job gets one, and the page for recording
   shows 1. The whole difference is kept until he records a time there, even if that's 1.
 - The editor shows a quicker time as "3 minutes less". There ← and → go through 0, to a day either

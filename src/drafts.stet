@@ -1,6 +1,6 @@
 // A dish or a job while it's being edited. The collection doesn't change until he keeps the dish.
 import unicode
-import ./dishes { Dish, Job, Way }
+import ./dishes { Dish, Effort, Extra, Job, JobMinutes, Minutes, Place, Way }
 
 // `position` is where the dish is in the collection, and is none if it's new.
 pub data Draft { position: Size?, dish: Dish }
@@ -10,46 +10,102 @@ pub const new_dish = Draft { position: none, dish: Dish { name: "", jobs: [] } }
 // The questions about the dish come before its jobs.
 pub const first_job_row = 3
 
-// `quicker` has a blank title if there's no quicker way.
-pub data JobDraft { position: Size, is_new: Bool, job: Job, quicker: Way }
+// One way of doing a job, from when he opens the job until he leaves it.
+pub data WayDraft {
+  opened: Way,
+  title: Text,
+  minutes: JobMinutes,
+  // This is none until he sets a difference himself.
+  given_extra: Extra? = none,
+}
+
+fn WayDraft.new(way: Way) -> WayDraft {
+  WayDraft { opened: way, title: way.title, minutes: way.minutes }
+}
+
+// A recorded difference was measured from the old minutes, so it would count a correction twice.
+pub fn WayDraft.extra(self) -> Extra {
+  @given_extra else if @minutes == @opened.minutes { @opened.extra } else { 0 }
+}
+
+// Returns true if changing the minutes has cost him a recorded time.
+pub fn WayDraft.is_cleared(self) -> Bool { @given_extra is none and @extra() != @opened.extra }
+
+fn WayDraft.way(self) -> Way { Way { title: @title, minutes: @minutes, extra: @extra() } }
+
+pub data JobDraft {
+  position: Size,
+  is_new: Bool,
+  usual: WayDraft,
+  effort: Effort,
+  place: Place,
+  may_wait: Minutes,
+  // This has a blank title if there's no quicker way.
+  quicker: WayDraft,
+}
 
 pub data Untitled {}
 
 const blank_way = Way { title: "", minutes: 1 }
 
-pub fn new_job(position: Size) -> JobDraft {
-  job = Job {
-    usual: Way { title: "", minutes: 5 },
-    effort: :hands_on,
-    place: :counter,
-    may_wait: 2,
-  }
-
-  JobDraft { position, is_new: true, job, quicker: blank_way }
+const blank_job = Job {
+  usual: Way { title: "", minutes: 5 },
+  effort: :hands_on,
+  place: :counter,
+  may_wait: 2,
+  quicker: blank_way,
 }
 
+fn JobDraft.new(position: Size, job: Job, is_new: Bool) -> JobDraft {
+  JobDraft {
+    position,
+    is_new,
+    usual: WayDraft(job.usual),
+    effort: job.effort,
+    place: job.place,
+    may_wait: job.may_wait,
+    quicker: WayDraft(job.quicker else blank_way),
+  }
+}
+
+// Returns the job as it is in the editor, where even a blank quicker way is there.
+fn JobDraft.job(self) -> Job {
+  Job {
+    usual: @usual.way(),
+    effort: @effort,
+    place: @place,
+    may_wait: @may_wait,
+    quicker: @quicker.way(),
+  }
+}
+
+pub fn JobDraft.is_cooking(self) -> Bool { @job().is_cooking() }
+
+fn JobDraft.is_blank(self) -> Bool { @is_new and @job() == blank_job }
+
+pub fn new_job(position: Size) -> JobDraft { JobDraft(position, blank_job, is_new: true) }
+
 pub fn Draft.open_job(self, position: Size) -> JobDraft {
-  job = @dish.jobs[position]
-  JobDraft { position, is_new: false, job, quicker: job.quicker else blank_way }
+  JobDraft(position, @dish.jobs[position], is_new: false)
 }
 
 // Puts the job in the dish. A new job that he hasn't changed at all is dropped.
 pub fn Draft.close_job(edit self, edited: JobDraft) {
   // The dish's other jobs stay as they were, and this one is as he left it in the editor.
-  claim if fails or edited == new_job(edited.position) {
+  claim if fails or edited.is_blank() {
     self == old self
   } else {
     holds_job(old @dish.jobs, @dish.jobs, edited)
   }
 
-  if edited == new_job(edited.position) { return }
+  if edited.is_blank() { return }
 
-  usual = trimmed(edited.job.usual)
+  usual = trimmed(edited.usual.way())
   if usual.title.is_empty() { fail Untitled {} }
 
-  quicker = trimmed(edited.quicker)
-  has_quicker = not quicker.title.is_empty() and not edited.job.is_cooking()
-  job = Job { ..edited.job, usual, quicker: if has_quicker { quicker } else { none } }
+  quicker = trimmed(edited.quicker.way())
+  has_quicker = not quicker.title.is_empty() and not edited.is_cooking()
+  job = Job { ..edited.job(), usual, quicker: if has_quicker { quicker } else { none } }
   if edited.is_new {
     @dish.jobs.insert(edited.position, job)
   } else {
@@ -63,14 +119,13 @@ spec fn holds_job(before: [Job], after: [Job], edited: JobDraft) -> Bool {
   job = after.get(at) else return false
   after.without(at)
       == (if edited.is_new { before } else if at < before.size { before.without(at) } else { [] })
-    and job == Job {
-      ..edited.job,
-      usual: Way { ..edited.job.usual, title: job.usual.title },
-      quicker: job.quicker,
-    }
-    and if job.quicker is some(quicker) {
-      quicker == Way { ..edited.quicker, title: quicker.title }
-    }
+    and (job.effort, job.place, job.may_wait) == (edited.effort, edited.place, edited.may_wait)
+    and has_times(job.usual, edited.usual)
+    and if job.quicker is some(quicker) { has_times(quicker, edited.quicker) }
+}
+
+spec fn has_times(way: Way, edited: WayDraft) -> Bool {
+  way.minutes == edited.minutes and way.extra == edited.extra()
 }
 
 fn trimmed(way: Way) -> Way { Way { ..way, title: unicode.trim(way.title) } }

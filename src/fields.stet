@@ -119,7 +119,25 @@ pub fn Cursor.choose<T: Equal + Copy>(edit self, choices: [T], chosen: T) -> T {
 
 // Returns the number as the keys have changed it. One that's already below `low` can only go up.
 pub fn Cursor.number(edit self, value: Int, low: Int, high: Int, unit: Unit, step: Int = 1) -> Int {
-  @typed_number(value, low, high, unit) else (value + @arrow() * step).clamp(min(low, value), high)
+  @typed_number(value, low, high, unit) else @stepped(value, low, high, step)
+}
+
+// The same, for an answer that's none until he gives one. The arrows start from what's `shown`.
+pub fn Cursor.optional_number(
+  edit self,
+  answer: Int?,
+  shown: Int,
+  low: Int,
+  high: Int,
+  unit: Unit,
+) -> Int? {
+  if @takes_typing(typed_char(), answer) { return @accepted_number(low, high, unit) else @earlier }
+  moved = @stepped(shown, low, high, 1)
+  if moved == shown { answer } else { moved }
+}
+
+fn Cursor.stepped(edit self, value: Int, low: Int, high: Int, step: Int) -> Int {
+  (value + @arrow() * step).clamp(min(low, value), high)
 }
 
 // Returns the number as typing has changed it, or none if he hasn't just typed. `why_not_less` is
@@ -139,7 +157,13 @@ pub fn Cursor.typed_number(
 }
 
 // Returns what's typed if that will do. If it won't, the cursor gets the problem.
-fn Cursor.accepted_number(edit self, low: Int, high: Int, unit: Unit, why_not_less: Str) -> Int? {
+fn Cursor.accepted_number(
+  edit self,
+  low: Int,
+  high: Int,
+  unit: Unit,
+  why_not_less: Str = "",
+) -> Int? {
   @problem = none
   if @typed.is_empty() { return none }
 

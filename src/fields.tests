@@ -25,11 +25,11 @@ fn NumberRow.answer(self, app: App) -> Int {
     (:took, :review(_)) => 6 + app.notebook.dishes[0].jobs[0].usual.extra
     (:degrees, :dish(draft)) => draft.dish.degrees
     (:keeps_warm, :dish(draft)) => draft.dish.keeps_warm
-    (:minutes, :job(_, edited)) => edited.job.usual.minutes
-    (:may_wait, :job(_, edited)) => edited.job.may_wait
-    (:extra, :job(_, edited)) => edited.job.usual.extra
+    (:minutes, :job(_, edited)) => edited.usual.minutes
+    (:may_wait, :job(_, edited)) => edited.may_wait
+    (:extra, :job(_, edited)) => edited.usual.extra()
     (:quicker_minutes, :job(_, edited)) => edited.quicker.minutes
-    (:quicker_extra, :job(_, edited)) => edited.quicker.extra
+    (:quicker_extra, :job(_, edited)) => edited.quicker.extra()
     else => panic("he isn't on the page for {@name}")
   }
 }

@@ -1,8 +1,9 @@
 // Editing one job of a dish.
 import extra/term_ui as ui
+import extra/tui { Style }
 import ./app { App }
-import ./dishes { Effort, Extra, Job, Place, minutes_in_day }
-import ./drafts { Draft, JobDraft }
+import ./dishes { Effort, Place, minutes_in_day }
+import ./drafts { Draft, JobDraft, WayDraft }
 import ./fields { Cursor }
 import ./widgets
 import ./words
@@ -29,9 +30,9 @@ const keys: List<(Str, Str)> = [
 // Cooking has no quicker way.
 fn fields_for(edited: JobDraft) -> List<Field> {
   Field.all.filter(field => match field {
-    :quicker_title => not edited.job.is_cooking()
+    :quicker_title => not edited.is_cooking()
     :quicker_minutes | :quicker_extra =>
-      not edited.job.is_cooking() and not edited.quicker.title.is_blank()
+      not edited.is_cooking() and not edited.quicker.title.is_blank()
     else => true
   })
 }
@@ -40,11 +41,13 @@ pub fn show(edit app: App, take draft: Draft, take edited: JobDraft) {
   shown = fields_for(edited)
   field = shown[app.cursor.row]
   widgets.page("Tell me about job {edited.position + 1}.", keys, () => {
-    selected = fields.list(app.cursor, shown.size, hint(field, edited.job), index => {
+    selected = fields.list(app.cursor, shown.size, hint(field, edited), index => {
       draw_row(app.cursor, index, shown[index], edit edited)
     })
 
     app.cursor.select(selected)
+    tell_if_cleared(edited.usual, "the job's")
+    if not edited.quicker.title.is_blank() { tell_if_cleared(edited.quicker, "the quicker way's") }
   })
 
   change(edit app.cursor, field, edit edited)
@@ -55,47 +58,62 @@ pub fn show(edit app: App, take draft: Draft, take edited: JobDraft) {
   app.page = :job(draft, edited)
 }
 
-fn hint(field: Field, job: Job) -> Text {
-  if field is :extra and job.is_cooking() { return "{field.hint} {words.never_shortened}" }
+fn hint(field: Field, edited: JobDraft) -> Text {
+  if field is :extra and edited.is_cooking() { return "{field.hint} {words.never_shortened}" }
   field.hint
 }
 
+// This is below the rows, since the one for extra time may be out of view.
+fn tell_if_cleared(way: WayDraft, whose: Str) {
+  if not way.is_cleared() { return }
+  reason = "You've changed {whose} minutes from {way.opened.minutes}"
+  ui.text("{reason}, so the time that you recorded for it is cleared.", style: Style {
+    color: :yellow,
+  })
+}
+
 // A job that he has changed into cooking keeps its quicker time, in case he changes it back.
-fn describe_extra(extra: Extra, job: Job) -> Text {
+fn describe_extra(way: WayDraft, is_cooking: Bool) -> Text {
+  extra = way.extra()
   if extra >= 0 { return words.minutes(extra) }
-  "{words.minutes(-extra)} less{if job.is_cooking() { ", but not for cooking" } else { "" }}"
+  "{words.minutes(-extra)} less{if is_cooking { ", but not for cooking" } else { "" }}"
 }
 
 fn draw_row(cursor: Cursor, index: Size, field: Field, edit edited: JobDraft) {
   answer: Text = match field {
-    :title => return fields.text_row(cursor, index, field.label, edit edited.job.usual.title)
+    :title => return fields.text_row(cursor, index, field.label, edit edited.usual.title)
     :quicker_title => return fields.text_row(cursor, index, field.label, edit edited.quicker.title)
-    :minutes => words.minutes(edited.job.usual.minutes)
-    :effort => edited.job.effort.label
-    :place => edited.job.place.label
-    :may_wait => words.minutes(edited.job.may_wait)
-    :extra => describe_extra(edited.job.usual.extra, edited.job)
+    :minutes => words.minutes(edited.usual.minutes)
+    :effort => edited.effort.label
+    :place => edited.place.label
+    :may_wait => words.minutes(edited.may_wait)
+    :extra => describe_extra(edited.usual, edited.is_cooking())
     :quicker_minutes => words.minutes(edited.quicker.minutes)
-    :quicker_extra => describe_extra(edited.quicker.extra, edited.job)
+    :quicker_extra => describe_extra(edited.quicker, edited.is_cooking())
   }
 
   fields.row(cursor, index, field.label, answer)
 }
 
 fn change(edit cursor: Cursor, field: Field, edit edited: JobDraft) {
-  edit job = edited.job
-  least_extra = if job.is_cooking() { 0 } else { -minutes_in_day }
+  least_extra = if edited.is_cooking() { 0 } else { -minutes_in_day }
   match field {
     :title | :quicker_title => {}
-    :minutes => job.usual.minutes = cursor.number(job.usual.minutes, 1, minutes_in_day, :minutes)
-    :effort => job.effort = cursor.choose(Effort.all, job.effort)
-    :place => job.place = cursor.choose(Place.all, job.place)
-    :may_wait => job.may_wait = cursor.number(job.may_wait, 0, minutes_in_day, :minutes)
-    :extra =>
-      job.usual.extra = cursor.number(job.usual.extra, least_extra, minutes_in_day, :minutes)
-    :quicker_minutes =>
-      edited.quicker.minutes = cursor.number(edited.quicker.minutes, 1, minutes_in_day, :minutes)
-    :quicker_extra => edited.quicker.extra =
-      cursor.number(edited.quicker.extra, least_extra, minutes_in_day, :minutes)
+    :minutes => change_minutes(edit cursor, edit edited.usual)
+    :effort => edited.effort = cursor.choose(Effort.all, edited.effort)
+    :place => edited.place = cursor.choose(Place.all, edited.place)
+    :may_wait => edited.may_wait = cursor.number(edited.may_wait, 0, minutes_in_day, :minutes)
+    :extra => change_extra(edit cursor, edit edited.usual, least_extra)
+    :quicker_minutes => change_minutes(edit cursor, edit edited.quicker)
+    :quicker_extra => change_extra(edit cursor, edit edited.quicker, least_extra)
   }
+}
+
+fn change_minutes(edit cursor: Cursor, edit way: WayDraft) {
+  way.minutes = cursor.number(way.minutes, 1, minutes_in_day, :minutes)
+}
+
+fn change_extra(edit cursor: Cursor, edit way: WayDraft, least: Int) {
+  way.given_extra =
+    cursor.optional_number(way.given_extra, way.extra(), least, minutes_in_day, :minutes)
 }

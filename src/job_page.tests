@@ -60,7 +60,7 @@ test "a new dish or job that he backs out of leaves nothing behind" {
   expect cook.sees("What's for dinner?") and cook.app.notebook.dishes == first_dishes.all
 }
 
-test "recorded times come through the editor, whichever job and field he changes" {
+test "recorded times come through the editor, but for that of a way whose minutes he changes" {
   var cook = Cook()
   for edit job in cook.app.notebook.dishes[0].jobs { job.usual.extra = 4 }
   cook.app.notebook.dishes[0].jobs[0].quicker = Way { title: "Hurry", minutes: 2, extra: 3 }
@@ -70,7 +70,10 @@ test "recorded times come through the editor, whichever job and field he changes
   cook.press("e\r\r\r{down.repeat(job)}\r{change}{escape}{escape}y")
   after = cook.app.notebook.dishes[0]
   expect after.jobs[job] != before.jobs[job] and after.jobs.size == 5
-  expect after.jobs.all(it => it.usual.extra == 4) and after.jobs[0].quicker?.extra == 3
+  expect after.jobs[0].quicker?.extra == 3
+  for index, kept in after.jobs {
+    expect kept.usual.extra == if index == job and change == "\r{right}" { 0 } else { 4 }
+  }
 }
 
 test "a digit that he rubs out doesn't shorten a cooking time" {
@@ -222,6 +225,19 @@ test "a difference that he sets in the same visit stays, before or after the cor
   cook.press(pressed)
   cook.keep_and_plan()
   expect cook.sees("{start} pm DO Mashed potatoes: Peel and cut up the potatoes ({minutes} min)")
+}
+
+test "an arrow that changes nothing doesn't count as setting a difference" {
+  var cook = correcting_boiling()
+  cook.press("30{down.repeat(4)}{left}{up.repeat(4)}22")
+  expect cook.sees("Extra time that you need 8 minutes") and not cook.sees(cleared)
+}
+
+test "he's told that a time is cleared even if its row is out of view" {
+  var cook = correcting_boiling()
+  cook.session.resize((60, 14))
+  cook.press("30")
+  expect cook.sees("< 30 minutes >") and cook.sees(cleared) and not cook.sees("Extra time")
 }
 
 data Times { minutes: JobMinutes, extra: Minutes }
