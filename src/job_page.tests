@@ -40,12 +40,37 @@ test "a job can be inserted, with a quicker way" {
   expect cook.app.menu()[0].jobs == [shelling] + samples.named(["Peas"])[0].jobs
 }
 
-test "a job that becomes cooking loses its quicker way, as does one whose way is rubbed out" {
+test "a quicker way is hidden while its job is cooking, and lost only if he rubs it out" {
   var cook = editing_first_job("Green beans")
-  cook.press(each("\r\r{right}", "\r\r\r{left}", "{down.repeat(6)}{erase_line}"))
+  (pressed, is_kept) =
+    each(("\r\r{right}", true), ("\r\r\r{left}", true), ("{down.repeat(6)}{erase_line}", false))
+  before = cook.app.menu()[0].jobs[0].quicker
+  cook.press(pressed)
   expect not cook.sees("The quicker way takes")
   cook.press("{escape}{escape}y")
-  expect cook.app.menu()[0].jobs[0].quicker is none
+  expect cook.app.menu()[0].jobs[0].quicker == if is_kept { before } else { none }
+}
+
+test "a quicker way and its time aren't offered while the job is cooking, but come back after" {
+  var cook = with_list(["Mashed potatoes"])
+  cook.press("{escape}\r\r528\r\r\r\ryr2{escape}")
+  cook.press("e\r\r\r\r\r\r\r{right}{right}{escape}{escape}y")
+  cook.come_back()
+  cook.tick(["Mashed potatoes"])
+  cook.press("\r\r528\r\r\r\r")
+  expect cook.sees("I found no shortcut left") and not cook.sees("skins")
+  cook.press("y")
+  expect cook.sees("Peel and cut up the potatoes (8 min)")
+
+  cook.press("{escape}e\r\r\r\r\r\r\r{left}{left}")
+  expect cook.sees("< On the counter >") and cook.sees("Leave the skins on")
+  expect cook.sees("Extra time for that way 1 minute less")
+  cook.press("{escape}{escape}y\r6\r529\r\r\r\r")
+  expect cook.sees("would you do it this way? Leave the skins on")
+  cook.press("y")
+  expect cook.sees(
+    "5:29 pm DO Mashed potatoes: Leave the skins on, and just cut up the potatoes (2 min)"
+  )
 }
 
 test "a job needs a title" {
