@@ -98,6 +98,12 @@ pub fn Draft.close_job(edit self, edited: JobDraft) {
     holds_job(old @dish.jobs, @dish.jobs, edited)
   }
 
+  // It has a quicker way just if he has left that a title, whatever else he has changed.
+  claim if succeeds and not edited.is_blank() {
+    @dish.jobs.get(edited.position) is some(job)
+      and (job.quicker is none) == unicode.trim(edited.quicker.title).is_empty()
+  }
+
   if edited.is_blank() { return }
 
   usual = trimmed(edited.usual.way())
@@ -113,7 +119,7 @@ pub fn Draft.close_job(edit self, edited: JobDraft) {
   }
 }
 
-// This leaves out the titles, which are trimmed, and whether there's still a quicker way.
+// This leaves out the titles, which are trimmed.
 spec fn holds_job(before: [Job], after: [Job], edited: JobDraft) -> Bool {
   at = edited.position
   job = after.get(at) else return false
