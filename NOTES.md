@@ -26,6 +26,7 @@
 12. Recording a time changes only that way of doing that job.
 13. No job is ever given less than a minute.
 14. A number that I type is taken as I typed it, or refused.
+15. Editing never drops a way or a recorded time unless I removed it or was told.
 
 ## Other rules
 - A shortcut is a quicker way to do a preparation job, or finishing a dish early and keeping it
@@ -103,6 +104,8 @@
   way, but ← stops at 0 for cooking. A number that he types is extra time.
 - If he changes a job into cooking, a quicker time is kept, but doesn't count unless he changes it
   back. The editor says so.
+- A job keeps its quicker way, and that way's time, while it's cooking. Until it stops being cooking
+  that way is hidden in the editor, and is never offered or used for a new dinner.
 
 ### The clock
 - The list's page shows the time. From the first line until dinner it also says what his hands

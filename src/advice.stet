@@ -1,7 +1,7 @@
 // Decides what to tell him about a dinner: its plan, a shortcut to ask about, or why there's
 // neither.
 import ./clash { Clash, is_clash_of }
-import ./dinner { Course, Dinner, Pace, Shortcut }
+import ./dinner { Course, Dinner, Pace, Shortcut, is_cooked }
 import ./dishes { Dish, minutes_in_day }
 import ./plan { Plan }
 import ./planner
@@ -98,6 +98,11 @@ fn open_offers(dinner: Dinner, declined: [Offer], setback: Setback? = none) -> L
 }
 
 fn shortcuts_for(dish: Dish, pace: Pace) -> List<Shortcut> {
+  // A cooking job may have a quicker way from before, but that's never offered.
+  claim every shortcut in result {
+    if shortcut is :quicker(job) { dish.jobs.get(job) is some(found) and not is_cooked(found) }
+  }
+
   usual = Course { dish }
   hurried = Course { dish, shortcuts: List.filled_by(dish.jobs.size, job => Shortcut.quicker(job)) }
   var shortcuts = List<Shortcut>()

@@ -110,8 +110,12 @@ pub fn Draft.close_job(edit self, edited: JobDraft) {
   if usual.title.is_empty() { fail Untitled {} }
 
   quicker = trimmed(edited.quicker.way())
-  has_quicker = not quicker.title.is_empty() and not edited.is_cooking()
-  job = Job { ..edited.job(), usual, quicker: if has_quicker { quicker } else { none } }
+  job = Job {
+    ..edited.job(),
+    usual,
+    quicker: if quicker.title.is_empty() { none } else { quicker },
+  }
+
   if edited.is_new {
     @dish.jobs.insert(edited.position, job)
   } else {

@@ -27,7 +27,7 @@ const keys: List<(Str, Str)> = [
   ("Esc", "done"),
 ]
 
-// Cooking has no quicker way.
+// Cooking can't use a quicker way, so any that the job has is hidden until it stops being cooking.
 fn fields_for(edited: JobDraft) -> List<Field> {
   Field.all.filter(field => match field {
     :quicker_title => not edited.is_cooking()
