@@ -164,11 +164,34 @@ test "he's told why cooking can't be quicker, whether it's hands-on or only wait
   expect cook.app.notebook.dishes == Cook().app.notebook.dishes
 }
 
-test "a job that he has changed into cooking since the list was made can't be quicker either" {
+test "a job that he has changed into cooking since the list was made can't be recorded" {
   var cook = with_list(["Green salad"])
-  cook.press("{escape}e\r\r\r\r\r\r{right}{escape}{escape}yr{each(left, "1")}")
-  expect cook.sees("A cooking time is never shortened.")
+  cook.press("{escape}e\r\r\r\r\r\r{right}{escape}{escape}yr{each(left, right, "1", "9")}")
+  expect cook.sees("planned 7 < since edited >")
   expect cook.app.menu()[0].jobs[0].usual.extra == 0
+}
+
+test "a job that has become cooking can be recorded once he changes it back" {
+  var cook = with_list(["Onions"], [Dish { name: "Onions", jobs: [hands(10)] }])
+  cook.plan_again(:slow)
+  cook.press("{escape}e\r\r\r\r\r\r\r{right}{right}{escape}{escape}yr")
+  before = cook.app.notebook
+  cook.press("24")
+  expect cook.sees("planned 20 < since edited >") and cook.app.notebook == before
+
+  cook.press("{escape}e\r\r\r\r\r\r\r{left}{left}{escape}{escape}yr24")
+  expect cook.sees("planned 20 < took 24 >")
+  cook.plan_again(:slow)
+  expect cook.sees("Onions: Work (24 min)")
+}
+
+test "a job that has stopped being cooking can't be recorded, but the others can" {
+  var cook = with_list(["Mashed potatoes"])
+  cook.plan_again(each(Pace.all))
+  cook.press("{escape}e\r\r\r{down}\r\r\r\r{left}{escape}{escape}yr30\r31\r32\r33")
+  expect cook.sees("salted water planned 2 since edited") and cook.screen.count("since edited") == 1
+  expect cook.sees("took 30") and cook.sees("took 32") and cook.sees("took 33")
+  expect cook.app.menu()[0].jobs[1].usual.extra == 0
 }
 
 test "the longest job, at the slowest pace, can be recorded as a minute" {
