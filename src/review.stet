@@ -1,4 +1,5 @@
 // Records how long the jobs of a plan really took, so that the next plan allows for it.
+import ./dinner { Course, Pace, time_due }
 import ./dishes { Dish, Extra, Job, Way, minutes_in_day }
 import ./plan { Plan }
 
@@ -23,6 +24,14 @@ pub fn entries(plan: Plan, dishes: [Dish]) -> List<Entry> {
   claim every entry in result {
     if entry.position is some(at) {
       way_at(dishes, at) is some(way) and entry.title == "{dishes[at.dish].name}: {way.title}"
+    }
+  }
+
+  // The time that's shown for it is what a new list at this pace gives that way. That holds however
+  // he has edited the dish since, and whatever he has recorded.
+  claim every entry in result {
+    if entry.position is some(at) {
+      entry.took(dishes) is some(took) and took == next_time(dishes, at, plan.dinner.kitchen.pace)
     }
   }
 
@@ -116,6 +125,17 @@ pub fn Entry.record(self, edit dishes: [Dish], took: Int) {
 spec fn way_at(dishes: [Dish], at: Position) -> Way? {
   job = try (try dishes.get(at.dish)).jobs.get(at.job)
   if at.is_quicker { job.quicker } else { job.usual }
+}
+
+// What a new plan has to give the job at this position, if he asks for that way of doing it.
+spec fn next_time(dishes: [Dish], at: Position, pace: Pace) -> Int? {
+  dish = try dishes.get(at.dish)
+  if at.job >= dish.jobs.size { return none }
+  time_due(
+    Course { dish, shortcuts: if at.is_quicker { [:quicker(at.job)] } else { [] } },
+    at.job,
+    pace,
+  )
 }
 
 // All that's different is the recorded time of the way at this position.

@@ -1,4 +1,5 @@
 import ./dinner { Kitchen }
+import ./dishes { Effort, Place }
 import ./planner
 import ./samples { dinner_of, hands, named, wait }
 
@@ -52,4 +53,20 @@ test "time on a shortcut isn't recorded for another that has since taken its pla
 
   dishes[0].jobs[0].quicker = each(some(Way { title: "Open a tub of slaw", minutes: 1 }), none)
   expect entries(plan, dishes)[0].took(dishes) is none
+}
+
+test "however he changes a job's effort and place, the next list gives what he records" {
+  kitchen = Kitchen { pace: each(Pace.all) }
+  was = Job { ..hands(10, each(Place.all)), effort: each(Effort.all) }
+  plan = planner.find_plan(dinner_of([Dish { name: "Onions", jobs: [was] }], kitchen))
+  now = Job { ..was, effort: each(Effort.all), place: each(Place.all) }
+  var dishes: List<Dish> = [Dish { name: "Onions", jobs: [now] }]
+  entry = entries(plan else panic("no plan"), dishes)[0]
+  if entry.position is not none {
+    entry.record(edit dishes, 24)
+    next = planner.find_plan(dinner_of(dishes, kitchen)) else panic("no plan")
+    expect entry.took(dishes) == 24 and entries(next, dishes)[0].planned == 24
+  }
+
+  expect (entry.position is not none) == (was.is_cooking() == now.is_cooking())
 }
