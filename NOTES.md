@@ -1,10 +1,7 @@
 # Notes
 
 ## Open questions about the spec
-- Should he be able to record that a cooking job went quicker? He asked to go below a job's own
-  time, but rule 3 says that a cooking time is never shortened. Here rule 3 wins, so only
-  preparation can be given less. Cooking is any job that's on a burner, in the oven or only waiting,
-  so it includes hands-on ones such as putting the potatoes on.
+None.
 
 ## Rules that must always hold
 1. I'm never given two hands-on jobs at once.
@@ -27,6 +24,8 @@
 13. No job is ever given less than a minute.
 14. A number that I type is taken as I typed it, or refused.
 15. Editing never drops a way or a recorded time unless I removed it or was told.
+16. The time that the page for recording shows is what the next list gives, at that pace, if I edit
+    nothing more.
 
 ## Other rules
 - A shortcut is a quicker way to do a preparation job, or finishing a dish early and keeping it
@@ -63,7 +62,8 @@
   cooking.
 - The pace is rounded up to a whole minute for each job, and recorded time counts after it.
 - Only the last list can be seen again or recorded against. A job can't be recorded if its dish has
-  been renamed since, or its title or minutes have been changed.
+  been renamed since, or its title or minutes have been changed, or it has become cooking or stopped
+  being cooking. Its row says "since edited" until he changes it back.
 - He's asked only about shortcuts that would lead to a plan, one at a time. His answers last until
   he goes back to the form. A dish that ends by waiting on the heat is never kept warm.
 - A quicker way for a job that isn't its dish's first can cause a clash. The first six such
@@ -90,6 +90,8 @@
 - A damaged notebook is reported and left alone. Only one copy of the form can have a notebook open.
 
 ### Recorded times
+- Only preparation can be recorded as quicker. Cooking is any job that's on a burner, in the oven or
+  only waiting, so it includes hands-on ones such as putting the potatoes on.
 - He can record from 1 minute for preparation, or from the job's own time for cooking, up to a day
   more than its own time. Any other time, typed or by an arrow, is refused with a reason.
 - What's kept is the difference from the job's own time at that list's pace. It replaces the one

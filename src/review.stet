@@ -1,7 +1,7 @@
 // Records how long the jobs of a plan really took, so that the next plan allows for it.
-import ./dinner { Course, Pace, time_due }
+import ./dinner { Course, Pace, is_cooked, time_due }
 import ./dishes { Dish, Extra, Job, Way, minutes_in_day }
-import ./plan { Plan }
+import ./plan { Plan, Slot }
 
 // Where a way of doing a job is in the collection.
 pub data Position { dish: Size, job: Size, is_quicker: Bool }
@@ -38,27 +38,36 @@ pub fn entries(plan: Plan, dishes: [Dish]) -> List<Entry> {
   plan.slots.sorted_by(slot => slot.start).filter_map(slot => {
     if slot.is_move { return none }
     job = try slot.job
-    course = plan.dinner.courses[slot.course]
-    way = course.way(job)
-    Entry {
-      title: "{course.dish.name}: {way.title}",
-      planned: slot.planned(),
-      late: slot.late,
-      own: course.own_minutes(job, plan.dinner.kitchen.pace),
-      position: find(dishes, course.dish, job, way),
-    }
+    entry_for(slot, plan.dinner.courses[slot.course], job, plan.dinner.kitchen.pace, dishes)
   })
+}
+
+fn entry_for(slot: Slot, course: Course, job: Size, pace: Pace, dishes: [Dish]) -> Entry {
+  claim if result.position is some(at) {
+    result.took(dishes) is some(took) and took == next_time(dishes, at, pace)
+  }
+
+  way = course.way(job)
+  Entry {
+    title: "{course.dish.name}: {way.title}",
+    planned: slot.planned(),
+    late: slot.late,
+    own: course.own_minutes(job, pace),
+    position: find(dishes, course.dish, job, way),
+  }
 }
 
 // Jobs may have been added or moved since, so this goes by titles. If several jobs of the dish have
 // the same one, the first is matched with the first, and so on.
 fn find(dishes: [Dish], cooked: Dish, cooked_job: Size, way: Way) -> Position? {
-  // Time only goes to a way that has the title and minutes of the one that he did, in that dish.
+  // Time only goes to a way that has the title and minutes of the one that he did, in that dish,
+  // and is cooking just if that was.
   claim if result is some(at) {
     way_at(dishes, at) is some(found)
       and dishes[at.dish].name == cooked.name
       and found.title == way.title
       and found.minutes == way.minutes
+      and is_cooked(dishes[at.dish].jobs[at.job]) == is_cooked(cooked.jobs[cooked_job])
   }
 
   dish = try dishes.find_where(each => each.name == cooked.name)
@@ -68,6 +77,9 @@ fn find(dishes: [Dish], cooked: Dish, cooked_job: Size, way: Way) -> Position? {
     if job.usual.title != usual.title { continue }
     namesakes -= 1
     if namesakes >= 0 { continue }
+
+    // His pace doesn't count for cooking, so the difference would be measured from the wrong time.
+    if job.is_cooking() != cooked.jobs[cooked_job].is_cooking() { return none }
 
     is_quicker = way != usual
     current = if is_quicker { try job.quicker } else { job.usual }
