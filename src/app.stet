@@ -339,7 +339,7 @@ fn App.try_to_plan(edit self, now: TimeOfDay) {
     @notebook.last_plan == old @notebook.last_plan
   }
 
-  claim @page is not :late(_)
+  claim @page is not :late(_) | :later_job(_, _)
 
   if @attempt.setback is some(setback) { return @try_to_catch_up(setback) }
   if @available(now) > @available(@attempt.began) {

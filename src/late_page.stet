@@ -1,12 +1,15 @@
 // Asks how late he'll finish a job on his list, and first, if need be, whether it's the right job.
 import extra/term_ui as ui
-import ./app { App, asks_about_his_list, catches_up_harmlessly, keeps_answers_fresh, plans_as_told }
+import ./app {
+  App, asks_about_his_list, begins_for_next_day, catches_up_harmlessly, keeps_answers_fresh,
+  plans_as_told,
+}
 import ./dinner { TimeOfDay }
 import ./fields
 import ./plan { Plan, Slot }
 import ./setback { Setback, most_late }
 import ./timed_list
-import ./widgets
+import ./widgets { was_pressed }
 import ./words
 
 const keys: List<(Str, Str)> = [
@@ -55,6 +58,14 @@ pub fn show(edit app: App, asked: Setback, now: TimeOfDay) {
 
 // Catching up would have him do every later job afresh, even one that he has done.
 pub fn ask_about_later_job(edit app: App, asked: Setback, due: Slot, now: TimeOfDay) {
+  claim plans_as_told(old app, app, now)
+  claim if old app.page == :later_job(asked, due) {
+    keeps_answers_fresh(old app, app)
+      and asks_about_his_list(old app.page, app.page)
+      and not begins_for_next_day(old app, app, now)
+      and if app.page is :late(_) { was_pressed('n') }
+  }
+
   plan = asked.plan
   widgets.page("Have you begun any job below this one?", later_job_keys, () => {
     ui.text(line_for(plan, asked.job))

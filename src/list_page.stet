@@ -1,7 +1,7 @@
 // The timed list, and the clock. The highlight keeps his place, and only he moves it.
 import extra/term_ui as ui
 import extra/tui { Style }
-import ./app { App, asks_about_his_list, plans_as_told }
+import ./app { App, asks_about_his_list, opens_job_left_behind, plans_as_told }
 import ./cook_along
 import ./dinner { TimeOfDay }
 import ./plan { Plan }
@@ -22,6 +22,7 @@ const roomy_rows = 12
 pub fn show(edit app: App, plan: Plan, now: TimeOfDay) {
   claim plans_as_told(old app, app, now)
   claim if old app.page == :list(plan) { asks_about_his_list(old app.page, app.page) }
+  claim not opens_job_left_behind(old app.page, app.page, now)
 
   app.watch_clock(plan, now)
   lines = timed_list.lines(plan)

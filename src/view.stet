@@ -91,6 +91,10 @@ fn show_page(edit app: App, now: TimeOfDay) {
   claim keeps_answers_fresh(old app, app)
   claim catches_up_harmlessly(old app, app)
   claim asks_about_his_list(old app.page, app.page)
+  claim if opens_job_left_behind(old app.page, app.page, now) {
+    old app.page is :later_job(_, _) and was_pressed('n')
+  }
+
   claim every offer in app.attempt.agreed {
     (old app.attempt.agreed).has(offer)
       or (old app.page is :shortcut(_, offers) and offer == offers[0] and was_pressed('y'))
