@@ -7,7 +7,7 @@ import ./clash { Clash }
 import ./dinner { TimeOfDay }
 import ./setback { Setback }
 import ./timed_list
-import ./widgets { was_pressed }
+import ./widgets { text_page, was_pressed }
 import ./words
 
 const question_keys: List<(Str, Str)> = [("Y", "yes"), ("N", "no"), ("Esc", "back"), ("Q", "quit")]
@@ -114,11 +114,4 @@ pub fn explain_setback(edit app: App, setback: Setback, clash: Clash, delay: Int
 
   if ui.is_pressed(:escape) or widgets.is_letter_pressed('n') { app.return_to_list(setback) }
   if widgets.is_letter_pressed('q') { ui.quit() }
-}
-
-// The paragraphs scroll if they don't fit, and start from the top again when `subject` changes.
-fn text_page(title: Str, subject: Str, keys: [(Str, Str)], paragraphs: fn()) {
-  widgets.page(title, [("↑↓", "scroll")] + keys, () => {
-    ui.scroll(subject, () => ui.column(gap: 1, paragraphs))
-  })
 }

@@ -9,7 +9,7 @@ import ./fields
 import ./plan { Plan, Slot }
 import ./setback { Setback, most_late }
 import ./timed_list
-import ./widgets { was_pressed }
+import ./widgets { text_page, was_pressed }
 import ./words
 
 const keys: List<(Str, Str)> = [
@@ -67,7 +67,7 @@ pub fn ask_about_later_job(edit app: App, asked: Setback, due: Slot, now: TimeOf
   }
 
   plan = asked.plan
-  widgets.page("Have you begun any job below this one?", later_job_keys, () => {
+  text_page("Have you begun any job below this one?", "", later_job_keys, () => {
     ui.text(line_for(plan, asked.job))
     ui.text("By the clock, the list has got to:\n{line_for(plan, due)}")
   })

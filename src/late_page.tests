@@ -79,6 +79,15 @@ test "he's asked about later jobs from when one falls due until two hours after 
   expect cook.sees(how_late)
 }
 
+test "the question about later jobs scrolls in a small window" {
+  var cook = with_chicken_and_mash(5, 40)
+  cook.session.resize((40, 12))
+  cook.press("l")
+  expect cook.sees(later_jobs) and cook.sees("5:01 pm Set the oven")
+  cook.press(down.repeat(4))
+  expect cook.sees("5:31 pm Mashed potatoes: Put the potatoes on")
+}
+
 test "time that passes while he thinks about later jobs is counted" {
   var cook = with_chicken_and_mash(5, 40)
   cook.press("l")

@@ -13,6 +13,13 @@ pub fn page(question: Str, keys: [(Str, Str)], body: fn()) {
   })
 }
 
+// The paragraphs scroll if they don't fit, and start from the top again when `subject` changes.
+pub fn text_page(title: Str, subject: Str, keys: [(Str, Str)], paragraphs: fn()) {
+  page(title, [("↑↓", "scroll")] + keys, () => {
+    ui.scroll(subject, () => ui.column(gap: 1, paragraphs))
+  })
+}
+
 // Unlike `ui.key_help`, this wraps, and it can name the arrow keys.
 fn key_line(keys: [(Str, Str)]) {
   var runs = List<Run>()
