@@ -81,6 +81,7 @@ None.
 - A typed time is pm unless it ends in "a" or begins with 0. Only its digits, "a" and "p" are read.
 - Where a number is wanted, typing that has anything but digits in it is refused. He's shown what he
   typed and what's wanted. Q quits on the pages that list it, and is just a letter in the editor.
+  Text that the terminal marks as pasted is ignored there.
 - While typing is refused he can't go on to another row, by Enter or by ↑ and ↓. He can rub it out,
   change the answer by ← or →, or leave the page.
 - Typing that's all rubbed out, or that's refused, leaves the answer as it was before.

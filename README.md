@@ -23,6 +23,8 @@ would help. Afterward, press R to record how long the jobs took, and the next li
 Preparation can be recorded as quicker, down to a minute, but a cooking time is never shortened.
 
 It starts with twelve dishes. N adds one, E edits one and X removes one. Each page shows its keys.
+Numbers are typed as digits alone, so `4.5`, `1 hour` and `200C` are refused. If you correct a job's
+minutes, the time that you recorded for it is cleared, and the editor says so.
 
 While you cook, the list's page shows the time, what your hands should be doing and what's next. The
 terminal's bell rings as each DO line, or dinner, falls due.
@@ -30,7 +32,8 @@ terminal's bell rings as each DO line, or dinner, falls due.
 If you're running late, press L on that DO line and say by how many minutes. What has happened keeps
 its time, and the rest is planned afresh, with shortcuts or a later mealtime if you agree to them.
 If there's no way, you're told what clashes, and when to come back to anything that's on the heat.
-Esc leaves the list as it was.
+Esc leaves the list as it was. If a later DO line has fallen due, you're first asked whether you've
+begun a later job, in case the highlight is on the wrong line.
 
 ## Running it
 
@@ -42,13 +45,26 @@ Your dishes, kitchen and last list are saved as they change, in `dinner/notebook
 `$XDG_DATA_HOME` or `~/.local/share`. `--folder FOLDER` keeps the notebook somewhere else.
 
 ## Limits
-- There's no date, so a plan lasts less than a day, and a start that you type may have gone by. Nor
-  is a change of the clocks allowed for: a dish that cooks through the night when they go forward
-  gets an hour less, if you go by the clock. The bell goes by the time of day too, so it rings for
-  yesterday's list if you open that.
+- There's no date, so a plan lasts less than a day. A start that you type may have gone by, and
+  nothing warns you that the list's first jobs have too. The bell goes by the time of day, so it
+  rings for yesterday's list if you open that.
+- A change of the clocks isn't allowed for: a dish that cooks through the night when they go forward
+  gets an hour less, if you go by the clock.
 - No other temperature comes between a dish's two bakes, even if the oven is off meanwhile. So a pie
   that cools for two hours between them clashes with a cake that could have been baked then.
 - No time is allowed for washing a pan, or for an oven that takes more than 15 minutes to heat.
+- A pan that goes into the oven is counted as free, since a job can't be both in a pan and in the
+  oven. So the list may want that pan for another dish.
+- Nothing warns you if you're very late to take food off the heat. It's planned like any other late
+  job, though the food may go on cooking.
+- Once catching up has made a new list, you can't go back to the old one.
+- If a dish has two jobs with the same title and minutes, and you remove the first before you record
+  your times, its row records for the second. The second's own row says "since edited".
+- The notebook is read only when the form opens. So quit before you restore a backup or edit it by
+  hand, or the next save will replace it without warning.
+- Q doesn't ask first while "Not saved yet" is showing. It tries once more, and if that fails, it
+  tells you that your changes weren't saved. A folder that's removed while the form is open isn't
+  made again, so all of your dishes would be lost.
 - The search gives up after 500 dead ends, and the clash then says "that I tried". That's rare, but
   it misses a few plans for six or more of the first dishes, and may miss the earliest mealtime when
   you're late. With 40 dishes, looking for shortcuts after an hour's lateness can take over a
@@ -64,13 +80,15 @@ shortcuts. Any other job is given its time at your pace, rounded up, plus or min
 that's kept for it, and always at least a minute. Only a hands-on job can also have lateness added,
 and a list that's planned from the form has none.
 
-It isn't proved that the next list gives a job the time that you recorded. Working out the
-difference to keep, and which job it belongs to, is only tested. Both can go wrong if you edit the
-dish before you record (see REVIEWS.md).
+The time that the page for recording has for a job is the one described above, for that way of doing
+it at that list's pace, however you've edited the dish since. So it's what the next list gives. It's
+only tested that this is the time that you typed, which rows say "since edited", and which job a row
+belongs to if several are alike.
 
 **Shortcuts.** A shortcut is agreed to only when you press Y on the page that asks about it, and a
 yes never carries over to another dinner. A plan made from the form has just those shortcuts, and
-the dishes, kitchen, start and mealtime that are on the form.
+the dishes, kitchen, start and mealtime that are on the form. A cooking job's quicker way is never
+used, and isn't among the shortcuts that are found for its dish.
 
 **The day.** If you give a mealtime that's earlier in the day than your start, nothing is planned
 until you press Y to say that dinner is the next day. That doesn't apply to a later mealtime that
@@ -82,6 +100,10 @@ Dinner is put back only by a Y on the page that offers it, by the minutes that w
 in your notebook changes but the last list, and that only as the new one is shown. It's only tested
 that the job is the one under the highlight, that its lateness is the one that you gave, and that
 Esc keeps the old list.
+
+If a later job for your hands has fallen due, and it's less than two hours after dinner, you aren't
+asked how late you are until you press N to say that you've begun no later job. No answer to that
+question changes your notebook. It's only tested that you aren't asked when there's no need.
 
 **The list.** Every job of the plan has a line at its start, in order of time. The line says whether
 it needs your hands, and gives the dish, the way that you agreed to do it, its minutes and any
@@ -103,16 +125,15 @@ rest as it was:
 - after a Y, the selected dish is removed.
 
 Putting an edited job back in its dish leaves the other jobs, and keeps the job's times, effort and
-place as they were in the editor. It's only tested that the editor opens the dish that you chose and
-changes just what you ask it to, that names, titles and quicker ways are kept, and that a time
-that's refused changes nothing. A job that you change into cooking loses its quicker way, and the
-time recorded for that way.
+place as they were in the editor. It keeps its quicker way too, cooking or not, unless that way's
+title is blank. It's only tested that the editor opens the dish that you chose and changes just what
+you ask it to, that names and titles are kept, and that a recorded time is cleared just when you
+change its minutes and are told.
 
 **The notebook's file.** What's written for a notebook loads as just the same notebook, unless two
 dishes have one name, which no key can bring about. Nothing is saved unless the file could be read,
-or was missing, when the form opened. It isn't read again, so quit before you restore a backup or
-edit it by hand, or the next save will replace it. When saves happen, and what a crash or a bad disk
-leaves, is only tested.
+or was missing, when the form opened. When saves happen, and what a crash or a bad disk leaves, is
+only tested.
 
 ## What's checked on every plan
 Each plan goes through a check when it's made or loaded. If it fails, the program stops, and you
@@ -157,6 +178,8 @@ That doesn't prove that there's no way.
   dinners. The same cook follows lists that were caught up on several times over.
 - That the mealtime that you're offered when you're late is the earliest, and needs no new shortcut
   if it can, which is compared with trying every minute. The times to come back to the heat.
+- That a number is taken as you typed it, or else is refused and changes nothing, on every row that
+  asks for one.
 - The clock, what it says is due, and the bell.
 - That your work is saved as it changes and when you quit. A kill, a power cut or a disk fault
   during a save leaves the old notebook or the new one.
