@@ -23,6 +23,22 @@ test "a shortcut is used only after a yes" {
   expect cook.sees("3:04 pm DO Green beans: Use ready-trimmed beans (1 min)")
 }
 
+test "he's told how many more shortcuts it would take, and the list has them all" {
+  var cook = Cook()
+  cook.now = 13 * 60
+  cook.tick(["Cheese omelet", "Green salad"])
+  cook.plan(start: "551")
+  expect cook.sees("Use ready-grated cheese") and cook.sees("It would take 1 more shortcut too.")
+  cook.press("y")
+  expect cook.sees("Use a bag of washed salad") and not cook.sees("It would take")
+  cook.press("y")
+  expect cook.screen.count(" DO ") == 4
+  expect cook.sees("5:51 pm DO Green salad: Use a bag of washed salad")
+  expect cook.sees("5:52 pm DO Cheese omelet: Use ready-grated cheese, and beat the eggs")
+  expect cook.sees("5:54 pm DO Green salad: Dress the salad")
+  expect cook.sees("5:55 pm DO Cheese omelet: Cook the omelet")
+}
+
 test "after a no, the clash is named and dinner can be later" {
   var cook = planning(["Green beans"], "320")
   cook.press("n")

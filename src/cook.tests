@@ -1,7 +1,7 @@
 // A cook at a keyboard, for the tests of the pages. A Session runs the view with no terminal.
 import extra/term_ui as ui
 import ./app { App }
-import ./dinner { TimeOfDay }
+import ./dinner { Pace, TimeOfDay }
 import ./dishes { Dish }
 import ./notebook { Notebook }
 import ./storage
@@ -14,11 +14,16 @@ pub const right = "\x1b[C"
 pub const left = "\x1b[D"
 pub const escape = "\x1b"
 
+// Returns what a terminal sends when it marks this text as pasted.
+pub fn pasted(text: Str) -> Text { "\x1b[200~{text}\x1b[201~" }
+
 pub data Cook {
   app: App,
   session: ui.Session,
   now: TimeOfDay = 15 * 60,
   screen: Text = "",
+  // The part of the screen that shows the selected row.
+  highlight: Text = "",
   // Each time at which the bell has rung.
   bells: List<Text> = [],
 }
@@ -32,7 +37,7 @@ pub fn Cook.new(take notebook: Notebook = Notebook()) -> Cook {
 pub fn Cook.look(edit self) {
   frame =
     @session.render((edit provider) => with ui.View = edit provider { view.show(edit @app, @now) })
-  @screen = frame.text()
+  (@screen, @highlight) = (frame.text(), ui.highlighted_text(frame))
   if replace(edit @app.is_bell_due, false) { @bells.push(words.clock(@now)) }
 }
 
@@ -67,6 +72,53 @@ pub fn Cook.tick(edit self, names: [Str]) {
     @select(name)
     @press(" ")
   }
+}
+
+// Moves the highlight to the first row that has this text.
+pub fn Cook.move_to(edit self, text: Str) {
+  @press(up.repeat(@app.cursor.row))
+  while not @highlight.contains(text) {
+    row = @app.cursor.row
+    @press(down)
+    if @app.cursor.row == row { panic("he can't get to a row with {text}") }
+  }
+}
+
+pub fn Cook.press_on(edit self, row: Str, keys: Str) {
+  @move_to(row)
+  @press(keys)
+}
+
+// On the first page, opens the dish with this name in the editor.
+pub fn Cook.edit_dish(edit self, name: Str) {
+  @select(name)
+  @press("e")
+}
+
+// The same, and then opens its first job that has this text in its title.
+pub fn Cook.edit_job(edit self, dish: Str, title: Str) {
+  @edit_dish(dish)
+  @press_on(title, "\r")
+}
+
+// Leaves the job that he's editing, if there is one, and then the dish, and says to keep it.
+pub fn Cook.keep_changes(edit self) {
+  if @app.page is :job(_, _) { @press(escape) }
+  @press("{escape}y")
+}
+
+// Returns the keys that go from the first page through the form. A blank answer stays as it is.
+pub fn form_keys(mealtime: Str = "", start: Str = "", pans: Str = "") -> Text {
+  (burners, pace) = ("", "")
+  "\r{mealtime}\r{start}\r{burners}\r{pans}\r{pace}\r"
+}
+
+// Goes back to the first page, and then through the form, for the dishes that are ticked.
+pub fn Cook.plan(edit self, mealtime: Str = "", start: Str = "", pace: Pace? = none) {
+  if pace is some(chosen) { @app.notebook.kitchen.pace = chosen }
+  if @app.page is not :menu { @press(escape) }
+  expect @app.page is :menu
+  @press(form_keys(mealtime, start))
 }
 
 // Plans these dishes for 6:00 pm, with a start at 1:00 pm. `own` are added to his collection.

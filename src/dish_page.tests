@@ -1,4 +1,4 @@
-import ./cook { Cook, down, escape, right }
+import ./cook { Cook, down, escape, left, pasted, right }
 import ./first_dishes
 
 const erase_line = "\x15"
@@ -16,6 +16,27 @@ test "a dish can be renamed, and stays ticked" {
   expect cook.sees("[x] Quick fish the oven at 400°F") and cook.app.ticked.size == 1
   expect cook.app.notebook.dishes[1]
     == Dish { ..first_dishes.all[1], name: "Quick fish", degrees: 400, keeps_warm: 25 }
+}
+
+test "a name can be pasted" {
+  var cook = Cook()
+  cook.press("n")
+  cook.press_on("Name", pasted("Fish pie"))
+  expect cook.app.page is :dish(draft) and draft.dish.name == "Fish pie"
+}
+
+test "the arrows move a temperature by 25 degrees, and stop at 100 and 600" {
+  var cook = editing("Roast chicken thighs")
+  for (pressed, shown) in [
+    ("590{right}", "600°F (320°C)"),
+    (left, "575°F (300°C)"),
+    ("110{left}", "100°F (40°C)"),
+    (left, "100°F (40°C)"),
+    (right, "125°F (50°C)"),
+  ] {
+    cook.press_on("Oven temperature", pressed)
+    expect cook.sees("< {shown} >")
+  }
 }
 
 test "a temperature in Celsius is refused" {

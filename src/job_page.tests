@@ -224,6 +224,18 @@ test "correcting a written time clears what he recorded, and says why" {
   expect cook.sees("come to a boil and cook (30 min)")
 }
 
+test "correcting a quicker way's minutes clears what he recorded for that way, and says why" {
+  var cook = Cook()
+  cook.now = 13 * 60
+  cook.tick(["Mashed potatoes"])
+  cook.plan(start: "528")
+  cook.press("yr2{escape}")
+  cook.edit_job("Mashed potatoes", "Peel")
+  cook.press_on("The quicker way takes", "4")
+  expect cook.sees("Extra time for that way 0 minutes")
+  expect cook.sees("You've changed the quicker way's minutes from 3, {cleared}.")
+}
+
 test "a correction that he throws away, or that's refused, leaves both times" {
   var cook = correcting_boiling()
   before = cook.app.notebook
@@ -326,29 +338,32 @@ fn Visit.new(way: Way) -> Visit { Visit { opened: way, way } }
 
 fn Visit.is_cleared(self) -> Bool { not @has_set_extra and @way.minutes != @opened.minutes }
 
-fn Cook.press_on(edit self, row: Size, keys: Str) { @press(up.repeat(8) + down.repeat(row) + keys) }
+// These have the usual way's row, and then the quicker way's.
+const title_rows = ["What's the job?", "Is there a quicker way?"]
+const minutes_rows = ["How long does it take?", "The quicker way takes"]
+const extra_rows = ["Extra time that you need", "Extra time for that way"]
 
 fn apply(edit cook: Cook, edit visits: List<Visit>, change: Edit) {
   match change {
     :minutes(which, minutes) => {
-      cook.press_on([1, 7][Int(which)], "{minutes}")
+      cook.press_on(minutes_rows[Int(which)], "{minutes}")
       edit visit = visits[Int(which)]
       visit.way.minutes = minutes
       if visit.has_set_extra { return }
       visit.way.extra = if visit.is_cleared() { 0 } else { visit.opened.extra }
     }
     :extra(which, few) => {
-      cook.press_on([5, 8][Int(which)], "{few - 1}")
+      cook.press_on(extra_rows[Int(which)], "{few - 1}")
       (visits[Int(which)].way.extra, visits[Int(which)].has_set_extra) = (few - 1, true)
     }
     :nudge_extra(which, is_more) => {
-      cook.press_on([5, 8][Int(which)], if is_more { right } else { left })
+      cook.press_on(extra_rows[Int(which)], if is_more { right } else { left })
       visits[Int(which)].way.extra += if is_more { 1 } else { -1 }
       visits[Int(which)].has_set_extra = true
     }
-    :slip(which) => cook.press_on([5, 8][Int(which)], "7.\x7f\x7f")
+    :slip(which) => cook.press_on(extra_rows[Int(which)], "7.\x7f\x7f")
     :retitle(which) => {
-      cook.press_on([0, 6][Int(which)], "s")
+      cook.press_on(title_rows[Int(which)], "s")
       visits[Int(which)].way.title.add("s")
     }
     :reopen => {

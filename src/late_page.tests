@@ -3,7 +3,7 @@ import random
 import ./cook { Cook, down, escape, left, right, up, with_list }
 import ./dishes { Dish }
 import ./notebook { Notebook }
-import ./samples { dough, hands, patient_cake }
+import ./samples { dough, hands, patient_cake, titled, wait }
 import ./storage
 import ./timed_list
 
@@ -112,6 +112,29 @@ test "he's asked about later jobs on either side of midnight" {
   expect cook.sees(if due.is_empty() { how_late } else { later_jobs }) and cook.sees(due)
 }
 
+test "on a list of over 22 hours, he's asked about later jobs as if it were after dinner" {
+  curing = [
+    titled("Salt it", hands(5)),
+    titled("It cures", wait(1380)),
+    titled("Slice it", hands(5)),
+  ]
+  var cook = Cook()
+  cook.now = 13 * 60
+  cook.app.notebook.dishes.push(Dish { name: "Ham", jobs: curing })
+  cook.tick(["Ham"])
+  cook.plan(start: "630")
+  cook.press("y")
+  expect cook.sees("Dinner at 6:00 pm: Ham 6:50 pm DO Ham: Salt it")
+
+  cook.now = each(18 * 60 + 52, 19 * 60 + 59, 20 * 60)
+  cook.late_with("Salt it")
+  if cook.now < 20 * 60 {
+    expect cook.sees(later_jobs) and cook.sees("5:55 pm Ham: Slice it")
+  } else {
+    expect cook.sees(how_late) and cook.sees("< 5 minutes,")
+  }
+}
+
 test "L on the latest job that has fallen due goes straight to how late he is" {
   var cook = with_chicken_and_mash(5, 40)
   cook.late_with("Put the potatoes on")
@@ -173,6 +196,20 @@ test "lateness adds up, and changes nothing but the list" {
   expect cook.sees("When is dinner? < 6:00 pm >")
   cook.press("\r\r\r\r\r")
   expect cook.sees("Dinner at 6:00 pm: Peas 5:52 pm DO") and not cook.sees("late)")
+}
+
+test "he can be late with a move, which isn't on the page for recording" {
+  jobs = [titled("It bakes", wait(20, :oven)), titled("It cools", wait(10))]
+  var cook = with_list(["Bread"], [Dish { name: "Bread", degrees: 400, jobs }])
+  cook.late_with("Put it in the oven")
+  cook.press("3\r")
+  expect cook.sees("It could be ready at 6:03 pm.")
+  cook.press("y")
+  expect cook.sees("5:28 pm DO Bread: Put it in the oven (1 min, 3 late)")
+  expect cook.sees("5:32 pm wait Bread: It bakes") and cook.sees("5:52 pm DO Bread: Take it out")
+  cook.press("r")
+  expect cook.sees("It bakes") and cook.sees("It cools") and cook.screen.count("Bread:") == 2
+  expect not cook.sees("late")
 }
 
 const roast = ["Roast chicken thighs", "Mashed potatoes", "Green beans"]

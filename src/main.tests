@@ -4,11 +4,14 @@ import extra/tui
 import server/scenarios {
   CommandResult, HostProcess, becomes_true, read_file, run_command, start_command, write_file,
 }
-import ./cook { down, left, right }
+import ./cook { down, form_keys, left, right }
 import ./first_dishes
 
 // Ticks the first dish, and plans it from 3 pm for 7 pm.
 const plan_chicken = " \r7\r3\r\r\r\r"
+
+// The screen is drawn with escape codes between these words, so only a printed list has them so.
+const printed_ending = "  EAT   Dinner is ready."
 
 fn screen(form: HostProcess) -> Text {
   var pane = tui.Pane.new(80, 24, 0)
@@ -28,6 +31,11 @@ fn open_form() -> HostProcess {
   form
 }
 
+fn set_clock(since_midnight: Duration) {
+  now = time.time_of_day(Clock.now())
+  scenarios.move_clock(since_midnight - (1h * now.hour + 1m * now.minute + 1s * now.second))
+}
+
 fn printed_heading() -> Text { run_command("--folder home --print").stdout.cut('\n').0 }
 
 test "the list is printed when he quits from it, and is there the next time" with scenarios {
@@ -38,8 +46,29 @@ test "the list is printed when he quits from it, and is there the next time" wit
     form = open_form()
     form.type_text("{plan_chicken}q")
     expect form.wait_for_exit(2s) == 0 and form.stdout().contains(" 6:17 pm  DO    Roast chicken")
+    expect form.stdout().contains(printed_ending)
     expect printed_heading() == "Dinner at 7:00 pm: Roast chicken thighs"
     press(open_form(), " \r", "7:00 pm")
+  })
+}
+
+test "no list is printed when he quits from the question about later jobs" with scenarios {
+  scenarios.run(main, autostart: false, () => {
+    set_clock(17h + 40m)
+    form = open_form()
+    press(form, " {down.repeat(5)} {form_keys(start: "1")}", "chicken thighs and Mashed potatoes")
+    press(form, "l", "Have you begun any job below this one?")
+    form.type_text("q")
+    expect form.wait_for_exit(2s) == 0 and not form.stdout().contains(printed_ending)
+  })
+}
+
+test "no list is printed after Ctrl-C" with scenarios {
+  scenarios.run(main, autostart: false, () => {
+    form = open_form()
+    press(form, "{down.repeat(10)} {form_keys(start: "1")}", "Dinner at 6:00 pm: Peas")
+    form.type_text("\x03")
+    expect form.wait_for_exit(2s) == 130 and not form.stdout().contains(printed_ending)
   })
 }
 
@@ -47,8 +76,7 @@ test "with no key pressed, the time changes and the terminal's bell rings once" 
   scenarios.run(main, autostart: false, () => {
     form = open_form()
     press(form, plan_chicken, "Dinner at 7:00 pm")
-    now = time.time_of_day(Clock.now())
-    scenarios.move_clock(18h + 16m - (1h * now.hour + 1m * now.minute + 1s * now.second))
+    set_clock(18h + 16m)
     scenarios.wait(58s)
     expect screen(form).contains("It's 6:16 pm.") and not form.terminal_output().contains(bell)
     scenarios.wait(4s)

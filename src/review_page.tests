@@ -1,4 +1,4 @@
-import ./cook { Cook, down, escape, left, right, with_list }
+import ./cook { Cook, down, escape, left, pasted, right, with_list }
 import ./dinner { Pace }
 import ./plan { Plan }
 import ./samples { bread, hands }
@@ -192,6 +192,42 @@ test "a job that has stopped being cooking can't be recorded, but the others can
   expect cook.sees("salted water planned 2 since edited") and cook.screen.count("since edited") == 1
   expect cook.sees("took 30") and cook.sees("took 32") and cook.sees("took 33")
   expect cook.app.menu()[0].jobs[1].usual.extra == 0
+}
+
+test "a dish that he has renamed can't be recorded until he renames it back" {
+  var cook = with_list(["Mashed potatoes"])
+  cook.press(escape)
+  cook.edit_dish("Mashed potatoes")
+  cook.press_on("Name", "!")
+  cook.keep_changes()
+  cook.press("r")
+  expect cook.screen.count("since edited") == 4
+
+  cook.press(escape)
+  cook.edit_dish("Mashed potatoes!")
+  cook.press_on("Name", "\x7f")
+  cook.keep_changes()
+  cook.press("r")
+  expect cook.screen.count("as planned") == 4
+}
+
+test "a job whose title he has changed can't be recorded, but the others can" {
+  var cook = with_list(["Mashed potatoes"])
+  cook.press(escape)
+  cook.edit_job("Mashed potatoes", "Peel")
+  cook.press_on("What's the job?", "!")
+  cook.keep_changes()
+  cook.press("r")
+  expect cook.sees("Peel and cut up the potatoes planned 8 < since edited >")
+  expect cook.screen.count("as planned") == 3
+}
+
+test "a time that the terminal marks as pasted is ignored" {
+  var cook = with_list(["Mashed potatoes"])
+  cook.press("r")
+  before = cook.screen
+  cook.press(pasted("12"))
+  expect cook.sees("planned 8 < as planned >") and cook.screen == before
 }
 
 test "the longest job, at the slowest pace, can be recorded as a minute" {

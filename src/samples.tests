@@ -16,6 +16,8 @@ pub fn wait(minutes: JobMinutes, place: Place = :counter, may_wait: Minutes = 0)
   Job { usual: Way { title: "Wait", minutes }, effort: :waiting, place, may_wait }
 }
 
+pub fn titled(title: Str, take job: Job) -> Job { Job { ..job, usual: Way { ..job.usual, title } } }
+
 // This has no jobs for putting it in the oven or taking it out.
 pub const bread = Dish { name: "Bread", degrees: 400, jobs: [wait(20, :oven), wait(10)] }
 

@@ -210,6 +210,11 @@ test "a line that has happened keeps what it said about the oven" {
   expect turned_off.contains("Then turn off the oven.") == is_set_again
 }
 
+test "the stove isn't mentioned if nothing is heated" {
+  text = list_for(dinner_of(named(["Green salad"])))
+  expect text.ends_with("EAT   Dinner is ready.\n") and not text.contains("stove")
+}
+
 test "the list says which shortcuts to take" {
   var dinner = dinner_of(named(["Baked potatoes", "Baked salmon", "Green salad"]))
   dinner.courses[0].shortcuts = [:keep_warm]
