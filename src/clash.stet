@@ -1,6 +1,7 @@
 // Names what's in the way of a dinner that has no plan.
+import ./agenda { Limit }
 import ./dinner { Count, Dinner }
-import ./planner { Limit }
+import ./planner
 import ./search { Outcome }
 import ./setback { Setback }
 import ./words

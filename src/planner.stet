@@ -1,37 +1,16 @@
 // Turns a dinner into events and holds for the search, and its answer into a plan. After a setback,
 // the jobs that are settled keep their times, and the rest are planned around them.
-import ./dinner { Course, Dinner, Pace }
-import ./dishes { Effort, Place, minutes_in_day, move_minutes }
+import ./agenda { Agenda, Limit, Task }
+import ./dinner { Dinner }
+import ./dishes { minutes_in_day }
 import ./heat
 import ./network { Network, deadline }
 import ./plan { Plan, Slot, is_moved_by_hand, oven_heating }
-import ./search { Hold, Outcome, Resource }
+import ./search { Hold, Outcome }
 import ./setback { Setback, keeps_settled, waits_for_him }
-
-// The things that there may not be enough of.
-pub type Limit = time | hands | burners | pans | oven
 
 // If he's busy when the oven is due to be set, it's best set no more than this much sooner.
 const short_idle = 30
-
-// A job that has no time yet. Its start is the event `held.from`.
-data Task {
-  course: Size,
-  job: Size?,
-  is_move: Bool = false,
-  effort: Effort,
-  place: Place,
-  minutes: Int,
-  // The event that it leads to, and the least and most minutes from its own end until then.
-  next: Size,
-  wait: (Int, Int),
-  // How long its pan, burner or oven is in use.
-  held: Hold,
-  // After a setback, it may keep its slot on the old list, or else have a time on that list before
-  // which it can't begin.
-  settled: Slot? = none,
-  soonest: Int? = none,
-}
 
 // Returns none if no plan was found.
 pub fn find_plan(dinner: Dinner, setback: Setback? = none) -> Plan? {
@@ -52,23 +31,13 @@ pub fn find_plan(dinner: Dinner, setback: Setback? = none) -> Plan? {
   }
 
   :found(times) = search_within(dinner, Limit.all, setback) else return none
-  jobs = tasks_for(dinner, Limit.all, setback).filter(task => task.job is not none).map(task => {
-    until = times[task.held.to] + task.held.extra
-    if setback is some(late) and task.settled is some(slot) {
-      return Slot { ..late.carried_over(slot, dinner), until }
+  tasks = agenda_for(dinner, Limit.all, setback).tasks
+  jobs = tasks.filter(task => task.job is not none).map(task => {
+    if setback is some(late) and task.timing is :settled(slot) {
+      return Slot { ..late.carried_over(slot, dinner), until: task.until(times) }
     }
 
-    Slot {
-      course: task.course,
-      job: task.job,
-      is_move: task.is_move,
-      effort: task.effort,
-      place: task.place,
-      degrees: dinner.courses[task.course].dish.degrees,
-      start: times[task.held.from],
-      end: times[task.held.from] + task.minutes,
-      until,
-    }
+    task.slot(dinner, times)
   })
 
   plan = Plan.checked(dinner, jobs + oven_settings(jobs, dinner, setback))
@@ -136,227 +105,116 @@ fn oven_settings(jobs: [Slot], dinner: Dinner, setback: Setback?) -> List<Slot> 
 
 // Searches as if there were plenty of everything but these.
 pub fn search_within(dinner: Dinner, limits: [Limit], setback: Setback? = none) -> Outcome {
-  outcome = search_for(tasks_for(dinner, limits, setback, short_idle), dinner, limits, setback)
+  outcome = search_for(agenda_for(dinner, limits, setback, short_idle), dinner, limits, setback)
   if outcome is :found(_) or not dinner.courses.any(course => course.dish.uses(:oven)) {
     return outcome
   }
 
   // An oven that stands empty for longer is better than no dinner.
-  search_for(tasks_for(dinner, limits, setback), dinner, limits, setback)
+  search_for(agenda_for(dinner, limits, setback), dinner, limits, setback)
 }
 
 // Returns true if there's certainly no way to catch up, even with dinner up to `leeway` minutes
 // later.
 pub fn is_ruled_out(dinner: Dinner, setback: Setback, leeway: Int) -> Bool {
-  search_for(tasks_for(dinner, Limit.all, setback), dinner, Limit.all, setback, leeway)
+  search_for(agenda_for(dinner, Limit.all, setback), dinner, Limit.all, setback, leeway)
     is :impossible
 }
 
 fn search_for(
-  tasks: [Task],
+  take agenda: Agenda,
   dinner: Dinner,
   limits: [Limit],
   setback: Setback?,
   leeway: Int = 0,
 ) -> Outcome {
-  longest = tasks.sum(task => task.minutes + task.wait.1)
-  var network = if setback is some(late) {
-    spare = if limits.has(:time) { leeway } else { late.minutes + longest }
-    tied_to_list(tasks, dinner, late, spare) else return :impossible
+  network = if setback is some(late) {
+    spare = if limits.has(:time) { leeway } else { late.minutes + agenda.longest() }
+    tied_to_list(edit agenda, dinner, late, spare) else return :impossible
   } else {
-    Network(tasks.size + 1, if limits.has(:time) { dinner.available } else { longest })
+    agenda.network(if limits.has(:time) { dinner.available } else { agenda.longest() })
   }
 
-  for task in tasks {
-    (least, most) = task.wait
-    fits = network.limit(task.next, task.held.from, -task.minutes - least)
-      and network.limit(task.held.from, task.next, task.minutes + most)
-    if not fits { return :impossible }
-  }
-
-  search.latest_times(network, limits.filter_map(limit => resource(dinner, tasks, limit)))
+  agenda.search(network, dinner.kitchen, limits)
 }
 
-// Returns a network with one more event, the old list's mealtime, to which the tasks are tied.
-// Dinner may be up to `leeway` minutes later than it's asked for.
-fn tied_to_list(tasks: [Task], dinner: Dinner, setback: Setback, leeway: Int) -> Network? {
-  (old_mealtime, delay) = (tasks.size + 1, setback.delay_of(dinner))
-  var network = Network(tasks.size + 2, dinner.available + leeway)
-  var fits = network.limit(deadline, old_mealtime, -delay)
-    and network.limit(old_mealtime, deadline, delay + leeway)
-  for task in tasks {
-    if task.soonest is some(time) {
-      fits = fits and network.limit(task.held.from, old_mealtime, -time)
+// Adds an event for the old list's mealtime, and returns a network in which the tasks are tied to
+// that. Dinner may be up to `leeway` minutes later than it's asked for.
+fn tied_to_list(edit agenda: Agenda, dinner: Dinner, setback: Setback, leeway: Int) -> Network? {
+  (old_mealtime, delay) = (agenda.new_event(), setback.delay_of(dinner))
+  var network = agenda.network(dinner.available + leeway)
+  if not network.limit(deadline, old_mealtime, -delay) { return none }
+  if not network.limit(old_mealtime, deadline, delay + leeway) { return none }
+  for task in agenda.tasks {
+    fits = match task.timing {
+      :free => true
+      :not_before(time) => network.limit(task.start(), old_mealtime, -time)
+      :settled(slot) => network.limit(task.start(), old_mealtime, -slot.start)
+        and network.limit(old_mealtime, task.start(), slot.start)
     }
 
-    if task.settled is some(slot) {
-      fits = fits
-        and network.limit(task.held.from, old_mealtime, -slot.start)
-        and network.limit(old_mealtime, task.held.from, slot.start)
-    }
+    if not fits { return none }
   }
 
-  if fits { network } else { none }
+  network
 }
 
 // The oven may be set `idle` minutes sooner than it has to be.
-fn tasks_for(
+fn agenda_for(
   dinner: Dinner,
   limits: [Limit],
   setback: Setback?,
   idle: Int = minutes_in_day,
-) -> List<Task> {
-  var tasks = List<Task>()
-  for index, course in dinner.courses {
-    add_course(edit tasks, index, course, dinner.kitchen.pace, idle)
-  }
-
+) -> Agenda {
+  var agenda = Agenda(dinner, idle)
   if setback is some(late) {
     // With plenty of hands, the rest needn't wait for him to finish.
     from = if limits.has(:hands) { late.end() } else { late.job.start }
-    settle_jobs(edit tasks, dinner, late, from)
-    settle_oven(edit tasks, dinner, late, from)
+    settle_jobs(edit agenda, dinner, late, from)
+    settle_oven(edit agenda, dinner, late, from)
   }
 
-  tasks
+  agenda
 }
 
 // Gives each settled job its slot and its lateness. The others can't begin before `from`.
-fn settle_jobs(edit tasks: List<Task>, dinner: Dinner, setback: Setback, from: Int) {
+fn settle_jobs(edit agenda: Agenda, dinner: Dinner, setback: Setback, from: Int) {
   settled = dinner.courses.map(course => setback.settled_of(course.dish.name))
-  for edit task in tasks {
+  for edit task in agenda.tasks {
     if task.job is none { continue }
-    task.settled = settled[task.course].first_where(
-      slot => slot.job == task.job and slot.is_move == task.is_move
-    )
-    if task.settled is some(slot) {
-      task.minutes += slot.late + setback.added_to(slot)
-      if task.held.to == task.held.from { task.held.extra = task.minutes }
-    } else {
-      task.soonest = from
+    slot = settled[task.course].first_where(
+      each => each.job == task.job and each.is_move == task.is_move
+    ) else {
+      task.timing = :not_before(from)
+      continue
     }
+
+    task.timing = :settled(slot)
+    task.minutes += slot.late + setback.added_to(slot)
+    if task.held.to == task.start() { task.held.extra = task.minutes }
   }
 }
 
 // A dish's task for setting the oven may be in the past, where it takes none of the time that's
 // left, if the dish has gone in or the oven is on at its temperature.
-fn settle_oven(edit tasks: List<Task>, dinner: Dinner, setback: Setback, from: Int) {
-  oven = setback.oven()
-  for index in 0..tasks.size {
-    setting = tasks[index]
+fn settle_oven(edit agenda: Agenda, dinner: Dinner, setback: Setback, from: Int) {
+  current = setback.oven()
+  for index in 0..agenda.tasks.size {
+    setting = agenda.tasks[index]
     if setting.job is not none { continue }
-    edit goes_in = tasks.first_where(task => {
-      task.course == setting.course and task.place is :oven and task.soonest is not none
+    edit goes_in = agenda.tasks.first_where(task => {
+      task.course == setting.course and task.place is :oven and task.timing is :not_before(_)
     }) else continue
 
-    event = goes_in.held.from
-    if oven is some(set) and set.degrees == dinner.courses[setting.course].dish.degrees {
-      goes_in.soonest = max(from, set.end + setback.added_to(set) + oven_heating)
-    } else if setting.next == event {
-      tasks[index].soonest = from
+    next = goes_in.start()
+    if current is some(set) and set.degrees == dinner.courses[setting.course].dish.degrees {
+      goes_in.timing = :not_before(max(from, set.end + setback.added_to(set) + oven_heating))
+    } else if setting.next == next {
+      agenda.tasks[index].timing = :not_before(from)
     } else {
       // He turned it off between the dish's two bakes.
-      held = Hold { ..setting.held, from: tasks.size + 1 }
-      tasks.push(Task { ..setting, next: event, held, soonest: from })
+      held = Hold { ..setting.held, from: agenda.new_event() }
+      agenda.tasks.push(Task { ..setting, next, held, timing: :not_before(from) })
     }
   }
-}
-
-fn add_course(edit tasks: List<Task>, index: Size, course: Course, pace: Pace, idle: Int) {
-  jobs = course.dish.jobs
-  first = tasks.size
-  for position, job in jobs {
-    if course.dish.move_before(position) is some(move) {
-      event = tasks.size + 1
-      tasks.push(Task {
-        course: index,
-        job: position,
-        is_move: true,
-        effort: :hands_on,
-        place: move.place,
-        minutes: move_minutes,
-        next: event + 1,
-        wait: (0, 0),
-        held: Hold { from: event, to: event + 1 },
-      })
-    }
-
-    event = tasks.size + 1
-    is_last = position == jobs.size - 1
-    next = if is_last { deadline } else { event + 1 }
-    minutes = course.minutes(position, pace)
-
-    // Food stays where it is until its next job or dinner, unless he has just dished it up.
-    held = if is_last and job.effort is :hands_on {
-      Hold { from: event, to: event, extra: minutes }
-    } else {
-      Hold { from: event, to: next }
-    }
-
-    tasks.push(Task {
-      course: index,
-      job: position,
-      effort: job.effort,
-      place: job.place,
-      minutes,
-      next,
-      wait: (0, course.may_wait(position)),
-      held,
-    })
-  }
-
-  // Setting the oven takes his hands for a minute, so it's a job like any other. The oven is kept
-  // at the dish's temperature from then until its last job there is over.
-  goes_in = tasks[first..].first_where(task => task.place is :oven) else return
-  comes_out = tasks[first..].last_where(task => task.place is :oven) else return
-  tasks.push(Task {
-    course: index,
-    job: none,
-    effort: :hands_on,
-    place: :oven,
-    minutes: 1,
-    next: goes_in.held.from,
-    wait: (oven_heating, oven_heating + idle),
-    held: Hold { ..comes_out.held, from: tasks.size + 1, setting: course.dish.degrees },
-  })
-}
-
-fn resource(dinner: Dinner, tasks: [Task], limit: Limit) -> Resource? {
-  match limit {
-    :time => none
-    :hands => Resource {
-      capacity: 1,
-      // Dishes at one temperature can share the minute in which the oven is set. The settled jobs
-      // are over before any other begins.
-      holds: tasks
-        .filter(task => task.effort is :hands_on and task.settled is none)
-        .map(task => Hold { ..task.held, to: task.held.from, extra: task.minutes }),
-    }
-    :burners => Resource {
-      capacity: dinner.kitchen.burners,
-      holds: joined_holds(tasks.filter(task => task.place is :burner)),
-    }
-    :pans => Resource {
-      capacity: dinner.kitchen.pans,
-      holds: joined_holds(tasks.filter(task => task.place.needs_pan)),
-    }
-    :oven => Resource {
-      capacity: 1,
-      holds: tasks.filter(task => task.job is none).map(task => task.held),
-    }
-  }
-}
-
-// Jobs that hand a pan or a burner straight on become one hold, which leaves fewer orders to try.
-fn joined_holds(tasks: [Task]) -> List<Hold> {
-  var holds = List<Hold>()
-  for task in tasks {
-    if edit holds.last() is some(last) and last.to == task.held.from {
-      last = Hold { ..task.held, from: last.from }
-    } else {
-      holds.push(task.held)
-    }
-  }
-
-  holds
 }

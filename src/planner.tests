@@ -1,5 +1,5 @@
-import ./dinner { Kitchen }
-import ./dishes { Dish, Job, Way }
+import ./dinner { Course, Kitchen, Pace }
+import ./dishes { Dish, Effort, Job, Place, Way }
 import ./first_dishes
 import ./follower { with_moves }
 import ./samples { dinner_of, hands, named, wait }
