@@ -3,8 +3,8 @@
 import ./agenda { Agenda, Limit, Task }
 import ./dinner { Dinner }
 import ./dishes { minutes_in_day }
-import ./heat
 import ./network { Network, deadline }
+import ./oven
 import ./plan { Plan, Slot, is_moved_by_hand, oven_heating }
 import ./search { Hold, Outcome }
 import ./setback { Setback, keeps_settled, waits_for_him }
@@ -40,7 +40,13 @@ pub fn find_plan(dinner: Dinner, setback: Setback? = none) -> Plan? {
     task.slot(dinner, times)
   })
 
-  plan = Plan.checked(dinner, jobs + oven_settings(jobs, dinner, setback))
+  settings = if setback is some(late) {
+    settings_after(late, jobs, dinner)
+  } else {
+    oven.new_settings(jobs)
+  }
+
+  plan = Plan.checked(dinner, jobs + oven.held_for(jobs, settings))
     else panic("the search proposed a plan that breaks a rule")
   if not plan.has_every_move() {
     panic("the search proposed a plan in which food moves by itself")
@@ -53,54 +59,12 @@ pub fn find_plan(dinner: Dinner, setback: Setback? = none) -> Plan? {
   plan
 }
 
-// The search leaves a free minute to set the oven for each dish. This uses the last one that will
-// do. An oven that's already at the food's temperature is set again only so that it can be off
-// while it's empty.
-fn oven_settings(jobs: [Slot], dinner: Dinner, setback: Setback?) -> List<Slot> {
-  claim if setback is none {
-    every setting in result { setting.late == 0 }
-  }
-
-  var settings = List<Slot>(), is_on = false, settled_until: Int = -minutes_in_day
-  if setback is some(late) {
-    made = late.settled().filter(slot => slot.job is none)
-    settings = made.map(slot => late.carried_over(slot, dinner))
-    (is_on, settled_until) = (late.oven() is not none, late.end() - late.delay_of(dinner))
-  }
-
-  var empty_from: Int = -minutes_in_day
-  for food in jobs.filter(job => job.place is :oven).sorted_by(job => job.start) {
-    var end: Int = food.start - oven_heating
-    while jobs.any(job => job.effort is :hands_on and job.start < end <= job.end) { end -= 1 }
-
-    // It's too late to turn it off if the line that emptied it has happened.
-    can_be_off = food.start - empty_from > heat.longest_empty and end > empty_from >= settled_until
-    if food.start < settled_until {
-      edit used = settings.last_where(setting => setting.end + oven_heating <= food.start)
-        else panic("the oven was set for the food that has gone in")
-      used.until = max(used.until, food.until)
-    } else if is_on
-        and not can_be_off
-        and edit settings.last() is some(last)
-        and last.degrees == food.degrees {
-      last.until = max(last.until, food.until)
-    } else {
-      is_on = true
-      settings.push(Slot {
-        ..food,
-        job: none,
-        is_move: false,
-        effort: :hands_on,
-        start: end - 1,
-        end,
-        late: 0,
-      })
-    }
-
-    empty_from = max(empty_from, heat.leaves_at(jobs, food))
-  }
-
-  settings
+// He keeps the settings that he has made, and makes more once he has finished his late job.
+fn settings_after(setback: Setback, jobs: [Slot], dinner: Dinner) -> List<Slot> {
+  made = setback.settled().filter(slot => slot.job is none)
+  free_from = setback.end() - setback.delay_of(dinner)
+  made.map(slot => setback.carried_over(slot, dinner))
+    + oven.new_settings(jobs, free_from, setback.oven()?.degrees)
 }
 
 // Searches as if there were plenty of everything but these.
