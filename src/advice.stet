@@ -1,11 +1,12 @@
 // Decides what to tell him about a dinner: its plan, a shortcut to ask about, or why there's
 // neither.
+import ./catching_up
 import ./clash { Clash, is_clash_of }
 import ./dinner { Course, Dinner, Pace, Shortcut, is_cooked }
 import ./dishes { Dish, minutes_in_day }
+import ./outset { Outset, starts_from }
 import ./plan { Plan }
-import ./planner
-import ./setback { Setback, keeps_settled }
+import ./setback { Setback }
 import ./words
 
 // A later mealtime is suggested in steps of this many minutes.
@@ -29,37 +30,30 @@ pub type Advice =
 
 pub type Offers = List<Offer> where it.size > 0
 
-pub fn advise(dinner: Dinner, declined: [Offer], setback: Setback? = none) -> Advice {
+pub fn advise(dinner: Dinner, declined: [Offer], outset: Outset = :fresh) -> Advice {
   // A plan is for just what he asked for, so it takes no shortcut that he hasn't agreed to.
   claim if result is :ready(plan) { plan.dinner == dinner }
 
   // After a setback it keeps what's settled, and otherwise nothing in it is late.
-  claim if result is :ready(plan) {
-    if setback is some(late) {
-      keeps_settled(late, plan)
-    } else {
-      every slot in plan.slots { slot.late == 0 }
-    }
-  }
+  claim if result is :ready(plan) { starts_from(outset, plan) }
 
   // A clash is in the dinner as he asked for it, and not in one with other shortcuts.
-  claim if result is :ask(clash, _) | :stuck(clash, _) { is_clash_of(dinner, setback, clash) }
+  claim if result is :ask(clash, _) | :stuck(clash, _) { is_clash_of(dinner, outset, clash) }
 
-  if planner.find_plan(dinner, setback) is some(plan) { return :ready(plan) }
+  if outset.find_plan(dinner) is some(plan) { return :ready(plan) }
 
-  offers = open_offers(dinner, declined, setback)
-  if offers_that_help(dinner, offers, setback) is some(helpful) {
-    return :ask(clash.find(dinner, setback), helpful)
+  offers = open_offers(dinner, declined, outset)
+  if offers_that_help(dinner, offers, outset) is some(helpful) {
+    return :ask(clash.find(dinner, outset), helpful)
   }
 
   // The clash that matters is one that the shortcuts wouldn't solve.
-  lasting = clash.find(with_shortcuts(dinner, offers), setback).found_in(dinner)
-    else clash.find(dinner, setback)
-  if setback is some(late) {
-    return :stuck(lasting, delay_to_catch_up(dinner, offers, late))
-  }
-
-  :stuck(lasting, delay_that_helps(dinner) else delay_with_shortcuts(dinner, offers))
+  lasting = clash.find(with_shortcuts(dinner, offers), outset).found_in(dinner)
+    else clash.find(dinner, outset)
+  :stuck(lasting, match outset {
+    :fresh => delay_that_helps(dinner) else delay_with_shortcuts(dinner, offers)
+    :catching_up(setback) => delay_to_catch_up(dinner, offers, setback)
+  })
 }
 
 pub fn with_shortcuts(dinner: Dinner, offers: [Offer]) -> Dinner {
@@ -77,16 +71,14 @@ pub fn with_shortcuts(dinner: Dinner, offers: [Offer]) -> Dinner {
   quicker
 }
 
-fn fits(dinner: Dinner, setback: Setback? = none) -> Bool {
-  planner.find_plan(dinner, setback) is not none
-}
+fn fits(dinner: Dinner, outset: Outset = :fresh) -> Bool { outset.find_plan(dinner) is not none }
 
 // Returns the shortcuts that he has neither agreed to nor declined. A settled job can't change its
 // way.
-fn open_offers(dinner: Dinner, declined: [Offer], setback: Setback? = none) -> List<Offer> {
+fn open_offers(dinner: Dinner, declined: [Offer], outset: Outset = :fresh) -> List<Offer> {
   var offers = List<Offer>()
   for index, course in dinner.courses {
-    settled = setback?.settled_of(course.dish.name) else []
+    settled = outset.settled_of(course.dish.name)
     for shortcut in shortcuts_for(course.dish, dinner.kitchen.pace) {
       if shortcut is :quicker(job) and settled.any(slot => slot.job == job) { continue }
       offer = Offer { course: index, shortcut }
@@ -129,17 +121,17 @@ fn choices_from(offers: [Offer]) -> List<List<Offer>> {
 }
 
 // Returns one shortcut if one is enough, and otherwise several, after trying to do without each.
-fn offers_that_help(dinner: Dinner, offers: [Offer], setback: Setback?) -> Offers? {
+fn offers_that_help(dinner: Dinner, offers: [Offer], outset: Outset) -> Offers? {
   for offer in offers {
-    if fits(with_shortcuts(dinner, [offer]), setback) { return [offer] }
+    if fits(with_shortcuts(dinner, [offer]), outset) { return [offer] }
   }
 
   enough =
-    try choices_from(offers).first_where(choice => fits(with_shortcuts(dinner, choice), setback))
+    try choices_from(offers).first_where(choice => fits(with_shortcuts(dinner, choice), outset))
   var needed = copy enough
   for offer in reverse enough {
     others = needed.filter(other => other != offer)
-    if fits(with_shortcuts(dinner, others), setback) { needed = others }
+    if fits(with_shortcuts(dinner, others), outset) { needed = others }
   }
 
   needed
@@ -187,10 +179,10 @@ fn least_delay(dinner: Dinner, setback: Setback, least: Int, most: Int) -> Int? 
   if least > most { return none }
   soonest = delayed(dinner, least)
   if least == most {
-    return if fits(soonest, setback) { least } else { none }
+    return if catching_up.find_plan(soonest, setback) is not none { least } else { none }
   }
 
-  if planner.is_ruled_out(soonest, setback, most - least) { return none }
+  if catching_up.is_ruled_out(soonest, setback, most - least) { return none }
 
   middle = (least + most) / 2
   least_delay(dinner, setback, least, middle) else least_delay(dinner, setback, middle + 1, most)

@@ -2,6 +2,7 @@ import random
 import ./dinner { Kitchen }
 import ./dishes { Job, JobMinutes, Minutes, Way }
 import ./first_dishes
+import ./planner
 import ./samples { dinner_of, hands, late_at, named, plan_of, wait }
 
 const trim_beans = Offer { course: 0, shortcut: :quicker(0) }
@@ -149,13 +150,13 @@ fn fussy_dish(edit rng: random.Rng) -> Dish {
   dish
 }
 
-fn fits_with_some_shortcuts(dinner: Dinner, setback: Setback? = none) -> Bool {
+fn fits_with_some_shortcuts(dinner: Dinner, outset: Outset = :fresh) -> Bool {
   var choices: List<Dinner> = [dinner]
-  for offer in open_offers(dinner, [], setback) {
+  for offer in open_offers(dinner, [], outset) {
     choices += choices.map(choice => with_shortcuts(choice, [offer]))
   }
 
-  choices.any(choice => fits(choice, setback))
+  choices.any(choice => fits(choice, outset))
 }
 
 test "he's stuck only if no choice of shortcuts fits, and for good only if none would fit later" (
@@ -186,7 +187,7 @@ test "any dishes at all get a plan or a clash" (
   }
 }
 
-fn advise_after(setback: Setback) -> Advice { advise(setback.dinner(), [], setback) }
+fn advise_after(setback: Setback) -> Advice { advise(setback.dinner(), [], :catching_up(setback)) }
 
 test "he's asked about a shortcut that would keep the mealtime, but not for a job that's settled" {
   plan = plan_of(named(["Green salad", "Cheese omelet"]))
@@ -200,7 +201,7 @@ test "a later mealtime that needs no shortcut comes before a sooner one that doe
   icing = Job { ..hands(10), quicker: Way { title: "Leave it plain", minutes: 8 } }
   setback = late_at(plan_of([Dish { name: "Cake", jobs: [hands(1), icing] }]), -11, 5)
   expect advise_after(setback) is :stuck(_, some(5))
-  expect advise(delayed(setback.dinner(), 3), [], setback) is :ask(_, _)
+  expect advise(delayed(setback.dinner(), 3), [], :catching_up(setback)) is :ask(_, _)
 }
 
 test "dinner is put back by at most two hours" {
@@ -237,11 +238,11 @@ test "he's offered the earliest mealtime that any choice of shortcuts gives him"
     setback = Setback { plan, job, minutes: 1 + rng.below(8) }
     :stuck(_, offered) = advise_after(setback) else continue
 
-    dinner = setback.dinner()
+    (dinner, outset) = (setback.dinner(), Outset.catching_up(setback))
     delays = List.filled_by(121, delay => Int(delay))
-    expect not fits_with_some_shortcuts(dinner, setback)
+    expect not fits_with_some_shortcuts(dinner, outset)
     expect offered
-      == (delays.first_where(delay => fits(delayed(dinner, delay), setback))
-        else delays.first_where(delay => fits_with_some_shortcuts(delayed(dinner, delay), setback)))
+      == (delays.first_where(delay => fits(delayed(dinner, delay), outset))
+        else delays.first_where(delay => fits_with_some_shortcuts(delayed(dinner, delay), outset)))
   }
 }

@@ -72,6 +72,9 @@ pub fn Agenda.new_event(edit self) -> Event {
 // Returns a network of its events, in which none is more than `horizon` minutes before dinner.
 pub fn Agenda.network(self, horizon: Size) -> Network { Network(@last_event + 1, horizon) }
 
+// Returns its jobs and moves. The oven's settings get their slots once these have theirs.
+pub fn Agenda.food_tasks(self) -> List<Task> { @tasks.filter(task => task.job is not none) }
+
 // Returns the time for all of its tasks and their longest waits, one after another.
 pub fn Agenda.longest(self) -> Int { @tasks.sum(task => task.minutes + task.wait.1) }
 

@@ -9,6 +9,7 @@ import ./dishes { Dish, Minutes }
 import ./drafts { Draft, JobDraft }
 import ./fields { Cursor }
 import ./notebook { Notebook }
+import ./outset { Outset }
 import ./plan { Plan, Slot }
 import ./setback { Setback, keeps_settled }
 import ./timed_list { Line }
@@ -36,9 +37,9 @@ pub data Attempt {
   began: TimeOfDay = 0,
   agreed: List<Offer> = [],
   declined: List<Offer> = [],
-  // If he's catching up, the dinner is this setback's and not the form's. He has agreed to put it
+  // If he's catching up, the dinner is the setback's and not the form's. He has agreed to put it
   // back by `delay` minutes.
-  setback: Setback? = none,
+  outset: Outset = :fresh,
   delay: Int = 0,
 }
 
@@ -197,7 +198,7 @@ pub fn App.ask_how_late(edit self, plan: Plan, line: Line, now: TimeOfDay) {
 }
 
 pub fn App.begin_catching_up(edit self, setback: Setback) {
-  @attempt = Attempt { setback }
+  @attempt = Attempt { outset: :catching_up(setback) }
   @try_to_catch_up(setback)
 }
 
@@ -215,7 +216,7 @@ pub fn App.return_to_list(edit self, setback: Setback) {
 
 // Goes back to where the questions about a clash began.
 pub fn App.leave_questions(edit self) {
-  if @attempt.setback is some(setback) { @return_to_list(setback) } else { @go_to(:kitchen) }
+  if @attempt.outset is :catching_up(setback) { @return_to_list(setback) } else { @go_to(:kitchen) }
 }
 
 // A new plan follows his answers, and a list that comes onto the screen is the last plan's.
@@ -230,7 +231,7 @@ pub spec fn plans_as_told(before: App, after: App, now: TimeOfDay) -> Bool {
 // over. It has a setback only if it began with the question about that job.
 pub spec fn keeps_answers_fresh(before: App, after: App) -> Bool {
   if is_asking(before.page) {
-    return after.ticked == before.ticked and after.attempt.setback == before.attempt.setback
+    return after.ticked == before.ticked and after.attempt.outset == before.attempt.outset
   }
 
   has_begun = is_asking(after.page) or after.notebook.last_plan != before.notebook.last_plan
@@ -238,11 +239,11 @@ pub spec fn keeps_answers_fresh(before: App, after: App) -> Bool {
   after.attempt.agreed.is_empty()
     and after.attempt.delay == 0
     and if before.page is :late(asked) {
-      after.attempt.setback is some(setback)
+      after.attempt.outset is :catching_up(setback)
         and setback.plan == asked.plan
         and setback.job == asked.job
     } else {
-      after.attempt.setback is none
+      after.attempt.outset is :fresh
     }
 }
 
@@ -276,7 +277,7 @@ spec fn is_left_behind(asked: Setback, now: TimeOfDay) -> Bool {
 // shown.
 pub spec fn catches_up_harmlessly(before: App, after: App) -> Bool {
   is_catching_up =
-    before.page is :late(_) or (is_asking(before.page) and before.attempt.setback is not none)
+    before.page is :late(_) or (is_asking(before.page) and before.attempt.outset is :catching_up(_))
   not is_catching_up
     or after.notebook == before.notebook
     or (after.page is :list(shown)
@@ -300,7 +301,7 @@ spec fn is_asking(page: Page) -> Bool { page is :shortcut(_, _) | :stuck(_, _) }
 // are just those that he has agreed to. Nothing in it is late. If he's catching up, it follows his
 // old list instead.
 spec fn follows_answers(plan: Plan, app: App, now: TimeOfDay) -> Bool {
-  if app.attempt.setback is some(setback) { return follows_list(plan, setback, app.attempt) }
+  if app.attempt.outset is :catching_up(setback) { return follows_list(plan, setback, app.attempt) }
   dinner = plan.dinner
   dinner.courses.map(course => course.dish)
       == app.notebook.dishes.filter(dish => app.ticked.has(dish.name))
@@ -341,7 +342,7 @@ fn App.try_to_plan(edit self, now: TimeOfDay) {
 
   claim @page is not :late(_) | :later_job(_, _)
 
-  if @attempt.setback is some(setback) { return @try_to_catch_up(setback) }
+  if @attempt.outset is :catching_up(setback) { return @try_to_catch_up(setback) }
   if @available(now) > @available(@attempt.began) {
     @notice = "The mealtime has gone by, so please choose another."
     return @go_to(:kitchen)
@@ -365,7 +366,7 @@ fn App.try_to_catch_up(edit self, setback: Setback) {
   }
 
   asked = advice.with_shortcuts(advice.delayed(setback.dinner(), @attempt.delay), @attempt.agreed)
-  @take_advice(advice.advise(asked, @attempt.declined, setback))
+  @take_advice(advice.advise(asked, @attempt.declined, :catching_up(setback)))
   if @page is :list(_) { @return_to_list(setback) }
 }
 

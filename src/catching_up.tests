@@ -1,12 +1,9 @@
 // Lists that are planned again after a setback.
 import random
-import ./dinner { Course, Dinner, Kitchen }
+import ./dinner { Kitchen }
 import ./dishes { Dish, Effort, Job, Place }
 import ./follower { Latenesses, follow, with_moves }
-import ./plan { Plan }
-import ./planner
 import ./samples { dinner_of, dough, hands, late_at, named, patient_cake, plan_of, wait }
-import ./setback { Setback }
 import ./timed_list { Line }
 
 // Plans for a dinner that's this many minutes later than the list's.
@@ -18,7 +15,7 @@ fn caught_up(setback: Setback, delay: Int) -> Plan? {
     available: dinner.available + delay,
   }
 
-  planner.find_plan(later, setback)
+  find_plan(later, setback)
 }
 
 // Returns the lines of the plan for this delay, which has to be the least that will do.

@@ -1,7 +1,10 @@
+import ./catching_up
 import ./dinner { Kitchen }
 import ./dishes { Dish }
 import ./first_dishes
+import ./planner
 import ./samples { dinner_of, hands, late_at, named, plan_of, wait }
+import ./setback { Setback }
 import ./storage
 
 test "an oven clash names both temperatures, and no dish that isn't part of it" {
@@ -45,7 +48,9 @@ test "a clash isn't called certain if the search gave up" {
   expect clash.describe().contains("Every order that I tried would need more than your 2 burners")
 }
 
-fn clash_after(setback: Setback) -> Text { find(setback.dinner(), setback).describe() }
+fn clash_after(setback: Setback) -> Text {
+  find(setback.dinner(), :catching_up(setback)).describe()
+}
 
 test "after a setback, a clash has the dish that he's late with" {
   expect clash_after(late_at(plan_of(named(["Peas"])), -8, 3))
@@ -66,7 +71,7 @@ test "an earlier version's list can be caught up on only until food has moved by
   setback = late_at(plan, -46, 1)
   var dinner = Dinner { ..setback.dinner(), mealtime: 18 * 60 + 5, available: 51 }
   dinner.courses[1].shortcuts = [:keep_warm]
-  expect planner.find_plan(dinner, setback) is some(new)
+  expect catching_up.find_plan(dinner, setback) is some(new)
     and new.slots.count(slot => slot.is_move) == 2
 }
 

@@ -40,8 +40,11 @@ pub fn ask(edit app: App, clash: Clash, offers: Offers, now: TimeOfDay) {
 }
 
 fn question(app: App, offer: Offer) -> Text {
-  setback = app.attempt.setback
-  dish = setback?.plan.dinner.courses[offer.course].dish else app.menu()[offer.course]
+  dish = match app.attempt.outset {
+    :fresh => app.menu()[offer.course]
+    :catching_up(setback) => setback.plan.dinner.courses[offer.course].dish
+  }
+
   match offer.shortcut {
     :quicker(job) => {
       quicker = dish.jobs[job].quicker else panic("only a job's own shortcut is offered")
@@ -51,8 +54,9 @@ fn question(app: App, offer: Offer) -> Text {
         + "    {dish.jobs[job].usual.title}"
     }
     // It may be finished already.
-    :keep_warm if setback is not none => "{dish.name}: would you keep it warm under foil or a lid, "
-      + "for up to {words.minutes(dish.keeps_warm)} more?"
+    :keep_warm if app.attempt.outset is :catching_up(_) =>
+      "{dish.name}: would you keep it warm under foil or a lid, "
+        + "for up to {words.minutes(dish.keeps_warm)} more?"
     :keep_warm => "{dish.name}: would you finish this up to {words.minutes(dish.keeps_warm)} "
       + "sooner, and keep it warm under foil or a lid?"
   }
@@ -84,7 +88,7 @@ pub fn explain(edit app: App, clash: Clash, delay: Int?, now: TimeOfDay) {
 // He can't catch up by the mealtime, though he may by a later one.
 pub fn explain_setback(edit app: App, setback: Setback, clash: Clash, delay: Int?, now: TimeOfDay) {
   claim plans_as_told(old app, app, now)
-  claim if old app.attempt.setback == setback { catches_up_harmlessly(old app, app) }
+  claim if old app.attempt.outset == :catching_up(setback) { catches_up_harmlessly(old app, app) }
 
   if delay is some(minutes) {
     mealtime = clash.dinner.mealtime

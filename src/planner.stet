@@ -1,184 +1,57 @@
-// Turns a dinner into events and holds for the search, and its answer into a plan. After a setback,
-// the jobs that are settled keep their times, and the rest are planned around them.
-import ./agenda { Agenda, Limit, Task }
+// Plans a dinner from the beginning: it searches for the times, and makes them into a plan.
+import ./agenda { Agenda, Limit }
 import ./dinner { Dinner }
-import ./dishes { minutes_in_day }
-import ./network { Network, deadline }
 import ./oven
-import ./plan { Plan, Slot, is_moved_by_hand, oven_heating }
-import ./search { Hold, Outcome }
-import ./setback { Setback, keeps_settled, waits_for_him }
+import ./plan { Plan, Slot, is_moved_by_hand }
+import ./search { Outcome }
 
 // If he's busy when the oven is due to be set, it's best set no more than this much sooner.
 const short_idle = 30
 
 // Returns none if no plan was found.
-pub fn find_plan(dinner: Dinner, setback: Setback? = none) -> Plan? {
+pub fn find_plan(dinner: Dinner) -> Plan? {
   claim if result is some(plan) { plan.dinner == dinner }
 
   // He never has to put food on the heat or take it off, before dinner, except in a hands-on job of
   // that dish.
   claim if result is some(plan) { is_moved_by_hand(plan.slots) }
 
-  // Catching up never changes the time of anything that's settled, and never starts a job for his
-  // hands before he has finished the late one. In a fresh plan, nothing is late.
+  // In a fresh plan, nothing is late.
   claim if result is some(plan) {
-    if setback is some(late) {
-      keeps_settled(late, plan) and waits_for_him(late, plan)
-    } else {
-      every slot in plan.slots { slot.late == 0 }
-    }
+    every slot in plan.slots { slot.late == 0 }
   }
 
-  :found(times) = search_within(dinner, Limit.all, setback) else return none
-  tasks = agenda_for(dinner, Limit.all, setback).tasks
-  jobs = tasks.filter(task => task.job is not none).map(task => {
-    if setback is some(late) and task.timing is :settled(slot) {
-      return Slot { ..late.carried_over(slot, dinner), until: task.until(times) }
-    }
+  :found(times) = search_within(dinner, Limit.all) else return none
+  jobs = Agenda(dinner).food_tasks().map(task => task.slot(dinner, times))
+  plan_from(dinner, jobs, oven.new_settings(jobs))
+}
 
-    task.slot(dinner, times)
-  })
-
-  settings = if setback is some(late) {
-    settings_after(late, jobs, dinner)
-  } else {
-    oven.new_settings(jobs)
-  }
-
+// Makes a plan of the jobs and moves that the search has timed, and the oven's settings for them.
+pub fn plan_from(dinner: Dinner, jobs: [Slot], take settings: List<Slot>) -> Plan {
   plan = Plan.checked(dinner, jobs + oven.held_for(jobs, settings))
     else panic("the search proposed a plan that breaks a rule")
   if not plan.has_every_move() {
     panic("the search proposed a plan in which food moves by itself")
   }
 
-  if setback is some(late) and not late.is_kept_by(plan) {
-    panic("the search proposed a plan that changes what's settled")
-  }
-
   plan
 }
 
-// He keeps the settings that he has made, and makes more once he has finished his late job.
-fn settings_after(setback: Setback, jobs: [Slot], dinner: Dinner) -> List<Slot> {
-  made = setback.settled().filter(slot => slot.job is none)
-  free_from = setback.end() - setback.delay_of(dinner)
-  made.map(slot => setback.carried_over(slot, dinner))
-    + oven.new_settings(jobs, free_from, setback.oven()?.degrees)
+// Searches as if there were plenty of everything but these.
+pub fn search_within(dinner: Dinner, limits: [Limit]) -> Outcome {
+  search_agendas(dinner, agenda => {
+    horizon = if limits.has(:time) { dinner.available } else { agenda.longest() }
+    agenda.search(agenda.network(horizon), dinner.kitchen, limits)
+  })
 }
 
-// Searches as if there were plenty of everything but these.
-pub fn search_within(dinner: Dinner, limits: [Limit], setback: Setback? = none) -> Outcome {
-  outcome = search_for(agenda_for(dinner, limits, setback, short_idle), dinner, limits, setback)
+// Searches first with the oven set close to when it's needed, and then with it set at any time,
+// since an oven that stands empty for longer is better than no dinner.
+pub fn search_agendas(dinner: Dinner, search_one: fn(take Agenda) -> Outcome) -> Outcome {
+  outcome = search_one(Agenda(dinner, short_idle))
   if outcome is :found(_) or not dinner.courses.any(course => course.dish.uses(:oven)) {
     return outcome
   }
 
-  // An oven that stands empty for longer is better than no dinner.
-  search_for(agenda_for(dinner, limits, setback), dinner, limits, setback)
-}
-
-// Returns true if there's certainly no way to catch up, even with dinner up to `leeway` minutes
-// later.
-pub fn is_ruled_out(dinner: Dinner, setback: Setback, leeway: Int) -> Bool {
-  search_for(agenda_for(dinner, Limit.all, setback), dinner, Limit.all, setback, leeway)
-    is :impossible
-}
-
-fn search_for(
-  take agenda: Agenda,
-  dinner: Dinner,
-  limits: [Limit],
-  setback: Setback?,
-  leeway: Int = 0,
-) -> Outcome {
-  network = if setback is some(late) {
-    spare = if limits.has(:time) { leeway } else { late.minutes + agenda.longest() }
-    tied_to_list(edit agenda, dinner, late, spare) else return :impossible
-  } else {
-    agenda.network(if limits.has(:time) { dinner.available } else { agenda.longest() })
-  }
-
-  agenda.search(network, dinner.kitchen, limits)
-}
-
-// Adds an event for the old list's mealtime, and returns a network in which the tasks are tied to
-// that. Dinner may be up to `leeway` minutes later than it's asked for.
-fn tied_to_list(edit agenda: Agenda, dinner: Dinner, setback: Setback, leeway: Int) -> Network? {
-  (old_mealtime, delay) = (agenda.new_event(), setback.delay_of(dinner))
-  var network = agenda.network(dinner.available + leeway)
-  if not network.limit(deadline, old_mealtime, -delay) { return none }
-  if not network.limit(old_mealtime, deadline, delay + leeway) { return none }
-  for task in agenda.tasks {
-    fits = match task.timing {
-      :free => true
-      :not_before(time) => network.limit(task.start(), old_mealtime, -time)
-      :settled(slot) => network.limit(task.start(), old_mealtime, -slot.start)
-        and network.limit(old_mealtime, task.start(), slot.start)
-    }
-
-    if not fits { return none }
-  }
-
-  network
-}
-
-// The oven may be set `idle` minutes sooner than it has to be.
-fn agenda_for(
-  dinner: Dinner,
-  limits: [Limit],
-  setback: Setback?,
-  idle: Int = minutes_in_day,
-) -> Agenda {
-  var agenda = Agenda(dinner, idle)
-  if setback is some(late) {
-    // With plenty of hands, the rest needn't wait for him to finish.
-    from = if limits.has(:hands) { late.end() } else { late.job.start }
-    settle_jobs(edit agenda, dinner, late, from)
-    settle_oven(edit agenda, dinner, late, from)
-  }
-
-  agenda
-}
-
-// Gives each settled job its slot and its lateness. The others can't begin before `from`.
-fn settle_jobs(edit agenda: Agenda, dinner: Dinner, setback: Setback, from: Int) {
-  settled = dinner.courses.map(course => setback.settled_of(course.dish.name))
-  for edit task in agenda.tasks {
-    if task.job is none { continue }
-    slot = settled[task.course].first_where(
-      each => each.job == task.job and each.is_move == task.is_move
-    ) else {
-      task.timing = :not_before(from)
-      continue
-    }
-
-    task.timing = :settled(slot)
-    task.minutes += slot.late + setback.added_to(slot)
-    if task.held.to == task.start() { task.held.extra = task.minutes }
-  }
-}
-
-// A dish's task for setting the oven may be in the past, where it takes none of the time that's
-// left, if the dish has gone in or the oven is on at its temperature.
-fn settle_oven(edit agenda: Agenda, dinner: Dinner, setback: Setback, from: Int) {
-  current = setback.oven()
-  for index in 0..agenda.tasks.size {
-    setting = agenda.tasks[index]
-    if setting.job is not none { continue }
-    edit goes_in = agenda.tasks.first_where(task => {
-      task.course == setting.course and task.place is :oven and task.timing is :not_before(_)
-    }) else continue
-
-    next = goes_in.start()
-    if current is some(set) and set.degrees == dinner.courses[setting.course].dish.degrees {
-      goes_in.timing = :not_before(max(from, set.end + setback.added_to(set) + oven_heating))
-    } else if setting.next == next {
-      agenda.tasks[index].timing = :not_before(from)
-    } else {
-      // He turned it off between the dish's two bakes.
-      held = Hold { ..setting.held, from: agenda.new_event() }
-      agenda.tasks.push(Task { ..setting, next, held, timing: :not_before(from) })
-    }
-  }
+  search_one(Agenda(dinner))
 }

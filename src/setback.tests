@@ -1,5 +1,5 @@
+import ./catching_up
 import ./dishes { Dish }
-import ./planner
 import ./samples { cake, dough, hands, late_at, named, plan_of, wait }
 import ./words
 
@@ -67,7 +67,7 @@ test "he needn't come back between one wait on the heat and the next" {
 fn is_kept(dish: Dish, at: Int, change: fn(edit List<Slot>)) -> Bool {
   setback = late_at(plan_of([dish]), at, 2)
   later = Dinner { ..setback.dinner(), mealtime: 18 * 60 + 5, available: 300 }
-  var slots = copy (planner.find_plan(later, setback) else panic("no plan")).slots
+  var slots = copy (catching_up.find_plan(later, setback) else panic("no plan")).slots
   change(edit slots)
   setback.is_kept_by(Plan.checked(later, slots) else panic("it breaks another rule"))
 }

@@ -110,7 +110,7 @@ fn show_page(edit app: App, now: TimeOfDay) {
     :kitchen => kitchen_page.show(edit app, now)
     :next_day(asked_at) => kitchen_page.ask_about_day(edit app, asked_at, now)
     :shortcut(clash, offers) => clash_pages.ask(edit app, clash, offers, now)
-    :stuck(clash, delay) => if app.attempt.setback is some(setback) {
+    :stuck(clash, delay) => if app.attempt.outset is :catching_up(setback) {
       clash_pages.explain_setback(edit app, setback, clash, delay, now)
     } else {
       clash_pages.explain(edit app, clash, delay, now)
