@@ -85,36 +85,39 @@ pub fn explain(edit app: App, clash: Clash, delay: Int?, now: TimeOfDay) {
   if widgets.is_letter_pressed('q') { ui.quit() }
 }
 
-// He can't catch up by the mealtime, though he may by a later one.
-pub fn explain_setback(edit app: App, setback: Setback, clash: Clash, delay: Int?, now: TimeOfDay) {
+// He can't catch up by the mealtime, but he can if it's this many minutes later.
+pub fn offer_delay(edit app: App, setback: Setback, clash: Clash, delay: Int, now: TimeOfDay) {
   claim plans_as_told(old app, app, now)
   claim if old app.attempt.outset == :catching_up(setback) { catches_up_harmlessly(old app, app) }
 
-  if delay is some(minutes) {
-    mealtime = clash.dinner.mealtime
-    later = words.clock(words.time_after(mealtime, minutes))
-    title = "I couldn't find a way to catch up by {words.clock(mealtime)}."
-    text_page(title, later, question_keys, () => {
-      ui.text("It could be ready at {later}. Would you like to eat then?", style: Style {
-        bold: true,
-      })
+  mealtime = clash.dinner.mealtime
+  later = words.clock(words.time_after(mealtime, delay))
+  title = "I couldn't find a way to catch up by {words.clock(mealtime)}."
+  text_page(title, later, question_keys, () => {
+    offer = "It could be ready at {later}. Would you like to eat then?"
+    ui.text(offer, style: Style { bold: true })
+    ui.text(clash.describe())
+  })
 
-      ui.text(clash.describe())
-    })
+  if widgets.is_letter_pressed('y') { return app.put_dinner_back(delay, now) }
+  if ui.is_pressed(:escape) or widgets.is_letter_pressed('n') { app.return_to_list(setback) }
+  if widgets.is_letter_pressed('q') { ui.quit() }
+}
 
-    if widgets.is_letter_pressed('y') { return app.put_dinner_back(minutes, now) }
-  } else {
-    text_page("I couldn't find a plan for the rest of this dinner.", "", no_plan_keys, () => {
-      // These come first, so that they're in view in a small window.
-      for reminder in setback.reminders() {
-        by = timed_list.clock(setback.plan, reminder.by)
-        ui.text("Come back to {reminder.dish} by {by}.", style: Style { bold: true })
-      }
+// He can't catch up, even by a later mealtime.
+pub fn explain_setback(edit app: App, setback: Setback, clash: Clash) {
+  claim app.notebook == old app.notebook
 
-      ui.text(clash.describe())
-      ui.text("I found no shortcut left, or later mealtime, that would do. Your list is as it was.")
-    })
-  }
+  text_page("I couldn't find a plan for the rest of this dinner.", "", no_plan_keys, () => {
+    // These come first, so that they're in view in a small window.
+    for reminder in setback.reminders() {
+      by = timed_list.clock(setback.plan, reminder.by)
+      ui.text("Come back to {reminder.dish} by {by}.", style: Style { bold: true })
+    }
+
+    ui.text(clash.describe())
+    ui.text("I found no shortcut left, or later mealtime, that would do. Your list is as it was.")
+  })
 
   if ui.is_pressed(:escape) or widgets.is_letter_pressed('n') { app.return_to_list(setback) }
   if widgets.is_letter_pressed('q') { ui.quit() }

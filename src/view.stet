@@ -110,10 +110,11 @@ fn show_page(edit app: App, now: TimeOfDay) {
     :kitchen => kitchen_page.show(edit app, now)
     :next_day(asked_at) => kitchen_page.ask_about_day(edit app, asked_at, now)
     :shortcut(clash, offers) => clash_pages.ask(edit app, clash, offers, now)
-    :stuck(clash, delay) => if app.attempt.outset is :catching_up(setback) {
-      clash_pages.explain_setback(edit app, setback, clash, delay, now)
-    } else {
-      clash_pages.explain(edit app, clash, delay, now)
+    :stuck(clash, delay) => match app.attempt.outset {
+      :fresh => clash_pages.explain(edit app, clash, delay, now)
+      :catching_up(setback) if delay is some(minutes) =>
+        clash_pages.offer_delay(edit app, setback, clash, minutes, now)
+      :catching_up(setback) => clash_pages.explain_setback(edit app, setback, clash)
     }
     :list(plan) => list_page.show(edit app, plan, now)
     :later_job(asked, due) => late_page.ask_about_later_job(edit app, asked, due, now)
