@@ -80,7 +80,7 @@ fn open_offers(dinner: Dinner, declined: [Offer], outset: Outset = :fresh) -> Li
   for index, course in dinner.courses {
     settled = outset.settled_of(course.dish.name)
     for shortcut in shortcuts_for(course.dish, dinner.kitchen.pace) {
-      if shortcut is :quicker(job) and settled.any(slot => slot.job == job) { continue }
+      if shortcut is :quicker(job) and settled.any(slot => slot.work.position() == job) { continue }
       offer = Offer { course: index, shortcut }
       if not course.shortcuts.has(shortcut) and not declined.has(offer) { offers.push(offer) }
     }

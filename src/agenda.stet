@@ -2,7 +2,7 @@
 import ./dinner { Course, Dinner, Kitchen, Pace }
 import ./dishes { Effort, Place, minutes_in_day, move_minutes }
 import ./network { Network, deadline }
-import ./plan { Slot, oven_heating }
+import ./plan { Slot, Work, oven_heating }
 import ./search { Hold, Outcome, Resource }
 
 // The things that there may not be enough of.
@@ -17,8 +17,7 @@ pub type Timing = free | not_before(Int) | settled(Slot)
 
 pub data Task {
   course: Size,
-  job: Size?,
-  is_move: Bool = false,
+  work: Work,
   effort: Effort,
   place: Place,
   minutes: Int,
@@ -36,8 +35,7 @@ pub fn Task.start(self) -> Event { @held.from }
 pub fn Task.slot(self, dinner: Dinner, times: [Int]) -> Slot {
   Slot {
     course: @course,
-    job: @job,
-    is_move: @is_move,
+    work: @work,
     effort: @effort,
     place: @place,
     degrees: dinner.courses[@course].dish.degrees,
@@ -73,7 +71,7 @@ pub fn Agenda.new_event(edit self) -> Event {
 pub fn Agenda.network(self, horizon: Size) -> Network { Network(@last_event + 1, horizon) }
 
 // Returns its jobs and moves. The oven's settings get their slots once these have theirs.
-pub fn Agenda.food_tasks(self) -> List<Task> { @tasks.filter(task => task.job is not none) }
+pub fn Agenda.food_tasks(self) -> List<Task> { @tasks.filter(task => task.work.is_food()) }
 
 // Returns the time for all of its tasks and their longest waits, one after another.
 pub fn Agenda.longest(self) -> Int { @tasks.sum(task => task.minutes + task.wait.1) }
@@ -86,8 +84,7 @@ fn Agenda.add_jobs(edit self, index: Size, course: Course, pace: Pace) {
       moved = @new_event()
       @tasks.push(Task {
         course: index,
-        job: position,
-        is_move: true,
+        work: :move(position),
         effort: :hands_on,
         place: move.place,
         minutes: move_minutes,
@@ -112,7 +109,7 @@ fn Agenda.add_jobs(edit self, index: Size, course: Course, pace: Pace) {
 
     @tasks.push(Task {
       course: index,
-      job: position,
+      work: :job(position),
       effort: job.effort,
       place: job.place,
       minutes,
@@ -134,7 +131,7 @@ fn Agenda.add_setting(edit self, first: Size, degrees: Int, idle: Int) {
   start = @new_event()
   @tasks.push(Task {
     course: goes_in.course,
-    job: none,
+    work: :setting,
     effort: :hands_on,
     place: :oven,
     minutes: 1,
@@ -177,7 +174,7 @@ fn resource(kitchen: Kitchen, tasks: [Task], limit: Limit) -> Resource? {
     }
     :oven => Resource {
       capacity: 1,
-      holds: tasks.filter(task => task.job is none).map(task => task.held),
+      holds: tasks.filter(task => task.work is :setting).map(task => task.held),
     }
   }
 }

@@ -40,7 +40,7 @@ pub fn find_plan(dinner: Dinner, setback: Setback) -> Plan? {
 
 // He keeps the settings that he has made, and makes more once he has finished his late job.
 fn settings_after(setback: Setback, jobs: [Slot], dinner: Dinner) -> List<Slot> {
-  made = setback.settled().filter(slot => slot.job is none)
+  made = setback.settled().filter(slot => slot.work is :setting)
   free_from = setback.end() - setback.delay_of(dinner)
   made.map(slot => setback.carried_over(slot, dinner))
     + oven.new_settings(jobs, free_from, setback.oven()?.degrees)
@@ -78,10 +78,8 @@ fn search_after(
 fn settle_jobs(edit agenda: Agenda, dinner: Dinner, setback: Setback, from: Int) {
   settled = dinner.courses.map(course => setback.settled_of(course.dish.name))
   for edit task in agenda.tasks {
-    if task.job is none { continue }
-    slot = settled[task.course].first_where(
-      each => each.job == task.job and each.is_move == task.is_move
-    ) else {
+    if task.work is :setting { continue }
+    slot = settled[task.course].first_where(each => each.work == task.work) else {
       task.timing = :not_before(from)
       continue
     }
@@ -98,7 +96,7 @@ fn settle_oven(edit agenda: Agenda, dinner: Dinner, setback: Setback, from: Int)
   current = setback.oven()
   for index in 0..agenda.tasks.size {
     setting = agenda.tasks[index]
-    if setting.job is not none { continue }
+    if setting.work is not :setting { continue }
     edit goes_in = agenda.tasks.first_where(task => {
       task.course == setting.course and task.place is :oven and task.timing is :not_before(_)
     }) else continue

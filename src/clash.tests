@@ -72,7 +72,7 @@ test "an earlier version's list can be caught up on only until food has moved by
   var dinner = Dinner { ..setback.dinner(), mealtime: 18 * 60 + 5, available: 51 }
   dinner.courses[1].shortcuts = [:keep_warm]
   expect catching_up.find_plan(dinner, setback) is some(new)
-    and new.slots.count(slot => slot.is_move) == 2
+    and new.slots.count(slot => slot.work is :move(_)) == 2
 }
 
 type Pick = Int where 0 <= it < 12

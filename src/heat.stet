@@ -33,7 +33,7 @@ pub fn off_last(plan: Plan, slot: Slot) -> Place? {
 
   claim if result is some(heat) { is_spare(plan.slots, heat, slot.course, slot.end) }
 
-  if slot.effort is :waiting or slot.job is none or stays(plan.slots, slot) { return none }
+  if slot.effort is :waiting or slot.work is :setting or stays(plan.slots, slot) { return none }
   if can_turn_off(plan.slots, slot.place, slot, slot.end) { slot.place } else { none }
 }
 
@@ -45,7 +45,7 @@ fn can_turn_off(slots: [Slot], place: Place, slot: Slot, at: Offset) -> Bool {
   if slot.turned_off_oven == false { return false }
 
   slots.all(food => {
-    if food.job is none or food.place is not :oven { return true }
+    if food.work is :setting or food.place is not :oven { return true }
     if food.start >= at {
       return (slot.turned_off_oven == true or food.start - at > longest_empty)
         and slots.any(setting => setting.start >= at and setting.heats_oven_for(food))
@@ -61,12 +61,14 @@ fn can_turn_off(slots: [Slot], place: Place, slot: Slot, at: Offset) -> Bool {
 // get hot, for all that goes in later. A burner is only this course's, but the oven is shared.
 spec fn is_spare(slots: [Slot], heat: Place, course: Size, at: Int) -> Bool {
   every food in slots {
-    if food.job is not none and food.place == heat and (heat == :oven or food.course == course) {
+    if food.work is not :setting
+        and food.place == heat
+        and (heat == :oven or food.course == course) {
       if food.start <= at {
         has_left(slots, food, at)
       } else {
         heat == :burner or any setting in slots {
-          setting.job is none
+          setting.work is :setting
             and setting.degrees == food.degrees
             and at <= setting.start
             and setting.end + 15 <= food.start
@@ -80,7 +82,7 @@ spec fn is_spare(slots: [Slot], heat: Place, course: Size, at: Int) -> Bool {
 spec fn has_left(slots: [Slot], food: Slot, at: Int) -> Bool {
   food.until <= at
     or (food.effort == :hands_on and food.end <= at and every next in slots {
-      if next.course == food.course and next.job is not none and next.start == food.until {
+      if next.course == food.course and next.work is not :setting and next.start == food.until {
         next.place != food.place
       }
     })

@@ -38,7 +38,7 @@ fn last_chance(jobs: [Slot], food: Slot) -> Int {
 }
 
 fn setting_for(food: Slot, end: Int) -> Slot {
-  Slot { ..food, job: none, is_move: false, effort: :hands_on, start: end - 1, end, late: 0 }
+  Slot { ..food, work: :setting, effort: :hands_on, start: end - 1, end, late: 0 }
 }
 
 // Has each setting keep the oven until all the food that it heats it for is out. The settings are

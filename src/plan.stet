@@ -9,13 +9,25 @@ pub const oven_heating = 15
 // A time in minutes from dinner, so -10 is ten minutes before it.
 pub type Offset = Int where -minutes_in_day <= it <= 0
 
-// One job's place in a plan.
+// What a slot is for. A job has its position in its dish, and a move has that of the job that it
+// comes just before. The plan adds the moves, and the settings of the oven.
+pub type Work = job(Size) | move(Size) | setting
+
+// Returns true for a job or a move, which are what happens to a dish's food.
+pub fn Work.is_food(self) -> Bool { self is not :setting }
+
+// Returns the position of the job that this is, or that this move is for.
+pub fn Work.position(self) -> Size? {
+  match self {
+    :job(position) | :move(position) => position
+    :setting => none
+  }
+}
+
+// The place in a plan of one job, move or setting of the oven.
 pub data Slot {
   course: Size,
-  // The job's position in its dish. It's none for setting the oven, which the plan adds.
-  job: Size?,
-  // This isn't that job itself, but the move that the plan adds just before it.
-  is_move: Bool = false,
+  work: Work,
   effort: Effort,
   place: Place,
   degrees: Fahrenheit,
@@ -56,7 +68,7 @@ pub type Plan { pub readonly dinner: Dinner, pub readonly slots: List<Slot> }
   // give it, and any that he ran late with his hands. All that's added is setting the oven and
   // moving food, which take his hands.
   claim every slot in @slots {
-    (slot.job is none or times_listed(@slots, slot) == 1) and is_as_asked(@dinner, slot)
+    (slot.work is :setting or times_listed(@slots, slot) == 1) and is_as_asked(@dinner, slot)
   }
 
   // Every job is done between when he can start and dinner, and after the earlier jobs of its dish.
@@ -102,8 +114,7 @@ spec fn has_every_job_in_full(dinner: Dinner, slots: [Slot]) -> Bool {
     every j, job in course.dish.jobs {
       any slot in slots {
         slot.course == c
-          and slot.job == some(j)
-          and not slot.is_move
+          and slot.work == :job(j)
           and slot.effort == job.effort
           and slot.place == job.place
           and slot.degrees == course.dish.degrees
@@ -114,9 +125,7 @@ spec fn has_every_job_in_full(dinner: Dinner, slots: [Slot]) -> Bool {
 }
 
 spec fn times_listed(slots: [Slot], slot: Slot) -> Int {
-  slots.count(other => {
-    other.course == slot.course and other.job == slot.job and other.is_move == slot.is_move
-  })
+  slots.count(other => other.course == slot.course and other.work == slot.work)
 }
 
 spec fn is_as_asked(dinner: Dinner, slot: Slot) -> Bool {
@@ -125,11 +134,11 @@ spec fn is_as_asked(dinner: Dinner, slot: Slot) -> Bool {
   }
 
   course = dinner.courses.get(slot.course) else return false
-  position =
-    slot.job else return slot.effort == :hands_on and slot.place == :oven and not slot.is_move
+  :job(position) | :move(position) =
+    slot.work else return slot.effort == :hands_on and slot.place == :oven
 
   job = course.dish.jobs.get(position) else return false
-  if slot.is_move {
+  if slot.work is :move(_) {
     return course.dish.move_before(position) is some(move)
       and slot.effort == :hands_on
       and slot.place == move.place
@@ -146,7 +155,10 @@ spec fn is_as_asked(dinner: Dinner, slot: Slot) -> Bool {
 spec fn is_in_order(dinner: Dinner, slots: [Slot]) -> Bool {
   every a in slots {
     -dinner.available <= a.start < a.end <= a.until and every b in slots {
-      if a.course == b.course and a.job is some(i) and b.job is some(j) and i < j {
+      if a.course == b.course
+          and a.work is :job(i) | :move(i)
+          and b.work is :job(j) | :move(j)
+          and i < j {
         a.until <= b.start
       }
     }
@@ -154,22 +166,22 @@ spec fn is_in_order(dinner: Dinner, slots: [Slot]) -> Bool {
 }
 
 spec fn waits_as_it_may(dinner: Dinner, slots: [Slot], slot: Slot) -> Bool {
-  position = slot.job else return true
+  :job(position) | :move(position) = slot.work else return true
   course = dinner.courses.get(slot.course) else return false
   job = course.dish.jobs.get(position) else return false
-  if slot.is_move {
+  if slot.work is :move(_) {
     slot.until == slot.end and every next in slots {
-      if next.course == slot.course and next.job == slot.job and not next.is_move {
-        next.start == slot.end
-      }
+      if next.course == slot.course and next.work == :job(position) { next.start == slot.end }
     }
   } else if position == course.dish.jobs.size - 1 {
     -slot.end <= job.may_wait + time_kept_warm(course)
       and (slot.until == 0 or job.effort == :hands_on)
   } else {
     every next in slots {
-      if next.course == slot.course and next.job is some(later) and later == position + 1 {
-        if next.is_move or not has_move(slots, next) {
+      if next.course == slot.course
+          and next.work is :job(later) | :move(later)
+          and later == position + 1 {
+        if next.work is :move(_) or not has_move(slots, next.course, later) {
           next.start - slot.end <= job.may_wait and slot.until == next.start
         }
       }
@@ -177,20 +189,18 @@ spec fn waits_as_it_may(dinner: Dinner, slots: [Slot], slot: Slot) -> Bool {
   }
 }
 
-spec fn has_move(slots: [Slot], slot: Slot) -> Bool {
-  any move in slots {
-    move.is_move and move.course == slot.course and move.job == slot.job
-  }
+spec fn has_move(slots: [Slot], course: Size, position: Size) -> Bool {
+  any slot in slots { slot.course == course and slot.work == :move(position) }
 }
 
 spec fn has_hot_oven(slots: [Slot], food: Slot) -> Bool {
-  if food.job is none or food.place != :oven { return true }
+  if food.work is :setting or food.place != :oven { return true }
   any setting in slots {
-    setting.job is none
+    setting.work is :setting
       and setting.degrees == food.degrees
       and setting.end + 15 <= food.start
       and every other in slots {
-        if other.job is none and setting.start <= other.start < food.until {
+        if other.work is :setting and setting.start <= other.start < food.until {
           other.degrees == food.degrees
         }
       }
@@ -211,7 +221,7 @@ pub spec fn is_moved_by_hand(slots: [Slot]) -> Bool {
 }
 
 spec fn comes_next(a: Slot, b: Slot) -> Bool {
-  a.course == b.course and a.job is not none and b.job is not none and a.until == b.start
+  a.course == b.course and a.work is not :setting and b.work is not :setting and a.until == b.start
 }
 
 // Returns none if these slots break a rule. They may lack moves, as a list that an earlier version
@@ -242,7 +252,7 @@ pub fn Plan.has_every_move(self) -> Bool {
 
 // Returns true if `next` is the next thing that happens to this slot's food.
 pub fn Slot.leads_to(self, next: Slot) -> Bool {
-  @course == next.course and @job is not none and next.job is not none and @until == next.start
+  @course == next.course and @work.is_food() and next.work.is_food() and @until == next.start
 }
 
 fn passes_check(dinner: Dinner, slots: [Slot]) -> Bool {
@@ -288,7 +298,7 @@ fn has_each_job(dinner: Dinner, slots: [Slot]) -> Bool {
 
   for c, course in dinner.courses {
     for j in 0..course.dish.jobs.size {
-      is_there = slots.any(slot => slot.course == c and slot.job == some(j) and not slot.is_move)
+      is_there = slots.any(slot => slot.course == c and slot.work == :job(j))
       if not is_there { return false }
     }
   }
@@ -299,19 +309,16 @@ fn has_each_job(dinner: Dinner, slots: [Slot]) -> Bool {
 // Checks that the slot is the only one for its job, and has that job as he has asked for it.
 fn is_as_written(dinner: Dinner, slots: [Slot], slot: Slot) -> Bool {
   claim result
-    == (is_as_asked(dinner, slot) and (slot.job is none or times_listed(slots, slot) <= 1))
+    == (is_as_asked(dinner, slot) and (slot.work is :setting or times_listed(slots, slot) <= 1))
 
   if slot.late > 0 and (slot.effort is :waiting or slot.planned() < 1) { return false }
   course = dinner.courses.get(slot.course) else return false
-  position =
-    slot.job else return slot.effort is :hands_on and slot.place is :oven and not slot.is_move
-  copies = slots.count(each => {
-    each.course == slot.course and each.job == slot.job and each.is_move == slot.is_move
-  })
+  :job(position) | :move(position) =
+    slot.work else return slot.effort is :hands_on and slot.place is :oven
+  if slots.count(each => each.course == slot.course and each.work == slot.work) > 1 { return false }
 
-  if copies > 1 { return false }
   job = course.dish.jobs.get(position) else return false
-  if slot.is_move {
+  if slot.work is :move(_) {
     return course.dish.move_before(position) is some(move)
       and slot.effort is :hands_on
       and slot.place == move.place
@@ -328,7 +335,10 @@ fn is_as_written(dinner: Dinner, slots: [Slot], slot: Slot) -> Bool {
 fn keeps_order(dinner: Dinner, slots: [Slot]) -> Bool {
   slots.all(
     a => -dinner.available <= a.start < a.end <= a.until and slots.all(b => {
-      is_earlier = a.course == b.course and a.job is some(i) and b.job is some(j) and i < j
+      is_earlier = a.course == b.course
+        and a.work.position() is some(i)
+        and b.work.position() is some(j)
+        and i < j
       not is_earlier or a.until <= b.start
     })
   )
@@ -338,10 +348,10 @@ fn keeps_order(dinner: Dinner, slots: [Slot]) -> Bool {
 fn is_tended(dinner: Dinner, slots: [Slot], slot: Slot) -> Bool {
   claim if result and is_as_asked(dinner, slot) { waits_as_it_may(dinner, slots, slot) }
 
-  job = slot.job else return true
-  if slot.is_move {
+  :job(job) | :move(job) = slot.work else return true
+  if slot.work is :move(_) {
     return slot.until == slot.end and slots.all(next => {
-      is_next = next.course == slot.course and next.job == slot.job and not next.is_move
+      is_next = next.course == slot.course and next.work == :job(job)
       not is_next or next.start == slot.end
     })
   }
@@ -353,26 +363,26 @@ fn is_tended(dinner: Dinner, slots: [Slot], slot: Slot) -> Bool {
   }
 
   // If the next job has a move, the wait runs up to that.
-  is_moved =
-    slots.any(move => move.is_move and move.course == slot.course and move.job == some(job + 1))
+  is_moved = slots.any(each => each.course == slot.course and each.work == :move(job + 1))
+  following: Work = if is_moved { :move(job + 1) } else { :job(job + 1) }
   slots.all(next => {
-    is_next = next.course == slot.course and next.job == some(job + 1) and next.is_move == is_moved
+    is_next = next.course == slot.course and next.work == following
     not is_next or (next.start - slot.end <= course.may_wait(job) and slot.until == next.start)
   })
 }
 
 fn is_oven_ready(slots: [Slot], slot: Slot) -> Bool {
   claim if result and has_one_temperature_at_a_time(slots) and every each in slots {
-    if each.job is none { each.place == :oven }
+    if each.work is :setting { each.place == :oven }
   } {
     has_hot_oven(slots, slot)
   }
 
-  slot.job is none or slot.place is not :oven or slots.any(each => each.heats_oven_for(slot))
+  slot.work is :setting or slot.place is not :oven or slots.any(each => each.heats_oven_for(slot))
 }
 
 pub fn Slot.heats_oven_for(self, food: Slot) -> Bool {
-  @job is none
+  @work is :setting
     and @degrees == food.degrees
     and @end + oven_heating <= food.start
     and food.until <= @until

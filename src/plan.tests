@@ -10,17 +10,26 @@ fn pie_and_peas() -> Dinner {
   ])
 }
 
-fn slot(course: Size, job: Size?, effort: Effort, place: Place, times: [Offset; 3]) -> Slot {
-  Slot { course, job, effort, place, degrees: 400, start: times[0], end: times[1], until: times[2] }
+fn slot(course: Size, work: Work, effort: Effort, place: Place, times: [Offset; 3]) -> Slot {
+  Slot {
+    course,
+    work,
+    effort,
+    place,
+    degrees: 400,
+    start: times[0],
+    end: times[1],
+    until: times[2],
+  }
 }
 
 fn good_slots() -> List<Slot> {
   [
-    slot(0, none, :hands_on, :oven, [-38, -37, 0]),
-    slot(0, 0, :hands_on, :oven, [-22, -20, -20]),
-    slot(0, 1, :waiting, :oven, [-20, 0, 0]),
-    slot(1, 0, :waiting, :burner, [-9, -3, -3]),
-    slot(1, 1, :hands_on, :pan, [-3, 0, 0]),
+    slot(0, :setting, :hands_on, :oven, [-38, -37, 0]),
+    slot(0, :job(0), :hands_on, :oven, [-22, -20, -20]),
+    slot(0, :job(1), :waiting, :oven, [-20, 0, 0]),
+    slot(1, :job(0), :waiting, :burner, [-9, -3, -3]),
+    slot(1, :job(1), :hands_on, :pan, [-3, 0, 0]),
   ]
 }
 
@@ -57,8 +66,8 @@ test "a second dish may be in the oven only at the same temperature" {
   degrees: Fahrenheit = each(400, 425)
   is_accepted = accepts((edit asked, edit slots) => {
     asked.courses.push(Course { dish: Dish { name: "Rolls", degrees, jobs: [wait(1, :oven)] } })
-    slots.push(Slot { ..slot(2, none, :hands_on, :oven, [-17, -16, 0]), degrees })
-    slots.push(Slot { ..slot(2, 0, :waiting, :oven, [-1, 0, 0]), degrees })
+    slots.push(Slot { ..slot(2, :setting, :hands_on, :oven, [-17, -16, 0]), degrees })
+    slots.push(Slot { ..slot(2, :job(0), :waiting, :oven, [-1, 0, 0]), degrees })
   })
 
   expect is_accepted == (degrees == 400)
@@ -74,7 +83,7 @@ test "a job can't be shortened, left out, repeated or passed off as waiting" {
 test "a job or a dish that isn't in the dinner can't be added" {
   (course, job) = each((1, 2), (2, 0))
   expect not accepts((edit _, edit slots) => {
-    slots.push(slot(course, job, :waiting, :counter, [-1, 0, 0]))
+    slots.push(slot(course, :job(job), :waiting, :counter, [-1, 0, 0]))
   })
 }
 
@@ -162,17 +171,17 @@ test "the oven has to be set to the dish's temperature, and stay there" {
   expect not accepts((edit _, edit slots) => slots[0].degrees = 425)
   expect not accepts((edit _, edit slots) => slots[0].until = -1)
   expect not accepts((edit _, edit slots) => {
-    slots.push(Slot { ..slot(1, none, :hands_on, :oven, [-30, -29, -29]), degrees: 425 })
+    slots.push(Slot { ..slot(1, :setting, :hands_on, :oven, [-30, -29, -29]), degrees: 425 })
   })
 }
 
 fn bread_slots() -> List<Slot> {
   [
-    slot(0, none, :hands_on, :oven, [-60, -59, 0]),
-    Slot { ..slot(0, 0, :hands_on, :oven, [-32, -31, -31]), is_move: true },
-    slot(0, 0, :waiting, :oven, [-31, -11, -11]),
-    Slot { ..slot(0, 1, :hands_on, :oven, [-11, -10, -10]), is_move: true },
-    slot(0, 1, :waiting, :counter, [-10, 0, 0]),
+    slot(0, :setting, :hands_on, :oven, [-60, -59, 0]),
+    slot(0, :move(0), :hands_on, :oven, [-32, -31, -31]),
+    slot(0, :job(0), :waiting, :oven, [-31, -11, -11]),
+    slot(0, :move(1), :hands_on, :oven, [-11, -10, -10]),
+    slot(0, :job(1), :waiting, :counter, [-10, 0, 0]),
   ]
 }
 
@@ -210,6 +219,6 @@ test "a new plan can't leave out a move, or have one that isn't needed" {
   expect not accepts((edit _, edit slots) => {
     move(edit slots[..2], -1)
     slots[0].until = 0
-    slots.push(Slot { ..slot(0, 1, :hands_on, :oven, [-21, -20, -20]), is_move: true })
+    slots.push(slot(0, :move(1), :hands_on, :oven, [-21, -20, -20]))
   })
 }

@@ -36,8 +36,7 @@ pub fn entries(plan: Plan, dishes: [Dish]) -> List<Entry> {
   }
 
   plan.slots.sorted_by(slot => slot.start).filter_map(slot => {
-    if slot.is_move { return none }
-    job = try slot.job
+    :job(job) = slot.work else return none
     entry_for(slot, plan.dinner.courses[slot.course], job, plan.dinner.kitchen.pace, dishes)
   })
 }

@@ -53,14 +53,14 @@ pub fn Setback.is_settled(self, slot: Slot) -> Bool {
   // A wait begins by itself, if all that its dish has left until then does too.
   slot.effort is :waiting and slot.start < @end() and @plan.slots.all(step => {
     is_left = step.course == slot.course and step.start <= slot.start and not @has_happened(step)
-    not is_left or step.job is none or (step.effort is :waiting and not @needs_move(step))
+    not is_left or step.work is :setting or (step.effort is :waiting and not @needs_move(step))
   })
 }
 
 // This goes by the dish, since a list that an earlier version saved may lack the move.
 fn Setback.needs_move(self, slot: Slot) -> Bool {
   course = @plan.dinner.courses.get(slot.course) else return false
-  slot.job is some(job) and course.dish.move_before(job) is not none
+  slot.work.position() is some(job) and course.dish.move_before(job) is not none
 }
 
 pub fn Setback.settled(self) -> List<Slot> {
@@ -71,7 +71,7 @@ pub fn Setback.settled(self) -> List<Slot> {
 // out.
 pub fn Setback.settled_of(self, name: Str) -> List<Slot> {
   @plan.slots.filter(slot => {
-    slot.job is not none
+    slot.work.is_food()
       and @plan.dinner.courses[slot.course].dish.name == name
       and @is_settled(slot)
   })
@@ -81,9 +81,9 @@ pub fn Setback.settled_of(self, name: Str) -> List<Slot> {
 // earlier version saved.
 pub fn Setback.has_missed_move(self, name: Str) -> Bool {
   steps = @settled_of(name)
-  steps.any(
-    step => @needs_move(step) and not steps.any(move => move.is_move and move.job == step.job)
-  )
+  steps.any(step => {
+    step.work is :job(job) and @needs_move(step) and not steps.any(each => each.work == :move(job))
+  })
 }
 
 // Returns this settled slot as it is in a plan for that dinner. It's held only until its end.
@@ -108,8 +108,8 @@ fn Setback.turned_off_oven(self, slot: Slot) -> Bool? {
 
 // Returns the setting that the oven is at, or none if it's off.
 pub fn Setback.oven(self) -> Slot? {
-  last = try @settled().last_where(slot => slot.job is none or @turned_off_oven(slot) == true)
-  if last.job is none { last } else { none }
+  last = try @settled().last_where(slot => slot.work is :setting or @turned_off_oven(slot) == true)
+  if last.work is :setting { last } else { none }
 }
 
 // Every plan that's made by catching up has to pass this check too.
@@ -141,7 +141,7 @@ pub fn Setback.is_kept_by(self, plan: Plan) -> Bool {
 }
 
 fn Setback.becomes(self, was: Slot, now: Slot, delay: Int) -> Bool {
-  (now.course, now.job, now.is_move) == (was.course, was.job, was.is_move)
+  (now.course, now.work) == (was.course, was.work)
     and (now.effort, now.place, now.degrees) == (was.effort, was.place, was.degrees)
     and now.start + delay == was.start
     and now.end + delay == was.end + @added_to(was)
@@ -159,7 +159,7 @@ pub data Reminder { dish: Text, by: Int }
 pub fn Setback.reminders(self) -> List<Reminder> {
   var reminders = List<Reminder>()
   for index, course in @plan.dinner.courses {
-    steps = @plan.slots.filter(slot => slot.course == index and slot.job is not none)
+    steps = @plan.slots.filter(slot => slot.course == index and slot.work.is_food())
     if @come_back_by(course, steps.sorted_by(step => step.start)) is some(by) {
       reminders.push(Reminder { dish: course.dish.name, by })
     }
@@ -185,7 +185,7 @@ fn Setback.come_back_by(self, course: Course, steps: [Slot]) -> Int? {
 }
 
 fn wait_after(course: Course, slot: Slot) -> Int {
-  if slot.job is some(job) and not slot.is_move { course.may_wait(job) } else { 0 }
+  if slot.work is :job(job) { course.may_wait(job) } else { 0 }
 }
 
 // The rest is what the claims mean. It's kept apart from the code above, which it checks.
@@ -229,7 +229,9 @@ spec fn must_stay(setback: Setback, slot: Slot) -> Bool {
   slot.effort == :waiting
     and slot.start < setback.job.end + setback.minutes
     and every step in setback.plan.slots {
-      if step.course == slot.course and step.start <= slot.start and step.job is some(job) {
+      if step.course == slot.course
+          and step.start <= slot.start
+          and step.work is :job(job) | :move(job) {
         is_above(step, setback.job)
           or (step.effort == :waiting and not is_moved(setback.plan, step.course, job))
       }

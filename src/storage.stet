@@ -3,15 +3,30 @@ import io
 import json { Json }
 import settings
 import ./dinner { Dinner, Kitchen, TimeOfDay }
-import ./dishes { Dish }
+import ./dishes { Dish, Effort, Fahrenheit, Minutes, Place }
 import ./notebook { Notebook, has_distinct_names, repeated_name }
-import ./plan { Plan, Slot }
+import ./plan { Offset, Plan, Slot }
 
 data Saved { dishes: List<Dish>, kitchen: Kitchen, mealtime: TimeOfDay, last_plan: SavedPlan? }
 Saved is Json { is_saved = true }
 
 // The file may have been edited by hand, so a plan is checked again when it's read.
-data SavedPlan { dinner: Dinner, slots: List<Slot> }
+data SavedPlan { dinner: Dinner, slots: List<SavedSlot> }
+
+// A Slot as the file has it. `job` is none for a setting of the oven.
+data SavedSlot {
+  course: Size,
+  job: Size?,
+  is_move: Bool = false,
+  effort: Effort,
+  place: Place,
+  degrees: Fahrenheit,
+  start: Offset,
+  end: Offset,
+  until: Offset,
+  late: Minutes = 0,
+  turned_off_oven: Bool? = none,
+}
 
 pub data Damaged { reason: LogLine }
 
@@ -54,7 +69,7 @@ pub fn encode(notebook: Notebook) -> Text {
     dishes: notebook.dishes,
     kitchen: notebook.kitchen,
     mealtime: notebook.mealtime,
-    last_plan: notebook.last_plan.map(plan => SavedPlan { dinner: plan.dinner, slots: plan.slots }),
+    last_plan: notebook.last_plan.map(plan => SavedPlan(plan)),
   }))
 }
 
@@ -68,11 +83,55 @@ pub fn decode(bytes: [u8]) -> Notebook {
 
   var notebook = Notebook { dishes: saved.dishes, kitchen: saved.kitchen, mealtime: saved.mealtime }
   if saved.last_plan is some(plan) {
-    notebook.last_plan = Plan.checked(plan.dinner, plan.slots)
-      else fail Damaged { reason: "its last_plan breaks a rule" }
+    notebook.last_plan = plan.checked() else fail Damaged { reason: "its last_plan breaks a rule" }
   }
 
   notebook
+}
+
+fn SavedPlan.new(plan: Plan) -> SavedPlan {
+  SavedPlan { dinner: plan.dinner, slots: plan.slots.map(slot => SavedSlot(slot)) }
+}
+
+// Returns none if it breaks a rule, such as that every move is for a job.
+fn SavedPlan.checked(self) -> Plan? {
+  if @slots.any(saved => saved.is_move and saved.job is none) { return none }
+  Plan.checked(@dinner, @slots.map(saved => saved.slot()))
+}
+
+fn SavedSlot.new(slot: Slot) -> SavedSlot {
+  SavedSlot {
+    course: slot.course,
+    job: slot.work.position(),
+    is_move: slot.work is :move(_),
+    effort: slot.effort,
+    place: slot.place,
+    degrees: slot.degrees,
+    start: slot.start,
+    end: slot.end,
+    until: slot.until,
+    late: slot.late,
+    turned_off_oven: slot.turned_off_oven,
+  }
+}
+
+fn SavedSlot.slot(self) -> Slot {
+  Slot {
+    course: @course,
+    work: match @job {
+      some(job) if @is_move => :move(job)
+      some(job) => :job(job)
+      none => :setting
+    },
+    effort: @effort,
+    place: @place,
+    degrees: @degrees,
+    start: @start,
+    end: @end,
+    until: @until,
+    late: @late,
+    turned_off_oven: @turned_off_oven,
+  }
 }
 
 // What's saved is never refused as damaged, and loads just as it was.

@@ -25,6 +25,14 @@ test "a file that has been badly edited is refused" {
   expect decode(encode(with_plan()).replace(good, bad)) fails Damaged { .. }
 }
 
+test "a move that's for no job isn't taken for a setting of the oven" {
+  var saved = SavedPlan(plan_of(named(["Baked salmon"])))
+  expect saved.checked() is not none
+  edit setting = saved.slots.first_where(slot => slot.job is none) else panic("no setting")
+  setting.is_move = true
+  expect saved.checked() is none
+}
+
 // The form wrote this before it planned any time for moving food.
 const bread_and_chops: [u8] = embed "old_notebooks/bread_and_chops.json"
 

@@ -60,10 +60,10 @@ pub fn lines(plan: Plan) -> List<Line> {
       line.kind is :free or any each in plan.slots { is_line_for(plan, each, line) }
     }
 
-    text = if slot.job is some(job) {
-      describe_job(plan, slot, job)
-    } else {
-      describe_setting(slot)
+    text = match slot.work {
+      :job(job) => describe_job(plan, slot, job)
+      :move(job) => describe_move(plan, slot, job)
+      :setting => describe_setting(slot)
     }
 
     if slot.effort is :waiting {
@@ -91,10 +91,10 @@ pub fn row_at(plan: Plan, start: Int) -> Size {
 spec fn is_line_for(plan: Plan, slot: Slot, line: Line) -> Bool {
   line.at == slot.start
     and line.kind == (if slot.effort == :hands_on { Kind.hands_on } else { Kind.waiting })
-    and if slot.job is some(job) {
-      names_job(plan, slot, job, line.text)
-    } else {
-      names_setting(slot, line.text)
+    and match slot.work {
+      :job(job) => names_job(plan, slot, job, line.text)
+      :move(job) => names_move(plan, slot, job, line.text)
+      :setting => names_setting(slot, line.text)
     }
 }
 
@@ -103,20 +103,22 @@ spec fn names_setting(slot: Slot, text: Str) -> Bool {
   text.starts_with("Set the oven to {slot.degrees}°F")
 }
 
-// The text begins with the dish, the move or the way that he has agreed to do the job, and its
-// minutes, with any that he ran late.
 spec fn names_job(plan: Plan, slot: Slot, job: Size, text: Str) -> Bool {
   opaque
   course = plan.dinner.courses.get(slot.course) else return false
-  if slot.is_move {
-    return course.dish.move_before(job) is some(move)
-      and names_work(course.dish.name, move.title, slot, text)
-  }
-
   job < course.dish.jobs.size
     and names_work(course.dish.name, way_agreed(course, job).title, slot, text)
 }
 
+spec fn names_move(plan: Plan, slot: Slot, job: Size, text: Str) -> Bool {
+  opaque
+  course = plan.dinner.courses.get(slot.course) else return false
+  course.dish.move_before(job) is some(move)
+    and names_work(course.dish.name, move.title, slot, text)
+}
+
+// The text begins with the dish, the move or the way that he has agreed to do the job, and its
+// minutes, with any that he ran late.
 spec fn names_work(dish: Str, title: Str, slot: Slot, text: Str) -> Bool {
   minutes = slot.end - slot.start - slot.late
   if slot.late == 0 {
@@ -136,18 +138,20 @@ fn describe_job(plan: Plan, slot: Slot, job: Size) -> Text {
   claim names_job(plan, slot, job, result)
 
   course = plan.dinner.courses[slot.course]
-  length = describe_length(slot)
-  if slot.is_move {
-    move = course.dish.move_before(job) else panic("a plan has only the moves that its dishes need")
-    return "{course.dish.name}: {move.title} ({length}){turning_off(plan, slot)}"
-  }
-
-  var text = "{course.dish.name}: {course.way(job).title} ({length})"
+  var text = "{course.dish.name}: {course.way(job).title} ({describe_length(slot)})"
   if job == course.dish.jobs.size - 1 and -slot.end > course.dish.jobs[job].may_wait {
     text.add(", then cover it and keep it warm")
   }
 
   text + turning_off(plan, slot)
+}
+
+fn describe_move(plan: Plan, slot: Slot, job: Size) -> Text {
+  claim names_move(plan, slot, job, result)
+
+  dish = plan.dinner.courses[slot.course].dish
+  move = dish.move_before(job) else panic("a plan has only the moves that its dishes need")
+  "{dish.name}: {move.title} ({describe_length(slot)}){turning_off(plan, slot)}"
 }
 
 fn describe_length(slot: Slot) -> Text {
