@@ -211,7 +211,7 @@ pub fn App.put_dinner_back(edit self, minutes: Int, now: TimeOfDay) {
 pub fn App.return_to_list(edit self, setback: Setback) {
   plan = @notebook.last_plan else panic("he was late with the last list")
   @go_to(:list(plan))
-  @cursor.row = timed_list.row_at(plan, setback.job.start - setback.delay_of(plan.dinner))
+  @cursor.row = timed_list.row_at(plan, setback.slot.start - setback.delay_of(plan.dinner))
 }
 
 // Goes back to where the questions about a clash began.
@@ -241,7 +241,7 @@ pub spec fn keeps_answers_fresh(before: App, after: App) -> Bool {
     and if before.page is :late(asked) {
       after.attempt.outset is :catching_up(setback)
         and setback.plan == asked.plan
-        and setback.job == asked.job
+        and setback.slot == asked.slot
     } else {
       after.attempt.outset is :fresh
     }
@@ -252,9 +252,9 @@ pub spec fn asks_about_his_list(before: Page, after: Page) -> Bool {
   :late(asked) | :later_job(asked, _) = after else return true
   match before {
     :list(plan) =>
-      asked.plan == plan and plan.slots.has(asked.job) and asked.job.effort == :hands_on
+      asked.plan == plan and plan.slots.has(asked.slot) and asked.slot.effort == :hands_on
     :late(earlier) | :later_job(earlier, _) =>
-      asked.plan == earlier.plan and asked.job == earlier.job
+      asked.plan == earlier.plan and asked.slot == earlier.slot
     else => false
   }
 }
@@ -268,7 +268,7 @@ pub spec fn opens_job_left_behind(before: Page, after: Page, now: TimeOfDay) -> 
 spec fn is_left_behind(asked: Setback, now: TimeOfDay) -> Bool {
   any slot in asked.plan.slots {
     slot.effort == :hands_on
-      and slot.start > asked.job.start
+      and slot.start > asked.slot.start
       and (now - asked.plan.dinner.mealtime - slot.start).floor_mod(24 * 60) < 2 * 60 - slot.start
   }
 }

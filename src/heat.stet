@@ -42,12 +42,12 @@ fn can_turn_off(slots: [Slot], place: Place, slot: Slot, at: Offset) -> Bool {
   if place is not :oven { return place is :burner }
 
   // What has happened stands, however long the oven turns out to be empty.
-  if slot.turned_off_oven == false { return false }
+  if slot.oven_switch is :left_alone { return false }
 
   slots.all(food => {
     if food.work is :setting or food.place is not :oven { return true }
     if food.start >= at {
-      return (slot.turned_off_oven == true or food.start - at > longest_empty)
+      return (slot.oven_switch is :turned_off or food.start - at > longest_empty)
         and slots.any(setting => setting.start >= at and setting.heats_oven_for(food))
     }
 

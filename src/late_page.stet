@@ -38,7 +38,7 @@ pub fn show(edit app: App, asked: Setback, now: TimeOfDay) {
 
   plan = asked.plan
   widgets.page("How many minutes late will you finish this job?", keys, () => {
-    ui.text(line_for(plan, asked.job))
+    ui.text(line_for(plan, asked.slot))
 
     answer = "{words.minutes(asked.minutes)}, finishing at {timed_list.clock(plan, asked.end())}"
     _ = fields.list(
@@ -68,12 +68,12 @@ pub fn ask_about_later_job(edit app: App, asked: Setback, due: Slot, now: TimeOf
 
   plan = asked.plan
   text_page("Have you begun any job below this one?", "", later_job_keys, () => {
-    ui.text(line_for(plan, asked.job))
+    ui.text(line_for(plan, asked.slot))
     ui.text("By the clock, the list has got to:\n{line_for(plan, due)}")
   })
 
   if widgets.is_letter_pressed('n') {
-    return app.go_to(:late(Setback.suggested(plan, asked.job, now)))
+    return app.go_to(:late(Setback.suggested(plan, asked.slot, now)))
   }
 
   if widgets.is_letter_pressed('y') {
@@ -85,7 +85,7 @@ pub fn ask_about_later_job(edit app: App, asked: Setback, due: Slot, now: TimeOf
   if widgets.is_letter_pressed('q') { ui.quit() }
 }
 
-fn line_for(plan: Plan, job: Slot) -> Text {
-  line = timed_list.lines(plan)[timed_list.row_at(plan, job.start)]
+fn line_for(plan: Plan, slot: Slot) -> Text {
+  line = timed_list.lines(plan)[timed_list.row_at(plan, slot.start)]
   "{timed_list.clock(plan, line.at)}  {line.text}"
 }

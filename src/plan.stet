@@ -24,6 +24,10 @@ pub fn Work.position(self) -> Size? {
   }
 }
 
+// Whether he turns off the oven in a slot. That's worked out from the plan, unless the slot had
+// already happened when he caught up.
+pub type OvenSwitch = undecided | turned_off | left_alone
+
 // The place in a plan of one job, move or setting of the oven.
 pub data Slot {
   course: Size,
@@ -37,9 +41,7 @@ pub data Slot {
   until: Offset,
   // How many of its minutes are only there because he ran late.
   late: Minutes = 0,
-  // Whether he was told to turn off the oven in this job. It's none unless that had already
-  // happened when he caught up.
-  turned_off_oven: Bool? = none,
+  oven_switch: OvenSwitch = :undecided,
 }
 
 // Returns the minutes that the job was given before he ran late.

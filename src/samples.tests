@@ -51,6 +51,6 @@ pub fn plan_of(menu: [Dish]) -> Plan {
 
 // He's late with the job that begins at this time, in minutes from dinner.
 pub fn late_at(plan: Plan, at: Int, minutes: Lateness) -> Setback {
-  job = plan.slots.first_where(slot => slot.effort is :hands_on and slot.start == at)
-  Setback { plan, job: job else panic("no job begins at {at}"), minutes }
+  found = plan.slots.first_where(slot => slot.effort is :hands_on and slot.start == at)
+  Setback { plan, slot: found else panic("no job begins at {at}"), minutes }
 }

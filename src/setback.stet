@@ -2,28 +2,26 @@
 // list's dinner, and may be after it.
 import ./dinner { Course, Dinner, TimeOfDay }
 import ./heat
-import ./plan { Plan, Slot }
+import ./plan { OvenSwitch, Plan, Slot }
 import ./words
 
 pub const most_late = 60
 const usual_late = 5
 pub type Lateness = Int where 1 <= it <= most_late
 
-// He'll finish `job`, which is one of the plan's hands-on slots, this many minutes late.
-pub data Setback { plan: Plan, job: Slot, minutes: Lateness }
+// He'll finish `slot` this many minutes late. It's any of the plan's that needs his hands, so his
+// "late job" may also be a move or a setting of the oven.
+pub data Setback { plan: Plan, slot: Slot, minutes: Lateness }
 
 // Returns the setback to suggest: how overdue the job is by the clock, or else the usual.
-pub fn Setback.suggested(plan: Plan, job: Slot, now: TimeOfDay) -> Setback {
-  overdue = words.time_after(now, -(plan.dinner.mealtime + job.end))
-  Setback {
-    plan,
-    job,
-    minutes: if usual_late < overdue <= most_late { overdue } else { usual_late },
-  }
+pub fn Setback.suggested(plan: Plan, slot: Slot, now: TimeOfDay) -> Setback {
+  overdue = words.time_after(now, -(plan.dinner.mealtime + slot.end))
+  minutes = if usual_late < overdue <= most_late { overdue } else { usual_late }
+  Setback { plan, slot, minutes }
 }
 
 // Returns when his hands are free again.
-pub fn Setback.end(self) -> Int { @job.end + @minutes }
+pub fn Setback.end(self) -> Int { @slot.end + @minutes }
 
 // Returns the dinner to plan again. It starts at the list's first line, to leave the most of the
 // day for a later mealtime.
@@ -39,16 +37,16 @@ pub fn Setback.delay_of(self, dinner: Dinner) -> Int {
 
 // Returns the minutes that the setback adds to this slot of the plan.
 pub fn Setback.added_to(self, slot: Slot) -> Int {
-  if slot == @job { @minutes } else { 0 }
+  if slot == @slot { @minutes } else { 0 }
 }
 
 // Returns true if this slot's line is above his late job's.
 fn Setback.has_happened(self, slot: Slot) -> Bool {
-  slot.start < @job.start or (slot.start == @job.start and slot.effort is :waiting)
+  slot.start < @slot.start or (slot.start == @slot.start and slot.effort is :waiting)
 }
 
 pub fn Setback.is_settled(self, slot: Slot) -> Bool {
-  if slot == @job or @has_happened(slot) { return true }
+  if slot == @slot or @has_happened(slot) { return true }
 
   // A wait begins by itself, if all that its dish has left until then does too.
   slot.effort is :waiting and slot.start < @end() and @plan.slots.all(step => {
@@ -95,20 +93,22 @@ pub fn Setback.carried_over(self, slot: Slot, dinner: Dinner) -> Slot {
     end,
     until: end,
     late: slot.late + @added_to(slot),
-    turned_off_oven: @turned_off_oven(slot),
+    oven_switch: @oven_switch(slot),
   }
 }
 
-// Returns whether he has turned off the oven in this settled job. It's none if he would do that as
-// his late job ends, which is still to come.
-fn Setback.turned_off_oven(self, slot: Slot) -> Bool? {
-  if slot.effort is :waiting or (slot == @job and slot.place is :oven) { return none }
-  heat.off_first(@plan, slot) == :oven or heat.off_last(@plan, slot) == :oven
+// Returns what he did about the oven in this settled slot. It's undecided if he would turn it off
+// as his late job ends, which is still to come.
+fn Setback.oven_switch(self, slot: Slot) -> OvenSwitch {
+  if slot.effort is :waiting or (slot == @slot and slot.place is :oven) { return :undecided }
+  is_off = heat.off_first(@plan, slot) == :oven or heat.off_last(@plan, slot) == :oven
+  if is_off { :turned_off } else { :left_alone }
 }
 
 // Returns the setting that the oven is at, or none if it's off.
 pub fn Setback.oven(self) -> Slot? {
-  last = try @settled().last_where(slot => slot.work is :setting or @turned_off_oven(slot) == true)
+  last =
+    try @settled().last_where(slot => slot.work is :setting or @oven_switch(slot) is :turned_off)
   if last.work is :setting { last } else { none }
 }
 
@@ -120,9 +120,9 @@ pub fn Setback.is_kept_by(self, plan: Plan) -> Bool {
   claim if result {
     every was in @plan.slots {
       every now in plan.slots {
-        if is_carried(self, plan, was, now) and (was == @job or is_above(was, @job)) {
+        if is_carried(self, plan, was, now) and (was == @slot or is_above(was, @slot)) {
           heat.off_first(plan, now) == heat.off_first(@plan, was)
-            and (was == @job or heat.off_last(plan, now) == heat.off_last(@plan, was))
+            and (was == @slot or heat.off_last(plan, now) == heat.off_last(@plan, was))
         }
       }
     }
@@ -150,7 +150,7 @@ fn Setback.becomes(self, was: Slot, now: Slot, delay: Int) -> Bool {
 
 fn Setback.turns_off_alike(self, was: Slot, plan: Plan, now: Slot) -> Bool {
   heat.off_first(plan, now) == heat.off_first(@plan, was)
-    and (was == @job or heat.off_last(plan, now) == heat.off_last(@plan, was))
+    and (was == @slot or heat.off_last(plan, now) == heat.off_last(@plan, was))
 }
 
 pub data Reminder { dish: Text, by: Int }
@@ -199,7 +199,7 @@ pub spec fn keeps_settled(setback: Setback, plan: Plan) -> Bool {
     }
   })
     and every now in plan.slots {
-      (now.start + put_back(setback, plan) >= setback.job.end + setback.minutes and now.late == 0)
+      (now.start + put_back(setback, plan) >= setback.slot.end + setback.minutes and now.late == 0)
         or any was in setback.plan.slots {
           must_stay(setback, was) and is_carried(setback, plan, was, now)
         }
@@ -210,9 +210,9 @@ pub spec fn keeps_settled(setback: Setback, plan: Plan) -> Bool {
 pub spec fn waits_for_him(setback: Setback, plan: Plan) -> Bool {
   every slot in plan.slots {
     slot.effort == :waiting
-      or not (setback.job.start
+      or not (setback.slot.start
         < slot.start + put_back(setback, plan)
-        < setback.job.end + setback.minutes)
+        < setback.slot.end + setback.minutes)
   }
 }
 
@@ -220,19 +220,19 @@ spec fn put_back(setback: Setback, plan: Plan) -> Int {
   (plan.dinner.mealtime - setback.plan.dinner.mealtime).floor_mod(24 * 60)
 }
 
-spec fn is_above(slot: Slot, job: Slot) -> Bool {
-  if slot.effort == :waiting { slot.start <= job.start } else { slot.start < job.start }
+spec fn is_above(slot: Slot, his: Slot) -> Bool {
+  if slot.effort == :waiting { slot.start <= his.start } else { slot.start < his.start }
 }
 
 spec fn must_stay(setback: Setback, slot: Slot) -> Bool {
-  if slot == setback.job or is_above(slot, setback.job) { return true }
+  if slot == setback.slot or is_above(slot, setback.slot) { return true }
   slot.effort == :waiting
-    and slot.start < setback.job.end + setback.minutes
+    and slot.start < setback.slot.end + setback.minutes
     and every step in setback.plan.slots {
       if step.course == slot.course
           and step.start <= slot.start
           and step.work is :job(job) | :move(job) {
-        is_above(step, setback.job)
+        is_above(step, setback.slot)
           or (step.effort == :waiting and not is_moved(setback.plan, step.course, job))
       }
     }
@@ -243,7 +243,7 @@ spec fn is_moved(plan: Plan, course: Size, job: Size) -> Bool {
 }
 
 spec fn is_carried(setback: Setback, plan: Plan, was: Slot, now: Slot) -> Bool {
-  added = if was == setback.job { setback.minutes } else { 0 }
+  added = if was == setback.slot { setback.minutes } else { 0 }
   now.start == was.start - put_back(setback, plan)
     and now.end - now.start == was.end - was.start + added
     and now.late == was.late + added
@@ -253,6 +253,6 @@ spec fn is_carried(setback: Setback, plan: Plan, was: Slot, now: Slot) -> Bool {
       end: was.end,
       until: was.until,
       late: was.late,
-      turned_off_oven: was.turned_off_oven,
+      oven_switch: was.oven_switch,
     }
 }

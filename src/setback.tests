@@ -85,5 +85,5 @@ test "the check refuses a plan that moves what's settled, or makes up lateness" 
 test "the check refuses a plan that changes what he turned off" {
   pie = Dish { name: "Pie", jobs: [hands(1, :oven), hands(4, may_wait: 9)] }
   expect is_kept(pie, -4, (edit _) => {})
-  expect not is_kept(pie, -4, (edit slots) => slots[0].turned_off_oven = false)
+  expect not is_kept(pie, -4, (edit slots) => slots[0].oven_switch = :left_alone)
 }

@@ -111,7 +111,11 @@ fn SavedSlot.new(slot: Slot) -> SavedSlot {
     end: slot.end,
     until: slot.until,
     late: slot.late,
-    turned_off_oven: slot.turned_off_oven,
+    turned_off_oven: match slot.oven_switch {
+      :undecided => none
+      :turned_off => true
+      :left_alone => false
+    },
   }
 }
 
@@ -130,7 +134,11 @@ fn SavedSlot.slot(self) -> Slot {
     end: @end,
     until: @until,
     late: @late,
-    turned_off_oven: @turned_off_oven,
+    oven_switch: match @turned_off_oven {
+      none => :undecided
+      some(true) => :turned_off
+      some(false) => :left_alone
+    },
   }
 }
 

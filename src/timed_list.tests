@@ -196,14 +196,14 @@ test "a line says how late he ran, beside the job's own time" {
 
 test "a line that has happened keeps what it said about the oven" {
   pie = Dish { name: "Pie", jobs: [hands(1, :oven), wait(61), wait(10, :oven)] }
-  left_on = altered_list(pie, (edit slots) => slots[0].turned_off_oven = false)
+  left_on = altered_list(pie, (edit slots) => slots[0].oven_switch = :left_alone)
   expect not left_on.contains("turn off")
 
   // The oven is empty for only 60 minutes, so he's told to turn it off only if it's set again.
   tart = Dish { name: "Tart", jobs: [hands(1, :oven), wait(60), wait(10, :oven)] }
   is_set_again = each(true, false)
   turned_off = altered_list(tart, (edit slots) => {
-    slots[0].turned_off_oven = true
+    slots[0].oven_switch = :turned_off
     if is_set_again { slots.push(Slot { ..slots[4], start: -27, end: -26 }) }
   })
 
