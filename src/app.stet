@@ -1,7 +1,7 @@
 // The state of the form, and what the cook can do to it. There are no ports here, so the caller
 // says what time it is.
-import unicode
 import ./advice { Advice, Offer, Offers }
+import ./bell { Bell }
 import ./clash { Clash }
 import ./cook_along
 import ./dinner { Course, Dinner, Shortcut, TimeOfDay }
@@ -57,87 +57,18 @@ pub data App {
   // When he can start. It's none for now.
   start: TimeOfDay? = none,
   attempt: Attempt = Attempt {},
-  // The time that the list's page last showed, since it was opened.
-  time_shown: TimeOfDay? = none,
-  // The caller rings the terminal's bell, and clears this.
-  is_bell_due: Bool = false,
+  bell: Bell = Bell(),
 }
 
 pub fn App.go_to(edit self, take page: Page) {
   @page = page
   @cursor = Cursor {}
-  @time_shown = none
-}
-
-// The bell is only for a minute that begins while the list is open. One that was skipped, as when
-// the computer sleeps, has gone by.
-pub fn App.watch_clock(edit self, plan: Plan, now: TimeOfDay) {
-  is_new_minute = @time_shown is some(time) and time != now
-  if is_new_minute and cook_along.falls_due(plan, now) { @is_bell_due = true }
-  @time_shown = now
+  @bell.stop_watching()
 }
 
 pub fn App.toggle_selected(edit self) {
   name = @notebook.dishes[@selected_dish].name
   if @ticked.has(name) { _ = @ticked.swap_remove(name) } else { @ticked.add(name) }
-}
-
-pub fn App.edit_selected(edit self) {
-  @go_to(:dish(Draft { position: @selected_dish, dish: @notebook.dishes[@selected_dish] }))
-}
-
-// Goes back to the dish. After a new job, the cursor is on the row below it, ready for another.
-pub fn App.leave_job(edit self, take draft: Draft, edited: JobDraft) {
-  draft.close_job(edited) catch _ {
-    @notice = "Please say what the job is."
-    return @go_to(:job(draft, edited))
-  }
-
-  job = min(edited.position + if edited.is_new { 1 } else { 0 }, draft.dish.jobs.size)
-  @go_to(:dish(draft))
-  @cursor.select(drafts.first_job_row + job)
-}
-
-pub fn App.leave_editor(edit self, take draft: Draft) {
-  before = if draft.position is some(at) { @notebook.dishes[at] } else { drafts.new_dish.dish }
-  @go_to(if draft.dish == before { :menu } else { :keep_changes(draft) })
-}
-
-pub fn App.keep(edit self, draft: Draft) {
-  // The dish is kept as he wrote it, or else he's left with it in the editor.
-  claim if @page is :menu {
-    is_kept(draft, old @notebook.dishes, @notebook.dishes)
-  } else {
-    @page == :dish(draft) and @notebook.dishes == old @notebook.dishes
-  }
-
-  old_name = draft.position.map(at => @notebook.dishes[at].name)
-  name: Text = unicode.trim(draft.dish.name)
-  @selected_dish = @notebook.put_dish(draft.position, Dish { ..draft.dish, name }) catch refusal {
-    @notice = refusal.message
-    return @go_to(:dish(draft))
-  }
-
-  if old_name is some(was) and @ticked.swap_remove(was) { @ticked.add(name) }
-  @go_to(:menu)
-}
-
-// The collection has the draft in its place, or at the end if it's new, and is otherwise the same.
-// Only the name may differ from the draft's.
-pub spec fn is_kept(draft: Draft, before: [Dish], after: [Dish]) -> Bool {
-  at = draft.position else before.size
-  kept = after.get(at) else return false
-  Dish { ..kept, name: draft.dish.name } == draft.dish
-    and after == if at < before.size { before.with_item_at(at, kept) } else { before + [kept] }
-}
-
-pub fn App.remove_selected(edit self) {
-  // Every other dish stays as it was, with its recorded times.
-  claim @notebook.dishes == (old @notebook.dishes).without(old @selected_dish)
-
-  _ = @ticked.swap_remove(@notebook.dishes[@selected_dish].name)
-  @notebook.dishes.remove(@selected_dish)
-  @go_to(:menu)
 }
 
 pub fn App.menu(self) -> List<Dish> { @notebook.dishes.filter(dish => @ticked.has(dish.name)) }

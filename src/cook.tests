@@ -38,7 +38,7 @@ pub fn Cook.look(edit self) {
   frame =
     @session.render((edit provider) => with ui.View = edit provider { view.show(edit @app, @now) })
   (@screen, @highlight) = (frame.text(), ui.highlighted_text(frame))
-  if replace(edit @app.is_bell_due, false) { @bells.push(words.clock(@now)) }
+  if @app.bell.take_ring() { @bells.push(words.clock(@now)) }
 }
 
 pub fn Cook.press(edit self, keys: Str) {

@@ -3,6 +3,7 @@ import extra/term_ui as ui
 import ./app { App }
 import ./dishes { Dish, Job, describe_temperature, max_degrees, min_degrees, minutes_in_day }
 import ./drafts { Draft, JobDraft, first_job_row }
+import ./editor
 import ./fields { Cursor }
 import ./notebook { keeps_names_distinct }
 import ./widgets
@@ -62,7 +63,7 @@ pub fn show(edit app: App, take draft: Draft) {
   if job_to_edit(draft, row) is some(edited) { return app.go_to(:job(draft, edited)) }
   if first_rows.has(row) { _ = app.cursor.is_finished(rows.size) }
   change(edit app.cursor, row, edit draft.dish)
-  if ui.is_pressed(:escape) { return app.leave_editor(draft) }
+  if ui.is_pressed(:escape) { return editor.leave_dish(edit app, draft) }
   app.page = :dish(draft)
 }
 
@@ -124,7 +125,7 @@ pub fn ask_to_keep(edit app: App, draft: Draft) {
   keys = [("Y", "keep them"), ("N", "throw them away"), ("Esc", "go on editing")]
   widgets.page("Would you like to keep your changes?", keys, () => ui.text(draft.dish.name))
 
-  if widgets.is_letter_pressed('y') { app.keep(draft) }
+  if widgets.is_letter_pressed('y') { editor.keep(edit app, draft) }
   if widgets.is_letter_pressed('n') { app.go_to(:menu) }
   if ui.is_pressed(:escape) { app.go_to(:dish(draft)) }
 }
@@ -137,6 +138,6 @@ pub fn ask_to_remove(edit app: App) {
     ui.text(app.notebook.dishes[app.selected_dish].name)
   })
 
-  if widgets.is_letter_pressed('y') { app.remove_selected() }
+  if widgets.is_letter_pressed('y') { editor.remove_selected(edit app) }
   if widgets.is_letter_pressed('n') or ui.is_pressed(:escape) { app.go_to(:menu) }
 }

@@ -4,6 +4,7 @@ import extra/tui { Style }
 import ./app { App }
 import ./dishes { Effort, Place, minutes_in_day }
 import ./drafts { Draft, JobDraft, WayDraft }
+import ./editor
 import ./fields { Cursor }
 import ./widgets
 import ./words
@@ -52,7 +53,7 @@ pub fn show(edit app: App, take draft: Draft, take edited: JobDraft) {
 
   change(edit app.cursor, field, edit edited)
   if app.cursor.is_finished(shown.size) or ui.is_pressed(:escape) {
-    return app.leave_job(draft, edited)
+    return editor.leave_job(edit app, draft, edited)
   }
 
   app.page = :job(draft, edited)

@@ -24,7 +24,7 @@ pub fn show(edit app: App, plan: Plan, now: TimeOfDay) {
   claim if old app.page == :list(plan) { asks_about_his_list(old app.page, app.page) }
   claim not opens_job_left_behind(old app.page, app.page, now)
 
-  app.watch_clock(plan, now)
+  app.bell.watch(plan, now)
   lines = timed_list.lines(plan)
   widgets.page(timed_list.heading(plan), keys, () => ui.with_size((_, rows) => {
     is_roomy = rows >= roomy_rows

@@ -79,7 +79,7 @@ fn run_on_screen(folder: Path, local: Zone, edit state: State) -> ui.Ending {
     ui.run(edit state, screen_options, (edit draft, edit provider) => with ui.View = edit provider {
       _ = ui.every("clock", 1s)  // This keeps "now" up to date on the screen.
       view.show(edit draft.app, time_now(local))
-      if replace(edit draft.app.is_bell_due, false) { ScreenIo.write(bell) }
+      if draft.app.bell.take_ring() { ScreenIo.write(bell) }
       autosave(folder, edit draft)
     })
   })

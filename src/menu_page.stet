@@ -3,6 +3,7 @@ import extra/term_ui as ui
 import ./app { App }
 import ./dishes { Dish }
 import ./drafts
+import ./editor
 import ./widgets
 
 pub fn show(edit app: App) {
@@ -20,7 +21,7 @@ pub fn show(edit app: App) {
 
   if not app.notebook.dishes.is_empty() {
     if ui.is_pressed(:char(' ')) { app.toggle_selected() }
-    if widgets.is_letter_pressed('e') { app.edit_selected() }
+    if widgets.is_letter_pressed('e') { editor.open_selected(edit app) }
     if widgets.is_letter_pressed('x') { app.go_to(:remove_dish) }
   }
 

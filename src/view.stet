@@ -2,12 +2,13 @@
 import extra/term_ui as ui
 import extra/tui { Style }
 import ./app {
-  App, asks_about_his_list, begins_for_next_day, catches_up_harmlessly, is_kept,
-  keeps_answers_fresh, opens_job_left_behind, plans_as_told,
+  App, asks_about_his_list, begins_for_next_day, catches_up_harmlessly, keeps_answers_fresh,
+  opens_job_left_behind, plans_as_told,
 }
 import ./clash_pages
 import ./dinner { TimeOfDay }
 import ./dish_page
+import ./editor { is_kept }
 import ./job_page
 import ./kitchen_page
 import ./late_page
