@@ -2,9 +2,11 @@
 import extra/term_ui as ui
 import extra/tui { Style }
 import ./advice { Offer, Offers }
-import ./app { App, catches_up_harmlessly, plans_as_told }
+import ./app { App }
 import ./clash { Clash }
 import ./dinner { TimeOfDay }
+import ./planning
+import ./promises { catches_up_harmlessly, plans_as_told }
 import ./setback { Setback }
 import ./timed_list
 import ./widgets { text_page, was_pressed }
@@ -33,9 +35,9 @@ pub fn ask(edit app: App, clash: Clash, offers: Offers, now: TimeOfDay) {
     ui.text("No cooking time is shortened.")
   })
 
-  if widgets.is_letter_pressed('y') { return app.agree_to(offers[0], now) }
-  if widgets.is_letter_pressed('n') { return app.decline(offers[0], now) }
-  if ui.is_pressed(:escape) { app.leave_questions() }
+  if widgets.is_letter_pressed('y') { return planning.agree_to(edit app, offers[0], now) }
+  if widgets.is_letter_pressed('n') { return planning.decline(edit app, offers[0], now) }
+  if ui.is_pressed(:escape) { planning.leave_questions(edit app) }
   if widgets.is_letter_pressed('q') { ui.quit() }
 }
 
@@ -79,7 +81,10 @@ pub fn explain(edit app: App, clash: Clash, delay: Int?, now: TimeOfDay) {
     ui.text(suggestion, style: Style { bold: true })
   })
 
-  if later is some(time) and widgets.is_letter_pressed('y') { app.move_dinner_to(time, now) }
+  if later is some(time) and widgets.is_letter_pressed('y') {
+    planning.change_form_mealtime(edit app, time, now)
+  }
+
   if widgets.is_letter_pressed('d') { app.go_to(:menu) }
   if ui.is_pressed(:escape) or widgets.is_letter_pressed('n') { app.go_to(:kitchen) }
   if widgets.is_letter_pressed('q') { ui.quit() }
@@ -99,7 +104,7 @@ pub fn offer_delay(edit app: App, setback: Setback, clash: Clash, delay: Int, no
     ui.text(clash.describe())
   })
 
-  if widgets.is_letter_pressed('y') { return app.put_dinner_back(delay, now) }
+  if widgets.is_letter_pressed('y') { return planning.delay_list_mealtime(edit app, delay, now) }
   if ui.is_pressed(:escape) or widgets.is_letter_pressed('n') { app.return_to_list(setback) }
   if widgets.is_letter_pressed('q') { ui.quit() }
 }

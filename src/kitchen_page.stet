@@ -1,8 +1,10 @@
 // The second page: when dinner is, and what he has to cook it with.
 import extra/term_ui as ui
-import ./app { App, begins_for_next_day, keeps_answers_fresh, plans_as_told }
+import ./app { App }
 import ./dinner { Pace, TimeOfDay, max_count }
 import ./fields
+import ./planning
+import ./promises { begins_for_next_day, keeps_answers_fresh, plans_as_told }
 import ./widgets
 import ./words
 
@@ -41,7 +43,7 @@ pub fn show(edit app: App, now: TimeOfDay) {
 
   if widgets.is_letter_pressed('q') { return ui.quit() }  // Otherwise it would be typed.
   change(edit app, Field.all[app.cursor.row], now)
-  if app.cursor.is_finished(Field.all.size) { app.finish_kitchen(now) }
+  if app.cursor.is_finished(Field.all.size) { planning.finish_kitchen(edit app, now) }
   if ui.is_pressed(:escape) { app.go_to(:menu) }
 }
 
@@ -53,7 +55,7 @@ pub fn ask_about_day(edit app: App, asked_at: TimeOfDay, now: TimeOfDay) {
   question = "{mealtime} comes before your start at {start}. Is dinner the next day?"
   widgets.page(question, day_keys, () => ui.text("If it isn't, you can change either time."))
 
-  if widgets.is_letter_pressed('y') { return app.begin_planning(asked_at, now) }
+  if widgets.is_letter_pressed('y') { return planning.begin_from_form(edit app, asked_at, now) }
   if widgets.is_letter_pressed('n') or ui.is_pressed(:escape) { app.go_to(:kitchen) }
   if widgets.is_letter_pressed('q') { ui.quit() }
 }

@@ -1,14 +1,17 @@
 // Asks how late he'll finish a job on his list, and first, if need be, whether it's the right job.
 import extra/term_ui as ui
-import ./app {
-  App, asks_about_his_list, begins_for_next_day, catches_up_harmlessly, keeps_answers_fresh,
-  plans_as_told,
-}
+import ./app { App }
+import ./cook_along
 import ./dinner { TimeOfDay }
 import ./fields
 import ./plan { Plan, Slot }
+import ./planning
+import ./promises {
+  asks_about_his_list, begins_for_next_day, catches_up_harmlessly, keeps_answers_fresh,
+  plans_as_told,
+}
 import ./setback { Setback, most_late }
-import ./timed_list
+import ./timed_list { Line }
 import ./widgets { text_page, was_pressed }
 import ./words
 
@@ -27,6 +30,23 @@ const later_job_keys: List<(Str, Str)> = [
 ]
 
 const hint = "Type the minutes, or use the arrows."
+
+// He has pressed L on this line. Goes to whichever of the two questions comes first.
+pub fn open(edit app: App, plan: Plan, line: Line, now: TimeOfDay) {
+  if line.kind is not :hands_on {
+    app.notice = "Choose a DO line first: the job that you're late with."
+    return
+  }
+
+  chosen = plan.slots.first_where(slot => slot.effort is :hands_on and slot.start == line.at)
+    else panic("a DO line is for a job")
+  asked = Setback.suggested(plan, chosen, now)
+  if cook_along.last_due(plan, now) is some(due) and due.start > chosen.start {
+    app.go_to(:later_job(asked, due))
+  } else {
+    app.go_to(:late(asked))
+  }
+}
 
 pub fn show(edit app: App, asked: Setback, now: TimeOfDay) {
   claim plans_as_told(old app, app, now)
@@ -52,7 +72,7 @@ pub fn show(edit app: App, asked: Setback, now: TimeOfDay) {
   if widgets.is_letter_pressed('q') { return ui.quit() }  // Otherwise it would be typed.
   answered = Setback { ..asked, minutes: app.cursor.number(asked.minutes, 1, most_late, :minutes) }
   app.page = :late(answered)
-  if app.cursor.is_finished(1) { return app.begin_catching_up(answered) }
+  if app.cursor.is_finished(1) { return planning.begin_catching_up(edit app, answered) }
   if ui.is_pressed(:escape) { app.return_to_list(asked) }
 }
 

@@ -1,10 +1,12 @@
 // The timed list, and the clock. The highlight keeps his place, and only he moves it.
 import extra/term_ui as ui
 import extra/tui { Style }
-import ./app { App, asks_about_his_list, opens_job_left_behind, plans_as_told }
+import ./app { App }
 import ./cook_along
 import ./dinner { TimeOfDay }
+import ./late_page
 import ./plan { Plan }
+import ./promises { asks_about_his_list, opens_job_left_behind, plans_as_told }
 import ./timed_list { Line }
 import ./widgets
 
@@ -35,7 +37,7 @@ pub fn show(edit app: App, plan: Plan, now: TimeOfDay) {
     })
   }))
 
-  if widgets.is_letter_pressed('l') { app.ask_how_late(plan, lines[app.cursor.row], now) }
+  if widgets.is_letter_pressed('l') { late_page.open(edit app, plan, lines[app.cursor.row], now) }
   if widgets.is_letter_pressed('r') { app.go_to(:review(plan)) }
   if ui.is_pressed(:escape) { app.go_to(:menu) }
   if widgets.is_letter_pressed('q') { ui.quit() }

@@ -1,10 +1,7 @@
 // Shows the page that the form is on.
 import extra/term_ui as ui
 import extra/tui { Style }
-import ./app {
-  App, asks_about_his_list, begins_for_next_day, catches_up_harmlessly, keeps_answers_fresh,
-  opens_job_left_behind, plans_as_told,
-}
+import ./app { App }
 import ./clash_pages
 import ./dinner { TimeOfDay }
 import ./dish_page
@@ -15,6 +12,10 @@ import ./late_page
 import ./list_page
 import ./menu_page
 import ./notebook { keeps_names_distinct }
+import ./promises {
+  asks_about_his_list, begins_for_next_day, catches_up_harmlessly, keeps_answers_fresh,
+  opens_job_left_behind, plans_as_told,
+}
 import ./review { Position, differs_only_in_time }
 import ./review_page
 import ./widgets { was_pressed }
