@@ -6,6 +6,7 @@ import ./dinner { Shortcut, TimeOfDay }
 import ./notebook { Notebook }
 import ./plan { Plan }
 import ./setback { Setback, keeps_settled }
+import ./widgets { was_pressed }
 
 // A new plan follows his answers, and a list that comes onto the screen is the last plan's.
 pub spec fn plans_as_told(before: App, after: App, now: TimeOfDay) -> Bool {
@@ -13,6 +14,14 @@ pub spec fn plans_as_told(before: App, after: App, now: TimeOfDay) -> Bool {
   is_new = last_plan != before.notebook.last_plan
   (not is_new or (last_plan is some(plan) and follows_answers(plan, after, now)))
     and if after.page is :list(shown) and after.page != before.page { last_plan == shown }
+}
+
+// Any new shortcut is the one that he was being asked about, and he pressed Y.
+pub spec fn agrees_only_by_yes(before: App, after: App) -> Bool {
+  every offer in after.attempt.agreed {
+    before.attempt.agreed.has(offer)
+      or (before.page is :shortcut(_, offers) and offer == offers[0] and was_pressed('y'))
+  }
 }
 
 // Answers are forgotten when planning begins, and the ticks and any setback don't change until it's
@@ -47,6 +56,11 @@ pub spec fn asks_about_his_list(before: Page, after: Page) -> Bool {
   }
 }
 
+// He gets to a job that the clock has left behind only by an N to the question about later jobs.
+pub spec fn passes_later_job_only_by_no(before: Page, after: Page, now: TimeOfDay) -> Bool {
+  if opens_job_left_behind(before, after, now) { before is :later_job(_, _) and was_pressed('n') }
+}
+
 // The page that asks how late he is has just opened, for a job that the clock has left behind.
 pub spec fn opens_job_left_behind(before: Page, after: Page, now: TimeOfDay) -> Bool {
   before is not :late(_) and after is :late(asked) and is_left_behind(asked, now)
@@ -70,6 +84,11 @@ pub spec fn catches_up_harmlessly(before: App, after: App) -> Bool {
     or after.notebook == before.notebook
     or (after.page is :list(shown)
       and after.notebook == Notebook { ..before.notebook, last_plan: shown })
+}
+
+// Planning for the next day begins only by a Y to the question about the day.
+pub spec fn takes_next_day_only_by_yes(before: App, after: App, now: TimeOfDay) -> Bool {
+  if begins_for_next_day(before, after, now) { before.page is :next_day(_) and was_pressed('y') }
 }
 
 // Planning from the form has just begun, for a mealtime that's earlier in the day than his start.

@@ -13,8 +13,8 @@ import ./list_page
 import ./menu_page
 import ./notebook { keeps_names_distinct }
 import ./promises {
-  asks_about_his_list, begins_for_next_day, catches_up_harmlessly, keeps_answers_fresh,
-  opens_job_left_behind, plans_as_told,
+  agrees_only_by_yes, asks_about_his_list, catches_up_harmlessly, keeps_answers_fresh,
+  passes_later_job_only_by_no, plans_as_told, takes_next_day_only_by_yes,
 }
 import ./review { Position, differs_only_in_time }
 import ./review_page
@@ -37,10 +37,7 @@ pub fn show(edit app: App, now: TimeOfDay) {
   claim keeps_names_distinct(old app.notebook.dishes, app.notebook.dishes)
 
   // A shortcut is agreed to only by a Y, on the page that asks about it.
-  claim every offer in app.attempt.agreed {
-    (old app.attempt.agreed).has(offer)
-      or (old app.page is :shortcut(_, offers) and offer == offers[0] and was_pressed('y'))
-  }
+  claim agrees_only_by_yes(old app, app)
 
   // The plan that he is shown has his dishes, his kitchen and just the shortcuts that he agreed to.
   claim plans_as_told(old app, app, now)
@@ -53,9 +50,7 @@ pub fn show(edit app: App, now: TimeOfDay) {
 
   // He can't catch up from a job that the clock has left behind until he presses N to say that
   // he has begun no later one.
-  claim if opens_job_left_behind(old app.page, app.page, now) {
-    old app.page is :later_job(_, _) and was_pressed('n')
-  }
+  claim passes_later_job_only_by_no(old app.page, app.page, now)
 
   // No answer to that question changes his notebook.
   claim if old app.page is :later_job(_, _) { app.notebook == old app.notebook }
@@ -71,9 +66,7 @@ pub fn show(edit app: App, now: TimeOfDay) {
   claim catches_up_harmlessly(old app, app)
 
   // A mealtime that has gone by is never taken for the next day's unless he's asked, and says yes.
-  claim if begins_for_next_day(old app, app, now) {
-    old app.page is :next_day(_) and was_pressed('y')
-  }
+  claim takes_next_day_only_by_yes(old app, app, now)
 
   ui.intercept_keys(_ => {
     app.notice.clear()
@@ -93,19 +86,10 @@ fn show_page(edit app: App, now: TimeOfDay) {
   claim keeps_answers_fresh(old app, app)
   claim catches_up_harmlessly(old app, app)
   claim asks_about_his_list(old app.page, app.page)
-  claim if opens_job_left_behind(old app.page, app.page, now) {
-    old app.page is :later_job(_, _) and was_pressed('n')
-  }
-
-  claim every offer in app.attempt.agreed {
-    (old app.attempt.agreed).has(offer)
-      or (old app.page is :shortcut(_, offers) and offer == offers[0] and was_pressed('y'))
-  }
-
+  claim passes_later_job_only_by_no(old app.page, app.page, now)
+  claim agrees_only_by_yes(old app, app)
   claim keeps_names_distinct(old app.notebook.dishes, app.notebook.dishes)
-  claim if begins_for_next_day(old app, app, now) {
-    old app.page is :next_day(_) and was_pressed('y')
-  }
+  claim takes_next_day_only_by_yes(old app, app, now)
 
   match app.page {
     :menu => menu_page.show(edit app)
