@@ -1,10 +1,10 @@
 // Editing a dish: a few questions about it, and then its jobs.
 import extra/term_ui as ui
 import ./app { App }
-import ./dishes { Dish, Job, describe_temperature, max_degrees, min_degrees, minutes_in_day }
+import ./dishes { Dish, Job, describe_temperature, max_degrees, min_degrees }
 import ./drafts { Draft, JobDraft, first_job_row }
 import ./editor
-import ./fields { Cursor }
+import ./fields { Cursor, Range }
 import ./notebook { keeps_names_distinct }
 import ./widgets
 import ./words
@@ -12,7 +12,7 @@ import ./words
 type Row = name | degrees | keeps_warm | job(Size) | add_job
 
 const first_rows: List<Row> = [:name, :degrees, :keeps_warm]
-const degrees_step = 25
+const temperatures = Range { low: min_degrees, high: max_degrees, unit: :degrees, step: 25 }
 
 const field_keys: List<(Str, Str)> = [
   ("↑↓", "move"),
@@ -99,9 +99,8 @@ fn job_row(position: Size, job: Job) {
 fn change(edit cursor: Cursor, row: Row, edit dish: Dish) {
   match row {
     :name | :add_job => {}
-    :degrees =>
-      dish.degrees = cursor.number(dish.degrees, min_degrees, max_degrees, :degrees, degrees_step)
-    :keeps_warm => dish.keeps_warm = cursor.number(dish.keeps_warm, 0, minutes_in_day, :minutes)
+    :degrees => dish.degrees = cursor.number(dish.degrees, temperatures)
+    :keeps_warm => dish.keeps_warm = cursor.number(dish.keeps_warm, fields.minutes_from(0))
     :job(job) => arrange(edit cursor, job, edit dish.jobs)
   }
 }

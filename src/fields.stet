@@ -2,6 +2,7 @@
 import extra/term_ui as ui
 import extra/tui { Style }
 import ./dinner { TimeOfDay }
+import ./dishes { minutes_in_day }
 import ./words
 
 const label_width = 27
@@ -18,23 +19,52 @@ pub table Unit | wanted: Str {
   count        | "a whole number"
 }
 
-pub data Cursor {
-  row: Size = 0,
-  // What has been typed on this row. It's the answer whenever it makes sense.
-  typed: Text = "",
-  // While it doesn't, this says what's wanted, and he can't leave the row.
-  problem: Text? = none,
-  // The answer before he began typing. It stands if the typing is refused or all rubbed out.
-  earlier: Int? = none,
+// The numbers that a row takes. An arrow moves its answer by `step`, and `why_not_less` is the
+// reason that he's given if he types one that's too low.
+pub data Range { low: Int, high: Int, unit: Unit, step: Int = 1, why_not_less: Str = "" }
+
+pub fn minutes_from(low: Int) -> Range { Range { low, high: minutes_in_day, unit: :minutes } }
+
+// A row's number or time of day. On some rows the form supplies one until he gives his own, as it
+// does with the present time for his start.
+pub data Answer { value: Int, is_given: Bool = true }
+
+pub fn Answer.given_or(given: Int?, supplied: Int) -> Answer {
+  Answer { value: given else supplied, is_given: given is not none }
 }
 
+pub fn Answer.if_given(self) -> Int? {
+  if @is_given { @value } else { none }
+}
+
+// What a key has done on a row for a number. An arrow is stopped at either end of the range.
+pub type Change = unchanged | to(Answer) | stopped_low | stopped_high
+
+type Reading = accepted(Int) | refused(Text)
+
+// What he has typed on a row and not rubbed out. It's the answer whenever it makes sense.
+pub type Typing {
+  text: Text,
+  // While it doesn't, this says what's wanted, and he can't leave the row.
+  problem: Text? = none,
+  // The answer before he began. It stands if the typing is refused or all rubbed out.
+  earlier: Answer,
+}
+
+pub data Cursor { row: Size = 0, typing: Typing? = none }
+
+fn Cursor.is_refused(self) -> Bool { @typing is some(typing) and typing.problem is not none }
+
+// Forgets what he has typed, so that the answer stays as it is and the next key begins another.
+pub fn Cursor.end_typing(edit self) { @typing = none }
+
 pub fn Cursor.select(edit self, row: Size) {
-  if row != @row and @problem is none { self = Cursor { row } }
+  if row != @row and not @is_refused() { self = Cursor { row } }
 }
 
 // Has Enter go on to the next of `count` rows. Returns true if it's pressed on the last.
 pub fn Cursor.is_finished(edit self, count: Size) -> Bool {
-  if not is_enter_pressed() or @problem is not none { return false }
+  if not is_enter_pressed() or @is_refused() { return false }
   if @row == count - 1 { return true }
   @select(@row + 1)
   false
@@ -54,7 +84,7 @@ fn is_enter_pressed() -> Bool {
 // Draws the rows, and below them the hint for the selected one. Returns the row to select.
 pub fn list(cursor: Cursor, count: Size, hint: Str, draw_row: fn(Size)) -> Size {
   selected = ui.list("fields", count, cursor.row, takes_focus: false, item: draw_row)
-  if cursor.problem is some(problem) {
+  if cursor.typing is some(typing) and typing.problem is some(problem) {
     ui.text(problem, style: Style { color: :yellow })
   } else {
     ui.text(hint)
@@ -81,14 +111,20 @@ pub fn text_row(cursor: Cursor, index: Size, label: Str, edit answer: Text) {
 // Returns the answer on this row as it's shown, with arrows if it's selected.
 pub fn marked(cursor: Cursor, index: Size, answer: Str) -> Text {
   if index != cursor.row { return "  {answer}" }
-  if cursor.problem is none { "< {answer} >" } else { "< {cursor.typed}_ >" }
+  if cursor.is_refused() and cursor.typing is some(typing) { return "< {typing.text}_ >" }
+  "< {answer} >"
 }
 
-// Returns -1 for the left arrow, 1 for the right and otherwise 0.
-pub fn Cursor.arrow(edit self) -> Int {
-  direction = if ui.is_pressed(:left) { -1 } else if ui.is_pressed(:right) { 1 } else { 0 }
-  if direction != 0 { self = Cursor { row: @row } }
-  direction
+// Returns -1 for the left arrow, 1 for the right, and none for any other key.
+fn arrow() -> Int? {
+  if ui.is_pressed(:left) { -1 } else if ui.is_pressed(:right) { 1 } else { none }
+}
+
+// Returns the choice that the keys have moved to.
+pub fn choose<T: Equal + Copy>(choices: [T], chosen: T) -> T {
+  at = choices.find(chosen) else panic("the answer is one of the choices")
+  direction = arrow() else return chosen
+  choices[(at + direction).floor_mod(choices.size)]
 }
 
 // Takes any character, so a page has to look for its own letters first.
@@ -102,107 +138,86 @@ fn typed_char() -> Char? {
   typed
 }
 
-// Returns true if he has just typed `key`, or pressed Backspace.
-fn Cursor.takes_typing(edit self, key: Char?, answer: Int?) -> Bool {
-  if key is none and not ui.is_pressed(:backspace) { return false }
+// If he has just typed `key`, or pressed Backspace, returns the answer that this leaves.
+fn Cursor.take_typing(edit self, key: Char?, answer: Answer, read: fn(Str) -> Reading) -> Answer? {
+  if key is none and not ui.is_pressed(:backspace) { return none }
 
-  if @typed.is_empty() { @earlier = answer }
-  if key is some(char) { @typed.push_char(char) } else { _ = @typed.pop() }
-  true
+  var typing = @typing.take() else Typing { text: "", earlier: answer }
+  if key is some(char) { typing.text.push_char(char) } else { _ = typing.text.pop() }
+  if typing.text.is_empty() { return typing.earlier }
+
+  match read(typing.text) {
+    :accepted(value) => {
+      @typing = Typing { ..typing, problem: none }
+      Answer { value }
+    }
+    :refused(problem) => {
+      @typing = Typing { ..typing, problem }
+      typing.earlier
+    }
+  }
 }
 
-// Returns the choice that the keys have moved to.
-pub fn Cursor.choose<T: Equal + Copy>(edit self, choices: [T], chosen: T) -> T {
-  at = choices.find(chosen) else panic("the answer is one of the choices")
-  choices[(at + @arrow()).floor_mod(choices.size)]
+// Takes the keys for a number. The arrows start from the one that's `shown`, and if that's already
+// below the range it can only go up.
+pub fn Cursor.change_number(edit self, answer: Answer, shown: Int, range: Range) -> Change {
+  if @take_typing(typed_char(), answer, text => range.read(text)) is some(typed) {
+    return :to(typed)
+  }
+
+  direction = arrow() else return :unchanged
+  @end_typing()
+  value = (shown + direction * range.step).clamp(min(range.low, shown), range.high)
+  if value != shown { return :to(Answer { value }) }
+  if direction < 0 { :stopped_low } else { :stopped_high }
 }
 
-// Returns the number as the keys have changed it. One that's already below `low` can only go up.
-pub fn Cursor.number(edit self, value: Int, low: Int, high: Int, unit: Unit, step: Int = 1) -> Int {
-  @typed_number(value, low, high, unit) else @stepped(value, low, high, step)
+// Returns the number as the keys have left it, for a row that shows just what it keeps.
+pub fn Cursor.number(edit self, value: Int, range: Range) -> Int {
+  if @change_number(Answer { value }, value, range) is :to(answer) { answer.value } else { value }
 }
 
-// The same, for an answer that's none until he gives one. The arrows start from what's `shown`.
-pub fn Cursor.optional_number(
-  edit self,
-  answer: Int?,
-  shown: Int,
-  low: Int,
-  high: Int,
-  unit: Unit,
-) -> Int? {
-  if @takes_typing(typed_char(), answer) { return @accepted_number(low, high, unit) else @earlier }
-  moved = @stepped(shown, low, high, 1)
-  if moved == shown { answer } else { moved }
-}
-
-fn Cursor.stepped(edit self, value: Int, low: Int, high: Int, step: Int) -> Int {
-  (value + @arrow() * step).clamp(min(low, value), high)
-}
-
-// Returns the number as typing has changed it, or none if he hasn't just typed. `why_not_less` is
-// the reason that he's given if it's too low.
-pub fn Cursor.typed_number(
-  edit self,
-  value: Int,
-  low: Int,
-  high: Int,
-  unit: Unit,
-  why_not_less: Str = "",
-) -> Int? {
-  if not @takes_typing(typed_char(), value) { return none }
-  @accepted_number(low, high, unit, why_not_less)
-    else @earlier
-    else panic("a number was there before he typed")
-}
-
-// Returns what's typed if that will do. If it won't, the cursor gets the problem.
-fn Cursor.accepted_number(
-  edit self,
-  low: Int,
-  high: Int,
-  unit: Unit,
-  why_not_less: Str = "",
-) -> Int? {
-  @problem = none
-  if @typed.is_empty() { return none }
-
-  number = @typed.parse_digits(10)
-  if number is some(typed) and low <= typed <= high { return typed }
+fn Range.read(self, typed: Str) -> Reading {
+  parsed = typed.parse_digits(10)
+  if parsed is some(number) and @low <= number <= @high { return :accepted(number) }
 
   // This repeats his typing, since the row may have no room for all of it.
-  reason: Text = if not @typed.bytes.all(byte => byte.is_digit()) {
-    "I need {unit.wanted}, in digits only, and not \"{@typed}\"."
-  } else if number is some(typed) and typed < low {
-    why_not_less
+  reason: Text = if not typed.bytes.all(byte => byte.is_digit()) {
+    "I need {@unit.wanted}, in digits only, and not \"{typed}\"."
+  } else if parsed is some(number) and number < @low {
+    @why_not_less
   } else {
-    "{@typed} is too high."
+    "{typed} is too high."
   }
 
   // A minus sign is refused too.
-  wanted = "Type a number from {max(low, 0)} to {high}. Backspace rubs out."
-  @problem = "{reason} {wanted}".trim_start()
-  none
+  wanted = "Type a number from {max(@low, 0)} to {@high}. Backspace rubs out."
+  :refused("{reason} {wanted}".trim_start())
 }
 
-// Returns the time as the keys have changed it. Here none stands for now. Other characters are
-// passed over, so that "6:30 p.m." is read as "630p".
-pub fn Cursor.time(edit self, answer: TimeOfDay?, now: TimeOfDay) -> TimeOfDay? {
+// Returns the time of day as the keys have left it. Other characters are passed over, so that
+// "6:30 p.m." is read as "630p".
+pub fn Cursor.time(edit self, answer: Answer) -> Answer {
+  has_room = @typing is not some(typing) or typing.text.size < longest_time
   keys = time_keys.char_list()
-  key = keys.first_where(char => @typed.size < longest_time and ui.is_pressed(:char(char)))
-  if @takes_typing(key.map(char => char.lower_ascii()), answer) {
-    typed = parse_time(@typed)
-    is_fine = typed is not none or @typed.is_empty()
-    @problem = if is_fine { none } else { "Type a time such as 630 or 1130a. Backspace rubs out." }
-    return typed else @earlier
+  key = keys.first_where(char => has_room and ui.is_pressed(:char(char)))
+  if @take_typing(key.map(char => char.lower_ascii()), answer, read_time) is some(typed) {
+    return typed
   }
 
-  time = answer else now
-  match @arrow() {
-    -1 => words.time_after(time, -1) / time_step * time_step
-    1 => words.time_after(time / time_step * time_step, time_step)
-    else => answer
+  direction = arrow() else return answer
+  @end_typing()
+  if direction < 0 {
+    Answer { value: words.time_after(answer.value, -1) / time_step * time_step }
+  } else {
+    Answer { value: words.time_after(answer.value / time_step * time_step, time_step) }
   }
+}
+
+fn read_time(typed: Str) -> Reading {
+  time =
+    parse_time(typed) else return :refused("Type a time such as 630 or 1130a. Backspace rubs out.")
+  :accepted(time)
 }
 
 // Reads "6", "630", "1130a" or "1830". This is about dinner, so a time is pm unless it ends in "a"

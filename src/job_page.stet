@@ -5,7 +5,7 @@ import ./app { App }
 import ./dishes { Effort, Place, minutes_in_day }
 import ./drafts { Draft, JobDraft, WayDraft }
 import ./editor
-import ./fields { Cursor }
+import ./fields { Answer, Cursor, minutes_from }
 import ./widgets
 import ./words
 
@@ -101,9 +101,9 @@ fn change(edit cursor: Cursor, field: Field, edit edited: JobDraft) {
   match field {
     :title | :quicker_title => {}
     :minutes => change_minutes(edit cursor, edit edited.usual)
-    :effort => edited.effort = cursor.choose(Effort.all, edited.effort)
-    :place => edited.place = cursor.choose(Place.all, edited.place)
-    :may_wait => edited.may_wait = cursor.number(edited.may_wait, 0, minutes_in_day, :minutes)
+    :effort => edited.effort = fields.choose(Effort.all, edited.effort)
+    :place => edited.place = fields.choose(Place.all, edited.place)
+    :may_wait => edited.may_wait = cursor.number(edited.may_wait, minutes_from(0))
     :extra => change_extra(edit cursor, edit edited.usual, least_extra)
     :quicker_minutes => change_minutes(edit cursor, edit edited.quicker)
     :quicker_extra => change_extra(edit cursor, edit edited.quicker, least_extra)
@@ -111,10 +111,12 @@ fn change(edit cursor: Cursor, field: Field, edit edited: JobDraft) {
 }
 
 fn change_minutes(edit cursor: Cursor, edit way: WayDraft) {
-  way.minutes = cursor.number(way.minutes, 1, minutes_in_day, :minutes)
+  way.minutes = cursor.number(way.minutes, minutes_from(1))
 }
 
 fn change_extra(edit cursor: Cursor, edit way: WayDraft, least: Int) {
-  way.given_extra =
-    cursor.optional_number(way.given_extra, way.extra(), least, minutes_in_day, :minutes)
+  extra = Answer.given_or(way.given_extra, way.extra())
+  if cursor.change_number(extra, extra.value, minutes_from(least)) is :to(answer) {
+    way.given_extra = answer.if_given()
+  }
 }

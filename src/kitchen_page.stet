@@ -2,7 +2,7 @@
 import extra/term_ui as ui
 import ./app { App }
 import ./dinner { Pace, TimeOfDay, max_count }
-import ./fields
+import ./fields { Answer, Range }
 import ./planning
 import ./promises { begins_for_next_day, keeps_answers_fresh, plans_as_told }
 import ./widgets
@@ -15,6 +15,8 @@ table Field | label: Str                   | hint: Str {
   pans      | "How many pans do you have?" | "Count saucepans and frying pans, but not oven trays."
   pace      | "What's your pace today?"    | "There's no hurry. Cooking times are the same at any pace."
 }
+
+const counts = Range { low: 0, high: max_count, unit: :count }
 
 const keys: List<(Str, Str)> = [
   ("↑↓", "move"),
@@ -76,15 +78,18 @@ fn answer(app: App, field: Field, now: TimeOfDay) -> Text {
 fn change(edit app: App, field: Field, now: TimeOfDay) {
   edit kitchen = app.notebook.kitchen
   match field {
-    :mealtime => app.notebook.mealtime = app.cursor.time(app.notebook.mealtime, now) else now
+    :mealtime => {
+      app.notebook.mealtime = app.cursor.time(Answer { value: app.notebook.mealtime }).value
+    }
     :start => {
-      app.start = app.cursor.time(app.start, now)
+      app.start = app.cursor.time(Answer.given_or(app.start, now)).if_given()
       if widgets.is_letter_pressed('n') {
-        (app.start, app.cursor) = (none, fields.Cursor { row: app.cursor.row })
+        app.cursor.end_typing()
+        app.start = none
       }
     }
-    :burners => kitchen.burners = app.cursor.number(kitchen.burners, 0, max_count, :count)
-    :pans => kitchen.pans = app.cursor.number(kitchen.pans, 0, max_count, :count)
-    :pace => kitchen.pace = app.cursor.choose(Pace.all, kitchen.pace)
+    :burners => kitchen.burners = app.cursor.number(kitchen.burners, counts)
+    :pans => kitchen.pans = app.cursor.number(kitchen.pans, counts)
+    :pace => kitchen.pace = fields.choose(Pace.all, kitchen.pace)
   }
 }

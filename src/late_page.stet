@@ -3,7 +3,7 @@ import extra/term_ui as ui
 import ./app { App }
 import ./cook_along
 import ./dinner { TimeOfDay }
-import ./fields
+import ./fields { Range }
 import ./plan { Plan, Slot }
 import ./planning
 import ./promises {
@@ -29,6 +29,7 @@ const later_job_keys: List<(Str, Str)> = [
   ("Q", "quit"),
 ]
 
+const lateness = Range { low: 1, high: most_late, unit: :minutes }
 const hint = "Type the minutes, or use the arrows."
 
 // He has pressed L on this line. Goes to whichever of the two questions comes first.
@@ -70,7 +71,7 @@ pub fn show(edit app: App, asked: Setback, now: TimeOfDay) {
   })
 
   if widgets.is_letter_pressed('q') { return ui.quit() }  // Otherwise it would be typed.
-  answered = Setback { ..asked, minutes: app.cursor.number(asked.minutes, 1, most_late, :minutes) }
+  answered = Setback { ..asked, minutes: app.cursor.number(asked.minutes, lateness) }
   app.page = :late(answered)
   if app.cursor.is_finished(1) { return planning.begin_catching_up(edit app, answered) }
   if ui.is_pressed(:escape) { app.return_to_list(asked) }

@@ -2,7 +2,7 @@
 import extra/term_ui as ui
 import ./app { App }
 import ./dishes { Dish }
-import ./fields { Cursor }
+import ./fields { Answer, Cursor, Range }
 import ./notebook { Notebook, keeps_names_distinct }
 import ./plan { Plan }
 import ./review { Entry, Position, differs_only_in_time }
@@ -56,18 +56,22 @@ pub fn show(edit app: App, plan: Plan) {
 // Returns the time to record, if a key has given one.
 fn answer(edit cursor: Cursor, edit notice: Text, entry: Entry, dishes: [Dish]) -> Int? {
   job = try entry.job(dishes)
-  (least, most) = (job.least_minutes(entry.own), entry.most())
-  why_not_less = if job.is_cooking() { words.never_shortened } else { at_least_a_minute }
+  range = Range {
+    low: job.least_minutes(entry.own),
+    high: entry.most(),
+    unit: :minutes,
+    why_not_less: if job.is_cooking() { words.never_shortened } else { at_least_a_minute },
+  }
 
   // Typing that's refused or rubbed out puts back all that was kept, and not just what was shown.
-  typed = cursor.typed_number(try entry.recorded(dishes), least, most, :minutes, why_not_less)
-  if typed is not none { return typed }
+  kept = Answer { value: try entry.recorded(dishes) }
+  match cursor.change_number(kept, try entry.took(dishes), range) {
+    :to(given) => return given.value
+    :stopped_low => notice = range.why_not_less
+    :stopped_high => notice = at_most_a_day
+    :unchanged => {}
+  }
 
-  step = cursor.arrow()
-  if step == 0 { return none }
-  asked = (try entry.took(dishes)) + step
-  if least <= asked <= most { return asked }
-  notice = if asked < least { why_not_less } else { at_most_a_day }
   none
 }
 
