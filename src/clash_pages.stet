@@ -9,12 +9,12 @@ import ./planning
 import ./promises { catches_up_harmlessly, plans_as_told }
 import ./setback { Setback }
 import ./timed_list
-import ./widgets { text_page, was_pressed }
+import ./widgets { quit_key, text_page, was_pressed }
 import ./words
 
-const question_keys: List<(Str, Str)> = [("Y", "yes"), ("N", "no"), ("Esc", "back"), ("Q", "quit")]
-const stuck_keys: List<(Str, Str)> = [("D", "change the dishes"), ("Esc", "back"), ("Q", "quit")]
-const no_plan_keys: List<(Str, Str)> = [("Esc", "back to the list"), ("Q", "quit")]
+const question_keys: List<(Str, Str)> = [("Y", "yes"), ("N", "no"), ("Esc", "back"), quit_key]
+const stuck_keys: List<(Str, Str)> = [("D", "change the dishes"), ("Esc", "back"), quit_key]
+const no_plan_keys: List<(Str, Str)> = [("Esc", "back to the list"), quit_key]
 
 pub fn ask(edit app: App, clash: Clash, offers: Offers, now: TimeOfDay) {
   claim plans_as_told(old app, app, now)
@@ -38,7 +38,6 @@ pub fn ask(edit app: App, clash: Clash, offers: Offers, now: TimeOfDay) {
   if widgets.is_letter_pressed('y') { return planning.agree_to(edit app, offers[0], now) }
   if widgets.is_letter_pressed('n') { return planning.decline(edit app, offers[0], now) }
   if ui.is_pressed(:escape) { planning.leave_questions(edit app) }
-  if widgets.is_letter_pressed('q') { ui.quit() }
 }
 
 fn question(app: App, offer: Offer) -> Text {
@@ -87,7 +86,6 @@ pub fn explain(edit app: App, clash: Clash, delay: Int?, now: TimeOfDay) {
 
   if widgets.is_letter_pressed('d') { app.go_to(:menu) }
   if ui.is_pressed(:escape) or widgets.is_letter_pressed('n') { app.go_to(:kitchen) }
-  if widgets.is_letter_pressed('q') { ui.quit() }
 }
 
 // He can't catch up by the mealtime, but he can if it's this many minutes later.
@@ -106,7 +104,6 @@ pub fn offer_delay(edit app: App, setback: Setback, clash: Clash, delay: Int, no
 
   if widgets.is_letter_pressed('y') { return planning.delay_list_mealtime(edit app, delay, now) }
   if ui.is_pressed(:escape) or widgets.is_letter_pressed('n') { app.return_to_list(setback) }
-  if widgets.is_letter_pressed('q') { ui.quit() }
 }
 
 // He can't catch up, even by a later mealtime.
@@ -125,5 +122,4 @@ pub fn explain_setback(edit app: App, setback: Setback, clash: Clash) {
   })
 
   if ui.is_pressed(:escape) or widgets.is_letter_pressed('n') { app.return_to_list(setback) }
-  if widgets.is_letter_pressed('q') { ui.quit() }
 }

@@ -127,7 +127,7 @@ pub fn choose<T: Equal + Copy>(choices: [T], chosen: T) -> T {
   choices[(at + direction).floor_mod(choices.size)]
 }
 
-// Takes any character, so a page has to look for its own letters first.
+// Takes any character, but for a Q that the page has taken.
 fn typed_char() -> Char? {
   var typed: Char? = none
   ui.on_event(event => {

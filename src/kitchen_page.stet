@@ -5,7 +5,7 @@ import ./dinner { Pace, TimeOfDay, max_count }
 import ./fields { Answer, Range }
 import ./planning
 import ./promises { begins_for_next_day, keeps_answers_fresh, plans_as_told }
-import ./widgets
+import ./widgets { quit_key }
 import ./words
 
 table Field | label: Str                   | hint: Str {
@@ -23,10 +23,10 @@ const keys: List<(Str, Str)> = [
   ("←→", "change"),
   ("Enter", "next"),
   ("Esc", "back"),
-  ("Q", "quit"),
+  quit_key,
 ]
 
-const day_keys: List<(Str, Str)> = [("Y", "yes"), ("N", "no"), ("Esc", "back"), ("Q", "quit")]
+const day_keys: List<(Str, Str)> = [("Y", "yes"), ("N", "no"), ("Esc", "back"), quit_key]
 
 pub fn show(edit app: App, now: TimeOfDay) {
   claim plans_as_told(old app, app, now)
@@ -43,7 +43,6 @@ pub fn show(edit app: App, now: TimeOfDay) {
     app.cursor.select(selected)
   })
 
-  if widgets.is_letter_pressed('q') { return ui.quit() }  // Otherwise it would be typed.
   change(edit app, Field.all[app.cursor.row], now)
   if app.cursor.is_finished(Field.all.size) { planning.finish_kitchen(edit app, now) }
   if ui.is_pressed(:escape) { app.go_to(:menu) }
@@ -59,7 +58,6 @@ pub fn ask_about_day(edit app: App, asked_at: TimeOfDay, now: TimeOfDay) {
 
   if widgets.is_letter_pressed('y') { return planning.begin_from_form(edit app, asked_at, now) }
   if widgets.is_letter_pressed('n') or ui.is_pressed(:escape) { app.go_to(:kitchen) }
-  if widgets.is_letter_pressed('q') { ui.quit() }
 }
 
 fn answer(app: App, field: Field, now: TimeOfDay) -> Text {

@@ -12,21 +12,21 @@ import ./promises {
 }
 import ./setback { Setback, most_late }
 import ./timed_list { Line }
-import ./widgets { text_page, was_pressed }
+import ./widgets { quit_key, text_page, was_pressed }
 import ./words
 
 const keys: List<(Str, Str)> = [
   ("←→", "change"),
   ("Enter", "catch up"),
   ("Esc", "back to the list"),
-  ("Q", "quit"),
+  quit_key,
 ]
 
 const later_job_keys: List<(Str, Str)> = [
   ("Y", "yes"),
   ("N", "no"),
   ("Esc", "back to the list"),
-  ("Q", "quit"),
+  quit_key,
 ]
 
 const lateness = Range { low: 1, high: most_late, unit: :minutes }
@@ -70,7 +70,6 @@ pub fn show(edit app: App, asked: Setback, now: TimeOfDay) {
     )
   })
 
-  if widgets.is_letter_pressed('q') { return ui.quit() }  // Otherwise it would be typed.
   answered = Setback { ..asked, minutes: app.cursor.number(asked.minutes, lateness) }
   app.page = :late(answered)
   if app.cursor.is_finished(1) { return planning.begin_catching_up(edit app, answered) }
@@ -103,7 +102,6 @@ pub fn ask_about_later_job(edit app: App, asked: Setback, due: Slot, now: TimeOf
   }
 
   if ui.is_pressed(:escape) { app.return_to_list(asked) }
-  if widgets.is_letter_pressed('q') { ui.quit() }
 }
 
 fn line_for(plan: Plan, slot: Slot) -> Text {

@@ -8,14 +8,14 @@ import ./late_page
 import ./plan { Plan }
 import ./promises { asks_about_his_list, opens_job_left_behind, plans_as_told }
 import ./timed_list { Line }
-import ./widgets
+import ./widgets { quit_key }
 
 const keys: List<(Str, Str)> = [
   ("↑↓", "keep your place"),
   ("R", "record your times"),
   ("L", "running late"),
   ("Esc", "dishes"),
-  ("Q", "quit"),
+  quit_key,
 ]
 
 // With fewer rows than this for the list and the clock, the clock's sentences aren't wrapped.
@@ -40,7 +40,6 @@ pub fn show(edit app: App, plan: Plan, now: TimeOfDay) {
   if widgets.is_letter_pressed('l') { late_page.open(edit app, plan, lines[app.cursor.row], now) }
   if widgets.is_letter_pressed('r') { app.go_to(:review(plan)) }
   if ui.is_pressed(:escape) { app.go_to(:menu) }
-  if widgets.is_letter_pressed('q') { ui.quit() }
 }
 
 fn show_line(plan: Plan, line: Line) {

@@ -4,7 +4,7 @@ import ./app { App }
 import ./dishes { Dish }
 import ./drafts
 import ./editor
-import ./widgets
+import ./widgets { quit_key }
 
 pub fn show(edit app: App) {
   has_plan = app.notebook.last_plan is not none
@@ -31,8 +31,6 @@ pub fn show(edit app: App) {
     if widgets.is_letter_pressed('l') { return app.go_to(:list(plan)) }
     if widgets.is_letter_pressed('r') { return app.go_to(:review(plan)) }
   }
-
-  if widgets.is_letter_pressed('q') { ui.quit() }
 }
 
 fn keys(has_plan: Bool) -> List<(Str, Str)> {
@@ -46,7 +44,7 @@ fn keys(has_plan: Bool) -> List<(Str, Str)> {
   ]
   if has_plan { all += [("L", "last list"), ("R", "record your times")] }
 
-  all + [("Q", "quit")]
+  all + [quit_key]
 }
 
 fn equipment(dish: Dish) -> Text {

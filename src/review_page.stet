@@ -6,7 +6,7 @@ import ./fields { Answer, Cursor, Range }
 import ./notebook { Notebook, keeps_names_distinct }
 import ./plan { Plan }
 import ./review { Entry, Position, differs_only_in_time }
-import ./widgets
+import ./widgets { quit_key }
 import ./words
 
 const keys: List<(Str, Str)> = [
@@ -14,7 +14,7 @@ const keys: List<(Str, Str)> = [
   ("→", "a minute longer"),
   ("←", "a minute less"),
   ("Esc", "done"),
-  ("Q", "quit"),
+  quit_key,
 ]
 
 const hint = "Next time, the list will allow what you put here. You can type the minutes too."
@@ -44,7 +44,6 @@ pub fn show(edit app: App, plan: Plan) {
     app.cursor.select(selected)
   })
 
-  if widgets.is_letter_pressed('q') { return ui.quit() }  // Otherwise it would be typed.
   if entries.get(app.cursor.row) is some(entry)
       and answer(edit app.cursor, edit app.notice, entry, app.notebook.dishes) is some(took) {
     entry.record(edit app.notebook.dishes, took)

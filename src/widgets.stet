@@ -2,7 +2,10 @@
 import extra/term_ui as ui
 import extra/tui { Run, Style }
 
-// Draws a page: its question, its body, and then the keys, each with what it does.
+pub const quit_key: (Str, Str) = ("Q", "quit")
+
+// Draws a page: its question, its body, and then the keys, each with what it does. If they include
+// `quit_key`, this takes Q and quits, before any row can take it as typing.
 pub fn page(question: Str, keys: [(Str, Str)], body: fn()) {
   ui.column(height: :fill, gap: 1, () => {
     ui.text(question, style: Style { bold: true, color: :cyan })
@@ -11,6 +14,8 @@ pub fn page(question: Str, keys: [(Str, Str)], body: fn()) {
     ui.column(height: :fill, gap: 1, () => ui.component(question, body))
     key_line(keys)
   })
+
+  if keys.has(quit_key) and is_letter_pressed('q') { ui.quit() }
 }
 
 // The paragraphs scroll if they don't fit, and start from the top again when `subject` changes.
