@@ -25,7 +25,7 @@ pub type Page =
   // He pressed L on the setback's job, when this later one had fallen due.
   | later_job(Setback, Slot)
   | late(Setback)
-  | review(Plan)
+  | recording(Plan)
   | dish(Draft)
   | job(Draft, JobDraft)
   | keep_changes(Draft)

@@ -22,7 +22,7 @@ fn NumberRow.answer(self, app: App) -> Int {
     (:burners, :kitchen) => app.notebook.kitchen.burners
     (:pans, :kitchen) => app.notebook.kitchen.pans
     (:late, :late(asked)) => asked.minutes
-    (:took, :review(_)) => 6 + app.notebook.dishes[0].jobs[0].usual.extra
+    (:took, :recording(_)) => 6 + app.notebook.dishes[0].jobs[0].usual.extra
     (:degrees, :dish(draft)) => draft.dish.degrees
     (:keeps_warm, :dish(draft)) => draft.dish.keeps_warm
     (:minutes, :job(_, edited)) => edited.usual.minutes

@@ -38,7 +38,7 @@ pub fn show(edit app: App, plan: Plan, now: TimeOfDay) {
   }))
 
   if widgets.is_letter_pressed('l') { late_page.open(edit app, plan, lines[app.cursor.row], now) }
-  if widgets.is_letter_pressed('r') { app.go_to(:review(plan)) }
+  if widgets.is_letter_pressed('r') { app.go_to(:recording(plan)) }
   if ui.is_pressed(:escape) { app.go_to(:menu) }
 }
 

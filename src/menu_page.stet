@@ -29,7 +29,7 @@ pub fn show(edit app: App) {
   if ui.is_pressed(:enter) { app.finish_menu() }
   if app.notebook.last_plan is some(plan) {
     if widgets.is_letter_pressed('l') { return app.go_to(:list(plan)) }
-    if widgets.is_letter_pressed('r') { return app.go_to(:review(plan)) }
+    if widgets.is_letter_pressed('r') { return app.go_to(:recording(plan)) }
   }
 }
 

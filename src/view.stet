@@ -16,14 +16,14 @@ import ./promises {
   agrees_only_by_yes, asks_about_his_list, catches_up_harmlessly, keeps_answers_fresh,
   passes_later_job_only_by_no, plans_as_told, takes_next_day_only_by_yes,
 }
-import ./review { Position, differs_only_in_time }
-import ./review_page
+import ./recording { Position, differs_only_in_time }
+import ./recording_page
 import ./widgets { was_pressed }
 
 pub fn show(edit app: App, now: TimeOfDay) {
   // Whatever key he presses on whatever page, these are the only changes to his dishes.
   claim app.notebook.dishes == old app.notebook.dishes or match old app.page {
-    :review(_) => any at: Position {
+    :recording(_) => any at: Position {
       differs_only_in_time(old app.notebook.dishes, app.notebook.dishes, at)
     }
     :keep_changes(draft) =>
@@ -105,7 +105,7 @@ fn show_page(edit app: App, now: TimeOfDay) {
     :list(plan) => list_page.show(edit app, plan, now)
     :later_job(asked, due) => late_page.ask_about_later_job(edit app, asked, due, now)
     :late(asked) => late_page.show(edit app, asked, now)
-    :review(plan) => review_page.show(edit app, plan)
+    :recording(plan) => recording_page.show(edit app, plan)
     :dish(draft) => dish_page.show(edit app, draft)
     :job(draft, edited) => job_page.show(edit app, draft, edited)
     :keep_changes(draft) => dish_page.ask_to_keep(edit app, draft)

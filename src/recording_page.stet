@@ -5,7 +5,7 @@ import ./dishes { Dish }
 import ./fields { Answer, Cursor, Range }
 import ./notebook { Notebook, keeps_names_distinct }
 import ./plan { Plan }
-import ./review { Entry, Position, differs_only_in_time }
+import ./recording { Entry, Position, differs_only_in_time }
 import ./widgets { quit_key }
 import ./words
 
@@ -32,7 +32,7 @@ pub fn show(edit app: App, plan: Plan) {
 
   claim keeps_names_distinct(old app.notebook.dishes, app.notebook.dishes)
 
-  entries = review.entries(plan, app.notebook.dishes)
+  entries = recording.entries(plan, app.notebook.dishes)
   widgets.page("How long did the jobs take?", keys, () => {
     selected = fields.list(app.cursor, entries.size, hint, index => ui.row(gap: 2, () => {
       entry = entries[index]
@@ -63,8 +63,8 @@ fn answer(edit cursor: Cursor, edit notice: Text, entry: Entry, dishes: [Dish]) 
   }
 
   // Typing that's refused or rubbed out puts back all that was kept, and not just what was shown.
-  kept = Answer { value: try entry.recorded(dishes) }
-  match cursor.change_number(kept, try entry.took(dishes), range) {
+  kept = Answer { value: try entry.own_plus_difference(dishes) }
+  match cursor.change_number(kept, try entry.allowed(dishes), range) {
     :to(given) => return given.value
     :stopped_low => notice = range.why_not_less
     :stopped_high => notice = at_most_a_day
@@ -81,6 +81,6 @@ fn lateness(entry: Entry) -> Text {
 }
 
 fn outcome(app: App, entry: Entry) -> Text {
-  took = entry.took(app.notebook.dishes) else return "since edited"
+  took = entry.allowed(app.notebook.dishes) else return "since edited"
   if took == entry.planned { "as planned" } else { "took {took}" }
 }

@@ -31,7 +31,8 @@ pub fn entries(plan: Plan, dishes: [Dish]) -> List<Entry> {
   // he has edited the dish since, and whatever he has recorded.
   claim every entry in result {
     if entry.position is some(at) {
-      entry.took(dishes) is some(took) and took == next_time(dishes, at, plan.dinner.kitchen.pace)
+      entry.allowed(dishes) is some(took)
+        and took == next_time(dishes, at, plan.dinner.kitchen.pace)
     }
   }
 
@@ -43,7 +44,7 @@ pub fn entries(plan: Plan, dishes: [Dish]) -> List<Entry> {
 
 fn entry_for(slot: Slot, course: Course, job: Size, pace: Pace, dishes: [Dish]) -> Entry {
   claim if result.position is some(at) {
-    result.took(dishes) is some(took) and took == next_time(dishes, at, pace)
+    result.allowed(dishes) is some(time) and time == next_time(dishes, at, pace)
   }
 
   way = course.way(job)
@@ -104,14 +105,14 @@ pub fn Entry.most(self) -> Int { @own + minutes_in_day }
 
 // Returns its own time with the whole of the difference that's kept, which may be less than the job
 // can be given.
-pub fn Entry.recorded(self, dishes: [Dish]) -> Int? {
+pub fn Entry.own_plus_difference(self, dishes: [Dish]) -> Int? {
   job = try @job(dishes)
   @own + if (try @position).is_quicker { (try job.quicker).extra } else { job.usual.extra }
 }
 
 // Returns the time that it will be given at this list's pace.
-pub fn Entry.took(self, dishes: [Dish]) -> Int? {
-  max(try @recorded(dishes), (try @job(dishes)).least_minutes(@own))
+pub fn Entry.allowed(self, dishes: [Dish]) -> Int? {
+  max(try @own_plus_difference(dishes), (try @job(dishes)).least_minutes(@own))
 }
 
 pub fn Entry.record(self, edit dishes: [Dish], took: Int) {

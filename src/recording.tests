@@ -13,7 +13,7 @@ test "the next plan allows just the time that was recorded, however often it's e
   for took in [25, 19, 19] { entries(first, dishes)[0].record(edit dishes, took) }
 
   peeling = entries(plan_for(dishes), dishes)[0]
-  expect peeling.planned == 19 and peeling.own == 16 and peeling.took(dishes) == 19
+  expect peeling.planned == 19 and peeling.own == 16 and peeling.allowed(dishes) == 19
 }
 
 test "time on a shortcut is recorded for the shortcut" {
@@ -42,17 +42,17 @@ test "a job that has been changed or removed can't be recorded" {
     else => dishes[0].jobs[0].usual.minutes = 4
   }
 
-  expect entries(plan, dishes)[0].took(dishes) is none
+  expect entries(plan, dishes)[0].allowed(dishes) is none
 }
 
 test "time on a shortcut isn't recorded for another that has since taken its place" {
   var dishes = named(["Green salad"]), dinner = dinner_of(named(["Green salad"]))
   dinner.courses[0].shortcuts = [:quicker(0)]
   plan = planner.find_plan(dinner) else panic("no plan")
-  expect entries(plan, dishes)[0].took(dishes) == 1
+  expect entries(plan, dishes)[0].allowed(dishes) == 1
 
   dishes[0].jobs[0].quicker = each(some(Way { title: "Open a tub of slaw", minutes: 1 }), none)
-  expect entries(plan, dishes)[0].took(dishes) is none
+  expect entries(plan, dishes)[0].allowed(dishes) is none
 }
 
 test "however he changes a job's effort and place, the next list gives what he records" {
@@ -65,7 +65,7 @@ test "however he changes a job's effort and place, the next list gives what he r
   if entry.position is not none {
     entry.record(edit dishes, 24)
     next = planner.find_plan(dinner_of(dishes, kitchen)) else panic("no plan")
-    expect entry.took(dishes) == 24 and entries(next, dishes)[0].planned == 24
+    expect entry.allowed(dishes) == 24 and entries(next, dishes)[0].planned == 24
   }
 
   expect (entry.position is not none) == (was.is_cooking() == now.is_cooking())
