@@ -31,6 +31,14 @@ pub data Dinner {
   available: Minutes,
 }
 
+// Returns true if he'll do the job at this position its quicker way.
+pub fn Course.is_quicker(self, job: Size) -> Bool {
+  require job < @dish.jobs.size
+
+  written = @dish.jobs[job]
+  @shortcuts.has(:quicker(job)) and written.quicker is not none and not written.is_cooking()
+}
+
 // Returns the way that he'll do the job at this position.
 pub fn Course.way(self, job: Size) -> Way {
   require job < @dish.jobs.size
@@ -42,11 +50,7 @@ pub fn Course.way(self, job: Size) -> Way {
   claim result == way_agreed(self, job)
 
   written = @dish.jobs[job]
-  if @shortcuts.has(:quicker(job)) and not written.is_cooking() {
-    written.quicker else written.usual
-  } else {
-    written.usual
-  }
+  if @is_quicker(job) and written.quicker is some(quicker) { quicker } else { written.usual }
 }
 
 // Returns the job's own time at this pace, before any that he has recorded.

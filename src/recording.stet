@@ -1,5 +1,5 @@
 // Records how long the jobs of a plan really took, so that the next plan allows for it.
-import ./dinner { Course, Pace, is_cooked, time_due }
+import ./dinner { Course, Pace, is_cooked, time_due, way_agreed }
 import ./dishes { Dish, Extra, Job, Way, minutes_in_day }
 import ./plan { Plan, Slot }
 
@@ -47,52 +47,55 @@ fn entry_for(slot: Slot, course: Course, job: Size, pace: Pace, dishes: [Dish]) 
     result.allowed(dishes) is some(time) and time == next_time(dishes, at, pace)
   }
 
-  way = course.way(job)
   Entry {
-    title: "{course.dish.name}: {way.title}",
+    title: "{course.dish.name}: {course.way(job).title}",
     planned: slot.planned(),
     late: slot.late,
     own: course.own_minutes(job, pace),
-    position: find(dishes, course.dish, job, way),
+    position: find(dishes, course, job),
   }
 }
 
-// Jobs may have been added or moved since, so this goes by titles. If several jobs of the dish have
-// the same one, the first is matched with the first, and so on.
-fn find(dishes: [Dish], cooked: Dish, cooked_job: Size, way: Way) -> Position? {
+// Returns where the collection now has the way that he did this job of the course.
+fn find(dishes: [Dish], cooked: Course, cooked_job: Size) -> Position? {
+  require cooked_job < cooked.dish.jobs.size
+
   // Time only goes to a way that has the title and minutes of the one that he did, in that dish,
   // and is cooking just if that was.
   claim if result is some(at) {
     way_at(dishes, at) is some(found)
-      and dishes[at.dish].name == cooked.name
-      and found.title == way.title
-      and found.minutes == way.minutes
-      and is_cooked(dishes[at.dish].jobs[at.job]) == is_cooked(cooked.jobs[cooked_job])
+      and dishes[at.dish].name == cooked.dish.name
+      and found.title == way_agreed(cooked, cooked_job).title
+      and found.minutes == way_agreed(cooked, cooked_job).minutes
+      and is_cooked(dishes[at.dish].jobs[at.job]) == is_cooked(cooked.dish.jobs[cooked_job])
   }
 
-  dish = try dishes.find_where(each => each.name == cooked.name)
-  usual = cooked.jobs[cooked_job].usual
-  var namesakes = cooked.jobs[..cooked_job].count(job => job.usual.title == usual.title)
-  for index, job in dishes[dish].jobs {
-    if job.usual.title != usual.title { continue }
-    namesakes -= 1
-    if namesakes >= 0 { continue }
+  dish = try dishes.find_where(each => each.name == cooked.dish.name)
+  position = try matching_job(dishes[dish].jobs, cooked.dish.jobs, cooked_job)
+  job = dishes[dish].jobs[position]
 
-    // His pace doesn't count for cooking, so the difference would be measured from the wrong time.
-    if job.is_cooking() != cooked.jobs[cooked_job].is_cooking() { return none }
+  // His pace doesn't count for cooking, so the difference would be measured from the wrong time.
+  if job.is_cooking() != cooked.dish.jobs[cooked_job].is_cooking() { return none }
 
-    is_quicker = way != usual
-    current = if is_quicker { try job.quicker } else { job.usual }
+  // If he has corrected the written time, recording it would count the same minutes twice.
+  (was, is_quicker) = (cooked.way(cooked_job), cooked.is_quicker(cooked_job))
+  now = if is_quicker { try job.quicker } else { job.usual }
+  if now.title != was.title or now.minutes != was.minutes { return none }
 
-    // If he has corrected the written time, recording it would count the same minutes twice.
-    return if current.title == way.title and current.minutes == way.minutes {
-      Position { dish, job: index, is_quicker }
-    } else {
-      none
-    }
+  Position { dish, job: position, is_quicker }
+}
+
+// Jobs may have been added or moved since, so this goes by titles. If several jobs of the dish have
+// the same one, the first is matched with the first, and so on.
+fn matching_job(jobs: [Job], cooked: [Job], cooked_job: Size) -> Size? {
+  title = cooked[cooked_job].usual.title
+  earlier = cooked[..cooked_job].count(job => job.usual.title == title)
+  var namesakes = List<Size>()
+  for position, job in jobs {
+    if job.usual.title == title { namesakes.push(position) }
   }
 
-  none
+  namesakes.get(earlier)
 }
 
 // Returns the job as it is now, or none if it's no longer in the collection.
