@@ -33,6 +33,12 @@ pub fn WayDraft.is_cleared(self) -> Bool { @given_extra is none and @extra() != 
 
 fn WayDraft.way(self) -> Way { Way { title: @title, minutes: @minutes, extra: @extra() } }
 
+// Returns the way as it would be kept, with its title trimmed. It's none if that leaves no title.
+fn WayDraft.titled_way(self) -> Way? {
+  title = unicode.trim(@title)
+  if title.is_empty() { none } else { Way { title, minutes: @minutes, extra: @extra() } }
+}
+
 pub data JobDraft {
   position: Size,
   is_new: Bool,
@@ -40,7 +46,7 @@ pub data JobDraft {
   effort: Effort,
   place: Place,
   may_wait: Minutes,
-  // This has a blank title if there's no quicker way.
+  // These are the answers on the quicker way's rows. `quicker_way` says whether they make one.
   quicker: WayDraft,
 }
 
@@ -53,7 +59,6 @@ const blank_job = Job {
   effort: :hands_on,
   place: :counter,
   may_wait: 2,
-  quicker: blank_way,
 }
 
 fn JobDraft.new(position: Size, job: Job, is_new: Bool) -> JobDraft {
@@ -68,20 +73,30 @@ fn JobDraft.new(position: Size, job: Job, is_new: Bool) -> JobDraft {
   }
 }
 
-// Returns the job as it is in the editor, where even a blank quicker way is there.
+// He has given the job a quicker way just if he has given that a title.
+fn JobDraft.quicker_way(self) -> Way? { @quicker.titled_way() }
+
+// Returns true if it has a quicker way to ask about. One whose title is all zero-width characters
+// is kept, but looks like none.
+pub fn JobDraft.shows_quicker_way(self) -> Bool {
+  @quicker_way() is some(way) and not way.title.is_blank()
+}
+
 fn JobDraft.job(self) -> Job {
   Job {
     usual: @usual.way(),
     effort: @effort,
     place: @place,
     may_wait: @may_wait,
-    quicker: @quicker.way(),
+    quicker: @quicker_way(),
   }
 }
 
 pub fn JobDraft.is_cooking(self) -> Bool { @job().is_cooking() }
 
-fn JobDraft.is_blank(self) -> Bool { @is_new and @job() == blank_job }
+fn JobDraft.is_blank(self) -> Bool {
+  @is_new and @job() == blank_job and @quicker.way() == blank_way
+}
 
 pub fn new_job(position: Size) -> JobDraft { JobDraft(position, blank_job, is_new: true) }
 
@@ -106,16 +121,8 @@ pub fn Draft.close_job(edit self, edited: JobDraft) {
 
   if edited.is_blank() { return }
 
-  usual = trimmed(edited.usual.way())
-  if usual.title.is_empty() { fail Untitled {} }
-
-  quicker = trimmed(edited.quicker.way())
-  job = Job {
-    ..edited.job(),
-    usual,
-    quicker: if quicker.title.is_empty() { none } else { quicker },
-  }
-
+  usual = edited.usual.titled_way() else fail Untitled {}
+  job = Job { ..edited.job(), usual }
   if edited.is_new {
     @dish.jobs.insert(edited.position, job)
   } else {
@@ -137,5 +144,3 @@ spec fn holds_job(before: [Job], after: [Job], edited: JobDraft) -> Bool {
 spec fn has_times(way: Way, edited: WayDraft) -> Bool {
   way.minutes == edited.minutes and way.extra == edited.extra()
 }
-
-fn trimmed(way: Way) -> Way { Way { ..way, title: unicode.trim(way.title) } }

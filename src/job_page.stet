@@ -32,8 +32,7 @@ const keys: List<(Str, Str)> = [
 fn fields_for(edited: JobDraft) -> List<Field> {
   Field.all.filter(field => match field {
     :quicker_title => not edited.is_cooking()
-    :quicker_minutes | :quicker_extra =>
-      not edited.is_cooking() and not edited.quicker.title.is_blank()
+    :quicker_minutes | :quicker_extra => not edited.is_cooking() and edited.shows_quicker_way()
     else => true
   })
 }
@@ -48,7 +47,7 @@ pub fn show(edit app: App, take draft: Draft, take edited: JobDraft) {
 
     app.cursor.select(selected)
     tell_if_cleared(edited.usual, "the job's")
-    if not edited.quicker.title.is_blank() { tell_if_cleared(edited.quicker, "the quicker way's") }
+    if edited.shows_quicker_way() { tell_if_cleared(edited.quicker, "the quicker way's") }
   })
 
   change(edit app.cursor, field, edit edited)

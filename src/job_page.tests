@@ -73,6 +73,16 @@ test "a quicker way and its time aren't offered while the job is cooking, but co
   )
 }
 
+test "a quicker way whose title looks blank isn't asked about, and is dropped if it's only spaces" {
+  (title, is_kept) = each((" ", false), ("\u{a0}", false), ("\u{200b}", true))
+  var cook = Cook()
+  cook.edit_job("Roast chicken thighs", "Oil and season")
+  cook.press_on("Is there a quicker way?", "{erase_line}{title}")
+  expect not cook.sees("The quicker way takes")
+  cook.keep_changes()
+  expect (cook.app.notebook.dishes[0].jobs[0].quicker is not none) == is_kept
+}
+
 test "a job needs a title" {
   var cook = editing_first_job("Rice")
   cook.press("{erase_line}\r{escape}")
