@@ -3,7 +3,7 @@ import ./dinner { Kitchen }
 import ./dishes { Job, JobMinutes, Minutes, Way }
 import ./first_dishes
 import ./planner
-import ./samples { dinner_of, hands, late_at, named, plan_of, wait }
+import ./samples { Pick, dinner_of, hands, late_at, named, plan_of, wait }
 
 const trim_beans = Offer { course: 0, shortcut: :quicker(0) }
 
@@ -101,7 +101,6 @@ test "a later mealtime is offered if it would need a shortcut too, but not if it
   expect advise(dinner_of(named(["Rice"]), Kitchen { pans: 0 }), []) is :stuck(_, none)
 }
 
-type Pick = Int where 0 <= it < 12
 type Few = Int where 1 <= it <= 3
 type Available = Int where 0 <= it <= 120
 

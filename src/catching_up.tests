@@ -1,9 +1,11 @@
 // Lists that are planned again after a setback.
 import random
 import ./dinner { Kitchen }
-import ./dishes { Dish, Effort, Job, Place }
+import ./dishes { Dish, Job }
 import ./follower { Latenesses, follow, with_moves }
-import ./samples { dinner_of, dough, hands, late_at, named, patient_cake, plan_of, wait }
+import ./samples {
+  Mix, dinner_of, dough, hands, late_at, named, patient_cake, plan_of, twice_baked, wait,
+}
 import ./timed_list { Line }
 
 // Plans for a dinner that's this many minutes later than the list's.
@@ -65,18 +67,14 @@ test "an oven that he's late setting still gets its time to heat" {
   expect lines.has("5:48 pm Baked salmon: Put the salmon in the oven (1 min)")
 }
 
-// The pie comes out, has these jobs on the counter, and goes back in at 5:49 until dinner.
-fn twice_baked(between: [Job]) -> Plan {
-  plan_of([Dish { name: "Pie", jobs: [hands(1, :oven)] + between + [wait(10, :oven)] }])
-}
-
 test "an oven that he left on isn't set again, though it's now empty for over an hour" {
-  expect oven_lines(late_at(twice_baked([hands(5), wait(55)]), -71, 10), 10)
+  expect oven_lines(late_at(plan_of([twice_baked([hands(5), wait(55)])]), -71, 10), 10)
     == ["4:32 pm Set the oven to 400°F (200°C)"]
 }
 
 test "an oven that he turned off is set again, once he has finished" {
-  expect oven_lines(late_at(twice_baked([wait(50), hands(5), wait(16)]), -32, 20), 20) == [
+  plan = plan_of([twice_baked([wait(50), hands(5), wait(16)])])
+  expect oven_lines(late_at(plan, -32, 20), 20) == [
     "4:21 pm Set the oven to 400°F (200°C)",
     "4:37 pm Pie: Work (1 min). Then turn off the oven.",
     "5:53 pm Set the oven to 400°F (200°C)",
@@ -102,24 +100,17 @@ test "lateness above his job stays, on it adds up, and below it is forgotten" {
   expect again.slots.map(slot => Int(slot.late)) == [3, 0]
 }
 
-// Some of its jobs are long enough for the oven to be turned off, and most may be left a little.
-fn any_dish(edit rng: random.Rng, name: Str, most_jobs: Int) -> Dish {
-  var dish = Dish { name, jobs: [], degrees: [350, 350, 450][rng.below(3)] }
-  for _ in 0..=rng.below(most_jobs) {
-    minutes = [1, 1, 2, 3, 5, 16, 58, 62][rng.below(8)]
-    place = [Place.oven, :oven, :burner, :pan, :counter, :counter][rng.below(6)]
-    job = hands(minutes, place, [0, 2, 5, 9][rng.below(4)])
-    dish.jobs.push(Job { ..job, effort: Effort.all[rng.below(2)] })
-  }
-
-  dish.jobs[dish.jobs.size - 1].may_wait += [0, 4, 30][rng.below(3)]
-  dish
+// Some jobs are long enough for the oven to be turned off, and most may be left a little.
+const mix = Mix {
+  minutes: [1, 1, 2, 3, 5, 16, 58, 62],
+  places: [:oven, :oven, :burner, :pan, :counter, :counter],
+  may_wait: [0, 2, 5, 9],
+  keeps: [0, 4, 30],
 }
 
 fn any_plan(edit rng: random.Rng, most_jobs: Int) -> Plan {
   loop {
-    menu =
-      ["Pie", "Stew", "Tart"][..1 + rng.below(3)].map(name => any_dish(edit rng, name, most_jobs))
+    menu = Mix { ..mix, most_jobs }.any_menu(edit rng)
     kitchen = Kitchen { burners: 1 + rng.below(2), pans: 1 + rng.below(3) }
     if planner.find_plan(dinner_of(menu, kitchen, 600)) is some(plan)
         and plan.slots.any(slot => slot.effort is :hands_on) {
@@ -163,9 +154,9 @@ test "however often he's late, the new list can be followed and keeps the lines 
   }
 }
 
-// The rest is a slow model, from the ticket's words. It reads the old list's lines, tries every
-// start for every job that isn't settled, and shares no code with the planner. Times are the old
-// list's.
+// The rest is a slow model of "Running late" in NOTES.md. It reads the old list's lines, tries
+// every start for every job that isn't settled, and shares no code with the planner. Times are the
+// old list's.
 
 // `start` is none if the job isn't settled.
 data Step { job: Job, minutes: Int, start: Int? }

@@ -3,7 +3,7 @@ import ./dinner { Kitchen }
 import ./dishes { Dish }
 import ./first_dishes
 import ./planner
-import ./samples { dinner_of, hands, late_at, named, plan_of, wait }
+import ./samples { Pick, bread_and_chops, dinner_of, hands, late_at, named, plan_of, wait }
 import ./setback { Setback }
 import ./storage
 
@@ -62,8 +62,6 @@ test "after a setback, a clash has the dish that he's late with" {
       + "Every order of the jobs would need your hands for two jobs at once."
 }
 
-const bread_and_chops: [u8] = embed "old_notebooks/bread_and_chops.json"
-
 test "an earlier version's list can be caught up on only until food has moved by itself" {
   plan = storage.decode(bread_and_chops).last_plan else panic("no plan")
   expect clash_after(late_at(plan, -18, 1)).contains("which this older list didn't allow")
@@ -75,7 +73,6 @@ test "an earlier version's list can be caught up on only until food has moved by
     and new.slots.count(slot => slot.work is :move(_)) == 2
 }
 
-type Pick = Int where 0 <= it < 12
 type Few = Int where 0 <= it <= 3
 
 test "a clash is real, and every dish and limit in it is needed" (

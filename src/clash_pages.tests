@@ -2,7 +2,7 @@ import ./cook { Cook, down, escape }
 import ./dinner { Course, Dinner, Shortcut }
 import ./first_dishes
 import ./follower { follow }
-import ./samples { bread, dinner_of }
+import ./samples { Pick, bread, dinner_of }
 import ./timed_list
 
 // It's 3 pm, and he takes the kitchen as it is.
@@ -149,7 +149,6 @@ fn is_cooked_as_answered(picks: [Pick], available: Available, answers: [Bool]) -
   true
 }
 
-type Pick = Int where 0 <= it < 12
 type Available = Int where 0 <= it <= 60
 
 test "the list, on the screen and printed, takes just the shortcuts that he said yes to" (

@@ -1,5 +1,5 @@
 import ./planner
-import ./samples { dinner_of, named, plan_of }
+import ./samples { bread_and_chops, dinner_of, named, plan_of }
 import ./timed_list
 
 fn with_plan() -> Notebook {
@@ -32,9 +32,6 @@ test "a move that's for no job isn't taken for a setting of the oven" {
   setting.is_move = true
   expect saved.checked() is none
 }
-
-// The form wrote this before it planned any time for moving food.
-const bread_and_chops: [u8] = embed "old_notebooks/bread_and_chops.json"
 
 test "a list that an earlier version saved still loads, with its jobs and times" {
   notebook = decode(bread_and_chops)

@@ -4,7 +4,7 @@ import ./dishes { Dish, Effort, Job, Place, Way }
 import ./first_dishes
 import ./follower { follow }
 import ./planner
-import ./samples { bread, cake, dinner_of, hands, named, wait }
+import ./samples { Mix, bread, cake, dinner_of, hands, named, twice_baked, wait }
 
 fn list_for(dinner: Dinner) -> Text { to_text(planner.find_plan(dinner) else panic("no plan")) }
 
@@ -139,24 +139,23 @@ test "the oven is off while a cake cools, and is set again for the next dish" {
   expect text.contains("5:43 pm  DO    Baked salmon: Put the salmon in the oven")
 }
 
-// The pie comes out, has these jobs on the counter, and goes back in at 5:49 until dinner.
-fn twice_baked(between: [Job]) -> List<Text> {
-  jobs = [hands(1, :oven)] + between + [wait(10, :oven)]
-  copy heat_lines([Dish { name: "Pie", jobs }])[1..]
+// Returns the pie's lines about the oven, after it's first set.
+fn after_first_setting(between: [Job]) -> List<Text> {
+  copy heat_lines([twice_baked(between)])[1..]
 }
 
 test "the oven is turned off between bakes only if it's empty for more than 60 minutes" {
-  expect twice_baked([wait(60)]) == []
-  expect twice_baked([wait(61)]) == [
+  expect after_first_setting([wait(60)]) == []
+  expect after_first_setting([wait(61)]) == [
     "4:47 pm Pie: Work (1 min). Then turn off the oven.",
     "5:33 pm Set the oven to 400°F (200°C)",
   ]
 }
 
 test "the oven stays on if he has no free minute to set it again" {
-  expect twice_baked([hands(90)]) == []
-  expect twice_baked([hands(75), wait(15)]) == []
-  expect twice_baked([wait(1), hands(89)]) == [
+  expect after_first_setting([hands(90)]) == []
+  expect after_first_setting([hands(75), wait(15)]) == []
+  expect after_first_setting([wait(1), hands(89)]) == [
     "4:18 pm Pie: Work (1 min). Then turn off the oven.",
     "4:19 pm Set the oven to 400°F (200°C)",
   ]
@@ -325,32 +324,19 @@ test "the list can be followed for dishes of his own, with recorded times and sh
   }
 }
 
-// It's often in the oven, with long jobs and long waits between, so that the oven stands empty for
-// about an hour and his hands may be full for all of it.
-fn slow_dish(edit rng: random.Rng, name: Str) -> Dish {
-  var dish = Dish { name, jobs: [], degrees: [350, 350, 450][rng.below(3)] }
-  for _ in 0..=rng.below(5) {
-    minutes = [1, 1, 2, 15, 30, 59, 60, 61][rng.below(8)]
-    place = [Place.oven, :oven, :burner, :counter, :counter][rng.below(5)]
-    may_wait = [0, 0, 1, 20, 90][rng.below(5)]
-    dish.jobs.push(
-      if rng.below(2) == 0 {
-        hands(minutes, place, may_wait)
-      } else {
-        wait(minutes, place, may_wait)
-      }
-    )
-  }
-
-  dish
+// These are often in the oven, with long jobs and long waits between, so that the oven stands empty
+// for about an hour and his hands may be full for all of it.
+const slow_dishes = Mix {
+  minutes: [1, 1, 2, 15, 30, 59, 60, 61],
+  places: [:oven, :oven, :burner, :counter, :counter],
+  may_wait: [0, 0, 1, 20, 90],
 }
 
 test "the heat is on whenever food needs it, and is turned off whenever it can be" (seed: u64) {
   set_time_limit(120s)
   var rng = random.new(seed)
   for _ in 0..10 {
-    menu = ["Pie", "Stew", "Tart"][..1 + rng.below(3)].map(name => slow_dish(edit rng, name))
-    dinner = dinner_of(menu, available: 600)
+    dinner = dinner_of(slow_dishes.any_menu(edit rng), available: 600)
     if planner.find_plan(dinner) is some(plan) { follow(to_text(plan), dinner) }
   }
 }
