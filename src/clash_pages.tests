@@ -1,17 +1,9 @@
-import ./cook { Cook, down, escape }
+import ./cook { Cook, down, escape, planning }
 import ./dinner { Course, Dinner, Shortcut }
 import ./first_dishes
 import ./follower { follow }
 import ./samples { Pick, bread, dinner_of }
 import ./timed_list
-
-// It's 3 pm, and he takes the kitchen as it is.
-fn planning(names: [Str], mealtime: Str) -> Cook {
-  var cook = Cook()
-  cook.tick(names)
-  cook.press("\r{mealtime}\r\r\r\r\r")
-  cook
-}
 
 test "a shortcut is used only after a yes" {
   var cook = planning(["Green beans"], "320")
@@ -61,7 +53,7 @@ test "he isn't left to take the bread out while he's frying" {
   var cook = Cook()
   cook.app.notebook.dishes.push(bread)
   cook.tick(["Pork chops", "Bread"])
-  cook.press("\r\r1\r\r\r\r")
+  cook.plan(start: "1")
   expect cook.sees("Pork chops and Bread clash") and cook.sees("your hands for two jobs at once")
   expect cook.sees("Pork chops: would you finish this up to 10 minutes sooner")
   cook.press("y")
@@ -73,7 +65,7 @@ test "he isn't left to take the bread out while he's frying" {
 test "his answers about shortcuts aren't carried over to the next plan" {
   var cook = planning(["Green beans"], "320")
   cook.press(each("y{escape}\r", "n{escape}"))
-  cook.press("\r\r\r\r\r")
+  cook.finish_form()
   expect cook.sees("would you do it this way?")
 }
 
@@ -139,7 +131,7 @@ fn is_cooked_as_answered(picks: [Pick], available: Available, answers: [Bool]) -
   cook.session.resize((120, 60))
   cook.app.notebook.mealtime = cook.now + available
   cook.tick(menu.map(dish => dish.name[..]))
-  cook.press("\r\r\r\r\r\r")
+  cook.plan()
 
   asked = Dinner { ..dinner_of(menu, available: available), mealtime: cook.now + available }
   expected = answer_questions(edit cook, asked, answers) else return false

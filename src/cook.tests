@@ -13,6 +13,8 @@ pub const down = "\x1b[B"
 pub const right = "\x1b[C"
 pub const left = "\x1b[D"
 pub const escape = "\x1b"
+pub const backspace = "\x7f"
+pub const erase_line = "\x15"
 
 // Returns what a terminal sends when it marks this text as pasted.
 pub fn pasted(text: Str) -> Text { "\x1b[200~{text}\x1b[201~" }
@@ -89,8 +91,21 @@ pub fn Cook.press_on(edit self, row: Str, keys: Str) {
   @press(keys)
 }
 
-// On the first page, opens the dish with this name in the editor.
+// Expects to be on this row already, and presses Enter after the keys.
+pub fn Cook.answer(edit self, row: Str, keys: Str = "") {
+  expect @highlight.contains(row)
+  @press("{keys}\r")
+}
+
+// Presses Esc, unless he's on the first page already, and expects that to take him there.
+pub fn Cook.go_to_menu(edit self) {
+  if @app.page is not :menu { @press(escape) }
+  expect @app.page is :menu
+}
+
+// Goes back to the first page, and opens the dish with this name in the editor.
 pub fn Cook.edit_dish(edit self, name: Str) {
+  @go_to_menu()
   @select(name)
   @press("e")
 }
@@ -116,18 +131,29 @@ pub fn form_keys(mealtime: Str = "", start: Str = "", pans: Str = "") -> Text {
 // Goes back to the first page, and then through the form, for the dishes that are ticked.
 pub fn Cook.plan(edit self, mealtime: Str = "", start: Str = "", pace: Pace? = none) {
   if pace is some(chosen) { @app.notebook.kitchen.pace = chosen }
-  if @app.page is not :menu { @press(escape) }
-  expect @app.page is :menu
+  @go_to_menu()
   @press(form_keys(mealtime, start))
 }
 
-// Plans these dishes for 6:00 pm, with a start at 1:00 pm. `own` are added to his collection.
+// On the page about his kitchen, goes on from the last question.
+pub fn Cook.finish_form(edit self) { @press_on("What's your pace today?", "\r") }
+
+// Ticks these dishes, and goes through the form at 3:00 pm.
+pub fn planning(names: [Str], mealtime: Str = "", start: Str = "") -> Cook {
+  var cook = Cook()
+  cook.tick(names)
+  cook.plan(mealtime, start)
+  cook
+}
+
+// Plans these dishes for 6:00 pm, with a start at 1:00 pm, in a window that shows the whole list.
+// `own` are added to his collection.
 pub fn with_list(names: [Str], own: [Dish] = []) -> Cook {
   var cook = Cook()
   cook.session.resize((160, 50))
   cook.app.notebook.dishes.extend(own)
   cook.tick(names)
-  cook.press("\r\r1\r\r\r\r")
+  cook.plan(start: "1")
   expect cook.sees("Dinner at 6:00 pm")
   cook
 }

@@ -1,7 +1,5 @@
-import ./cook { Cook, down, escape, left, pasted, right }
+import ./cook { Cook, down, erase_line, escape, left, pasted, right }
 import ./first_dishes
-
-const erase_line = "\x15"
 
 fn editing(name: Str) -> Cook {
   var cook = Cook()

@@ -1,9 +1,7 @@
-import ./cook { Cook, down, escape, left, right, up, with_list }
+import ./cook { Cook, down, erase_line, escape, left, right, up, with_list }
 import ./dishes { Job, JobMinutes, Minutes, Way }
 import ./first_dishes
 import ./samples
-
-const erase_line = "\x15"
 
 fn editing_first_job(name: Str) -> Cook {
   var cook = Cook()
@@ -146,8 +144,6 @@ fn editing_quick_peeling() -> Cook {
   cook
 }
 
-fn Cook.keep_and_plan(edit self) { @press("{escape}{escape}y\r\r\r\r\r\r") }
-
 test "a quicker time is shown in the editor, where the arrows go through 0" {
   var cook = editing_quick_peeling()
   for (pressed, shown) in [
@@ -161,7 +157,8 @@ test "a quicker time is shown in the editor, where the arrows go through 0" {
     expect cook.sees("< {shown} >")
   }
 
-  cook.keep_and_plan()
+  cook.keep_changes()
+  cook.plan()
   expect cook.sees("5:23 pm DO Mashed potatoes: Peel and cut up the potatoes (8 min)")
 }
 
@@ -175,7 +172,8 @@ test "a number that he types is extra time, and a quicker time stands if that's 
   )
   cook.press(typed)
   expect cook.sees(shown)
-  cook.keep_and_plan()
+  cook.keep_changes()
+  cook.plan()
   expect cook.sees("Peel and cut up the potatoes ({minutes} min)")
 }
 
@@ -205,13 +203,15 @@ test "a quicker time doesn't count once its job is cooking, but does if he chang
     each((2, right, left), (3, left, right), (3, right.repeat(2), left.repeat(2)))
   cook.press("{up.repeat(5 - row)}{there}{down.repeat(5 - row)}{left}")
   expect cook.sees("< 3 minutes less, but not for cooking >")
-  cook.keep_and_plan()
+  cook.keep_changes()
+  cook.plan()
   expect cook.sees("Peel and cut up the potatoes (8 min)")
   cook.press("r")
   expect cook.sees("planned 8 < as planned >")
 
   cook.press("{escape}e\r\r\r\r{down.repeat(row)}{back}")
-  cook.keep_and_plan()
+  cook.keep_changes()
+  cook.plan()
   expect cook.sees("Peel and cut up the potatoes (5 min)")
 }
 
@@ -229,7 +229,8 @@ test "correcting a written time clears what he recorded, and says why" {
   var cook = correcting_boiling()
   cook.press("30")
   expect cook.sees("Extra time that you need 0 minutes") and cook.sees(cleared)
-  cook.keep_and_plan()
+  cook.keep_changes()
+  cook.plan()
   expect cook.sees("Dinner at 6:00 pm: Mashed potatoes 5:15 pm DO")
   expect cook.sees("come to a boil and cook (30 min)")
 }
@@ -257,7 +258,8 @@ test "a recorded time stays unless that way's own minutes end up different" {
   var cook = editing_quick_peeling()
   cook.press(each("{up.repeat(4)}{right}{left}", "{up.repeat(5)} again", "{down}{down}2"))
   expect cook.sees("Extra time that you need 3 minutes less") and not cook.sees(cleared)
-  cook.keep_and_plan()
+  cook.keep_changes()
+  cook.plan()
   expect cook.sees("5:26 pm DO Mashed potatoes: Peel") and cook.sees("(5 min) 5:31 pm")
 }
 
@@ -270,7 +272,8 @@ test "a difference that he sets in the same visit stays, before or after the cor
     ("2\x7f{up.repeat(4)}5", "5:26", 5),
   )
   cook.press(pressed)
-  cook.keep_and_plan()
+  cook.keep_changes()
+  cook.plan()
   expect cook.sees("{start} pm DO Mashed potatoes: Peel and cut up the potatoes ({minutes} min)")
 }
 

@@ -1,6 +1,6 @@
 // Running late, from the keys to the new list.
 import random
-import ./cook { Cook, down, escape, left, right, up, with_list }
+import ./cook { Cook, backspace, down, escape, left, right, up, with_list }
 import ./dishes { Dish }
 import ./notebook { Notebook }
 import ./samples { dough, hands, patient_cake, titled, wait }
@@ -106,7 +106,9 @@ test "he's asked about later jobs on either side of midnight" {
   )
   var cook = Cook()
   cook.app.notebook.dishes = [Dish { name: "Chores", jobs: [hands(5), hands(5), hands(2)] }]
-  cook.press(" \r1205a\r\r\r\r\ry")
+  cook.tick(["Chores"])
+  cook.plan(mealtime: "1205a")
+  cook.press("y")
   cook.now = now
   cook.press("l")
   expect cook.sees(if due.is_empty() { how_late } else { later_jobs }) and cook.sees(due)
@@ -154,7 +156,7 @@ test "he can be late only with a DO line, by 1 to 60 minutes" {
   cook.late_with("Put the frozen peas")
   cook.press(each("0\r", "61\r"))
   expect cook.sees("Type a number from 1 to 60")
-  cook.press("\x7f\x7f{left.repeat(9)}{right}")
+  cook.press("{backspace.repeat(2)}{left.repeat(9)}{right}")
   expect cook.sees("< 2 minutes, finishing at 5:55 pm >")
 }
 
@@ -162,7 +164,7 @@ test "how late he is has to be whole minutes" {
   var cook = with_list(["Peas"])
   cook.press("l2.5\r")
   expect cook.sees("< 2.5_ >") and cook.sees("whole minutes")
-  cook.press("\x7f\x7f\x7f")
+  cook.press(backspace.repeat(3))
   expect cook.sees("< 5 minutes, finishing at 5:58 pm >")
 }
 
@@ -194,7 +196,7 @@ test "lateness adds up, and changes nothing but the list" {
   expect cook.app.notebook.dishes == Cook().app.notebook.dishes
   cook.press("{escape}\r")
   expect cook.sees("When is dinner? < 6:00 pm >")
-  cook.press("\r\r\r\r\r")
+  cook.finish_form()
   expect cook.sees("Dinner at 6:00 pm: Peas 5:52 pm DO") and not cook.sees("late)")
 }
 
@@ -296,7 +298,9 @@ test "the cake's line still turns off the oven that he's late setting again" {
 
 test "he catches up with the list's dishes and kitchen, whatever is on the form by now" {
   var cook = with_list(["Pork chops", "Peas"])
-  cook.press("{escape}\r4\r\r0{escape}")
+  cook.press("{escape}\r")
+  cook.press_on("When is dinner?", "4")
+  cook.press_on("How many burners", "0{escape}")
   cook.select("Pork chops")
   cook.press("xyl")
   cook.wait_until(6, 1)

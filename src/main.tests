@@ -8,7 +8,20 @@ import ./cook { down, form_keys, left, right }
 import ./first_dishes
 
 // Ticks the first dish, and plans it from 3 pm for 7 pm.
-const plan_chicken = " \r7\r3\r\r\r\r"
+const plan_chicken = " " + form_keys(mealtime: "7", start: "3")
+
+// Returns the keys that tick these first dishes, which are in the first page's order, and plan them
+// from 1 pm.
+fn plan_keys(names: [Str]) -> Text {
+  var keys = "", row = 0
+  for name in names {
+    next = first_dishes.all.find_where(dish => dish.name == name) else panic("no {name}")
+    keys.add("{down.repeat(next - row)} ")
+    row = next
+  }
+
+  keys + form_keys(start: "1")
+}
 
 // The screen is drawn with escape codes between these words, so only a printed list has them so.
 const printed_ending = "  EAT   Dinner is ready."
@@ -56,7 +69,11 @@ test "no list is printed when he quits from the question about later jobs" with 
   scenarios.run(main, autostart: false, () => {
     set_clock(17h + 40m)
     form = open_form()
-    press(form, " {down.repeat(5)} {form_keys(start: "1")}", "chicken thighs and Mashed potatoes")
+    press(
+      form,
+      plan_keys(["Roast chicken thighs", "Mashed potatoes"]),
+      "chicken thighs and Mashed potatoes",
+    )
     press(form, "l", "Have you begun any job below this one?")
     form.type_text("q")
     expect form.wait_for_exit(2s) == 0 and not form.stdout().contains(printed_ending)
@@ -66,7 +83,7 @@ test "no list is printed when he quits from the question about later jobs" with 
 test "no list is printed after Ctrl-C" with scenarios {
   scenarios.run(main, autostart: false, () => {
     form = open_form()
-    press(form, "{down.repeat(10)} {form_keys(start: "1")}", "Dinner at 6:00 pm: Peas")
+    press(form, plan_keys(["Peas"]), "Dinner at 6:00 pm: Peas")
     form.type_text("\x03")
     expect form.wait_for_exit(2s) == 130 and not form.stdout().contains(printed_ending)
   })
@@ -89,7 +106,7 @@ test "with no key pressed, the time changes and the terminal's bell rings once" 
 test "a list made by catching up is printed, and is there the next time" with scenarios {
   scenarios.run(main, autostart: false, () => {
     form = open_form()
-    press(form, "{down.repeat(10)} \r\r1\r\r\r\rl3\ryl2\ry", "Dinner at 6:05 pm")
+    press(form, "{plan_keys(["Peas"])}l3\ryl2\ry", "Dinner at 6:05 pm")
     form.type_text("q")
     expect form.wait_for_exit(2s) == 0 and form.stdout().contains("water (1 min, 5 late)")
     expect run_command("--folder home --print").stdout.contains("water (1 min, 5 late)")
@@ -163,7 +180,7 @@ fn record_nine() -> HostProcess {
 
 test "a quicker time is there after he quits and comes back" with scenarios {
   scenarios.run(main, autostart: false, () => {
-    plan_potatoes = "{down.repeat(5)} \r\r1\r\r\r\r"
+    plan_potatoes = plan_keys(["Mashed potatoes"])
     form = open_form()
     press(form, "{plan_potatoes}r{left.repeat(3)}", "took 5")
     form.type_text("q")
