@@ -4,13 +4,16 @@ import ./first_dishes
 fn editing(name: Str) -> Cook {
   var cook = Cook()
   cook.tick([name])
-  cook.press("e")
+  cook.edit_dish(name)
   cook
 }
 
 test "a dish can be renamed, and stays ticked" {
   var cook = editing("Baked salmon")
-  cook.press("{erase_line}Quick fish \r{right}\r25{escape}y")
+  cook.answer("Name", "{erase_line}Quick fish ")
+  cook.answer("Oven temperature", right)
+  cook.answer("It can be kept warm for", "25")
+  cook.keep_changes()
   expect cook.sees("[x] Quick fish the oven at 400°F") and cook.app.ticked.size == 1
   expect cook.app.notebook.dishes[1]
     == Dish { ..first_dishes.all[1], name: "Quick fish", degrees: 400, keeps_warm: 25 }
@@ -39,7 +42,7 @@ test "the arrows move a temperature by 25 degrees, and stop at 100 and 600" {
 
 test "a temperature in Celsius is refused" {
   var cook = editing("Roast chicken thighs")
-  cook.press("\r200C")
+  cook.press_on("Oven temperature", "200C")
   expect cook.sees("< 200C_ >") and cook.sees("degrees Fahrenheit")
   cook.press(escape)
   expect cook.sees("[x] Roast chicken thighs the oven at 400°F")
@@ -47,26 +50,35 @@ test "a temperature in Celsius is refused" {
 
 test "jobs can be moved and removed" {
   var cook = editing("Green beans")
-  cook.press("\r\r\rudd{down.repeat(3)}dx{escape}y")
+  cook.press_on("Trim the beans", "udd")
+  expect cook.highlight.contains("Trim the beans")
+  cook.press_on("Drain the beans", "dx")
+  cook.keep_changes()
   expect cook.app.menu()[0].jobs == [1, 2, 0, 3, 4].map(job => first_dishes.all[9].jobs[job])
 }
 
 test "changes can be thrown away, and he isn't asked if there are none" {
   var cook = editing("Rice")
-  cook.press(each(escape, "s\r\r\rx{escape}n"))
+  if each(true, false) {
+    cook.press_on("Name", "s")
+    cook.press_on("Rinse the rice", "x{escape}n")
+  } else {
+    cook.press(escape)
+  }
+
   expect cook.sees("What's for dinner?") and cook.app.notebook.dishes == first_dishes.all
 }
 
 test "a dish needs a name of its own and a job, and a refusal loses no typing" {
-  (keys, refusal) = each(
-    ("{erase_line} ", "Please give the dish a name."),
-    ("{erase_line}PEAS", "You already have a dish with that name."),
-    ("\r\r\rxxxx", "A dish needs at least one job."),
+  (row, keys, refusal) = each(
+    ("Name", "{erase_line} ", "Please give the dish a name."),
+    ("Name", "{erase_line}PEAS", "You already have a dish with that name."),
+    ("Rinse the rice", "xxxx", "A dish needs at least one job."),
   )
   var cook = editing("Rice")
-  cook.press(keys)
+  cook.press_on(row, keys)
   before = cook.app.page
-  cook.press("{escape}y")
+  cook.keep_changes()
   expect cook.sees(refusal) and cook.app.page == before
   expect cook.app.notebook.dishes == first_dishes.all
 }

@@ -1,22 +1,54 @@
-import ./cook { Cook, down, erase_line, escape, left, right, up, with_list }
+import ./cook { Cook, backspace, erase_line, escape, left, planning, right, with_list }
 import ./dishes { Job, JobMinutes, Minutes, Way }
 import ./first_dishes
 import ./samples
 
-fn editing_first_job(name: Str) -> Cook {
+const title_row = "What's the job?"
+const minutes_row = "How long does it take?"
+const effort_row = "Does it need your hands?"
+const place_row = "Where is the food?"
+const wait_row = "Then it may be left for"
+const extra_row = "Extra time that you need"
+const quicker_title_row = "Is there a quicker way?"
+const quicker_minutes_row = "The quicker way takes"
+const quicker_extra_row = "Extra time for that way"
+
+const chicken = "Roast chicken thighs"
+
+// The editor numbers a dish's jobs.
+fn Cook.edit_first_job(edit self, dish: Str) { @edit_job(dish, "1. ") }
+
+fn editing_first_job(dish: Str) -> Cook {
   var cook = Cook()
-  cook.tick([name])
-  cook.press("e\r\r\r\r")
+  cook.tick([dish])
+  cook.edit_first_job(dish)
   cook
 }
 
 test "a new dish can be written, and then cooked" {
   var cook = Cook()
-  cook.press("nCrème quiche\r350\r\r")
-  cook.press("\rPut it in\r1\r\r{left}\r0\r\r")
-  cook.press("\rBake\r30\r{right}\r{left}{escape}")
+  cook.press("n")
+  cook.answer("Name", "Crème quiche")
+  cook.answer("Oven temperature", "350")
+  cook.answer("It can be kept warm for")
+
+  cook.answer("Add a job")
+  cook.answer(title_row, "Put it in")
+  cook.answer(minutes_row, "1")
+  cook.answer(effort_row)
+  cook.answer(place_row, left)
+  cook.answer(wait_row, "0")
+  cook.answer(extra_row)
+
+  cook.answer("Add a job")
+  cook.answer(title_row, "Bake")
+  cook.answer(minutes_row, "30")
+  cook.answer(effort_row, right)
+  cook.press_on(place_row, "{left}{escape}")
   expect cook.sees("1. Put it in 1 min hands-on 2. Bake 30 min only waiting")
-  cook.press("{escape}y \r\r\r\r\r\r")
+  cook.keep_changes()
+  cook.press(" ")
+  cook.plan()
   expect cook.sees("5:13 pm DO Set the oven to 350°F")
   expect cook.sees(
     "5:29 pm DO Crème quiche: Put it in (1 min) 5:30 pm wait Crème quiche: Bake (30 min)"
@@ -26,7 +58,14 @@ test "a new dish can be written, and then cooked" {
 test "a job can be inserted, with a quicker way" {
   var cook = Cook()
   cook.tick(["Peas"])
-  cook.press("e\r\r\riShell the peas\r9\r\r\r30\r\r Buy them shelled\r2\r\r{escape}y")
+  cook.edit_dish("Peas")
+  cook.press_on("Put the frozen peas", "i")
+  cook.press_on(title_row, "Shell the peas")
+  cook.press_on(minutes_row, "9")
+  cook.press_on(wait_row, "30")
+  cook.press_on(quicker_title_row, " Buy them shelled")
+  cook.press_on(quicker_minutes_row, "2")
+  cook.keep_changes()
   shelling = Job {
     usual: Way { title: "Shell the peas", minutes: 9 },
     effort: :hands_on,
@@ -40,30 +79,35 @@ test "a job can be inserted, with a quicker way" {
 
 test "a quicker way is hidden while its job is cooking, and lost only if he rubs it out" {
   var cook = editing_first_job("Green beans")
-  (pressed, is_kept) =
-    each(("\r\r{right}", true), ("\r\r\r{left}", true), ("{down.repeat(6)}{erase_line}", false))
+  (row, pressed, is_kept) =
+    each((effort_row, right, true), (place_row, left, true), (quicker_title_row, erase_line, false))
   before = cook.app.menu()[0].jobs[0].quicker
-  cook.press(pressed)
+  cook.press_on(row, pressed)
   expect not cook.sees("The quicker way takes")
-  cook.press("{escape}{escape}y")
+  cook.keep_changes()
   expect cook.app.menu()[0].jobs[0].quicker == if is_kept { before } else { none }
 }
 
 test "a quicker way and its time aren't offered while the job is cooking, but come back after" {
   var cook = with_list(["Mashed potatoes"])
-  cook.press("{escape}\r\r528\r\r\r\ryr2{escape}")
-  cook.press("e\r\r\r\r\r\r\r{right}{right}{escape}{escape}y")
+  cook.plan(start: "528")
+  cook.press("yr2")
+  cook.edit_job("Mashed potatoes", "Peel")
+  cook.press_on(place_row, right.repeat(2))
+  cook.keep_changes()
   cook.come_back()
   cook.tick(["Mashed potatoes"])
-  cook.press("\r\r528\r\r\r\r")
+  cook.plan(start: "528")
   expect cook.sees("I found no shortcut left") and not cook.sees("skins")
   cook.press("y")
   expect cook.sees("Peel and cut up the potatoes (8 min)")
 
-  cook.press("{escape}e\r\r\r\r\r\r\r{left}{left}")
+  cook.edit_job("Mashed potatoes", "Peel")
+  cook.press_on(place_row, left.repeat(2))
   expect cook.sees("< On the counter >") and cook.sees("Leave the skins on")
   expect cook.sees("Extra time for that way 1 minute less")
-  cook.press("{escape}{escape}y\r6\r529\r\r\r\r")
+  cook.keep_changes()
+  cook.plan(mealtime: "6", start: "529")
   expect cook.sees("would you do it this way? Leave the skins on")
   cook.press("y")
   expect cook.sees(
@@ -73,9 +117,8 @@ test "a quicker way and its time aren't offered while the job is cooking, but co
 
 test "a quicker way whose title looks blank isn't asked about, and is dropped if it's only spaces" {
   (title, is_kept) = each((" ", false), ("\u{a0}", false), ("\u{200b}", true))
-  var cook = Cook()
-  cook.edit_job("Roast chicken thighs", "Oil and season")
-  cook.press_on("Is there a quicker way?", "{erase_line}{title}")
+  var cook = editing_first_job(chicken)
+  cook.press_on(quicker_title_row, "{erase_line}{title}")
   expect not cook.sees("The quicker way takes")
   cook.keep_changes()
   expect (cook.app.notebook.dishes[0].jobs[0].quicker is not none) == is_kept
@@ -83,13 +126,15 @@ test "a quicker way whose title looks blank isn't asked about, and is dropped if
 
 test "a job needs a title" {
   var cook = editing_first_job("Rice")
-  cook.press("{erase_line}\r{escape}")
+  cook.answer(title_row, erase_line)
+  cook.press(escape)
   expect cook.sees("Please say what the job is.") and cook.app.page is :job(_, _)
 }
 
 test "a new dish or job that he backs out of leaves nothing behind" {
   var cook = Cook()
-  cook.press("n\r\r\r\r{escape}{escape}")
+  cook.press("n")
+  cook.press_on("Add a job", "\r{escape}{escape}")
   expect cook.sees("What's for dinner?") and cook.app.notebook.dishes == first_dishes.all
 }
 
@@ -99,47 +144,58 @@ test "recorded times come through the editor, but for that of a way whose minute
   cook.app.notebook.dishes[0].jobs[0].quicker = Way { title: "Hurry", minutes: 2, extra: 3 }
   before = cook.app.notebook.dishes[0]
 
-  (job, change) = (each(0, 4), each("s", "\r{right}", "\r\r\r\r{right}"))
-  cook.press("e\r\r\r{down.repeat(job)}\r{change}{escape}{escape}y")
+  job = each(0, 4)
+  (row, pressed) = each((title_row, "s"), (minutes_row, right), (wait_row, right))
+  cook.edit_job(chicken, before.jobs[job].usual.title)
+  cook.press_on(row, pressed)
+  cook.keep_changes()
   after = cook.app.notebook.dishes[0]
   expect after.jobs[job] != before.jobs[job] and after.jobs.size == 5
   expect after.jobs[0].quicker?.extra == 3
   for index, kept in after.jobs {
-    expect kept.usual.extra == if index == job and change == "\r{right}" { 0 } else { 4 }
+    expect kept.usual.extra == if index == job and row == minutes_row { 0 } else { 4 }
   }
 }
 
 test "a digit that he rubs out doesn't shorten a cooking time" {
   var cook = Cook()
-  cook.press("e\r\r\r{down}{down}\r\r4\x7f{escape}")
+  cook.edit_job(chicken, "The chicken roasts")
+  cook.press_on(minutes_row, "4{backspace}{escape}")
   expect cook.sees("The chicken roasts 35 min")
 }
 
 test "a job's time is refused unless it's just digits" {
   typed = each("1 hour", "1:30", "10-12")
   var cook = Cook()
-  cook.select("Baked potatoes")
-  cook.press("e\r\r\r{down}{down}\r\r{typed}")
+  cook.edit_job("Baked potatoes", "The potatoes bake")
+  cook.press_on(minutes_row, typed)
   expect cook.sees("< {typed}_ >") and cook.sees("whole minutes")
   cook.press(escape)
   expect cook.sees("The potatoes bake 55 min")
 }
 
 test "time that's recorded for a quicker way can be taken off, so that it's offered again" {
-  var cook = Cook()
-  cook.tick(["Green beans"])
-  cook.press("\r320\r\r\r\r\ryr25{escape}\r\r\r\r\r\r")
+  var cook = planning(["Green beans"], mealtime: "320")
+  cook.press("yr25")
+  cook.plan()
   expect cook.sees("I found no shortcut left")
 
-  cook.press("de\r\r\r\r{down.repeat(6)}{erase_line}Use frozen beans\r1\r0{escape}{escape}y")
-  cook.press("\r\r\r\r\r\r")
+  cook.press("d")
+  cook.edit_job("Green beans", "Trim")
+  cook.press_on(quicker_title_row, "{erase_line}Use frozen beans")
+  cook.press_on(quicker_minutes_row, "1")
+  cook.press_on(quicker_extra_row, "0")
+  cook.keep_changes()
+  cook.plan()
   expect cook.sees("would you do it this way? Use frozen beans")
 }
 
 // He has recorded 5 minutes for peeling, which is written as 8, and opens that job in the editor.
 fn editing_quick_peeling() -> Cook {
   var cook = with_list(["Mashed potatoes"])
-  cook.press("r5{escape}e\r\r\r\r{down.repeat(5)}")
+  cook.press("r5")
+  cook.edit_job("Mashed potatoes", "Peel")
+  cook.move_to(extra_row)
   expect cook.sees("Extra time that you need < 3 minutes less >")
   cook
 }
@@ -167,7 +223,7 @@ test "a number that he types is extra time, and a quicker time stands if that's 
   (typed, shown, minutes) = each(
     ("2", "< 2 minutes >", 10),
     ("-2", "< -2_ >", 5),
-    ("2\x7f", "< 3 minutes less >", 5),
+    ("2{backspace}", "< 3 minutes less >", 5),
     ("1441", "Type a number from 0 to 1440.", 5),
   )
   cook.press(typed)
@@ -187,21 +243,26 @@ test "the arrows go a day either way, for both ways of doing a job, and don't lo
   var cook = Cook()
   way = Way { title: "Chop", minutes: 5, extra: was }
   cook.app.notebook.dishes[0].jobs[0] = Job { ..samples.hands(5), usual: way, quicker: way }
-  cook.press("e\r\r\r\r{down.repeat(each(5, 8))}{pressed}")
+  cook.edit_first_job(chicken)
+  cook.press_on(each(extra_row, quicker_extra_row), pressed)
   expect cook.sees("< {shown} >")
 }
 
 test "the editor can't take time off cooking, and says why" {
   var cook = editing_first_job("Peas")
-  cook.press("{down.repeat(5)}{right}{left.repeat(3)}")
+  cook.press_on(extra_row, right + left.repeat(3))
   expect cook.sees("< 0 minutes >") and cook.sees("A cooking time is never shortened.")
 }
 
 test "a quicker time doesn't count once its job is cooking, but does if he changes it back" {
   var cook = editing_quick_peeling()
-  (row, there, back) =
-    each((2, right, left), (3, left, right), (3, right.repeat(2), left.repeat(2)))
-  cook.press("{up.repeat(5 - row)}{there}{down.repeat(5 - row)}{left}")
+  (row, there, back) = each(
+    (effort_row, right, left),
+    (place_row, left, right),
+    (place_row, right.repeat(2), left.repeat(2)),
+  )
+  cook.press_on(row, there)
+  cook.press_on(extra_row, left)
   expect cook.sees("< 3 minutes less, but not for cooking >")
   cook.keep_changes()
   cook.plan()
@@ -209,7 +270,8 @@ test "a quicker time doesn't count once its job is cooking, but does if he chang
   cook.press("r")
   expect cook.sees("planned 8 < as planned >")
 
-  cook.press("{escape}e\r\r\r\r{down.repeat(row)}{back}")
+  cook.edit_job("Mashed potatoes", "Peel")
+  cook.press_on(row, back)
   cook.keep_changes()
   cook.plan()
   expect cook.sees("Peel and cut up the potatoes (5 min)")
@@ -220,7 +282,10 @@ const cleared = "so the time that you recorded for it is cleared"
 // He has recorded 30 minutes for boiling, which is written as 22, and is on that job's minutes.
 fn correcting_boiling() -> Cook {
   var cook = with_list(["Mashed potatoes"])
-  cook.press("r{down}{down}30{escape}e\r\r\r{down}{down}\r\r")
+  cook.press("r")
+  cook.press_on("come to a boil", "30")
+  cook.edit_job("Mashed potatoes", "come to a boil")
+  cook.move_to(minutes_row)
   expect cook.sees("< 22 minutes >") and cook.sees("Extra time that you need 8 minutes")
   cook
 }
@@ -240,9 +305,9 @@ test "correcting a quicker way's minutes clears what he recorded for that way, a
   cook.now = 13 * 60
   cook.tick(["Mashed potatoes"])
   cook.plan(start: "528")
-  cook.press("yr2{escape}")
+  cook.press("yr2")
   cook.edit_job("Mashed potatoes", "Peel")
-  cook.press_on("The quicker way takes", "4")
+  cook.press_on(quicker_minutes_row, "4")
   expect cook.sees("Extra time for that way 0 minutes")
   expect cook.sees("You've changed the quicker way's minutes from 3, {cleared}.")
 }
@@ -256,7 +321,9 @@ test "a correction that he throws away, or that's refused, leaves both times" {
 
 test "a recorded time stays unless that way's own minutes end up different" {
   var cook = editing_quick_peeling()
-  cook.press(each("{up.repeat(4)}{right}{left}", "{up.repeat(5)} again", "{down}{down}2"))
+  (row, pressed) =
+    each((minutes_row, right + left), (title_row, " again"), (quicker_minutes_row, "2"))
+  cook.press_on(row, pressed)
   expect cook.sees("Extra time that you need 3 minutes less") and not cook.sees(cleared)
   cook.keep_changes()
   cook.plan()
@@ -265,13 +332,13 @@ test "a recorded time stays unless that way's own minutes end up different" {
 
 test "a difference that he sets in the same visit stays, before or after the correction" {
   var cook = editing_quick_peeling()
-  (pressed, start, minutes) = each(
-    ("{up.repeat(4)}5", "5:26", 5),
-    ("{up.repeat(4)}5{down.repeat(4)}2", "5:24", 7),
-    ("2{up.repeat(4)}5", "5:24", 7),
-    ("2\x7f{up.repeat(4)}5", "5:26", 5),
+  (steps, start, minutes): (List<(Text, Text)>, Text, Int) = each(
+    ([(minutes_row, "5")], "5:26", 5),
+    ([(minutes_row, "5"), (extra_row, "2")], "5:24", 7),
+    ([(extra_row, "2"), (minutes_row, "5")], "5:24", 7),
+    ([(extra_row, "2{backspace}"), (minutes_row, "5")], "5:26", 5),
   )
-  cook.press(pressed)
+  for (row, pressed) in steps { cook.press_on(row, pressed) }
   cook.keep_changes()
   cook.plan()
   expect cook.sees("{start} pm DO Mashed potatoes: Peel and cut up the potatoes ({minutes} min)")
@@ -279,7 +346,9 @@ test "a difference that he sets in the same visit stays, before or after the cor
 
 test "an arrow that changes nothing doesn't count as setting a difference" {
   var cook = correcting_boiling()
-  cook.press("30{down.repeat(4)}{left}{up.repeat(4)}22")
+  cook.press("30")
+  cook.press_on(extra_row, left)
+  cook.press_on(minutes_row, "22")
   expect cook.sees("Extra time that you need 8 minutes") and not cook.sees(cleared)
 }
 
@@ -295,7 +364,7 @@ data Times { minutes: JobMinutes, extra: Minutes }
 fn Times.way(self, title: Str) -> Way { Way { title, minutes: @minutes, extra: @extra } }
 
 // Erasing the line wouldn't do, since a title from the file may have several.
-fn rub_out(way: Way) -> Text { "\x7f".repeat(way.title.size) }
+fn rub_out(way: Way) -> Text { backspace.repeat(way.title.size) }
 
 test "a job is just what he answers, and nothing of the job that it was is left unseen" (
   was: Job,
@@ -305,22 +374,16 @@ test "a job is just what he answers, and nothing of the job that it was is left 
 ) {
   var cook = Cook()
   cook.app.notebook.dishes[0].jobs[0] = was
-  cook.press("e\r\r\r\r")
-  answers: List<Text> = [
-    "{rub_out(was.usual)}Chop",
-    "{usual.minutes}",
-    left.repeat(Int(was.effort)),
-    left.repeat(Int(was.place)),
-    "{may_wait}",
-    "{usual.extra}",
-    "{was.quicker.map(rub_out) else ""}Buy",
-    "{quicker.minutes}",
-    "{quicker.extra}",
-  ]
-  for answer in answers {
-    if cook.sees("Tell me about job 1.") { cook.press("{answer}\r") }
-  }
-
+  cook.edit_first_job(chicken)
+  cook.answer(title_row, "{rub_out(was.usual)}Chop")
+  cook.answer(minutes_row, "{usual.minutes}")
+  cook.answer(effort_row, left.repeat(Int(was.effort)))
+  cook.answer(place_row, left.repeat(Int(was.place)))
+  cook.answer(wait_row, "{may_wait}")
+  cook.answer(extra_row, "{usual.extra}")
+  cook.answer(quicker_title_row, "{was.quicker.map(rub_out) else ""}Buy")
+  cook.answer(quicker_minutes_row, "{quicker.minutes}")
+  cook.answer(quicker_extra_row, "{quicker.extra}")
   cook.press("{escape}y")
   expect cook.app.notebook.dishes[0].jobs[0] == Job {
     usual: usual.way("Chop"),
@@ -344,7 +407,7 @@ type Edit =
   | retitle(Which)
   | reopen
 
-// One way of the job, by the ticket's words.
+// A model of one way of the job, which goes by "Recorded times" in NOTES.md.
 data Visit { opened: Way, way: Way, has_set_extra: Bool = false }
 
 fn Visit.new(way: Way) -> Visit { Visit { opened: way, way } }
@@ -352,9 +415,9 @@ fn Visit.new(way: Way) -> Visit { Visit { opened: way, way } }
 fn Visit.is_cleared(self) -> Bool { not @has_set_extra and @way.minutes != @opened.minutes }
 
 // These have the usual way's row, and then the quicker way's.
-const title_rows = ["What's the job?", "Is there a quicker way?"]
-const minutes_rows = ["How long does it take?", "The quicker way takes"]
-const extra_rows = ["Extra time that you need", "Extra time for that way"]
+const title_rows = [title_row, quicker_title_row]
+const minutes_rows = [minutes_row, quicker_minutes_row]
+const extra_rows = [extra_row, quicker_extra_row]
 
 fn apply(edit cook: Cook, edit visits: List<Visit>, change: Edit) {
   match change {
@@ -374,7 +437,7 @@ fn apply(edit cook: Cook, edit visits: List<Visit>, change: Edit) {
       visits[Int(which)].way.extra += if is_more { 1 } else { -1 }
       visits[Int(which)].has_set_extra = true
     }
-    :slip(which) => cook.press_on(extra_rows[Int(which)], "7.\x7f\x7f")
+    :slip(which) => cook.press_on(extra_rows[Int(which)], "7.{backspace}{backspace}")
     :retitle(which) => {
       cook.press_on(title_rows[Int(which)], "s")
       visits[Int(which)].way.title.add("s")
@@ -398,13 +461,13 @@ test "whatever he edits, each way is as he left it, and loses its time only if h
     quicker: visits[1].way,
   }
 
-  cook.press("e\r\r\r\r")
+  cook.edit_first_job(chicken)
   for change in changes {
     apply(edit cook, edit visits, change)
     expect cook.sees(cleared) == visits.any(it => it.is_cleared() and it.opened.extra != 0)
   }
 
-  cook.press("{escape}{escape}y")
+  cook.keep_changes()
   expect cook.app.notebook.dishes[0].jobs[0]
     == Job { ..samples.hands(2), usual: visits[0].way, quicker: visits[1].way }
 }
