@@ -164,3 +164,15 @@ pub fn Cook.words(self) -> List<Text> {
 }
 
 pub fn Cook.sees(self, text: Str) -> Bool { @words().join(" ").contains(text) }
+
+pub type Digit = Int where 0 <= it <= 9
+
+// The keys that a number is typed with, for tests that draw them.
+pub type Stroke = digit(Digit) | rub_out
+
+pub fn Stroke.key(self) -> Text {
+  match self {
+    :digit(digit) => "{digit}"
+    :rub_out => backspace
+  }
+}

@@ -1,4 +1,4 @@
-import ./cook { Cook, backspace, down, escape, left, pasted, planning, right, with_list }
+import ./cook { Cook, Stroke, backspace, down, escape, left, pasted, planning, right, with_list }
 import ./dinner { Pace }
 import ./plan { Plan }
 import ./samples { bread, hands }
@@ -281,8 +281,8 @@ test "rubbing out what isn't a digit ends the refusal" {
   expect cook.sees("5:27 pm {peeling} (4 min)")
 }
 
-type Digit = Int where 0 <= it <= 9
-type Stroke = digit(Digit) | rub_out | less | more
+type Arrow = less | more
+type Press = typed(Stroke) | arrow(Arrow)
 type Row = Int where 0 <= it <= 3
 type Earlier = Int where -20 <= it <= 3
 
@@ -291,7 +291,7 @@ test "whatever he presses, only that job's difference changes, to the last time 
   pace: Pace,
   row: Row,
   earlier: Earlier,
-  strokes: [Stroke; 6],
+  presses: [Press; 6],
 ) {
   set_time_limit(120s)
   var cook = with_list(["Mashed potatoes"])
@@ -308,19 +308,15 @@ test "whatever he presses, only that job's difference changes, to the last time 
 
   (least, most) = (if row is 1 | 2 { own } else { 1 }, own + 1440)
   var expected = copy cook.app.notebook, typed = "", untyped: Int = earlier, kept: Int = earlier
-  for stroke in strokes {
-    match stroke {
-      :digit(digit) => {
-        cook.press("{digit}")
-        typed.add("{digit}")
+  for press in presses {
+    match press {
+      :typed(stroke) => {
+        cook.press(stroke.key())
+        if stroke is :rub_out { _ = typed.pop() } else { typed.add(stroke.key()) }
       }
-      :rub_out => {
-        cook.press(backspace)
-        _ = typed.pop()
-      }
-      :less | :more => {
-        cook.press(if stroke is :less { left } else { right })
-        asked = max(own + kept, least) + if stroke is :less { -1 } else { 1 }
+      :arrow(arrow) => {
+        cook.press(if arrow is :less { left } else { right })
+        asked = max(own + kept, least) + if arrow is :less { -1 } else { 1 }
         (typed, untyped) = ("", if least <= asked <= most { asked - own } else { kept })
       }
     }
