@@ -6,7 +6,7 @@ import ./app { App }
 import ./clash { Clash }
 import ./dinner { TimeOfDay }
 import ./planning
-import ./promises { catches_up_harmlessly, plans_as_told }
+import ./promises { catches_up_harmlessly, delays_only_by_yes, plans_as_told }
 import ./setback { Setback }
 import ./timed_list
 import ./widgets { quit_key, text_page, was_pressed }
@@ -92,6 +92,7 @@ pub fn explain(edit app: App, clash: Clash, delay: Int?, now: TimeOfDay) {
 pub fn offer_delay(edit app: App, setback: Setback, clash: Clash, delay: Int, now: TimeOfDay) {
   claim plans_as_told(old app, app, now)
   claim if old app.attempt.outset == :catching_up(setback) { catches_up_harmlessly(old app, app) }
+  claim if old app.page == :stuck(clash, delay) { delays_only_by_yes(old app, app) }
 
   mealtime = clash.dinner.mealtime
   later = words.clock(words.time_after(mealtime, delay))

@@ -4,7 +4,9 @@ import ./app { App }
 import ./dinner { Pace, TimeOfDay, max_count }
 import ./fields { Answer, Range }
 import ./planning
-import ./promises { begins_for_next_day, keeps_answers_fresh, plans_as_told }
+import ./promises {
+  agrees_only_by_yes, begins_for_next_day, delays_only_by_yes, keeps_answers_fresh, plans_as_told,
+}
 import ./widgets { quit_key }
 import ./words
 
@@ -30,6 +32,7 @@ const day_keys: List<(Str, Str)> = [("Y", "yes"), ("N", "no"), ("Esc", "back"), 
 
 pub fn show(edit app: App, now: TimeOfDay) {
   claim plans_as_told(old app, app, now)
+  claim agrees_only_by_yes(old app, app) and delays_only_by_yes(old app, app)
   claim if old app.page is :kitchen { keeps_answers_fresh(old app, app) }
   claim if old app.page is :kitchen { not begins_for_next_day(old app, app, now) }
 
@@ -50,6 +53,7 @@ pub fn show(edit app: App, now: TimeOfDay) {
 
 pub fn ask_about_day(edit app: App, asked_at: TimeOfDay, now: TimeOfDay) {
   claim plans_as_told(old app, app, now)
+  claim agrees_only_by_yes(old app, app) and delays_only_by_yes(old app, app)
   claim if old app.page is :next_day(_) { keeps_answers_fresh(old app, app) }
 
   (mealtime, start) = (words.clock(app.notebook.mealtime), words.clock(app.start else asked_at))

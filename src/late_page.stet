@@ -7,8 +7,8 @@ import ./fields { Range }
 import ./plan { Plan, Slot }
 import ./planning
 import ./promises {
-  asks_about_his_list, begins_for_next_day, catches_up_harmlessly, keeps_answers_fresh,
-  plans_as_told,
+  agrees_only_by_yes, asks_about_his_list, begins_for_next_day, catches_up_harmlessly,
+  delays_only_by_yes, keeps_answers_fresh, plans_as_told,
 }
 import ./setback { Setback, most_late }
 import ./timed_list { Line }
@@ -51,6 +51,7 @@ pub fn open(edit app: App, plan: Plan, line: Line, now: TimeOfDay) {
 
 pub fn show(edit app: App, asked: Setback, now: TimeOfDay) {
   claim plans_as_told(old app, app, now)
+  claim agrees_only_by_yes(old app, app) and delays_only_by_yes(old app, app)
   claim if old app.page == :late(asked) {
     keeps_answers_fresh(old app, app)
       and catches_up_harmlessly(old app, app)

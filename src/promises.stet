@@ -24,6 +24,15 @@ pub spec fn agrees_only_by_yes(before: App, after: App) -> Bool {
   }
 }
 
+// Any new delay is the one that he was being offered, and he pressed Y. A new attempt has none.
+pub spec fn delays_only_by_yes(before: App, after: App) -> Bool {
+  after.attempt.delay == before.attempt.delay
+    or after.attempt.delay == 0
+    or (before.page is :stuck(_, some(offered))
+      and was_pressed('y')
+      and after.attempt.delay == before.attempt.delay + offered)
+}
+
 // Answers are forgotten when planning begins, and the ticks and any setback don't change until it's
 // over. It has a setback only if it began with the question about that job.
 pub spec fn keeps_answers_fresh(before: App, after: App) -> Bool {

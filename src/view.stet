@@ -13,8 +13,8 @@ import ./list_page
 import ./menu_page
 import ./notebook { keeps_names_distinct }
 import ./promises {
-  agrees_only_by_yes, asks_about_his_list, catches_up_harmlessly, keeps_answers_fresh,
-  passes_later_job_only_by_no, plans_as_told, takes_next_day_only_by_yes,
+  agrees_only_by_yes, asks_about_his_list, catches_up_harmlessly, delays_only_by_yes,
+  keeps_answers_fresh, passes_later_job_only_by_no, plans_as_told, takes_next_day_only_by_yes,
 }
 import ./recording { Position, differs_only_in_time }
 import ./recording_page
@@ -56,11 +56,7 @@ pub fn show(edit app: App, now: TimeOfDay) {
   claim if old app.page is :later_job(_, _) { app.notebook == old app.notebook }
 
   // When he's catching up, dinner is put back only by a Y, and by the time that he was offered.
-  claim app.attempt.delay == old app.attempt.delay
-    or app.attempt.delay == 0
-    or (old app.page is :stuck(_, some(offered))
-      and was_pressed('y')
-      and app.attempt.delay == old app.attempt.delay + offered)
+  claim delays_only_by_yes(old app, app)
 
   // Being late changes no dish, no recorded time and nothing on the form.
   claim catches_up_harmlessly(old app, app)
@@ -88,6 +84,7 @@ fn show_page(edit app: App, now: TimeOfDay) {
   claim asks_about_his_list(old app.page, app.page)
   claim passes_later_job_only_by_no(old app.page, app.page, now)
   claim agrees_only_by_yes(old app, app)
+  claim delays_only_by_yes(old app, app)
   claim keeps_names_distinct(old app.notebook.dishes, app.notebook.dishes)
   claim takes_next_day_only_by_yes(old app, app, now)
 
