@@ -1,7 +1,26 @@
 # Dinner Timing Form
 
-A gentle form for the terminal. Tick what's for dinner, and give your mealtime, burners, pans and
-pace. It works backward from the mealtime to an order of jobs that one beginner can manage:
+This is a gentle form for the terminal, for a beginner who can cook each dish alone but can't get
+them ready together. You tick what's for dinner, and give your mealtime, burners, pans and pace. It
+works backward from the mealtime to a timed list, which never needs your hands for two jobs at once.
+
+## Planning a dinner
+Build the program and open the form. `--folder` keeps this example apart from your own dishes.
+
+    stet build -o tmp/dinner
+    tmp/dinner --folder tmp/example
+
+1. Press ↓ and Space to tick Baked salmon. Press ↓ nine more times and Space to tick Peas, and then
+   press Enter.
+2. Press Enter to keep dinner at 6:00 pm. Type `1` and Enter to say that you can start at 1:00 pm.
+3. Press Enter three times, to keep 4 burners, 2 pans and a steady pace. The list appears.
+4. Press Q to quit.
+
+You can print the last list at any time:
+
+    tmp/dinner --folder tmp/example --print
+
+A DO line needs your hands, and a wait line doesn't.
 
     Dinner at 6:00 pm: Baked salmon and Peas
 
@@ -11,38 +30,30 @@ pace. It works backward from the mealtime to an order of jobs that one beginner 
                     (4 min)
      5:43 pm  DO    Baked salmon: Put the salmon in the oven (1 min)
      5:44 pm  wait  Baked salmon: The salmon bakes (15 min)
-     …
+     5:44 pm  free  Your hands are free until 5:51 pm
+     5:51 pm  DO    Peas: Put the frozen peas on in a little water (1 min)
+     5:52 pm  wait  Peas: The peas come to a boil and cook (6 min)
+     5:52 pm  free  Your hands are free until 5:58 pm
+     5:58 pm  DO    Peas: Drain the peas into a bowl (1 min). Turn off its burner
+                    first.
+     5:59 pm  DO    Baked salmon: Check that it flakes, and take it out (1 min).
+                    Then turn off the oven.
      6:00 pm  EAT   Dinner is ready. Check that the stove is all off.
 
-If a dish has no job for putting it on the heat or taking it off, the list gives you a minute for
-that. It says when to turn off each burner, and the oven too if that will be empty until dinner or
-for over an hour.
+## Using it
+Each page shows its keys, and [NOTES.md](NOTES.md) has the finer rules.
 
-If things won't fit, the form names the clash, and asks about any shortcuts or later mealtime that
-would help. Afterward, press R to record how long the jobs took, and the next list allows for that.
-Preparation can be recorded as quicker, down to a minute, but a cooking time is never shortened.
+- **If things won't fit,** the form names the clash, and asks about any shortcuts or later mealtime
+  that would help.
+- **While you cook,** the list's page shows the time, what your hands should be doing and what's
+  next. The terminal's bell rings as each DO line, or dinner, falls due.
+- **If you're running late,** press L on that DO line and say by how many minutes. What has happened
+  keeps its time, and the rest is planned afresh.
+- **Afterward,** press R to record how long the jobs took, and the next list allows for that.
+- **To change the twelve first dishes,** press N to add one, E to edit one or X to remove one.
 
-It starts with twelve dishes. N adds one, E edits one and X removes one. Each page shows its keys.
-Numbers are typed as digits alone, so `4.5`, `1 hour` and `200C` are refused. If you correct a job's
-minutes, the time that you recorded for it is cleared, and the editor says so.
-
-While you cook, the list's page shows the time, what your hands should be doing and what's next. The
-terminal's bell rings as each DO line, or dinner, falls due.
-
-If you're running late, press L on that DO line and say by how many minutes. What has happened keeps
-its time, and the rest is planned afresh, with shortcuts or a later mealtime if you agree to them.
-If there's no way, you're told what clashes, and when to come back to anything that's on the heat.
-Esc leaves the list as it was. If a later DO line has fallen due, you're first asked whether you've
-begun a later job, in case the highlight is on the wrong line.
-
-## Running it
-
-    stet build -o tmp/dinner
-    tmp/dinner                  # opens the form
-    tmp/dinner --print          # prints the last list
-
-Your dishes, kitchen and last list are saved as they change, in `dinner/notebook.json` under
-`$XDG_DATA_HOME` or `~/.local/share`. `--folder FOLDER` keeps the notebook somewhere else.
+Your dishes, kitchen and last list are saved as they change. Without `--folder`, they're in
+`dinner/notebook.json`, under `$XDG_DATA_HOME` or `~/.local/share`.
 
 ## Limits
 - There's no date, so a plan lasts less than a day. A start that you type may have gone by, and
@@ -71,133 +82,98 @@ Your dishes, kitchen and last list are saved as they change, in `dinner/notebook
   minute.
 
 ## What's proved
-The proofs about keys say what can't happen. That each key does its job is only tested. So is what
-the pages show, such as whether a question names the right shortcut or time.
+The proofs about keys say what can't happen. They don't say that a key does its job.
 
-**Times.** A job is cooking if it's on a burner, in the oven, or only waiting. It's given its
-written time plus any extra that's kept for it, and never less, at every pace and with any
-shortcuts. Any other job is given its time at your pace, rounded up, plus or minus the difference
-that's kept for it, and always at least a minute. Only a hands-on job can also have lateness added,
-and a list that's planned from the form has none.
-
-The time that the page for recording has for a job is the one described above, for that way of doing
-it at that list's pace, however you've edited the dish since. So it's what the next list gives. It's
-only tested that this is the time that you typed, which rows say "since edited", and which job a row
-belongs to if several are alike.
-
-**Shortcuts.** A shortcut is agreed to only when you press Y on the page that asks about it, and a
-yes never carries over to another dinner. A plan made from the form has just those shortcuts, and
-the dishes, kitchen, start and mealtime that are on the form. A cooking job's quicker way is never
-used, and isn't among the shortcuts that are found for its dish.
-
-**The day.** If you give a mealtime that's earlier in the day than your start, nothing is planned
-until you press Y to say that dinner is the next day. That doesn't apply to a later mealtime that
-the form offers, or to catching up. It's only tested that you aren't asked when there's no need.
-
-**Catching up.** You're asked about a hands-on job of the list that you were looking at. The new
-list has that list's dishes and kitchen, and its shortcuts plus just those that you said Y to.
-Dinner is put back only by a Y on the page that offers it, by the minutes that were offered. Nothing
-in your notebook changes but the last list, and that only as the new one is shown. It's only tested
-that the job is the one under the highlight, that its lateness is the one that you gave, and that
-Esc keeps the old list.
-
-If a later job for your hands has fallen due, and it's less than two hours after dinner, you aren't
-asked how late you are until you press N to say that you've begun no later job. No answer to that
-question changes your notebook. It's only tested that you aren't asked when there's no need.
-
-**The list.** Every job of the plan has a line at its start, in order of time. The line says whether
-it needs your hands, and gives the dish, the way that you agreed to do it, its minutes and any
-lateness. Each time that the plan sets the oven, a line gives that temperature in Fahrenheit. No
-other line gives you a job. The rest is only tested: that no line is repeated, Celsius, lateness in
-setting the oven, the notes about free hands and keeping warm, and turning the lines into clock
-times on the screen or on paper.
-
-**Turning off.** The plan turns off a burner only when its dish has finished there, and the oven
-only when all the food that has gone in has finished there. Any food that goes in later has the oven
-set for it again, at least 15 minutes before. It's only tested that things are turned off whenever
-they can be, and that the list's words match the plan.
-
-**Your dishes.** Whatever key you press, they change in only three ways, and each leaves all the
-rest as it was:
-- on the page for recording, one way of doing one job gets a new recorded time, and your last list
-  stays as it is;
-- after a Y, the dish in the editor is kept;
-- after a Y, the selected dish is removed.
-
-Putting an edited job back in its dish leaves the other jobs, and keeps the job's times, effort and
-place as they were in the editor. It keeps its quicker way too, cooking or not, unless that way's
-title is blank. It's only tested that the editor opens the dish that you chose and changes just what
-you ask it to, that names and titles are kept, and that a recorded time is cleared just when you
-change its minutes and are told.
-
-**The notebook's file.** What's written for a notebook loads as just the same notebook, unless two
-dishes have one name, which no key can bring about. Nothing is saved unless the file could be read,
-or was missing, when the form opened. When saves happen, and what a crash or a bad disk leaves, is
-only tested.
+- **Times.** A cooking job, which is one that's on a burner, in the oven or only waiting, gets its
+  written time plus any extra that's kept for it. Any other job gets its time at your pace, rounded
+  up, plus or minus the difference that's kept, and at least a minute. The page for recording has
+  that same time for any job that can be recorded, at its list's pace, whatever you've edited since.
+- **The form.** A plan has just the form's dishes, kitchen, start and mealtime, and no lateness. If
+  the mealtime that you give is earlier in the day than your start, nothing is planned until you
+  press Y to say that dinner is the next day.
+- **Shortcuts.** A plan takes only those that you pressed Y to, and a yes never carries over to
+  another dinner. A cooking job's quicker way is never used, or found as a shortcut for its dish.
+- **Catching up.** You're asked about a hands-on job of the list that you were looking at. If a
+  later one has fallen due, and it's less than two hours after dinner, you must first press N to say
+  that you've begun none. The new list has the old one's dishes, kitchen and shortcuts, and any more
+  that you said Y to. Dinner is put back only by a Y, and by the minutes that were offered. Only
+  your last list changes in the notebook, and only as the new one is shown.
+- **The list.** Every job has a line at its start, in order of time, and no other line gives you
+  one. It says whether it needs your hands, and gives the dish, the way that you agreed to, its
+  minutes and any lateness. A line for setting the oven gives its temperature in Fahrenheit.
+- **Turning off.** The plan turns off a burner or the oven only once the food there has finished.
+  The oven is set again at least 15 minutes before any more goes in.
+- **Your dishes.** A key can only record a time for one way of one job, or after a Y keep the dish
+  in the editor or remove the selected one. Recording leaves the last list as it is. An edited job
+  goes back into its dish with the editor's times, effort and place, and the other jobs stay. It
+  keeps its quicker way unless that way's title is blank.
+- **The file.** What's written loads as the same notebook, unless two dishes have one name, which no
+  key can bring about. Nothing is saved unless the file could be read, or was missing, at the start.
 
 ## What's checked on every plan
-Each plan goes through a check when it's made or loaded. If it fails, the program stops, and you
-never see that plan. It's proved that in a plan which passes:
-- you never have two hands-on jobs at once, or need more burners or pans than you have;
-- every job of every dish is there once, in order, between your start and dinner, with exactly the
-  time described above and any lateness that it shows;
-- no job has less than a minute, not counting lateness;
-- a job that's added to move food takes your hands for one minute and any lateness, just before the
-  job that it's for;
-- no food is left longer than its job allows, before its next job or dinner, and it may be on the
-  heat for that time. A finished dish waits longer only if you've agreed to keep it warm, and never
-  if it ends by waiting on the heat;
-- food counts as using its pan, burner or oven for all of that wait, unless its dish has ended with
-  a hands-on job;
-- dishes are in the oven together only at the same temperature. It was set to that at least 15
-  minutes before each went in, and hasn't been set to another since.
+The search for a plan isn't proved. Each plan is checked when it's made or loaded, and if it fails,
+the program stops without showing it. These are proved of a plan that passes:
 
-A new plan has one more check. It's proved that in one which passes, food goes on the heat, and
-comes off it before dinner, only in a hands-on job of its dish. A list that an earlier version saved
-needn't pass, and keeps the jobs and times that it had.
+- You never have two hands-on jobs at once, or need more burners or pans than you have.
+- Every job is there once, in order, between your start and dinner. It has exactly the time above,
+  and only a hands-on job has lateness too. A job that's added to move food takes your hands for a
+  minute and any lateness, just before the job that it's for.
+- No food is left longer than its job allows, unless you agreed to keep a finished dish warm, and
+  that doesn't end by waiting on the heat. It keeps its pan, burner or oven while it's left, unless
+  its dish has ended with a hands-on job.
+- Dishes share the oven only at one temperature. It was set to that at least 15 minutes before each
+  went in, and hasn't been set to another since.
+- In a new plan, food goes on the heat, and comes off before dinner, only in a hands-on job of its
+  dish. A list that an earlier version saved isn't checked for this.
+- After catching up, all that's settled keeps its time and its lateness, but for the minutes that
+  are added to your late job. Everything else begins once you've finished that, and isn't late. The
+  jobs above yours turn off just what they did, and so does the start of yours.
 
-A plan made by catching up has all of those checks, from its first line to dinner, and another. It
-takes as settled your late job, the lines above it, and any wait that begins by itself before you
-finish. It's proved that in one which passes:
-- all that's settled keeps its time by the clock and its lateness, but for your late job, which ends
-  later by just the minutes that are added to it;
-- everything else begins once you've finished that job, and isn't late;
-- the jobs above yours turn off just what they did, and so does the start of yours.
-
-A clash is checked too. It's proved that its dishes are from your dinner, with your shortcuts,
-kitchen and time, and that the search found no way to fit them within the limits that it names.
-That doesn't prove that there's no way.
+A clash is checked too. Its dishes, shortcuts, kitchen and time are your dinner's, and the search
+found no way to fit them within the limits that it names. That doesn't prove that there's no way.
 
 ## What's only tested
-- That a plan is found when there is one, and so that a clash can't be got round. The search is
-  compared with trying every start on small dinners, and has to find a plan for any dish alone.
-- That the printed list keeps all of the rules. A test cooks from its text a minute at a time: for
-  every menu of up to three first dishes that has a plan, for made-up dishes with recorded times and
-  shortcuts, and after answering the form's questions from the screen.
-- That you can catch up whenever there's a way, which is compared with trying every start on small
-  dinners. The same cook follows lists that were caught up on several times over.
-- That the mealtime that you're offered when you're late is the earliest, and needs no new shortcut
-  if it can, which is compared with trying every minute. The times to come back to the heat.
-- That a number is taken as you typed it, or else is refused and changes nothing, on every row that
-  asks for one.
-- The clock, what it says is due, and the bell.
-- That your work is saved as it changes and when you quit. A kill, a power cut or a disk fault
-  during a save leaves the old notebook or the new one.
-- That the oven isn't set sooner than it need be, or set again to the same temperature while it's
-  on.
-- That a clash has no dish or limit to spare, and its wording.
-- That a shortcut or a later mealtime is offered if one would help, which is compared with trying
-  every choice of shortcuts on small dinners.
+- **Finding a plan.** On small dinners, planning and catching up are compared with trying every
+  start, and the offers with trying every choice of shortcuts and, when you're late, every minute.
+  Tests check that any dish fits alone, that a clash has no dish or limit to spare, and that the
+  oven isn't set too soon or without need.
+- **The printed list.** A test cooks from its text a minute at a time, for first dishes, made-up
+  ones, and lists that were caught up on. Only tests cover its clock times, Celsius, lateness in
+  setting the oven, and the notes on free hands, keeping warm and turning off. They also check that
+  no line is repeated, and that the heat is turned off whenever it can be.
+- **The pages.** Tests check that each key does its job, that a question names the right shortcut or
+  time, and that you aren't asked one without need. They cover the wording of a clash, the clock and
+  the bell, and that a number is taken as you typed it or else refused.
+- **Running late.** Tests check that the job is the one under the highlight, that its lateness is
+  what you gave, that Esc keeps the old list, and the times to come back to the heat.
+- **Recording and editing.** Tests check that a recorded time is the one that you typed, which job a
+  row belongs to, and which rows say "since edited". They check that the editor opens the dish that
+  you chose, keeps its name and titles, changes just what you ask, and says when it clears a time.
+- **Saving.** Tests check that your work is saved as it changes and when you quit, and that a kill,
+  a power cut or a disk fault leaves the old notebook or the new one.
 
 ## The code
+`stet prove --thorough` proves the claims, and `stet test --thorough --scripts` runs the tests.
+
 | In src/ | What it has |
 |-|-|
 | dishes, first_dishes, dinner | Dishes, and what's asked for |
 | plan | The rules that every plan keeps, and their check |
-| network, search, planner | Finding the times |
-| clash, advice | What to say if they can't be found |
-| setback | What's settled when you run late, and its check |
-| timed_list, heat, words, review | The list, when to turn things off, and recording how it went |
-| cook_along | What's due by the clock |
-| notebook, storage, drafts, app | The state of the form, and its file |
+| network, search | Finding times for events that compete |
+| agenda, oven, planner | A dinner's tasks, when to set the oven, and making a fresh plan |
+| setback, catching_up | What's settled when you run late, and planning around it |
+| outset | The choice between a fresh plan and catching up |
+| clash, advice | What to say if no plan is found |
+| timed_list, heat, words | The list, and when to turn things off |
+| cook_along, bell | What's due by the clock |
+| recording | Recording how long the jobs took |
+| notebook, storage | What's remembered, and its file |
+| app, planning, editor, drafts | The state of the form, and what planning and editing do to it |
 | view, widgets, fields, and the pages | The screen and its keys |
+| promises | What the claims about keys mean |
+| main | The command line, the terminal and saving |
+| cook.tests, samples.tests | The keyboard and the dishes that the tests share |
+| follower.tests | A cook who follows a printed list, and checks every rule |
+| old_notebooks/ | Files that earlier versions saved, for the tests |
+
+The scripts in test/ run the built program. saved/ and proofs/ are written by `stet`.

@@ -6,6 +6,7 @@ import server/scenarios {
 }
 import ./cook { down, form_keys, left, right }
 import ./first_dishes
+import ./samples { named, plan_of }
 
 // Ticks the first dish, and plans it from 3 pm for 7 pm.
 const plan_chicken = " " + form_keys(mealtime: "7", start: "3")
@@ -62,6 +63,16 @@ test "the list is printed when he quits from it, and is there the next time" wit
     expect form.stdout().contains(printed_ending)
     expect printed_heading() == "Dinner at 7:00 pm: Roast chicken thighs"
     press(open_form(), " \r", "7:00 pm")
+  })
+}
+
+test "the example in README.md prints its list" with scenarios {
+  scenarios.run(main, autostart: false, () => {
+    form = open_form()
+    form.type_text(plan_keys(["Baked salmon", "Peas"]) + "q")
+    expect form.wait_for_exit(2s) == 0
+    expected = timed_list.to_text(plan_of(named(["Baked salmon", "Peas"])))
+    expect run_command("--folder home --print") == CommandResult { exit_code: 0, stdout: expected }
   })
 }
 
