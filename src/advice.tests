@@ -234,7 +234,7 @@ test "he's offered the earliest mealtime that any choice of shortcuts gives him"
 
     plan = planner.find_plan(dinner_of(menu, Kitchen { burners: 1 })) else continue
     job = rng.choice(plan.slots.filter(slot => slot.effort is :hands_on)) else continue
-    setback = Setback { plan, slot: job, minutes: 1 + rng.below(8) }
+    setback = Setback { plan, late_slot: job, minutes: 1 + rng.below(8) }
     :stuck(_, offered) = advise_after(setback) else continue
 
     (dinner, outset) = (setback.dinner(), Outset.catching_up(setback))

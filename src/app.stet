@@ -89,5 +89,5 @@ pub fn App.available(self, now: TimeOfDay) -> Minutes {
 pub fn App.return_to_list(edit self, setback: Setback) {
   plan = @notebook.last_plan else panic("he was late with the last list")
   @go_to(:list(plan))
-  @cursor.row = timed_list.row_at(plan, setback.slot.start - setback.delay_of(plan.dinner))
+  @cursor.row = timed_list.row_at(plan, setback.late_slot.start - setback.delay_of(plan.dinner))
 }

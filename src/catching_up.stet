@@ -65,7 +65,7 @@ fn search_after(
   leeway: Int = 0,
 ) -> Outcome {
   // With plenty of hands, the rest needn't wait for him to finish.
-  from = if limits.has(:hands) { setback.end() } else { setback.slot.start }
+  from = if limits.has(:hands) { setback.end() } else { setback.late_slot.start }
   settle_jobs(edit agenda, dinner, setback, from)
   settle_oven(edit agenda, dinner, setback, from)
 

@@ -121,7 +121,11 @@ fn any_plan(edit rng: random.Rng, most_jobs: Int) -> Plan {
 
 fn any_setback(edit rng: random.Rng, plan: Plan) -> Setback {
   jobs = plan.slots.filter(slot => slot.effort is :hands_on)
-  Setback { plan, slot: jobs[rng.below(jobs.size)], minutes: [1, 2, 3, 5, 17, 60][rng.below(6)] }
+  Setback {
+    plan,
+    late_slot: jobs[rng.below(jobs.size)],
+    minutes: [1, 2, 3, 5, 17, 60][rng.below(6)],
+  }
 }
 
 // Returns the lines above the DO line at this time.
@@ -142,7 +146,7 @@ test "however often he's late, the new list can be followed and keeps the lines 
       delay = [0, 0, rng.below(5), setback.minutes, setback.minutes][rng.below(5)]
       plan = caught_up(setback, delay) else continue
 
-      at = setback.slot.start
+      at = setback.late_slot.start
       in_all = setback.minutes + latenesses.filter(late => late.0 == at).sum(late => late.1)
       latenesses = (latenesses.filter(late => late.0 < at) + [(at, in_all)]).map(
         late => (late.0 - delay, late.1)
@@ -295,7 +299,7 @@ test "he catches up exactly when trying every start finds a way" (seed: u64) {
     var plan = any_plan(edit rng, 3)
     for _ in 0..3 {
       setback = any_setback(edit rng, plan)
-      model = Model(plan, setback.slot.start, setback.minutes)
+      model = Model(plan, setback.late_slot.start, setback.minutes)
       for delay in [rng.below(40), setback.minutes + 1, setback.minutes, rng.below(5), 0] {
         found = caught_up(setback, delay)
         expect (found is not none) == model.has_plan(delay)

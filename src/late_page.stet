@@ -60,7 +60,7 @@ pub fn show(edit app: App, asked: Setback, now: TimeOfDay) {
 
   plan = asked.plan
   widgets.page("How many minutes late will you finish this job?", keys, () => {
-    ui.text(line_for(plan, asked.slot))
+    ui.text(line_for(plan, asked.late_slot))
 
     answer = "{words.minutes(asked.minutes)}, finishing at {timed_list.clock(plan, asked.end())}"
     _ = fields.list(
@@ -89,12 +89,12 @@ pub fn ask_about_later_job(edit app: App, asked: Setback, due: Slot, now: TimeOf
 
   plan = asked.plan
   text_page("Have you begun any job below this one?", "", later_job_keys, () => {
-    ui.text(line_for(plan, asked.slot))
+    ui.text(line_for(plan, asked.late_slot))
     ui.text("By the clock, the list has got to:\n{line_for(plan, due)}")
   })
 
   if widgets.is_letter_pressed('n') {
-    return app.go_to(:late(Setback.suggested(plan, asked.slot, now)))
+    return app.go_to(:late(Setback.suggested(plan, asked.late_slot, now)))
   }
 
   if widgets.is_letter_pressed('y') {

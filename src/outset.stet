@@ -38,7 +38,9 @@ pub fn Outset.settled_of(self, name: Str) -> List<Slot> {
 
 // Returns true if he's late with a job or a move of the course at this position.
 pub fn Outset.is_late_with(self, course: Size) -> Bool {
-  self is :catching_up(setback) and setback.slot.work.is_food() and setback.slot.course == course
+  self is :catching_up(setback)
+    and setback.late_slot.work.is_food()
+    and setback.late_slot.course == course
 }
 
 // Returns true if this dish has already gone on or off the heat with no move.

@@ -47,7 +47,7 @@ pub spec fn keeps_answers_fresh(before: App, after: App) -> Bool {
     and if before.page is :late(asked) {
       after.attempt.outset is :catching_up(setback)
         and setback.plan == asked.plan
-        and setback.slot == asked.slot
+        and setback.late_slot == asked.late_slot
     } else {
       after.attempt.outset is :fresh
     }
@@ -58,9 +58,9 @@ pub spec fn asks_about_his_list(before: Page, after: Page) -> Bool {
   :late(asked) | :later_job(asked, _) = after else return true
   match before {
     :list(plan) =>
-      asked.plan == plan and plan.slots.has(asked.slot) and asked.slot.effort == :hands_on
+      asked.plan == plan and plan.slots.has(asked.late_slot) and asked.late_slot.effort == :hands_on
     :late(earlier) | :later_job(earlier, _) =>
-      asked.plan == earlier.plan and asked.slot == earlier.slot
+      asked.plan == earlier.plan and asked.late_slot == earlier.late_slot
     else => false
   }
 }
@@ -79,7 +79,7 @@ pub spec fn opens_job_left_behind(before: Page, after: Page, now: TimeOfDay) -> 
 spec fn is_left_behind(asked: Setback, now: TimeOfDay) -> Bool {
   any slot in asked.plan.slots {
     slot.effort == :hands_on
-      and slot.start > asked.slot.start
+      and slot.start > asked.late_slot.start
       and (now - asked.plan.dinner.mealtime - slot.start).floor_mod(24 * 60) < 2 * 60 - slot.start
   }
 }

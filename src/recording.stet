@@ -31,8 +31,8 @@ pub fn entries(plan: Plan, dishes: [Dish]) -> List<Entry> {
   // he has edited the dish since, and whatever he has recorded.
   claim every entry in result {
     if entry.position is some(at) {
-      entry.allowed(dishes) is some(took)
-        and took == next_time(dishes, at, plan.dinner.kitchen.pace)
+      entry.allowed(dishes) is some(time)
+        and time == next_time(dishes, at, plan.dinner.kitchen.pace)
     }
   }
 

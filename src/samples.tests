@@ -64,7 +64,7 @@ pub fn plan_of(menu: [Dish]) -> Plan {
 // He's late with the job that begins at this time, in minutes from dinner.
 pub fn late_at(plan: Plan, at: Int, minutes: Lateness) -> Setback {
   found = plan.slots.first_where(slot => slot.effort is :hands_on and slot.start == at)
-  Setback { plan, slot: found else panic("no job begins at {at}"), minutes }
+  Setback { plan, late_slot: found else panic("no job begins at {at}"), minutes }
 }
 
 // What made-up dishes are drawn from. A choice that's there twice is twice as likely.

@@ -9,19 +9,19 @@ pub const most_late = 60
 const usual_late = 5
 pub type Lateness = Int where 1 <= it <= most_late
 
-// He'll finish `slot` this many minutes late. It's any of the plan's that needs his hands, so his
+// He'll finish `late_slot` this many minutes late. It's any slot that needs his hands, so his
 // "late job" may also be a move or a setting of the oven.
-pub data Setback { plan: Plan, slot: Slot, minutes: Lateness }
+pub data Setback { plan: Plan, late_slot: Slot, minutes: Lateness }
 
 // Returns the setback to suggest: how overdue the job is by the clock, or else the usual.
 pub fn Setback.suggested(plan: Plan, slot: Slot, now: TimeOfDay) -> Setback {
   overdue = words.time_after(now, -(plan.dinner.mealtime + slot.end))
   minutes = if usual_late < overdue <= most_late { overdue } else { usual_late }
-  Setback { plan, slot, minutes }
+  Setback { plan, late_slot: slot, minutes }
 }
 
 // Returns when his hands are free again.
-pub fn Setback.end(self) -> Int { @slot.end + @minutes }
+pub fn Setback.end(self) -> Int { @late_slot.end + @minutes }
 
 // Returns the dinner to plan again. It starts at the list's first line, to leave the most of the
 // day for a later mealtime.
@@ -37,16 +37,16 @@ pub fn Setback.delay_of(self, dinner: Dinner) -> Int {
 
 // Returns the minutes that the setback adds to this slot of the plan.
 pub fn Setback.added_to(self, slot: Slot) -> Int {
-  if slot == @slot { @minutes } else { 0 }
+  if slot == @late_slot { @minutes } else { 0 }
 }
 
 // Returns true if this slot's line is above his late job's.
 fn Setback.has_happened(self, slot: Slot) -> Bool {
-  slot.start < @slot.start or (slot.start == @slot.start and slot.effort is :waiting)
+  slot.start < @late_slot.start or (slot.start == @late_slot.start and slot.effort is :waiting)
 }
 
 pub fn Setback.is_settled(self, slot: Slot) -> Bool {
-  if slot == @slot or @has_happened(slot) { return true }
+  if slot == @late_slot or @has_happened(slot) { return true }
 
   // A wait begins by itself, if all that its dish has left until then does too.
   slot.effort is :waiting and slot.start < @end() and @plan.slots.all(step => {
@@ -100,7 +100,7 @@ pub fn Setback.carried_over(self, slot: Slot, dinner: Dinner) -> Slot {
 // Returns what he did about the oven in this settled slot. It's undecided if he would turn it off
 // as his late job ends, which is still to come.
 fn Setback.oven_switch(self, slot: Slot) -> OvenSwitch {
-  if slot.effort is :waiting or (slot == @slot and slot.place is :oven) { return :undecided }
+  if slot.effort is :waiting or (slot == @late_slot and slot.place is :oven) { return :undecided }
   is_off = heat.off_first(@plan, slot) == :oven or heat.off_last(@plan, slot) == :oven
   if is_off { :turned_off } else { :left_alone }
 }
@@ -120,9 +120,9 @@ pub fn Setback.is_kept_by(self, plan: Plan) -> Bool {
   claim if result {
     every was in @plan.slots {
       every now in plan.slots {
-        if is_carried(self, plan, was, now) and (was == @slot or is_above(was, @slot)) {
+        if is_carried(self, plan, was, now) and (was == @late_slot or is_above(was, @late_slot)) {
           heat.off_first(plan, now) == heat.off_first(@plan, was)
-            and (was == @slot or heat.off_last(plan, now) == heat.off_last(@plan, was))
+            and (was == @late_slot or heat.off_last(plan, now) == heat.off_last(@plan, was))
         }
       }
     }
@@ -150,7 +150,7 @@ fn Setback.becomes(self, was: Slot, now: Slot, delay: Int) -> Bool {
 
 fn Setback.turns_off_alike(self, was: Slot, plan: Plan, now: Slot) -> Bool {
   heat.off_first(plan, now) == heat.off_first(@plan, was)
-    and (was == @slot or heat.off_last(plan, now) == heat.off_last(@plan, was))
+    and (was == @late_slot or heat.off_last(plan, now) == heat.off_last(@plan, was))
 }
 
 pub data Reminder { dish: Text, by: Int }
@@ -199,7 +199,8 @@ pub spec fn keeps_settled(setback: Setback, plan: Plan) -> Bool {
     }
   })
     and every now in plan.slots {
-      (now.start + put_back(setback, plan) >= setback.slot.end + setback.minutes and now.late == 0)
+      (now.start + put_back(setback, plan) >= setback.late_slot.end + setback.minutes
+          and now.late == 0)
         or any was in setback.plan.slots {
           must_stay(setback, was) and is_carried(setback, plan, was, now)
         }
@@ -210,9 +211,9 @@ pub spec fn keeps_settled(setback: Setback, plan: Plan) -> Bool {
 pub spec fn waits_for_him(setback: Setback, plan: Plan) -> Bool {
   every slot in plan.slots {
     slot.effort == :waiting
-      or not (setback.slot.start
+      or not (setback.late_slot.start
         < slot.start + put_back(setback, plan)
-        < setback.slot.end + setback.minutes)
+        < setback.late_slot.end + setback.minutes)
   }
 }
 
@@ -225,14 +226,14 @@ spec fn is_above(slot: Slot, his: Slot) -> Bool {
 }
 
 spec fn must_stay(setback: Setback, slot: Slot) -> Bool {
-  if slot == setback.slot or is_above(slot, setback.slot) { return true }
+  if slot == setback.late_slot or is_above(slot, setback.late_slot) { return true }
   slot.effort == :waiting
-    and slot.start < setback.slot.end + setback.minutes
+    and slot.start < setback.late_slot.end + setback.minutes
     and every step in setback.plan.slots {
       if step.course == slot.course
           and step.start <= slot.start
           and step.work is :job(job) | :move(job) {
-        is_above(step, setback.slot)
+        is_above(step, setback.late_slot)
           or (step.effort == :waiting and not is_moved(setback.plan, step.course, job))
       }
     }
@@ -243,7 +244,7 @@ spec fn is_moved(plan: Plan, course: Size, job: Size) -> Bool {
 }
 
 spec fn is_carried(setback: Setback, plan: Plan, was: Slot, now: Slot) -> Bool {
-  added = if was == setback.slot { setback.minutes } else { 0 }
+  added = if was == setback.late_slot { setback.minutes } else { 0 }
   now.start == was.start - put_back(setback, plan)
     and now.end - now.start == was.end - was.start + added
     and now.late == was.late + added
