@@ -41,9 +41,11 @@ pub fn Network.limit(edit self, from: Size, to: Size, minutes: Int) -> Bool {
   for source in 0..@size {
     by_new_limit = @most(source, from) + minutes
     if by_new_limit >= @most(source, to) { continue }
+
+    // Most of a search's time is spent in this loop, so the two rows are found before it.
+    (onward, row) = (to * @size, source * @size)
     for target in 0..@size {
-      gap = by_new_limit + @most(to, target)
-      at = source * @size + target
+      (gap, at) = (by_new_limit + @gaps[onward + target], row + target)
       if gap < @gaps[at] { @changes.push((at, replace(edit @gaps[at], gap))) }
     }
   }
